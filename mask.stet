@@ -1,0 +1,117 @@
+// A picture with one bit for each pixel. It serves as a sprite, as a brush and as the ground.
+
+// A width or a height. The limit leaves room to multiply two of them in an Int.
+pub type Extent = Int where 0 <= it <= 1 << 31
+
+// The pixels are cut into strips that are 64 wide, so that a strip's row is one word, with its
+// leftmost pixel in the lowest bit. A strip's rows are stored one after another, so a sprite covers
+// one or two short runs of memory, however wide the terrain is.
+//
+// Each strip is padded to `stride` rows. Every bit outside the picture is 0.
+pub type Mask {
+  pub readonly width: Extent,
+  pub readonly height: Extent,
+  stride: Extent,
+  words: List<u64>,
+}
+
+Mask is Equal
+
+// Strips are padded to a multiple of this many rows, so loops can take that many at a time.
+const band_rows = 8
+
+// A picture's text was refused. Rows and columns are counted from 0.
+pub type BadPicture = uneven_row(Int) | unknown_character(Int, Int)
+
+BadPicture is Shown {
+  fn text(self) -> Text {
+    match self {
+      :uneven_row(y) => "row {y} isn't as long as row 0"
+      :unknown_character(x, y) => "column {x} of row {y} is neither '#' nor '.'"
+    }
+  }
+}
+
+pub fn Mask.empty(width: Extent, height: Extent) -> Mask {
+  stride = height.round_up(band_rows)
+  Mask { width, height, stride, words: List.filled(width.ceil_div(64) * stride, u64(0)) }
+}
+
+// Calls `is_solid(x, y)` for each pixel, as when reading an image's alpha or a height map.
+pub fn Mask.of_pixels(width: Extent, height: Extent, is_solid: fn(Int, Int) -> Bool) -> Mask {
+  var mask = Mask.empty(width, height)
+  for y in 0..height {
+    for x in 0..width {
+      if is_solid(x, y) { mask.words[(x >> 6) * mask.stride + y] |= u64(1) << (x & 63) }
+    }
+  }
+
+  mask
+}
+
+pub fn Mask.rectangle(width: Extent, height: Extent) -> Mask {
+  Mask.of_pixels(width, height, (_, _) => true)
+}
+
+// Has the pixels whose centers are inside the circle that fits a square of this size.
+pub fn Mask.disc(diameter: Extent) -> Mask {
+  Mask.of_pixels(diameter, diameter, (x, y) => {
+    // These are in half pixels, since an even disc's center is between pixels.
+    across = 2 * x + 1 - diameter
+    down = 2 * y + 1 - diameter
+    across * across <= diameter * diameter - down * down
+  })
+}
+
+// Reads a line of text for each row, with '#' for a solid pixel and '.' for an empty one.
+pub fn Mask.parse(picture: Str) -> Mask fails BadPicture {
+  rows = picture.lines()
+  width = rows.first()?.size else 0
+  for y, row in rows {
+    if row.bytes.find_where(c => c is not ('#' | '.')) is some(x) { fail :unknown_character(x, y) }
+    if row.size != width { fail :uneven_row(y) }
+  }
+
+  Mask.of_pixels(width, rows.size, (x, y) => rows[y][x] == '#')
+}
+
+// Draws the mask in the form that `parse` reads.
+pub fn Mask.picture(self) -> Text {
+  var text = ""
+  for y in 0..@height {
+    if y > 0 { text.push('\n') }
+    for x in 0..@width {
+      text.push(if @is_solid(x, y) { '#' } else { '.' })
+    }
+  }
+
+  text
+}
+
+// Any pixel outside the mask is empty.
+pub fn Mask.is_solid(self, x: Int, y: Int) -> Bool { (@word(x >> 6, y) >> (x & 63)) & 1 == 1 }
+
+// Returns 64 pixels of a row, from x rightward, with the one at x in the lowest bit.
+pub fn Mask.row_bits(self, x: Int, y: Int) -> u64 {
+  straddle(@word(x >> 6, y), @word((x >> 6) + 1, y), x & 63)
+}
+
+pub fn Mask.solid_count(self) -> Size { @words.sum(word => word.count_ones()) }
+
+fn Mask.strips(self) -> Int { (@width + 63) >> 6 }
+
+fn Mask.word(self, strip: Int, y: Int) -> u64 {
+  if 0 <= strip < @strips() and 0 <= y < @height { @words[strip * @stride + y] } else { 0 }
+}
+
+type BitIndex = Int where 0 <= it < 64
+
+// Returns the 64 pixels that start `shift` pixels into two words that are side by side.
+fn straddle(left: u64, right: u64, shift: BitIndex) -> u64 {
+  claim every k in 0..64 {
+    has_bit(result, k) == (has_bit(left, k + shift) or has_bit(right, k + shift - 64))
+  }
+
+  // The right word is shifted in two goes, since a shift by 64 isn't allowed.
+  (left >> shift) | ((right <<% 1) <<% (63 - shift))
+}
