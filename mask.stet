@@ -1,5 +1,7 @@
 // A picture with one bit for each pixel. It serves as a sprite, as a brush and as the ground.
 
+import ./geometry { Area, Point }
+
 // A width or a height. The limit leaves room to multiply two of them in an Int.
 pub type Extent = Int where 0 <= it <= 1 << 31
 
@@ -13,7 +15,8 @@ pub type Mask {
   pub readonly height: Extent,
   stride: Extent,
   words: List<u64>,
-}
+} where stride == height.round_up(band_rows), words.size == width.ceil_div(64) * stride
+  tested claim every i, word in @words { word & ~bits_inside(@width, @height, @stride, i) == 0 }
 
 Mask is Equal
 
@@ -98,6 +101,56 @@ pub fn Mask.row_bits(self, x: Int, y: Int) -> u64 {
 
 pub fn Mask.solid_count(self) -> Size { @words.sum(word => word.count_ones()) }
 
+// Says whether any solid pixel of `other`, placed at `at` on this mask, lands on a solid pixel.
+pub fn Mask.overlaps(self, other: Mask, at: Point) -> Bool {
+  area = @area_under(at, other.width, other.height) else return false
+  for strip in area.left >> 6..=(area.right - 1) >> 6 {
+    for y in area.top..area.bottom {
+      if @words[strip * @stride + y] & other.bits_over(at, strip, y) != 0 { return true }
+    }
+  }
+
+  false
+}
+
+// Makes the pixels under a brush solid or empty, and returns how many of them changed.
+internal fn Mask.paint(edit self, brush: Mask, at: Point, solid: Bool) -> Size {
+  area = @area_under(at, brush.width, brush.height) else return 0
+  color = if solid { u64.max_value() } else { 0 }
+  var count = 0
+  for strip in area.left >> 6..=(area.right - 1) >> 6 {
+    inside = span(0, min(@width - 64 * strip, 64) - 1)
+    for y in area.top..area.bottom {
+      edit word = @words[strip * @stride + y]
+      changed = (word ^ color) & brush.bits_over(at, strip, y) & inside
+      word ^= changed
+      count += changed.count_ones()
+    }
+  }
+
+  count
+}
+
+// Returns the part of this mask that a rectangle covers, or none if it misses. `at` may be any
+// point, so nothing is added to it until it's known to be near.
+internal fn Mask.area_under(self, at: Point, width: Size, height: Size) -> Area? {
+  if at.x >= @width or at.y >= @height { return none }
+  area = Area {
+    left: max(at.x, 0),
+    top: max(at.y, 0),
+    right: min(at.x + width, @width),
+    bottom: min(at.y + height, @height),
+  }
+
+  if area.left < area.right and area.top < area.bottom { area } else { none }
+}
+
+// Returns this mask's pixels that lie over one word of another mask, when it's placed at `at`
+// there.
+fn Mask.bits_over(self, at: Point, strip: Int, y: Int) -> u64 {
+  @row_bits(64 * strip - at.x, y - at.y)
+}
+
 fn Mask.strips(self) -> Int { (@width + 63) >> 6 }
 
 fn Mask.word(self, strip: Int, y: Int) -> u64 {
@@ -114,4 +167,16 @@ fn straddle(left: u64, right: u64, shift: BitIndex) -> u64 {
 
   // The right word is shifted in two goes, since a shift by 64 isn't allowed.
   (left >> shift) | ((right <<% 1) <<% (63 - shift))
+}
+
+// Returns a word with just the bits from `first` to `last` set.
+fn span(first: BitIndex, last: BitIndex) -> u64 {
+  claim every k in 0..64 { has_bit(result, k) == (first <= k <= last) }
+
+  (u64.max_value() <<% first) & (u64.max_value() >> (63 - last))
+}
+
+// Returns the bits of a mask's word that stand for pixels, and not for padding.
+spec fn bits_inside(width: Int, height: Int, stride: Int, index: Int) -> u64 {
+  if index % stride < height { span(0, min(width - 64 * (index / stride), 64) - 1) } else { 0 }
 }

@@ -2,8 +2,12 @@
 
 pub module
 
+import ./geometry
 import ./mask
+import ./terrain
 
 pub type BadPicture = mask.BadPicture
 pub type Extent = mask.Extent
 pub type Mask = mask.Mask
+pub type Point = geometry.Point
+pub type Terrain = terrain.Terrain

@@ -1,0 +1,40 @@
+// A slow and obvious version of the package, which looks at one pixel at a time. It shares none of
+// the package's logic, and the other tests compare the two.
+
+import pixelmask { Mask, Point }
+
+pub data Grid { width: Size, height: Size, cells: List<Bool> }
+
+pub fn Grid.of_pixels(width: Size, height: Size, is_solid: fn(Int, Int) -> Bool) -> Grid {
+  Grid { width, height, cells: List.filled_by(width * height, i => is_solid(i % width, i / width)) }
+}
+
+pub fn Grid.mask(self) -> Mask { Mask.of_pixels(@width, @height, (x, y) => @is_solid(x, y)) }
+
+fn Grid.has(self, x: Int, y: Int) -> Bool { 0 <= x < @width and 0 <= y < @height }
+
+pub fn Grid.is_solid(self, x: Int, y: Int) -> Bool { @has(x, y) and @cells[y * @width + x] }
+
+pub fn Grid.overlaps(self, sprite: Grid, at: Point) -> Bool {
+  for y in 0..sprite.height {
+    for x in 0..sprite.width {
+      if sprite.is_solid(x, y) and @is_solid(at.x + x, at.y + y) { return true }
+    }
+  }
+
+  false
+}
+
+pub fn Grid.paint(edit self, brush: Grid, at: Point, solid: Bool) -> Int {
+  var changed = 0
+  for y in at.y..at.y + brush.height {
+    for x in at.x..at.x + brush.width {
+      if brush.is_solid(x - at.x, y - at.y) and @has(x, y) and @is_solid(x, y) != solid {
+        @cells[y * @width + x] = solid
+        changed += 1
+      }
+    }
+  }
+
+  changed
+}
