@@ -20,7 +20,7 @@ pub type Mask {
 
 Mask is Equal
 
-// Strips are padded to a multiple of this many rows, so loops can take that many at a time.
+// Strips are padded to a whole number of tiles, so loops can take this many rows at a time.
 const band_rows = 8
 
 // A picture's text was refused. Rows and columns are counted from 0.
@@ -131,6 +131,40 @@ internal fn Mask.paint(edit self, brush: Mask, at: Point, solid: Bool) -> Size {
   count
 }
 
+// The area has to be inside the mask, and can't have a width of 0.
+internal fn Mask.is_empty_in(self, area: Area) -> Bool {
+  for strip in area.left >> 6..=(area.right - 1) >> 6 {
+    var solid: u64 = 0
+    for y in area.top..area.bottom { solid |= @words[strip * @stride + y] }
+    columns = span(max(area.left - 64 * strip, 0), min(area.right - 64 * strip, 64) - 1)
+    if solid & columns != 0 { return false }
+  }
+
+  true
+}
+
+// Returns a mask with a pixel for each tile of this one, which is solid if any of the tile is.
+internal fn Mask.tiles(self) -> Mask {
+  var coarse = Mask.empty(@width.ceil_div(8), @height.ceil_div(8))
+  coarse.refresh_tiles(self, Area { left: 0, top: 0, right: coarse.width, bottom: coarse.height })
+  coarse
+}
+
+// Makes an area of this mask match `fine.tiles()`. A band of one of its strips is one byte here.
+internal fn Mask.refresh_tiles(edit self, fine: Mask, area: Area) {
+  for strip in area.left >> 3..(area.right + 7) >> 3 {
+    shift = 8 * (strip & 7)
+    for y in area.top..area.bottom {
+      start = strip * fine.stride + y * band_rows
+      var solid: u64 = 0
+      for row in fine.words[start..start + band_rows] { solid |= row }
+
+      edit word = @words[(strip >> 3) * @stride + y]
+      word = (word & ~(u64(0xff) << shift)) | (nonzero_bytes(solid) << shift)
+    }
+  }
+}
+
 // Returns the part of this mask that a rectangle covers, or none if it misses. `at` may be any
 // point, so nothing is added to it until it's known to be near.
 internal fn Mask.area_under(self, at: Point, width: Size, height: Size) -> Area? {
@@ -174,6 +208,18 @@ fn span(first: BitIndex, last: BitIndex) -> u64 {
   claim every k in 0..64 { has_bit(result, k) == (first <= k <= last) }
 
   (u64.max_value() <<% first) & (u64.max_value() >> (63 - last))
+}
+
+// Returns a bit for each byte of a word, which is set unless the byte is 0.
+fn nonzero_bytes(word: u64) -> u64 {
+  claim result < 256
+  claim every k in 0..8 { has_bit(result, k) == ((word >> (8 * k)) & 0xff != 0) }
+
+  // Adding 127 to a byte's low bits carries into its top bit unless they're all 0. The product then
+  // gathers the eight top bits in the highest byte.
+  low_bits: u64 = 0x7f7f_7f7f_7f7f_7f7f
+  top_bits = (((word & low_bits) +% low_bits) | word) & ~low_bits
+  (top_bits *% 0x0002_0408_1020_4081) >> 56
 }
 
 // Returns the bits of a mask's word that stand for pixels, and not for padding.

@@ -2,10 +2,12 @@
 
 import ./geometry { Point }
 import ./mask { Mask }
+import ./summary { Summary }
 
-pub type Terrain { pub readonly ground: Mask }
+pub type Terrain { pub readonly ground: Mask, summary: Summary }
+  tested claim @summary == Summary.of(@ground)
 
-pub fn Terrain.new(take ground: Mask) -> Terrain { Terrain { ground } }
+pub fn Terrain.new(take ground: Mask) -> Terrain { Terrain { summary: Summary.of(ground), ground } }
 
 // Says whether a sprite at `at` would have a solid pixel on solid ground.
 pub fn Terrain.overlaps(self, sprite: Mask, at: Point) -> Bool { @ground.overlaps(sprite, at) }
@@ -15,12 +17,19 @@ pub fn Terrain.carve(edit self, brush: Mask, at: Point) -> Size {
   tested claim result == (old self).ground.solid_count() - @ground.solid_count()
   tested claim not @overlaps(brush, at)
 
-  @ground.paint(brush, at, solid: false)
+  @paint(brush, at, solid: false)
 }
 
 // Adds ground under a brush, as far as the terrain's edges, and returns how many pixels were added.
 pub fn Terrain.fill(edit self, brush: Mask, at: Point) -> Size {
   tested claim result == @ground.solid_count() - (old self).ground.solid_count()
 
-  @ground.paint(brush, at, solid: true)
+  @paint(brush, at, solid: true)
+}
+
+fn Terrain.paint(edit self, brush: Mask, at: Point, solid: Bool) -> Size {
+  area = @ground.area_under(at, brush.width, brush.height) else return 0
+  changed = @ground.paint(brush, at, solid)
+  if changed > 0 { @summary.refresh(@ground, area) }
+  changed
 }
