@@ -3,6 +3,26 @@
 // A pixel. A mask is placed by its top left pixel.
 pub data Point { x: Int, y: Int }
 
+// The limit keeps the arithmetic of a move exact in 64 bits.
+pub type Distance = Int where -(1 << 31) <= it <= 1 << 31
+
+// How far to move along each axis.
+pub data Offset { x: Distance, y: Distance }
+
+pub table Direction | x: Int | y: Int {
+  left              | -1     | 0
+  right             | 1      | 0
+  up                | 0      | -1
+  down              | 0      | 1
+}
+
+pub fn Direction.is_sideways(self) -> Bool { self is :left | :right }
+
+// Returns the pixel next to this one.
+pub fn Point.toward(self, direction: Direction) -> Point {
+  Point { x: @x + direction.x, y: @y + direction.y }
+}
+
 // A rectangle of pixels, which stops just short of `right` and `bottom`.
 internal data Area { left: Int, top: Int, right: Int, bottom: Int }
 

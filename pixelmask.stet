@@ -6,6 +6,8 @@ import ./geometry
 import ./mask
 import ./terrain
 
+pub type Direction = geometry.Direction
+
 pub type BadPicture = mask.BadPicture
 pub type Extent = mask.Extent
 pub type Mask = mask.Mask
