@@ -185,6 +185,8 @@ fn Mask.bits_over(self, at: Point, strip: Int, y: Int) -> u64 {
   @row_bits(64 * strip - at.x, y - at.y)
 }
 
+internal fn Mask.word_count(self) -> Size { @words.size }
+
 fn Mask.strips(self) -> Int { (@width + 63) >> 6 }
 
 fn Mask.word(self, strip: Int, y: Int) -> u64 {

@@ -6,10 +6,13 @@ import ./geometry
 import ./mask
 import ./terrain
 
-pub type Direction = geometry.Direction
-
 pub type BadPicture = mask.BadPicture
+pub type Buried = terrain.Buried
+pub type Contact = terrain.Contact
+pub type Direction = geometry.Direction
+pub type Distance = geometry.Distance
 pub type Extent = mask.Extent
 pub type Mask = mask.Mask
+pub type Offset = geometry.Offset
 pub type Point = geometry.Point
 pub type Terrain = terrain.Terrain

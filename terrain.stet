@@ -1,8 +1,11 @@
 // Ground that can be carved and filled. Everything beyond its edges is empty.
 
-import ./geometry { Point }
+part moving
+
+import ./geometry { Area, Direction, Offset, Point }
 import ./mask { Mask }
 import ./summary { Summary }
+import ./sweep { Sweep }
 
 pub type Terrain { pub readonly ground: Mask, summary: Summary }
   tested claim @summary == Summary.of(@ground)
@@ -25,6 +28,14 @@ pub fn Terrain.fill(edit self, brush: Mask, at: Point) -> Size {
   tested claim result == @ground.solid_count() - (old self).ground.solid_count()
 
   @paint(brush, at, solid: true)
+}
+
+// If this is true, an area has no ground in it. The area may reach beyond the terrain.
+internal fn Terrain.is_surely_empty(self, area: Area, max_reads: Int) -> Bool {
+  corner = Point { x: area.left, y: area.top }
+  inside =
+    @ground.area_under(corner, area.right - area.left, area.bottom - area.top) else return true
+  @summary.is_surely_empty(inside, max_reads)
 }
 
 fn Terrain.paint(edit self, brush: Mask, at: Point, solid: Bool) -> Size {

@@ -1,7 +1,7 @@
 // A slow and obvious version of the package, which looks at one pixel at a time. It shares none of
 // the package's logic, and the other tests compare the two.
 
-import pixelmask { Mask, Point }
+import pixelmask { Contact, Direction, Mask, Offset, Point }
 
 pub data Grid { width: Size, height: Size, cells: List<Bool> }
 
@@ -37,4 +37,41 @@ pub fn Grid.paint(edit self, brush: Grid, at: Point, solid: Bool) -> Int {
   }
 
   changed
+}
+
+// Lists the pixel edges that a ray between the two centers crosses, in order, and sideways first at
+// a corner.
+fn steps_of(offset: Offset) -> List<Direction> {
+  (width, height) = (offset.x.abs(), offset.y.abs())
+  var steps = List<Direction>(), across = 0, along = 0
+  while across < width or along < height {
+    if along == height or across < width and (2 * across + 1) * height <= (2 * along + 1) * width {
+      steps.push(if offset.x < 0 { :left } else { :right })
+      across += 1
+    } else {
+      steps.push(if offset.y < 0 { :up } else { :down })
+      along += 1
+    }
+  }
+
+  steps
+}
+
+fn beside(at: Point, direction: Direction) -> Point {
+  match direction {
+    :left => Point { ..at, x: at.x - 1 }
+    :right => Point { ..at, x: at.x + 1 }
+    :up => Point { ..at, y: at.y - 1 }
+    :down => Point { ..at, y: at.y + 1 }
+  }
+}
+
+pub fn Grid.first_contact(self, sprite: Grid, from: Point, offset: Offset) -> Contact? {
+  var at = from
+  for side in steps_of(offset) {
+    if @overlaps(sprite, beside(at, side)) { return Contact { at, side } }
+    at = beside(at, side)
+  }
+
+  none
 }

@@ -1,6 +1,6 @@
 // Makes terrain and sprites for the tests.
 
-import pixelmask { Point }
+import pixelmask { Offset, Point }
 import random { Rng }
 
 import ./plain { Grid }
@@ -25,4 +25,42 @@ pub fn any_place(edit rng: Rng, ground: Grid, sprite: Grid) -> Point {
     x: rng.below(ground.width + sprite.width + 5) - sprite.width - 2,
     y: rng.below(ground.height + sprite.height + 5) - sprite.height - 2,
   }
+}
+
+// Jagged hills under an open sky, with caves in them and specks above them.
+pub fn any_landscape(edit rng: Rng) -> Grid {
+  (width, height) = (20 + rng.below(180), 20 + rng.below(70))
+  var tops = List<Int>(), top = height / 2, fall = 0
+  for _ in 0..width {
+    if rng.chance(0.25) {
+      fall = [-5, -3, -2, -1, -1, 0, 0, 0, 1, 1, 2, 3, 5][rng.below(13)]
+    }
+
+    top = (top + fall).clamp(5, height - 1)
+    tops.push(top)
+  }
+
+  specks = [0.0, 0.001, 0.02][rng.below(3)]
+  var ground = Grid.of_pixels(width, height, (x, y) => y >= tops[x] or rng.chance(specks))
+  for _ in 0..rng.below(6) {
+    cave = Grid.of_pixels(1 + rng.below(40), 1 + rng.below(20), (_, _) => true)
+    _ = ground.paint(cave, any_place(edit rng, ground, cave), solid: false)
+  }
+
+  ground
+}
+
+// Most are small and lumpy, and a few are wider than a word.
+pub fn any_sprite(edit rng: Rng) -> Grid {
+  if rng.chance(0.15) { return any_noise(edit rng, 70, 10) }
+  Grid.of_pixels(1 + rng.below(6), 1 + rng.below(10), (_, _) => rng.chance(0.85))
+}
+
+pub fn any_offset(edit rng: Rng) -> Offset {
+  Offset { x: any_distance(edit rng), y: any_distance(edit rng) }
+}
+
+fn any_distance(edit rng: Rng) -> Int {
+  most = [0, 3, 20, 150][rng.below(4)]
+  rng.below(2 * most + 1) - most
 }

@@ -1,0 +1,61 @@
+import pixelmask { Buried, Contact, Mask, Offset, Point, Terrain }
+import random
+
+import ./scenes { any_landscape, any_offset, any_place, any_sprite }
+
+const dot = Mask.rectangle(1, 1)
+const fastest = 1 << 31
+
+test "a round body meets a corner that its box would have met sooner" {
+  terrain = Terrain.new(Mask.parse("#"))
+  contact = terrain.first_contact(Mask.disc(4), Point { x: 0, y: -9 }, Offset { x: 0, y: 20 })
+  expect contact == Contact { at: Point { x: 0, y: -3 }, side: :down }
+}
+
+test "a move that ends beside the ground makes no contact" {
+  terrain = Terrain.new(Mask.parse("...#"))
+  expect terrain.first_contact(dot, Point { x: 0, y: 0 }, Offset { x: 2, y: 0 }) is none
+}
+
+test "a body that starts in the ground is refused, even if it stays still" {
+  terrain = Terrain.new(Mask.parse("#.."))
+  offset = Offset { x: each(0, 2, fastest), y: 0 }
+  expect terrain.first_contact(dot, Point { x: 0, y: 0 }, offset) fails Buried {}
+}
+
+test "the fastest shot from far away hits a single pixel" {
+  var terrain = Terrain.new(Mask.empty(1000, 1000))
+  _ = terrain.fill(dot, Point { x: 500, y: 500 })
+  from = Point { x: 500 - (1 << 30), y: 500 - (1 << 30) }
+  offset = Offset { x: fastest, y: fastest }
+  contact = terrain.first_contact(dot, from, offset)
+  expect contact == Contact { at: Point { x: 500, y: 499 }, side: :down }
+
+  _ = terrain.carve(dot, Point { x: 500, y: 500 })
+  expect terrain.first_contact(dot, from, offset) is none
+}
+
+test "a shot can't pass between the pixels of a diagonal wall" {
+  terrain = Terrain.new(Mask.of_pixels(40, 40, (x, y) => x + y == 39))
+  speed = each(25, 26, 1000, fastest)
+  from = Point { x: each(2, 3), y: 2 }
+  expect terrain.first_contact(dot, from, Offset { x: speed, y: speed }) is some(contact)
+    and contact.at.x + contact.at.y == 38
+}
+
+test "first contacts agree with the plain version" (seed: u32) {
+  var rng = random.new(seed)
+  plain = any_landscape(edit rng)
+  terrain = Terrain.new(plain.mask())
+  for _ in 0..20 {
+    sprite = any_sprite(edit rng)
+    from = any_place(edit rng, plain, sprite)
+    offset = any_offset(edit rng)
+    if plain.overlaps(sprite, from) {
+      expect terrain.first_contact(sprite.mask(), from, offset) fails Buried {}
+    } else {
+      expected = plain.first_contact(sprite, from, offset)
+      expect terrain.first_contact(sprite.mask(), from, offset) == expected
+    }
+  }
+}
