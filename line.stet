@@ -56,3 +56,19 @@ internal fn Line.leap(edit self, from: Point, steps: Int) -> Point {
   @steps_left -= steps
   Point { x: from.x + across * @sideways.x, y: from.y + along * @vertical.y }
 }
+
+// Uses up the steps in one direction that come next, as far as the first step in the other.
+internal fn Line.drop_run(edit self, direction: Direction) {
+  var steps = @steps_left
+  if direction.is_sideways() {
+    if @error > 0 { return }
+    if @height > 0 { steps = min(steps, -@error / (2 * @height) + 1) }
+    @error += 2 * @height * steps
+  } else {
+    if @error <= 0 { return }
+    if @width > 0 { steps = min(steps, @error.ceil_div(2 * @width)) }
+    @error -= 2 * @width * steps
+  }
+
+  @steps_left -= steps
+}

@@ -37,3 +37,19 @@ test "the longest leaps end at the target" {
   while line.steps_left > 0 { at = line.leap(at, min(line.steps_left, max_leap)) }
   expect at == Point { x, y }
 }
+
+test "dropping a run is the same as taking its steps" (x: i8, y: i8, taken: u8) {
+  steps = all_steps(Offset { x, y })
+  if taken >= steps.size { return }
+  var dropper = Line.new(Offset { x, y })
+  for _ in 0..=taken { _ = dropper.step() }
+
+  var stepper = copy dropper
+  for direction in steps[Int(taken) + 1..] {
+    if direction != steps[taken] { break }
+    _ = stepper.step()
+  }
+
+  dropper.drop_run(steps[taken])
+  expect dropper == stepper
+}

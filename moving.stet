@@ -25,3 +25,35 @@ pub fn Terrain.first_contact(self, sprite: Mask, from: Point, offset: Offset) ->
   side = try sweep.until_blocked(self, sprite)
   Contact { at: sweep.at, side }
 }
+
+// How a move ended. `blocked_x` and `blocked_y` say whether any of the move along that axis was
+// lost.
+pub data Moved {
+  at: Point,
+  first_contact: Contact? = none,
+  blocked_x: Bool = false,
+  blocked_y: Bool = false,
+}
+
+// Moves a body as far as it can go. A step that's blocked is left out and the rest are still taken,
+// so the body slides along walls, floors and ceilings.
+pub fn Terrain.move(self, sprite: Mask, from: Point, offset: Offset) -> Moved fails Buried {
+  tested claim fails == @overlaps(sprite, from)
+  tested claim if succeeds { not @overlaps(sprite, result.at) }
+
+  var sweep = Sweep.start(self, sprite, from, offset)
+  var moved = Moved { at: from }
+  var last_stop: Point? = none
+  while sweep.until_blocked(self, sprite) is some(side) {
+    if moved.first_contact is none { moved.first_contact = Contact { at: sweep.at, side } }
+    if side.is_sideways() { moved.blocked_x = true } else { moved.blocked_y = true }
+
+    // Until the body moves, more steps that way would be blocked too. So a second stop in the same
+    // place is on the other axis, and the body is cornered.
+    if last_stop == sweep.at { break }
+    last_stop = sweep.at
+    sweep.line.drop_run(side)
+  }
+
+  Moved { ..moved, at: sweep.at }
+}

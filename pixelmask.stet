@@ -13,6 +13,7 @@ pub type Direction = geometry.Direction
 pub type Distance = geometry.Distance
 pub type Extent = mask.Extent
 pub type Mask = mask.Mask
+pub type Moved = terrain.Moved
 pub type Offset = geometry.Offset
 pub type Point = geometry.Point
 pub type Terrain = terrain.Terrain

@@ -15,7 +15,7 @@ const max_coordinate = 1 << 62
 
 internal type Sweep {
   internal at: Point,
-  line: Line,
+  internal line: Line,
   next_leap: Int = max_leap,
   steps_to_test: Int = 0,
 }

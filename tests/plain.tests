@@ -1,7 +1,7 @@
 // A slow and obvious version of the package, which looks at one pixel at a time. It shares none of
 // the package's logic, and the other tests compare the two.
 
-import pixelmask { Contact, Direction, Mask, Offset, Point }
+import pixelmask { Contact, Direction, Mask, Moved, Offset, Point }
 
 pub data Grid { width: Size, height: Size, cells: List<Bool> }
 
@@ -74,4 +74,19 @@ pub fn Grid.first_contact(self, sprite: Grid, from: Point, offset: Offset) -> Co
   }
 
   none
+}
+
+pub fn Grid.move(self, sprite: Grid, from: Point, offset: Offset) -> Moved {
+  var moved = Moved { at: from, first_contact: @first_contact(sprite, from, offset) }
+  for side in steps_of(offset) {
+    if not @overlaps(sprite, beside(moved.at, side)) {
+      moved.at = beside(moved.at, side)
+    } else if side is :left | :right {
+      moved.blocked_x = true
+    } else {
+      moved.blocked_y = true
+    }
+  }
+
+  moved
 }

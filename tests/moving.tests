@@ -1,0 +1,80 @@
+import pixelmask { Buried, Contact, Mask, Moved, Offset, Point, Terrain }
+import random
+
+import ./scenes { any_landscape, any_offset, any_place, any_sprite }
+
+const dot = Mask.rectangle(1, 1)
+const fastest = 1 << 31
+
+test "a body in open space goes the whole way" {
+  terrain = Terrain.new(Mask.empty(10, 10))
+  moved = terrain.move(dot, Point { x: 1, y: 2 }, Offset { x: -fastest, y: 7 })
+  expect moved == Moved { at: Point { x: 1 - fastest, y: 9 } }
+}
+
+test "a body that hits a wall slides along it" {
+  terrain = Terrain.new(Mask.of_pixels(10, 20, (x, _) => x == 5))
+  expect terrain.move(Mask.rectangle(2, 2), Point { x: 0, y: 0 }, Offset { x: 10, y: 10 })
+    == Moved {
+      at: Point { x: 3, y: 10 },
+      first_contact: Contact { at: Point { x: 3, y: 3 }, side: :right },
+      blocked_x: true,
+    }
+}
+
+test "a body slides into a corner and stays there, at any speed" {
+  terrain = Terrain.new(Mask.of_pixels(50, 50, (x, y) => x == 49 or y == 49))
+  offset = Offset { x: each(100, fastest - 1), y: each(100, fastest) }
+  moved = terrain.move(dot, Point { x: 0, y: 0 }, offset)
+  expect moved.at == Point { x: 48, y: 48 } and moved.blocked_x and moved.blocked_y
+}
+
+test "a body that slides off the end of a floor carries on" {
+  terrain = Terrain.new(Mask.rectangle(5, 1))
+  moved = terrain.move(dot, Point { x: 0, y: -1 }, Offset { x: fastest, y: fastest })
+  expect moved.at == Point { x: fastest, y: fastest - 5 }
+}
+
+// The fence is a diamond whose pixels only touch at their corners, cut by four straight sides.
+fn fence_distance(x: Int, y: Int) -> Int {
+  (across, down) = ((x - 70).abs(), (y - 70).abs())
+  max(across + down, max(across, down) + 12)
+}
+
+test "no move gets through a fence one pixel thick" (seed: u32, offsets: List<Offset>) {
+  var rng = random.new(seed)
+  terrain = Terrain.new(Mask.of_pixels(110, 110, (x, y) => fence_distance(x, y) == 40))
+  sprite = Mask.disc(1 + rng.below(6))
+  starts_inside = rng.chance(0.7)
+  var at = if starts_inside { Point { x: 70, y: 70 } } else { Point { x: 20, y: 30 } }
+  for offset in offsets + List.filled_by(10, _ => any_offset(edit rng)) {
+    at = terrain.move(sprite, at, offset).at
+    expect not terrain.overlaps(sprite, at)
+    middle = sprite.width / 2
+    expect (fence_distance(at.x + middle, at.y + middle) < 40) == starts_inside
+  }
+}
+
+test "moves agree with the plain version, while the ground changes" (seed: u32) {
+  var rng = random.new(seed)
+  var plain = any_landscape(edit rng)
+  var terrain = Terrain.new(plain.mask())
+  for _ in 0..8 {
+    sprite = any_sprite(edit rng)
+    mask = sprite.mask()
+    var at = any_place(edit rng, plain, sprite)
+    if plain.overlaps(sprite, at) {
+      expect terrain.move(mask, at, any_offset(edit rng)) fails Buried {}
+      expect terrain.carve(mask, at) == plain.paint(sprite, at, solid: false)
+    }
+
+    for _ in 0..4 {
+      offset = any_offset(edit rng)
+      moved = terrain.move(mask, at, offset)
+      expect moved == plain.move(sprite, at, offset)
+      at = moved.at
+    }
+
+    expect terrain.fill(mask, at) == plain.paint(sprite, at, solid: true)
+  }
+}
