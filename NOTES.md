@@ -13,3 +13,8 @@
 4. Only real ground stops a body, and ground stops it from the moment that it's added.
 5. A body never steps up a ledge that's higher than it was allowed.
 6. No speed makes a move hang the frame.
+
+## Other rules
+- A step that meets a corner exactly goes sideways first.
+- A body only climbs while it's standing on something, so a jump isn't lengthened by a ledge.
+- Climbing doesn't use up any of a move, so a body crosses a slope as fast as it crosses a floor.

@@ -36,8 +36,10 @@ pub data Moved {
 }
 
 // Moves a body as far as it can go. A step that's blocked is left out and the rest are still taken,
-// so the body slides along walls, floors and ceilings.
-pub fn Terrain.move(self, sprite: Mask, from: Point, offset: Offset) -> Moved fails Buried {
+// so the body slides along walls, floors and ceilings. Where it walks into a ledge or a slope that
+// its gait allows, it climbs instead.
+pub fn Terrain.move(self, sprite: Mask, from: Point, offset: Offset, gait: Gait = Gait {}) -> Moved
+    fails Buried {
   tested claim fails == @overlaps(sprite, from)
   tested claim if succeeds { not @overlaps(sprite, result.at) }
 
@@ -46,6 +48,11 @@ pub fn Terrain.move(self, sprite: Mask, from: Point, offset: Offset) -> Moved fa
   var last_stop: Point? = none
   while sweep.until_blocked(self, sprite) is some(side) {
     if moved.first_contact is none { moved.first_contact = Contact { at: sweep.at, side } }
+    if side.is_sideways() and @climb(sprite, sweep.at, side, gait) is some(top) {
+      sweep.at = top
+      continue
+    }
+
     if side.is_sideways() { moved.blocked_x = true } else { moved.blocked_y = true }
 
     // Until the body moves, more steps that way would be blocked too. So a second stop in the same

@@ -12,6 +12,8 @@ pub type Contact = terrain.Contact
 pub type Direction = geometry.Direction
 pub type Distance = geometry.Distance
 pub type Extent = mask.Extent
+pub type Gait = terrain.Gait
+pub type Grade = terrain.Grade
 pub type Mask = mask.Mask
 pub type Moved = terrain.Moved
 pub type Offset = geometry.Offset

@@ -1,9 +1,9 @@
 // Ground that can be carved and filled. Everything beyond its edges is empty.
 
-part moving
+part climbing, moving
 
 import ./geometry { Area, Direction, Offset, Point }
-import ./mask { Mask }
+import ./mask { Extent, Mask }
 import ./summary { Summary }
 import ./sweep { Sweep }
 

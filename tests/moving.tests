@@ -1,7 +1,7 @@
 import pixelmask { Buried, Contact, Mask, Moved, Offset, Point, Terrain }
 import random
 
-import ./scenes { any_landscape, any_offset, any_place, any_sprite }
+import ./scenes { any_gait, any_landscape, any_offset, any_place, any_sprite }
 
 const dot = Mask.rectangle(1, 1)
 const fastest = 1 << 31
@@ -48,7 +48,7 @@ test "no move gets through a fence one pixel thick" (seed: u32, offsets: List<Of
   starts_inside = rng.chance(0.7)
   var at = if starts_inside { Point { x: 70, y: 70 } } else { Point { x: 20, y: 30 } }
   for offset in offsets + List.filled_by(10, _ => any_offset(edit rng)) {
-    at = terrain.move(sprite, at, offset).at
+    at = terrain.move(sprite, at, offset, any_gait(edit rng)).at
     expect not terrain.overlaps(sprite, at)
     middle = sprite.width / 2
     expect (fence_distance(at.x + middle, at.y + middle) < 40) == starts_inside
@@ -70,8 +70,9 @@ test "moves agree with the plain version, while the ground changes" (seed: u32) 
 
     for _ in 0..4 {
       offset = any_offset(edit rng)
-      moved = terrain.move(mask, at, offset)
-      expect moved == plain.move(sprite, at, offset)
+      gait = any_gait(edit rng)
+      moved = terrain.move(mask, at, offset, gait)
+      expect moved == plain.move(sprite, at, offset, gait)
       at = moved.at
     }
 

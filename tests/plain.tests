@@ -1,7 +1,7 @@
 // A slow and obvious version of the package, which looks at one pixel at a time. It shares none of
 // the package's logic, and the other tests compare the two.
 
-import pixelmask { Contact, Direction, Mask, Moved, Offset, Point }
+import pixelmask { Contact, Direction, Gait, Mask, Moved, Offset, Point }
 
 pub data Grid { width: Size, height: Size, cells: List<Bool> }
 
@@ -76,11 +76,28 @@ pub fn Grid.first_contact(self, sprite: Grid, from: Point, offset: Offset) -> Co
   none
 }
 
-pub fn Grid.move(self, sprite: Grid, from: Point, offset: Offset) -> Moved {
+// Walks forward for as long as it takes to even out the slope, and returns the first place on the
+// way.
+fn Grid.climbed(self, sprite: Grid, from: Point, side: Direction, gait: Gait) -> Point? {
+  if not @overlaps(sprite, beside(from, :down)) { return none }
+  var at = from, places = List<Point>()
+  loop {
+    goes_forward = not @overlaps(sprite, beside(at, side))
+    at = beside(at, if goes_forward { side } else { :up })
+    rise = from.y - at.y
+    if @overlaps(sprite, at) or rise > gait.max_step { return none }
+    if goes_forward { places.push(at) }
+    if goes_forward and rise * 100 <= places.size * gait.max_grade { return places[0] }
+  }
+}
+
+pub fn Grid.move(self, sprite: Grid, from: Point, offset: Offset, gait: Gait) -> Moved {
   var moved = Moved { at: from, first_contact: @first_contact(sprite, from, offset) }
   for side in steps_of(offset) {
     if not @overlaps(sprite, beside(moved.at, side)) {
       moved.at = beside(moved.at, side)
+    } else if side is :left | :right and @climbed(sprite, moved.at, side, gait) is some(top) {
+      moved.at = top
     } else if side is :left | :right {
       moved.blocked_x = true
     } else {

@@ -1,6 +1,6 @@
 // Makes terrain and sprites for the tests.
 
-import pixelmask { Offset, Point }
+import pixelmask { Gait, Offset, Point }
 import random { Rng }
 
 import ./plain { Grid }
@@ -63,4 +63,8 @@ pub fn any_offset(edit rng: Rng) -> Offset {
 fn any_distance(edit rng: Rng) -> Int {
   most = [0, 3, 20, 150][rng.below(4)]
   rng.below(2 * most + 1) - most
+}
+
+pub fn any_gait(edit rng: Rng) -> Gait {
+  Gait { max_step: [0, 1, 3, 5, 12][rng.below(5)], max_grade: [30, 100, 150, 1000][rng.below(4)] }
 }

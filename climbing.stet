@@ -1,0 +1,45 @@
+// Which ledges and slopes a body can get up.
+
+part of terrain
+
+// A slope's rise for each 100 pixels across, so 100 is 45 degrees.
+pub type Grade = Int where 1 <= it <= 1 << 31
+
+// A body steps up a ledge of at most `max_step` pixels, and walks up a slope of at most
+// `max_grade`. A slope is made of small ledges, so a body with a `max_step` of 0 climbs nothing.
+pub data Gait { max_step: Extent = 0, max_grade: Grade = 100 }
+
+fn Gait.is_too_steep(self, rise: Int, run: Int) -> Bool { 100 * rise > @max_grade * run }
+
+// Returns where a body that's blocked toward `side` ends up if it climbs, or none if it can't.
+//
+// A cliff is made of small ledges too. To tell the two apart, this walks on from the top of the
+// ledge until the average slope is gentle enough, and gives up if the body would rise more than
+// `max_step` before then.
+fn Terrain.climb(self, sprite: Mask, at: Point, side: Direction, gait: Gait) -> Point? {
+  if gait.max_step == 0 or not @overlaps(sprite, at.toward(:down)) { return none }
+
+  highest = at.y - gait.max_step
+  top = try @step_up(sprite, at, side, highest)
+  var ahead = top, run = 1
+  while gait.is_too_steep(at.y - ahead.y, run) {
+    next = ahead.toward(side)
+    ahead = if @overlaps(sprite, next) { try @step_up(sprite, ahead, side, highest) } else { next }
+    run += 1
+  }
+
+  top
+}
+
+// Lifts a body until it can go one pixel toward `side`, and returns where that puts it. Each pixel
+// of the lift is tested, so that it can't rise through a thin ceiling.
+fn Terrain.step_up(self, sprite: Mask, at: Point, side: Direction, highest: Int) -> Point? {
+  var lifted = at
+  while lifted.y > highest {
+    lifted = lifted.toward(:up)
+    if @overlaps(sprite, lifted) { return none }
+    if not @overlaps(sprite, lifted.toward(side)) { return lifted.toward(side) }
+  }
+
+  none
+}

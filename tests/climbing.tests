@@ -1,0 +1,63 @@
+import pixelmask { Gait, Mask, Offset, Point, Terrain }
+
+const body = Mask.rectangle(3, 5)
+const start = Point { x: 0, y: 95 }
+const walk = Offset { x: 30, y: 0 }
+
+// The ground is level for 10 pixels, and then has these heights.
+fn hill(height_at: fn(Int) -> Int) -> Terrain {
+  Terrain.new(
+    Mask.of_pixels(60, 101, (x, y) => y >= 100 - if x < 10 { 0 } else { height_at(x - 10) })
+  )
+}
+
+test "a ledge is climbed exactly when it's low enough" {
+  (height, max_step) = (each(1..7), each(0..7))
+  moved = hill(_ => height).move(body, start, walk, Gait { max_step })
+  expect moved.at
+    == if height <= max_step { Point { x: 30, y: 95 - height } } else { Point { x: 7, y: 95 } }
+  expect moved.blocked_x == (height > max_step)
+  expect moved.first_contact?.at == Point { x: 7, y: 95 }
+}
+
+test "a slope is climbed exactly when it's gentle enough" {
+  (grade, max_grade) = (each(25, 50, 75, 100, 150, 200, 300), each(25, 50, 100, 150, 300))
+  slope = hill(x => (x + 1) * grade / 100)
+  moved = slope.move(body, start, walk, Gait { max_step: 4, max_grade })
+  expect moved.blocked_x == (grade > max_grade)
+  expect if grade <= max_grade {
+    moved.at == Point { x: 30, y: 95 - 23 * grade / 100 }
+  } else {
+    moved.at.y >= 94
+  }
+}
+
+test "a body walks right up to a wall at the top of a slope" {
+  moved = hill(x => if x < 5 { x + 1 } else { 50 }).move(body, start, walk, Gait { max_step: 4 })
+  expect moved.at == Point { x: 12, y: 90 }
+}
+
+test "a body in the air doesn't climb" {
+  moved = hill(_ => 2).move(body, Point { x: 0, y: 94 }, walk, Gait { max_step: 4 })
+  expect moved.at == Point { x: 7, y: 94 }
+}
+
+test "a body doesn't step up through a thin ceiling" {
+  picture = """
+    ....
+    ####
+    ..#.
+    ####
+    """
+  terrain = Terrain.new(Mask.parse(picture))
+  moved = terrain.move(Mask.rectangle(1, 1), Point { x: 0, y: 2 }, walk, Gait { max_step: 9 })
+  expect moved.at == Point { x: 1, y: 2 }
+}
+
+test "a body climbs a tunnel that's only just tall enough, in either direction" {
+  sign = each(-1, 1)
+  terrain = Terrain.new(Mask.of_pixels(41, 30, (x, y) => not (20 <= y + (x - 20).abs() <= 21)))
+  offset = Offset { x: 15 * sign, y: 0 }
+  moved = terrain.move(Mask.rectangle(1, 1), Point { x: 20, y: 21 }, offset, Gait { max_step: 4 })
+  expect moved.at == Point { x: 20 + 15 * sign, y: 6 }
+}
