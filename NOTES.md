@@ -18,3 +18,5 @@
 - A step that meets a corner exactly goes sideways first.
 - A body only climbs while it's standing on something, so a jump isn't lengthened by a ledge.
 - Climbing doesn't use up any of a move, so a body crosses a slope as fast as it crosses a floor.
+- A body that slips moves sideways even if its move was straight down, or toward the wall.
+- A body that moves straight up, or level, stops at a slanted ceiling.

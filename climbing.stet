@@ -1,4 +1,4 @@
-// Which ledges and slopes a body can get up.
+// Which ledges and slopes a body can get up, and which it slips down.
 
 part of terrain
 
@@ -10,6 +10,15 @@ pub type Grade = Int where 1 <= it <= 1 << 31
 pub data Gait { max_step: Extent = 0, max_grade: Grade = 100 }
 
 fn Gait.is_too_steep(self, rise: Int, run: Int) -> Bool { 100 * rise > @max_grade * run }
+
+// Returns where a body ends up if it can get around the ground that blocks its step toward `side`.
+fn Terrain.detour(self, sprite: Mask, at: Point, side: Direction, gait: Gait) -> Point? {
+  match side {
+    :left | :right => @climb(sprite, at, side, gait)
+    :down => @slip(sprite, at, gait)
+    :up => none
+  }
+}
 
 // Returns where a body that's blocked toward `side` ends up if it climbs, or none if it can't.
 //
@@ -42,4 +51,23 @@ fn Terrain.step_up(self, sprite: Mask, at: Point, side: Direction, highest: Int)
   }
 
   none
+}
+
+// A wall that leans has tiny shelves, which would catch a falling body. So a body slips off if the
+// ground is too steep on both sides of it, rising on one and dropping on the other. Returns where
+// it is after one step outward and one down.
+//
+// A body never slips from a place that it climbed to, so a move can't go around in circles.
+fn Terrain.slip(self, sprite: Mask, at: Point, gait: Gait) -> Point? {
+  wall_on_left = @overlaps(sprite, at.toward(:left))
+  if wall_on_left == @overlaps(sprite, at.toward(:right)) { return none }
+
+  wall: Direction = if wall_on_left { :left } else { :right }
+  outward = at.toward(if wall_on_left { :right } else { :left })
+  if @overlaps(sprite, outward.toward(:down)) { return none }
+
+  var fall = Sweep.new(outward, Offset { x: 0, y: gait.max_grade / 100 + 1 })
+  if fall.until_blocked(self, sprite) is not none { return none }
+  if @climb(sprite, at, wall, gait) is not none { return none }
+  outward.toward(:down)
 }

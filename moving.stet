@@ -36,8 +36,8 @@ pub data Moved {
 }
 
 // Moves a body as far as it can go. A step that's blocked is left out and the rest are still taken,
-// so the body slides along walls, floors and ceilings. Where it walks into a ledge or a slope that
-// its gait allows, it climbs instead.
+// so the body slides along walls, floors and ceilings. It climbs the ledges and slopes that its
+// gait allows, and if it's falling, it slips down the slopes that are steeper.
 pub fn Terrain.move(self, sprite: Mask, from: Point, offset: Offset, gait: Gait = Gait {}) -> Moved
     fails Buried {
   tested claim fails == @overlaps(sprite, from)
@@ -48,8 +48,8 @@ pub fn Terrain.move(self, sprite: Mask, from: Point, offset: Offset, gait: Gait 
   var last_stop: Point? = none
   while sweep.until_blocked(self, sprite) is some(side) {
     if moved.first_contact is none { moved.first_contact = Contact { at: sweep.at, side } }
-    if side.is_sideways() and @climb(sprite, sweep.at, side, gait) is some(top) {
-      sweep.at = top
+    if @detour(sprite, sweep.at, side, gait) is some(place) {
+      sweep.at = place
       continue
     }
 

@@ -20,11 +20,17 @@ internal type Sweep {
   steps_to_test: Int = 0,
 }
 
+// The body has to be clear at `from`.
+internal fn Sweep.new(from: Point, offset: Offset) -> Sweep {
+  Sweep { at: from, line: Line.new(offset) }
+}
+
+// Is like `new`, for a body that may not be clear.
 internal fn Sweep.start(terrain: Terrain, sprite: Mask, from: Point, offset: Offset) -> Sweep {
   require -max_coordinate <= from.x <= max_coordinate, -max_coordinate <= from.y <= max_coordinate
 
   // A leap's area includes its start, so most bodies in open space need no exact test at all.
-  var sweep = Sweep { at: from, line: Line.new(offset) }
+  var sweep = Sweep.new(from, offset)
   is_clear = sweep.line.steps_left > 0 and sweep.try_leap(terrain, sprite)
   if not is_clear and terrain.overlaps(sprite, from) { fail Buried {} }
   sweep

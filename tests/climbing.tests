@@ -1,4 +1,7 @@
 import pixelmask { Gait, Mask, Offset, Point, Terrain }
+import random
+
+import ./scenes { any_gait, any_landscape, any_place, any_sprite }
 
 const body = Mask.rectangle(3, 5)
 const start = Point { x: 0, y: 95 }
@@ -60,4 +63,58 @@ test "a body climbs a tunnel that's only just tall enough, in either direction" 
   offset = Offset { x: 15 * sign, y: 0 }
   moved = terrain.move(Mask.rectangle(1, 1), Point { x: 20, y: 21 }, offset, Gait { max_step: 4 })
   expect moved.at == Point { x: 20 + 15 * sign, y: 6 }
+}
+
+test "a falling body slips to the foot of a cliff, even if it's pushing into it" {
+  cliff = hill(x => (x + 1) * 3)
+  offset = Offset { x: each(0, 10), y: 200 }
+  moved = cliff.move(body, Point { x: 25, y: 0 }, offset, Gait { max_step: 4 })
+  expect moved.at == Point { x: 7, y: 95 }
+}
+
+test "a body rests on a slope that it could climb" {
+  grade = each(50, 100, 150, 300)
+  slope = hill(x => (x + 1) * grade / 100)
+  gait = Gait { max_step: 4, max_grade: grade }
+  moved = slope.move(body, Point { x: each(20, 21), y: 0 }, Offset { x: 0, y: 200 }, gait)
+  expect moved.at == moved.first_contact?.at
+}
+
+test "a body rests on the very edge of a cliff" {
+  moved = hill(_ => 50).move(body, Point { x: 8, y: 0 }, Offset { x: 0, y: 200 })
+  expect moved.at == Point { x: 8, y: 45 }
+}
+
+test "a body that has climbed doesn't slip back" (seed: u32) {
+  var rng = random.new(seed)
+  plain = any_landscape(edit rng)
+  terrain = Terrain.new(plain.mask())
+  sprite = any_sprite(edit rng).mask()
+  gait = any_gait(edit rng)
+  for x in 0..plain.width {
+    landed = terrain.move(sprite, Point { x, y: -20 }, Offset { x: 0, y: 200 }, gait).at
+    stepped = terrain.move(sprite, landed, Offset { x: 2 * rng.below(2) - 1, y: 0 }, gait).at
+    expect landed.y - stepped.y <= gait.max_step
+    if stepped.y < landed.y {
+      expect terrain.move(sprite, stepped, Offset { x: 0, y: 9 }, gait).at == stepped
+    }
+  }
+}
+
+// A move that climbed and slipped in a circle would run out of time here.
+test "the fastest moves end, and end clear" (seed: u32, offset: Offset, gait: Gait) {
+  var rng = random.new(seed)
+  plain = any_landscape(edit rng)
+  terrain = Terrain.new(plain.mask())
+  for _ in 0..10 {
+    sprite = any_sprite(edit rng)
+    from = any_place(edit rng, plain, sprite)
+    if plain.overlaps(sprite, from) { continue }
+    steep = Offset { x: rng.below(1 << 32) - (1 << 31), y: 1 << 31 }
+    expect not plain.overlaps(sprite, terrain.move(sprite.mask(), from, offset, gait).at)
+    expect not plain.overlaps(
+      sprite,
+      terrain.move(sprite.mask(), from, steep, any_gait(edit rng)).at,
+    )
+  }
 }

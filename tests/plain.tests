@@ -91,6 +91,22 @@ fn Grid.climbed(self, sprite: Grid, from: Point, side: Direction, gait: Gait) ->
   }
 }
 
+fn Grid.slipped(self, sprite: Grid, at: Point, gait: Gait) -> Point? {
+  for (wall, x) in [(Direction.left, at.x + 1), (Direction.right, at.x - 1)] {
+    if not @overlaps(sprite, beside(at, wall)) or @climbed(sprite, at, wall, gait) is not none {
+      continue
+    }
+
+    var drop = 0
+    while not @overlaps(sprite, Point { x, y: at.y + drop }) {
+      if drop * 100 > gait.max_grade { return Point { x, y: at.y + 1 } }
+      drop += 1
+    }
+  }
+
+  none
+}
+
 pub fn Grid.move(self, sprite: Grid, from: Point, offset: Offset, gait: Gait) -> Moved {
   var moved = Moved { at: from, first_contact: @first_contact(sprite, from, offset) }
   for side in steps_of(offset) {
@@ -98,6 +114,8 @@ pub fn Grid.move(self, sprite: Grid, from: Point, offset: Offset, gait: Gait) ->
       moved.at = beside(moved.at, side)
     } else if side is :left | :right and @climbed(sprite, moved.at, side, gait) is some(top) {
       moved.at = top
+    } else if side is :down and @slipped(sprite, moved.at, gait) is some(lower) {
+      moved.at = lower
     } else if side is :left | :right {
       moved.blocked_x = true
     } else {
