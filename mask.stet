@@ -113,6 +113,20 @@ pub fn Mask.overlaps(self, other: Mask, at: Point) -> Bool {
   false
 }
 
+// Visits each solid pixel of this mask that a solid pixel of `other` lands on.
+internal fn Mask.each_overlap(self, other: Mask, at: Point, visit: fn(Point)) {
+  area = @area_under(at, other.width, other.height) else return
+  for strip in area.left >> 6..=(area.right - 1) >> 6 {
+    for y in area.top..area.bottom {
+      var shared = @words[strip * @stride + y] & other.bits_over(at, strip, y)
+      while shared != 0 {
+        visit(Point { x: 64 * strip + shared.trailing_zeros(), y })
+        shared &= shared - 1
+      }
+    }
+  }
+}
+
 // Makes the pixels under a brush solid or empty, and returns how many of them changed.
 internal fn Mask.paint(edit self, brush: Mask, at: Point, solid: Bool) -> Size {
   area = @area_under(at, brush.width, brush.height) else return 0

@@ -4,6 +4,7 @@ pub module
 
 import ./geometry
 import ./mask
+import ./normal
 import ./terrain
 
 pub type BadPicture = mask.BadPicture
@@ -16,6 +17,8 @@ pub type Gait = terrain.Gait
 pub type Grade = terrain.Grade
 pub type Mask = mask.Mask
 pub type Moved = terrain.Moved
+pub type Normal = normal.Normal
 pub type Offset = geometry.Offset
 pub type Point = geometry.Point
+pub type Surface = terrain.Surface
 pub type Terrain = terrain.Terrain

@@ -1,9 +1,10 @@
 // Ground that can be carved and filled. Everything beyond its edges is empty.
 
-part climbing, moving
+part climbing, moving, surface
 
 import ./geometry { Area, Direction, Offset, Point }
 import ./mask { Extent, Mask }
+import ./normal { Normal }
 import ./summary { Summary }
 import ./sweep { Sweep }
 

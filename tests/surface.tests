@@ -1,0 +1,88 @@
+import pixelmask { Buried, Direction, Mask, Normal, Offset, Point, Surface, Terrain }
+import random
+
+import ./scenes { any_landscape, any_offset, any_place, any_sprite }
+
+const dot = Mask.rectangle(1, 1)
+
+test "a flat foot touches level ground at its middle, even beside a wall" {
+  terrain = Terrain.new(Mask.of_pixels(100, 30, (x, y) => y >= 20 or x < 58))
+  foot = Mask.rectangle(13, 13)
+  at = Point { x: 58, y: 7 }
+  expect terrain.surface(foot, at, :down)
+    == Surface { pixel: Point { x: 64, y: 20 }, normal: Normal { x: 0.0, y: -1.0 } }
+  expect terrain.surface(foot, at, :left)
+    == Surface { pixel: Point { x: 57, y: 13 }, normal: Normal { x: 1.0, y: 0.0 } }
+  expect terrain.surface(foot, at, :up) is none
+  expect terrain.surface(foot, Point { x: 0, y: 0 }, :down) fails Buried {}
+}
+
+expect Normal { x: 0.0, y: -1.0 }.slope_degrees() == 0.0
+expect Normal { x: -1.0, y: 0.0 }.slope_degrees() == 90.0
+expect Normal { x: 0.0, y: 1.0 }.slope_degrees() == 180.0
+
+test "open air and deep rock face no way" {
+  terrain = Terrain.new(Mask.rectangle(30, 30))
+  expect terrain.normal_at(Point { x: each(Int.min_value(), -6, 15, 35, Int.max_value()), y: 15 })
+    is none
+  expect terrain.normal_at(Point { x: -5, y: 15 }) == Normal { x: -1.0, y: 0.0 }
+}
+
+test "a floor faces up, though there's more rock in the ceiling" {
+  terrain = Terrain.new(Mask.of_pixels(21, 12, (_, y) => y != 10))
+  expect terrain.surface(dot, Point { x: 10, y: 10 }, :down)?.normal == Normal { x: 0.0, y: -1.0 }
+}
+
+// Shoots at a straight surface that faces each way in turn, and returns the worst error in degrees.
+fn worst_error(sprite: Mask, is_thin: Bool) -> F64 {
+  var worst = 0.0
+  for degrees in 0..360 {
+    (x, y) = (F64(degrees).to_radians().cos(), F64(degrees).to_radians().sin())
+    thickness = if is_thin { max(x.abs(), y.abs()) } else { 99.0 }
+    terrain = Terrain.new(Mask.of_pixels(32, 32, (column, row) => {
+      -thickness < F64(column - 16) * x + F64(row - 16) * y - 0.3 <= 0.0
+    }))
+
+    offset = Offset {
+      x: (-20.0 * x).to_int_clamped(-20, 20),
+      y: (-20.0 * y).to_int_clamped(-20, 20),
+    }
+
+    from = Point { x: 16 - sprite.width / 2 - offset.x, y: 16 - sprite.height / 2 - offset.y }
+    through = Offset { x: 2 * offset.x, y: 2 * offset.y }
+    contact = terrain.first_contact(sprite, from, through) else panic("the shot missed")
+    normal = terrain.surface(sprite, contact.at, contact.side)?.normal else panic("no surface")
+    error = (normal.x * y - normal.y * x).abs().atan2(normal.x * x + normal.y * y)
+    worst = max(worst, error.to_degrees())
+  }
+
+  worst
+}
+
+test "the normal of a straight surface is close to the true one" {
+  sprite = Mask.disc(each(1, 6))
+  expect worst_error(sprite, is_thin: false) < 6.0
+  expect worst_error(sprite, is_thin: true) < 12.0
+}
+
+test "a contact's surface is ground that the body touches, and faces the body" (seed: u32) {
+  var rng = random.new(seed)
+  plain = any_landscape(edit rng)
+  terrain = Terrain.new(plain.mask())
+  for _ in 0..20 {
+    sprite = any_sprite(edit rng)
+    from = any_place(edit rng, plain, sprite)
+    if plain.overlaps(sprite, from) { continue }
+    at = terrain.move(sprite.mask(), from, any_offset(edit rng)).at
+    for side in Direction.all {
+      next = at.toward(side)
+      found = terrain.surface(sprite.mask(), at, side)
+      expect (found is not none) == plain.overlaps(sprite, next)
+      Surface { pixel, normal } = found else continue
+      expect plain.is_solid(pixel.x, pixel.y)
+        and sprite.is_solid(pixel.x - next.x, pixel.y - next.y)
+      expect normal.x * F64(side.x) + normal.y * F64(side.y) < 0.0
+      expect (normal.x * normal.x + normal.y * normal.y - 1.0).abs() < 1e-12
+    }
+  }
+}
