@@ -1,5 +1,6 @@
 // A picture with one bit for each pixel. It serves as a sprite, as a brush and as the ground.
 
+import hint
 import ./geometry { Area, Point }
 
 // A width or a height. The limit leaves room to multiply two of them in an Int.
@@ -102,7 +103,27 @@ pub fn Mask.row_bits(self, x: Int, y: Int) -> u64 {
 pub fn Mask.solid_count(self) -> Size { @words.sum(word => word.count_ones()) }
 
 // Says whether any solid pixel of `other`, placed at `at` on this mask, lands on a solid pixel.
-pub fn Mask.overlaps(self, other: Mask, at: Point) -> Bool {
+pub simd fn Mask.overlaps(self, other: Mask, at: Point) -> Bool {
+  is_inside = 0 <= at.x <= @width - other.width and 0 <= at.y <= @stride - other.stride
+  if not is_inside { return @overlaps_at_edge(other, at) }
+
+  // Each strip of `other` lies over two strips here. If it's narrow enough to lie over just one,
+  // that one is read twice, and the extra pixels only meet its padding.
+  for strip in 0..other.strips() {
+    left = ((at.x >> 6) + strip) * @stride + at.y
+    right = ((at.x + min(64 * (strip + 1), other.width) - 1) >> 6) * @stride + at.y
+    rows = other.words[strip * other.stride..][..other.stride]
+    left_rows = @words[left..left + rows.size]
+    right_rows = @words[right..right + rows.size]
+    if strip_overlaps(rows, left_rows, right_rows, at.x & 63) { return true }
+  }
+
+  false
+}
+
+// This is slower, since it clips each row. It's kept out of line so that `overlaps` stays small.
+fn Mask.overlaps_at_edge(self, other: Mask, at: Point) -> Bool {
+  hint.no_inline()
   area = @area_under(at, other.width, other.height) else return false
   for strip in area.left >> 6..=(area.right - 1) >> 6 {
     for y in area.top..area.bottom {
@@ -217,6 +238,24 @@ fn straddle(left: u64, right: u64, shift: BitIndex) -> u64 {
 
   // The right word is shifted in two goes, since a shift by 64 isn't allowed.
   (left >> shift) | ((right <<% 1) <<% (63 - shift))
+}
+
+// Tests the rows of a strip against the two strips that it straddles, a band at a time in vectors.
+inline fn strip_overlaps(rows: [u64], left: [u64], right: [u64], shift: BitIndex) -> Bool {
+  require rows.size % band_rows == 0, left.size == rows.size, right.size == rows.size
+
+  var shared = [u64(0); 4], y = 0
+  while y + band_rows <= rows.size {
+    for k in 0..4 {
+      (upper, lower) = (y + k, y + k + 4)
+      shared[k] |= rows[upper] & straddle(left[upper], right[upper], shift)
+      shared[k] |= rows[lower] & straddle(left[lower], right[lower], shift)
+    }
+
+    y += band_rows
+  }
+
+  shared[0] | shared[1] | shared[2] | shared[3] != 0
 }
 
 // Returns a word with just the bits from `first` to `last` set.

@@ -8,7 +8,7 @@ import ./mask { Mask }
 import ./terrain { Buried, Terrain }
 
 // Near the ground, this many steps are tested before another leap is tried.
-const careful_steps = 8
+const careful_steps = 16
 
 // A body can't start any farther from the origin, or its move could overflow.
 const max_coordinate = 1 << 62

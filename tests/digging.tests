@@ -45,3 +45,17 @@ test "overlaps, carving and filling agree with the plain version" (seed: u32) {
 
   expect terrain.ground == plain.mask()
 }
+
+test "one shared pixel is found wherever it is in a sprite, however the words line up" {
+  (width, height) = (each(1, 40, 64, 65, 130), 9)
+  terrain = Terrain.new(Mask.of_pixels(192, 24, (x, y) => x == 128 and y == 8))
+  whole = Mask.rectangle(width, height)
+  for x in 127 - width..=129 {
+    for y in [-1, 0, 3, 4, 8, 9] {
+      at = Point { x, y }
+      expect terrain.overlaps(whole, at) == (x <= 128 < x + width and y <= 8 < y + height)
+      holed = Mask.of_pixels(width, height, (column, row) => x + column != 128 or y + row != 8)
+      expect not terrain.overlaps(holed, at)
+    }
+  }
+}
