@@ -1,0 +1,83 @@
+// Checks the rules at the size of a large game, where every level of the summary is in use. 5,000
+// bodies each have a room whose walls are one pixel thick, and are thrown around at any speed while
+// rubble is added and dug away.
+
+import pixelmask { Gait, Mask, Offset, Point, Terrain }
+import random { Rng }
+
+const room_size = 150
+const columns = 100
+const rows = 50
+const frames = 20
+
+data Body { room: Point, at: Point }
+
+fn ensure(holds: Bool, rule: Str) {
+  if not holds { panic("broken rule: {rule}") }
+}
+
+fn any_distance(edit rng: Rng) -> Int {
+  most = 1 << rng.below(32)
+  rng.below(2 * most + 1) - most
+}
+
+fn is_clear(ground: Mask, sprite: Mask, at: Point) -> Bool {
+  for y in 0..sprite.height {
+    for x in 0..sprite.width {
+      if sprite.is_solid(x, y) and ground.is_solid(at.x + x, at.y + y) { return false }
+    }
+  }
+
+  true
+}
+
+fn throw(edit body: Body, terrain: Terrain, edit rng: Rng, sprite: Mask) {
+  offset = Offset { x: any_distance(edit rng), y: any_distance(edit rng) }
+  body.at = terrain.move(sprite, body.at, offset, Gait { max_step: rng.below(9) }).at
+  ensure(is_clear(terrain.ground, sprite, body.at), "a body ends clear")
+  ensure(0 < body.at.x - body.room.x < room_size, "a body stays between its walls")
+  ensure(0 < body.at.y - body.room.y < room_size, "a body stays between its floor and ceiling")
+}
+
+fn main() {
+  var terrain = Terrain.new(Mask.empty(columns * room_size + 1, rows * room_size + 1))
+  var solid = 0, rng = random.new(7)
+  wall = Mask.rectangle(1, terrain.ground.height)
+  floor = Mask.rectangle(terrain.ground.width, 1)
+  for x in 0..=columns {
+    solid += terrain.fill(wall, Point { x: x * room_size, y: 0 })
+  }
+
+  for y in 0..=rows {
+    solid += terrain.fill(floor, Point { x: 0, y: y * room_size })
+  }
+
+  var bodies = List.filled_by(columns * rows, i => {
+    room = Point { x: i % columns * room_size, y: i / columns * room_size }
+    Body { room, at: Point { x: room.x + 70, y: room.y + 70 } }
+  })
+
+  (sprite, rubble) = (Mask.disc(7), Mask.disc(30))
+  for _ in 0..frames {
+    for edit body in bodies {
+      room_left = room_size - rubble.width
+      spot = Point {
+        x: body.room.x + 1 + rng.below(room_left),
+        y: body.room.y + 1 + rng.below(room_left),
+      }
+
+      solid += if rng.chance(0.4) {
+        terrain.fill(rubble, spot)
+      } else {
+        -terrain.carve(rubble, spot)
+      }
+
+      solid -= terrain.carve(sprite, body.at)
+      throw(edit body, terrain, edit rng, sprite)
+    }
+
+    ensure(solid == terrain.ground.solid_count(), "every changed pixel is counted")
+  }
+
+  Console.print("{frames * bodies.size} moves kept the rules")
+}
