@@ -1,6 +1,5 @@
 // A picture with one bit for each pixel. It serves as a sprite, as a brush and as the ground.
 
-import hint
 import ./geometry { Area, Point }
 
 // A width or a height. The limit leaves room to multiply two of them in an Int.
@@ -121,9 +120,8 @@ pub simd fn Mask.overlaps(self, other: Mask, at: Point) -> Bool {
   false
 }
 
-// This is slower, since it clips each row. It's kept out of line so that `overlaps` stays small.
+// This is slower, since it clips each row.
 fn Mask.overlaps_at_edge(self, other: Mask, at: Point) -> Bool {
-  hint.no_inline()
   area = @area_under(at, other.width, other.height) else return false
   for strip in area.left >> 6..=(area.right - 1) >> 6 {
     for y in area.top..area.bottom {
