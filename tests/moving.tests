@@ -79,3 +79,10 @@ test "moves agree with the plain version, while the ground changes" (seed: u32) 
     expect terrain.fill(mask, at) == plain.paint(sprite, at, solid: true)
   }
 }
+
+test "a body moves at full speed from the farthest place that it may start" {
+  terrain = Terrain.new(Mask.disc(8))
+  (far, speed) = (each(-(1 << 62), 1 << 62), each(-fastest, fastest))
+  moved = terrain.move(dot, Point { x: far, y: far }, Offset { x: speed, y: speed })
+  expect moved.at == Point { x: far + speed, y: far + speed }
+}
