@@ -17,6 +17,16 @@ test "a flat foot touches level ground at its middle, even beside a wall" {
   expect terrain.surface(foot, Point { x: 0, y: 0 }, :down) fails Buried {}
 }
 
+test "of two pixels that are as near the middle, the upper and then the left one is touched" {
+  x = each(10, 63)
+  level = Terrain.new(Mask.of_pixels(70, 4, (_, y) => y == 3))
+  expect level.surface(Mask.rectangle(2, 1), Point { x, y: 2 }, :down)?.pixel == Point { x, y: 3 }
+
+  stair = Terrain.new(Mask.of_pixels(70, 4, (column, y) => y == 3 or y == 2 and column > x))
+  expect stair.surface(Mask.parse("##\n#."), Point { x, y: 1 }, :down)?.pixel
+    == Point { x: x + 1, y: 2 }
+}
+
 expect Normal { x: 0.0, y: -1.0 }.slope_degrees() == 0.0
 expect Normal { x: -1.0, y: 0.0 }.slope_degrees() == 90.0
 expect Normal { x: 0.0, y: 1.0 }.slope_degrees() == 180.0
