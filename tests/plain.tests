@@ -1,7 +1,7 @@
 // A slow and obvious version of the package, which looks at one pixel at a time. It shares none of
 // the package's logic, and the other tests compare the two.
 
-import pixelmask { Contact, Direction, Gait, Mask, Moved, Offset, Point }
+import pixelmask { Contact, Direction, Gait, Mask, Moved, Normal, Offset, Point, Surface }
 
 pub data Grid { width: Size, height: Size, cells: List<Bool> }
 
@@ -124,4 +124,47 @@ pub fn Grid.move(self, sprite: Grid, from: Point, offset: Offset, gait: Gait) ->
   }
 
   moved
+}
+
+// Points away from the weighted center of the ground within 5 pixels.
+pub fn Grid.normal_at(self, at: Point) -> Normal? {
+  weights = [16, 15, 12, 8, 4, 1]
+  var x = 0, y = 0
+  for down in -5..=5 {
+    for across in -5..=5 {
+      if not @is_solid(at.x + across, at.y + down) { continue }
+      x -= across * weights[across.abs()] * weights[down.abs()]
+      y -= down * weights[across.abs()] * weights[down.abs()]
+    }
+  }
+
+  if x == 0 and y == 0 { return none }
+  length = F64(x * x + y * y).sqrt()
+  Normal { x: F64(x) / length, y: F64(y) / length }
+}
+
+pub fn Grid.surface(self, sprite: Grid, at: Point, side: Direction) -> Surface? {
+  next = beside(at, side)
+  var touched = List<Point>()
+  for y in next.y..next.y + sprite.height {
+    for x in next.x..next.x + sprite.width {
+      if sprite.is_solid(x - next.x, y - next.y) and @is_solid(x, y) {
+        touched.push(Point { x, y })
+      }
+    }
+  }
+
+  (sum_x, sum_y) = (touched.sum(pixel => pixel.x), touched.sum(pixel => pixel.y))
+  pixel = try touched.min_by(it => {
+    distance = (it.x * touched.size - sum_x).pow(2) + (it.y * touched.size - sum_y).pow(2)
+    (distance, it.y, it.x)
+  })
+
+  (back_x, back_y) = (at.x - next.x, at.y - next.y)
+  if @normal_at(Point { x: pixel.x + back_x, y: pixel.y + back_y }) is some(normal)
+      and normal.x * F64(back_x) + normal.y * F64(back_y) > 0.0 {
+    return Surface { pixel, normal }
+  }
+
+  Surface { pixel, normal: Normal { x: F64(back_x), y: F64(back_y) } }
 }

@@ -56,6 +56,41 @@ pub fn any_sprite(edit rng: Rng) -> Grid {
   Grid.of_pixels(1 + rng.below(6), 1 + rng.below(10), (_, _) => rng.chance(0.85))
 }
 
+// A box, a disc or a ragged figure of the sizes that games use, or somewhat larger.
+pub fn any_figure(edit rng: Rng) -> Grid {
+  most = [3, 12, 26, 36][rng.below(4)]
+  (width, height) = (1 + rng.below(most), 1 + rng.below(most * 3 / 2))
+  density = [1.0, 1.0, 0.9, 0.4][rng.below(4)]
+  is_round = rng.chance(0.4)
+  Grid.of_pixels(width, height, (x, y) => {
+    (across, down) = ((2 * x + 1 - width) * height, (2 * y + 1 - height) * width)
+    is_corner = across.pow(2) + down.pow(2) > (width * height).pow(2)
+    not (is_round and is_corner) and rng.chance(density)
+  })
+}
+
+// Ground that's been dug and patched for a long time, and is all pits, overhangs and thin planks.
+pub fn any_diggings(edit rng: Rng) -> Grid {
+  (width, height) = (100 + rng.below(100), 100 + rng.below(100))
+  var ground = Grid.of_pixels(width, height, (_, y) => y > height / 2)
+  for _ in 0..rng.below(30) {
+    (size, tall) = (1 + rng.below(50), 1 + rng.below(3))
+    brush = if rng.chance(0.3) {
+      Grid.of_pixels(size, tall, (_, _) => true)
+    } else {
+      Grid.of_pixels(
+        size,
+        size,
+        (x, y) => (2 * x - size).pow(2) + (2 * y - size).pow(2) < size.pow(2),
+      )
+    }
+
+    _ = ground.paint(brush, any_place(edit rng, ground, brush), solid: rng.chance(0.4))
+  }
+
+  ground
+}
+
 pub fn any_offset(edit rng: Rng) -> Offset {
   Offset { x: any_distance(edit rng), y: any_distance(edit rng) }
 }
