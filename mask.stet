@@ -1,27 +1,27 @@
 // A picture with one bit for each pixel. It serves as a sprite, as a brush and as the ground.
 
+import masks
+
 import ./geometry { Area, Point }
 
 // A width or a height. The limit leaves room to multiply two of them in an Int.
 pub type Extent = Int where 0 <= it <= 1 << 31
 
-// The pixels are cut into strips that are 64 wide, so that a strip's row is one word, with its
+// The pixels are cut into strips that are 32 wide, so that a strip's row is one word, with its
 // leftmost pixel in the lowest bit. A strip's rows are stored one after another, so a sprite covers
 // one or two short runs of memory, however wide the terrain is.
 //
-// Each strip is padded to `stride` rows. Every bit outside the picture is 0.
-pub type Mask {
-  pub readonly width: Extent,
-  pub readonly height: Extent,
-  stride: Extent,
-  words: List<u64>,
-} where stride == height.round_up(band_rows), words.size == width.ceil_div(64) * stride
-  tested claim every i, word in @words { word & ~bits_inside(@width, @height, @stride, i) == 0 }
+// Every bit outside the picture is 0. There's a band of empty rows before and after each strip, so
+// a band that hangs over an edge is read like any other.
+pub type Mask { pub readonly width: Extent, pub readonly height: Extent, words: List<u32> }
+  where words.size == word_count(width, height)
+  tested claim every i, word in @words { word & ~bits_inside(@width, @height, i) == 0 }
 
 Mask is Equal
 
-// Strips are padded to a whole number of tiles, so loops can take this many rows at a time.
-const band_rows = 8
+// A band is 32 by 16 pixels, with a word for each row. It fills one or two vector registers.
+internal type Band = [u32; band_rows]
+internal const band_rows = 16
 
 // A picture's text was refused. Rows and columns are counted from 0.
 pub type BadPicture = uneven_row(Int) | unknown_character(Int, Int)
@@ -36,16 +36,19 @@ BadPicture is Shown {
 }
 
 pub fn Mask.empty(width: Extent, height: Extent) -> Mask {
-  stride = height.round_up(band_rows)
-  Mask { width, height, stride, words: List.filled(width.ceil_div(64) * stride, u64(0)) }
+  Mask { width, height, words: List.filled(word_count(width, height), u32(0)) }
 }
 
 // Calls `is_solid(x, y)` for each pixel, as when reading an image's alpha or a height map.
 pub fn Mask.of_pixels(width: Extent, height: Extent, is_solid: fn(Int, Int) -> Bool) -> Mask {
   var mask = Mask.empty(width, height)
   for y in 0..height {
-    for x in 0..width {
-      if is_solid(x, y) { mask.words[(x >> 6) * mask.stride + y] |= u64(1) << (x & 63) }
+    for strip in 0..mask.strips() {
+      var word: u32 = 0
+      for k in 0..min(width - 32 * strip, 32) { word |= u32(Int(is_solid(32 * strip + k, y))) << k }
+
+      // The system supplies no memory for a page that's never written.
+      if word != 0 { mask.words[mask.index(strip, y)] = word }
     }
   }
 
@@ -53,17 +56,31 @@ pub fn Mask.of_pixels(width: Extent, height: Extent, is_solid: fn(Int, Int) -> B
 }
 
 pub fn Mask.rectangle(width: Extent, height: Extent) -> Mask {
-  Mask.of_pixels(width, height, (_, _) => true)
+  Mask.of_insets(width, height, _ => 0)
 }
 
 // Has the pixels whose centers are inside the circle that fits a square of this size.
 pub fn Mask.disc(diameter: Extent) -> Mask {
-  Mask.of_pixels(diameter, diameter, (x, y) => {
+  Mask.of_insets(diameter, diameter, y => {
     // These are in half pixels, since an even disc's center is between pixels.
-    across = 2 * x + 1 - diameter
     down = 2 * y + 1 - diameter
-    across * across <= diameter * diameter - down * down
+    across = (diameter * diameter - down * down).isqrt()
+    (diameter - across) / 2
   })
+}
+
+// Each row is solid, apart from `inset(y)` pixels at both of its ends.
+fn Mask.of_insets(width: Extent, height: Extent, inset: fn(Int) -> Int) -> Mask {
+  var mask = Mask.empty(width, height)
+  if width == 0 { return mask }
+  for y in 0..height {
+    left = inset(y)
+    for strip in left >> 5..=(width - left - 1) >> 5 {
+      mask.words[mask.index(strip, y)] = columns_in(strip, left, width - left)
+    }
+  }
+
+  mask
 }
 
 // Reads a line of text for each row, with '#' for a solid pixel and '.' for an empty one.
@@ -92,72 +109,120 @@ pub fn Mask.picture(self) -> Text {
 }
 
 // Any pixel outside the mask is empty.
-pub fn Mask.is_solid(self, x: Int, y: Int) -> Bool { (@word(x >> 6, y) >> (x & 63)) & 1 == 1 }
+pub fn Mask.is_solid(self, x: Int, y: Int) -> Bool { (@word(x >> 5, y) >> (x & 31)) & 1 == 1 }
 
 // Returns 64 pixels of a row, from x rightward, with the one at x in the lowest bit.
 pub fn Mask.row_bits(self, x: Int, y: Int) -> u64 {
-  straddle(@word(x >> 6, y), @word((x >> 6) + 1, y), x & 63)
+  (left, middle, right) = (@word(x >> 5, y), @word((x >> 5) + 1, y), @word((x >> 5) + 2, y))
+  u64(straddle(left, middle, x & 31)) | (u64(straddle(middle, right, x & 31)) << 32)
 }
 
-pub fn Mask.solid_count(self) -> Size { @words.sum(word => word.count_ones()) }
+pub simd fn Mask.solid_count(self) -> Size { @words.sum(word => word.count_ones()) }
+
+// Returns the band whose top left pixel is at (x, y), which may be anywhere.
+internal inline fn Mask.band(self, x: Int, y: Int) -> Band {
+  join_bands(@band_of_strip(x >> 5, y), @band_of_strip((x >> 5) + 1, y), x & 31)
+}
+
+// Says whether `inner_band` can read a column of bands, `rows` tall, with its top left at `at`.
+internal inline fn Mask.has_column(self, at: Point, rows: Size) -> Bool {
+  0 <= at.x < @width - 32 and -band_rows <= at.y <= @height - rows
+}
+
+// Is a quicker `band`, for one that's away from the edges.
+internal inline fn Mask.inner_band(self, x: Int, y: Int) -> Band {
+  require @has_column(Point { x, y }, 0)
+
+  left = @words[@index(x >> 5, y)..][..band_rows]
+  right = @words[@index((x >> 5) + 1, y)..][..band_rows]
+  join_bands(left, right, x & 31)
+}
+
+// A band that misses the mask is read from the empty rows around a strip.
+internal inline fn Mask.band_of_strip(self, strip: Int, y: Int) -> [u32] {
+  is_near = (0 <= strip) & (strip < @strips()) & (-band_rows < y) & (y < @height)
+  @words[if is_near { @index(strip, y) } else { 0 }..][..band_rows]
+}
 
 // Says whether any solid pixel of `other`, placed at `at` on this mask, lands on a solid pixel.
 pub simd fn Mask.overlaps(self, other: Mask, at: Point) -> Bool {
-  is_inside = 0 <= at.x <= @width - other.width and 0 <= at.y <= @stride - other.stride
-  if not is_inside { return @overlaps_at_edge(other, at) }
-
-  // Each strip of `other` lies over two strips here. If it's narrow enough to lie over just one,
-  // that one is read twice, and the extra pixels only meet its padding.
-  for strip in 0..other.strips() {
-    left = ((at.x >> 6) + strip) * @stride + at.y
-    right = ((at.x + min(64 * (strip + 1), other.width) - 1) >> 6) * @stride + at.y
-    rows = other.words[strip * other.stride..][..other.stride]
-    left_rows = @words[left..left + rows.size]
-    right_rows = @words[right..right + rows.size]
-    if strip_overlaps(rows, left_rows, right_rows, at.x & 63) { return true }
+  if other.width > 32 or other.width == 0 or not @has_column(at, other.height) {
+    return @overlaps_anywhere(other, at)
   }
 
-  false
+  var shared = [u32(0); band_rows], y = 0
+  while y < other.height {
+    mine = @inner_band(at.x, at.y + y)
+    theirs = other.words[other.index(0, y)..][..band_rows]
+    for k in 0..band_rows { shared[k] |= mine[k] & theirs[k] }
+    y += band_rows
+  }
+
+  solid_rows(shared) != 0
 }
 
-// This is slower, since it clips each row.
-fn Mask.overlaps_at_edge(self, other: Mask, at: Point) -> Bool {
+simd fn Mask.overlaps_anywhere(self, other: Mask, at: Point) -> Bool {
   area = @area_under(at, other.width, other.height) else return false
-  for strip in area.left >> 6..=(area.right - 1) >> 6 {
-    for y in area.top..area.bottom {
-      if @words[strip * @stride + y] & other.bits_over(at, strip, y) != 0 { return true }
+  for strip in (area.left - at.x) >> 5..=(area.right - 1 - at.x) >> 5 {
+    var shared = [u32(0); band_rows], y = area.top
+    while y < area.bottom {
+      mine = @band(at.x + 32 * strip, y)
+      theirs = other.words[other.index(strip, y - at.y)..][..band_rows]
+      for k in 0..band_rows { shared[k] |= mine[k] & theirs[k] }
+      y += band_rows
     }
+
+    if solid_rows(shared) != 0 { return true }
   }
 
   false
 }
 
 // Visits each solid pixel of this mask that a solid pixel of `other` lands on.
-internal fn Mask.each_overlap(self, other: Mask, at: Point, visit: fn(Point)) {
+internal simd fn Mask.each_overlap(self, other: Mask, at: Point, visit: fn(Point)) {
   area = @area_under(at, other.width, other.height) else return
-  for strip in area.left >> 6..=(area.right - 1) >> 6 {
-    for y in area.top..area.bottom {
-      var shared = @words[strip * @stride + y] & other.bits_over(at, strip, y)
-      while shared != 0 {
-        visit(Point { x: 64 * strip + shared.trailing_zeros(), y })
-        shared &= shared - 1
+  for strip in area.left >> 5..=(area.right - 1) >> 5 {
+    for y in area.top..area.bottom by band_rows {
+      var shared = other.band(32 * strip - at.x, y - at.y)
+      mine = @words[@index(strip, y)..][..band_rows]
+      for k in 0..band_rows { shared[k] &= mine[k] }
+
+      var rows = solid_rows(shared)
+      while rows != 0 {
+        row = rows.trailing_zeros()
+        var bits = shared[row]
+        while bits != 0 {
+          visit(Point { x: 32 * strip + bits.trailing_zeros(), y: y + row })
+          bits &= bits - 1
+        }
+
+        rows &= rows - 1
       }
     }
   }
 }
 
 // Makes the pixels under a brush solid or empty, and returns how many of them changed.
-internal fn Mask.paint(edit self, brush: Mask, at: Point, solid: Bool) -> Size {
+internal simd fn Mask.paint(edit self, brush: Mask, at: Point, solid: Bool) -> Size {
   area = @area_under(at, brush.width, brush.height) else return 0
-  color = if solid { u64.max_value() } else { 0 }
+  color = if solid { u32.max_value() } else { 0 }
   var count = 0
-  for strip in area.left >> 6..=(area.right - 1) >> 6 {
-    inside = span(0, min(@width - 64 * strip, 64) - 1)
-    for y in area.top..area.bottom {
-      edit word = @words[strip * @stride + y]
-      changed = (word ^ color) & brush.bits_over(at, strip, y) & inside
-      word ^= changed
-      count += changed.count_ones()
+  for strip in area.left >> 5..=(area.right - 1) >> 5 {
+    columns = columns_in(strip, 0, @width)
+    for y in area.top..area.bottom by band_rows {
+      var changed = brush.band(32 * strip - at.x, y - at.y)
+      rows = u32(min(area.bottom - y, band_rows))
+      edit words = @words[@index(strip, y)..][..band_rows]
+      for k in 0..band_rows { changed[k] &= words[k] ^ color }
+      for k in 0..band_rows {
+        changed[k] &= if u32(k) < rows { columns } else { 0 }
+      }
+
+      for k in 0..band_rows { words[k] ^= changed[k] }
+
+      var in_band: u32 = 0
+      for k in 0..band_rows { in_band += u32(changed[k].count_ones()) }
+      count += in_band
     }
   }
 
@@ -166,11 +231,10 @@ internal fn Mask.paint(edit self, brush: Mask, at: Point, solid: Bool) -> Size {
 
 // The area has to be inside the mask, and can't have a width of 0.
 internal fn Mask.is_empty_in(self, area: Area) -> Bool {
-  for strip in area.left >> 6..=(area.right - 1) >> 6 {
-    var solid: u64 = 0
-    for y in area.top..area.bottom { solid |= @words[strip * @stride + y] }
-    columns = span(max(area.left - 64 * strip, 0), min(area.right - 64 * strip, 64) - 1)
-    if solid & columns != 0 { return false }
+  for strip in area.left >> 5..=(area.right - 1) >> 5 {
+    var solid: u32 = 0
+    for word in @words[@index(strip, area.top)..@index(strip, area.bottom)] { solid |= word }
+    if solid & columns_in(strip, area.left, area.right) != 0 { return false }
   }
 
   true
@@ -179,23 +243,34 @@ internal fn Mask.is_empty_in(self, area: Area) -> Bool {
 // Returns a mask with a pixel for each tile of this one, which is solid if any of the tile is.
 internal fn Mask.tiles(self) -> Mask {
   var coarse = Mask.empty(@width.ceil_div(8), @height.ceil_div(8))
-  coarse.refresh_tiles(self, Area { left: 0, top: 0, right: coarse.width, bottom: coarse.height })
+  _ = coarse.refresh_tiles(self, Area {
+    left: 0,
+    top: 0,
+    right: coarse.width,
+    bottom: coarse.height,
+  })
+
   coarse
 }
 
-// Makes an area of this mask match `fine.tiles()`. A band of one of its strips is one byte here.
-internal fn Mask.refresh_tiles(edit self, fine: Mask, area: Area) {
-  for strip in area.left >> 3..(area.right + 7) >> 3 {
-    shift = 8 * (strip & 7)
-    for y in area.top..area.bottom {
-      start = strip * fine.stride + y * band_rows
-      var solid: u64 = 0
-      for row in fine.words[start..start + band_rows] { solid |= row }
+// Makes an area of this mask match `fine.tiles()`, and says whether that changed it. Eight rows of
+// one of its strips are four bits here.
+internal fn Mask.refresh_tiles(edit self, fine: Mask, area: Area) -> Bool {
+  var changed: u32 = 0
+  for strip in area.left >> 2..(area.right + 3) >> 2 {
+    shift = 4 * (strip & 7)
+    rows = fine.words[fine.index(strip, 8 * area.top)..fine.index(strip, 8 * area.bottom)]
+    for y, edit word in @words[@index(strip >> 3, area.top)..@index(strip >> 3, area.bottom)] {
+      var solid: u32 = 0
+      for row in rows[8 * y..][..8] { solid |= row }
 
-      edit word = @words[(strip >> 3) * @stride + y]
-      word = (word & ~(u64(0xff) << shift)) | (nonzero_bytes(solid) << shift)
+      difference = (word & (u32(0xf) << shift)) ^ (nonzero_bytes(solid) << shift)
+      word ^= difference
+      changed |= difference
     }
   }
+
+  changed != 0
 }
 
 // Returns the part of this mask that a rectangle covers, or none if it misses. `at` may be any
@@ -212,70 +287,69 @@ internal fn Mask.area_under(self, at: Point, width: Size, height: Size) -> Area?
   if area.left < area.right and area.top < area.bottom { area } else { none }
 }
 
-// Returns this mask's pixels that lie over one word of another mask, when it's placed at `at`
-// there.
-fn Mask.bits_over(self, at: Point, strip: Int, y: Int) -> u64 {
-  @row_bits(64 * strip - at.x, y - at.y)
+fn Mask.strips(self) -> Int { (@width + 31) >> 5 }
+
+inline fn Mask.index(self, strip: Int, y: Int) -> Int {
+  strip * (@height + band_rows) + band_rows + y
 }
 
-internal fn Mask.word_count(self) -> Size { @words.size }
-
-fn Mask.strips(self) -> Int { (@width + 63) >> 6 }
-
-fn Mask.word(self, strip: Int, y: Int) -> u64 {
-  if 0 <= strip < @strips() and 0 <= y < @height { @words[strip * @stride + y] } else { 0 }
+fn Mask.word(self, strip: Int, y: Int) -> u32 {
+  if 0 <= strip < @strips() and 0 <= y < @height { @words[@index(strip, y)] } else { 0 }
 }
 
-type BitIndex = Int where 0 <= it < 64
+fn word_count(width: Extent, height: Extent) -> Int {
+  ((width + 31) >> 5) * (height + band_rows) + band_rows
+}
 
-// Returns the 64 pixels that start `shift` pixels into two words that are side by side.
-fn straddle(left: u64, right: u64, shift: BitIndex) -> u64 {
-  claim every k in 0..64 {
-    has_bit(result, k) == (has_bit(left, k + shift) or has_bit(right, k + shift - 64))
+inline fn join_bands(left: [u32], right: [u32], shift: BitIndex) -> Band {
+  require left.size == band_rows, right.size == band_rows
+
+  var band = [u32(0); band_rows]
+  for k in 0..band_rows { band[k] = straddle(left[k], right[k], shift) }
+  band
+}
+
+// Returns a bit for each row of a band, which is set unless the row is empty.
+internal inline fn solid_rows(band: Band) -> u32 { masks.bitmask_x16(k => band[k] != 0) }
+
+// Returns the bits of a strip that are from `left` to just short of `right`. There has to be one.
+fn columns_in(strip: Int, left: Int, right: Int) -> u32 {
+  span(max(left - 32 * strip, 0), min(right - 32 * strip, 32) - 1)
+}
+
+internal type BitIndex = Int where 0 <= it < 32
+
+// Returns the 32 pixels that start `shift` pixels into two words that are side by side.
+fn straddle(left: u32, right: u32, shift: BitIndex) -> u32 {
+  claim every k in 0..32 {
+    has_bit(result, k) == (has_bit(left, k + shift) or has_bit(right, k + shift - 32))
   }
 
-  // The right word is shifted in two goes, since a shift by 64 isn't allowed.
-  (left >> shift) | ((right <<% 1) <<% (63 - shift))
-}
-
-// Tests the rows of a strip against the two strips that it straddles, a band at a time in vectors.
-inline fn strip_overlaps(rows: [u64], left: [u64], right: [u64], shift: BitIndex) -> Bool {
-  require rows.size % band_rows == 0, left.size == rows.size, right.size == rows.size
-
-  var shared = [u64(0); 4], y = 0
-  while y + band_rows <= rows.size {
-    for k in 0..4 {
-      (upper, lower) = (y + k, y + k + 4)
-      shared[k] |= rows[upper] & straddle(left[upper], right[upper], shift)
-      shared[k] |= rows[lower] & straddle(left[lower], right[lower], shift)
-    }
-
-    y += band_rows
-  }
-
-  shared[0] | shared[1] | shared[2] | shared[3] != 0
+  // The right word is shifted in two goes, since a shift by 32 isn't allowed.
+  (left >> shift) | ((right <<% 1) <<% (31 - shift))
 }
 
 // Returns a word with just the bits from `first` to `last` set.
-fn span(first: BitIndex, last: BitIndex) -> u64 {
-  claim every k in 0..64 { has_bit(result, k) == (first <= k <= last) }
+internal fn span(first: BitIndex, last: BitIndex) -> u32 {
+  claim every k in 0..32 { has_bit(result, k) == (first <= k <= last) }
 
-  (u64.max_value() <<% first) & (u64.max_value() >> (63 - last))
+  (u32.max_value() <<% first) & (u32.max_value() >> (31 - last))
 }
 
 // Returns a bit for each byte of a word, which is set unless the byte is 0.
-fn nonzero_bytes(word: u64) -> u64 {
-  claim result < 256
-  claim every k in 0..8 { has_bit(result, k) == ((word >> (8 * k)) & 0xff != 0) }
+fn nonzero_bytes(word: u32) -> u32 {
+  claim result < 16
+  claim every k in 0..4 { has_bit(result, k) == ((word >> (8 * k)) & 0xff != 0) }
 
   // Adding 127 to a byte's low bits carries into its top bit unless they're all 0. The product then
-  // gathers the eight top bits in the highest byte.
-  low_bits: u64 = 0x7f7f_7f7f_7f7f_7f7f
+  // gathers the four top bits at the top of the word.
+  low_bits: u32 = 0x7f7f_7f7f
   top_bits = (((word & low_bits) +% low_bits) | word) & ~low_bits
-  (top_bits *% 0x0002_0408_1020_4081) >> 56
+  (top_bits *% 0x0020_4081) >> 28
 }
 
 // Returns the bits of a mask's word that stand for pixels, and not for padding.
-spec fn bits_inside(width: Int, height: Int, stride: Int, index: Int) -> u64 {
-  if index % stride < height { span(0, min(width - 64 * (index / stride), 64) - 1) } else { 0 }
+spec fn bits_inside(width: Int, height: Int, index: Int) -> u32 {
+  (strip, row) = (index / (height + band_rows), index % (height + band_rows))
+  if row >= band_rows { span(0, min(width - 32 * strip, 32) - 1) } else { 0 }
 }

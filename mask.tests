@@ -33,3 +33,25 @@ test "a row's bits are its pixels, from any column" {
     }
   }
 }
+
+test "a disc has the pixels whose centers are inside its circle" {
+  diameter = each(0..70)
+  expect Mask.disc(diameter) == Mask.of_pixels(diameter, diameter, (x, y) => {
+    (2 * x + 1 - diameter).pow(2) + (2 * y + 1 - diameter).pow(2) <= diameter.pow(2)
+  })
+}
+
+test "a rectangle is all solid" {
+  (width, height) = (each(0, 1, 31, 32, 33, 64, 70), each(0, 1, 17))
+  expect Mask.rectangle(width, height) == Mask.of_pixels(width, height, (_, _) => true)
+}
+
+test "pixels are asked for once each, a row at a time" {
+  var asked = List<(Int, Int)>()
+  _ = Mask.of_pixels(70, 3, (x, y) => {
+    asked.push((x, y))
+    true
+  })
+
+  expect asked == List.filled_by(210, i => (i % 70, i / 70))
+}

@@ -21,10 +21,10 @@ internal fn Summary.of(ground: Mask) -> Summary {
 // Catches up with a change to one area of the ground.
 internal fn Summary.refresh(edit self, ground: Mask, changed: Area) {
   var tiles = changed.tiles()
-  @levels[0].refresh_tiles(ground, tiles)
+  if not @levels[0].refresh_tiles(ground, tiles) { return }
   for i in 1..@levels.size {
     tiles = tiles.tiles()
-    @levels[i].refresh_tiles(@levels[i - 1], tiles)
+    if not @levels[i].refresh_tiles(@levels[i - 1], tiles) { return }
   }
 }
 
@@ -34,7 +34,7 @@ internal fn Summary.is_surely_empty(self, area: Area, max_reads: Int) -> Bool {
   require max_reads >= 8
 
   var tiles = area.tiles(), level = 0
-  while (tiles.bottom - tiles.top) * (((tiles.right - tiles.left) >> 6) + 1) > max_reads {
+  while (tiles.bottom - tiles.top) * (((tiles.right - tiles.left) >> 5) + 1) > max_reads {
     tiles = tiles.tiles()
     level += 1
   }

@@ -69,7 +69,8 @@ fn Sweep.try_leap(edit self, terrain: Terrain, sprite: Mask) -> Bool {
   }
 
   // Reading the summary is worth about as much as one exact test would cost.
-  if terrain.is_surely_empty(box, max_reads: max(sprite.word_count(), 16)) {
+  max_reads = max((sprite.width / 32 + 1) * sprite.height, 16)
+  if terrain.is_surely_empty(box, max_reads) {
     (@at, @line, @next_leap) = (landing, rest, min(2 * steps, max_leap))
     return true
   }
