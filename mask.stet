@@ -3,6 +3,7 @@
 import masks
 
 import ./geometry { Area, Point }
+import ./stamp { Stroke, max_stamp_height, max_stamp_width, strokes_of }
 
 // A width or a height. The limit leaves room to multiply two of them in an Int.
 pub type Extent = Int where 0 <= it <= 1 << 31
@@ -13,11 +14,19 @@ pub type Extent = Int where 0 <= it <= 1 << 31
 //
 // Every bit outside the picture is 0. There's a band of empty rows before and after each strip, so
 // a band that hangs over an edge is read like any other.
-pub type Mask { pub readonly width: Extent, pub readonly height: Extent, words: List<u32> }
-  where words.size == word_count(width, height)
+pub type Mask {
+  pub readonly width: Extent,
+  pub readonly height: Extent,
+  words: List<u32>,
+  internal readonly strokes: List<Stroke> = [],  // Only a small mask that's never painted has any.
+} where words.size == word_count(width, height)
   tested claim every i, word in @words { word & ~bits_inside(@width, @height, i) == 0 }
 
-Mask is Equal
+Mask is Equal {
+  fn equals(self, other: Mask) -> Bool {
+    @width == other.width and @height == other.height and @words == other.words
+  }
+}
 
 // A band is 32 by 16 pixels, with a word for each row. It fills one or two vector registers.
 internal type Band = [u32; band_rows]
@@ -52,6 +61,7 @@ pub fn Mask.of_pixels(width: Extent, height: Extent, is_solid: fn(Int, Int) -> B
     }
   }
 
+  mask.add_stamp()
   mask
 }
 
@@ -80,8 +90,17 @@ fn Mask.of_insets(width: Extent, height: Extent, inset: fn(Int) -> Int) -> Mask 
     }
   }
 
+  mask.add_stamp()
   mask
 }
+
+fn Mask.add_stamp(edit self) {
+  if 0 < @width <= max_stamp_width and @height <= max_stamp_height {
+    @strokes = strokes_of(@words[@index(0, 0)..@index(0, @height)])
+  }
+}
+
+internal inline fn Mask.has_stamp(self) -> Bool { not @strokes.is_empty() }
 
 // Reads a line of text for each row, with '#' for a solid pixel and '.' for an empty one.
 pub fn Mask.parse(picture: Str) -> Mask fails BadPicture {
@@ -136,6 +155,26 @@ internal inline fn Mask.inner_band(self, x: Int, y: Int) -> Band {
   left = @words[@index(x >> 5, y)..][..band_rows]
   right = @words[@index((x >> 5) + 1, y)..][..band_rows]
   join_bands(left, right, x & 31)
+}
+
+// Returns at least the first `rows` rows of a column of four bands, with its top left at `at`.
+internal inline fn Mask.column(self, at: Point, rows: Size) -> [u32; 4 * band_rows] {
+  var column = [u32(0); 4 * band_rows]
+  if @has_column(at, 3 * band_rows) {
+    for i in 0..4 {
+      band = @inner_band(at.x, at.y + i * band_rows)
+      for k in 0..band_rows { column[i * band_rows + k] = band[k] }
+      if (i + 1) * band_rows >= rows { break }
+    }
+  } else {
+    for i in 0..4 {
+      band = @band(at.x, at.y + i * band_rows)
+      for k in 0..band_rows { column[i * band_rows + k] = band[k] }
+      if (i + 1) * band_rows >= rows { break }
+    }
+  }
+
+  column
 }
 
 // A band that misses the mask is read from the empty rows around a strip.
@@ -205,6 +244,7 @@ internal simd fn Mask.each_overlap(self, other: Mask, at: Point, visit: fn(Point
 // Makes the pixels under a brush solid or empty, and returns how many of them changed.
 internal simd fn Mask.paint(edit self, brush: Mask, at: Point, solid: Bool) -> Size {
   area = @area_under(at, brush.width, brush.height) else return 0
+  @strokes.clear()
   color = if solid { u32.max_value() } else { 0 }
   var count = 0
   for strip in area.left >> 5..=(area.right - 1) >> 5 {

@@ -55,3 +55,9 @@ test "pixels are asked for once each, a row at a time" {
 
   expect asked == List.filled_by(210, i => (i % 70, i / 70))
 }
+
+test "a mask that's been painted is its new picture, and loses its stamp" {
+  var mask = Mask.rectangle(2, 2)
+  _ = mask.paint(Mask.rectangle(1, 1), Point { x: 0, y: 0 }, solid: false)
+  expect mask == Mask.parse(".#\n##") and not mask.has_stamp()
+}

@@ -13,6 +13,10 @@ const careful_steps = 16
 // A body can't start any farther from the origin, or its move could overflow.
 const max_coordinate = 1 << 62
 
+internal inline fn can_start_at(from: Point) -> Bool {
+  -max_coordinate <= from.x <= max_coordinate and -max_coordinate <= from.y <= max_coordinate
+}
+
 internal type Sweep {
   internal at: Point,
   internal line: Line,
@@ -27,7 +31,7 @@ internal fn Sweep.new(from: Point, offset: Offset) -> Sweep {
 
 // Is like `new`, for a body that may not be clear.
 internal fn Sweep.start(terrain: Terrain, sprite: Mask, from: Point, offset: Offset) -> Sweep {
-  require -max_coordinate <= from.x <= max_coordinate, -max_coordinate <= from.y <= max_coordinate
+  require can_start_at(from)
 
   // A leap's area includes its start, so most bodies in open space need no exact test at all.
   var sweep = Sweep.new(from, offset)

@@ -1,12 +1,14 @@
 // Ground that can be carved and filled. Everything beyond its edges is empty.
 
-part climbing, moving, surface
+part climbing, moving, shooting, surface
 
+import ./board { Board, last_column_for, last_row }
 import ./geometry { Area, Direction, Offset, Point }
 import ./mask { Extent, Mask }
 import ./normal { Normal }
+import ./ray { Progress, Ray, fits_ray, max_ray }
 import ./summary { Summary }
-import ./sweep { Sweep }
+import ./sweep { Sweep, can_start_at }
 
 pub type Terrain { pub readonly ground: Mask, summary: Summary }
   tested claim @summary == Summary.of(@ground)

@@ -1,7 +1,10 @@
 import pixelmask { Buried, Contact, Mask, Offset, Point, Terrain }
 import random
 
-import ./scenes { any_landscape, any_offset, any_place, any_sprite }
+import ./plain { steps_of }
+import ./scenes {
+  any_diggings, any_figure, any_landscape, any_offset, any_place, any_speck, any_sprite,
+}
 
 const dot = Mask.rectangle(1, 1)
 const fastest = 1 << 31
@@ -58,4 +61,45 @@ test "first contacts agree with the plain version" (seed: u32) {
       expect terrain.first_contact(sprite.mask(), from, offset) == expected
     }
   }
+}
+
+test "long shots from far away agree with the plain version" (seed: u32) {
+  var rng = random.new(seed)
+  plain = if rng.chance(0.5) { any_diggings(edit rng) } else { any_landscape(edit rng) }
+  terrain = Terrain.new(plain.mask())
+  for _ in 0..4 {
+    sprite = if rng.chance(0.8) { any_speck(edit rng) } else { any_figure(edit rng) }
+    most = if sprite.width * sprite.height < 10 { 4200 } else { 200 }
+    (x, y) = (rng.below(2 * most) - most, rng.below(2 * most) - most)
+    offset = Offset { x: x / [1, 1, 50, 9999][rng.below(4)], y: y / [1, 1, 50, 9999][rng.below(4)] }
+
+    // The shot passes through this place.
+    aim = any_place(edit rng, plain, sprite)
+    percent = rng.below(101)
+    from = Point { x: aim.x - offset.x * percent / 100, y: aim.y - offset.y * percent / 100 }
+    if plain.overlaps(sprite, from) { continue }
+    expected = plain.first_contact(sprite, from, offset)
+    expect terrain.first_contact(sprite.mask(), from, offset) == expected
+  }
+}
+
+test "a shot gets down a tunnel that's exactly its path, as far as a pixel that's put back" (
+  x: i8,
+  y: i8,
+  plug: u8,
+) {
+  (from, offset) = (Point { x: 130, y: 130 }, Offset { x, y })
+  var terrain = Terrain.new(Mask.rectangle(260, 260)), at = from, stops = List<Contact>()
+  _ = terrain.carve(dot, from)
+  for side in steps_of(offset) {
+    stops.push(Contact { at, side })
+    at = at.toward(side)
+    _ = terrain.carve(dot, at)
+  }
+
+  expect terrain.first_contact(dot, from, offset) is none
+  if stops.is_empty() { return }
+  stop = stops[plug % stops.size]
+  _ = terrain.fill(dot, stop.at.toward(stop.side))
+  expect terrain.first_contact(dot, from, offset) == stop
 }

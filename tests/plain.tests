@@ -41,7 +41,7 @@ pub fn Grid.paint(edit self, brush: Grid, at: Point, solid: Bool) -> Int {
 
 // Lists the pixel edges that a ray between the two centers crosses, in order, and sideways first at
 // a corner.
-fn steps_of(offset: Offset) -> List<Direction> {
+pub fn steps_of(offset: Offset) -> List<Direction> {
   (width, height) = (offset.x.abs(), offset.y.abs())
   var steps = List<Direction>(), across = 0, along = 0
   while across < width or along < height {

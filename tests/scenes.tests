@@ -56,6 +56,10 @@ pub fn any_sprite(edit rng: Rng) -> Grid {
   Grid.of_pixels(1 + rng.below(6), 1 + rng.below(10), (_, _) => rng.chance(0.85))
 }
 
+pub fn any_speck(edit rng: Rng) -> Grid {
+  Grid.of_pixels(1 + rng.below(3), 1 + rng.below(3), (_, _) => rng.chance(0.9))
+}
+
 // A box, a disc or a ragged figure of the sizes that games use, or somewhat larger.
 pub fn any_figure(edit rng: Rng) -> Grid {
   most = [3, 12, 26, 36][rng.below(4)]

@@ -1,0 +1,41 @@
+// Finds the first contact of a small sprite, a board at a time.
+
+part of terrain
+
+simd fn Terrain.shoot(self, sprite: Mask, from: Point, offset: Offset) -> Contact? fails Buried {
+  require can_start_at(from), sprite.has_stamp(), fits_ray(offset, max_ray)
+
+  ray = Ray.new(offset)
+
+  // Each board has the body in one of its corners, and lies ahead of it.
+  on_board = Point {
+    x: if ray.sign_x > 0 { 0 } else { last_column_for(sprite) },
+    y: if ray.sign_y > 0 { 0 } else { last_row },
+  }
+
+  var used = Progress {}
+  loop {
+    at = ray.place(from, used)
+    board = Board.new(@ground, sprite, Point { x: at.x - on_board.x, y: at.y - on_board.y })
+    trace = ray.trace(board, on_board, used)
+    used = trace.to
+    if trace.is_blocked { break }
+    if ray.is_used_up(used) { return none }
+  }
+
+  if used == Progress {} { fail Buried {} }
+  contact_before(ray, from, used)
+}
+
+// Steps back from the first place on a ray where the body would be in the ground.
+inline fn contact_before(ray: Ray, from: Point, blocked: Progress) -> Contact {
+  is_sideways = ray.came_sideways(blocked)
+  clear = Progress {
+    across: blocked.across - Int(is_sideways),
+    along: blocked.along - Int(not is_sideways),
+  }
+
+  sideways: Direction = if ray.sign_x > 0 { :right } else { :left }
+  vertical: Direction = if ray.sign_y > 0 { :down } else { :up }
+  Contact { at: ray.place(from, clear), side: if is_sideways { sideways } else { vertical } }
+}
