@@ -1,6 +1,7 @@
 // A map of the places near a body where it would be in the ground. Once that's made, testing a step
 // is reading a bit, and a whole line or a whole fall can be tested at once.
 
+import masks
 import ./geometry { Point }
 import ./mask { Band, BitIndex, Mask, band_rows }
 
@@ -27,4 +28,10 @@ internal inline fn Board.new(ground: Mask, sprite: Mask, corner: Point) -> Board
   }
 
   Board { corner, last_column: last_column_for(sprite), rows }
+}
+
+// Returns a bit for each row, which is set if that place in a column is blocked.
+internal inline fn Board.column(self, x: BitIndex) -> u32 {
+  bit = u32(1) << x
+  masks.bitmask_x16(y => @rows[y] & bit != 0)
 }

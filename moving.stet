@@ -44,6 +44,15 @@ pub fn Terrain.move(self, sprite: Mask, from: Point, offset: Offset, gait: Gait 
   tested claim fails == @overlaps(sprite, from)
   tested claim if succeeds { not @overlaps(sprite, result.at) }
 
+  if sprite.has_stamp() and fits_ray(offset, max_slide) {
+    @move_on_boards(sprite, from, offset, gait)
+  } else {
+    @move_by_steps(sprite, from, offset, gait)
+  }
+}
+
+fn Terrain.move_by_steps(self, sprite: Mask, from: Point, offset: Offset, gait: Gait) -> Moved
+    fails Buried {
   var sweep = Sweep.start(self, sprite, from, offset)
   var moved = Moved { at: from }
   var last_stop: Point? = none

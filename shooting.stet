@@ -24,11 +24,12 @@ simd fn Terrain.shoot(self, sprite: Mask, from: Point, offset: Offset) -> Contac
   }
 
   if used == Progress {} { fail Buried {} }
-  contact_before(ray, from, used)
+  contact_before(ray, from, used).0
 }
 
-// Steps back from the first place on a ray where the body would be in the ground.
-inline fn contact_before(ray: Ray, from: Point, blocked: Progress) -> Contact {
+// Steps back from the first place on a ray where the body would be in the ground. Also returns
+// the steps that lead to the contact.
+inline fn contact_before(ray: Ray, from: Point, blocked: Progress) -> (Contact, Progress) {
   is_sideways = ray.came_sideways(blocked)
   clear = Progress {
     across: blocked.across - Int(is_sideways),
@@ -37,5 +38,8 @@ inline fn contact_before(ray: Ray, from: Point, blocked: Progress) -> Contact {
 
   sideways: Direction = if ray.sign_x > 0 { :right } else { :left }
   vertical: Direction = if ray.sign_y > 0 { :down } else { :up }
-  Contact { at: ray.place(from, clear), side: if is_sideways { sideways } else { vertical } }
+  (
+    Contact { at: ray.place(from, clear), side: if is_sideways { sideways } else { vertical } },
+    clear,
+  )
 }

@@ -1,10 +1,10 @@
 // Ground that can be carved and filled. Everything beyond its edges is empty.
 
-part climbing, moving, shooting, surface
+part climbing, moving, shooting, sliding, surface
 
 import ./board { Board, last_column_for, last_row }
 import ./geometry { Area, Direction, Offset, Point }
-import ./mask { Extent, Mask }
+import ./mask { Extent, Mask, band_rows }
 import ./normal { Normal }
 import ./ray { Progress, Ray, fits_ray, max_ray }
 import ./summary { Summary }
