@@ -177,8 +177,11 @@ internal inline fn Mask.column(self, at: Point, rows: Size) -> [u32; 4 * band_ro
   column
 }
 
+// Returns a band of the first strip, which is all of a narrow mask's width.
+internal inline fn Mask.rows_from(self, y: Int) -> [u32] { @words[@index(0, y)..][..band_rows] }
+
 // A band that misses the mask is read from the empty rows around a strip.
-internal inline fn Mask.band_of_strip(self, strip: Int, y: Int) -> [u32] {
+inline fn Mask.band_of_strip(self, strip: Int, y: Int) -> [u32] {
   is_near = (0 <= strip) & (strip < @strips()) & (-band_rows < y) & (y < @height)
   @words[if is_near { @index(strip, y) } else { 0 }..][..band_rows]
 }
@@ -192,7 +195,7 @@ pub simd fn Mask.overlaps(self, other: Mask, at: Point) -> Bool {
   var shared = [u32(0); band_rows], y = 0
   while y < other.height {
     mine = @inner_band(at.x, at.y + y)
-    theirs = other.words[other.index(0, y)..][..band_rows]
+    theirs = other.rows_from(y)
     for k in 0..band_rows { shared[k] |= mine[k] & theirs[k] }
     y += band_rows
   }

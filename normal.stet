@@ -1,7 +1,7 @@
 // Estimates which way the ground faces, from the pixels around a point.
 
 import ./geometry { Point }
-import ./mask { Mask }
+import ./mask { Mask, band_rows }
 
 // A vector of length 1 that points out of the ground. Level ground has x = 0 and y = -1.
 pub data Normal { x: F64, y: F64 }
@@ -16,13 +16,11 @@ const window = 2 * radius + 1
 // edge, or the estimate would jump whenever a pixel of a thin wall entered it.
 const weights = [1, 4, 8, 12, 15, 16, 15, 12, 8, 4, 1]
 
-// `mass` adds up the weights of a row's solid pixels, and `moment` each weight times its distance
-// to the right of center.
-data RowSums { mass: i16, moment: i16 }
+// For each row of pixels, the low 16 bits add up the weights of those that are solid. The rest adds
+// up each weight times its distance to the right of center. Rows can be added in this form.
+const sums_by_row: List<i32> = List.filled_by(1 << window, row_sums)
 
-const sums_by_row: List<RowSums> = List.filled_by(1 << window, row_sums)
-
-fn row_sums(bits: Int) -> RowSums {
+fn row_sums(bits: Int) -> i32 {
   var mass = 0, moment = 0
   for i, weight in weights {
     if (bits >> i) & 1 == 0 { continue }
@@ -30,24 +28,40 @@ fn row_sums(bits: Int) -> RowSums {
     moment += weight * (i - radius)
   }
 
-  RowSums { mass: i16(mass), moment: i16(moment) }
+  i32(moment * (1 << 16) + mass)
 }
 
-// Points away from the center of mass of the ground near a pixel. Returns none if that ground is
-// balanced, as it is in open air and deep inside rock.
-internal fn normal_at(ground: Mask, at: Point) -> Normal? {
+// A vector of any length that points away from the center of mass of the ground near a pixel. It's
+// 0 if that ground is balanced, as it is in open air and deep inside rock.
+internal data Lean { x: Int, y: Int }
+
+internal inline fn Lean.near(ground: Mask, at: Point) -> Lean {
+  band = ground.band(at.x - radius, at.y - radius)
+  var bits = [u32(0); band_rows]
+  for k in 0..band_rows { bits[k] = band[k] & ((1 << window) - 1) }
+
+  // Rows that are as far above the center as below it have the same weight.
+  var total = weights[radius] * Int(sums_by_row[bits[radius]]), tilt = 0
+  for distance in 1..=radius {
+    above = Int(sums_by_row[bits[radius - distance]])
+    below = Int(sums_by_row[bits[radius + distance]])
+    total += weights[radius + distance] * (above + below)
+    tilt += weights[radius + distance] * distance * (above - below)
+  }
+
+  Lean { x: -(total >> 16), y: i16.wrap(tilt) }
+}
+
+// The lean can't be 0.
+internal inline fn Lean.normal(self) -> Normal {
+  length = F64(@x * @x + @y * @y).sqrt()
+  Normal { x: F64(@x) / length, y: F64(@y) / length }
+}
+
+internal simd fn normal_at(ground: Mask, at: Point) -> Normal? {
   is_near = -radius <= at.x < ground.width + radius and -radius <= at.y < ground.height + radius
   if not is_near { return none }
 
-  var x = 0, y = 0
-  for i, weight in weights {
-    bits = ground.row_bits(at.x - radius, at.y - radius + i) & ((1 << window) - 1)
-    row = sums_by_row[Int(bits)]
-    x -= weight * row.moment
-    y -= weight * row.mass * (i - radius)
-  }
-
-  if x == 0 and y == 0 { return none }
-  length = F64(x * x + y * y).sqrt()
-  Normal { x: F64(x) / length, y: F64(y) / length }
+  lean = Lean.near(ground, at)
+  if lean.x == 0 and lean.y == 0 { none } else { lean.normal() }
 }

@@ -12,23 +12,98 @@ pub fn Terrain.normal_at(self, at: Point) -> Normal? { normal.normal_at(@ground,
 
 // Returns the ground that a body would hit if it went one pixel toward `side`, or none if there's
 // room. The normal always points back toward the body.
-pub fn Terrain.surface(self, sprite: Mask, at: Point, side: Direction) -> Surface? fails Buried {
+pub simd fn Terrain.surface(self, sprite: Mask, at: Point, side: Direction) -> Surface?
+    fails Buried {
   tested claim fails == @overlaps(sprite, at)
   tested claim if succeeds { (result is not none) == @overlaps(sprite, at.toward(side)) }
 
-  if @overlaps(sprite, at) { fail Buried {} }
-  pixel = try @middle_of_overlap(sprite, at.toward(side))
+  pixel = if sprite.has_stamp() and can_start_at(at) {
+    try @pixel_under_stamp(sprite, at, at.toward(side))
+  } else {
+    if @overlaps(sprite, at) { fail Buried {} }
+    try @middle_of_overlap(sprite, at.toward(side))
+  }
 
   // The estimate is made from the body's own pixel, so that a thin wall is all on one side of it.
   // In a crack, the far side can still outweigh the near one, and then the blocked step is all
   // that's known.
-  inside_body = Point { x: pixel.x - side.x, y: pixel.y - side.y }
-  if @normal_at(inside_body) is some(estimate)
-      and estimate.x * F64(side.x) + estimate.y * F64(side.y) < 0.0 {
-    return Surface { pixel, normal: estimate }
+  estimate = Lean.near(@ground, Point { x: pixel.x - side.x, y: pixel.y - side.y })
+  faces_body = estimate.x * side.x + estimate.y * side.y < 0
+  lean = if faces_body { estimate } else { Lean { x: -side.x, y: -side.y } }
+  Surface { pixel, normal: lean.normal() }
+}
+
+// Is like `middle_of_overlap` at `next`, for a small sprite that has to be clear at `at`.
+inline fn Terrain.pixel_under_stamp(self, sprite: Mask, at: Point, next: Point) -> Point?
+    fails Buried {
+  is_inner = @ground.has_column(at, max_stamp_height) and @ground.has_column(next, max_stamp_height)
+  var buried = [u32(0); band_rows], touched = [u32(0); max_stamp_height], touched_rows: u64 = 0
+  for i in 0..max_stamp_height / band_rows {
+    top = i * band_rows
+    rows = sprite.rows_from(top)
+    var here = [u32(0); band_rows], there = [u32(0); band_rows]
+    if is_inner {
+      here = @ground.inner_band(at.x, at.y + top)
+      there = @ground.inner_band(next.x, next.y + top)
+    } else {
+      here = @ground.band(at.x, at.y + top)
+      there = @ground.band(next.x, next.y + top)
+    }
+
+    for k in 0..band_rows {
+      buried[k] |= here[k] & rows[k]
+      there[k] &= rows[k]
+    }
+
+    for k in 0..band_rows { touched[top + k] = there[k] }
+    touched_rows |= u64(solid_rows(there)) << top
+    if top + band_rows >= sprite.height { break }
   }
 
-  Surface { pixel, normal: Normal { x: F64(-side.x), y: F64(-side.y) } }
+  if solid_rows(buried) != 0 { fail Buried {} }
+  if touched_rows == 0 { return none }
+  middle = middle_of_rows(touched, touched_rows)
+  Point { x: next.x + middle.x, y: next.y + middle.y }
+}
+
+// Returns the solid pixel that's nearest to the mean of them all, and breaks ties as
+// `middle_of_overlap` does. `solid` has a bit for each row that isn't empty.
+inline fn middle_of_rows(rows: [u32; max_stamp_height], solid: u64) -> Point {
+  var count = 0, sum_x = 0, sum_y = 0, rest = solid
+  while rest != 0 {
+    y = rest.trailing_zeros()
+    count += rows[y].count_ones()
+    sum_x += sum_of_positions(rows[y])
+    sum_y += rows[y].count_ones() * y
+    rest &= rest - 1
+  }
+
+  // Only two pixels of a row can be the nearest, which are the first on each side of the mean. A
+  // pixel's rank holds its distance, and then its y and its x.
+  left_half = u32.max_value() >> (31 - u32(sum_x) / u32(count))
+  var best = Int.max_value()
+  rest = solid
+  while rest != 0 {
+    y = rest.trailing_zeros()
+    (left, right) = (rows[y] & left_half, rows[y] & ~left_half)
+    left_x = if left != 0 { left.bit_width() - 1 } else { right.trailing_zeros() }
+    right_x = if right != 0 { right.trailing_zeros() } else { left_x }
+    x = if (left_x + right_x) * count >= 2 * sum_x { left_x } else { right_x }
+    (across, down) = (x * count - sum_x, y * count - sum_y)
+    best = min(best, ((across * across + down * down) << 16) | (y << 8) | x)
+    rest &= rest - 1
+  }
+
+  Point { x: best & 255, y: (best >> 8) & 255 }
+}
+
+// Adds up the positions of the bits that are set.
+inline fn sum_of_positions(word: u32) -> Int {
+  (word & 0xaaaa_aaaa).count_ones()
+    + 2 * (word & 0xcccc_cccc).count_ones()
+    + 4 * (word & 0xf0f0_f0f0).count_ones()
+    + 8 * (word & 0xff00_ff00).count_ones()
+    + 16 * (word & 0xffff_0000).count_ones()
 }
 
 // Returns the shared pixel that's nearest to the mean of them all. Of two that are as near, it's

@@ -4,9 +4,10 @@ part climbing, moving, shooting, sliding, surface
 
 import ./board { Board, last_column_for, last_row }
 import ./geometry { Area, Direction, Offset, Point }
-import ./mask { Extent, Mask, band_rows }
-import ./normal { Normal }
+import ./mask { Extent, Mask, band_rows, solid_rows }
+import ./normal { Lean, Normal }
 import ./ray { Progress, Ray, fits_ray, max_ray }
+import ./stamp { max_stamp_height }
 import ./summary { Summary }
 import ./sweep { Sweep, can_start_at }
 
