@@ -283,6 +283,22 @@ internal fn Mask.is_empty_in(self, area: Area) -> Bool {
   true
 }
 
+// Is like `is_empty_in`, for an area that fits in a band, and may be anywhere.
+internal inline fn Mask.is_empty_in_band(self, area: Area) -> Bool {
+  corner = Point { x: area.left, y: area.top }
+  columns = span(0, area.right - area.left - 1)
+  var rows: u32 = 0
+  if @has_column(corner, 0) {
+    band = @inner_band(area.left, area.top)
+    rows = masks.bitmask_x16(k => band[k] & columns != 0)
+  } else {
+    band = @band(area.left, area.top)
+    rows = masks.bitmask_x16(k => band[k] & columns != 0)
+  }
+
+  rows.trailing_zeros() >= area.bottom - area.top
+}
+
 // Returns a mask with a pixel for each tile of this one, which is solid if any of the tile is.
 internal fn Mask.tiles(self) -> Mask {
   var coarse = Mask.empty(@width.ceil_div(8), @height.ceil_div(8))

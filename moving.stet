@@ -44,7 +44,7 @@ pub fn Terrain.move(self, sprite: Mask, from: Point, offset: Offset, gait: Gait 
   tested claim fails == @overlaps(sprite, from)
   tested claim if succeeds { not @overlaps(sprite, result.at) }
 
-  if sprite.has_stamp() and fits_ray(offset, max_slide) {
+  if sprite.has_stamp() and fits_route(offset) {
     @move_on_boards(sprite, from, offset, gait)
   } else {
     @move_by_steps(sprite, from, offset, gait)

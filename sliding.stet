@@ -3,138 +3,166 @@
 
 part of terrain
 
-// A longer move is left to a sweep, which can leap over open space.
-const max_slide = 64
-
-// What a board shows of a climb or a slip. It's `unknown` if that depends on places off the board.
+// What a board shows of a climb. It's `unknown` if that depends on places off the board.
 type Verdict = yes | no | unknown
 
-// A move that's under way. The ray's steps are used up whether they're taken or lost.
-type Slide {
-  at: Point,
-  used: Progress = Progress {},
-  blocked_x: Bool = false,
-  blocked_y: Bool = false,
-}
+// A move that's under way. Whenever a step is blocked, what was left of the route is added to
+// `stops` with a bitwise or, so its highest bit tells which step was blocked first. `lost_x` and
+// `lost_y` aren't 0 if a step has been left out.
+type Slide { at: Point, route: Route, stops: Route = 0, lost_x: Bool = false, lost_y: Route = 0 }
 
 simd fn Terrain.move_on_boards(self, sprite: Mask, from: Point, offset: Offset, gait: Gait) -> Moved
     fails Buried {
-  require can_start_at(from), sprite.has_stamp(), fits_ray(offset, max_slide)
+  require can_start_at(from), sprite.has_stamp(), fits_route(offset)
 
-  ray = Ray.new(offset)
-  var slide = Slide { at: from }, first_contact: Contact? = none
+  to = Point { x: from.x + offset.x, y: from.y + offset.y }
+  box = Area {
+    left: min(from.x, to.x),
+    top: min(from.y, to.y),
+    right: max(from.x, to.x) + sprite.width,
+    bottom: max(from.y, to.y) + sprite.height,
+  }
+
+  if @summary.is_surely_empty_near(box) { return Moved { at: to } }
+
+  route = route_of(offset)
+  sign = (offset.x >> 63) | 1
+  var slide = Slide { at: from, route }
   loop {
-    before = slide.used
-    start = place_on_board(sprite, ray, before, gait)
-    board = Board.new(@ground, sprite, Point { x: slide.at.x - start.x, y: slide.at.y - start.y })
-    if first_contact is none {
-      trace = ray.trace(board, start, before)
-      if not trace.is_blocked {
-        slide = Slide { at: ray.place(from, trace.to), used: trace.to }
-        if ray.is_used_up(trace.to) { return Moved { at: slide.at } }
-        continue
-      }
-
-      if trace.to == Progress {} { fail Buried {} }
-      (contact, used) = contact_before(ray, from, trace.to)
-      first_contact = contact
-      slide = Slide { at: contact.at, used }
+    // The body goes where the board covers as much of the move as it can.
+    behind = max((last_column_for(sprite) + 1 - slide.route.count_ones()) >> 1, 1)
+    start = Point {
+      x: if sign > 0 { behind } else { last_column_for(sprite) - behind },
+      y: if offset.y >= 0 { min(gait.max_step, 4) } else { last_row - 1 },
     }
 
-    if slide.cross(board, ray, gait) { break }
+    board = Board.new(@ground, sprite, Point { x: slide.at.x - start.x, y: slide.at.y - start.y })
+    if (board.column(start.x) >> start.y) & 1 == 1 { fail Buried {} }
+    before = slide.route
+    slide.cross(board, start, sign, goes_down: offset.y >= 0, gait)
+    if slide.route == no_steps { break }
 
     // Not even a new board shows enough, as when the gait allows a very high step.
-    if slide.used == before { return @move_by_steps(sprite, from, offset, gait) }
+    if slide.route == before { return @move_by_steps(sprite, from, offset, gait) }
   }
 
-  Moved { at: slide.at, first_contact, blocked_x: slide.blocked_x, blocked_y: slide.blocked_y }
-}
-
-// Chooses where on a new board the body goes, so that it covers as much of the move as it can.
-inline fn place_on_board(sprite: Mask, ray: Ray, used: Progress, gait: Gait) -> Point {
-  behind = max((last_column_for(sprite) - (ray.width - used.across)) >> 1, 1)
-  Point {
-    x: if ray.sign_x > 0 { behind } else { last_column_for(sprite) - behind },
-    y: if ray.sign_y > 0 { min(gait.max_step, 4) } else { last_row - 1 },
+  Moved {
+    at: slide.at,
+    first_contact: first_stop(from, offset, route, slide.stops | slide.lost_y),
+    blocked_x: slide.lost_x,
+    blocked_y: slide.lost_y != 0,
   }
 }
 
-// Takes steps until the ray is used up, and returns true, or until the board doesn't show what the
-// next one does.
-inline fn Slide.cross(edit self, board: Board, ray: Ray, gait: Gait) -> Bool {
-  var x = @at.x - board.corner.x, y = @at.y - board.corner.y
-  var across = @used.across, along = @used.along, is_done = false
-  sign = ray.sign_x
+// Every step before the first blocked one was taken, so the route itself says where that was.
+inline fn first_stop(from: Point, offset: Offset, route: Route, stops: Route) -> Contact? {
+  if stops == 0 { return none }
+  taken = stops.leading_zeros() - route.leading_zeros()
+  rest = route >> taken
+  across = route.count_ones() - rest.count_ones()
+  at = Point {
+    x: from.x + across * ((offset.x >> 63) | 1),
+    y: from.y + (taken - across) * ((offset.y >> 63) | 1),
+  }
 
-  // A body only slips where this many places are clear, from beside it downward.
-  drop = gait.max_grade / 100 + 1
-  slip_room = u32.max_value() >> (31 - min(drop, 31))
-  takes_single_steps = u32(Int(gait.max_step > 0 and gait.max_grade >= 100))
+  sideways: Direction = if offset.x < 0 { :left } else { :right }
+  vertical: Direction = if offset.y < 0 { :up } else { :down }
+  Contact { at, side: if rest & 1 == 1 { sideways } else { vertical } }
+}
 
+// Takes steps until the route is used up, or the board doesn't show what the next one does.
+inline fn Slide.cross(
+  edit self,
+  board: Board,
+  start: Point,
+  sign: Int,
+  goes_down: Bool,
+  gait: Gait,
+) {
+  var x = start.x, y: Row = start.y, route = @route
+
+  // A body can't slip unless these places are clear, from beside it downward.
+  slip_room: u32 = if gait.max_grade >= 100 { 0b111 } else { 0b11 }
+  takes_single_steps = u32(Int(gait.max_step > 0) & Int(gait.max_grade >= 100))
+
+  var behind = board.column(x - sign), here = board.column(x)
   while 0 < x < board.last_column {
-    (behind, here, ahead) = (board.column(x - sign), board.column(x), board.column(x + sign))
-    wanted = ray.along_by(across) - along
-    if ray.sign_y > 0 {
-      fall = min(((here | (1 << band_rows)) >> (y + 1)).trailing_zeros(), wanted)
-      y += fall
-      is_stopped = fall < wanted
+    ahead = board.column(x + sign)
+    wanted = route.trailing_zeros()
+    if goes_down {
+      fall = min((((here | (1 << band_rows)) >> 1) >> y).trailing_zeros(), wanted)
+      y = y + fall
+      stop = if fall < wanted { route >> fall } else { 0 }
       (back, front) = ((behind >> y) & slip_room, (ahead >> y) & slip_room)
       may_slip = ((back | front) & 1 == 1) & (min(back, front) == 0)
-      if is_stopped & (may_slip | (y == last_row)) {
-        along += fall
-        if y + drop > last_row { break }
+      if (fall < wanted) & (may_slip | (y == last_row)) {
         outward = if front == 0 { sign } else { -sign }
-        match climb_on(board, Point { x, y }, -outward, gait).0 {
-          :unknown => break
-          :yes => {}
-          :no => {
-            (x, y, along) = (x + outward, y + 1, along + 1)
+        match slip_on(board, Point { x, y }, outward, gait) {
+          :no => {}
+          :yes => {
+            @stops |= stop
+            (x, y, route) = (x + outward, y + 1, stop >> 1)
+            if not 0 < x < board.last_column { break }
+            (behind, here) = (board.column(x - sign), board.column(x))
             continue
           }
+          :unknown => {
+            route = stop
+            break
+          }
         }
-
-        along -= fall
       }
 
-      @blocked_y |= is_stopped
+      @lost_y |= stop
     } else {
-      rise = min(y - (here & ~(u32.max_value() <<% y)).bit_width(), wanted)
-      y -= rise
+      rise = min(y - (here & ((u32(1) << y) - 1)).bit_width(), wanted)
+      y = y - rise
+      stop = if rise < wanted { route >> rise } else { 0 }
       if (rise < wanted) & (y == 0) {
-        along += rise
+        route = stop
         break
       }
 
-      @blocked_y |= rise < wanted
+      @lost_y |= stop
     }
 
-    along += wanted
-    if across == ray.width {
-      is_done = true
-      break
-    }
+    route >>= wanted
+    if route == no_steps { break }
 
     // Most steps are level, or up a single pixel.
     is_blocked = (ahead >> y) & 1
     has_headroom = (~(here | ahead) <<% 1) >> y
-    is_standing = here >> (y + 1)
+    is_standing = (here >> 1) >> y
+    @stops |= if is_blocked == 1 { route } else { 0 }
     if is_blocked & ~(takes_single_steps & has_headroom & is_standing) == 0 {
-      (x, y) = (x + sign, y - is_blocked)
+      (x, y, behind, here) = (x + sign, y - is_blocked, here, ahead)
     } else {
       (verdict, top) = climb_on(board, Point { x, y }, sign, gait)
       match verdict {
+        :yes => (x, y, behind, here) = (x + sign, top, here, ahead)
+        :no => @lost_x = true
         :unknown => break
-        :yes => (x, y) = (x + sign, top)
-        :no => @blocked_x = true
       }
     }
 
-    across += 1
+    route >>= 1
   }
 
-  @at = Point { x: board.corner.x + x, y: board.corner.y + y }
-  @used = Progress { across, along }
-  is_done
+  (@at, @route) = (Point { x: board.corner.x + x, y: board.corner.y + y }, route)
+}
+
+// Is like Terrain.slip, for a body that has a wall on one side, and room on the other.
+inline fn slip_on(board: Board, at: Point, outward: Int, gait: Gait) -> Verdict {
+  if at.y == last_row { return :unknown }
+  drop = gait.max_grade / 100 + 1
+  beside = board.column(at.x + outward) >> at.y
+  if beside != 0 and beside.trailing_zeros() <= drop { return :no }
+  if at.y + drop > last_row { return :unknown }
+  match climb_on(board, at, -outward, gait).0 {
+    :yes => :no
+    :no => :yes
+    :unknown => :unknown
+  }
 }
 
 // Is like Terrain.climb, for a body that's blocked toward `sign`. If it can climb, this also

@@ -41,3 +41,8 @@ internal fn Summary.is_surely_empty(self, area: Area, max_reads: Int) -> Bool {
 
   @levels[level].is_empty_in(tiles)
 }
+
+// Is like `is_surely_empty`, for an area that may be anywhere, and whose tiles fit in a band.
+internal inline fn Summary.is_surely_empty_near(self, area: Area) -> Bool {
+  @levels[0].is_empty_in_band(area.tiles())
+}

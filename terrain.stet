@@ -2,10 +2,11 @@
 
 part climbing, moving, shooting, sliding, surface
 
-import ./board { Board, last_column_for, last_row }
+import ./board { Board, Row, last_column_for, last_row }
 import ./geometry { Area, Direction, Offset, Point }
 import ./mask { Extent, Mask, band_rows, solid_rows }
 import ./normal { Lean, Normal }
+import ./route { Route, fits_route, no_steps, route_of }
 import ./ray { Progress, Ray, fits_ray, max_ray }
 import ./stamp { max_stamp_height }
 import ./summary { Summary }
