@@ -15,8 +15,13 @@ internal data Board { corner: Point, last_column: BitIndex, rows: Band }
 internal inline fn last_column_for(sprite: Mask) -> BitIndex { 32 - sprite.width }
 
 // The sprite has to have a stamp.
-internal inline fn Board.new(ground: Mask, sprite: Mask, corner: Point) -> Board {
-  pixels = ground.column(corner, sprite.height + last_row)
+internal inline fn Board.new(
+  ground: Mask,
+  sprite: Mask,
+  corner: Point,
+  last_column: BitIndex,
+) -> Board {
+  pixels = ground.column(corner, sprite.width + last_column, sprite.height + last_row)
 
   // A pixel of the sprite is blocked wherever the ground is, moved back by that pixel's place.
   var rows = [u32(0); band_rows]
@@ -28,7 +33,7 @@ internal inline fn Board.new(ground: Mask, sprite: Mask, corner: Point) -> Board
     }
   }
 
-  Board { corner, last_column: last_column_for(sprite), rows }
+  Board { corner, last_column, rows }
 }
 
 // Returns a bit for each row, which is set if that place in a column is blocked.

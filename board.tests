@@ -8,7 +8,8 @@ test "a board marks just the places where a sprite overlaps the ground" (seed: u
     x + y == 0 or rng.chance(density)
   })
 
-  board = Board.new(ground, sprite, Point { x: rng.below(140) - 40, y: rng.below(150) - 60 })
+  corner = Point { x: rng.below(140) - 40, y: rng.below(150) - 60 }
+  board = Board.new(ground, sprite, corner, rng.below(last_column_for(sprite) + 1))
   for y, row in board.rows {
     for x in 0..=board.last_column {
       at = Point { x: board.corner.x + x, y: board.corner.y + y }

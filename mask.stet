@@ -31,6 +31,11 @@ Mask is Equal {
 // A band is 32 by 16 pixels, with a word for each row. It fills one or two vector registers.
 internal type Band = [u32; band_rows]
 internal const band_rows = 16
+internal type BandWidth = Int where 0 < it <= 32
+
+// A column is up to four bands, one above another.
+type Column = [u32; 4 * band_rows]
+type ColumnRows = Int where band_rows <= it <= 4 * band_rows
 
 // A picture's text was refused. Rows and columns are counted from 0.
 pub type BadPicture = uneven_row(Int) | unknown_character(Int, Int)
@@ -148,33 +153,57 @@ internal inline fn Mask.has_column(self, at: Point, rows: Size) -> Bool {
   0 <= at.x < @width - 32 and -band_rows <= at.y <= @height - rows
 }
 
-// Is a quicker `band`, for one that's away from the edges.
-internal inline fn Mask.inner_band(self, x: Int, y: Int) -> Band {
+// Is a quicker `band`, for one that's away from the edges. Only the first `width` pixels of each
+// row are right, which often saves reading a second strip.
+internal inline fn Mask.inner_band(self, x: Int, y: Int, width: BandWidth) -> Band {
   require @has_column(Point { x, y }, 0)
 
   left = @words[@index(x >> 5, y)..][..band_rows]
-  right = @words[@index((x >> 5) + 1, y)..][..band_rows]
+  right = @words[@index((x + width - 1) >> 5, y)..][..band_rows]
   join_bands(left, right, x & 31)
 }
 
-// Returns at least the first `rows` rows of a column of four bands, with its top left at `at`.
-internal inline fn Mask.column(self, at: Point, rows: Size) -> [u32; 4 * band_rows] {
+// Returns the `width` by `rows` pixels whose top left is at `at`. The rest of the result is junk.
+internal inline fn Mask.column(self, at: Point, width: BandWidth, rows: ColumnRows) -> Column {
   var column = [u32(0); 4 * band_rows]
-  if @has_column(at, 3 * band_rows) {
+  if @has_column(at, rows) {
     for i in 0..4 {
-      band = @inner_band(at.x, at.y + i * band_rows)
-      for k in 0..band_rows { column[i * band_rows + k] = band[k] }
-      if (i + 1) * band_rows >= rows { break }
+      top = i * band_rows
+      band = @inner_band(at.x, at.y + top, width)
+      for k in 0..band_rows { column[top + k] = band[k] }
+      if top + band_rows >= rows { break }
     }
   } else {
-    for i in 0..4 {
-      band = @band(at.x, at.y + i * band_rows)
-      for k in 0..band_rows { column[i * band_rows + k] = band[k] }
-      if (i + 1) * band_rows >= rows { break }
+    for top in 0..rows by band_rows {
+      band = @band(at.x, at.y + top)
+      for k in 0..band_rows { column[top + k] = band[k] }
     }
   }
 
   column
+}
+
+// Starts loading what `column` will read, so that other work can be done during the wait.
+internal inline fn Mask.prefetch_column(self, at: Point, width: BandWidth, rows: ColumnRows) {
+  if not @has_column(at, rows) { return }
+  (left, right) = (@index(at.x >> 5, at.y), @index((at.x + width - 1) >> 5, at.y))
+  @words.prefetch(left)
+  @words.prefetch(right)
+  @words.prefetch(left + 15)
+  @words.prefetch(right + 15)
+  @words.prefetch(left + ((rows - 1) | 15) - 16)
+  @words.prefetch(right + ((rows - 1) | 15) - 16)
+  @words.prefetch(left + ((rows - 1) | 15))
+  @words.prefetch(right + ((rows - 1) | 15))
+}
+
+internal inline fn Mask.prefetch_band(self, at: Point, width: BandWidth) {
+  if not @has_column(at, 0) { return }
+  (left, right) = (@index((at.x - 5) >> 5, at.y), @index((at.x + width + 5) >> 5, at.y))
+  @words.prefetch(left)
+  @words.prefetch(right)
+  @words.prefetch(left + 15)
+  @words.prefetch(right + 15)
 }
 
 // Returns a band of the first strip, which is all of a narrow mask's width.
@@ -194,7 +223,7 @@ pub simd fn Mask.overlaps(self, other: Mask, at: Point) -> Bool {
 
   var shared = [u32(0); band_rows], y = 0
   while y < other.height {
-    mine = @inner_band(at.x, at.y + y)
+    mine = @inner_band(at.x, at.y + y, other.width)
     theirs = other.rows_from(y)
     for k in 0..band_rows { shared[k] |= mine[k] & theirs[k] }
     y += band_rows
@@ -289,7 +318,7 @@ internal inline fn Mask.is_empty_in_band(self, area: Area) -> Bool {
   columns = span(0, area.right - area.left - 1)
   var rows: u32 = 0
   if @has_column(corner, 0) {
-    band = @inner_band(area.left, area.top)
+    band = @inner_band(area.left, area.top, area.right - area.left)
     rows = masks.bitmask_x16(k => band[k] & columns != 0)
   } else {
     band = @band(area.left, area.top)

@@ -36,7 +36,13 @@ fn row_sums(bits: Int) -> i32 {
 internal data Lean { x: Int, y: Int }
 
 internal inline fn Lean.near(ground: Mask, at: Point) -> Lean {
-  band = ground.band(at.x - radius, at.y - radius)
+  corner = Point { x: at.x - radius, y: at.y - radius }
+  band = if ground.has_column(corner, 0) {
+    ground.inner_band(corner.x, corner.y, window)
+  } else {
+    ground.band(corner.x, corner.y)
+  }
+
   var bits = [u32(0); band_rows]
   for k in 0..band_rows { bits[k] = band[k] & ((1 << window) - 1) }
 

@@ -16,7 +16,12 @@ simd fn Terrain.shoot(self, sprite: Mask, from: Point, offset: Offset) -> Contac
   var used = Progress {}
   loop {
     at = ray.place(from, used)
-    board = Board.new(@ground, sprite, Point { x: at.x - on_board.x, y: at.y - on_board.y })
+    board = Board.new(
+      @ground,
+      sprite,
+      Point { x: at.x - on_board.x, y: at.y - on_board.y },
+      last_column_for(sprite),
+    )
     trace = ray.trace(board, on_board, used)
     used = trace.to
     if trace.is_blocked { break }

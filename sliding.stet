@@ -15,6 +15,12 @@ simd fn Terrain.move_on_boards(self, sprite: Mask, from: Point, offset: Offset, 
     fails Buried {
   require can_start_at(from), sprite.has_stamp(), fits_route(offset)
 
+  last_column = min(last_column_for(sprite), offset.x.abs() + 8)
+  @ground.prefetch_column(
+    Point { x: from.x + min(offset.x, 0) - 4, y: from.y - 4 },
+    sprite.width + last_column,
+    sprite.height + last_row,
+  )
   to = Point { x: from.x + offset.x, y: from.y + offset.y }
   box = Area {
     left: min(from.x, to.x),
@@ -30,13 +36,18 @@ simd fn Terrain.move_on_boards(self, sprite: Mask, from: Point, offset: Offset, 
   var slide = Slide { at: from, route }
   loop {
     // The body goes where the board covers as much of the move as it can.
-    behind = max((last_column_for(sprite) + 1 - slide.route.count_ones()) >> 1, 1)
+    behind = max((last_column + 1 - slide.route.count_ones()) >> 1, 1)
     start = Point {
-      x: if sign > 0 { behind } else { last_column_for(sprite) - behind },
+      x: if sign > 0 { behind } else { last_column - behind },
       y: if offset.y >= 0 { min(gait.max_step, 4) } else { last_row - 1 },
     }
 
-    board = Board.new(@ground, sprite, Point { x: slide.at.x - start.x, y: slide.at.y - start.y })
+    board = Board.new(
+      @ground,
+      sprite,
+      Point { x: slide.at.x - start.x, y: slide.at.y - start.y },
+      last_column,
+    )
     if (board.column(start.x) >> start.y) & 1 == 1 { fail Buried {} }
     before = slide.route
     slide.cross(board, start, sign, goes_down: offset.y >= 0, gait)

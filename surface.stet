@@ -36,6 +36,7 @@ pub simd fn Terrain.surface(self, sprite: Mask, at: Point, side: Direction) -> S
 // Is like `middle_of_overlap` at `next`, for a small sprite that has to be clear at `at`.
 inline fn Terrain.pixel_under_stamp(self, sprite: Mask, at: Point, next: Point) -> Point?
     fails Buried {
+  @ground.prefetch_band(Point { x: next.x, y: next.y + sprite.height - 6 }, sprite.width)
   is_inner = @ground.has_column(at, max_stamp_height) and @ground.has_column(next, max_stamp_height)
   var buried = [u32(0); band_rows], touched = [u32(0); max_stamp_height], touched_rows: u64 = 0
   for i in 0..max_stamp_height / band_rows {
@@ -43,8 +44,8 @@ inline fn Terrain.pixel_under_stamp(self, sprite: Mask, at: Point, next: Point) 
     rows = sprite.rows_from(top)
     var here = [u32(0); band_rows], there = [u32(0); band_rows]
     if is_inner {
-      here = @ground.inner_band(at.x, at.y + top)
-      there = @ground.inner_band(next.x, next.y + top)
+      here = @ground.inner_band(at.x, at.y + top, sprite.width)
+      there = @ground.inner_band(next.x, next.y + top, sprite.width)
     } else {
       here = @ground.band(at.x, at.y + top)
       there = @ground.band(next.x, next.y + top)
