@@ -23,6 +23,10 @@ pub fn Point.toward(self, direction: Direction) -> Point {
   Point { x: @x + direction.x, y: @y + direction.y }
 }
 
+internal fn Point.plus(self, offset: Offset) -> Point {
+  Point { x: @x + offset.x, y: @y + offset.y }
+}
+
 // A rectangle of pixels, which stops just short of `right` and `bottom`.
 internal data Area { left: Int, top: Int, right: Int, bottom: Int }
 

@@ -13,28 +13,37 @@ simd fn Terrain.shoot(self, sprite: Mask, from: Point, offset: Offset) -> Contac
     y: if ray.sign_y > 0 { 0 } else { last_row },
   }
 
-  var used = Progress {}
+  var used = Progress {}, open_bands = 0
   loop {
+    ahead = skip(@summary.tiles(), sprite, ray.place(from, used), ray, used)
+    used = ahead.to
+    if ahead.is_open {
+      if ray.is_used_up(used) { return none }
+
+      // A shot that has come this far may be in the sky, where all the rest can be tested at once.
+      open_bands += 1
+      if open_bands == 3
+          and @is_surely_empty(swept_box(sprite, ray.place(from, used), from.plus(offset)), 16) {
+        return none
+      }
+
+      continue
+    }
+
     at = ray.place(from, used)
-    board = Board.new(
-      @ground,
-      sprite,
-      Point { x: at.x - on_board.x, y: at.y - on_board.y },
-      last_column_for(sprite),
-    )
-    trace = ray.trace(board, on_board, used)
+    corner = Point { x: at.x - on_board.x, y: at.y - on_board.y }
+    trace = ray.trace(Board.new(@ground, sprite, corner, last_column_for(sprite)), used)
     used = trace.to
     if trace.is_blocked { break }
     if ray.is_used_up(used) { return none }
   }
 
   if used == Progress {} { fail Buried {} }
-  contact_before(ray, from, used).0
+  contact_before(ray, from, used)
 }
 
-// Steps back from the first place on a ray where the body would be in the ground. Also returns
-// the steps that lead to the contact.
-inline fn contact_before(ray: Ray, from: Point, blocked: Progress) -> (Contact, Progress) {
+// Steps back from the first place on a ray where the body would be in the ground.
+inline fn contact_before(ray: Ray, from: Point, blocked: Progress) -> Contact {
   is_sideways = ray.came_sideways(blocked)
   clear = Progress {
     across: blocked.across - Int(is_sideways),
@@ -43,8 +52,5 @@ inline fn contact_before(ray: Ray, from: Point, blocked: Progress) -> (Contact, 
 
   sideways: Direction = if ray.sign_x > 0 { :right } else { :left }
   vertical: Direction = if ray.sign_y > 0 { :down } else { :up }
-  (
-    Contact { at: ray.place(from, clear), side: if is_sideways { sideways } else { vertical } },
-    clear,
-  )
+  Contact { at: ray.place(from, clear), side: if is_sideways { sideways } else { vertical } }
 }

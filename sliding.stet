@@ -21,15 +21,8 @@ simd fn Terrain.move_on_boards(self, sprite: Mask, from: Point, offset: Offset, 
     sprite.width + last_column,
     sprite.height + last_row,
   )
-  to = Point { x: from.x + offset.x, y: from.y + offset.y }
-  box = Area {
-    left: min(from.x, to.x),
-    top: min(from.y, to.y),
-    right: max(from.x, to.x) + sprite.width,
-    bottom: max(from.y, to.y) + sprite.height,
-  }
-
-  if @summary.is_surely_empty_near(box) { return Moved { at: to } }
+  to = from.plus(offset)
+  if @summary.is_surely_empty_near(swept_box(sprite, from, to)) { return Moved { at: to } }
 
   route = route_of(offset)
   sign = (offset.x >> 63) | 1

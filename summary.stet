@@ -46,3 +46,6 @@ internal fn Summary.is_surely_empty(self, area: Area, max_reads: Int) -> Bool {
 internal inline fn Summary.is_surely_empty_near(self, area: Area) -> Bool {
   @levels[0].is_empty_in_band(area.tiles())
 }
+
+// Returns the first level, which has a pixel for each tile of the ground.
+internal inline fn Summary.tiles(self) -> read Mask { @levels[0] }

@@ -65,20 +65,24 @@ fn Sweep.try_leap(edit self, terrain: Terrain, sprite: Mask) -> Bool {
   steps = min(@next_leap, @line.steps_left)
   var rest = @line
   landing = rest.leap(@at, steps)
-  box = Area {
-    left: min(@at.x, landing.x),
-    top: min(@at.y, landing.y),
-    right: max(@at.x, landing.x) + sprite.width,
-    bottom: max(@at.y, landing.y) + sprite.height,
-  }
 
   // Reading the summary is worth about as much as one exact test would cost.
   max_reads = max((sprite.width / 32 + 1) * sprite.height, 16)
-  if terrain.is_surely_empty(box, max_reads) {
+  if terrain.is_surely_empty(swept_box(sprite, @at, landing), max_reads) {
     (@at, @line, @next_leap) = (landing, rest, min(2 * steps, max_leap))
     return true
   }
 
   if steps > careful_steps { @next_leap = steps / 2 } else { @steps_to_test = careful_steps }
   false
+}
+
+// Returns the box around a sprite in two places, and so in every place on a line between them.
+internal inline fn swept_box(sprite: Mask, from: Point, to: Point) -> Area {
+  Area {
+    left: min(from.x, to.x),
+    top: min(from.y, to.y),
+    right: max(from.x, to.x) + sprite.width,
+    bottom: max(from.y, to.y) + sprite.height,
+  }
 }

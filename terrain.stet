@@ -8,9 +8,10 @@ import ./mask { Extent, Mask, band_rows, solid_rows }
 import ./normal { Lean, Normal }
 import ./route { Route, fits_route, no_steps, route_of }
 import ./ray { Progress, Ray, fits_ray, max_ray }
+import ./skipping { skip }
 import ./stamp { max_stamp_height }
 import ./summary { Summary }
-import ./sweep { Sweep, can_start_at }
+import ./sweep { Sweep, can_start_at, swept_box }
 
 pub type Terrain { pub readonly ground: Mask, summary: Summary }
   tested claim @summary == Summary.of(@ground)

@@ -103,3 +103,34 @@ test "a shot gets down a tunnel that's exactly its path, as far as a pixel that'
   _ = terrain.fill(dot, stop.at.toward(stop.side))
   expect terrain.first_contact(dot, from, offset) == stop
 }
+
+// With nothing else nearby, the shot skips over tiles until the last moment.
+test "a shot hits a lone pixel that one of its corners only just touches" (seed: u32) {
+  var rng = random.new(seed), terrain = Terrain.new(Mask.empty(700, 700))
+  (width, height) = (1 + rng.below([3, 24][rng.below(2)]), 1 + rng.below([3, 48][rng.below(2)]))
+  sprite = Mask.rectangle(width, height)
+  from = Point { x: 330 + rng.below(8), y: 330 + rng.below(8) }
+  offset = Offset { x: rng.below(601) - 300, y: (rng.below(601) - 300) / [1, 40][rng.below(2)] }
+  var places: List<Point> = [from]
+  steps = steps_of(offset)
+  for side in steps { places.push(places[places.size - 1].toward(side)) }
+
+  for _ in 0..10 {
+    near = places[rng.below(places.size)]
+    speck = Point {
+      x: near.x + rng.below(2) * (width - 1),
+      y: near.y + rng.below(2) * (height - 1),
+    }
+
+    blocked = places.find_where(at => 0 <= speck.x - at.x < width and 0 <= speck.y - at.y < height)
+    _ = terrain.fill(dot, speck)
+    if blocked is some(i) and i > 0 {
+      expected = Contact { at: places[i - 1], side: steps[i - 1] }
+      expect terrain.first_contact(sprite, from, offset) == expected
+    } else {
+      expect terrain.first_contact(sprite, from, offset) fails Buried {}
+    }
+
+    _ = terrain.carve(dot, speck)
+  }
+}
