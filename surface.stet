@@ -70,6 +70,15 @@ inline fn Terrain.pixel_under_stamp(self, sprite: Mask, at: Point, next: Point) 
 // Returns the solid pixel that's nearest to the mean of them all, and breaks ties as
 // `middle_of_overlap` does. `solid` has a bit for each row that isn't empty.
 inline fn middle_of_rows(rows: [u32; max_stamp_height], solid: u64) -> Point {
+  // Most often the touched pixels are one run in one row, or there are only two, which are as near
+  // as each other.
+  (top, bottom) = (solid.trailing_zeros(), solid.bit_width() - 1)
+  (first, last) = (rows[top], rows[bottom])
+  (start, length) = (first.trailing_zeros(), first.count_ones())
+  is_one_run = (top == bottom) & (first.bit_width() - start == length)
+  is_pair = solid.count_ones() + length + last.count_ones() == 4
+  if is_one_run | is_pair { return Point { x: start + ((length - 1) >> 1), y: top } }
+
   var count = 0, sum_x = 0, sum_y = 0, rest = solid
   while rest != 0 {
     y = rest.trailing_zeros()
