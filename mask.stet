@@ -217,21 +217,27 @@ inline fn Mask.band_of_strip(self, strip: Int, y: Int) -> [u32] {
 
 // Says whether any solid pixel of `other`, placed at `at` on this mask, lands on a solid pixel.
 pub simd fn Mask.overlaps(self, other: Mask, at: Point) -> Bool {
-  if other.width > 32 or other.width == 0 or not @has_column(at, other.height) {
+  if not @has_column(at, other.height) or at.x + other.width > @width - 32 {
     return @overlaps_anywhere(other, at)
   }
 
-  var shared = [u32(0); band_rows], y = 0
-  while y < other.height {
-    mine = @inner_band(at.x, at.y + y, other.width)
-    theirs = other.rows_from(y)
-    for k in 0..band_rows { shared[k] |= mine[k] & theirs[k] }
-    y += band_rows
+  for strip in 0..other.strips() {
+    width = min(other.width - 32 * strip, 32)
+    var shared = [u32(0); band_rows], y = 0
+    while y < other.height {
+      mine = @inner_band(at.x + 32 * strip, at.y + y, width)
+      theirs = other.words[other.index(strip, y)..][..band_rows]
+      for k in 0..band_rows { shared[k] |= mine[k] & theirs[k] }
+      y += band_rows
+    }
+
+    if solid_rows(shared) != 0 { return true }
   }
 
-  solid_rows(shared) != 0
+  false
 }
 
+// This is slower, since it clips each band.
 simd fn Mask.overlaps_anywhere(self, other: Mask, at: Point) -> Bool {
   area = @area_under(at, other.width, other.height) else return false
   for strip in (area.left - at.x) >> 5..=(area.right - 1 - at.x) >> 5 {
