@@ -19,7 +19,9 @@ pub type Mask {
   pub readonly height: Extent,
   words: List<u32>,
   internal readonly strokes: List<Stroke> = [],  // Only a small mask that's never painted has any.
-} where words.size == word_count(width, height)
+}
+  where words.size == word_count(width, height),
+    strokes.size == 0 or 0 < width <= max_stamp_width and 0 < height <= max_stamp_height
   tested claim every i, word in @words { word & ~bits_inside(@width, @height, i) == 0 }
 
 Mask is Equal {
@@ -150,7 +152,7 @@ internal inline fn Mask.band(self, x: Int, y: Int) -> Band {
 
 // Says whether `inner_band` can read a column of bands, `rows` tall, with its top left at `at`.
 internal inline fn Mask.has_column(self, at: Point, rows: Size) -> Bool {
-  0 <= at.x < @width - 32 and -band_rows <= at.y <= @height - rows
+  0 <= at.x < @width - 32 and 0 <= at.y < @height - rows
 }
 
 // Is a quicker `band`, for one that's away from the edges. Only the first `width` pixels of each
@@ -166,18 +168,24 @@ internal inline fn Mask.inner_band(self, x: Int, y: Int, width: BandWidth) -> Ba
 // Returns the `width` by `rows` pixels whose top left is at `at`. The rest of the result is junk.
 internal inline fn Mask.column(self, at: Point, width: BandWidth, rows: ColumnRows) -> Column {
   var column = [u32(0); 4 * band_rows]
-  if @has_column(at, rows) {
-    for i in 0..4 {
-      top = i * band_rows
-      band = @inner_band(at.x, at.y + top, width)
-      for k in 0..band_rows { column[top + k] = band[k] }
-      if top + band_rows >= rows { break }
-    }
-  } else {
+  if not @has_column(at, 3 * band_rows) {
     for top in 0..rows by band_rows {
       band = @band(at.x, at.y + top)
       for k in 0..band_rows { column[top + k] = band[k] }
     }
+
+    return column
+  }
+
+  left = @words[@index(at.x >> 5, at.y)..][..4 * band_rows]
+  right = @words[@index((at.x + width - 1) >> 5, at.y)..][..4 * band_rows]
+  for i in 0..4 {
+    top = i * band_rows
+    for k in 0..band_rows {
+      column[top + k] = straddle(left[top + k], right[top + k], at.x & 31)
+    }
+
+    if top + band_rows >= rows { break }
   }
 
   column
@@ -337,6 +345,7 @@ internal inline fn Mask.is_empty_in_band(self, area: Area) -> Bool {
 // Returns a mask with a pixel for each tile of this one, which is solid if any of the tile is.
 internal fn Mask.tiles(self) -> Mask {
   var coarse = Mask.empty(@width.ceil_div(8), @height.ceil_div(8))
+  if @height == 0 { return coarse }
   _ = coarse.refresh_tiles(self, Area {
     left: 0,
     top: 0,
@@ -381,7 +390,7 @@ internal fn Mask.area_under(self, at: Point, width: Size, height: Size) -> Area?
   if area.left < area.right and area.top < area.bottom { area } else { none }
 }
 
-fn Mask.strips(self) -> Int { (@width + 31) >> 5 }
+fn Mask.strips(self) -> Int { strip_count(@width, @height) }
 
 inline fn Mask.index(self, strip: Int, y: Int) -> Int {
   strip * (@height + band_rows) + band_rows + y
@@ -391,8 +400,13 @@ fn Mask.word(self, strip: Int, y: Int) -> u32 {
   if 0 <= strip < @strips() and 0 <= y < @height { @words[@index(strip, y)] } else { 0 }
 }
 
+// A mask with no rows needs no memory, however wide it is.
+fn strip_count(width: Extent, height: Extent) -> Int {
+  if height > 0 { (width + 31) >> 5 } else { 0 }
+}
+
 fn word_count(width: Extent, height: Extent) -> Int {
-  ((width + 31) >> 5) * (height + band_rows) + band_rows
+  strip_count(width, height) * (height + band_rows) + band_rows
 }
 
 inline fn join_bands(left: [u32], right: [u32], shift: BitIndex) -> Band {

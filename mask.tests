@@ -61,3 +61,5 @@ test "a mask that's been painted is its new picture, and loses its stamp" {
   _ = mask.paint(Mask.rectangle(1, 1), Point { x: 0, y: 0 }, solid: false)
   expect mask == Mask.parse(".#\n##") and not mask.has_stamp()
 }
+
+expect Mask.empty(1 << 31, 0).words.size == band_rows

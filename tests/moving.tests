@@ -86,3 +86,11 @@ test "a body moves at full speed from the farthest place that it may start" {
   moved = terrain.move(dot, Point { x: far, y: far }, Offset { x: speed, y: speed })
   expect moved.at == Point { x: far + speed, y: far + speed }
 }
+
+test "a terrain with no rows or no columns blocks nothing" {
+  terrain = Terrain.new(each(Mask.empty(1 << 31, 0), Mask.empty(0, 100)))
+  (from, offset) = (Point { x: 40, y: -3 }, Offset { x: 2, y: 9 })
+  expect terrain.move(dot, from, offset) == Moved { at: Point { x: 42, y: 6 } }
+  expect terrain.first_contact(dot, from, offset) is none
+  expect terrain.surface(dot, from, :down) is none and terrain.normal_at(from) is none
+}
