@@ -94,3 +94,13 @@ test "a terrain with no rows or no columns blocks nothing" {
   expect terrain.first_contact(dot, from, offset) is none
   expect terrain.surface(dot, from, :down) is none and terrain.normal_at(from) is none
 }
+
+test "a short move and a short shot work from the farthest places too" {
+  terrain = Terrain.new(Mask.disc(80))
+  from = Point { x: each(-(1 << 62), 3, 1 << 62), y: each(-(1 << 62), 1 << 62) }
+  speed = each(-4096, -31, 31, 4096)
+  offset = Offset { x: speed, y: speed }
+  expect terrain.move(dot, from, offset).at == Point { x: from.x + speed, y: from.y + speed }
+  expect terrain.first_contact(dot, from, offset) is none
+  expect terrain.surface(dot, from, :down) is none
+}
