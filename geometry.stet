@@ -27,6 +27,9 @@ internal fn Point.plus(self, offset: Offset) -> Point {
   Point { x: @x + offset.x, y: @y + offset.y }
 }
 
+// Returns -1 if a distance is negative, and otherwise 1.
+internal inline fn heading(distance: Int) -> Int { (distance >> 63) | 1 }
+
 // A rectangle of pixels, which stops just short of `right` and `bottom`.
 internal data Area { left: Int, top: Int, right: Int, bottom: Int }
 

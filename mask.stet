@@ -24,6 +24,7 @@ pub type Mask {
     strokes.size == 0 or 0 < width <= max_stamp_width and 0 < height <= max_stamp_height
   tested claim every i, word in @words { word & ~bits_inside(@width, @height, i) == 0 }
 
+// The strokes are only another form of the pixels.
 Mask is Equal {
   fn equals(self, other: Mask) -> Bool {
     @width == other.width and @height == other.height and @words == other.words
@@ -195,23 +196,24 @@ internal inline fn Mask.column(self, at: Point, width: BandWidth, rows: ColumnRo
 internal inline fn Mask.prefetch_column(self, at: Point, width: BandWidth, rows: ColumnRows) {
   if not @has_column(at, rows) { return }
   (left, right) = (@index(at.x >> 5, at.y), @index((at.x + width - 1) >> 5, at.y))
-  @words.prefetch(left)
-  @words.prefetch(right)
-  @words.prefetch(left + 15)
-  @words.prefetch(right + 15)
-  @words.prefetch(left + ((rows - 1) | 15) - 16)
-  @words.prefetch(right + ((rows - 1) | 15) - 16)
-  @words.prefetch(left + ((rows - 1) | 15))
-  @words.prefetch(right + ((rows - 1) | 15))
+  last_band = (rows - 1) & ~(band_rows - 1)
+  @prefetch_band(left)
+  @prefetch_band(right)
+  @prefetch_band(left + last_band)
+  @prefetch_band(right + last_band)
 }
 
-internal inline fn Mask.prefetch_band(self, at: Point, width: BandWidth) {
+// Starts loading a band at each end of a row of pixels.
+internal inline fn Mask.prefetch_ends(self, at: Point, width: Size) {
   if not @has_column(at, 0) { return }
-  (left, right) = (@index((at.x - 5) >> 5, at.y), @index((at.x + width + 5) >> 5, at.y))
-  @words.prefetch(left)
-  @words.prefetch(right)
-  @words.prefetch(left + 15)
-  @words.prefetch(right + 15)
+  @prefetch_band(@index(at.x >> 5, at.y))
+  @prefetch_band(@index((at.x + width - 1) >> 5, at.y))
+}
+
+// A band is as long as a line of the cache, so it usually lies across two.
+inline fn Mask.prefetch_band(self, index: Int) {
+  @words.prefetch(index)
+  @words.prefetch(index + band_rows - 1)
 }
 
 // Returns a band of the first strip, which is all of a narrow mask's width.

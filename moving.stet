@@ -21,7 +21,7 @@ pub fn Terrain.first_contact(self, sprite: Mask, from: Point, offset: Offset) ->
     not @overlaps(sprite, contact.at) and @overlaps(sprite, contact.at.toward(contact.side))
   }
 
-  if sprite.has_stamp() and fits_ray(offset, max_ray) { return @shoot(sprite, from, offset) }
+  if sprite.has_stamp() and fits_ray(offset) { return @shoot(sprite, from, offset) }
   var sweep = Sweep.start(self, sprite, from, offset)
   side = try sweep.until_blocked(self, sprite)
   Contact { at: sweep.at, side }
@@ -51,6 +51,7 @@ pub fn Terrain.move(self, sprite: Mask, from: Point, offset: Offset, gait: Gait 
   }
 }
 
+// This works for any sprite, speed and gait.
 fn Terrain.move_by_steps(self, sprite: Mask, from: Point, offset: Offset, gait: Gait) -> Moved
     fails Buried {
   var sweep = Sweep.start(self, sprite, from, offset)

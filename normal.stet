@@ -9,7 +9,7 @@ pub data Normal { x: F64, y: F64 }
 // Returns 0 for level ground, 90 for a wall and 180 for a ceiling.
 pub fn Normal.slope_degrees(self) -> F64 { @x.abs().atan2(-@y).to_degrees() }
 
-const radius = 5
+internal const radius = 5
 const window = 2 * radius + 1
 
 // A pixel counts for its column's weight times its row's. The weights fade toward the window's

@@ -2,7 +2,7 @@
 // A ray finds where it is in any row with no loop, so it's tested against 16 rows at once.
 
 import ./board { Board, Row, last_row }
-import ./geometry { Offset, Point }
+import ./geometry { Offset, Point, heading }
 import ./mask { BitIndex, band_rows, solid_rows }
 
 // Up to this length, no rounding here is large enough to change a step.
@@ -26,17 +26,17 @@ internal data Ray {
 // How many of a ray's steps have been used, sideways and vertically.
 internal data Progress { across: Steps = 0, along: Steps = 0 }
 
-internal inline fn fits_ray(offset: Offset, most: Steps) -> Bool {
-  offset.x.abs() <= most and offset.y.abs() <= most
+internal inline fn fits_ray(offset: Offset) -> Bool {
+  offset.x.abs() <= max_ray and offset.y.abs() <= max_ray
 }
 
 internal inline fn Ray.new(offset: Offset) -> Ray {
-  require fits_ray(offset, max_ray)
+  require fits_ray(offset)
 
   (width, height) = (offset.x.abs(), offset.y.abs())
   Ray {
-    sign_x: (offset.x >> 63) | 1,
-    sign_y: (offset.y >> 63) | 1,
+    sign_x: heading(offset.x),
+    sign_y: heading(offset.y),
     width,
     height,
     run: ((width << 33) + max(2 * height, 1) - 1) / max(2 * height, 1),
@@ -108,7 +108,7 @@ internal inline fn Ray.trace(self, board: Board, from: Progress) -> Trace {
   Trace { to, is_blocked: true }
 }
 
-// Returns the bits from `first` to `last`, or none of them if `last` is less. They're counted from
+// Returns the bits from `first` to `last`, or 0 if `last` is less. They're counted from
 // the top of the word if `flip` is 31, and from the bottom if it's 0.
 internal inline fn columns_between(first: i32, last: i32, flip: i32) -> u32 {
   require first >= 0, last < 32, 0 <= flip < 32

@@ -1,9 +1,10 @@
-// Finds the first contact of a small sprite, a board at a time.
+// Finds the first contact of a small sprite. It skips over empty tiles, and makes a board wherever
+// the ground is near.
 
 part of terrain
 
 simd fn Terrain.shoot(self, sprite: Mask, from: Point, offset: Offset) -> Contact? fails Buried {
-  require can_start_at(from), sprite.has_stamp(), fits_ray(offset, max_ray)
+  require can_start_at(from), sprite.has_stamp(), fits_ray(offset)
 
   ray = Ray.new(offset)
 

@@ -3,44 +3,42 @@
 
 part of terrain
 
-// What a board shows of a climb. It's `unknown` if that depends on places off the board.
+// A board has this much room above a body and on each side of its move, if the sprite leaves that
+// much. It's enough to see most climbs.
+const margin = 4
+
+// What a board shows of a climb or a slip. It's `unknown` if that depends on places off the board.
 type Verdict = yes | no | unknown
 
 // A move that's under way. Whenever a step is blocked, what was left of the route is added to
-// `stops` with a bitwise or, so its highest bit tells which step was blocked first. `lost_x` and
-// `lost_y` aren't 0 if a step has been left out.
+// `lost_y` if it's a vertical step that's left out, and otherwise to `stops`. That's done with a
+// bitwise or, so the highest bit of the two tells which step was blocked first.
 type Slide { at: Point, route: Route, stops: Route = 0, lost_x: Bool = false, lost_y: Route = 0 }
 
 simd fn Terrain.move_on_boards(self, sprite: Mask, from: Point, offset: Offset, gait: Gait) -> Moved
     fails Buried {
   require can_start_at(from), sprite.has_stamp(), fits_route(offset)
 
-  last_column = min(last_column_for(sprite), offset.x.abs() + 8)
-  @ground.prefetch_column(
-    Point { x: from.x + min(offset.x, 0) - 4, y: from.y - 4 },
-    sprite.width + last_column,
-    sprite.height + last_row,
-  )
+  last_column = min(last_column_for(sprite), offset.x.abs() + 2 * margin)
+  likely_corner = Point { x: from.x + min(offset.x, 0) - margin, y: from.y - margin }
+  @ground.prefetch_column(likely_corner, sprite.width + last_column, sprite.height + last_row)
+
   to = from.plus(offset)
   if @summary.is_surely_empty_near(swept_box(sprite, from, to)) { return Moved { at: to } }
 
   route = route_of(offset)
-  sign = (offset.x >> 63) | 1
+  sign = heading(offset.x)
   var slide = Slide { at: from, route }
   loop {
     // The body goes where the board covers as much of the move as it can.
     behind = max((last_column + 1 - slide.route.count_ones()) >> 1, 1)
     start = Point {
       x: if sign > 0 { behind } else { last_column - behind },
-      y: if offset.y >= 0 { min(gait.max_step, 4) } else { last_row - 1 },
+      y: if offset.y >= 0 { min(gait.max_step, margin) } else { last_row - 1 },
     }
 
-    board = Board.new(
-      @ground,
-      sprite,
-      Point { x: slide.at.x - start.x, y: slide.at.y - start.y },
-      last_column,
-    )
+    corner = Point { x: slide.at.x - start.x, y: slide.at.y - start.y }
+    board = Board.new(@ground, sprite, corner, last_column)
     if (board.column(start.x) >> start.y) & 1 == 1 { fail Buried {} }
     before = slide.route
     slide.cross(board, start, sign, goes_down: offset.y >= 0, gait)
@@ -65,8 +63,8 @@ inline fn first_stop(from: Point, offset: Offset, route: Route, stops: Route) ->
   rest = route >> taken
   across = route.count_ones() - rest.count_ones()
   at = Point {
-    x: from.x + across * ((offset.x >> 63) | 1),
-    y: from.y + (taken - across) * ((offset.y >> 63) | 1),
+    x: from.x + across * heading(offset.x),
+    y: from.y + (taken - across) * heading(offset.y),
   }
 
   sideways: Direction = if offset.x < 0 { :left } else { :right }
@@ -91,11 +89,13 @@ inline fn Slide.cross(
 
   var behind = board.column(x - sign), here = board.column(x)
   while 0 < x < board.last_column {
+    // Each pass takes the vertical steps that come next, and then one step sideways.
     ahead = board.column(x + sign)
     wanted = route.trailing_zeros()
     if goes_down {
+      // The edge of the board stops a fall too, and `slip_on` then says that it can't tell.
       fall = min((((here | (1 << band_rows)) >> 1) >> y).trailing_zeros(), wanted)
-      y = y + fall
+      y += fall
       stop = if fall < wanted { route >> fall } else { 0 }
       (back, front) = ((behind >> y) & slip_room, (ahead >> y) & slip_room)
       may_slip = ((back | front) & 1 == 1) & (min(back, front) == 0)
@@ -120,7 +120,7 @@ inline fn Slide.cross(
       @lost_y |= stop
     } else {
       rise = min(y - (here & ((u32(1) << y) - 1)).bit_width(), wanted)
-      y = y - rise
+      y -= rise
       stop = if rise < wanted { route >> rise } else { 0 }
       if (rise < wanted) & (y == 0) {
         route = stop

@@ -36,7 +36,10 @@ pub simd fn Terrain.surface(self, sprite: Mask, at: Point, side: Direction) -> S
 // Is like `middle_of_overlap` at `next`, for a small sprite that has to be clear at `at`.
 inline fn Terrain.pixel_under_stamp(self, sprite: Mask, at: Point, next: Point) -> Point?
     fails Buried {
-  @ground.prefetch_band(Point { x: next.x, y: next.y + sprite.height - 6 }, sprite.width)
+  // The normal is most often taken near the feet.
+  feet = Point { x: next.x - radius, y: next.y + sprite.height - 1 - radius }
+  @ground.prefetch_ends(feet, sprite.width + 2 * radius)
+
   is_inner = @ground.has_column(at, max_stamp_height) and @ground.has_column(next, max_stamp_height)
   var buried = [u32(0); band_rows], touched = [u32(0); max_stamp_height], touched_rows: u64 = 0
   for i in 0..max_stamp_height / band_rows {
