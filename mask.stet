@@ -361,6 +361,8 @@ internal fn Mask.tiles(self) -> Mask {
 // Makes an area of this mask match `fine.tiles()`, and says whether that changed it. Eight rows of
 // one of its strips are four bits here.
 internal fn Mask.refresh_tiles(edit self, fine: Mask, area: Area) -> Bool {
+  require @width == (fine.width + 7) >> 3, @height == (fine.height + 7) >> 3
+
   var changed: u32 = 0
   for strip in area.left >> 2..(area.right + 3) >> 2 {
     shift = 4 * (strip & 7)
