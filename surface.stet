@@ -17,11 +17,15 @@ pub simd fn Terrain.surface(self, sprite: Mask, at: Point, side: Direction) -> S
   tested claim fails == @overlaps(sprite, at)
   tested claim if succeeds { (result is not none) == @overlaps(sprite, at.toward(side)) }
 
-  pixel = if sprite.has_stamp() and can_start_at(at) {
-    try @pixel_under_stamp(sprite, at, at.toward(side))
-  } else {
+  next = at.toward(side)
+  pixel = if not sprite.has_stamp() or not can_start_at(at) {
     if @overlaps(sprite, at) { fail Buried {} }
-    try @middle_of_overlap(sprite, at.toward(side))
+    try @middle_of_overlap(sprite, next)
+  } else if @ground.has_column(at, max_stamp_height)
+      and @ground.has_column(next, max_stamp_height) {
+    try @pixel_under_stamp(sprite, at, next, is_inner: true)
+  } else {
+    try @pixel_under_stamp(sprite, at, next, is_inner: false)
   }
 
   // The estimate is made from the body's own pixel, so that a thin wall is all on one side of it.
@@ -33,14 +37,19 @@ pub simd fn Terrain.surface(self, sprite: Mask, at: Point, side: Direction) -> S
   Surface { pixel, normal: lean.normal() }
 }
 
-// Is like `middle_of_overlap` at `next`, for a small sprite that has to be clear at `at`.
-inline fn Terrain.pixel_under_stamp(self, sprite: Mask, at: Point, next: Point) -> Point?
-    fails Buried {
+// Is like `middle_of_overlap` at `next`, for a small sprite that has to be clear at `at`. Each
+// call gets its own copy, so the one for a body that's away from the edges is simpler.
+inline fn Terrain.pixel_under_stamp(
+  self,
+  sprite: Mask,
+  at: Point,
+  next: Point,
+  is_inner: Bool,
+) -> Point? fails Buried {
   // The normal is most often taken near the feet.
   feet = Point { x: next.x - radius, y: next.y + sprite.height - 1 - radius }
   @ground.prefetch_ends(feet, sprite.width + 2 * radius)
 
-  is_inner = @ground.has_column(at, max_stamp_height) and @ground.has_column(next, max_stamp_height)
   var buried = [u32(0); band_rows], touched = [u32(0); max_stamp_height], touched_rows: u64 = 0
   for i in 0..max_stamp_height / band_rows {
     top = i * band_rows
