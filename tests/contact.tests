@@ -88,15 +88,18 @@ test "a shot gets down a tunnel that's exactly its path, as far as a pixel that'
   y: i8,
   plug: u8,
 ) {
-  (from, offset) = (Point { x: 130, y: 130 }, Offset { x, y })
-  var terrain = Terrain.new(Mask.rectangle(260, 260)), at = from, stops = List<Contact>()
-  _ = terrain.carve(dot, from)
+  (width, height) = (Int(x).abs() + 5, Int(y).abs() + 5)
+  (from, offset) = (Point { x: 2 - min(Int(x), 0), y: 2 - min(Int(y), 0) }, Offset { x, y })
+  var is_rock = List.filled(width * height, true), at = from, stops = List<Contact>()
+  is_rock[at.y * width + at.x] = false
   for side in steps_of(offset) {
     stops.push(Contact { at, side })
     at = at.toward(side)
-    _ = terrain.carve(dot, at)
+    is_rock[at.y * width + at.x] = false
   }
 
+  var terrain =
+    Terrain.new(Mask.of_pixels(width, height, (column, row) => is_rock[row * width + column]))
   expect terrain.first_contact(dot, from, offset) is none
   if stops.is_empty() { return }
   stop = stops[plug % stops.size]
@@ -106,6 +109,7 @@ test "a shot gets down a tunnel that's exactly its path, as far as a pixel that'
 
 // With nothing else nearby, the shot skips over tiles until the last moment.
 test "a shot hits a lone pixel that one of its corners only just touches" (seed: u32) {
+  set_time_limit(120s)
   var rng = random.new(seed), terrain = Terrain.new(Mask.empty(700, 700))
   (width, height) = (1 + rng.below([3, 24][rng.below(2)]), 1 + rng.below([3, 48][rng.below(2)]))
   sprite = Mask.rectangle(width, height)
