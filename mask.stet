@@ -140,7 +140,13 @@ pub fn Mask.is_solid(self, x: Int, y: Int) -> Bool { (@word(x >> 5, y) >> (x & 3
 
 // Returns 64 pixels of a row, from x rightward, with the one at x in the lowest bit.
 pub fn Mask.row_bits(self, x: Int, y: Int) -> u64 {
-  (left, middle, right) = (@word(x >> 5, y), @word((x >> 5) + 1, y), @word((x >> 5) + 2, y))
+  strip = x >> 5
+  (left, middle, right) = if 0 <= x < @width - 64 and 0 <= y < @height {
+    (@words[@index(strip, y)], @words[@index(strip + 1, y)], @words[@index(strip + 2, y)])
+  } else {
+    (@word(strip, y), @word(strip + 1, y), @word(strip + 2, y))
+  }
+
   u64(straddle(left, middle, x & 31)) | (u64(straddle(middle, right, x & 31)) << 32)
 }
 
