@@ -71,23 +71,33 @@ A move is cut into steps of one pixel, none of them diagonal. If a step is block
 
 ## Speed
 
-An overlap test takes 64 pixels of a row at a time, and four rows to a vector. Summaries at 1/8, 1/64
-and smaller scales let a body leap over open space, so a move's time depends on the ground that it
-passes, and not on its speed.
+An overlap test takes 32 pixels of a row to a word, and 16 rows at a time in vectors. Summaries at
+1/8, 1/64 and smaller scales let a body leap over open space, so a move's time depends on the ground
+that it passes, and not on its speed.
 
-bench/main.stet has 10,000 bodies of up to 14 by 28 pixels, in caves of 4096 by 2048, with 200 edits
-in each frame. On one core of a server's Xeon, a frame takes about 2.5 ms.
+Sprites of up to 24 by 48 pixels are quickest. One pass finds every place nearby where such a sprite
+would be in the ground, and after that a step only has to read a bit. This is used for a `move` of up
+to 31 pixels along each axis, and a `first_contact` of up to 4,096. Anything larger gets the same
+answers a step at a time. Make each sprite once and keep it, since making it does part of this work.
 
-| Call | Time |
+bench/digging.stet plays a game in a terrain of 8,192 by 4,096 pixels. On one core of a busy server's
+Xeon, a frame takes about 7.5 ms, or a third less when the machine is quiet, and the whole program
+needs 6 MB. The times include the game's own work.
+
+| In each frame | Time for each |
 |-|-:|
-| `move`, walking or falling | 250 ns |
-| `carve` or `fill`, with a disc 24 across | 150 ns |
-| `surface` | 220 ns |
-| `first_contact`, at up to 2^31 pixels a move | 1,200 ns |
+| 20,000 walkers of up to 24 by 40 pixels `move` | 180 ns |
+| The `surface` under each of them | 100 ns |
+| 10,000 bits of debris `move` by up to 20 pixels | 105 ns |
+| 2,000 shots find their `first_contact` within 2,000 pixels, and its `surface` | 400 ns |
+| 400 brushes of up to 64 pixels `carve` or `fill` | 380 ns |
+
+bench/main.stet is a smaller game, and bench/unusual.stet times tiny, huge and very fast things. To
+run one, use `stet build bench/digging.stet -o tmp/bench`, and then `tmp/bench`.
 
 ## What's checked
 
-**Proved:** only three operations on words, for every input. They read 64 pixels across two words,
+**Proved:** only three operations on words, for every input. They read 32 pixels across two words,
 select a run of columns, and reduce a word to a bit for each 8 pixels.
 
 **Tested, and not proved:**
@@ -95,13 +105,14 @@ select a run of columns, and reduce a word to a bit for each 8 pixels.
 - A body that starts clear ends clear, and no speed takes it through a wall one pixel thick, even a
   diagonal one.
 - Carving and filling report exactly how many pixels changed, and the summaries keep up.
-- Overlaps, edits, contacts and moves agree with tests/plain.tests, a slow version that looks at one
-  pixel at a time, on random terrain.
+- Overlaps, edits, contacts, moves, surfaces and normals agree with tests/plain.tests, a slow version
+  that looks at one pixel at a time, on random terrain.
 - A body climbs no ledge above `max_step`, and the fastest moves finish.
 - A normal faces the body. In shots at a straight surface from 360 directions, it's within 6 degrees
   of the true one, or 12 for a wall one pixel thick.
 
 test/full_size.stet checks the first two of these on 5,000 bodies in rooms with thin, upright walls,
-in a terrain of 112 million pixels.
+in a terrain of 112 million pixels. test/boards.stet checks that the quick way for small sprites
+agrees with the general one, on 200,000 moves and as many shots.
 
 **Checked as it runs:** the limits above, and any index or sum that the compiler hasn't proved safe.
