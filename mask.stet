@@ -1,5 +1,7 @@
 // A picture with one bit for each pixel. It serves as a sprite, as a brush and as the ground.
 
+part proofs/mask, proofs/painting, proofs/tiles
+
 import masks
 
 import ./geometry { Area, Point }
@@ -22,7 +24,79 @@ pub type Mask {
 }
   where words.size == word_count(width, height),
     strokes.size == 0 or 0 < width <= max_stamp_width and 0 < height <= max_stamp_height
-  tested claim every i, word in @words { word & ~bits_inside(@width, @height, i) == 0 }
+  claim is_padded(@words, @width, @height)
+
+// Says whether a pixel is solid. Every claim about masks and ground comes down to this.
+pub spec fn Mask.pixel(self, x: Int, y: Int) -> Bool { pixel_in(@words, @width, @height, x, y) }
+
+// Says whether a sprite at (x, y) has a solid pixel on one of this mask's.
+pub spec fn Mask.blocks(self, sprite: Mask, x: Int, y: Int) -> Bool {
+  opaque
+  any row in 0..sprite.height {
+    any column in 0..sprite.width { sprite.pixel(column, row) and @pixel(x + column, y + row) }
+  }
+}
+
+// Says that this is `before` with every pixel under a brush made solid or empty, and no other
+// changed.
+pub spec fn Mask.is_painted(self, before: Mask, brush: Mask, at: Point, solid: Bool) -> Bool {
+  @width == before.width and @height == before.height and every y in 0..@height {
+    every x in 0..@width {
+      @pixel(x, y) == if brush.pixel(x - at.x, y - at.y) { solid } else { before.pixel(x, y) }
+    }
+  }
+}
+
+// Says whether any pixel of a tile is solid.
+internal spec fn Mask.tile(self, x: Int, y: Int) -> Bool {
+  opaque
+
+  claim if result { 0 <= 8 * x < @width and 0 <= 8 * y < @height }
+
+  any row in 8 * y..8 * y + 8 {
+    any column in 8 * x..8 * x + 8 { @pixel(column, row) }
+  }
+}
+
+// Says that this has a pixel for each tile of `fine`, which is solid if any of the tile is.
+internal spec fn Mask.is_tiles_of(self, fine: Mask) -> Bool {
+  opaque
+
+  claim if result {
+    @width == (fine.width + 7) >> 3 and @height == (fine.height + 7) >> 3 and @strokes.is_empty()
+  }
+
+  @width == (fine.width + 7) >> 3
+    and @height == (fine.height + 7) >> 3
+    and @strokes.is_empty()
+    and every y in 0..@height {
+      every x in 0..@width { @pixel(x, y) == fine.tile(x, y) }
+    }
+}
+
+// Says that an area has some pixels, and that they're all inside this mask.
+internal spec fn Mask.holds(self, area: Area) -> Bool {
+  0 <= area.left < area.right <= @width and 0 <= area.top < area.bottom <= @height
+}
+
+internal spec fn Mask.is_same_outside(self, other: Mask, area: Area) -> Bool {
+  opaque
+
+  claim if result { @width == other.width and @height == other.height }
+
+  @width == other.width and @height == other.height and every y in 0..@height {
+    every x in 0..@width {
+      area.left <= x < area.right and area.top <= y < area.bottom
+        or @pixel(x, y) == other.pixel(x, y)
+    }
+  }
+}
+
+// Says that a word's lowest bits are the `width` pixels from (x, y) rightward.
+internal spec fn Mask.reads_as(self, word: u32, x: Int, y: Int, width: Int) -> Bool {
+  opaque
+  every k in 0..width { has_bit(word, k) == @pixel(x + k, y) }
+}
 
 // The strokes are only another form of the pixels.
 Mask is Equal {
@@ -53,6 +127,8 @@ BadPicture is Shown {
 }
 
 pub fn Mask.empty(width: Extent, height: Extent) -> Mask {
+  claim result.width == width and result.height == height and result.strokes.is_empty()
+
   Mask { width, height, words: List.filled(word_count(width, height), u32(0)) }
 }
 
@@ -62,7 +138,13 @@ pub fn Mask.of_pixels(width: Extent, height: Extent, is_solid: fn(Int, Int) -> B
   for y in 0..height {
     for strip in 0..mask.strips() {
       var word: u32 = 0
-      for k in 0..min(width - 32 * strip, 32) { word |= u32(Int(is_solid(32 * strip + k, y))) << k }
+      for k in 0..min(width - 32 * strip, 32) {
+        invariant word.bit_width() <= k
+
+        word |= u32(Int(is_solid(32 * strip + k, y))) << k
+      }
+
+      proof fits_in_strip(word, width, height, strip, y)
 
       // The system supplies no memory for a page that's never written.
       if word != 0 { mask.words[mask.index(strip, y)] = word }
@@ -88,12 +170,13 @@ pub fn Mask.disc(diameter: Extent) -> Mask {
 }
 
 // Each row is solid, apart from `inset(y)` pixels at both of its ends.
-fn Mask.of_insets(width: Extent, height: Extent, inset: fn(Int) -> Int) -> Mask {
+fn Mask.of_insets(width: Extent, height: Extent, inset: fn(Int) -> Size) -> Mask {
   var mask = Mask.empty(width, height)
   if width == 0 { return mask }
   for y in 0..height {
     left = inset(y)
     for strip in left >> 5..=(width - left - 1) >> 5 {
+      proof fits_in_strip(columns_in(strip, left, width - left), width, height, strip, y)
       mask.words[mask.index(strip, y)] = columns_in(strip, left, width - left)
     }
   }
@@ -136,7 +219,12 @@ pub fn Mask.picture(self) -> Text {
 }
 
 // Any pixel outside the mask is empty.
-pub fn Mask.is_solid(self, x: Int, y: Int) -> Bool { (@word(x >> 5, y) >> (x & 31)) & 1 == 1 }
+pub fn Mask.is_solid(self, x: Int, y: Int) -> Bool {
+  claim result == @pixel(x, y)
+
+  proof word_has_pixels(self, x >> 5, y)
+  (@word(x >> 5, y) >> (x & 31)) & 1 == 1
+}
 
 // Returns 64 pixels of a row, from x rightward, with the one at x in the lowest bit.
 pub fn Mask.row_bits(self, x: Int, y: Int) -> u64 {
@@ -154,7 +242,16 @@ pub simd fn Mask.solid_count(self) -> Size { @words.sum(word => word.count_ones(
 
 // Returns the band whose top left pixel is at (x, y), which may be anywhere.
 internal inline fn Mask.band(self, x: Int, y: Int) -> Band {
-  join_bands(@band_of_strip(x >> 5, y), @band_of_strip((x >> 5) + 1, y), x & 31)
+  claim every k in 0..band_rows { @reads_as(result[k], x, y + k, 32) }
+
+  (left, right) = (@band_of_strip(x >> 5, y), @band_of_strip((x >> 5) + 1, y))
+  prove every k in 0..band_rows {
+    @reads_as(straddle(left[k], right[k], x & 31), x, y + k, 32)
+  } by {
+    straddle_has_pixels(self, left[k], right[k], x, y + k, 32)
+  }
+
+  join_bands(left, right, x & 31)
 }
 
 // Says whether `inner_band` can read a column of bands, `rows` tall, with its top left at `at`.
@@ -166,17 +263,23 @@ internal inline fn Mask.has_column(self, at: Point, rows: Size) -> Bool {
 // row are right, which often saves reading a second strip.
 internal inline fn Mask.inner_band(self, x: Int, y: Int, width: BandWidth) -> Band {
   require @has_column(Point { x, y }, 0)
+  claim every k in 0..band_rows { @reads_as(result[k], x, y + k, width) }
 
   left = @words[@index(x >> 5, y)..][..band_rows]
   right = @words[@index((x + width - 1) >> 5, y)..][..band_rows]
+  proof inner_rows_have_pixels(self, left, right, x, y, width)
   join_bands(left, right, x & 31)
 }
 
 // Returns the `width` by `rows` pixels whose top left is at `at`. The rest of the result is junk.
 internal inline fn Mask.column(self, at: Point, width: BandWidth, rows: ColumnRows) -> Column {
+  claim every k in 0..rows { @reads_as(result[k], at.x, at.y + k, width) }
+
   var column = [u32(0); 4 * band_rows]
   if not @has_column(at, 3 * band_rows) {
     for top in 0..rows by band_rows {
+      invariant every k in 0..top { @reads_as(column[k], at.x, at.y + k, 32) }
+
       band = @band(at.x, at.y + top)
       for k in 0..band_rows { column[top + k] = band[k] }
     }
@@ -186,7 +289,10 @@ internal inline fn Mask.column(self, at: Point, width: BandWidth, rows: ColumnRo
 
   left = @words[@index(at.x >> 5, at.y)..][..4 * band_rows]
   right = @words[@index((at.x + width - 1) >> 5, at.y)..][..4 * band_rows]
+  proof inner_rows_have_pixels(self, left, right, at.x, at.y, width)
   for i in 0..4 {
+    invariant every k in 0..i * band_rows { column[k] == straddle(left[k], right[k], at.x & 31) }
+
     top = i * band_rows
     for k in 0..band_rows {
       column[top + k] = straddle(left[top + k], right[top + k], at.x & 31)
@@ -227,6 +333,12 @@ internal inline fn Mask.rows_from(self, y: Int) -> [u32] { @words[@index(0, y)..
 
 // A band that misses the mask is read from the empty rows around a strip.
 inline fn Mask.band_of_strip(self, strip: Int, y: Int) -> [u32] {
+  claim result.size == band_rows
+  claim every k in 0..band_rows { @reads_as(result[k], 32 * strip, y + k, 32) } by {
+    word_has_pixels(self, strip, y + k)
+    first_band_is_empty(self, k)
+  }
+
   is_near = (0 <= strip) & (strip < @strips()) & (-band_rows < y) & (y < @height)
   @words[if is_near { @index(strip, y) } else { 0 }..][..band_rows]
 }
@@ -297,27 +409,106 @@ internal simd fn Mask.each_overlap(self, other: Mask, at: Point, visit: fn(Point
 
 // Makes the pixels under a brush solid or empty, and returns how many of them changed.
 internal simd fn Mask.paint(edit self, brush: Mask, at: Point, solid: Bool) -> Size {
+  claim @width == old @width and @height == old @height
+  claim @is_painted(old self, brush, at, solid)
+  claim bit_count(@words) == bit_count(old @words) + if solid { result } else { -result }
+  claim if result == 0 { self == old self }
+
   area = @area_under(at, brush.width, brush.height) else return 0
   @strokes.clear()
-  color = if solid { u32.max_value() } else { 0 }
   var count = 0
-  for strip in area.left >> 5..=(area.right - 1) >> 5 {
-    columns = columns_in(strip, 0, @width)
-    for y in area.top..area.bottom by band_rows {
-      var changed = brush.band(32 * strip - at.x, y - at.y)
-      rows = u32(min(area.bottom - y, band_rows))
-      edit words = @words[@index(strip, y)..][..band_rows]
-      for k in 0..band_rows { changed[k] &= words[k] ^ color }
-      for k in 0..band_rows {
-        changed[k] &= if u32(k) < rows { columns } else { 0 }
-      }
+  for strip in area.left >> 5..((area.right - 1) >> 5) + 1 {
+    invariant is_painted_up_to(self, old self, brush, at, solid, strip, area.top)
+    invariant bit_count(@words) == bit_count(old @words) + if solid { count } else { -count }
+    invariant count >= 0 and (count > 0 or @words == old @words)
 
-      for k in 0..band_rows { words[k] ^= changed[k] }
+    var y = area.top
+    while y < area.bottom {
+      invariant is_painted_up_to(self, old self, brush, at, solid, strip, y)
+      invariant bit_count(@words) == bit_count(old @words) + if solid { count } else { -count }
+      invariant count >= 0 and (count > 0 or @words == old @words)
 
-      var in_band: u32 = 0
-      for k in 0..band_rows { in_band += u32(changed[k].count_ones()) }
-      count += in_band
+      spec before = self
+      count += @paint_band(brush, at, solid, strip, y)
+      proof painting_goes_on(old self, before, self, brush, at, solid, strip, y)
+      y += band_rows
     }
+
+    proof painting_ends_strip(old self, self, brush, at, solid, strip, y, area.top)
+  }
+
+  count
+}
+
+// Paints the band that starts at row `top` of a strip.
+inline fn Mask.paint_band(
+  edit self,
+  brush: Mask,
+  at: Point,
+  solid: Bool,
+  strip: Int,
+  top: Int,
+) -> u32 {
+  proved require 0 <= strip < @strips(), 0 <= top < @height, @strokes.is_empty()
+  claim is_band_painted(self, old self, brush, at, solid, strip, top)
+  claim bit_count(@words) == bit_count(old @words) + if solid { Int(result) } else { -Int(result) }
+  claim if result == 0 { @words == old @words }
+
+  var under = brush.band(32 * strip - at.x, top - at.y)
+  spec whole = under
+  (columns, rows) = (columns_in(strip, 0, @width), u32(min(@height - top, band_rows)))
+  for k in 0..band_rows {
+    invariant every j in 0..band_rows {
+      under[j] == if j >= k { whole[j] } else if j < rows { whole[j] & columns } else { 0 }
+    }
+
+    under[k] &= if u32(k) < rows { columns } else { 0 }
+  }
+
+  prove every j in 0..band_rows {
+    is_clipped_brush(under[j], @width, @height, brush, at, strip, top + j)
+  } by {
+    brush_is_clipped(whole[j], columns, @width, @height, brush, at, strip, top + j)
+  }
+
+  start = @index(strip, top)
+  proof strip_is_stored(self, strip)
+  count = paint_words(edit @words[start..][..band_rows], under, solid)
+  proof band_is_painted(old self, @words, under, brush, at, solid, strip, top)
+  proof count_after_write(old @words, @words, start, start + band_rows)
+  count
+}
+
+// Sets or clears the bits of `under` in some words, and returns how many of them changed.
+inline fn paint_words(edit words: [u32], under: Band, solid: Bool) -> u32 {
+  require words.size == band_rows
+  claim every k in 0..band_rows { words[k] == painted_word((old words)[k], under[k], solid) }
+  claim bit_count(words) == bit_count(old words) + if solid { Int(result) } else { -Int(result) }
+  claim if result == 0 { words == old words }
+
+  color = if solid { u32.max_value() } else { 0 }
+  var changed = [u32(0); band_rows]
+  for k in 0..band_rows { changed[k] = under[k] & (words[k] ^ color) }
+  for k in 0..band_rows { words[k] ^= changed[k] }
+  prove every k in 0..band_rows { words[k] == painted_word((old words)[k], under[k], solid) }
+  prove every k in 0..band_rows {
+    words[k].count_ones()
+        == (old words)[k].count_ones()
+          + (if solid { changed[k].count_ones() } else { -changed[k].count_ones() })
+      and (changed[k].count_ones() > 0 or words[k] == (old words)[k])
+  } by {
+    flipping_changes_count((old words)[k], under[k], changed[k], solid)
+  }
+
+  var count: u32 = 0
+  for k in 0..band_rows {
+    invariant bit_count(words[..k])
+      == bit_count((old words)[..k]) + if solid { Int(count) } else { -Int(count) }
+    invariant if count == 0 {
+      every j in 0..k { words[j] == (old words)[j] }
+    }
+
+    count += u32(changed[k].count_ones())
   }
 
   count
@@ -352,6 +543,8 @@ internal inline fn Mask.is_empty_in_band(self, area: Area) -> Bool {
 
 // Returns a mask with a pixel for each tile of this one, which is solid if any of the tile is.
 internal fn Mask.tiles(self) -> Mask {
+  claim result.is_tiles_of(self)
+
   var coarse = Mask.empty(@width.ceil_div(8), @height.ceil_div(8))
   if @height == 0 { return coarse }
   _ = coarse.refresh_tiles(self, Area {
@@ -368,22 +561,82 @@ internal fn Mask.tiles(self) -> Mask {
 // one of its strips are four bits here.
 internal fn Mask.refresh_tiles(edit self, fine: Mask, area: Area) -> Bool {
   require @width == (fine.width + 7) >> 3, @height == (fine.height + 7) >> 3
+  proved require 0 <= area.left <= area.right <= @width, 0 <= area.top < area.bottom <= @height
+  proved require @strokes.is_empty()
+  claim is_refreshed(self, old self, fine, area.left, area.right, area.top, area.bottom)
+  claim result or identical(self, old self)
 
   var changed: u32 = 0
   for strip in area.left >> 2..(area.right + 3) >> 2 {
-    shift = 4 * (strip & 7)
-    rows = fine.words[fine.index(strip, 8 * area.top)..fine.index(strip, 8 * area.bottom)]
-    for y, edit word in @words[@index(strip >> 3, area.top)..@index(strip >> 3, area.bottom)] {
-      var solid: u32 = 0
-      for row in rows[8 * y..][..8] { solid |= row }
+    invariant is_refreshed(self, old self, fine, area.left, 4 * strip, area.top, area.bottom)
+    invariant changed != 0 or @words == old @words
 
-      difference = (word & (u32(0xf) << shift)) ^ (nonzero_bytes(solid) << shift)
-      word ^= difference
-      changed |= difference
-    }
+    changed |= @refresh_strip(fine, strip, area.top, area.bottom)
   }
 
   changed != 0
+}
+
+// Refreshes the four columns that stand for one strip of `fine`. Returns 0 if nothing changed.
+inline fn Mask.refresh_strip(edit self, fine: Mask, strip: Int, top: Int, bottom: Int) -> u32 {
+  proved require @width == (fine.width + 7) >> 3, @height == (fine.height + 7) >> 3
+  proved require 0 <= strip < fine.strips(), 0 <= top < bottom <= @height, @strokes.is_empty()
+  claim is_refreshed(self, old self, fine, 4 * strip, 4 * strip + 4, top, bottom)
+  claim result != 0 or @words == old @words
+
+  proof {
+    strip_is_stored(fine, strip)
+    strip_is_stored(self, strip >> 3)
+  }
+
+  rows = fine.words[fine.index(strip, 8 * top)..fine.index(strip, 8 * bottom)]
+  (start, end) = (@index(strip >> 3, top), @index(strip >> 3, bottom))
+  changed = refresh_words(edit @words[start..end], rows, 4 * (strip & 7))
+  proof strip_is_refreshed(old self, @words, fine, rows, strip, top, bottom)
+  changed
+}
+
+// Sets the four bits of each word that start at `shift`, from eight of the rows.
+inline fn refresh_words(edit words: [u32], rows: [u32], shift: Int) -> u32 {
+  require 0 <= shift <= 28
+  proved require rows.size == 8 * words.size
+  claim every y in 0..words.size { words[y] == refreshed_word((old words)[y], rows, y, shift) }
+  claim result != 0 or words == old words
+
+  var changed: u32 = 0
+  for y in 0..words.size {
+    invariant every j in 0..words.size {
+      words[j]
+        == if j < y { refreshed_word((old words)[j], rows, j, shift) } else { (old words)[j] }
+    }
+
+    invariant changed != 0 or words == old words
+
+    solid = union_of(rows[8 * y..8 * y + 8])
+    difference = (words[y] & (u32(0xf) << shift)) ^ (nonzero_bytes(solid) << shift)
+    words[y] ^= difference
+    changed |= difference
+  }
+
+  changed
+}
+
+// Returns the bits that any of the words has.
+inline fn union_of(words: [u32]) -> u32 {
+  claim every k in 0..32 {
+    has_bit(result, k) == any i in 0..words.size { has_bit(words[i], k) }
+  }
+
+  var union: u32 = 0
+  for done, word in words {
+    invariant every k in 0..32 {
+      has_bit(union, k) == any i in 0..done { has_bit(words[i], k) }
+    }
+
+    union |= word
+  }
+
+  union
 }
 
 // Returns the part of this mask that a rectangle covers, or none if it misses. `at` may be any
@@ -421,6 +674,7 @@ fn word_count(width: Extent, height: Extent) -> Int {
 
 inline fn join_bands(left: [u32], right: [u32], shift: BitIndex) -> Band {
   require left.size == band_rows, right.size == band_rows
+  claim every k in 0..band_rows { result[k] == straddle(left[k], right[k], shift) }
 
   var band = [u32(0); band_rows]
   for k in 0..band_rows { band[k] = straddle(left[k], right[k], shift) }
@@ -432,6 +686,8 @@ internal inline fn solid_rows(band: Band) -> u32 { masks.bitmask_x16(k => band[k
 
 // Returns the bits of a strip that are from `left` to just short of `right`. There has to be one.
 fn columns_in(strip: Int, left: Int, right: Int) -> u32 {
+  claim every k in 0..32 { has_bit(result, k) == (left <= 32 * strip + k < right) }
+
   span(max(left - 32 * strip, 0), min(right - 32 * strip, 32) - 1)
 }
 
@@ -466,8 +722,26 @@ fn nonzero_bytes(word: u32) -> u32 {
   (top_bits *% 0x0020_4081) >> 28
 }
 
-// Returns the bits of a mask's word that stand for pixels, and not for padding.
-spec fn bits_inside(width: Int, height: Int, index: Int) -> u32 {
+spec fn pixel_in(words: [u32], width: Int, height: Int, x: Int, y: Int) -> Bool {
+  opaque
+
+  claim if result { 0 <= x < width and 0 <= y < height }
+
+  0 <= x < width and 0 <= y < height and has_bit(word_in(words, height, x >> 5, y), x & 31)
+}
+
+spec fn word_in(words: [u32], height: Int, strip: Int, y: Int) -> u32 {
+  words.get(strip * (height + band_rows) + band_rows + y) else 0
+}
+
+// Says that every bit which doesn't stand for a pixel is 0.
+spec fn is_padded(words: [u32], width: Extent, height: Extent) -> Bool {
+  opaque
+  every i, word in words { fits_at(word, width, height, i) }
+}
+
+spec fn fits_at(word: u32, width: Extent, height: Extent, index: Int) -> Bool {
+  opaque
   (strip, row) = (index / (height + band_rows), index % (height + band_rows))
-  if row >= band_rows { span(0, min(width - 32 * strip, 32) - 1) } else { 0 }
+  word == 0 or row >= band_rows and 32 * strip + word.bit_width() <= width
 }

@@ -1,31 +1,82 @@
 // Coarse copies of the ground, which show in a few reads that a large area is empty.
 
 import ./geometry { Area }
-import ./mask { Mask }
+import ./mask { Mask, is_refreshed }
 
 // The first level has a pixel for each tile of the ground, which is solid if any of the tile is.
 // Each later level does the same for the one before, and the last is no larger than one tile.
 internal type Summary { levels: List<Mask> }
+  claim @levels.size > 0
+    and max(@levels[@levels.size - 1].width, @levels[@levels.size - 1].height) <= 8
+  claim every i in 1..@levels.size { @levels[i].is_tiles_of(@levels[i - 1]) }
+
+internal spec fn Summary.is_of(self, ground: Mask) -> Bool {
+  @levels.size > 0 and @levels[0].is_tiles_of(ground)
+}
 
 Summary is Equal
 
 internal fn Summary.of(ground: Mask) -> Summary {
+  claim result.is_of(ground)
+
   var levels: List<Mask> = [ground.tiles()]
   while levels.last() is some(last) and max(last.width, last.height) > 8 {
+    invariant levels.size > 0 and levels[0].is_tiles_of(ground)
+    invariant every i in 1..levels.size { levels[i].is_tiles_of(levels[i - 1]) }
+
     levels.push(last.tiles())
   }
 
   Summary { levels }
 }
 
-// Catches up with a change to one area of the ground.
-internal fn Summary.refresh(edit self, ground: Mask, changed: Area) {
-  var tiles = changed.tiles()
-  if not @levels[0].refresh_tiles(ground, tiles) { return }
+// Catches up with a change to one area of the ground, which used to be `before`.
+internal fn Summary.refresh(edit self, ground: Mask, changed: Area, before: ProofOnly<Mask>) {
+  proved require @is_of(before), ground.holds(changed), ground.is_same_outside(before, changed)
+  claim @is_of(ground)
+
+  if not refresh_level(edit @levels[0], ground, changed, before) { return }
+  var area = changed.tiles()
   for i in 1..@levels.size {
-    tiles = tiles.tiles()
-    if not @levels[i].refresh_tiles(@levels[i - 1], tiles) { return }
+    invariant @levels[0].is_tiles_of(ground)
+    invariant every j in 1..i { @levels[j].is_tiles_of(@levels[j - 1]) }
+    invariant @levels[i - 1].holds(area)
+      and @levels[i - 1].is_same_outside((old @levels)[i - 1], area)
+    invariant every j in i..@levels.size { identical(@levels[j], (old @levels)[j]) }
+
+    if not refresh_level(edit @levels[i], @levels[i - 1], area, proof_only((old @levels)[i - 1])) {
+      return
+    }
+
+    area = area.tiles()
   }
+}
+
+// Catches a level up with a change to the one under it, and says whether that changed it too.
+inline fn refresh_level(
+  edit level: Mask,
+  fine: Mask,
+  changed: Area,
+  before: ProofOnly<Mask>,
+) -> Bool {
+  proved require level.is_tiles_of(before),
+    fine.holds(changed),
+    fine.is_same_outside(before, changed)
+  claim level.is_tiles_of(fine)
+  claim level.holds(changed.tiles()) and level.is_same_outside(old level, changed.tiles())
+  claim result or identical(level, old level)
+
+  tiles = changed.tiles()
+  prove every y in 0..level.height {
+    every x in 0..level.width {
+      tiles.left <= x < tiles.right and tiles.top <= y < tiles.bottom
+        or level.pixel(x, y) == fine.tile(x, y)
+    }
+  } by {
+    mask.tile_is_unchanged(fine, before, changed, x, y)
+  }
+
+  level.refresh_tiles(fine, tiles)
 }
 
 // If this is true, an area of the ground is empty. If it's false, there's ground in the area or

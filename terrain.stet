@@ -14,7 +14,7 @@ import ./summary { Summary }
 import ./sweep { Sweep, can_start_at, swept_box }
 
 pub type Terrain { pub readonly ground: Mask, summary: Summary }
-  tested claim @summary == Summary.of(@ground)
+  claim @summary.is_of(@ground)
 
 pub fn Terrain.new(take ground: Mask) -> Terrain { Terrain { summary: Summary.of(ground), ground } }
 
@@ -46,7 +46,12 @@ internal fn Terrain.is_surely_empty(self, area: Area, max_reads: Int) -> Bool {
 
 fn Terrain.paint(edit self, brush: Mask, at: Point, solid: Bool) -> Size {
   area = @ground.area_under(at, brush.width, brush.height) else return 0
+  spec before = @ground
   changed = @ground.paint(brush, at, solid)
-  if changed > 0 { @summary.refresh(@ground, area) }
+  if changed > 0 { @summary.refresh(@ground, area, proof_only(before)) }
+  proof if changed == 0 {
+    mask.same_pixels_have_same_tiles(@summary.tiles(), @ground, before)
+  }
+
   changed
 }
