@@ -1,6 +1,6 @@
 // A picture with one bit for each pixel. It serves as a sprite, as a brush and as the ground.
 
-part proofs/mask, proofs/painting, proofs/tiles
+part proofs/counting, proofs/mask, proofs/painting, proofs/tiles
 
 import masks
 
@@ -28,6 +28,15 @@ pub type Mask {
 
 // Says whether a pixel is solid. Every claim about masks and ground comes down to this.
 pub spec fn Mask.pixel(self, x: Int, y: Int) -> Bool { pixel_in(@words, @width, @height, x, y) }
+
+// Counts the solid pixels that are to the left of `right` and above `bottom`.
+pub spec fn Mask.pixel_count(self, right: Int, bottom: Int) -> Int {
+  range_list(0, bottom).sum(y => @row_count(right, y))
+}
+
+spec fn Mask.row_count(self, right: Int, y: Int) -> Int {
+  range_list(0, right).count(x => @pixel(x, y))
+}
 
 // Says whether a sprite at (x, y) has a solid pixel on one of this mask's.
 pub spec fn Mask.blocks(self, sprite: Mask, x: Int, y: Int) -> Bool {
@@ -238,7 +247,12 @@ pub fn Mask.row_bits(self, x: Int, y: Int) -> u64 {
   u64(straddle(left, middle, x & 31)) | (u64(straddle(middle, right, x & 31)) << 32)
 }
 
-pub simd fn Mask.solid_count(self) -> Size { @words.sum(word => word.count_ones()) }
+pub simd fn Mask.solid_count(self) -> Size {
+  claim result == @pixel_count(@width, @height)
+
+  proof bits_count_pixels(self)
+  @words.sum(word => word.count_ones())
+}
 
 // Returns the band whose top left pixel is at (x, y), which may be anywhere.
 internal inline fn Mask.band(self, x: Int, y: Int) -> Band {
@@ -411,7 +425,12 @@ internal simd fn Mask.each_overlap(self, other: Mask, at: Point, visit: fn(Point
 internal simd fn Mask.paint(edit self, brush: Mask, at: Point, solid: Bool) -> Size {
   claim @width == old @width and @height == old @height
   claim @is_painted(old self, brush, at, solid)
-  claim bit_count(@words) == bit_count(old @words) + if solid { result } else { -result }
+  claim @pixel_count(@width, @height)
+      == (old self).pixel_count(@width, @height) + (if solid { result } else { -result }) by {
+    bits_count_pixels(self)
+    bits_count_pixels(old self)
+  }
+
   claim if result == 0 { self == old self }
 
   area = @area_under(at, brush.width, brush.height) else return 0

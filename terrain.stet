@@ -23,7 +23,8 @@ pub fn Terrain.overlaps(self, sprite: Mask, at: Point) -> Bool { @ground.overlap
 
 // Removes the ground under a brush, and returns how many pixels were removed.
 pub fn Terrain.carve(edit self, brush: Mask, at: Point) -> Size {
-  tested claim result == (old self).ground.solid_count() - @ground.solid_count()
+  claim @ground.is_painted(old @ground, brush, at, solid: false)
+  claim result == (old self).ground.solid_count() - @ground.solid_count()
   tested claim not @overlaps(brush, at)
 
   @paint(brush, at, solid: false)
@@ -31,7 +32,8 @@ pub fn Terrain.carve(edit self, brush: Mask, at: Point) -> Size {
 
 // Adds ground under a brush, as far as the terrain's edges, and returns how many pixels were added.
 pub fn Terrain.fill(edit self, brush: Mask, at: Point) -> Size {
-  tested claim result == @ground.solid_count() - (old self).ground.solid_count()
+  claim @ground.is_painted(old @ground, brush, at, solid: true)
+  claim result == @ground.solid_count() - (old self).ground.solid_count()
 
   @paint(brush, at, solid: true)
 }
