@@ -1,6 +1,6 @@
 // A picture with one bit for each pixel. It serves as a sprite, as a brush and as the ground.
 
-part proofs/counting, proofs/mask, proofs/painting, proofs/tiles
+part proofs/counting, proofs/mask, proofs/overlaps, proofs/painting, proofs/tiles
 
 import masks
 
@@ -53,6 +53,14 @@ pub spec fn Mask.is_painted(self, before: Mask, brush: Mask, at: Point, solid: B
     every x in 0..@width {
       @pixel(x, y) == if brush.pixel(x - at.x, y - at.y) { solid } else { before.pixel(x, y) }
     }
+  }
+}
+
+// Says that no pixel of a rectangle is solid.
+internal spec fn Mask.is_blank(self, left: Int, top: Int, right: Int, bottom: Int) -> Bool {
+  opaque
+  every y in top..bottom {
+    every x in left..right { not @pixel(x, y) }
   }
 }
 
@@ -342,8 +350,16 @@ inline fn Mask.prefetch_band(self, index: Int) {
   @words.prefetch(index + band_rows - 1)
 }
 
-// Returns a band of the first strip, which is all of a narrow mask's width.
-internal inline fn Mask.rows_from(self, y: Int) -> [u32] { @words[@index(0, y)..][..band_rows] }
+// Returns a band of one strip. The first strip is all of a narrow mask's width.
+internal inline fn Mask.rows_from(self, strip: Int, y: Int) -> [u32] {
+  proved require 0 <= 32 * strip < @width, 0 <= y < @height
+  claim result.size == band_rows
+  claim every k in 0..band_rows { @reads_as(result[k], 32 * strip, y + k, 32) } by {
+    word_has_pixels(self, strip, y + k)
+  }
+
+  @words[@index(strip, y)..][..band_rows]
+}
 
 // A band that misses the mask is read from the empty rows around a strip.
 inline fn Mask.band_of_strip(self, strip: Int, y: Int) -> [u32] {
@@ -359,17 +375,28 @@ inline fn Mask.band_of_strip(self, strip: Int, y: Int) -> [u32] {
 
 // Says whether any solid pixel of `other`, placed at `at` on this mask, lands on a solid pixel.
 pub simd fn Mask.overlaps(self, other: Mask, at: Point) -> Bool {
+  claim result == @blocks(other, at.x, at.y)
+
   if not @has_column(at, other.height) or at.x + other.width > @width - 32 {
     return @overlaps_anywhere(other, at)
   }
 
   for strip in 0..other.strips() {
+    invariant misses_before(self, other, at, strip, 0)
+
     width = min(other.width - 32 * strip, 32)
     var shared = [u32(0); band_rows], y = 0
     while y < other.height {
+      invariant if is_all_zero(shared) {
+        misses_before(self, other, at, strip, y)
+      } else {
+        @blocks(other, at.x, at.y)
+      }
+
       mine = @inner_band(at.x + 32 * strip, at.y + y, width)
-      theirs = other.words[other.index(strip, y)..][..band_rows]
-      for k in 0..band_rows { shared[k] |= mine[k] & theirs[k] }
+      theirs = other.rows_from(strip, y)
+      proof bands_overlap(self, other, at, strip, y, mine, theirs, width)
+      add_shared(edit shared, mine, theirs)
       y += band_rows
     }
 
@@ -381,13 +408,24 @@ pub simd fn Mask.overlaps(self, other: Mask, at: Point) -> Bool {
 
 // This is slower, since it clips each band.
 simd fn Mask.overlaps_anywhere(self, other: Mask, at: Point) -> Bool {
+  claim result == @blocks(other, at.x, at.y)
+
   area = @area_under(at, other.width, other.height) else return false
-  for strip in (area.left - at.x) >> 5..=(area.right - 1 - at.x) >> 5 {
+  for strip in (area.left - at.x) >> 5..(area.right - at.x + 31) >> 5 {
+    invariant misses_before(self, other, at, strip, area.top - at.y)
+
     var shared = [u32(0); band_rows], y = area.top
     while y < area.bottom {
+      invariant if is_all_zero(shared) {
+        misses_before(self, other, at, strip, y - at.y)
+      } else {
+        @blocks(other, at.x, at.y)
+      }
+
       mine = @band(at.x + 32 * strip, y)
-      theirs = other.words[other.index(strip, y - at.y)..][..band_rows]
-      for k in 0..band_rows { shared[k] |= mine[k] & theirs[k] }
+      theirs = other.rows_from(strip, y - at.y)
+      proof bands_overlap(self, other, at, strip, y - at.y, mine, theirs, 32)
+      add_shared(edit shared, mine, theirs)
       y += band_rows
     }
 
@@ -436,7 +474,7 @@ internal simd fn Mask.paint(edit self, brush: Mask, at: Point, solid: Bool) -> S
   area = @area_under(at, brush.width, brush.height) else return 0
   @strokes.clear()
   var count = 0
-  for strip in area.left >> 5..((area.right - 1) >> 5) + 1 {
+  for strip in area.left >> 5..(area.right + 31) >> 5 {
     invariant is_painted_up_to(self, old self, brush, at, solid, strip, area.top)
     invariant bit_count(@words) == bit_count(old @words) + if solid { count } else { -count }
     invariant count >= 0 and (count > 0 or @words == old @words)
@@ -533,12 +571,17 @@ inline fn paint_words(edit words: [u32], under: Band, solid: Bool) -> u32 {
   count
 }
 
-// The area has to be inside the mask, and can't have a width of 0.
 internal fn Mask.is_empty_in(self, area: Area) -> Bool {
-  for strip in area.left >> 5..=(area.right - 1) >> 5 {
-    var solid: u32 = 0
-    for word in @words[@index(strip, area.top)..@index(strip, area.bottom)] { solid |= word }
-    if solid & columns_in(strip, area.left, area.right) != 0 { return false }
+  proved require @holds(area)
+  claim if result { @is_blank(area.left, area.top, area.right, area.bottom) }
+
+  for strip in area.left >> 5..(area.right + 31) >> 5 {
+    invariant @is_blank(area.left, area.top, min(32 * strip, area.right), area.bottom)
+
+    rows = @words[@index(strip, area.top)..@index(strip, area.bottom)]
+    (solid, columns) = (union_of(rows), columns_in(strip, area.left, area.right))
+    if solid & columns != 0 { return false }
+    proof strip_is_blank(self, area, strip, rows, solid, columns)
   }
 
   true
@@ -546,15 +589,20 @@ internal fn Mask.is_empty_in(self, area: Area) -> Bool {
 
 // Is like `is_empty_in`, for an area that fits in a band, and may be anywhere.
 internal inline fn Mask.is_empty_in_band(self, area: Area) -> Bool {
+  proved require 0 < area.right - area.left <= 32, area.bottom - area.top <= band_rows
+  claim if result { @is_blank(area.left, area.top, area.right, area.bottom) }
+
   corner = Point { x: area.left, y: area.top }
   columns = span(0, area.right - area.left - 1)
   var rows: u32 = 0
   if @has_column(corner, 0) {
     band = @inner_band(area.left, area.top, area.right - area.left)
     rows = masks.bitmask_x16(k => band[k] & columns != 0)
+    proof band_is_blank(self, area, band, area.right - area.left, columns, rows)
   } else {
     band = @band(area.left, area.top)
     rows = masks.bitmask_x16(k => band[k] & columns != 0)
+    proof band_is_blank(self, area, band, 32, columns, rows)
   }
 
   rows.trailing_zeros() >= area.bottom - area.top
@@ -700,8 +748,27 @@ inline fn join_bands(left: [u32], right: [u32], shift: BitIndex) -> Band {
   band
 }
 
+// Adds the pixels that two bands both have.
+internal inline fn add_shared(edit shared: Band, mine: Band, theirs: [u32]) {
+  require theirs.size == band_rows
+  claim is_all_zero(shared) == (is_all_zero(old shared) and are_apart(mine, theirs))
+
+  for k in 0..band_rows { shared[k] |= mine[k] & theirs[k] }
+  prove every k in 0..band_rows {
+    (shared[k] == 0) == ((old shared)[k] == 0 and mine[k] & theirs[k] == 0)
+  }
+}
+
 // Returns a bit for each row of a band, which is set unless the row is empty.
-internal inline fn solid_rows(band: Band) -> u32 { masks.bitmask_x16(k => band[k] != 0) }
+internal inline fn solid_rows(band: Band) -> u32 {
+  claim result < 1 << band_rows
+  claim every k in 0..band_rows { has_bit(result, k) == (band[k] != 0) }
+  claim (result == 0) == is_all_zero(band) by {
+    prove result == 0 or has_bit(result, result.trailing_zeros())
+  }
+
+  masks.bitmask_x16(k => band[k] != 0)
+}
 
 // Returns the bits of a strip that are from `left` to just short of `right`. There has to be one.
 fn columns_in(strip: Int, left: Int, right: Int) -> u32 {

@@ -24,7 +24,9 @@ simd fn Terrain.move_on_boards(self, sprite: Mask, from: Point, offset: Offset, 
   @ground.prefetch_column(likely_corner, sprite.width + last_column, sprite.height + last_row)
 
   to = from.plus(offset)
-  if @summary.is_surely_empty_near(swept_box(sprite, from, to)) { return Moved { at: to } }
+  if @summary.is_surely_empty_near(swept_box(sprite, from, to), proof_only(@ground)) {
+    return Moved { at: to }
+  }
 
   route = route_of(offset)
   sign = heading(offset.x)

@@ -81,11 +81,28 @@ inline fn refresh_level(
 
 // If this is true, an area of the ground is empty. If it's false, there's ground in the area or
 // near it. The answer comes from the finest level that can give one in `max_reads` words.
-internal fn Summary.is_surely_empty(self, area: Area, max_reads: Int) -> Bool {
+internal fn Summary.is_surely_empty(
+  self,
+  area: Area,
+  max_reads: Int,
+  ground: ProofOnly<Mask>,
+) -> Bool {
   require max_reads >= 8
+  proved require @is_of(ground), ground.holds(area)
+  claim if result {
+    ground.is_blank(area.left, area.top, area.right, area.bottom)
+  }
 
+  proof mask.blank_tiles_are_blank(@levels[0], ground, area)
   var tiles = area.tiles(), level = 0
   while (tiles.bottom - tiles.top) * (((tiles.right - tiles.left) >> 5) + 1) > max_reads {
+    invariant 0 <= level < @levels.size and @levels[level].holds(tiles)
+    invariant if @levels[level].is_blank(tiles.left, tiles.top, tiles.right, tiles.bottom) {
+      ground.is_blank(area.left, area.top, area.right, area.bottom)
+    }
+
+    prove level + 1 < @levels.size
+    proof mask.blank_tiles_are_blank(@levels[level + 1], @levels[level], tiles)
     tiles = tiles.tiles()
     level += 1
   }
@@ -94,7 +111,15 @@ internal fn Summary.is_surely_empty(self, area: Area, max_reads: Int) -> Bool {
 }
 
 // Is like `is_surely_empty`, for an area that may be anywhere, and whose tiles fit in a band.
-internal inline fn Summary.is_surely_empty_near(self, area: Area) -> Bool {
+internal inline fn Summary.is_surely_empty_near(self, area: Area, ground: ProofOnly<Mask>) -> Bool {
+  proved require @is_of(ground),
+    0 < area.right - area.left <= 8 * 31,
+    area.bottom - area.top <= 8 * 15
+  claim if result {
+    ground.is_blank(area.left, area.top, area.right, area.bottom)
+  }
+
+  proof mask.blank_tiles_are_blank(@levels[0], ground, area)
   @levels[0].is_empty_in_band(area.tiles())
 }
 

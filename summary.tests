@@ -1,4 +1,5 @@
 import ./geometry { Point }
+import ./terrain { Terrain }
 
 fn one_pixel(width: Size, height: Size, at: Point) -> Mask {
   var ground = Mask.empty(width, height)
@@ -16,11 +17,11 @@ test "each level marks just the tile that holds a pixel" {
 }
 
 test "an area is empty up to the edge of a solid pixel's tile" {
-  summary = Summary.of(one_pixel(600, 70, Point { x: 515, y: 35 }))
-  expect summary.is_surely_empty(Area { left: 0, top: 0, right: 512, bottom: 70 }, 99)
-  expect summary.is_surely_empty(Area { left: 520, top: 0, right: 600, bottom: 70 }, 99)
-  expect summary.is_surely_empty(Area { left: 0, top: 0, right: 600, bottom: 32 }, 99)
-  expect summary.is_surely_empty(Area { left: 0, top: 40, right: 600, bottom: 70 }, 99)
+  terrain = Terrain.new(one_pixel(600, 70, Point { x: 515, y: 35 }))
+  expect terrain.is_surely_empty(Area { left: 0, top: 0, right: 512, bottom: 70 }, 99)
+  expect terrain.is_surely_empty(Area { left: 520, top: 0, right: 600, bottom: 70 }, 99)
+  expect terrain.is_surely_empty(Area { left: 0, top: 0, right: 600, bottom: 32 }, 99)
+  expect terrain.is_surely_empty(Area { left: 0, top: 40, right: 600, bottom: 70 }, 99)
 }
 
 test "no area that holds a solid pixel is called empty" (x: u16, y: u8, margins: [u8; 4]) {
@@ -32,6 +33,6 @@ test "no area that holds a solid pixel is called empty" (x: u16, y: u8, margins:
     bottom: min(at.y + 1 + margins[3], 256),
   }
 
-  summary = Summary.of(one_pixel(700, 256, at))
-  expect not summary.is_surely_empty(area, 8) and not summary.is_surely_empty(area, 999)
+  terrain = Terrain.new(one_pixel(700, 256, at))
+  expect not terrain.is_surely_empty(area, 8) and not terrain.is_surely_empty(area, 999)
 }

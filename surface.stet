@@ -53,7 +53,7 @@ inline fn Terrain.pixel_under_stamp(
   var buried = [u32(0); band_rows], touched = [u32(0); max_stamp_height], touched_rows: u64 = 0
   for i in 0..max_stamp_height / band_rows {
     top = i * band_rows
-    rows = sprite.rows_from(top)
+    rows = sprite.rows_from(0, top)
     var here = [u32(0); band_rows], there = [u32(0); band_rows]
     if is_inner {
       here = @ground.inner_band(at.x, at.y + top, sprite.width)

@@ -19,13 +19,17 @@ pub type Terrain { pub readonly ground: Mask, summary: Summary }
 pub fn Terrain.new(take ground: Mask) -> Terrain { Terrain { summary: Summary.of(ground), ground } }
 
 // Says whether a sprite at `at` would have a solid pixel on solid ground.
-pub fn Terrain.overlaps(self, sprite: Mask, at: Point) -> Bool { @ground.overlaps(sprite, at) }
+pub fn Terrain.overlaps(self, sprite: Mask, at: Point) -> Bool {
+  claim result == @ground.blocks(sprite, at.x, at.y)
+
+  @ground.overlaps(sprite, at)
+}
 
 // Removes the ground under a brush, and returns how many pixels were removed.
 pub fn Terrain.carve(edit self, brush: Mask, at: Point) -> Size {
   claim @ground.is_painted(old @ground, brush, at, solid: false)
   claim result == (old self).ground.solid_count() - @ground.solid_count()
-  tested claim not @overlaps(brush, at)
+  claim not @overlaps(brush, at)
 
   @paint(brush, at, solid: false)
 }
@@ -40,10 +44,14 @@ pub fn Terrain.fill(edit self, brush: Mask, at: Point) -> Size {
 
 // If this is true, an area has no ground in it. The area may reach beyond the terrain.
 internal fn Terrain.is_surely_empty(self, area: Area, max_reads: Int) -> Bool {
+  claim if result {
+    @ground.is_blank(area.left, area.top, area.right, area.bottom)
+  }
+
   corner = Point { x: area.left, y: area.top }
   inside =
     @ground.area_under(corner, area.right - area.left, area.bottom - area.top) else return true
-  @summary.is_surely_empty(inside, max_reads)
+  @summary.is_surely_empty(inside, max_reads, proof_only(@ground))
 }
 
 fn Terrain.paint(edit self, brush: Mask, at: Point, solid: Bool) -> Size {

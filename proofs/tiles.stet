@@ -190,3 +190,26 @@ internal proof fn same_pixels_have_same_tiles(tiles: Mask, now: Mask, before: Ma
     tile_is_unchanged(now, before, Area { left: 0, top: 0, right: 0, bottom: 0 }, x, y)
   }
 }
+
+internal proof fn blank_tiles_are_blank(tiles: Mask, fine: Mask, area: Area) {
+  require tiles.is_tiles_of(fine)
+  claim if tiles.is_blank(
+    area.left >> 3,
+    area.top >> 3,
+    (area.right + 7) >> 3,
+    (area.bottom + 7) >> 3,
+  ) {
+    fine.is_blank(area.left, area.top, area.right, area.bottom)
+  } by {
+    prove every y in area.top..area.bottom {
+      every x in area.left..area.right { not fine.pixel(x, y) }
+    } by {
+      pixel_marks_tile(tiles, fine, x, y)
+    }
+  }
+}
+
+internal proof fn pixel_marks_tile(tiles: Mask, fine: Mask, x: Int, y: Int) {
+  require tiles.is_tiles_of(fine)
+  claim if fine.pixel(x, y) { tiles.pixel(x >> 3, y >> 3) } by { prove fine.tile(x >> 3, y >> 3) }
+}
