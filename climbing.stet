@@ -13,6 +13,8 @@ fn Gait.is_too_steep(self, rise: Int, run: Int) -> Bool { 100 * rise > @max_grad
 
 // Returns where a body ends up if it can get around the ground that blocks its step toward `side`.
 fn Terrain.detour(self, sprite: Mask, at: Point, side: Direction, gait: Gait) -> Point? {
+  claim if result is some(place) { not @ground.blocks(sprite, place.x, place.y) }
+
   match side {
     :left | :right => @climb(sprite, at, side, gait)
     :down => @slip(sprite, at, gait)

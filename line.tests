@@ -1,5 +1,10 @@
 const origin = Point { x: 0, y: 0 }
 
+// A Line has no `==`, since some of its fields are only for proofs. These are all the others.
+fn Line.state(self) -> (Direction, Direction, Int, Int, Int, Int) {
+  (@sideways, @vertical, @width, @height, @error, @steps_left)
+}
+
 fn all_steps(offset: Offset) -> List<Direction> {
   var line = Line.new(offset)
   List.filled_by(line.steps_left, _ => line.step())
@@ -26,7 +31,7 @@ test "a leap is the same as its steps" (offset: Offset, leaps: List<u8>) {
     if steps == 0 { break }
     landing = leaper.leap(at, steps)
     for _ in 0..steps { at = at.toward(stepper.step()) }
-    expect landing == at and leaper == stepper
+    expect landing == at and leaper.state() == stepper.state()
   }
 }
 
@@ -51,5 +56,5 @@ test "dropping a run is the same as taking its steps" (x: i8, y: i8, taken: u8) 
   }
 
   dropper.drop_run(steps[taken])
-  expect dropper == stepper
+  expect dropper.state() == stepper.state()
 }

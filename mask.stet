@@ -41,6 +41,9 @@ spec fn Mask.row_count(self, right: Int, y: Int) -> Int {
 // Says whether a sprite at (x, y) has a solid pixel on one of this mask's.
 pub spec fn Mask.blocks(self, sprite: Mask, x: Int, y: Int) -> Bool {
   opaque
+
+  claim if result { -sprite.width < x < @width and -sprite.height < y < @height }
+
   any row in 0..sprite.height {
     any column in 0..sprite.width { sprite.pixel(column, row) and @pixel(x + column, y + row) }
   }

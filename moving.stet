@@ -21,10 +21,26 @@ pub fn Terrain.first_contact(self, sprite: Mask, from: Point, offset: Offset) ->
     not @overlaps(sprite, contact.at) and @overlaps(sprite, contact.at.toward(contact.side))
   }
 
-  if sprite.has_stamp() and fits_ray(offset) { return @shoot(sprite, from, offset) }
+  if sprite.has_stamp() and fits_ray(offset) {
+    @shoot(sprite, from, offset)
+  } else {
+    @contact_by_steps(sprite, from, offset)
+  }
+}
+
+// This works for any sprite and speed.
+fn Terrain.contact_by_steps(self, sprite: Mask, from: Point, offset: Offset) -> Contact?
+    fails Buried {
+  spec track = Track.of(@ground, sprite, from, offset)
+
+  claim fails == @ground.blocks(sprite, from.x, from.y)
+  claim if succeeds { track.has_first_contact(result) }
+
   var sweep = Sweep.start(self, sprite, from, offset)
-  side = try sweep.until_blocked(self, sprite)
-  Contact { at: sweep.at, side }
+  spec leapt = sweep.steps_used()
+  side = sweep.until_blocked(self, sprite)
+  proof clear_parts_join(track, 0, leapt, leapt, sweep.steps_used() - Int(side is not none))
+  Contact { at: sweep.at, side: try side }
 }
 
 // How a move ended. `blocked_x` and `blocked_y` say whether any of the move along that axis was
@@ -58,6 +74,8 @@ fn Terrain.move_by_steps(self, sprite: Mask, from: Point, offset: Offset, gait: 
   var moved = Moved { at: from }
   var last_stop: Point? = none
   while sweep.until_blocked(self, sprite) is some(side) {
+    invariant not @ground.blocks(sprite, sweep.at.x, sweep.at.y)
+
     if moved.first_contact is none { moved.first_contact = Contact { at: sweep.at, side } }
     if @detour(sprite, sweep.at, side, gait) is some(place) {
       sweep.at = place

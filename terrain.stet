@@ -12,6 +12,7 @@ import ./skipping { skip }
 import ./stamp { max_stamp_height }
 import ./summary { Summary }
 import ./sweep { Sweep, can_start_at, swept_box }
+import ./track { Track, clear_parts_join }
 
 pub type Terrain { pub readonly ground: Mask, summary: Summary }
   claim @summary.is_of(@ground)

@@ -126,3 +126,9 @@ proof fn band_is_blank(mask: Mask, area: Area, band: Band, width: Int, columns: 
     }
   }
 }
+
+internal proof fn blank_area_is_clear(ground: Mask, sprite: Mask, area: Area, x: Int, y: Int) {
+  require ground.is_blank(area.left, area.top, area.right, area.bottom)
+  require area.left <= x <= area.right - sprite.width, area.top <= y <= area.bottom - sprite.height
+  claim not ground.blocks(sprite, x, y)
+}

@@ -1,0 +1,133 @@
+// Lemmas about the steps of a line.
+
+part of track
+
+internal proof fn still_goes_sideways(
+  offset: Offset,
+  across: Int,
+  along: Int,
+  fewer: Int,
+  more: Int,
+) {
+  claim if goes_sideways(offset, across, along) and fewer <= across and more >= along {
+    goes_sideways(offset, fewer, more)
+  } by {
+    mul_monotonic(fewer, across, offset.y.abs())
+    mul_monotonic(along, more, offset.x.abs())
+  }
+}
+
+// Each step leads to the line's next place, so its places leave no gap.
+internal proof fn step_stays_on_line(offset: Offset, across: Int, along: Int) {
+  require passes(offset, across, along), across + along < step_count(offset)
+  claim if goes_sideways(offset, across, along) {
+    passes(offset, across + 1, along)
+  } else {
+    passes(offset, across, along + 1)
+  }
+
+  still_goes_sideways(offset, across + 1, along - 1, across, along - 1)
+  still_goes_sideways(offset, across - 1, along, across - 1, along + 1)
+  line_stops_at_ends(offset, across, along)
+}
+
+internal proof fn line_stops_at_ends(offset: Offset, across: Int, along: Int) {
+  claim if across == offset.x.abs() and 0 <= along < offset.y.abs() {
+    not goes_sideways(offset, across, along)
+  } by {
+    mul_monotonic(along + 1, offset.y.abs(), offset.x.abs())
+  }
+
+  claim if along == offset.y.abs() and across < offset.x.abs() {
+    goes_sideways(offset, across, along)
+  } by {
+    mul_monotonic(across + 1, offset.x.abs(), offset.y.abs())
+  }
+}
+
+// A line never turns back, so it has only one place for each number of steps.
+internal proof fn places_are_in_order(
+  offset: Offset,
+  across: Int,
+  along: Int,
+  later_across: Int,
+  later_along: Int,
+) {
+  claim if passes(offset, across, along)
+      and passes(offset, later_across, later_along)
+      and across + along <= later_across + later_along {
+    across <= later_across and along <= later_along
+  }
+
+  still_goes_sideways(offset, across - 1, along, later_across, later_along - 1)
+  still_goes_sideways(offset, later_across - 1, later_along, across, along - 1)
+}
+
+internal proof fn place_is_clear(track: Track, first: Int, last: Int, across: Int, along: Int) {
+  require track.is_clear(first, last),
+    passes(track.offset, across, along),
+    first <= across + along <= last
+  claim not track.is_blocked(across, along)
+}
+
+internal proof fn one_place_is_clear(track: Track, across: Int, along: Int) {
+  require passes(track.offset, across, along), not track.is_blocked(across, along)
+  claim track.is_clear(across + along, across + along)
+
+  prove every j in 0..track.offset.y.abs() + 1 {
+    every i in 0..track.offset.x.abs() + 1 {
+      if passes(track.offset, i, j) and i + j == across + along { not track.is_blocked(i, j) }
+    }
+  } by {
+    places_are_in_order(track.offset, i, j, across, along)
+  }
+}
+
+internal proof fn clear_parts_join(track: Track, first: Int, middle: Int, next: Int, last: Int) {
+  claim if track.is_clear(first, middle) and track.is_clear(next, last) and next <= middle + 1 {
+    track.is_clear(first, last)
+  }
+}
+
+// A body is clear between two places if the box around it in both has no ground.
+internal proof fn blank_box_is_clear(
+  track: Track,
+  box: Area,
+  across: Int,
+  along: Int,
+  later_across: Int,
+  later_along: Int,
+) {
+  spec (x, later_x) =
+    (track.x + signed(across, track.offset.x), track.x + signed(later_across, track.offset.x))
+  spec (y, later_y) =
+    (track.y + signed(along, track.offset.y), track.y + signed(later_along, track.offset.y))
+
+  require passes(track.offset, across, along), passes(track.offset, later_across, later_along)
+  require box.left <= min(x, later_x), max(x, later_x) + track.sprite.width <= box.right
+  require box.top <= min(y, later_y), max(y, later_y) + track.sprite.height <= box.bottom
+  require track.ground.is_blank(box.left, box.top, box.right, box.bottom)
+
+  claim track.is_clear(across + along, later_across + later_along)
+  claim not track.is_blocked(across, along) and not track.is_blocked(later_across, later_along)
+
+  mask.blank_area_is_clear(track.ground, track.sprite, box, x, y)
+  mask.blank_area_is_clear(track.ground, track.sprite, box, later_x, later_y)
+  prove every j in 0..track.offset.y.abs() + 1 {
+    every i in 0..track.offset.x.abs() + 1 {
+      if passes(track.offset, i, j) and across + along <= i + j <= later_across + later_along {
+        not track.is_blocked(i, j)
+      }
+    }
+  } by {
+    places_are_in_order(track.offset, across, along, i, j)
+    places_are_in_order(track.offset, i, j, later_across, later_along)
+    mask.blank_area_is_clear(
+      track.ground,
+      track.sprite,
+      box,
+      track.x + signed(i, track.offset.x),
+      track.y + signed(j, track.offset.y),
+    )
+  }
+}
