@@ -13,7 +13,14 @@ fn Gait.is_too_steep(self, rise: Int, run: Int) -> Bool { 100 * rise > @max_grad
 
 // Returns where a body ends up if it can get around the ground that blocks its step toward `side`.
 fn Terrain.detour(self, sprite: Mask, at: Point, side: Direction, gait: Gait) -> Point? {
-  claim if result is some(place) { not @ground.blocks(sprite, place.x, place.y) }
+  spec body = Walker { ground: @ground, sprite, gait }
+
+  proved require not body.is_blocked(at.x, at.y), body.is_blocked(at.x + side.x, at.y + side.y)
+  claim if result is some(place) {
+    body.detours(at, side, place) and not body.is_blocked(place.x, place.y)
+  } else {
+    body.is_stuck(at.x, at.y, side)
+  }
 
   match side {
     :left | :right => @climb(sprite, at, side, gait)
@@ -28,14 +35,32 @@ fn Terrain.detour(self, sprite: Mask, at: Point, side: Direction, gait: Gait) ->
 // ledge until the average slope is gentle enough, and gives up if the body would rise more than
 // `max_step` before then.
 fn Terrain.climb(self, sprite: Mask, at: Point, side: Direction, gait: Gait) -> Point? {
+  spec body = Walker { ground: @ground, sprite, gait }
+
+  proved require side.is_sideways(),
+    not body.is_blocked(at.x, at.y),
+    body.is_blocked(at.x + side.x, at.y)
+  claim result?.y == body.climb(at.x, at.y, side.x)
+  claim if result is some(top) { top.x == at.x + side.x }
+
   if gait.max_step == 0 or not @overlaps(sprite, at.toward(:down)) { return none }
 
   highest = at.y - gait.max_step
-  top = try @step_up(sprite, at, side, highest)
+  top = try @step_up(sprite, at, side, highest, proof_only(gait))
   var ahead = top, run = 1
   while gait.is_too_steep(at.y - ahead.y, run) {
+    invariant run >= 1 and highest <= ahead.y <= at.y and not body.is_blocked(ahead.x, ahead.y)
+    invariant body.evens_out(ahead.x, ahead.y, side.x, at.y, run)
+      == body.evens_out(top.x, top.y, side.x, at.y, 1)
+    decreases 100 * gait.max_step - run
+
     next = ahead.toward(side)
-    ahead = if @overlaps(sprite, next) { try @step_up(sprite, ahead, side, highest) } else { next }
+    ahead = if @overlaps(sprite, next) {
+      try @step_up(sprite, ahead, side, highest, proof_only(gait))
+    } else {
+      next
+    }
+
     run += 1
   }
 
@@ -44,9 +69,29 @@ fn Terrain.climb(self, sprite: Mask, at: Point, side: Direction, gait: Gait) -> 
 
 // Lifts a body until it can go one pixel toward `side`, and returns where that puts it. Each pixel
 // of the lift is tested, so that it can't rise through a thin ceiling.
-fn Terrain.step_up(self, sprite: Mask, at: Point, side: Direction, highest: Int) -> Point? {
+fn Terrain.step_up(
+  self,
+  sprite: Mask,
+  at: Point,
+  side: Direction,
+  highest: Int,
+  gait: ProofOnly<Gait>,
+) -> Point? {
+  spec body = Walker { ground: @ground, sprite, gait }
+
+  proved require side.is_sideways(),
+    not body.is_blocked(at.x, at.y),
+    body.is_blocked(at.x + side.x, at.y)
+  claim result?.y == body.ledge(at.x, at.y, side.x, highest)
+  claim if result is some(top) { top.x == at.x + side.x }
+
   var lifted = at
   while lifted.y > highest {
+    invariant lifted.x == at.x
+    invariant body.ledge(at.x, lifted.y - 1, side.x, highest)
+      == body.ledge(at.x, at.y, side.x, highest)
+    decreases lifted.y - highest
+
     lifted = lifted.toward(:up)
     if @overlaps(sprite, lifted) { return none }
     if not @overlaps(sprite, lifted.toward(side)) { return lifted.toward(side) }
@@ -61,6 +106,15 @@ fn Terrain.step_up(self, sprite: Mask, at: Point, side: Direction, highest: Int)
 //
 // A body never slips from a place that it climbed to, so a move can't go around in circles.
 fn Terrain.slip(self, sprite: Mask, at: Point, gait: Gait) -> Point? {
+  spec body = Walker { ground: @ground, sprite, gait }
+
+  proved require not body.is_blocked(at.x, at.y), body.is_blocked(at.x, at.y + 1)
+  claim if result is some(place) {
+    (place.x - at.x).abs() == 1 and place.y == at.y + 1 and body.slips(at.x, at.y, place.x - at.x)
+  } else {
+    not body.slips(at.x, at.y, -1) and not body.slips(at.x, at.y, 1)
+  }
+
   wall_on_left = @overlaps(sprite, at.toward(:left))
   if wall_on_left == @overlaps(sprite, at.toward(:right)) { return none }
 
@@ -69,6 +123,7 @@ fn Terrain.slip(self, sprite: Mask, at: Point, gait: Gait) -> Point? {
   if @overlaps(sprite, outward.toward(:down)) { return none }
 
   var fall = Sweep.new(outward, Offset { x: 0, y: gait.max_grade / 100 + 1 })
+  proof fall_is_shaft(body, fall.track(@ground, sprite))
   if fall.until_blocked(self, sprite) is not none { return none }
   if @climb(sprite, at, wall, gait) is not none { return none }
   outward.toward(:down)

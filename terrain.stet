@@ -12,7 +12,11 @@ import ./skipping { skip }
 import ./stamp { max_stamp_height }
 import ./summary { Summary }
 import ./sweep { Sweep, can_start_at, swept_box }
-import ./track { Track, clear_parts_join }
+import ./track { Track, clear_parts_join, signed }
+import ./walker {
+  Outcome, Walker, detour_is_step, drops_lost_steps, fall_is_shaft, follows_clear_track,
+  stays_in_corner, stuck_step_is_lost, takes_next_step,
+}
 
 pub type Terrain { pub readonly ground: Mask, summary: Summary }
   claim @summary.is_of(@ground)

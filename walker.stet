@@ -1,0 +1,92 @@
+// What it means to move a body, one step at a time and with no shortcuts. Nothing here runs.
+// `move` is proved to give the same answers.
+
+part proofs/walker
+
+import ./geometry { Direction, Offset, Point }
+import ./mask { Mask }
+import ./terrain { Gait, Moved }
+import ./track { Track, goes_sideways, passes, signed, step_count }
+
+pub spec data Walker { ground: Mask, sprite: Mask, gait: Gait }
+
+// Where a body has got to, and whether any of its steps along each axis were left out.
+pub spec data Outcome { x: Int, y: Int, blocked_x: Bool = false, blocked_y: Bool = false }
+
+pub spec fn Outcome.of(moved: Moved) -> Outcome {
+  Outcome { x: moved.at.x, y: moved.at.y, blocked_x: moved.blocked_x, blocked_y: moved.blocked_y }
+}
+
+pub spec fn Walker.move(self, from: Point, offset: Offset) -> Outcome {
+  @finish(offset, 0, 0, Outcome { x: from.x, y: from.y })
+}
+
+// Takes the steps that are left of a line, after `across` sideways and `along` up or down.
+pub spec fn Walker.finish(self, offset: Offset, across: Int, along: Int, now: Outcome) -> Outcome {
+  opaque
+
+  decreases step_count(offset) - across - along
+
+  if across + along >= step_count(offset) { return now }
+  if goes_sideways(offset, across, along) {
+    @finish(offset, across + 1, along, @step_sideways(now, signed(1, offset.x)))
+  } else {
+    @finish(offset, across, along + 1, @step_vertically(now, signed(1, offset.y)))
+  }
+}
+
+pub spec fn Walker.step_sideways(self, now: Outcome, sign: Int) -> Outcome {
+  opaque
+  if not @is_blocked(now.x + sign, now.y) { return Outcome { ..now, x: now.x + sign } }
+  top = @climb(now.x, now.y, sign) else return Outcome { ..now, blocked_x: true }
+  Outcome { ..now, x: now.x + sign, y: top }
+}
+
+pub spec fn Walker.step_vertically(self, now: Outcome, sign: Int) -> Outcome {
+  opaque
+  if not @is_blocked(now.x, now.y + sign) { return Outcome { ..now, y: now.y + sign } }
+  if sign > 0 and @slips(now.x, now.y, -1) { return Outcome { ..now, x: now.x - 1, y: now.y + 1 } }
+  if sign > 0 and @slips(now.x, now.y, 1) { return Outcome { ..now, x: now.x + 1, y: now.y + 1 } }
+  Outcome { ..now, blocked_y: true }
+}
+
+pub spec fn Walker.is_blocked(self, x: Int, y: Int) -> Bool { @ground.blocks(@sprite, x, y) }
+
+// Returns the row that a body climbs to, if it's standing and the ledge is neither too high nor
+// the start of too steep a slope.
+pub spec fn Walker.climb(self, x: Int, y: Int, sign: Int) -> Int? {
+  if not @is_blocked(x, y + 1) { return none }
+  top = try @ledge(x, y, sign, y - @gait.max_step)
+  if @evens_out(x + sign, top, sign, y, 1) { top } else { none }
+}
+
+// Returns the first row where a body that rises through clear places can go one pixel sideways.
+pub spec fn Walker.ledge(self, x: Int, y: Int, sign: Int, highest: Int) -> Int? {
+  decreases y - highest + 1
+  claim if result is some(top) { highest <= top <= y and not @is_blocked(x + sign, top) }
+
+  if y < highest or @is_blocked(x, y) { return none }
+  if @is_blocked(x + sign, y) { @ledge(x, y - 1, sign, highest) } else { y }
+}
+
+// Says whether a body that has come `run` pixels from row `start` can go on until its average slope
+// is gentle enough, without rising more than one step in all.
+pub spec fn Walker.evens_out(self, x: Int, y: Int, sign: Int, start: Int, run: Int) -> Bool {
+  decreases 100 * max(start - y, @gait.max_step) - @gait.max_grade * run + @gait.max_grade
+
+  if 100 * (start - y) <= @gait.max_grade * run { return true }
+  next = @ledge(x, y, sign, start - @gait.max_step) else return false
+  @evens_out(x + sign, next, sign, start, run + 1)
+}
+
+// A body slips away from a wall that it can't climb, if the other side drops too steeply.
+pub spec fn Walker.slips(self, x: Int, y: Int, outward: Int) -> Bool {
+  @is_blocked(x - outward, y)
+    and @is_shaft(x + outward, y, y + @gait.max_grade / 100 + 1)
+    and @climb(x, y, -outward) is none
+}
+
+// Says that a body is clear in each row of a column, from `top` to `bottom`.
+pub spec fn Walker.is_shaft(self, x: Int, top: Int, bottom: Int) -> Bool {
+  every y in top..bottom + 1 { not @is_blocked(x, y) }
+}
