@@ -1,9 +1,12 @@
 // A map of the places near a body where it would be in the ground. Once that's made, testing a step
 // is reading a bit, and a whole line or a whole fall can be tested at once.
 
+part proofs/board
+
 import masks
 import ./geometry { Point }
 import ./mask { Band, BitIndex, Mask, band_rows }
+import ./stamp { stroked_row }
 
 internal const last_row = band_rows - 1
 internal type Row = Int where 0 <= it <= last_row
@@ -12,20 +15,35 @@ internal type Row = Int where 0 <= it <= last_row
 // beyond `last_column` mean nothing, since the sprite would reach past the pixels that were read.
 internal data Board { corner: Point, last_column: BitIndex, rows: Band }
 
+// Says that this marks just the places where a sprite is in the ground.
+internal spec fn Board.shows(self, ground: Mask, sprite: Mask) -> Bool {
+  opaque
+  every y in 0..band_rows {
+    every x in 0..@last_column + 1 {
+      has_bit(@rows[y], x) == ground.blocks(sprite, @corner.x + x, @corner.y + y)
+    }
+  }
+}
+
 internal inline fn last_column_for(sprite: Mask) -> BitIndex { 32 - sprite.width }
 
-// The sprite has to have a stamp.
 internal inline fn Board.new(
   ground: Mask,
   sprite: Mask,
   corner: Point,
   last_column: BitIndex,
 ) -> Board {
+  proved require sprite.has_stamp(), sprite.width + last_column <= 32
+  claim result.corner == corner and result.last_column == last_column
+  claim result.shows(ground, sprite)
+
   pixels = ground.column(corner, sprite.width + last_column, sprite.height + last_row)
 
   // A pixel of the sprite is blocked wherever the ground is, moved back by that pixel's place.
   var rows = [u32(0); band_rows]
-  for stroke in sprite.strokes {
+  for done, stroke in sprite.strokes {
+    invariant every k in 0..band_rows { rows[k] == stroked_row(sprite.strokes, done, pixels, k) }
+
     (first, second) = (stroke.first, stroke.second)
     for k in 0..band_rows {
       drawn = (pixels[first.row + k] >> first.left) | (pixels[second.row + k] >> second.left)
@@ -33,11 +51,22 @@ internal inline fn Board.new(
     }
   }
 
+  prove every y in 0..band_rows {
+    every x in 0..last_column + 1 {
+      has_bit(rows[y], x) == ground.blocks(sprite, corner.x + x, corner.y + y)
+    }
+  } by {
+    stroked_bit_is_overlap(ground, sprite, corner, pixels, sprite.width + last_column, x, y)
+  }
+
   Board { corner, last_column, rows }
 }
 
 // Returns a bit for each row, which is set if that place in a column is blocked.
 internal inline fn Board.column(self, x: BitIndex) -> u32 {
+  claim result < 1 << band_rows
+  claim every y in 0..band_rows { has_bit(result, y) == has_bit(@rows[y], x) }
+
   bit = u32(1) << x
   masks.bitmask_x16(y => @rows[y] & bit != 0)
 }

@@ -5,7 +5,7 @@ part proofs/counting, proofs/mask, proofs/overlaps, proofs/painting, proofs/tile
 import masks
 
 import ./geometry { Area, Point }
-import ./stamp { Stroke, max_stamp_height, max_stamp_width, strokes_of }
+import ./stamp { Stroke, draws, max_stamp_height, max_stamp_width, strokes_of }
 
 // A width or a height. The limit leaves room to multiply two of them in an Int.
 pub type Extent = Int where 0 <= it <= 1 << 31
@@ -25,6 +25,7 @@ pub type Mask {
   where words.size == word_count(width, height),
     strokes.size == 0 or 0 < width <= max_stamp_width and 0 < height <= max_stamp_height
   claim is_padded(@words, @width, @height)
+  claim @strokes.is_empty() or draws(@strokes, @words[band_rows..band_rows + @height])
 
 // Says whether a pixel is solid. Every claim about masks and ground comes down to this.
 pub spec fn Mask.pixel(self, x: Int, y: Int) -> Bool { pixel_in(@words, @width, @height, x, y) }
@@ -207,6 +208,10 @@ fn Mask.of_insets(width: Extent, height: Extent, inset: fn(Int) -> Size) -> Mask
 
 fn Mask.add_stamp(edit self) {
   if 0 < @width <= max_stamp_width and @height <= max_stamp_height {
+    prove every y in 0..@height { @words[band_rows + y] < 1 << max_stamp_width } by {
+      narrow_row_is_small(self, y)
+    }
+
     @strokes = strokes_of(@words[@index(0, 0)..@index(0, @height)])
   }
 }

@@ -143,3 +143,22 @@ spec fn differs_only_in(before: [u32], after: [u32], start: Int, end: Int) -> Bo
   after.size == before.size
     and every i in 0..after.size { start <= i < end or after[i] == before[i] }
 }
+
+proof fn narrow_row_is_small(mask: Mask, y: Int) {
+  require 0 < mask.width <= max_stamp_width, 0 <= y < mask.height
+  claim mask.words[band_rows + y] < 1 << max_stamp_width
+
+  unfold is_padded(mask.words, mask.width, mask.height)
+  fits_in_strip(mask.words[band_rows + y], mask.width, mask.height, 0, y)
+}
+
+// Returns the rows that a sprite's strokes draw.
+internal spec fn Mask.stamp_rows(self) -> [u32] {
+  opaque
+
+  require @has_stamp()
+  claim result.size == @height and draws(@strokes, result)
+  claim every y in 0..@height { @reads_as(result[y], 0, y, 32) } by { word_has_pixels(self, 0, y) }
+
+  @words[band_rows..band_rows + @height]
+}
