@@ -6,6 +6,7 @@ part of terrain
 simd fn Terrain.shoot(self, sprite: Mask, from: Point, offset: Offset) -> Contact? fails Buried {
   require can_start_at(from), sprite.has_stamp(), fits_ray(offset)
 
+  spec way = Track.of(@ground, sprite, from, offset)
   ray = Ray.new(offset)
 
   // Each board has the body in one of its corners, and lies ahead of it.
@@ -16,6 +17,8 @@ simd fn Terrain.shoot(self, sprite: Mask, from: Point, offset: Offset) -> Contac
 
   var used = Progress {}, open_bands = 0
   loop {
+    invariant ray.reaches(used)
+
     ahead = skip(@summary.tiles(), sprite, ray.place(from, used), ray, used)
     used = ahead.to
     if ahead.is_open {
@@ -33,7 +36,8 @@ simd fn Terrain.shoot(self, sprite: Mask, from: Point, offset: Offset) -> Contac
 
     at = ray.place(from, used)
     corner = Point { x: at.x - on_board.x, y: at.y - on_board.y }
-    trace = ray.trace(Board.new(@ground, sprite, corner, last_column_for(sprite)), used)
+    board = Board.new(@ground, sprite, corner, last_column_for(sprite))
+    trace = ray.trace(board, used, proof_only(way))
     used = trace.to
     if trace.is_blocked { break }
     if ray.is_used_up(used) { return none }

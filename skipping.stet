@@ -16,6 +16,8 @@ internal data Skip { to: Progress, is_open: Bool }
 // Looks at one band of tiles, with the body in its corner. `at` is where `used` has brought it.
 internal inline fn skip(tiles: Mask, sprite: Mask, at: Point, ray: Ray, used: Progress) -> Skip {
   require 0 < sprite.width <= max_stamp_width, 0 < sprite.height <= max_stamp_height
+  proved require ray.reaches(used)
+  claim ray.reaches(result.to) and result.to.steps() >= used.steps()
 
   // This works in a mirrored picture, where the ray goes right and down. Flipping all the bits of a
   // coordinate mirrors it, and keeps tiles in line.
@@ -53,11 +55,7 @@ internal inline fn skip(tiles: Mask, sprite: Mask, at: Point, ray: Ray, used: Pr
   (across, along) = (used.across - right - 1, used.along - lower - 1)
   clear_across = across + 8 * if ray.sign_x > 0 { from_left } else { from_right }
   clear_along = along + 8 * if ray.sign_y > 0 { from_top } else { from_bottom }
-  edge = ray.farthest(across + 8 * 32, along + 8 * band_rows)
-  to = Progress {
-    across: min(max(max(clear_across, ray.across_by(clear_along)), used.across), edge.across),
-    along: min(max(max(clear_along, ray.along_by(clear_across)), used.along), edge.along),
-  }
-
+  edge = ray.farthest(across + 8 * 32, along + 8 * band_rows, proof_only(used))
+  to = ray.farthest_by_either(clear_across, clear_along, used, edge)
   Skip { to, is_open: rows == 0 }
 }

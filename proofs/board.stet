@@ -1,4 +1,4 @@
-// The lemma that ties a board's bits to overlaps.
+// Lemmas that tie a board's bits to overlaps.
 
 part of board
 
@@ -34,4 +34,9 @@ proof fn stroked_bit_is_overlap(
       mask.bit_is_pixel(ground, pixels[y + row], corner.x, corner.y + y + row, width, x + column)
     }
   }
+}
+
+internal proof fn bit_is_overlap(board: Board, ground: Mask, sprite: Mask, x: Int, y: Int) {
+  require board.shows(ground, sprite), 0 <= x <= board.last_column, 0 <= y <= last_row
+  claim has_bit(board.rows[y], x) == ground.blocks(sprite, board.corner.x + x, board.corner.y + y)
 }

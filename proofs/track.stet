@@ -131,3 +131,56 @@ internal proof fn blank_box_is_clear(
     )
   }
 }
+
+internal proof fn one_place_is_first(offset: Offset, across: Int, along: Int, i: Int, j: Int) {
+  claim if passes(offset, across, along) and passes(offset, i, j) {
+    across <= i and along <= j or i <= across and j <= along
+  }
+
+  places_are_in_order(offset, across, along, i, j)
+  places_are_in_order(offset, i, j, across, along)
+}
+
+internal proof fn end_is_on_line(offset: Offset) {
+  claim passes(offset, offset.x.abs(), offset.y.abs())
+
+  line_stops_at_ends(offset, offset.x.abs() - 1, offset.y.abs())
+  line_stops_at_ends(offset, offset.x.abs(), offset.y.abs() - 1)
+}
+
+// The step to a place was sideways, unless that's the column where the line `entered` its row.
+internal proof fn step_came_from_line(offset: Offset, across: Int, along: Int, entered: Int) {
+  require passes(offset, across, along), across + along > 0
+  require along == 0 or passes(offset, entered, along - 1) and passes(offset, entered, along)
+  claim if along == 0 or across > entered {
+    passes(offset, across - 1, along) and goes_sideways(offset, across - 1, along)
+  } else {
+    passes(offset, across, along - 1) and not goes_sideways(offset, across, along - 1)
+  }
+
+  one_place_is_first(offset, entered, along - 1, across, along)
+  still_goes_sideways(offset, across - 1, along, across - 2, along)
+  still_goes_sideways(offset, across - 1, along - 1, entered, along - 1)
+}
+
+internal proof fn line_leaves_row(offset: Offset, across: Int, along: Int) {
+  require across >= 0, 0 <= along < offset.y.abs()
+  require goes_sideways(offset, across - 1, along), not goes_sideways(offset, across, along)
+  claim passes(offset, across, along) and passes(offset, across, along + 1)
+
+  line_stops_at_ends(offset, offset.x.abs(), along)
+  still_goes_sideways(offset, across - 1, along, offset.x.abs(), along)
+  still_goes_sideways(offset, across - 1, along, across - 1, along + 1)
+  still_goes_sideways(offset, across, along - 1, across, along)
+}
+
+internal proof fn line_leaves_column(offset: Offset, across: Int, along: Int) {
+  require along >= 0, 0 <= across < offset.x.abs()
+  require goes_sideways(offset, across, along), not goes_sideways(offset, across, along - 1)
+  claim passes(offset, across, along) and passes(offset, across + 1, along)
+
+  line_stops_at_ends(offset, across, offset.y.abs())
+  still_goes_sideways(offset, across, offset.y.abs(), across, along - 1)
+  still_goes_sideways(offset, across, along, across - 1, along)
+  still_goes_sideways(offset, across + 1, along - 1, across, along - 1)
+}
