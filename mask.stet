@@ -697,7 +697,7 @@ inline fn refresh_words(edit words: [u32], rows: [u32], shift: Int) -> u32 {
 }
 
 // Returns the bits that any of the words has.
-inline fn union_of(words: [u32]) -> u32 {
+internal inline fn union_of(words: [u32]) -> u32 {
   claim every k in 0..32 {
     has_bit(result, k) == any i in 0..words.size { has_bit(words[i], k) }
   }

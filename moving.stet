@@ -16,8 +16,12 @@ pub data Contact { at: Point, side: Direction }
 // it can go the whole way.
 pub fn Terrain.first_contact(self, sprite: Mask, from: Point, offset: Offset) -> Contact?
     fails Buried {
-  tested claim fails == @overlaps(sprite, from)
-  tested claim if succeeds and result is some(contact) {
+  claim fails == @overlaps(sprite, from)
+  claim if succeeds {
+    Track.of(@ground, sprite, from, offset).has_first_contact(result)
+  }
+
+  claim if succeeds and result is some(contact) {
     not @overlaps(sprite, contact.at) and @overlaps(sprite, contact.at.toward(contact.side))
   }
 

@@ -6,7 +6,7 @@ import ./board { Board, Row, last_column_for, last_row }
 import ./geometry { Area, Direction, Offset, Point, heading }
 import ./mask { Extent, Mask, band_rows, solid_rows }
 import ./normal { Lean, Normal, radius }
-import ./ray { Progress, Ray, fits_ray }
+import ./ray { Progress, Ray, fits_ray, max_ray }
 import ./route { Route, fits_route, no_steps, route_of }
 import ./skipping { skip }
 import ./stamp { max_stamp_height }

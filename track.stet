@@ -60,6 +60,11 @@ pub spec fn Track.is_blocked(self, across: Int, along: Int) -> Bool {
 // Says that the body is clear after any number of steps from `first` to `last`.
 pub spec fn Track.is_clear(self, first: Int, last: Int) -> Bool {
   opaque
+
+  claim if result and first <= 0 <= last { not @ground.blocks(@sprite, @x, @y) } by {
+    prove passes(@offset, 0, 0)
+  }
+
   every along in 0..@offset.y.abs() + 1 {
     every across in 0..@offset.x.abs() + 1 {
       if passes(@offset, across, along) and first <= across + along <= last {
