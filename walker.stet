@@ -1,10 +1,11 @@
 // What it means to move a body, one step at a time and with no shortcuts. Nothing here runs.
 // `move` is proved to give the same answers.
 
-part proofs/walker
+part proofs/trip, proofs/walker
 
 import ./geometry { Direction, Offset, Point }
 import ./mask { Mask }
+import ./route { Route, is_route, no_steps }
 import ./terrain { Gait, Moved }
 import ./track { Track, goes_sideways, passes, signed, step_count }
 
