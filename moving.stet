@@ -61,7 +61,15 @@ pub data Moved {
 // gait allows, and if it's falling, it slips down the slopes that are steeper.
 pub fn Terrain.move(self, sprite: Mask, from: Point, offset: Offset, gait: Gait = Gait {}) -> Moved
     fails Buried {
-  tested claim fails == @overlaps(sprite, from)
+  claim fails == @overlaps(sprite, from)
+  claim if succeeds {
+    Outcome.of(result) == Walker { ground: @ground, sprite, gait }.move(from, offset)
+  }
+
+  claim if succeeds {
+    Track.of(@ground, sprite, from, offset).has_first_contact(result.first_contact)
+  }
+
   tested claim if succeeds { not @overlaps(sprite, result.at) }
 
   if sprite.has_stamp() and fits_route(offset) {

@@ -10,56 +10,106 @@ const margin = 4
 // What a board shows of a climb or a slip. It's `unknown` if that depends on places off the board.
 type Verdict = yes | no | unknown
 
-// A move that's under way. Whenever a step is blocked, what was left of the route is added to
-// `lost_y` if it's a vertical step that's left out, and otherwise to `stops`. That's done with a
-// bitwise or, so the highest bit of the two tells which step was blocked first.
-type Slide { at: Point, route: Route, stops: Route = 0, lost_x: Bool = false, lost_y: Route = 0 }
+// A move that's under way, at (x, y) on a board. Whenever a step is blocked, what was left of the
+// route is added to `lost_y` if it's a vertical step that's left out, and otherwise to `stops`.
+// That's done with a bitwise or, so the highest bit of the two tells which step was blocked first.
+type Slide {
+  x: BitIndex = 0,
+  y: Row = 0,
+  route: Route,
+  stops: Route = 0,
+  lost_x: Bool = false,
+  lost_y: Route = 0,
+}
 
 simd fn Terrain.move_on_boards(self, sprite: Mask, from: Point, offset: Offset, gait: Gait) -> Moved
     fails Buried {
+  spec body = Walker { ground: @ground, sprite, gait }
+  spec straight = Track.of(@ground, sprite, from, offset)
+
   require can_start_at(from), sprite.has_stamp(), fits_route(offset)
+  claim fails == @ground.blocks(sprite, from.x, from.y)
+  claim if succeeds { Outcome.of(result) == body.move(from, offset) }
+  claim if succeeds { straight.has_first_contact(result.first_contact) }
 
   last_column = min(last_column_for(sprite), offset.x.abs() + 2 * margin)
   likely_corner = Point { x: from.x + min(offset.x, 0) - margin, y: from.y - margin }
   @ground.prefetch_column(likely_corner, sprite.width + last_column, sprite.height + last_row)
 
   to = from.plus(offset)
-  if @summary.is_surely_empty_near(swept_box(sprite, from, to), proof_only(@ground)) {
+  box = swept_box(sprite, from, to)
+  if @summary.is_surely_empty_near(box, proof_only(@ground)) {
+    proof walker.crosses_blank_box(body, from, offset, box)
     return Moved { at: to }
   }
 
   route = route_of(offset)
   sign = heading(offset.x)
-  var slide = Slide { at: from, route }
+  spec whole = Trip { route, now: Outcome { x: from.x, y: from.y } }
+  var slide = Slide { route }, at = from
   loop {
+    invariant body.end(offset, slide.trip(at.x, at.y)) == body.end(offset, whole)
+      and slide.route >= no_steps
+    invariant at == from or not body.is_blocked(at.x, at.y) and not body.is_blocked(from.x, from.y)
+    decreases slide.route
+
     // The body goes where the board covers as much of the move as it can.
     behind = max((last_column + 1 - slide.route.count_ones()) >> 1, 1)
-    start = Point {
-      x: if sign > 0 { behind } else { last_column - behind },
-      y: if offset.y >= 0 { min(gait.max_step, margin) } else { last_row - 1 },
-    }
+    slide.x = if sign > 0 { behind } else { last_column - behind }
+    slide.y = if offset.y >= 0 { min(gait.max_step, margin) } else { last_row - 1 }
 
-    corner = Point { x: slide.at.x - start.x, y: slide.at.y - start.y }
+    corner = Point { x: at.x - slide.x, y: at.y - slide.y }
     board = Board.new(@ground, sprite, corner, last_column)
-    if (board.column(start.x) >> start.y) & 1 == 1 { fail Buried {} }
+    spec scene = Scene { body, offset, board }
+    proof column_shows(scene, slide.x, slide.y)
+    if (board.column(slide.x) >> slide.y) & 1 == 1 { fail Buried {} }
+
     before = slide.route
-    slide.cross(board, start, sign, goes_down: offset.y >= 0, gait)
+    slide.cross(board, sign, goes_down: offset.y >= 0, gait, proof_only(scene))
+    at = Point { x: corner.x + slide.x, y: corner.y + slide.y }
     if slide.route == no_steps { break }
 
     // Not even a new board shows enough, as when the gait allows a very high step.
     if slide.route == before { return @move_by_steps(sprite, from, offset, gait) }
   }
 
+  proof {
+    walker.trip_is_move(body, offset, 0, 0, whole)
+    track.one_place_is_clear(straight, 0, 0)
+    walker.first_is_first_block(body, straight, 0, 0, whole)
+  }
+
   Moved {
-    at: slide.at,
-    first_contact: first_stop(from, offset, route, slide.stops | slide.lost_y),
+    at,
+    first_contact: first_stop(
+      from,
+      offset,
+      route,
+      slide.stops | slide.lost_y,
+      proof_only(straight),
+    ),
     blocked_x: slide.lost_x,
     blocked_y: slide.lost_y != 0,
   }
 }
 
 // Every step before the first blocked one was taken, so the route itself says where that was.
-inline fn first_stop(from: Point, offset: Offset, route: Route, stops: Route) -> Contact? {
+inline fn first_stop(
+  from: Point,
+  offset: Offset,
+  route: Route,
+  stops: Route,
+  way: ProofOnly<Track>,
+) -> Contact? {
+  proved require way.x == from.x, way.y == from.y, way.offset == offset
+  proved require if stops == 0 {
+    way.has_first_contact(none)
+  } else {
+    walker.is_blocked_after(way, 0, 0, route, route.bit_width() - stops.bit_width())
+  }
+
+  claim way.has_first_contact(result)
+
   if stops == 0 { return none }
   taken = stops.leading_zeros() - route.leading_zeros()
   rest = route >> taken
@@ -78,93 +128,249 @@ inline fn first_stop(from: Point, offset: Offset, route: Route, stops: Route) ->
 inline fn Slide.cross(
   edit self,
   board: Board,
-  start: Point,
-  sign: Int,
+  sign: Sign,
   goes_down: Bool,
   gait: Gait,
+  scene: ProofOnly<Scene>,
 ) {
-  var x = start.x, y: Row = start.y, route = @route
+  proved require scene.has(board, gait), scene.has_room_for(self)
+  proved require sign == signed(1, scene.offset.x), goes_down == (scene.offset.y >= 0)
+  claim scene.leads(old self, self)
 
-  // A body can't slip unless these places are clear, from beside it downward.
-  slip_room: u32 = if gait.max_grade >= 100 { 0b111 } else { 0b11 }
-  takes_single_steps = u32(Int(gait.max_step > 0) & Int(gait.max_grade >= 100))
+  var behind = board.column(@x - sign), here = board.column(@x)
+  while 0 < @x < board.last_column {
+    invariant scene.leads(old self, self)
+    invariant 0 <= @x - sign < 32 and behind == board.column(@x - sign) and here == board.column(@x)
+    decreases @route
 
-  var behind = board.column(x - sign), here = board.column(x)
-  while 0 < x < board.last_column {
     // Each pass takes the vertical steps that come next, and then one step sideways.
-    ahead = board.column(x + sign)
-    wanted = route.trailing_zeros()
+    ahead = board.column(@x + sign)
     if goes_down {
-      // The edge of the board stops a fall too, and `slip_on` then says that it can't tell.
-      fall = min((((here | (1 << band_rows)) >> 1) >> y).trailing_zeros(), wanted)
-      y += fall
-      stop = if fall < wanted { route >> fall } else { 0 }
-      (back, front) = ((behind >> y) & slip_room, (ahead >> y) & slip_room)
-      may_slip = ((back | front) & 1 == 1) & (min(back, front) == 0)
-      if (fall < wanted) & (may_slip | (y == last_row)) {
-        outward = if front == 0 { sign } else { -sign }
-        match slip_on(board, Point { x, y }, outward, gait) {
-          :no => {}
-          :yes => {
-            @stops |= stop
-            (x, y, route) = (x + outward, y + 1, stop >> 1)
-            if not 0 < x < board.last_column { break }
-            (behind, here) = (board.column(x - sign), board.column(x))
-            continue
-          }
-          :unknown => {
-            route = stop
-            break
-          }
+      match @fall(board, behind, here, ahead, sign, gait, scene) {
+        :no => {}
+        :yes => {
+          if not 0 < @x < board.last_column { return }
+          (behind, here) = (board.column(@x - sign), board.column(@x))
+          continue
         }
+        :unknown => return
       }
-
-      @lost_y |= stop
-    } else {
-      rise = min(y - (here & ((u32(1) << y) - 1)).bit_width(), wanted)
-      y -= rise
-      stop = if rise < wanted { route >> rise } else { 0 }
-      if (rise < wanted) & (y == 0) {
-        route = stop
-        break
-      }
-
-      @lost_y |= stop
+    } else if not @rise(here, scene) {
+      return
     }
 
-    route >>= wanted
-    if route == no_steps { break }
-
-    // Most steps are level, or up a single pixel.
-    is_blocked = (ahead >> y) & 1
-    has_headroom = (~(here | ahead) <<% 1) >> y
-    is_standing = (here >> 1) >> y
-    @stops |= if is_blocked == 1 { route } else { 0 }
-    if is_blocked & ~(takes_single_steps & has_headroom & is_standing) == 0 {
-      (x, y, behind, here) = (x + sign, y - is_blocked, here, ahead)
-    } else {
-      (verdict, top) = climb_on(board, Point { x, y }, sign, gait)
-      match verdict {
-        :yes => (x, y, behind, here) = (x + sign, top, here, ahead)
-        :no => @lost_x = true
-        :unknown => break
-      }
+    if @route == no_steps { return }
+    match @step(board, here, ahead, sign, gait, scene) {
+      :yes => (behind, here) = (here, ahead)
+      :no => {}
+      :unknown => return
     }
+  }
+}
 
-    route >>= 1
+// Takes the downward steps that come next, and says whether one of them was a slip. It stops after
+// that one.
+inline fn Slide.fall(
+  edit self,
+  board: Board,
+  behind: u32,
+  here: u32,
+  ahead: u32,
+  sign: Sign,
+  gait: Gait,
+  scene: ProofOnly<Scene>,
+) -> Verdict {
+  proved require scene.has(board, gait), scene.has_room_for(self), scene.offset.y >= 0, sign != 0
+  proved require behind == board.column(@x - sign),
+    here == board.column(@x),
+    ahead == board.column(@x + sign)
+  claim scene.leads(old self, self)
+  claim if result is :yes { @route < old @route }
+  claim if result is :no { @route & 1 == 1 and @x == old @x }
+
+  // The edge of the board stops a fall too, and `slip_on` then says that it can't tell.
+  (route, wanted) = (@route, @route.trailing_zeros())
+  fall = min(room_below(here, @y), wanted)
+  proof {
+    splits_vertical_run(route, fall)
+    falls_through_room(scene, self, fall)
   }
 
-  (@at, @route) = (Point { x: board.corner.x + x, y: board.corner.y + y }, route)
+  @y += fall
+  spec landed = Slide { ..self, route: route >> fall }
+  stop = if fall < wanted { route >> fall } else { 0 }
+
+  outward = way_to_slip(behind, ahead, @y, sign, gait)
+  if (fall < wanted) & ((outward != 0) | (@y == last_row)) {
+    match slip_on(board, @x, @y, outward, gait, scene) {
+      :no => {}
+      :yes => {
+        proof slips_outward(scene, landed, outward)
+        (@x, @y, @route, @stops) = (@x + outward, @y + 1, stop >> 1, @stops | stop)
+        return :yes
+      }
+      :unknown => {
+        @route = stop
+        return :unknown
+      }
+    }
+  }
+
+  proof if fall < wanted {
+    slip_needs_way_down(scene, landed, -1)
+    slip_needs_way_down(scene, landed, 1)
+    loses_rest_of_run(scene, landed, wanted - fall)
+  }
+
+  (@route, @lost_y) = (route >> wanted, @lost_y | stop)
+  :no
+}
+
+// Takes the upward steps that come next. Returns false if they lead off the board.
+inline fn Slide.rise(edit self, here: u32, scene: ProofOnly<Scene>) -> Bool {
+  proved require scene.has_room_for(self), scene.offset.y < 0, here == scene.board.column(@x)
+  claim scene.leads(old self, self)
+  claim if result { @route & 1 == 1 }
+
+  (route, wanted) = (@route, @route.trailing_zeros())
+  rise = min(room_above(here, @y), wanted)
+  proof {
+    splits_vertical_run(route, rise)
+    rises_through_room(scene, self, rise)
+  }
+
+  @y -= rise
+  stop = if rise < wanted { route >> rise } else { 0 }
+  if (rise < wanted) & (@y == 0) {
+    @route = stop
+    return false
+  }
+
+  proof if rise < wanted {
+    loses_rest_of_run(scene, Slide { ..self, route: stop }, wanted - rise)
+  }
+
+  (@route, @lost_y) = (route >> wanted, @lost_y | stop)
+  true
+}
+
+// Takes one step sideways, and says whether the body moved.
+inline fn Slide.step(
+  edit self,
+  board: Board,
+  here: u32,
+  ahead: u32,
+  sign: Sign,
+  gait: Gait,
+  scene: ProofOnly<Scene>,
+) -> Verdict {
+  proved require scene.has(board, gait), scene.has_room_for(self), sign == signed(1, scene.offset.x)
+  proved require here == board.column(@x), ahead == board.column(@x + sign)
+  proved require @route > no_steps, @route & 1 == 1
+  claim scene.leads(old self, self)
+  claim @x == if result is :yes { old @x + sign } else { old @x }
+  claim result is :unknown or @route < old @route
+
+  is_blocked = (ahead >> @y) & 1
+  stops = @stops | if is_blocked == 1 { @route } else { 0 }
+  proof steps_sideways(scene, self, stops)
+
+  // Most steps are level, or up a single pixel.
+  (verdict, top) = if is_blocked & ~single_step(here, ahead, @y, gait) == 0 {
+    proof if is_blocked == 1 { single_step_is_climb(scene, self, sign) }
+    (Verdict.yes, @y - is_blocked)
+  } else {
+    climb_on(board, @x, @y, sign, gait, scene)
+  }
+
+  match verdict {
+    :yes => (@x, @y) = (@x + sign, top)
+    :no => @lost_x = true
+    :unknown => return :unknown
+  }
+
+  (@route, @stops) = (@route >> 1, stops)
+  verdict
+}
+
+// Counts the clear places under row y of a column, as far as the board's edge.
+inline fn room_below(column: u32, y: Row) -> Int {
+  claim 0 <= result <= last_row - y and (y + result == last_row or has_bit(column, y + result + 1))
+  claim every row in 0..band_rows {
+    if y < row <= y + result { not has_bit(column, row) }
+  }
+
+  (((column | (1 << band_rows)) >> 1) >> y).trailing_zeros()
+}
+
+inline fn room_above(column: u32, y: Row) -> Int {
+  claim 0 <= result <= y and (result == y or has_bit(column, y - result - 1))
+  claim every row in 0..band_rows {
+    if y - result <= row < y { not has_bit(column, row) }
+  }
+
+  y - (column & ((u32(1) << y) - 1)).bit_width()
+}
+
+// A body can only slip if it has a wall on one side, and the first few places from beside it
+// downward are clear on the other. Returns the sign of that way, or else 0.
+inline fn way_to_slip(behind: u32, ahead: u32, y: Row, sign: Sign, gait: Gait) -> Sign {
+  claim result
+    == if is_way_down(behind, ahead, y, gait) {
+      sign
+    } else if is_way_down(ahead, behind, y, gait) {
+      -sign
+    } else {
+      0
+    }
+
+  room: u32 = if gait.max_grade >= 100 { 0b111 } else { 0b11 }
+  (back, front) = ((behind >> y) & room, (ahead >> y) & room)
+  may_slip = ((back | front) & 1 == 1) & (min(back, front) == 0)
+  if not may_slip { 0 } else if front == 0 { sign } else { -sign }
+}
+
+// Returns 1 if a body can get onto the next column by climbing one pixel, and otherwise 0.
+inline fn single_step(here: u32, ahead: u32, y: Row, gait: Gait) -> u32 {
+  claim result <= 1
+  claim if result == 1 {
+    gait.max_step > 0
+      and gait.max_grade >= 100
+      and has_bit(here, y + 1)
+      and y > 0
+      and not has_bit(here, y - 1)
+      and not has_bit(ahead, y - 1)
+  }
+
+  has_headroom = (~(here | ahead) <<% 1) >> y
+  is_standing = (here >> 1) >> y
+  u32(Int(gait.max_step > 0) & Int(gait.max_grade >= 100)) & has_headroom & is_standing
 }
 
 // Is like Terrain.slip, for a body that has a wall on one side, and room on the other.
-inline fn slip_on(board: Board, at: Point, outward: Int, gait: Gait) -> Verdict {
-  if at.y == last_row { return :unknown }
+inline fn slip_on(
+  board: Board,
+  x: BitIndex,
+  y: Row,
+  outward: Sign,
+  gait: Gait,
+  scene: ProofOnly<Scene>,
+) -> Verdict {
+  proved require scene.has(board, gait), 0 < x < board.last_column, not scene.is_blocked(x, y)
+  proved require y == last_row or outward != 0 and has_bit(board.column(x - outward), y)
+  claim result is :unknown or y < last_row and (result is :yes) == scene.slips(x, y, outward)
+
+  if y == last_row { return :unknown }
   drop = gait.max_grade / 100 + 1
-  beside = board.column(at.x + outward) >> at.y
+  beside = board.column(x + outward) >> y
+  proof {
+    column_shows_shaft(scene, x + outward, y, drop)
+    column_shows(scene, x - outward, y)
+  }
+
   if beside != 0 and beside.trailing_zeros() <= drop { return :no }
-  if at.y + drop > last_row { return :unknown }
-  match climb_on(board, at, -outward, gait).0 {
+  if y + drop > last_row { return :unknown }
+  match climb_on(board, x, y, -outward, gait, scene).0 {
     :yes => :no
     :no => :yes
     :unknown => :unknown
@@ -173,26 +379,65 @@ inline fn slip_on(board: Board, at: Point, outward: Int, gait: Gait) -> Verdict 
 
 // Is like Terrain.climb, for a body that's blocked toward `sign`. If it can climb, this also
 // returns the row where it ends up.
-inline fn climb_on(board: Board, at: Point, sign: Int, gait: Gait) -> (Verdict, Int) {
+inline fn climb_on(
+  board: Board,
+  start_x: BitIndex,
+  start_y: Row,
+  sign: Sign,
+  gait: Gait,
+  scene: ProofOnly<Scene>,
+) -> (Verdict, Int) {
+  spec climb = scene.climb(start_x, start_y, sign)
+
+  proved require scene.has(board, gait), start_x <= board.last_column
+  proved require not scene.is_blocked(start_x, start_y), scene.is_blocked(start_x + sign, start_y)
+  claim if result.0 is :yes {
+    0 <= result.1 <= last_row and climb == board.corner.y + result.1
+  }
+
+  claim if result.0 is :no { climb is none }
+
   if gait.max_step == 0 { return (:no, 0) }
-  if at.y == last_row { return (:unknown, 0) }
-  var here = board.column(at.x), y = at.y, top = 0, run = 0
+  if start_y == last_row { return (:unknown, 0) }
+  var here = board.column(start_x), x = start_x, y = start_y, top: Row = 0, run = 0
+  proof column_shows(scene, x, y + 1)
   if (here >> (y + 1)) & 1 == 0 { return (:no, 0) }
 
-  loop {
-    run += 1
-    x = at.x + run * sign
-    if not 0 <= x <= board.last_column { return (:unknown, 0) }
+  while 0 <= x + sign <= board.last_column {
+    invariant 0 <= run < 32
+      and x == start_x + signed(run, sign)
+      and 0 <= x <= board.last_column
+      and 0 <= y <= start_y
+    invariant here == board.column(x) and not scene.is_blocked(x, y)
+    invariant if run == 0 {
+      y == start_y
+    } else {
+      climb == scene.climb_after(x, y, sign, start_y, run, top)
+    }
+
+    decreases 32 - run
 
     // The body rises to the first row where the next column is clear, which is -1 if none is.
-    next = board.column(x)
-    at_or_above = u32.max_value() >> (31 - y)
-    y = (~next & at_or_above).bit_width() - 1
-    ceiling = (here & at_or_above).bit_width() - 1
-    if y < at.y - gait.max_step or ceiling >= max(y, 0) { return (:no, 0) }
-    if y < 0 { return (:unknown, 0) }
+    next = board.column(x + sign)
+    (ledge, ceiling) = (last_bit_up_to(~next, y), last_bit_up_to(here, y))
+    proof columns_show_ledge(scene, x, y, sign, start_y - gait.max_step, ledge, ceiling)
+    if ledge < start_y - gait.max_step or ceiling >= max(ledge, 0) { return (:no, 0) }
+    if ledge < 0 { return (:unknown, 0) }
+
+    (x, y, here, run) = (x + sign, ledge, next, run + 1)
     if run == 1 { top = y }
-    if not gait.is_too_steep(at.y - y, run) { return (:yes, top) }
-    here = next
+    if not gait.is_too_steep(start_y - y, run) { return (:yes, top) }
   }
+
+  (:unknown, 0)
+}
+
+// Returns the highest bit that's set, out of bits 0 to y, or -1 if none is.
+inline fn last_bit_up_to(word: u32, y: Row) -> Int {
+  claim -1 <= result <= y and (result == -1 or has_bit(word, result))
+  claim every row in 0..band_rows {
+    if result < row <= y { not has_bit(word, row) }
+  }
+
+  (word & (u32.max_value() >> (31 - y))).bit_width() - 1
 }

@@ -1,12 +1,12 @@
 // Ground that can be carved and filled. Everything beyond its edges is empty.
 
-part climbing, moving, shooting, sliding, surface
+part climbing, moving, proofs/sliding, shooting, sliding, surface
 
-import ./board { Board, Row, last_column_for, last_row }
+import ./board { Board, Row, bit_is_overlap, last_column_for, last_row }
 import ./geometry { Area, Direction, Offset, Point, heading }
-import ./mask { Extent, Mask, band_rows, solid_rows }
+import ./mask { BitIndex, Extent, Mask, band_rows, solid_rows }
 import ./normal { Lean, Normal, radius }
-import ./ray { Progress, Ray, fits_ray, max_ray }
+import ./ray { Progress, Ray, Sign, fits_ray, max_ray }
 import ./route { Route, fits_route, no_steps, route_of }
 import ./skipping { skip }
 import ./stamp { max_stamp_height }
@@ -14,7 +14,7 @@ import ./summary { Summary }
 import ./sweep { Sweep, can_start_at, swept_box }
 import ./track { Track, clear_parts_join, signed }
 import ./walker {
-  Outcome, Walker, detour_is_step, drops_lost_steps, fall_is_shaft, follows_clear_track,
+  Outcome, Trip, Walker, detour_is_step, drops_lost_steps, fall_is_shaft, follows_clear_track,
   stays_in_corner, stuck_step_is_lost, takes_next_step,
 }
 

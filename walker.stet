@@ -3,7 +3,7 @@
 
 part proofs/trip, proofs/walker
 
-import ./geometry { Direction, Offset, Point }
+import ./geometry { Area, Direction, Offset, Point }
 import ./mask { Mask }
 import ./route { Route, is_route, no_steps }
 import ./terrain { Gait, Moved }

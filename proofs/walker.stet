@@ -176,3 +176,25 @@ internal proof fn fall_is_shaft(walker: Walker, way: Track) {
 
   claim every along in 0..way.offset.y + 1 { not goes_sideways(way.offset, 0, along) }
 }
+
+internal proof fn crosses_blank_box(walker: Walker, from: Point, offset: Offset, box: Area) {
+  spec way = Track.of(walker.ground, walker.sprite, from, offset)
+
+  require walker.ground.is_blank(box.left, box.top, box.right, box.bottom)
+  require box.left <= from.x + min(offset.x, 0),
+    from.x + max(offset.x, 0) + walker.sprite.width <= box.right
+  require box.top <= from.y + min(offset.y, 0),
+    from.y + max(offset.y, 0) + walker.sprite.height <= box.bottom
+
+  claim way.is_clear(0, step_count(offset))
+  claim walker.move(from, offset) == Outcome { x: from.x + offset.x, y: from.y + offset.y }
+
+  (across, along) = (offset.x.abs(), offset.y.abs())
+  track.end_is_on_line(offset)
+  track.blank_box_is_clear(way, box, 0, 0, across, along)
+  follows_clear_track(walker, way, 0, 0, across, along, Outcome { x: from.x, y: from.y })
+  takes_next_step(walker, offset, across, along, Outcome {
+    x: from.x + offset.x,
+    y: from.y + offset.y,
+  })
+}
