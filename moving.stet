@@ -16,13 +16,19 @@ pub data Contact { at: Point, side: Direction }
 // it can go the whole way.
 pub fn Terrain.first_contact(self, sprite: Mask, from: Point, offset: Offset) -> Contact?
     fails Buried {
-  claim fails == @overlaps(sprite, from)
-  claim if succeeds {
-    Track.of(@ground, sprite, from, offset).has_first_contact(result)
-  }
+  spec straight = Track.of(@ground, sprite, from, offset)
 
+  claim fails == @overlaps(sprite, from)
+  claim if succeeds { straight.has_first_contact(result) }
   claim if succeeds and result is some(contact) {
     not @overlaps(sprite, contact.at) and @overlaps(sprite, contact.at.toward(contact.side))
+  }
+
+  // No speed takes a shot through a wall one pixel thick.
+  claim if succeeds {
+    crosses_no_wall(@ground, sprite, (from.x, from.y), straight.stop(result))
+  } by {
+    walls.shot_crosses_no_wall(straight, result)
   }
 
   if sprite.has_stamp() and fits_ray(offset) {
@@ -61,17 +67,39 @@ pub data Moved {
 // gait allows, and if it's falling, it slips down the slopes that are steeper.
 pub fn Terrain.move(self, sprite: Mask, from: Point, offset: Offset, gait: Gait = Gait {}) -> Moved
     fails Buried {
+  spec body = Walker { ground: @ground, sprite, gait }
+  spec straight = Track.of(@ground, sprite, from, offset)
+
   claim fails == @overlaps(sprite, from)
+  claim if succeeds { Outcome.of(result) == body.move(from, offset) }
+  claim if succeeds { straight.has_first_contact(result.first_contact) }
+
+  // A body that starts clear never ends in the ground.
+  claim if succeeds { not @overlaps(sprite, result.at) }
+
+  // No speed takes it through a wall one pixel thick.
   claim if succeeds {
-    Outcome.of(result) == Walker { ground: @ground, sprite, gait }.move(from, offset)
+    crosses_no_wall(@ground, sprite, (from.x, from.y), (result.at.x, result.at.y))
   }
 
-  claim if succeeds {
-    Track.of(@ground, sprite, from, offset).has_first_contact(result.first_contact)
+  // It goes the whole way unless it meets real ground.
+  claim if succeeds and result.first_contact is none {
+    Outcome.of(result) == Outcome { x: from.x + offset.x, y: from.y + offset.y }
+  } by {
+    walker.goes_whole_way(body, from, offset)
   }
 
-  tested claim if succeeds { not @overlaps(sprite, result.at) }
+  // It goes no farther than it was sent, apart from a climb of at most `max_step` for each step
+  // sideways, and a slip of one pixel for each step down.
+  claim if succeeds {
+    (across, down) = (result.at.x - from.x, result.at.y - from.y)
+    min(offset.y, 0) - offset.x.abs() * gait.max_step <= down <= max(offset.y, 0)
+      and across.abs() <= offset.x.abs() + max(offset.y, 0)
+  } by {
+    walker.rest_of_move_is_near(body, offset, 0, 0, Outcome { x: from.x, y: from.y })
+  }
 
+  proof if not body.is_blocked(from.x, from.y) { walls.move_is_safe(body, from, offset) }
   if sprite.has_stamp() and fits_route(offset) {
     @move_on_boards(sprite, from, offset, gait)
   } else {

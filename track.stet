@@ -85,3 +85,8 @@ pub spec fn Track.has_first_contact(self, contact: Contact?) -> Bool {
     and side == next_step(@offset, across, along)
     and @ground.blocks(@sprite, at.x + side.x, at.y + side.y)
 }
+
+// Returns where a body stops, which is the end of the line if it makes no contact.
+pub spec fn Track.stop(self, contact: Contact?) -> (Int, Int) {
+  if contact is some(it) { (it.at.x, it.at.y) } else { (@x + @offset.x, @y + @offset.y) }
+}

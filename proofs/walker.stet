@@ -189,12 +189,54 @@ internal proof fn crosses_blank_box(walker: Walker, from: Point, offset: Offset,
   claim way.is_clear(0, step_count(offset))
   claim walker.move(from, offset) == Outcome { x: from.x + offset.x, y: from.y + offset.y }
 
+  track.end_is_on_line(offset)
+  track.blank_box_is_clear(way, box, 0, 0, offset.x.abs(), offset.y.abs())
+  goes_whole_way(walker, from, offset)
+}
+
+internal proof fn goes_whole_way(walker: Walker, from: Point, offset: Offset) {
+  spec way = Track.of(walker.ground, walker.sprite, from, offset)
+
+  require way.is_clear(0, step_count(offset))
+
+  claim walker.move(from, offset) == Outcome { x: from.x + offset.x, y: from.y + offset.y }
+
   (across, along) = (offset.x.abs(), offset.y.abs())
   track.end_is_on_line(offset)
-  track.blank_box_is_clear(way, box, 0, 0, across, along)
   follows_clear_track(walker, way, 0, 0, across, along, Outcome { x: from.x, y: from.y })
   takes_next_step(walker, offset, across, along, Outcome {
     x: from.x + offset.x,
     y: from.y + offset.y,
   })
+}
+
+internal proof fn rest_of_move_is_near(
+  walker: Walker,
+  offset: Offset,
+  across: Int,
+  along: Int,
+  now: Outcome,
+) {
+  spec end = walker.finish(offset, across, along, now)
+  spec (sideways, down) = (offset.x.abs() - across, offset.y - signed(along, offset.y))
+
+  require passes(offset, across, along)
+  decreases step_count(offset) - across - along
+
+  claim min(down, 0) - sideways * walker.gait.max_step <= end.y - now.y <= max(down, 0)
+  claim (end.x - now.x).abs() <= sideways + max(down, 0)
+
+  takes_next_step(walker, offset, across, along, now)
+  if across + along >= step_count(offset) { return }
+  track.step_stays_on_line(offset, across, along)
+  if goes_sideways(offset, across, along) {
+    next = walker.step_sideways(now, signed(1, offset.x))
+    prove 0 <= now.y - next.y <= walker.gait.max_step and (next.x - now.x).abs() <= 1
+    rest_of_move_is_near(walker, offset, across + 1, along, next)
+  } else {
+    next = walker.step_vertically(now, signed(1, offset.y))
+    prove 0 <= signed(next.y - now.y, offset.y) <= 1
+      and (next.x - now.x).abs() <= Int(offset.y >= 0)
+    rest_of_move_is_near(walker, offset, across, along + 1, next)
+  }
 }

@@ -1,0 +1,40 @@
+// What it means that a body doesn't get through a wall, said without any of the rules for moving.
+// Nothing here runs.
+
+part proofs/walls
+
+import ./geometry { Offset, Point }
+import ./mask { Mask }
+import ./terrain { Contact }
+import ./track { Track, goes_sideways, passes, signed, step_count }
+import ./walker { Outcome, Walker }
+
+// A room is any set of pixels. It's walled in if each pixel that's beside, above or below it is
+// ground. So its wall may be one pixel thick, and may be made of pixels that only touch at corners.
+pub spec fn is_walled_in(room: Mask, ground: Mask) -> Bool {
+  opaque
+  every y in 0..room.height {
+    every x in 0..room.width {
+      if room.pixel(x, y) {
+        (room.pixel(x - 1, y) or ground.pixel(x - 1, y))
+          and (room.pixel(x + 1, y) or ground.pixel(x + 1, y))
+          and (room.pixel(x, y - 1) or ground.pixel(x, y - 1))
+          and (room.pixel(x, y + 1) or ground.pixel(x, y + 1))
+      }
+    }
+  }
+}
+
+// Says that no pixel of a sprite is inside a walled room in one place, and outside it in the other.
+pub spec fn crosses_no_wall(ground: Mask, sprite: Mask, from: (Int, Int), to: (Int, Int)) -> Bool {
+  opaque
+  every room: Mask {
+    every y in 0..sprite.height {
+      every x in 0..sprite.width {
+        if is_walled_in(room, ground) and sprite.pixel(x, y) {
+          room.pixel(from.0 + x, from.1 + y) == room.pixel(to.0 + x, to.1 + y)
+        }
+      }
+    }
+  }
+}
