@@ -14,8 +14,8 @@ pub fn Terrain.normal_at(self, at: Point) -> Normal? { normal.normal_at(@ground,
 // room. The normal always points back toward the body.
 pub simd fn Terrain.surface(self, sprite: Mask, at: Point, side: Direction) -> Surface?
     fails Buried {
-  tested claim fails == @overlaps(sprite, at)
-  tested claim if succeeds { (result is not none) == @overlaps(sprite, at.toward(side)) }
+  claim fails == @overlaps(sprite, at)
+  claim if succeeds { (result is not none) == @overlaps(sprite, at.toward(side)) }
 
   next = at.toward(side)
   pixel = if not sprite.has_stamp() or not can_start_at(at) {
@@ -46,12 +46,22 @@ inline fn Terrain.pixel_under_stamp(
   next: Point,
   is_inner: Bool,
 ) -> Point? fails Buried {
+  proved require sprite.has_stamp()
+  claim fails == @ground.blocks(sprite, at.x, at.y)
+  claim if succeeds {
+    (result is not none) == @ground.blocks(sprite, next.x, next.y)
+  }
+
   // The normal is most often taken near the feet.
   feet = Point { x: next.x - radius, y: next.y + sprite.height - 1 - radius }
   @ground.prefetch_ends(feet, sprite.width + 2 * radius)
 
   var buried = [u32(0); band_rows], touched = [u32(0); max_stamp_height], touched_rows: u64 = 0
   for i in 0..max_stamp_height / band_rows {
+    invariant i * band_rows < sprite.height
+    invariant has_tested(@ground, sprite, at, i * band_rows, is_all_zero(buried))
+    invariant has_tested(@ground, sprite, next, i * band_rows, touched_rows == 0)
+
     top = i * band_rows
     rows = sprite.rows_from(0, top)
     var here = [u32(0); band_rows], there = [u32(0); band_rows]
@@ -63,13 +73,34 @@ inline fn Terrain.pixel_under_stamp(
       there = @ground.band(next.x, next.y + top)
     }
 
-    for k in 0..band_rows {
-      buried[k] |= here[k] & rows[k]
-      there[k] &= rows[k]
+    proof {
+      mask.bands_overlap(
+        @ground,
+        sprite,
+        at,
+        0,
+        top,
+        here,
+        rows,
+        if is_inner { sprite.width } else { 32 },
+      )
+      mask.bands_overlap(
+        @ground,
+        sprite,
+        next,
+        0,
+        top,
+        there,
+        rows,
+        if is_inner { sprite.width } else { 32 },
+      )
     }
 
-    for k in 0..band_rows { touched[top + k] = there[k] }
-    touched_rows |= u64(solid_rows(there)) << top
+    var shared = [u32(0); band_rows]
+    add_shared(edit buried, here, rows)
+    add_shared(edit shared, there, rows)
+    for k in 0..band_rows { touched[top + k] = shared[k] }
+    touched_rows |= u64(solid_rows(shared)) << top
     if top + band_rows >= sprite.height { break }
   }
 
@@ -77,6 +108,15 @@ inline fn Terrain.pixel_under_stamp(
   if touched_rows == 0 { return none }
   middle = middle_of_rows(touched, touched_rows)
   Point { x: next.x + middle.x, y: next.y + middle.y }
+}
+
+// Says that a narrow sprite misses the ground in its first `rows`, or else is known to be in it.
+spec fn has_tested(ground: Mask, sprite: Mask, at: Point, rows: Int, has_missed: Bool) -> Bool {
+  if has_missed {
+    mask.misses_before(ground, sprite, at, 0, rows)
+  } else {
+    ground.blocks(sprite, at.x, at.y)
+  }
 }
 
 // Returns the solid pixel that's nearest to the mean of them all, and breaks ties as
@@ -131,6 +171,9 @@ inline fn sum_of_positions(word: u32) -> Int {
 // Returns the shared pixel that's nearest to the mean of them all. Of two that are as near, it's
 // the upper one, and then the left one.
 fn Terrain.middle_of_overlap(self, sprite: Mask, at: Point) -> Point? {
+  claim (result is not none) == @ground.blocks(sprite, at.x, at.y)
+
+  if not @overlaps(sprite, at) { return none }
   var count = 0, sum_x = 0, sum_y = 0
   @ground.each_overlap(sprite, at, pixel => {
     count += 1
@@ -138,7 +181,6 @@ fn Terrain.middle_of_overlap(self, sprite: Mask, at: Point) -> Point? {
     sum_y += pixel.y
   })
 
-  if count == 0 { return none }
   var best = (F64.infinity(), 0, 0)
   @ground.each_overlap(sprite, at, pixel => {
     (across, down) = (F64(pixel.x * count - sum_x), F64(pixel.y * count - sum_y))

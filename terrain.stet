@@ -4,7 +4,7 @@ part climbing, moving, proofs/sliding, shooting, sliding, surface
 
 import ./board { Board, Row, bit_is_overlap, last_column_for, last_row }
 import ./geometry { Area, Direction, Offset, Point, heading }
-import ./mask { BitIndex, Extent, Mask, band_rows, solid_rows }
+import ./mask { BitIndex, Extent, Mask, add_shared, band_rows, is_all_zero, solid_rows }
 import ./normal { Lean, Normal, radius }
 import ./ray { Progress, Ray, Sign, fits_ray, max_ray }
 import ./route { Route, fits_route, no_steps, route_of }
