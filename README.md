@@ -97,22 +97,44 @@ run one, use `stet build bench/digging.stet -o tmp/bench`, and then `tmp/bench`.
 
 ## What's checked
 
-**Proved:** only three operations on words, for every input. They read 32 pixels across two words,
-select a run of columns, and reduce a word to a bit for each 8 pixels.
+**Proved,** for every terrain, sprite, gait and speed, on both the quick way and the general one:
+
+- **A body that starts clear ends clear.** `move`, `first_contact` and `surface` fail with `Buried`
+  exactly when it doesn't start clear.
+- **No speed takes a body through a wall.** If ground encloses a room, no `move` or `first_contact`
+  takes any pixel of a sprite into it or out of it. The wall may be one pixel thick, and its pixels
+  may only touch at their corners (walls.stet). The next two rules cover walls with open ends.
+- **`first_contact` finds the first blocked step** of the straight line, and returns none only if
+  every place on that line is clear (track.stet). The same goes for a move's `first_contact`.
+- **`move` gives the answer of taking one step at a time,** by the rules in "How a body moves"
+  (walker.stet). So it goes the whole way unless it meets ground, and climbs at most `max_step` for
+  each step sideways.
+- **`carve` and `fill` change just the pixels under the brush,** leave those empty or solid, and
+  return exactly how many changed.
+- **`overlaps`, `is_solid` and `solid_count` are exact,** and `surface` finds ground exactly when a
+  step toward that side is blocked.
+- **Every call ends, and none panics** if its arguments are within the limits below. That leaves out
+  running out of memory, and the function that you give `of_pixels`.
+
+Those rest on proofs that the summaries match the ground after every edit, that a sprite's strokes are
+its pixels, that a board marks just the blocked places, that a ray's rounding never changes a step,
+and that a shot skips only clear places. The lemmas are in proofs/.
 
 **Tested, and not proved:**
 
-- A body that starts clear ends clear, and no speed takes it through a wall one pixel thick, even a
-  diagonal one.
-- Carving and filling report exactly how many pixels changed, and the summaries keep up.
+- `empty`, `of_pixels`, `rectangle`, `disc` and `parse` make the picture that you asked for, and
+  `picture` and `row_bits` read it back. The proofs start from the pixels that a mask has.
+- Which pixel `surface` picks, and every normal. A normal faces the body. In shots at a straight
+  surface from 360 directions, it's within 6 degrees of the true one, or 12 for a wall one pixel thick.
+- The fastest moves end soon. The proof only says that they end.
 - Overlaps, edits, contacts, moves, surfaces and normals agree with tests/plain.tests, a slow version
-  that looks at one pixel at a time, on random terrain.
-- A body climbs no ledge above `max_step`, and the fastest moves finish.
-- A normal faces the body. In shots at a straight surface from 360 directions, it's within 6 degrees
-  of the true one, or 12 for a wall one pixel thick.
+  that looks at one pixel at a time, on random terrain. It's written apart from the proofs' own
+  definitions, so it checks those too.
 
-test/full_size.stet checks the first two of these on 5,000 bodies in rooms with thin, upright walls,
-in a terrain of 112 million pixels. test/boards.stet checks that the quick way for small sprites
-agrees with the general one, on 200,000 moves and as many shots.
+test/full_size.stet checks the rules on clear bodies, walls and counts on 5,000 bodies, in a terrain of
+112 million pixels. test/boards.stet compares the quick way with the general one, on 200,000 moves and
+as many shots.
 
-**Checked as it runs:** the limits above, and any index or sum that the compiler hasn't proved safe.
+**Checked as it runs:** a call panics if a move starts more than 2^62 from the origin or goes more
+than 2^31 along an axis, if a mask's size or a gait is outside its type's range, or if `Point.toward`
+would leave the range of an Int.

@@ -25,7 +25,11 @@ internal spec fn Board.shows(self, ground: Mask, sprite: Mask) -> Bool {
   }
 }
 
-internal inline fn last_column_for(sprite: Mask) -> BitIndex { 32 - sprite.width }
+internal inline fn last_column_for(sprite: Mask) -> BitIndex {
+  require sprite.has_stamp()
+
+  32 - sprite.width
+}
 
 internal inline fn Board.new(
   ground: Mask,
@@ -33,7 +37,7 @@ internal inline fn Board.new(
   corner: Point,
   last_column: BitIndex,
 ) -> Board {
-  proved require sprite.has_stamp(), sprite.width + last_column <= 32
+  proved require sprite.has_stamp(), sprite.width + last_column <= 32, corner.is_in_range()
   claim result.corner == corner and result.last_column == last_column
   claim result.shows(ground, sprite)
 

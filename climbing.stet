@@ -9,7 +9,7 @@ pub type Grade = Int where 1 <= it <= 1 << 31
 // `max_grade`. A slope is made of small ledges, so a body with a `max_step` of 0 climbs nothing.
 pub data Gait { max_step: Extent = 0, max_grade: Grade = 100 }
 
-fn Gait.is_too_steep(self, rise: Int, run: Int) -> Bool { 100 * rise > @max_grade * run }
+inline fn Gait.is_too_steep(self, rise: Int, run: Int) -> Bool { 100 * rise > @max_grade * run }
 
 // Returns where a body ends up if it can get around the ground that blocks its step toward `side`.
 fn Terrain.detour(self, sprite: Mask, at: Point, side: Direction, gait: Gait) -> Point? {
@@ -52,6 +52,9 @@ fn Terrain.climb(self, sprite: Mask, at: Point, side: Direction, gait: Gait) -> 
     invariant run >= 1 and highest <= ahead.y <= at.y and not body.is_blocked(ahead.x, ahead.y)
     invariant body.evens_out(ahead.x, ahead.y, side.x, at.y, run)
       == body.evens_out(top.x, top.y, side.x, at.y, 1)
+    invariant gait.max_grade * run <= 100 * gait.max_step + gait.max_grade
+      and ahead.x == at.x + signed(run, side.x)
+    invariant run <= 100 * gait.max_step + 1
     decreases 100 * gait.max_step - run
 
     next = ahead.toward(side)

@@ -71,6 +71,7 @@ internal fn Line.step(edit self) -> Direction {
 // Takes many steps at once, and returns where they lead.
 internal fn Line.leap(edit self, from: Point, steps: Int) -> Point {
   require 0 < steps <= min(@steps_left, max_leap)
+  proved require from.is_in_range()
   claim @steps_left == old @steps_left - steps and @across >= old @across and @along >= old @along
   claim result.x == from.x + signed(@across - old @across, @offset.x)
   claim result.y == from.y + signed(@along - old @along, @offset.y)

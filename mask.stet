@@ -196,8 +196,8 @@ fn Mask.of_insets(width: Extent, height: Extent, inset: fn(Int) -> Size) -> Mask
   if width == 0 { return mask }
   for y in 0..height {
     left = inset(y)
-    for strip in left >> 5..=(width - left - 1) >> 5 {
-      proof fits_in_strip(columns_in(strip, left, width - left), width, height, strip, y)
+    for strip in left >> 5..(width - left + 31) >> 5 {
+      proof bits_fit(columns_in(strip, left, width - left), width, height, strip, y)
       mask.words[mask.index(strip, y)] = columns_in(strip, left, width - left)
     }
   }
@@ -227,6 +227,7 @@ pub fn Mask.parse(picture: Str) -> Mask fails BadPicture {
     if row.size != width { fail :uneven_row(y) }
   }
 
+  if max(width, rows.size) > 1 << 31 { panic("the picture is more than 2^31 pixels wide or tall") }
   Mask.of_pixels(width, rows.size, (x, y) => rows[y][x] == '#')
 }
 
@@ -303,6 +304,7 @@ internal inline fn Mask.inner_band(self, x: Int, y: Int, width: BandWidth) -> Ba
 
 // Returns the `width` by `rows` pixels whose top left is at `at`. The rest of the result is junk.
 internal inline fn Mask.column(self, at: Point, width: BandWidth, rows: ColumnRows) -> Column {
+  proved require at.is_in_range()
   claim every k in 0..rows { @reads_as(result[k], at.x, at.y + k, width) }
 
   var column = [u32(0); 4 * band_rows]
@@ -353,7 +355,7 @@ internal inline fn Mask.prefetch_ends(self, at: Point, width: Size) {
 }
 
 // A band is as long as a line of the cache, so it usually lies across two.
-inline fn Mask.prefetch_band(self, index: Int) {
+inline fn Mask.prefetch_band(self, index: Size) {
   @words.prefetch(index)
   @words.prefetch(index + band_rows - 1)
 }
@@ -443,8 +445,8 @@ simd fn Mask.overlaps_anywhere(self, other: Mask, at: Point) -> Bool {
   false
 }
 
-// Visits each solid pixel of this mask that a solid pixel of `other` lands on.
-internal simd fn Mask.each_overlap(self, other: Mask, at: Point, visit: fn(Point)) {
+// Visits the x and y of each solid pixel of this mask that a solid pixel of `other` lands on.
+internal simd fn Mask.each_overlap(self, other: Mask, at: Point, visit: fn(Size, Size)) {
   area = @area_under(at, other.width, other.height) else return
   for strip in area.left >> 5..=(area.right - 1) >> 5 {
     for y in area.top..area.bottom by band_rows {
@@ -457,7 +459,7 @@ internal simd fn Mask.each_overlap(self, other: Mask, at: Point, visit: fn(Point
         row = rows.trailing_zeros()
         var bits = shared[row]
         while bits != 0 {
-          visit(Point { x: 32 * strip + bits.trailing_zeros(), y: y + row })
+          visit(32 * strip + bits.trailing_zeros(), y + row)
           bits &= bits - 1
         }
 
@@ -580,12 +582,13 @@ inline fn paint_words(edit words: [u32], under: Band, solid: Bool) -> u32 {
 }
 
 internal fn Mask.is_empty_in(self, area: Area) -> Bool {
-  proved require @holds(area)
+  require 0 <= area.left < area.right <= @width, 0 <= area.top < area.bottom <= @height
   claim if result { @is_blank(area.left, area.top, area.right, area.bottom) }
 
   for strip in area.left >> 5..(area.right + 31) >> 5 {
     invariant @is_blank(area.left, area.top, min(32 * strip, area.right), area.bottom)
 
+    proof strip_is_stored(self, strip)
     rows = @words[@index(strip, area.top)..@index(strip, area.bottom)]
     (solid, columns) = (union_of(rows), columns_in(strip, area.left, area.right))
     if solid & columns != 0 { return false }
@@ -597,7 +600,7 @@ internal fn Mask.is_empty_in(self, area: Area) -> Bool {
 
 // Is like `is_empty_in`, for an area that fits in a band, and may be anywhere.
 internal inline fn Mask.is_empty_in_band(self, area: Area) -> Bool {
-  proved require 0 < area.right - area.left <= 32, area.bottom - area.top <= band_rows
+  proved require 0 < area.right - area.left <= 32, 0 <= area.bottom - area.top <= band_rows
   claim if result { @is_blank(area.left, area.top, area.right, area.bottom) }
 
   corner = Point { x: area.left, y: area.top }
@@ -655,7 +658,8 @@ internal fn Mask.refresh_tiles(edit self, fine: Mask, area: Area) -> Bool {
 // Refreshes the four columns that stand for one strip of `fine`. Returns 0 if nothing changed.
 inline fn Mask.refresh_strip(edit self, fine: Mask, strip: Int, top: Int, bottom: Int) -> u32 {
   proved require @width == (fine.width + 7) >> 3, @height == (fine.height + 7) >> 3
-  proved require 0 <= strip < fine.strips(), 0 <= top < bottom <= @height, @strokes.is_empty()
+  require 0 <= strip < fine.strips(), 0 <= top < bottom <= @height
+  proved require @strokes.is_empty()
   claim is_refreshed(self, old self, fine, 4 * strip, 4 * strip + 4, top, bottom)
   claim result != 0 or @words == old @words
 
@@ -778,8 +782,9 @@ internal inline fn solid_rows(band: Band) -> u32 {
   masks.bitmask_x16(k => band[k] != 0)
 }
 
-// Returns the bits of a strip that are from `left` to just short of `right`. There has to be one.
+// Returns the bits of a strip that are from `left` to just short of `right`.
 fn columns_in(strip: Int, left: Int, right: Int) -> u32 {
+  require 0 <= strip < 1 << 26, 0 <= left < 32 * strip + 32, right > 32 * strip
   claim every k in 0..32 { has_bit(result, k) == (left <= 32 * strip + k < right) }
 
   span(max(left - 32 * strip, 0), min(right - 32 * strip, 32) - 1)

@@ -18,6 +18,7 @@ pub fn Terrain.first_contact(self, sprite: Mask, from: Point, offset: Offset) ->
     fails Buried {
   spec straight = Track.of(@ground, sprite, from, offset)
 
+  require can_start_at(from)
   claim fails == @overlaps(sprite, from)
   claim if succeeds { straight.has_first_contact(result) }
   claim if succeeds and result is some(contact) {
@@ -43,6 +44,7 @@ fn Terrain.contact_by_steps(self, sprite: Mask, from: Point, offset: Offset) -> 
     fails Buried {
   spec track = Track.of(@ground, sprite, from, offset)
 
+  require can_start_at(from)
   claim fails == @ground.blocks(sprite, from.x, from.y)
   claim if succeeds { track.has_first_contact(result) }
 
@@ -70,6 +72,7 @@ pub fn Terrain.move(self, sprite: Mask, from: Point, offset: Offset, gait: Gait 
   spec body = Walker { ground: @ground, sprite, gait }
   spec straight = Track.of(@ground, sprite, from, offset)
 
+  require can_start_at(from)
   claim fails == @overlaps(sprite, from)
   claim if succeeds { Outcome.of(result) == body.move(from, offset) }
   claim if succeeds { straight.has_first_contact(result.first_contact) }
@@ -113,6 +116,7 @@ fn Terrain.move_by_steps(self, sprite: Mask, from: Point, offset: Offset, gait: 
   spec body = Walker { ground: @ground, sprite, gait }
   spec straight = Track.of(@ground, sprite, from, offset)
 
+  require can_start_at(from)
   claim fails == @ground.blocks(sprite, from.x, from.y)
   claim if succeeds { Outcome.of(result) == body.move(from, offset) }
   claim if succeeds { straight.has_first_contact(result.first_contact) }
@@ -138,6 +142,7 @@ fn Terrain.move_by_steps(self, sprite: Mask, from: Point, offset: Offset, gait: 
     }
 
     invariant if last_stop is some(stop) { was_lost(body, offset, moved, stop) }
+    invariant sweep.stays_in_range()
     decreases sweep.line.steps_left
 
     spec (way, line) = (sweep.track(@ground, sprite), sweep.line)

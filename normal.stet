@@ -36,6 +36,8 @@ fn row_sums(bits: Int) -> i32 {
 internal data Lean { x: Int, y: Int }
 
 internal inline fn Lean.near(ground: Mask, at: Point) -> Lean {
+  proved require min(at.x, at.y) >= Int.min_value() + radius
+
   corner = Point { x: at.x - radius, y: at.y - radius }
   band = if ground.has_column(corner, 0) {
     ground.inner_band(corner.x, corner.y, window)

@@ -2,6 +2,10 @@
 
 pub module
 
+must only panic explicitly
+must terminate
+must be proved
+
 import ./geometry
 import ./mask
 import ./normal

@@ -289,6 +289,7 @@ inline fn first_bit(word: u32, sign: Sign) -> Int {
 
 // Returns where some steps lead, if none of them is blocked.
 internal inline fn Ray.place(self, from: Point, used: Progress) -> Point {
+  proved require from.is_in_range()
   claim result.x == from.x + signed(used.across, @offset.x)
   claim result.y == from.y + signed(used.along, @offset.y)
 

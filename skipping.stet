@@ -35,7 +35,7 @@ internal inline fn skip(
 ) -> Skip {
   require 0 < sprite.width <= max_stamp_width, 0 < sprite.height <= max_stamp_height
   proved require tiles.is_tiles_of(way.ground), identical(way.sprite, sprite)
-  proved require way.offset == ray.offset, ray.reaches(used)
+  proved require way.offset == ray.offset, ray.reaches(used), at.is_in_range()
   proved require at.x == way.x + signed(used.across, way.offset.x),
     at.y == way.y + signed(used.along, way.offset.y)
   claim ray.reaches(result.to) and result.to.steps() >= used.steps()
@@ -70,6 +70,7 @@ internal inline fn skip(
 
 inline fn Edges.new(start: Int, size: Int, sign: Sign) -> Edges {
   require 0 < size <= max_stamp_height
+  proved require start <= Int.max_value() - size
   claim result.are_of(start, size, sign)
 
   flip = sign >> 1

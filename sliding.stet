@@ -51,6 +51,7 @@ simd fn Terrain.move_on_boards(self, sprite: Mask, from: Point, offset: Offset, 
     invariant body.end(offset, slide.trip(at.x, at.y)) == body.end(offset, whole)
       and slide.route >= no_steps
     invariant at == from or not body.is_blocked(at.x, at.y) and not body.is_blocked(from.x, from.y)
+    invariant at.is_within(32 * (64 - slide.route.bit_width()))
     decreases slide.route
 
     // The body goes where the board covers as much of the move as it can.

@@ -23,6 +23,7 @@ internal fn Summary.of(ground: Mask) -> Summary {
   while levels.last() is some(last) and max(last.width, last.height) > 8 {
     invariant levels.size > 0 and levels[0].is_tiles_of(ground)
     invariant every i in 1..levels.size { levels[i].is_tiles_of(levels[i - 1]) }
+    decreases levels[levels.size - 1].width + levels[levels.size - 1].height
 
     levels.push(last.tiles())
   }
@@ -101,6 +102,8 @@ internal fn Summary.is_surely_empty(
       ground.is_blank(area.left, area.top, area.right, area.bottom)
     }
 
+    decreases @levels.size - level
+
     prove level + 1 < @levels.size
     proof mask.blank_tiles_are_blank(@levels[level + 1], @levels[level], tiles)
     tiles = tiles.tiles()
@@ -114,7 +117,8 @@ internal fn Summary.is_surely_empty(
 internal inline fn Summary.is_surely_empty_near(self, area: Area, ground: ProofOnly<Mask>) -> Bool {
   proved require @is_of(ground),
     0 < area.right - area.left <= 8 * 31,
-    area.bottom - area.top <= 8 * 15
+    0 <= area.bottom - area.top <= 8 * 15,
+    max(area.right, area.bottom) <= Int.max_value() - 7
   claim if result {
     ground.is_blank(area.left, area.top, area.right, area.bottom)
   }

@@ -15,10 +15,15 @@ pub fn Terrain.normal_at(self, at: Point) -> Normal? { normal.normal_at(@ground,
 pub simd fn Terrain.surface(self, sprite: Mask, at: Point, side: Direction) -> Surface?
     fails Buried {
   claim fails == @overlaps(sprite, at)
-  claim if succeeds { (result is not none) == @overlaps(sprite, at.toward(side)) }
+  claim if succeeds {
+    (result is not none) == @ground.blocks(sprite, at.x + side.x, at.y + side.y)
+  }
+
+  // No ground is that far away, and there may be no next pixel.
+  if not can_start_at(at) { return none }
 
   next = at.toward(side)
-  pixel = if not sprite.has_stamp() or not can_start_at(at) {
+  pixel = if not sprite.has_stamp() {
     if @overlaps(sprite, at) { fail Buried {} }
     try @middle_of_overlap(sprite, next)
   } else if @ground.has_column(at, max_stamp_height)
@@ -47,6 +52,7 @@ inline fn Terrain.pixel_under_stamp(
   is_inner: Bool,
 ) -> Point? fails Buried {
   proved require sprite.has_stamp()
+  claim if succeeds and result is some(pixel) { pixel.is_in_range() }
   claim fails == @ground.blocks(sprite, at.x, at.y)
   claim if succeeds {
     (result is not none) == @ground.blocks(sprite, next.x, next.y)
@@ -59,6 +65,7 @@ inline fn Terrain.pixel_under_stamp(
   var buried = [u32(0); band_rows], touched = [u32(0); max_stamp_height], touched_rows: u64 = 0
   for i in 0..max_stamp_height / band_rows {
     invariant i * band_rows < sprite.height
+      and marks_solid_rows(touched_rows, touched, i * band_rows)
     invariant has_tested(@ground, sprite, at, i * band_rows, is_all_zero(buried))
     invariant has_tested(@ground, sprite, next, i * band_rows, touched_rows == 0)
 
@@ -119,9 +126,22 @@ spec fn has_tested(ground: Mask, sprite: Mask, at: Point, rows: Int, has_missed:
   }
 }
 
+// Says that each bit of `marks` stands for one of the first `count` rows, which isn't empty.
+spec fn marks_solid_rows(marks: u64, rows: [u32], count: Int) -> Bool {
+  every y in 0..64 {
+    if has_bit(marks, y) { y < min(count, rows.size) and rows[y] != 0 }
+  }
+}
+
 // Returns the solid pixel that's nearest to the mean of them all, and breaks ties as
 // `middle_of_overlap` does. `solid` has a bit for each row that isn't empty.
 inline fn middle_of_rows(rows: [u32; max_stamp_height], solid: u64) -> Point {
+  proved require solid != 0, marks_solid_rows(solid, rows, max_stamp_height)
+  claim 0 <= result.x < 256 and 0 <= result.y < 256
+
+  prove has_bit(solid, solid.trailing_zeros()) and has_bit(solid, solid.bit_width() - 1)
+  prove solid < 1 << max_stamp_height
+
   // Most often the touched pixels are one run in one row, or there are only two, which are as near
   // as each other.
   (top, bottom) = (solid.trailing_zeros(), solid.bit_width() - 1)
@@ -133,6 +153,10 @@ inline fn middle_of_rows(rows: [u32; max_stamp_height], solid: u64) -> Point {
 
   var count = 0, sum_x = 0, sum_y = 0, rest = solid
   while rest != 0 {
+    invariant rest <= solid and (count > 0 or rest == solid)
+    invariant 0 <= count <= 32 * (64 - rest.count_ones())
+    invariant 0 <= sum_x <= 31 * count and 0 <= sum_y <= max_stamp_height * count
+
     y = rest.trailing_zeros()
     count += rows[y].count_ones()
     sum_x += sum_of_positions(rows[y])
@@ -151,16 +175,28 @@ inline fn middle_of_rows(rows: [u32; max_stamp_height], solid: u64) -> Point {
     left_x = if left != 0 { left.bit_width() - 1 } else { right.trailing_zeros() }
     right_x = if right != 0 { right.trailing_zeros() } else { left_x }
     x = if (left_x + right_x) * count >= 2 * sum_x { left_x } else { right_x }
-    (across, down) = (x * count - sum_x, y * count - sum_y)
-    best = min(best, ((across * across + down * down) << 16) | (y << 8) | x)
+    distance = squared_length(x * count - sum_x, y * count - sum_y)
+    best = min(best, (distance << 16) | (y << 8) | x)
     rest &= rest - 1
   }
 
   Point { x: best & 255, y: (best >> 8) & 255 }
 }
 
+// A distance within a small sprite, times the number of its pixels that are touched.
+type Spread = Int where -(1 << 17) <= it <= 1 << 17
+
+inline fn squared_length(x: Spread, y: Spread) -> Int {
+  claim 0 <= result <= 1 << 35
+
+  x * x + y * y
+}
+
 // Adds up the positions of the bits that are set.
 inline fn sum_of_positions(word: u32) -> Int {
+  claim 0 <= result <= 31 * word.count_ones()
+
+  prove every bits: u32 { (word & bits).count_ones() <= word.count_ones() }
   (word & 0xaaaa_aaaa).count_ones()
     + 2 * (word & 0xcccc_cccc).count_ones()
     + 4 * (word & 0xf0f0_f0f0).count_ones()
@@ -172,19 +208,24 @@ inline fn sum_of_positions(word: u32) -> Int {
 // the upper one, and then the left one.
 fn Terrain.middle_of_overlap(self, sprite: Mask, at: Point) -> Point? {
   claim (result is not none) == @ground.blocks(sprite, at.x, at.y)
+  claim if result is some(pixel) { pixel.is_in_range() }
 
   if not @overlaps(sprite, at) { return none }
-  var count = 0, sum_x = 0, sum_y = 0
-  @ground.each_overlap(sprite, at, pixel => {
-    count += 1
-    sum_x += pixel.x
-    sum_y += pixel.y
+
+  // Ints could overflow for the largest sprites. Floats are exact until the sprite's size times the
+  // count passes 2^53.
+  (left, top) = (F64(at.x), F64(at.y))
+  var count = 0.0, sum_x = 0.0, sum_y = 0.0
+  @ground.each_overlap(sprite, at, (x, y) => {
+    count += 1.0
+    sum_x += F64(x) - left
+    sum_y += F64(y) - top
   })
 
-  var best = (F64.infinity(), 0, 0)
-  @ground.each_overlap(sprite, at, pixel => {
-    (across, down) = (F64(pixel.x * count - sum_x), F64(pixel.y * count - sum_y))
-    candidate = (across * across + down * down, pixel.y, pixel.x)
+  var best: (F64, Size, Size) = (F64.infinity(), 0, 0)
+  @ground.each_overlap(sprite, at, (x, y) => {
+    (across, down) = ((F64(x) - left) * count - sum_x, (F64(y) - top) * count - sum_y)
+    candidate: (F64, Size, Size) = (across * across + down * down, y, x)
     if candidate < best { best = candidate }
   })
 

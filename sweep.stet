@@ -2,7 +2,7 @@
 // tests every step, so the time that it takes depends on the ground that it passes and not on its
 // speed.
 
-import ./geometry { Area, Direction, Offset, Point }
+import ./geometry { Area, Direction, Offset, Point, can_start_at }
 import ./line { Line, max_leap }
 import ./mask { Mask }
 import ./terrain { Buried, Terrain }
@@ -13,13 +13,6 @@ import ./track {
 
 // Near the ground, this many steps are tested before another leap is tried.
 const careful_steps = 16
-
-// A body can't start any farther from the origin, or its move could overflow.
-const max_coordinate = 1 << 62
-
-internal inline fn can_start_at(from: Point) -> Bool {
-  -max_coordinate <= from.x <= max_coordinate and -max_coordinate <= from.y <= max_coordinate
-}
 
 type Leap = Int where 0 < it <= max_leap
 type CarefulSteps = Int where 0 <= it <= careful_steps
@@ -39,6 +32,8 @@ internal spec fn Sweep.track(self, ground: Mask, sprite: Mask) -> Track {
 }
 
 internal spec fn Sweep.steps_used(self) -> Int { @line.across + @line.along }
+
+internal spec fn Sweep.stays_in_range(self) -> Bool { @at.is_within((1 << 32) - @line.steps_left) }
 
 // The body has to be clear at `from`.
 internal fn Sweep.new(from: Point, offset: Offset) -> Sweep {
@@ -73,11 +68,13 @@ internal fn Sweep.until_blocked(edit self, terrain: Terrain, sprite: Mask) -> Di
 
   proved require not terrain.ground.blocks(sprite, @at.x, @at.y)
   claim not terrain.ground.blocks(sprite, @at.x, @at.y)
+  proved require @stays_in_range()
+  claim @stays_in_range()
   claim @has_stopped(track, first, result)
 
   proof one_place_is_clear(track, @line.across, @line.along)
   while @line.steps_left > 0 {
-    invariant identical(@track(terrain.ground, sprite), track)
+    invariant identical(@track(terrain.ground, sprite), track) and @stays_in_range()
     invariant first <= @steps_used() and track.is_clear(first, @steps_used())
     invariant not terrain.ground.blocks(sprite, @at.x, @at.y)
     decreases (@line.steps_left, if @steps_to_test == 0 { @next_leap } else { 0 })
@@ -128,7 +125,8 @@ fn Sweep.try_leap(edit self, terrain: Terrain, sprite: Mask) -> Bool {
   spec track = (old self).track(terrain.ground, sprite)
 
   require @line.steps_left > 0
-  claim identical(@track(terrain.ground, sprite), track)
+  proved require @stays_in_range()
+  claim identical(@track(terrain.ground, sprite), track) and @stays_in_range()
   claim if result {
     track.is_clear((old self).steps_used(), @steps_used())
       and not terrain.ground.blocks(sprite, old @at.x, old @at.y)
@@ -159,6 +157,8 @@ fn Sweep.try_leap(edit self, terrain: Terrain, sprite: Mask) -> Bool {
 
 // Returns the box around a sprite in two places, and so in every place on a line between them.
 internal inline fn swept_box(sprite: Mask, from: Point, to: Point) -> Area {
+  proved require from.is_in_range(), to.is_in_range()
+
   Area {
     left: min(from.x, to.x),
     top: min(from.y, to.y),

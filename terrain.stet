@@ -3,7 +3,7 @@
 part climbing, moving, proofs/sliding, shooting, sliding, surface
 
 import ./board { Board, Row, bit_is_overlap, last_column_for, last_row }
-import ./geometry { Area, Direction, Offset, Point, heading }
+import ./geometry { Area, Direction, Offset, Point, can_start_at, heading }
 import ./mask { BitIndex, Extent, Mask, add_shared, band_rows, is_all_zero, solid_rows }
 import ./normal { Lean, Normal, radius }
 import ./ray { Progress, Ray, Sign, fits_ray, max_ray }
@@ -11,7 +11,7 @@ import ./route { Route, fits_route, no_steps, route_of }
 import ./skipping { skip }
 import ./stamp { max_stamp_height }
 import ./summary { Summary }
-import ./sweep { Sweep, can_start_at, swept_box }
+import ./sweep { Sweep, swept_box }
 import ./track { Track, clear_parts_join, signed }
 import ./walker {
   Outcome, Trip, Walker, detour_is_step, drops_lost_steps, fall_is_shaft, follows_clear_track,
@@ -50,6 +50,8 @@ pub fn Terrain.fill(edit self, brush: Mask, at: Point) -> Size {
 
 // If this is true, an area has no ground in it. The area may reach beyond the terrain.
 internal fn Terrain.is_surely_empty(self, area: Area, max_reads: Int) -> Bool {
+  require max_reads >= 8
+  proved require 0 <= area.right - area.left <= 1 << 33, 0 <= area.bottom - area.top <= 1 << 33
   claim if result {
     @ground.is_blank(area.left, area.top, area.right, area.bottom)
   }

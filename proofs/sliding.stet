@@ -64,7 +64,8 @@ spec fn Scene.end(self, slide: Slide) -> Trip {
 // Says that `after` is a clear place that's later in the same move as `before`.
 spec fn Scene.leads(self, before: Slide, after: Slide) -> Bool {
   @end(after) == @end(before)
-    and no_steps <= after.route <= before.route
+    and after.route >= no_steps
+    and (after.route == before.route or 2 * after.route <= before.route)
     and not @is_blocked(after.x, after.y)
 }
 

@@ -38,6 +38,13 @@ test "open air and deep rock face no way" {
   expect terrain.normal_at(Point { x: -5, y: 15 }) == Normal { x: -1.0, y: 0.0 }
 }
 
+test "a body that's as far away as can be touches nothing" {
+  terrain = Terrain.new(Mask.rectangle(30, 30))
+  far = each(Int.min_value(), Int.max_value())
+  at = each(Point { x: far, y: 0 }, Point { x: 0, y: far })
+  expect terrain.surface(each(dot, Mask.disc(40)), at, each(Direction.all)) is none
+}
+
 test "a floor faces up, though there's more rock in the ceiling" {
   terrain = Terrain.new(Mask.of_pixels(21, 12, (_, y) => y != 10))
   expect terrain.surface(dot, Point { x: 10, y: 10 }, :down)?.normal == Normal { x: 0.0, y: -1.0 }
