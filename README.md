@@ -138,3 +138,7 @@ as many shots.
 **Checked as it runs:** a call panics if a move starts more than 2^62 from the origin or goes more
 than 2^31 along an axis, if a mask's size or a gait is outside its type's range, or if `Point.toward`
 would leave the range of an Int.
+
+`stet add` still reports some unproved guards and loops, and says that the claims may rule them out.
+The `must` lines in pixelmask.stet make `stet prove` fail unless they do. The one call of `panic` is
+`parse` refusing a picture of more than 2^31 pixels along a side.
