@@ -35,6 +35,13 @@ test "a slope is climbed exactly when it's gentle enough" {
   }
 }
 
+// Every tenth ledge of this slope is 2 pixels high, and the rest are 1.
+test "a body that may climb 50 degrees walks up a slope of 48" {
+  moved =
+    hill(x => (x + 1) * 110 / 100).move(body, start, walk, Gait { max_step: 4, max_grade: 119 })
+  expect moved.at == Point { x: 30, y: 70 } and not moved.blocked_x
+}
+
 test "a body walks right up to a wall at the top of a slope" {
   moved = hill(x => if x < 5 { x + 1 } else { 50 }).move(body, start, walk, Gait { max_step: 4 })
   expect moved.at == Point { x: 12, y: 90 }
