@@ -63,8 +63,9 @@ A move is cut into steps of one pixel, none of them diagonal. If a step is block
 - **It climbs,** if the step is sideways and the body is standing. `Gait.max_step` is the highest
   ledge, and is 0 unless you set it. `Gait.max_grade` is the steepest slope, as a percentage, and is
   100 (45 degrees) unless you set it. A ledge counts as a cliff unless the body could go on until its
-  average slope is within `max_grade`, without rising more than `max_step` in all. So at 100, a ledge
-  3 pixels high needs 3 pixels of room on top.
+  average slope is within `max_grade`. Until then it may rise by `max_step` in all, or by as much as a
+  slope of `max_grade` would, rounded up to a whole pixel. So at 100, a ledge 3 pixels high needs 3
+  pixels of room on top. A slope is made of ledges, so one of over 100 needs a `max_step` of 2 or more.
 - **It slips** one pixel outward and down, if the step is downward, the body can't climb what's on one
   side of it, and the ground on the other drops more steeply than `max_grade`.
 - **Otherwise it slides.** That step is left out, and the rest are still taken.

@@ -11,6 +11,12 @@ pub data Gait { max_step: Extent = 0, max_grade: Grade = 100 }
 
 inline fn Gait.is_too_steep(self, rise: Int, run: Int) -> Bool { 100 * rise > @max_grade * run }
 
+// Returns the highest row that a climb from row `start` may reach in its column number `run`, if it
+// was in row `y` before that. A slope's rise is rounded up, as its pixels may be.
+inline fn Gait.highest_row(self, start: Int, y: Int, run: Int) -> Int {
+  max(y - @max_step, start - max(@max_step, (@max_grade * run + 99) / 100))
+}
+
 // Returns where a body ends up if it can get around the ground that blocks its step toward `side`.
 fn Terrain.detour(self, sprite: Mask, at: Point, side: Direction, gait: Gait) -> Point? {
   spec body = Walker { ground: @ground, sprite, gait }
@@ -32,8 +38,8 @@ fn Terrain.detour(self, sprite: Mask, at: Point, side: Direction, gait: Gait) ->
 // Returns where a body that's blocked toward `side` ends up if it climbs, or none if it can't.
 //
 // A cliff is made of small ledges too. To tell the two apart, this walks on from the top of the
-// ledge until the average slope is gentle enough, and gives up if the body would rise more than
-// `max_step` before then.
+// ledge until the average slope is gentle enough, and gives up if the body would rise above both
+// `max_step` and a slope of `max_grade` before then.
 fn Terrain.climb(self, sprite: Mask, at: Point, side: Direction, gait: Gait) -> Point? {
   spec body = Walker { ground: @ground, sprite, gait }
 
@@ -45,26 +51,26 @@ fn Terrain.climb(self, sprite: Mask, at: Point, side: Direction, gait: Gait) -> 
 
   if gait.max_step == 0 or not @overlaps(sprite, at.toward(:down)) { return none }
 
-  highest = at.y - gait.max_step
-  top = try @step_up(sprite, at, side, highest, proof_only(gait))
+  top = try @step_up(sprite, at, side, at.y - gait.max_step, proof_only(gait))
   var ahead = top, run = 1
   while gait.is_too_steep(at.y - ahead.y, run) {
-    invariant run >= 1 and highest <= ahead.y <= at.y and not body.is_blocked(ahead.x, ahead.y)
+    invariant run >= 1 and ahead.y <= at.y and not body.is_blocked(ahead.x, ahead.y)
     invariant body.evens_out(ahead.x, ahead.y, side.x, at.y, run)
       == body.evens_out(top.x, top.y, side.x, at.y, 1)
-    invariant gait.max_grade * run <= 100 * gait.max_step + gait.max_grade
+    invariant gait.max_grade * run <= 100 * (gait.max_step + gait.max_grade)
       and ahead.x == at.x + signed(run, side.x)
-    invariant run <= 100 * gait.max_step + 1
+    invariant run <= 100 * gait.max_step and at.y - ahead.y <= body.max_rise(run)
+    invariant gait.max_grade * ((run - 1) / 100) <= gait.max_step
     decreases 100 * gait.max_step - run
 
+    proof walker.steep_climb_is_short(body, at.y - ahead.y, run)
+    run += 1
     next = ahead.toward(side)
     ahead = if @overlaps(sprite, next) {
-      try @step_up(sprite, ahead, side, highest, proof_only(gait))
+      try @step_up(sprite, ahead, side, gait.highest_row(at.y, ahead.y, run), proof_only(gait))
     } else {
       next
     }
-
-    run += 1
   }
 
   top

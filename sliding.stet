@@ -421,8 +421,9 @@ inline fn climb_on(
     // The body rises to the first row where the next column is clear, which is -1 if none is.
     next = board.column(x + sign)
     (ledge, ceiling) = (last_bit_up_to(~next, y), last_bit_up_to(here, y))
-    proof columns_show_ledge(scene, x, y, sign, start_y - gait.max_step, ledge, ceiling)
-    if ledge < start_y - gait.max_step or ceiling >= max(ledge, 0) { return (:no, 0) }
+    highest = gait.highest_row(start_y, y, run + 1)
+    proof columns_show_ledge(scene, x, y, sign, highest, ledge, ceiling)
+    if ledge < highest or ceiling >= max(ledge, 0) { return (:no, 0) }
     if ledge < 0 { return (:unknown, 0) }
 
     (x, y, here, run) = (x + sign, ledge, next, run + 1)

@@ -71,13 +71,22 @@ pub spec fn Walker.ledge(self, x: Int, y: Int, sign: Int, highest: Int) -> Int? 
 }
 
 // Says whether a body that has come `run` pixels from row `start` can go on until its average slope
-// is gentle enough, without rising more than one step in all.
+// is gentle enough, with no ledge higher than a step, and without rising too much on the way.
 pub spec fn Walker.evens_out(self, x: Int, y: Int, sign: Int, start: Int, run: Int) -> Bool {
-  decreases 100 * max(start - y, @gait.max_step) - @gait.max_grade * run + @gait.max_grade
+  decreases 100 * @gait.max_step - run
 
   if 100 * (start - y) <= @gait.max_grade * run { return true }
-  next = @ledge(x, y, sign, start - @gait.max_step) else return false
+
+  // No climb gets this far without evening out. Saying so shows that the recursion ends.
+  if run >= 100 * @gait.max_step { return false }
+  next = @ledge(x, y, sign, max(y - @gait.max_step, start - @max_rise(run + 1))) else return false
   @evens_out(x + sign, next, sign, start, run + 1)
+}
+
+// Until a slope evens out, it may rise by one step, or by as much as the steepest slope would in
+// whole pixels.
+pub spec fn Walker.max_rise(self, run: Int) -> Int {
+  max(@gait.max_step, (@gait.max_grade * run).ceil_div(100))
 }
 
 // A body slips away from a wall that it can't climb, if the other side drops too steeply.

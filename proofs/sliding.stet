@@ -31,7 +31,7 @@ spec fn Scene.ledge(self, x: Int, y: Int, sign: Int, highest: Int) -> Int? {
 // Returns how a climb to `top` turns out, if its slope is still too steep after `run` columns.
 spec fn Scene.climb_after(self, x: Int, y: Int, sign: Int, start: Int, run: Int, top: Int) -> Int? {
   corner = @board.corner
-  next = try @ledge(x, y, sign, start - @body.gait.max_step)
+  next = try @ledge(x, y, sign, max(y - @body.gait.max_step, start - @body.max_rise(run + 1)))
   if @body.evens_out(corner.x + x + sign, next, sign, corner.y + start, run + 1) {
     corner.y + top
   } else {

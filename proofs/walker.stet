@@ -240,3 +240,15 @@ internal proof fn rest_of_move_is_near(
     rest_of_move_is_near(walker, offset, across, along + 1, next)
   }
 }
+
+// The steepest slope rises by whole pixels in each 100 columns, so a climb that's steeper there has
+// only `max_step` to go on.
+internal proof fn steep_climb_is_short(body: Walker, rise: Int, run: Int) {
+  spec (max_step, max_grade) = (body.gait.max_step, body.gait.max_grade)
+
+  require run >= 1, max_grade * ((run - 1) / 100) <= max_step
+  require rise <= body.max_rise(run), 100 * rise > max_grade * run
+
+  claim max_grade * (run / 100) <= max_step
+  claim max_grade * (run + 1) <= 100 * (max_step + max_grade)
+}

@@ -85,7 +85,10 @@ fn Grid.climbed(self, sprite: Grid, from: Point, side: Direction, gait: Gait) ->
     goes_forward = not @overlaps(sprite, beside(at, side))
     at = beside(at, if goes_forward { side } else { :up })
     rise = from.y - at.y
-    if @overlaps(sprite, at) or rise > gait.max_step { return none }
+    ledge = (places.last() else from).y - at.y
+    is_above_slope = (rise - 1) * 100 >= (places.size + 1) * gait.max_grade
+    if @overlaps(sprite, at) or ledge > gait.max_step { return none }
+    if rise > gait.max_step and is_above_slope { return none }
     if goes_forward { places.push(at) }
     if goes_forward and rise * 100 <= places.size * gait.max_grade { return places[0] }
   }
