@@ -57,9 +57,9 @@ fn Terrain.climb(self, sprite: Mask, at: Point, side: Direction, gait: Gait) -> 
     invariant run >= 1 and ahead.y <= at.y and not body.is_blocked(ahead.x, ahead.y)
     invariant body.evens_out(ahead.x, ahead.y, side.x, at.y, run)
       == body.evens_out(top.x, top.y, side.x, at.y, 1)
-    invariant gait.max_grade * run <= 100 * (gait.max_step + gait.max_grade)
-      and ahead.x == at.x + signed(run, side.x)
     invariant run <= 100 * gait.max_step and at.y - ahead.y <= body.max_rise(run)
+
+    // This keeps the product in `is_too_steep` from overflowing.
     invariant gait.max_grade * ((run - 1) / 100) <= gait.max_step
     decreases 100 * gait.max_step - run
 
@@ -96,7 +96,6 @@ fn Terrain.step_up(
 
   var lifted = at
   while lifted.y > highest {
-    invariant lifted.x == at.x
     invariant body.ledge(at.x, lifted.y - 1, side.x, highest)
       == body.ledge(at.x, at.y, side.x, highest)
     decreases lifted.y - highest

@@ -208,9 +208,7 @@ fn Mask.of_insets(width: Extent, height: Extent, inset: fn(Int) -> Size) -> Mask
 
 fn Mask.add_stamp(edit self) {
   if 0 < @width <= max_stamp_width and @height <= max_stamp_height {
-    prove every y in 0..@height { @words[band_rows + y] < 1 << max_stamp_width } by {
-      narrow_row_is_small(self, y)
-    }
+    prove every y in 0..@height { @words[band_rows + y] < 1 << max_stamp_width }
 
     @strokes = strokes_of(@words[@index(0, 0)..@index(0, @height)])
   }
@@ -248,7 +246,6 @@ pub fn Mask.picture(self) -> Text {
 pub fn Mask.is_solid(self, x: Int, y: Int) -> Bool {
   claim result == @pixel(x, y)
 
-  proof word_has_pixels(self, x >> 5, y)
   (@word(x >> 5, y) >> (x & 31)) & 1 == 1
 }
 
@@ -276,11 +273,6 @@ internal inline fn Mask.band(self, x: Int, y: Int) -> Band {
   claim every k in 0..band_rows { @reads_as(result[k], x, y + k, 32) }
 
   (left, right) = (@band_of_strip(x >> 5, y), @band_of_strip((x >> 5) + 1, y))
-  prove every k in 0..band_rows {
-    @reads_as(straddle(left[k], right[k], x & 31), x, y + k, 32)
-  } by {
-    straddle_has_pixels(self, left[k], right[k], x, y + k, 32)
-  }
 
   join_bands(left, right, x & 31)
 }
@@ -392,7 +384,7 @@ pub simd fn Mask.overlaps(self, other: Mask, at: Point) -> Bool {
   }
 
   for strip in 0..other.strips() {
-    invariant misses_before(self, other, at, strip, 0)
+    invariant misses_before(self, other, at, strip, 0)  // No earlier strip overlaps.
 
     width = min(other.width - 32 * strip, 32)
     var shared = [u32(0); band_rows], y = 0
@@ -422,7 +414,7 @@ simd fn Mask.overlaps_anywhere(self, other: Mask, at: Point) -> Bool {
 
   area = @area_under(at, other.width, other.height) else return false
   for strip in (area.left - at.x) >> 5..(area.right - at.x + 31) >> 5 {
-    invariant misses_before(self, other, at, strip, area.top - at.y)
+    invariant misses_before(self, other, at, strip, area.top - at.y)  // No earlier strip overlaps.
 
     var shared = [u32(0); band_rows], y = area.top
     while y < area.bottom {
@@ -476,7 +468,7 @@ internal simd fn Mask.paint(edit self, brush: Mask, at: Point, solid: Bool) -> S
   claim @pixel_count(@width, @height)
       == (old self).pixel_count(@width, @height) + (if solid { result } else { -result }) by {
     bits_count_pixels(self)
-    bits_count_pixels(old self)
+    bits_count_pixels(old self)  // The loop counts bits, and these say that bits are pixels.
   }
 
   claim if result == 0 { self == old self }
@@ -492,16 +484,10 @@ internal simd fn Mask.paint(edit self, brush: Mask, at: Point, solid: Bool) -> S
     var y = area.top
     while y < area.bottom {
       invariant is_painted_up_to(self, old self, brush, at, solid, strip, y)
-      invariant bit_count(@words) == bit_count(old @words) + if solid { count } else { -count }
-      invariant count >= 0 and (count > 0 or @words == old @words)
 
-      spec before = self
       count += @paint_band(brush, at, solid, strip, y)
-      proof painting_goes_on(old self, before, self, brush, at, solid, strip, y)
       y += band_rows
     }
-
-    proof painting_ends_strip(old self, self, brush, at, solid, strip, y, area.top)
   }
 
   count
@@ -525,10 +511,6 @@ inline fn Mask.paint_band(
   spec whole = under
   (columns, rows) = (columns_in(strip, 0, @width), u32(min(@height - top, band_rows)))
   for k in 0..band_rows {
-    invariant every j in 0..band_rows {
-      under[j] == if j >= k { whole[j] } else if j < rows { whole[j] & columns } else { 0 }
-    }
-
     under[k] &= if u32(k) < rows { columns } else { 0 }
   }
 
@@ -539,7 +521,6 @@ inline fn Mask.paint_band(
   }
 
   start = @index(strip, top)
-  proof strip_is_stored(self, strip)
   count = paint_words(edit @words[start..][..band_rows], under, solid)
   proof band_is_painted(old self, @words, under, brush, at, solid, strip, top)
   proof count_after_write(old @words, @words, start, start + band_rows)
@@ -592,7 +573,6 @@ internal fn Mask.is_empty_in(self, area: Area) -> Bool {
     rows = @words[@index(strip, area.top)..@index(strip, area.bottom)]
     (solid, columns) = (union_of(rows), columns_in(strip, area.left, area.right))
     if solid & columns != 0 { return false }
-    proof strip_is_blank(self, area, strip, rows, solid, columns)
   }
 
   true
@@ -647,7 +627,6 @@ internal fn Mask.refresh_tiles(edit self, fine: Mask, area: Area) -> Bool {
   var changed: u32 = 0
   for strip in area.left >> 2..(area.right + 3) >> 2 {
     invariant is_refreshed(self, old self, fine, area.left, 4 * strip, area.top, area.bottom)
-    invariant changed != 0 or @words == old @words
 
     changed |= @refresh_strip(fine, strip, area.top, area.bottom)
   }
@@ -662,11 +641,6 @@ inline fn Mask.refresh_strip(edit self, fine: Mask, strip: Int, top: Int, bottom
   proved require @strokes.is_empty()
   claim is_refreshed(self, old self, fine, 4 * strip, 4 * strip + 4, top, bottom)
   claim result != 0 or @words == old @words
-
-  proof {
-    strip_is_stored(fine, strip)
-    strip_is_stored(self, strip >> 3)
-  }
 
   rows = fine.words[fine.index(strip, 8 * top)..fine.index(strip, 8 * bottom)]
   (start, end) = (@index(strip >> 3, top), @index(strip >> 3, bottom))
@@ -684,11 +658,6 @@ inline fn refresh_words(edit words: [u32], rows: [u32], shift: Int) -> u32 {
 
   var changed: u32 = 0
   for y in 0..words.size {
-    invariant every j in 0..words.size {
-      words[j]
-        == if j < y { refreshed_word((old words)[j], rows, j, shift) } else { (old words)[j] }
-    }
-
     invariant changed != 0 or words == old words
 
     solid = union_of(rows[8 * y..8 * y + 8])
@@ -707,13 +676,7 @@ internal inline fn union_of(words: [u32]) -> u32 {
   }
 
   var union: u32 = 0
-  for done, word in words {
-    invariant every k in 0..32 {
-      has_bit(union, k) == any i in 0..done { has_bit(words[i], k) }
-    }
-
-    union |= word
-  }
+  for word in words { union |= word }
 
   union
 }
@@ -766,18 +729,13 @@ internal inline fn add_shared(edit shared: Band, mine: Band, theirs: [u32]) {
   claim is_all_zero(shared) == (is_all_zero(old shared) and are_apart(mine, theirs))
 
   for k in 0..band_rows { shared[k] |= mine[k] & theirs[k] }
-  prove every k in 0..band_rows {
-    (shared[k] == 0) == ((old shared)[k] == 0 and mine[k] & theirs[k] == 0)
-  }
 }
 
 // Returns a bit for each row of a band, which is set unless the row is empty.
 internal inline fn solid_rows(band: Band) -> u32 {
   claim result < 1 << band_rows
   claim every k in 0..band_rows { has_bit(result, k) == (band[k] != 0) }
-  claim (result == 0) == is_all_zero(band) by {
-    prove result == 0 or has_bit(result, result.trailing_zeros())
-  }
+  claim (result == 0) == is_all_zero(band)
 
   masks.bitmask_x16(k => band[k] != 0)
 }

@@ -142,7 +142,6 @@ fn Terrain.move_by_steps(self, sprite: Mask, from: Point, offset: Offset, gait: 
     }
 
     invariant if last_stop is some(stop) { was_lost(body, offset, moved, stop) }
-    invariant sweep.stays_in_range()
     decreases sweep.line.steps_left
 
     spec (way, line) = (sweep.track(@ground, sprite), sweep.line)

@@ -3,7 +3,7 @@
 
 part proofs/ray, proofs/trace
 
-import ./board { Board, Row, bit_is_overlap, last_row }
+import ./board { Board, Row, last_row }
 import ./geometry { Offset, Point, heading }
 import ./mask { Band, BitIndex, band_rows, solid_rows }
 import ./track { Track, goes_sideways, one_place_is_first, passes, signed }

@@ -63,7 +63,6 @@ internal inline fn skip(
   to = ray.farthest_by_either(across + 8 * first.x, along + 8 * first.y, used, edge)
 
   spec view = View { way, ray, used, x, y, tiles, corner, band, swept, hits }
-  prove view.is_valid()
   proof clear_before_first_hit(view, first, to)
   Skip { to, is_open }
 }
@@ -136,6 +135,5 @@ inline fn first_column_and_row(hits: Band, ray: Ray) -> (Point, Bool) {
     if has_bit(rows, j) { first.y <= mirrored(j, last_row, ray.sign_y) }
   }
 
-  prove columns == 0 or has_bit(columns, columns.trailing_zeros())
   (first, rows == 0)
 }

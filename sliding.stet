@@ -62,7 +62,6 @@ simd fn Terrain.move_on_boards(self, sprite: Mask, from: Point, offset: Offset, 
     corner = Point { x: at.x - slide.x, y: at.y - slide.y }
     board = Board.new(@ground, sprite, corner, last_column)
     spec scene = Scene { body, offset, board }
-    proof column_shows(scene, slide.x, slide.y)
     if (board.column(slide.x) >> slide.y) & 1 == 1 { fail Buried {} }
 
     before = slide.route
@@ -76,7 +75,6 @@ simd fn Terrain.move_on_boards(self, sprite: Mask, from: Point, offset: Offset, 
 
   proof {
     walker.trip_is_move(body, offset, 0, 0, whole)
-    track.one_place_is_clear(straight, 0, 0)
     walker.first_is_first_block(body, straight, 0, 0, whole)
   }
 
@@ -141,7 +139,6 @@ inline fn Slide.cross(
   var behind = board.column(@x - sign), here = board.column(@x)
   while 0 < @x < board.last_column {
     invariant scene.leads(old self, self)
-    invariant 0 <= @x - sign < 32 and behind == board.column(@x - sign) and here == board.column(@x)
     decreases @route
 
     // Each pass takes the vertical steps that come next, and then one step sideways.
@@ -364,10 +361,7 @@ inline fn slip_on(
   if y == last_row { return :unknown }
   drop = gait.max_grade / 100 + 1
   beside = board.column(x + outward) >> y
-  proof {
-    column_shows_shaft(scene, x + outward, y, drop)
-    column_shows(scene, x - outward, y)
-  }
+  proof column_shows_shaft(scene, x + outward, y, drop)
 
   if beside != 0 and beside.trailing_zeros() <= drop { return :no }
   if y + drop > last_row { return :unknown }
@@ -409,7 +403,6 @@ inline fn climb_on(
       and x == start_x + signed(run, sign)
       and 0 <= x <= board.last_column
       and 0 <= y <= start_y
-    invariant here == board.column(x) and not scene.is_blocked(x, y)
     invariant if run == 0 {
       y == start_y
     } else {

@@ -70,11 +70,12 @@ internal fn strokes_of(rows: [u32]) -> List<Stroke> {
   var length: Length = 1, next = 0
   while next < runs.size {
     invariant next >= runs.size or length <= runs[next].length
+
+    // The strokes draw nothing outside the sprite.
     invariant is_chain(strokes, length) and every stroke in strokes { stroke.is_inside(rows) }
-    invariant has_runs(strokes, runs, next)
+    invariant has_runs(strokes, runs, next)  // They draw all of each run before `next`.
     decreases (runs.size + 1 - next, max_stamp_width - Int(length))
 
-    spec (earlier, done) = (strokes, next)
     (first, second) = (runs[next], runs[min(next + 1, runs.size - 1)])
     next += Int(first.length == length) + Int(second.length == length)
 
@@ -88,8 +89,6 @@ internal fn strokes_of(rows: [u32]) -> List<Stroke> {
     }
 
     strokes.push(stroke)
-    prove stroke.is_inside(rows)
-    proof stroke_adds_runs(earlier, stroke, runs, done, next)
     length += growth
   }
 
@@ -110,24 +109,16 @@ fn shortest_runs_first(rows: [u32]) -> List<Run> {
   var runs = List<Run>()
   runs.reserve(rows.size)
   for row, word in rows {
-    invariant every run in runs { run.start.is_inside(run.length, rows) }
-    invariant every y in 0..row { are_covered(runs, rows[y], y) }
-
     var rest = word
     while rest != 0 {
       invariant every run in runs { run.start.is_inside(run.length, rows) }
       invariant every y in 0..row { are_covered(runs, rows[y], y) }
-      invariant rest & ~word == 0 and are_covered(runs, word & ~rest, row)
       decreases rest
 
       left = rest.trailing_zeros()
       length = (~(rest >> left)).trailing_zeros()
       proof takes_first_run(word, rest, left, length)
       run = Run { start: Start { row: u32(row), left: u32(left) }, length: u32(length) }
-      prove run.start.is_inside(run.length, rows)
-      prove every y in 0..row { are_covered(runs + [run], rows[y], y) } by {
-        run_adds_bits(runs, run, rows[y], rows[y], y)
-      }
 
       proof run_adds_bits(
         runs,
@@ -141,11 +132,7 @@ fn shortest_runs_first(rows: [u32]) -> List<Run> {
     }
   }
 
-  spec unsorted = runs
   runs.sort_by(run => run.length)
-  prove every y in 0..rows.size { are_covered(runs, rows[y], y) } by {
-    any_order_covers(unsorted, runs, rows[y], y)
-  }
 
   runs
 }

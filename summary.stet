@@ -21,8 +21,6 @@ internal fn Summary.of(ground: Mask) -> Summary {
 
   var levels: List<Mask> = [ground.tiles()]
   while levels.last() is some(last) and max(last.width, last.height) > 8 {
-    invariant levels.size > 0 and levels[0].is_tiles_of(ground)
-    invariant every i in 1..levels.size { levels[i].is_tiles_of(levels[i - 1]) }
     decreases levels[levels.size - 1].width + levels[levels.size - 1].height
 
     levels.push(last.tiles())
@@ -39,11 +37,12 @@ internal fn Summary.refresh(edit self, ground: Mask, changed: Area, before: Proo
   if not refresh_level(edit @levels[0], ground, changed, before) { return }
   var area = changed.tiles()
   for i in 1..@levels.size {
-    invariant @levels[0].is_tiles_of(ground)
     invariant every j in 1..i { @levels[j].is_tiles_of(@levels[j - 1]) }
+    invariant every j in i..@levels.size { identical(@levels[j], (old @levels)[j]) }
+
+    // The level below has only changed inside `area`.
     invariant @levels[i - 1].holds(area)
       and @levels[i - 1].is_same_outside((old @levels)[i - 1], area)
-    invariant every j in i..@levels.size { identical(@levels[j], (old @levels)[j]) }
 
     if not refresh_level(edit @levels[i], @levels[i - 1], area, proof_only((old @levels)[i - 1])) {
       return
@@ -94,7 +93,6 @@ internal fn Summary.is_surely_empty(
     ground.is_blank(area.left, area.top, area.right, area.bottom)
   }
 
-  proof mask.blank_tiles_are_blank(@levels[0], ground, area)
   var tiles = area.tiles(), level = 0
   while (tiles.bottom - tiles.top) * (((tiles.right - tiles.left) >> 5) + 1) > max_reads {
     invariant 0 <= level < @levels.size and @levels[level].holds(tiles)
@@ -104,7 +102,6 @@ internal fn Summary.is_surely_empty(
 
     decreases @levels.size - level
 
-    prove level + 1 < @levels.size
     proof mask.blank_tiles_are_blank(@levels[level + 1], @levels[level], tiles)
     tiles = tiles.tiles()
     level += 1

@@ -196,7 +196,6 @@ inline fn squared_length(x: Spread, y: Spread) -> Int {
 inline fn sum_of_positions(word: u32) -> Int {
   claim 0 <= result <= 31 * word.count_ones()
 
-  prove every bits: u32 { (word & bits).count_ones() <= word.count_ones() }
   (word & 0xaaaa_aaaa).count_ones()
     + 2 * (word & 0xcccc_cccc).count_ones()
     + 4 * (word & 0xf0f0_f0f0).count_ones()

@@ -56,7 +56,6 @@ internal fn Sweep.start(terrain: Terrain, sprite: Mask, from: Point, offset: Off
   var sweep = Sweep.new(from, offset)
   is_clear = sweep.line.steps_left > 0 and sweep.try_leap(terrain, sprite)
   if not is_clear and terrain.overlaps(sprite, from) { fail Buried {} }
-  proof one_place_is_clear(track, 0, 0)
   sweep
 }
 
@@ -76,13 +75,10 @@ internal fn Sweep.until_blocked(edit self, terrain: Terrain, sprite: Mask) -> Di
   while @line.steps_left > 0 {
     invariant identical(@track(terrain.ground, sprite), track) and @stays_in_range()
     invariant first <= @steps_used() and track.is_clear(first, @steps_used())
-    invariant not terrain.ground.blocks(sprite, @at.x, @at.y)
     decreases (@line.steps_left, if @steps_to_test == 0 { @next_leap } else { 0 })
 
-    spec used = @steps_used()
     if @steps_to_test == 0 {
       _ = @try_leap(terrain, sprite)
-      proof clear_parts_join(track, first, used, used, @steps_used())
       continue
     }
 
@@ -91,10 +87,7 @@ internal fn Sweep.until_blocked(edit self, terrain: Terrain, sprite: Mask) -> Di
     next = @at.toward(direction)
     if terrain.overlaps(sprite, next) { return direction }
     @at = next
-    proof {
-      one_place_is_clear(track, @line.across, @line.along)
-      clear_parts_join(track, first, used, used + 1, used + 1)
-    }
+    proof one_place_is_clear(track, @line.across, @line.along)
   }
 
   none

@@ -2,7 +2,7 @@
 
 part climbing, moving, proofs/sliding, shooting, sliding, surface
 
-import ./board { Board, Row, bit_is_overlap, last_column_for, last_row }
+import ./board { Board, Row, last_column_for, last_row }
 import ./geometry { Area, Direction, Offset, Point, can_start_at, heading }
 import ./mask { BitIndex, Extent, Mask, add_shared, band_rows, is_all_zero, solid_rows }
 import ./normal { Lean, Normal, radius }

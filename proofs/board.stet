@@ -29,14 +29,8 @@ proof fn stroked_bit_is_overlap(
         == (sprite.pixel(column, row) and ground.pixel(corner.x + x + column, corner.y + y + row))
     }
   } by {
-    mask.bit_is_pixel(sprite, rows[row], 0, row, 32, column)
     if column < sprite.width {
       mask.bit_is_pixel(ground, pixels[y + row], corner.x, corner.y + y + row, width, x + column)
     }
   }
-}
-
-internal proof fn bit_is_overlap(board: Board, ground: Mask, sprite: Mask, x: Int, y: Int) {
-  require board.shows(ground, sprite), 0 <= x <= board.last_column, 0 <= y <= last_row
-  claim has_bit(board.rows[y], x) == ground.blocks(sprite, board.corner.x + x, board.corner.y + y)
 }

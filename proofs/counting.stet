@@ -8,17 +8,7 @@ proof fn bits_count_pixels(mask: Mask) {
   strips_count_pixels(mask, mask.strips())
   prove every y in 0..mask.height {
     mask.row_count(32 * mask.strips(), y) == mask.row_count(mask.width, y)
-  } by {
-    row_ends_at_width(mask, 32 * mask.strips(), y)
   }
-}
-
-proof fn row_ends_at_width(mask: Mask, right: Int, y: Int) {
-  require right >= mask.width
-  decreases right
-  claim mask.row_count(right, y) == mask.row_count(mask.width, y)
-
-  if right > mask.width { row_ends_at_width(mask, right - 1, y) }
 }
 
 proof fn strips_count_pixels(mask: Mask, strips: Int) {
@@ -30,9 +20,8 @@ proof fn strips_count_pixels(mask: Mask, strips: Int) {
     and bit_count(mask.words[..end]) == mask.pixel_count(32 * strips, mask.height)
 
   if strips == 0 {
-    prove every i in 0..band_rows { mask.words[i] == 0 } by { first_band_is_empty(mask, i) }
+    prove every i in 0..band_rows { mask.words[i] == 0 }
   } else {
-    strip_is_stored(mask, strips - 1)
     strips_count_pixels(mask, strips - 1)
     rows_count_pixels(mask, strips - 1, mask.height + band_rows)
   }
@@ -52,11 +41,8 @@ proof fn rows_count_pixels(mask: Mask, strip: Int, rows: Int) {
   if rows > 0 {
     word = mask.words[start + rows - 1]
     rows_count_pixels(mask, strip, rows - 1)
-    word_has_pixels(mask, strip, rows - 1)
     word_counts_pixels(mask, word, 32 * strip, rows - 1, 32)
     ones_are_bits(word)
-    prove bit_count(mask.words[..start + rows])
-      == bit_count(mask.words[..start + rows - 1]) + word.count_ones()
     one_more_row(mask, 32 * strip, rows - 1)
     one_more_row(mask, 32 * strip + 32, rows - 1)
   }
@@ -73,10 +59,7 @@ proof fn word_counts_pixels(mask: Mask, word: u32, x: Int, y: Int, bits: Int) {
   decreases bits
   claim mask.row_count(x + bits, y) == mask.row_count(x, y) + ones_below(word, bits)
 
-  if bits > 0 {
-    word_counts_pixels(mask, word, x, y, bits - 1)
-    bit_is_pixel(mask, word, x, y, 32, bits - 1)
-  }
+  if bits > 0 { word_counts_pixels(mask, word, x, y, bits - 1) }
 }
 
 spec fn ones_below(word: u32, end: Int) -> Int { range_list(0, end).count(k => has_bit(word, k)) }

@@ -19,11 +19,6 @@ proof fn error_tells(offset: Offset, width: Int, height: Int, across: Int, along
     passes(offset, across, along)
       == (0 <= across <= width and 0 <= along <= height and -2 * width < error <= 2 * height)
   }
-
-  prove goes_sideways(offset, across - 1, along) == (error <= 2 * height)
-  prove goes_sideways(offset, across, along - 1) == (error <= -2 * width)
-  prove if across == 0 and along >= 0 { error <= height - width }
-  prove if along == 0 and across >= 0 { error >= height - width }
 }
 
 // Returns how many of the next steps are sideways.
@@ -62,10 +57,8 @@ proof fn leap_stays_on_line(
   claim -2 * width < after <= 2 * height
 
   real = sideways_among(offset, across, along, steps)
-  error_tells(offset, width, height, across + real, along + steps - real)
   rest = 2 * height - error_at(width, height, across + real, along + steps - real)
   division_is_unique(2 * height - error + 2 * width * steps, 2 * (width + height), real, rest)
-  prove share == real
 }
 
 proof fn sideways_run_stays_on_line(
@@ -88,8 +81,6 @@ proof fn sideways_run_stays_on_line(
 
   if steps > 0 {
     sideways_run_stays_on_line(offset, width, height, across, along, steps - 1)
-    error_tells(offset, width, height, across + steps - 1, along)
-    track.step_stays_on_line(offset, across + steps - 1, along)
   }
 }
 
@@ -113,7 +104,5 @@ proof fn vertical_run_stays_on_line(
 
   if steps > 0 {
     vertical_run_stays_on_line(offset, width, height, across, along, steps - 1)
-    error_tells(offset, width, height, across, along + steps - 1)
-    track.step_stays_on_line(offset, across, along + steps - 1)
   }
 }

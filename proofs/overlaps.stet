@@ -48,12 +48,6 @@ internal proof fn bands_overlap(
   claim are_apart(mine, theirs) or ground.blocks(sprite, at.x, at.y) by {
     prove every k in 0..band_rows {
       if mine[k] & theirs[k] != 0 { ground.blocks(sprite, at.x, at.y) }
-    } by {
-      bit = (mine[k] & theirs[k]).trailing_zeros()
-      shared_bit(mine[k], theirs[k], bit)
-      bit_is_pixel(sprite, theirs[k], 32 * strip, top + k, 32, bit)
-      bit_is_pixel(ground, mine[k], x, at.y + top + k, width, bit)
-      pixel_blocks(ground, sprite, at.x, at.y, 32 * strip + bit, top + k)
     }
   }
 
@@ -67,8 +61,6 @@ internal proof fn bands_overlap(
     } by {
       (k, bit) = (row - top, column - 32 * strip)
       shared_bit(mine[k], theirs[k], bit)
-      bit_is_pixel(sprite, theirs[k], 32 * strip, top + k, 32, bit)
-      bit_is_pixel(ground, mine[k], x, at.y + top + k, width, bit)
     }
   }
 }
@@ -77,35 +69,6 @@ internal proof fn shared_bit(one: u32, other: u32, k: Int) {
   claim if has_bit(one, k) and has_bit(other, k) { one & other != 0 }
   claim if one & other != 0 and k == (one & other).trailing_zeros() {
     k < 32 and has_bit(one, k) and has_bit(other, k)
-  }
-}
-
-internal proof fn pixel_blocks(ground: Mask, sprite: Mask, x: Int, y: Int, column: Int, row: Int) {
-  claim if sprite.pixel(column, row) and ground.pixel(x + column, y + row) {
-    ground.blocks(sprite, x, y)
-  }
-}
-
-proof fn strip_is_blank(mask: Mask, area: Area, strip: Int, rows: [u32], solid: u32, columns: u32) {
-  require mask.holds(area), 0 <= 32 * strip < area.right, rows.size == area.bottom - area.top
-  require every i in 0..rows.size {
-    rows[i] == word_in(mask.words, mask.height, strip, area.top + i)
-  }
-
-  require solid == union_of(rows), solid & columns == 0
-  require every k in 0..32 {
-    has_bit(columns, k) == (area.left <= 32 * strip + k < area.right)
-  }
-
-  require mask.is_blank(area.left, area.top, 32 * strip, area.bottom)
-  claim mask.is_blank(area.left, area.top, min(32 * strip + 32, area.right), area.bottom)
-
-  prove every y in area.top..area.bottom {
-    every x in max(32 * strip, area.left)..min(32 * strip + 32, area.right) { not mask.pixel(x, y) }
-  } by {
-    word_has_pixels(mask, strip, y)
-    bit_is_pixel(mask, rows[y - area.top], 32 * strip, y, 32, x - 32 * strip)
-    shared_bit(solid, columns, x - 32 * strip)
   }
 }
 
@@ -121,8 +84,6 @@ proof fn band_is_blank(mask: Mask, area: Area, band: Band, width: Int, columns: 
       every x in area.left..area.right { not mask.pixel(x, y) }
     } by {
       prove not has_bit(rows, y - area.top)
-      bit_is_pixel(mask, band[y - area.top], area.left, y, width, x - area.left)
-      shared_bit(band[y - area.top], columns, x - area.left)
     }
   }
 }

@@ -47,37 +47,6 @@ spec fn is_band_painted(
   }
 }
 
-proof fn painting_goes_on(
-  first: Mask,
-  before: Mask,
-  now: Mask,
-  brush: Mask,
-  at: Point,
-  solid: Bool,
-  strip: Int,
-  top: Int,
-) {
-  require before.width == first.width, before.height == first.height
-  require is_painted_up_to(before, first, brush, at, solid, strip, top)
-  require is_band_painted(now, before, brush, at, solid, strip, top)
-  claim is_painted_up_to(now, first, brush, at, solid, strip, top + band_rows)
-}
-
-proof fn painting_ends_strip(
-  first: Mask,
-  now: Mask,
-  brush: Mask,
-  at: Point,
-  solid: Bool,
-  strip: Int,
-  row: Int,
-  top: Int,
-) {
-  require is_painted_up_to(now, first, brush, at, solid, strip, row)
-  require row >= min(at.y + brush.height, first.height), top <= max(at.y, 0)
-  claim is_painted_up_to(now, first, brush, at, solid, strip + 1, top)
-}
-
 // Says that a word has the pixels of a brush that land on one row of a strip, and inside the mask.
 spec fn is_clipped_brush(
   word: u32,
@@ -133,8 +102,6 @@ proof fn word_is_painted(
     == if is_under { solid } else { mask.pixel(x, y) }
 
   word_has_pixels(mask, strip, y)
-  bit_is_pixel(mask, word_in(mask.words, mask.height, strip, y), 32 * strip, y, 32, k)
-  prove has_bit(under, k) == is_under
 }
 
 proof fn band_is_painted(
@@ -169,8 +136,6 @@ proof fn band_is_painted(
   } by {
     if x >> 5 == strip and top <= y < top + band_rows {
       word_is_painted(mask, under[y - top], brush, at, solid, strip, y, x & 31)
-      prove word_in(words, mask.height, strip, y)
-        == painted_word(word_in(mask.words, mask.height, strip, y), under[y - top], solid)
     }
   }
 
@@ -178,7 +143,6 @@ proof fn band_is_painted(
     fits_at(word_in(words, mask.height, strip, y), mask.width, mask.height, start - top + y)
   } by {
     word = painted_word(word_in(mask.words, mask.height, strip, y), under[y - top], solid)
-    prove word == word_in(words, mask.height, strip, y)
     prove every k in 0..32 {
       if has_bit(word, k) { y < mask.height and 32 * strip + k < mask.width }
     } by {
@@ -187,8 +151,6 @@ proof fn band_is_painted(
 
     bits_fit(word, mask.width, mask.height, strip, y)
   }
-
-  write_stays_in_strip(mask, words, strip, top, top + band_rows)
 }
 
 proof fn flipping_changes_count(word: u32, under: u32, changed: u32, solid: Bool) {
@@ -197,17 +159,7 @@ proof fn flipping_changes_count(word: u32, under: u32, changed: u32, solid: Bool
     == word.count_ones() + if solid { changed.count_ones() } else { -changed.count_ones() }
   claim changed.count_ones() > 0 or changed == 0
 
-  if solid {
-    counts_add(word, changed)
-  } else {
-    counts_add(word ^ changed, changed)
-    prove (word ^ changed) ^ changed == word
-  }
-}
-
-proof fn counts_add(one: u32, other: u32) {
-  require one & other == 0
-  claim (one ^ other).count_ones() == one.count_ones() + other.count_ones()
+  if not solid { prove (word ^ changed) ^ changed == word }
 }
 
 proof fn count_after_write(before: [u32], after: [u32], start: Int, end: Int) {

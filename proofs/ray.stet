@@ -20,9 +20,6 @@ proof fn row_end_tells(ray: Ray, across: Int, along: Reach, end: Int) {
   require ray.row_end(along) <= end <= ray.row_end(along) + slack
   claim (across < end >> 33) == goes_sideways(ray.offset, across, along)
 
-  unfold are_slopes(ray.run, ray.rise, ray.width, ray.height)
-  prove goes_sideways(ray.offset, across, along)
-    == ((2 * across + 1) * ray.height <= (2 * along + 1) * ray.width)
   if ray.height > 0 {
     rounding_up_is_harmless(
       ray.width,
@@ -32,8 +29,6 @@ proof fn row_end_tells(ray: Ray, across: Int, along: Reach, end: Int) {
       2 * along + 1,
       end - ray.row_end(along),
     )
-  } else {
-    mul_nonnegative(along, ray.run)
   }
 }
 
@@ -43,12 +38,6 @@ proof fn rounding_up_is_harmless(width: Int, height: Int, run: Int, i: Int, j: I
   claim (i << 32 <= j * run + extra) == (i * height <= j * width)
 
   mul_nonnegative(j, run * height - (width << 32))
-  mul_monotonic(run * height - (width << 32), max_ray, j)
-  if i * height <= j * width {
-    if j * run < i << 32 { mul_monotonic(j * run + 1, i << 32, height) }
-  } else {
-    if i << 32 <= j * run + slack { mul_monotonic(i << 32, j * run + slack, height) }
-  }
 }
 
 proof fn rounding_down_is_harmless(width: Int, height: Int, rise: Int, i: Int, j: Int) {
@@ -56,12 +45,6 @@ proof fn rounding_down_is_harmless(width: Int, height: Int, rise: Int, i: Int, j
   claim (i * rise <= j << 32) == (i * height <= j * width)
 
   mul_nonnegative(i, (height << 32) - rise * width)
-  mul_monotonic((height << 32) - rise * width, max_ray, i)
-  if i * rise <= j << 32 {
-    mul_monotonic(i * rise, j << 32, width)
-  } else {
-    mul_monotonic((j << 32) + 1, i * rise, width)
-  }
 }
 
 spec fn Ray.column_end(self, across: Int) -> Int {
@@ -72,13 +55,8 @@ proof fn column_end_tells(ray: Ray, across: Reach, along: Int) {
   require across >= 0, ray.width > 0 or 0 <= along < ray.height
   claim (along >= ray.column_end(across)) == goes_sideways(ray.offset, across, along)
 
-  unfold are_slopes(ray.run, ray.rise, ray.width, ray.height)
-  prove goes_sideways(ray.offset, across, along)
-    == ((2 * across + 1) * ray.height <= (2 * along + 1) * ray.width)
   if ray.width > 0 {
     rounding_down_is_harmless(ray.width, ray.height, ray.rise, 2 * across + 1, 2 * along + 1)
-  } else {
-    mul_nonnegative(across, ray.rise)
   }
 }
 
@@ -94,15 +72,9 @@ proof fn row_ends_on_line(ray: Ray, along: Reach) {
   }
 
   if along >= 0 {
-    prove end >= 0
     if along < ray.height {
       row_end_tells(ray, end - 1, along, ray.row_end(along))
       row_end_tells(ray, end, along, ray.row_end(along))
-      track.line_leaves_row(ray.offset, end, along)
-    } else {
-      row_end_tells(ray, ray.width - 1, along, ray.row_end(along))
-      track.line_stops_at_ends(ray.offset, ray.width - 1, ray.height)
-      track.still_goes_sideways(ray.offset, ray.width - 1, ray.height, ray.width - 1, along)
     }
   }
 }
@@ -119,18 +91,7 @@ proof fn column_ends_on_line(ray: Ray, across: Reach) {
   }
 
   if across >= 0 {
-    prove end >= 0
-    if across < ray.width {
-      column_end_tells(ray, across, end - 1)
-      column_end_tells(ray, across, end)
-      track.line_leaves_column(ray.offset, across, end)
-    }
-
-    if across >= ray.width and ray.height > 0 {
-      column_end_tells(ray, across, ray.height - 1)
-      track.line_stops_at_ends(ray.offset, ray.width, ray.height - 1)
-      track.still_goes_sideways(ray.offset, across, ray.height - 1, ray.width, ray.height - 1)
-    }
+    if across < ray.width { column_end_tells(ray, across, end - 1) }
   }
 }
 
@@ -139,7 +100,6 @@ proof fn place_is_between_row_ends(ray: Ray, across: Steps, along: Steps) {
   claim across << 33 <= ray.row_end(along)
   claim ray.row_end(along) - 2 * ray.run + slack < (across + 1) << 33
 
-  unfold passes(ray.offset, across, along)
   row_end_tells(ray, across - 1, along, ray.row_end(along))
   if along > 0 {
     row_end_tells(ray, across, along - 1, ray.row_end(along - 1) + slack)

@@ -8,7 +8,6 @@ proof fn signs_are_ignored(route: Route, offset: Offset, other: Offset, across: 
   claim is_route(route, offset, across, along) == is_route(route, other, across, along)
 
   if across + along < step_count(offset) {
-    prove goes_sideways(offset, across, along) == goes_sideways(other, across, along)
     signs_are_ignored(route >> 1, offset, other, across + 1, along)
     signs_are_ignored(route >> 1, offset, other, across, along + 1)
   }
@@ -19,5 +18,5 @@ proof fn end_mark_follows_steps(route: Route, steps: Int) {
 
   require 0 <= steps < 64, route < 1 << steps
 
-  claim ended & ((u64(1) <<% steps) - 1) == route and ended >> steps == no_steps by { cases steps }
+  claim ended & ((u64(1) <<% steps) - 1) == route and ended >> steps == no_steps
 }

@@ -37,34 +37,6 @@ spec fn precedes_hits(first: Point, hits: Band, ray: Ray) -> Bool {
   }
 }
 
-proof fn cut_down_is_not_late(end: Int, run: Int, column: Int, row: Int, earlier: Int) {
-  require run >= 0, column >= 0, earlier < row
-  require end - 2 * run < 1 << 33, end + 2 * row * run - 2 * run < (column + 1) << 33
-  claim cut_down(end, run, earlier) >> 11 <= column + 1
-
-  cut_run = min(run >> 21, 256 << 11)
-  if earlier < 0 {
-    mul_monotonic(earlier, -1, cut_run)
-  } else {
-    mul_monotonic(earlier, row - 1, run)
-    mul_monotonic(cut_run << 21, run, earlier)
-  }
-}
-
-proof fn cut_down_is_not_early(end: Int, run: Int, column: Int, row: Int, later: Int) {
-  require run >= 0,
-    end >= 0,
-    column < 256,
-    0 <= row < 128,
-    row <= later,
-    column << 33 <= end + 2 * row * run
-  claim cut_down(end, run, later) >> 11 >= column - 1
-
-  cut_run = min(run >> 21, 256 << 11)
-  mul_monotonic(row, later, cut_run)
-  if cut_run < 256 << 11 { mul_monotonic(run, (cut_run + 1) << 21, row) }
-}
-
 proof fn rough_ends_are_close(
   ray: Ray,
   used: Progress,
@@ -79,8 +51,6 @@ proof fn rough_ends_are_close(
 
   place_ahead_is_between_row_ends(ray, used, 0, 0)
   place_ahead_is_between_row_ends(ray, used, column, row)
-  cut_down_is_not_late(ray.columns_left_in_row(used), ray.run, column, row, earlier)
-  cut_down_is_not_early(ray.columns_left_in_row(used), ray.run, column, row, later)
 }
 
 // All that `skip` works out about one band of tiles.
@@ -130,7 +100,6 @@ proof fn solid_pixel_is_hit(view: View, first: Point, column: Int, row: Int, u: 
   tile_y = (view.y.back + row + mirrored(v, way.sprite.height - 1, ray.sign_y)) >> 3
   (k, j) = (mirrored(tile_x, 31, ray.sign_x), mirrored(tile_y, last_row, ray.sign_y))
   prove 0 <= k < 32 and x >> 3 == view.corner.x + k
-  prove 0 <= j < band_rows and y >> 3 == view.corner.y + j
   mask.pixel_marks_tile(view.tiles, way.ground, x, y)
   mask.bit_is_pixel(view.tiles, view.band[j], view.corner.x, view.corner.y + j, 32, k)
   rough_ends_are_close(
@@ -142,7 +111,6 @@ proof fn solid_pixel_is_hit(view: View, first: Point, column: Int, row: Int, u: 
     8 * tile_y + 7 - view.y.back,
   )
   prove is_swept_row(view.swept[j], ray, used, view.x, view.y, tile_y)
-  prove has_bit(view.swept[j], k)
   prove has_bit(view.hits[j], k)
 }
 

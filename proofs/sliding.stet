@@ -79,10 +79,6 @@ spec fn is_way_down(wall: u32, other: u32, y: Int, gait: Gait) -> Bool {
 proof fn column_shows(scene: Scene, x: BitIndex, y: Int) {
   require scene.is_valid(), x <= scene.board.last_column
   claim has_bit(scene.board.column(x), y) == (0 <= y <= last_row and scene.is_blocked(x, y))
-
-  if 0 <= y <= last_row {
-    bit_is_overlap(scene.board, scene.body.ground, scene.body.sprite, x, y)
-  }
 }
 
 proof fn stops_keep_highest_bit(stops: Route, lost: Route, route: Route) {
@@ -131,11 +127,8 @@ proof fn rises_through_room(scene: Scene, slide: Slide, rise: Int) {
 
   now = scene.trip(slide).now
   splits_vertical_run(slide.route, rise)
-  prove every y in now.y - rise..now.y + 1 { not scene.body.is_blocked(now.x, y) } by {
-    column_shows(scene, slide.x, y - scene.board.corner.y)
-  }
+  prove every y in now.y - rise..now.y + 1 { not scene.body.is_blocked(now.x, y) }
 
-  column_shows(scene, slide.x, slide.y - rise - 1)
   walker.takes_vertical_steps(scene.body, scene.offset, scene.trip(slide), rise)
 }
 
@@ -166,7 +159,6 @@ proof fn slips_outward(scene: Scene, slide: Slide, outward: Sign) {
   })
 
   now = scene.trip(slide).now
-  prove scene.body.slips(now.x, now.y, outward) and outward != 0
   prove not scene.body.is_blocked(now.x + outward, now.y)
     and not scene.body.is_blocked(now.x + outward, now.y + 1)
   prove scene.body.step_vertically(now, 1) == Outcome { ..now, x: now.x + outward, y: now.y + 1 }
@@ -189,9 +181,6 @@ proof fn slip_needs_way_down(scene: Scene, slide: Slide, outward: Sign) {
   }
 
   column_shows(scene, x - outward, y)
-  column_shows(scene, x + outward, y)
-  column_shows(scene, x + outward, y + 1)
-  column_shows(scene, x + outward, y + 2)
 }
 
 proof fn column_shows_shaft(scene: Scene, x: BitIndex, y: Row, drop: Int) {
@@ -207,20 +196,9 @@ proof fn column_shows_shaft(scene: Scene, x: BitIndex, y: Row, drop: Int) {
     is_shaft or y + drop > last_row
   }
 
-  if bits != 0 and bits.trailing_zeros() <= drop {
-    prove has_bit(scene.board.column(x), y + bits.trailing_zeros())
-    column_shows(scene, x, y + bits.trailing_zeros())
-    return
-  }
+  if bits != 0 and bits.trailing_zeros() <= drop { return }
 
   if y + drop > last_row { return }
-  prove every row in corner.y + y..corner.y + y + drop + 1 {
-    not scene.body.is_blocked(corner.x + x, row)
-  } by {
-    prove not has_bit(bits, row - corner.y - y)
-    prove not has_bit(scene.board.column(x), row - corner.y)
-    column_shows(scene, x, row - corner.y)
-  }
 }
 
 // Says where a sideways step leads, for each way that it can turn out.
@@ -242,10 +220,8 @@ proof fn steps_sideways(scene: Scene, slide: Slide, stops: Route) {
     scene.leads(slide, Slide { ..after, lost_x: true })
   }
 
-  column_shows(scene, slide.x + sign, slide.y)
   stops_keep_highest_bit(slide.stops, slide.lost_y, slide.route)
   walker.trip_goes_on(scene.body, scene.offset, scene.trip(slide))
-  unfold scene.body.step_sideways(scene.trip(slide).now, sign)
 }
 
 proof fn single_step_is_climb(scene: Scene, slide: Slide, sign: Sign) {
@@ -255,11 +231,6 @@ proof fn single_step_is_climb(scene: Scene, slide: Slide, sign: Sign) {
   require single_step(scene.board.column(x), scene.board.column(x + sign), y, scene.body.gait) == 1
 
   claim scene.climb(x, y, sign) == scene.board.corner.y + y - 1
-
-  column_shows(scene, x, y + 1)
-  column_shows(scene, x, y - 1)
-  column_shows(scene, x + sign, y - 1)
-  prove scene.ledge(x, y - 1, sign, y - scene.body.gait.max_step) == scene.board.corner.y + y - 1
 }
 
 proof fn columns_show_ledge(
@@ -281,17 +252,8 @@ proof fn columns_show_ledge(
   }
 
   top = max(ledge, ceiling)
-  prove every row in top + 1..y + 1 {
-    not scene.is_blocked(x, row) and scene.is_blocked(x + sign, row)
-  } by {
-    column_shows(scene, x, row)
-    column_shows(scene, x + sign, row)
-    prove not has_bit(~scene.board.column(x + sign), row)
-  }
 
   rises_past_wall(scene, x, y, sign, highest, top)
-  column_shows(scene, x, top)
-  column_shows(scene, x + sign, top)
 }
 
 proof fn rises_past_wall(scene: Scene, x: Int, y: Int, sign: Int, highest: Int, top: Int) {
@@ -303,8 +265,5 @@ proof fn rises_past_wall(scene: Scene, x: Int, y: Int, sign: Int, highest: Int, 
   decreases y - top
   claim scene.ledge(x, y, sign, highest) == scene.ledge(x, top, sign, highest)
 
-  if top < y {
-    prove not scene.is_blocked(x, y) and scene.is_blocked(x + sign, y)
-    rises_past_wall(scene, x, y - 1, sign, highest, top)
-  }
+  if top < y { rises_past_wall(scene, x, y - 1, sign, highest, top) }
 }

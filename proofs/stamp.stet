@@ -33,11 +33,6 @@ proof fn run_adds_bits(runs: [Run], run: Run, before: u32, after: u32, y: Int) {
   claim are_covered(runs + [run], after, y)
 }
 
-proof fn any_order_covers(runs: [Run], sorted: [Run], bits: u32, y: Int) {
-  require are_covered(runs, bits, y), is_permutation(sorted, runs)
-  claim are_covered(sorted, bits, y)
-}
-
 // Says that some strokes, with the last one first, make `length` pixels of one.
 spec fn is_chain(strokes: [Stroke], length: Int) -> Bool {
   if strokes.size == 0 { return length == 1 }
@@ -60,28 +55,11 @@ spec fn Stroke.has_run(self, run: Run) -> Bool {
   @length == run.length and (@first == run.start or @second == run.start)
 }
 
-proof fn stroke_adds_runs(strokes: [Stroke], stroke: Stroke, runs: [Run], done: Int, next: Int) {
-  require has_runs(strokes, runs, done), done >= 0
-  require every i in done..min(next, runs.size) { stroke.has_run(runs[i]) }
-  claim has_runs(strokes + [stroke], runs, next)
-}
-
 proof fn chain_draws(strokes: [Stroke], length: Int, runs: [Run], count: Int, rows: [u32]) {
   require is_chain(strokes, length), has_runs(strokes, runs, count), count >= runs.size
   require every stroke in strokes { stroke.is_inside(rows) }
   require every y in 0..rows.size { are_covered(runs, rows[y], y) }
   claim draws(strokes.reversed(), rows)
-
-  prove every y in 0..rows.size {
-    every x in 0..32 {
-      if has_bit(rows[y], x) {
-        any stroke in strokes.reversed() { stroke.covers(x, y) }
-      }
-    }
-  } by {
-    prove any run in runs { run.start.covers(run.length, x, y) }
-    prove any stroke in strokes { stroke.covers(x, y) }
-  }
 }
 
 // Returns row y of a board, after `count` strokes have been drawn with some rows of ground.
@@ -107,21 +85,11 @@ spec fn Stroke.hits(self, pixels: [u32], x: Int, y: Int) -> Bool {
 proof fn any_of_union(one: u32, other: u32, from: Int, length: Int) {
   claim has_any(one | other, from, length)
     == (has_any(one, from, length) or has_any(other, from, length))
-
-  prove every k in from..from + length {
-    has_bit(one | other, k) == (has_bit(one, k) or has_bit(other, k))
-  }
 }
 
 proof fn any_of_shifted(word: u32, shift: Int, from: Int, length: Int) {
   require 0 <= shift < 32, from >= 0
   claim has_any(word >> shift, from, length) == has_any(word, from + shift, length)
-
-  prove every k in from..from + length {
-    if has_bit(word >> shift, k) { has_any(word, from + shift, length) }
-  } by {
-    prove has_bit(word, k + shift)
-  }
 
   prove every k in from + shift..from + shift + length {
     if has_bit(word, k) { has_any(word >> shift, from, length) }
@@ -140,16 +108,8 @@ proof fn row_has_hits(strokes: [Stroke], rows: [u32], count: Int, pixels: [u32],
   (stroke, row) = (strokes[count - 1], stroked_row(strokes, count - 1, pixels, y))
   (first, second) = (stroke.first.under(pixels, y), stroke.second.under(pixels, y))
   any_of_union(first, second, x, stroke.length)
-  any_of_union(row, first | second, x, stroke.length)
-  any_of_union(row | (first | second), row >> stroke.growth, x, stroke.length)
   any_of_shifted(row, stroke.growth, x, stroke.length)
-  prove stroke.growth <= stroke.length
-  prove (has_any(row, x, stroke.length) or has_any(row, x + stroke.growth, stroke.length))
-    == has_any(row, x, stroke.length + stroke.growth)
-  if count > 1 {
-    prove strokes[count - 2].length == stroke.length + stroke.growth
-    row_has_hits(strokes, rows, count - 1, pixels, x, y)
-  }
+  if count > 1 { row_has_hits(strokes, rows, count - 1, pixels, x, y) }
 }
 
 // Says that a pixel of a sprite's rows lands on ground, if the sprite is at (x, y) in `pixels`.
@@ -192,7 +152,6 @@ proof fn run_hits_shared_pixels(
   prove every k in x + start.left..x + start.left + length {
     if has_bit(pixels[start.row + y], k) { shares_any(rows, pixels, x, y) }
   } by {
-    prove start.row < rows.size and has_bit(rows[start.row], k - x)
     prove k - x < 32 and is_shared(rows, pixels, x, y, k - x, start.row)
   }
 }
@@ -211,7 +170,6 @@ internal proof fn strokes_find_shared_pixels(
   claim has_bit(word, x) == shares_any(rows, pixels, x, y)
 
   row_has_hits(strokes, rows, strokes.size, pixels, x, y)
-  prove strokes[strokes.size - 1].length == 1 and has_any(word, x, 1) == has_bit(word, x)
   prove every stroke in strokes {
     if stroke.hits(pixels, x, y) { shares_any(rows, pixels, x, y) }
   } by {

@@ -32,12 +32,6 @@ spec fn refreshed_word(word: u32, rows: [u32], y: Int, shift: Int) -> u32 {
 proof fn byte_has_bit(word: u32, byte: Int) {
   require 0 <= byte < 4
   claim ((word >> (8 * byte)) & 0xff != 0) == any k in 8 * byte..8 * byte + 8 { has_bit(word, k) }
-
-  bits = (word >> (8 * byte)) & 0xff
-  prove bits == 0 or bits.trailing_zeros() < 8 and has_bit(word, 8 * byte + bits.trailing_zeros())
-  prove every k in 8 * byte..8 * byte + 8 {
-    if has_bit(word, k) { bits != 0 }
-  }
 }
 
 proof fn byte_is_tile(fine: Mask, rows: [u32], strip: Int, y: Int, byte: Int) {
@@ -52,8 +46,6 @@ proof fn byte_is_tile(fine: Mask, rows: [u32], strip: Int, y: Int, byte: Int) {
     every i in 0..8 {
       if has_bit(rows[i], k) { fine.tile(x, y) }
     }
-  } by {
-    bit_is_pixel(fine, rows[i], 32 * strip, 8 * y + i, 32, k)
   }
 
   prove every row in 8 * y..8 * y + 8 {
@@ -62,14 +54,7 @@ proof fn byte_is_tile(fine: Mask, rows: [u32], strip: Int, y: Int, byte: Int) {
     }
   } by {
     bit_is_pixel(fine, rows[row - 8 * y], 32 * strip, row, 32, column - 32 * strip)
-    prove has_bit(union, column - 32 * strip)
   }
-}
-
-proof fn nibble_is_replaced(word: u32, nibble: u32, shift: Int, k: Int) {
-  require 0 <= shift <= 28, nibble < 16, 0 <= k < 32
-  claim has_bit(word ^ ((word & (u32(0xf) <<% shift)) ^ (nibble <<% shift)), k)
-    == if shift <= k < shift + 4 { has_bit(nibble, k - shift) } else { has_bit(word, k) }
 }
 
 proof fn word_is_refreshed(
@@ -90,8 +75,6 @@ proof fn word_is_refreshed(
     == if 4 * strip <= x < 4 * strip + 4 { fine.tile(x, y) } else { has_bit(word, k) }
 
   eight = rows[8 * (y - top)..8 * (y - top) + 8]
-  unfold refreshed_word(word, rows, y - top, 4 * (strip & 7))
-  nibble_is_replaced(word, nonzero_bytes(union_of(eight)), 4 * (strip & 7), k)
   if 4 * strip <= x < 4 * strip + 4 { byte_is_tile(fine, eight, strip, y, x - 4 * strip) }
 }
 
@@ -128,17 +111,10 @@ proof fn strip_is_refreshed(
           mask.pixel(x, y)
         }
     }
-  } by {
-    if x >> 5 == strip >> 3 and top <= y < bottom {
-      prove has_bit(word_in(words, mask.height, strip >> 3, y), x & 31)
-        == if 4 * strip <= x < 4 * strip + 4 { fine.tile(x, y) } else { mask.pixel(x, y) }
-    }
   }
 
   coarse = strip >> 3
-  prove every i in 0..rows.size { fine.reads_as(rows[i], 32 * strip, 8 * top + i, 32) } by {
-    word_has_pixels(fine, strip, 8 * top + i)
-  }
+  prove every i in 0..rows.size { fine.reads_as(rows[i], 32 * strip, 8 * top + i, 32) }
 
   prove every y in top..bottom {
     every k in 0..32 {
@@ -151,11 +127,8 @@ proof fn strip_is_refreshed(
     }
   } by {
     word = word_in(mask.words, mask.height, coarse, y)
-    prove word_in(words, mask.height, coarse, y)
-      == refreshed_word(word, rows, y - top, 4 * (strip & 7))
     word_is_refreshed(word, fine, rows, strip, top, y, k)
     word_has_pixels(mask, coarse, y)
-    bit_is_pixel(mask, word, 32 * coarse, y, 32, k)
   }
 
   prove every y in top..bottom {
@@ -163,8 +136,6 @@ proof fn strip_is_refreshed(
   } by {
     bits_fit(word_in(words, mask.height, coarse, y), mask.width, mask.height, coarse, y)
   }
-
-  write_stays_in_strip(mask, words, coarse, top, bottom)
 }
 
 internal proof fn tile_is_unchanged(now: Mask, before: Mask, changed: Area, x: Int, y: Int) {
@@ -174,21 +145,11 @@ internal proof fn tile_is_unchanged(now: Mask, before: Mask, changed: Area, x: I
     or 8 * y + 8 <= changed.top
     or 8 * y >= changed.bottom
   claim now.tile(x, y) == before.tile(x, y)
-
-  prove every row in 8 * y..8 * y + 8 {
-    every column in 8 * x..8 * x + 8 { now.pixel(column, row) == before.pixel(column, row) }
-  }
 }
 
 internal proof fn same_pixels_have_same_tiles(tiles: Mask, now: Mask, before: Mask) {
   require now == before, tiles.is_tiles_of(before)
   claim tiles.is_tiles_of(now)
-
-  prove every y in 0..tiles.height {
-    every x in 0..tiles.width { now.tile(x, y) == before.tile(x, y) }
-  } by {
-    tile_is_unchanged(now, before, Area { left: 0, top: 0, right: 0, bottom: 0 }, x, y)
-  }
 }
 
 internal proof fn blank_tiles_are_blank(tiles: Mask, fine: Mask, area: Area) {
@@ -211,5 +172,5 @@ internal proof fn blank_tiles_are_blank(tiles: Mask, fine: Mask, area: Area) {
 
 internal proof fn pixel_marks_tile(tiles: Mask, fine: Mask, x: Int, y: Int) {
   require tiles.is_tiles_of(fine)
-  claim if fine.pixel(x, y) { tiles.pixel(x >> 3, y >> 3) } by { prove fine.tile(x >> 3, y >> 3) }
+  claim if fine.pixel(x, y) { tiles.pixel(x >> 3, y >> 3) }
 }

@@ -92,24 +92,12 @@ proof fn cut_row_end_tells(
     == goes_sideways(ray.offset, from.across + column, from.along + row)
 
   place_is_between_row_ends(ray, from.across, from.along)
-  left = ray.columns_left_in_row(from)
   exact = ray.row_end(from.along + row)
-  prove exact == left + 2 * row * ray.run + (from.across << 33)
-  cutting_is_close(left, ray.run, row_end, run, row)
   row_end_tells(ray, from.across + column, from.along + row, exact)
   cut = ((row_end + row * run) << 13) + (from.across << 33)
   if exact <= cut <= exact + slack {
     row_end_tells(ray, from.across + column, from.along + row, cut)
   }
-}
-
-proof fn cutting_is_close(end: Int, run: Int, cut_end: Int, cut_run: Int, row: Row) {
-  spec (exact, cut) = (end + 2 * row * run, (cut_end + row * cut_run) << 13)
-
-  require end >= 0, cut_end == min((end >> 13) + 1, 48 << 20)
-  require run >= 0, cut_run == min((run >> 12) + 1, 64 << 20)
-
-  claim exact <= cut <= exact + slack or min(exact, cut) >= 32 << 33 by { cases row }
 }
 
 proof fn span_is_path(
@@ -135,22 +123,12 @@ proof fn span_is_path(
   claim ray.is_path_in_row(word, from, columns, rows, row)
 
   place_is_between_row_ends(ray, from.across, from.along)
-  prove (row_end - run) >> 20 <= 0
   if row <= rows {
     prove every column in 0..columns + 1 {
       (first <= column <= last) == passes(ray.offset, from.across + column, from.along + row)
     } by {
       cut_row_end_tells(ray, from, row_end, run, column - 1, row)
       if row > 0 { cut_row_end_tells(ray, from, row_end, run, column, row - 1) }
-      track.still_goes_sideways(
-        ray.offset,
-        from.across + column,
-        from.along - 1,
-        from.across,
-        from.along - 1,
-      )
-      unfold passes(ray.offset, from.across, from.along)
-      unfold passes(ray.offset, from.across + column, from.along + row)
     }
   }
 }
@@ -176,14 +154,6 @@ proof fn path_meets_board(
     every k in 0..32 {
       has_bit(marks[j], k) == ray.is_block(way, from, columns, rows, k, j)
     }
-  } by {
-    (column, row) = (mirrored(k, 31, ray.sign_x), mirrored(j, last_row, ray.sign_y))
-    prove has_bit(marks[j], k) == (has_bit(board.rows[j], k - unused) and has_bit(path[j], k))
-    prove has_bit(path[j], k)
-      == (column <= columns
-        and row <= rows
-        and passes(ray.offset, from.across + column, from.along + row))
-    if column <= columns { bit_is_overlap(board, way.ground, way.sprite, k - unused, j) }
   }
 }
 

@@ -2,21 +2,6 @@
 
 part of track
 
-internal proof fn still_goes_sideways(
-  offset: Offset,
-  across: Int,
-  along: Int,
-  fewer: Int,
-  more: Int,
-) {
-  claim if goes_sideways(offset, across, along) and fewer <= across and more >= along {
-    goes_sideways(offset, fewer, more)
-  } by {
-    mul_monotonic(fewer, across, offset.y.abs())
-    mul_monotonic(along, more, offset.x.abs())
-  }
-}
-
 // Each step leads to the line's next place, so its places leave no gap.
 internal proof fn step_stays_on_line(offset: Offset, across: Int, along: Int) {
   require passes(offset, across, along), across + along < step_count(offset)
@@ -24,24 +9,6 @@ internal proof fn step_stays_on_line(offset: Offset, across: Int, along: Int) {
     passes(offset, across + 1, along)
   } else {
     passes(offset, across, along + 1)
-  }
-
-  still_goes_sideways(offset, across + 1, along - 1, across, along - 1)
-  still_goes_sideways(offset, across - 1, along, across - 1, along + 1)
-  line_stops_at_ends(offset, across, along)
-}
-
-internal proof fn line_stops_at_ends(offset: Offset, across: Int, along: Int) {
-  claim if across == offset.x.abs() and 0 <= along < offset.y.abs() {
-    not goes_sideways(offset, across, along)
-  } by {
-    mul_monotonic(along + 1, offset.y.abs(), offset.x.abs())
-  }
-
-  claim if along == offset.y.abs() and across < offset.x.abs() {
-    goes_sideways(offset, across, along)
-  } by {
-    mul_monotonic(across + 1, offset.x.abs(), offset.y.abs())
   }
 }
 
@@ -58,9 +25,6 @@ internal proof fn places_are_in_order(
       and across + along <= later_across + later_along {
     across <= later_across and along <= later_along
   }
-
-  still_goes_sideways(offset, across - 1, along, later_across, later_along - 1)
-  still_goes_sideways(offset, later_across - 1, later_along, across, along - 1)
 }
 
 internal proof fn place_is_clear(track: Track, first: Int, last: Int, across: Int, along: Int) {
@@ -136,16 +100,10 @@ internal proof fn one_place_is_first(offset: Offset, across: Int, along: Int, i:
   claim if passes(offset, across, along) and passes(offset, i, j) {
     across <= i and along <= j or i <= across and j <= along
   }
-
-  places_are_in_order(offset, across, along, i, j)
-  places_are_in_order(offset, i, j, across, along)
 }
 
 internal proof fn end_is_on_line(offset: Offset) {
   claim passes(offset, offset.x.abs(), offset.y.abs())
-
-  line_stops_at_ends(offset, offset.x.abs() - 1, offset.y.abs())
-  line_stops_at_ends(offset, offset.x.abs(), offset.y.abs() - 1)
 }
 
 // The step to a place was sideways, unless that's the column where the line `entered` its row.
@@ -157,30 +115,4 @@ internal proof fn step_came_from_line(offset: Offset, across: Int, along: Int, e
   } else {
     passes(offset, across, along - 1) and not goes_sideways(offset, across, along - 1)
   }
-
-  one_place_is_first(offset, entered, along - 1, across, along)
-  still_goes_sideways(offset, across - 1, along, across - 2, along)
-  still_goes_sideways(offset, across - 1, along - 1, entered, along - 1)
-}
-
-internal proof fn line_leaves_row(offset: Offset, across: Int, along: Int) {
-  require across >= 0, 0 <= along < offset.y.abs()
-  require goes_sideways(offset, across - 1, along), not goes_sideways(offset, across, along)
-  claim passes(offset, across, along) and passes(offset, across, along + 1)
-
-  line_stops_at_ends(offset, offset.x.abs(), along)
-  still_goes_sideways(offset, across - 1, along, offset.x.abs(), along)
-  still_goes_sideways(offset, across - 1, along, across - 1, along + 1)
-  still_goes_sideways(offset, across, along - 1, across, along)
-}
-
-internal proof fn line_leaves_column(offset: Offset, across: Int, along: Int) {
-  require along >= 0, 0 <= across < offset.x.abs()
-  require goes_sideways(offset, across, along), not goes_sideways(offset, across, along - 1)
-  claim passes(offset, across, along) and passes(offset, across + 1, along)
-
-  line_stops_at_ends(offset, across, offset.y.abs())
-  still_goes_sideways(offset, across, offset.y.abs(), across, along - 1)
-  still_goes_sideways(offset, across, along, across - 1, along)
-  still_goes_sideways(offset, across + 1, along - 1, across, along - 1)
 }

@@ -42,9 +42,7 @@ internal spec fn Walker.end(self, offset: Offset, trip: Trip) -> Trip {
 
 internal proof fn trip_goes_on(walker: Walker, offset: Offset, trip: Trip) {
   require trip.route > no_steps
-  claim walker.end(offset, trip) == walker.end(offset, walker.next(offset, trip)) by {
-    unfold walker.end(offset, trip)
-  }
+  claim walker.end(offset, trip) == walker.end(offset, walker.next(offset, trip))
 }
 
 internal proof fn trip_is_move(
@@ -58,10 +56,8 @@ internal proof fn trip_is_move(
   decreases trip.route
   claim walker.end(offset, trip).now == walker.finish(offset, across, along, trip.now)
 
-  takes_next_step(walker, offset, across, along, trip.now)
   if trip.route > no_steps {
     bit = Int(trip.route & 1)
-    trip_goes_on(walker, offset, trip)
     trip_is_move(walker, offset, across + bit, along + 1 - bit, walker.next(offset, trip))
   }
 }
@@ -100,7 +96,6 @@ internal proof fn takes_vertical_steps(walker: Walker, offset: Offset, trip: Tri
     }
 
     vertical_step_is_next(trip.route, steps)
-    trip_goes_on(walker, offset, trip)
     prove walker.next(offset, trip) == next
     takes_vertical_steps(walker, offset, next, steps - 1)
   }
@@ -126,9 +121,6 @@ internal proof fn loses_vertical_steps(walker: Walker, offset: Offset, trip: Tri
   claim walker.end(offset, trip) == walker.end(offset, trip.losing(steps))
 
   vertical_step_is_next(trip.route, steps)
-  step_shortens_route(trip.route)
-  trip_goes_on(walker, offset, trip)
-  stuck_step_is_lost(walker, trip.now, side)
   prove walker.next(offset, trip) == trip.losing(1)
   if steps > 1 {
     loses_vertical_steps(walker, offset, trip.losing(1), steps - 1)
@@ -140,11 +132,7 @@ proof fn first_is_kept(walker: Walker, offset: Offset, trip: Trip) {
   decreases trip.route
   claim walker.end(offset, trip).first == trip.first
 
-  if trip.route > no_steps {
-    step_shortens_route(trip.route)
-    trip_goes_on(walker, offset, trip)
-    first_is_kept(walker, offset, walker.next(offset, trip))
-  }
+  if trip.route > no_steps { first_is_kept(walker, offset, walker.next(offset, trip)) }
 }
 
 // Says that a track is first blocked after `taken` steps of a route from (across, along).

@@ -56,15 +56,13 @@ internal proof fn takes_next_step(
   now: Outcome,
 ) {
   claim walker.finish(offset, across, along, now)
-      == if across + along >= step_count(offset) {
-        now
-      } else if goes_sideways(offset, across, along) {
-        walker.finish(offset, across + 1, along, walker.step_sideways(now, signed(1, offset.x)))
-      } else {
-        walker.finish(offset, across, along + 1, walker.step_vertically(now, signed(1, offset.y)))
-      } by {
-    unfold walker.finish(offset, across, along, now)
-  }
+    == if across + along >= step_count(offset) {
+      now
+    } else if goes_sideways(offset, across, along) {
+      walker.finish(offset, across + 1, along, walker.step_sideways(now, signed(1, offset.x)))
+    } else {
+      walker.finish(offset, across, along + 1, walker.step_vertically(now, signed(1, offset.y)))
+    }
 }
 
 // A body goes straight along any part of a track that's clear.
@@ -105,8 +103,6 @@ internal proof fn follows_clear_track(
     next = Outcome { ..now, x: way.x + signed(i, offset.x), y: way.y + signed(j, offset.y) }
     track.step_stays_on_line(offset, across, along)
     track.place_is_clear(way, across + along, later_across + later_along, i, j)
-    takes_next_step(walker, offset, across, along, now)
-    prove walker.finish(offset, across, along, now) == walker.finish(offset, i, j, next)
     follows_clear_track(walker, way, i, j, later_across, later_along, next)
   }
 }
@@ -137,8 +133,6 @@ internal proof fn drops_lost_steps(
     }
 
     track.step_stays_on_line(offset, across, along)
-    track.places_are_in_order(offset, i, j, later_across, later_along)
-    takes_next_step(walker, offset, across, along, now)
     drops_lost_steps(walker, offset, i, j, later_across, later_along, now)
   }
 }
@@ -155,7 +149,6 @@ internal proof fn stays_in_corner(
   decreases step_count(offset) - across - along
   claim walker.finish(offset, across, along, now) == now
 
-  takes_next_step(walker, offset, across, along, now)
   if across + along < step_count(offset) {
     stays_in_corner(walker, offset, across + 1, along, now)
     stays_in_corner(walker, offset, across, along + 1, now)
@@ -189,8 +182,6 @@ internal proof fn crosses_blank_box(walker: Walker, from: Point, offset: Offset,
   claim way.is_clear(0, step_count(offset))
   claim walker.move(from, offset) == Outcome { x: from.x + offset.x, y: from.y + offset.y }
 
-  track.end_is_on_line(offset)
-  track.blank_box_is_clear(way, box, 0, 0, offset.x.abs(), offset.y.abs())
   goes_whole_way(walker, from, offset)
 }
 
@@ -202,12 +193,7 @@ internal proof fn goes_whole_way(walker: Walker, from: Point, offset: Offset) {
   claim walker.move(from, offset) == Outcome { x: from.x + offset.x, y: from.y + offset.y }
 
   (across, along) = (offset.x.abs(), offset.y.abs())
-  track.end_is_on_line(offset)
   follows_clear_track(walker, way, 0, 0, across, along, Outcome { x: from.x, y: from.y })
-  takes_next_step(walker, offset, across, along, Outcome {
-    x: from.x + offset.x,
-    y: from.y + offset.y,
-  })
 }
 
 internal proof fn rest_of_move_is_near(
@@ -226,17 +212,12 @@ internal proof fn rest_of_move_is_near(
   claim min(down, 0) - sideways * walker.gait.max_step <= end.y - now.y <= max(down, 0)
   claim (end.x - now.x).abs() <= sideways + max(down, 0)
 
-  takes_next_step(walker, offset, across, along, now)
   if across + along >= step_count(offset) { return }
-  track.step_stays_on_line(offset, across, along)
   if goes_sideways(offset, across, along) {
     next = walker.step_sideways(now, signed(1, offset.x))
-    prove 0 <= now.y - next.y <= walker.gait.max_step and (next.x - now.x).abs() <= 1
     rest_of_move_is_near(walker, offset, across + 1, along, next)
   } else {
     next = walker.step_vertically(now, signed(1, offset.y))
-    prove 0 <= signed(next.y - now.y, offset.y) <= 1
-      and (next.x - now.x).abs() <= Int(offset.y >= 0)
     rest_of_move_is_near(walker, offset, across, along + 1, next)
   }
 }

@@ -7,15 +7,6 @@ spec fn is_safe(ground: Mask, sprite: Mask, from: (Int, Int), to: (Int, Int)) ->
   crosses_no_wall(ground, sprite, from, to) and not ground.blocks(sprite, to.0, to.1)
 }
 
-proof fn staying_crosses_no_wall(ground: Mask, sprite: Mask, at: (Int, Int)) {
-  claim crosses_no_wall(ground, sprite, at, at)
-}
-
-proof fn neighbors_share_room(room: Mask, ground: Mask, x: Int, y: Int, next_x: Int, next_y: Int) {
-  require is_walled_in(room, ground), (next_x - x).abs() + (next_y - y).abs() == 1
-  claim if room.pixel(x, y) { room.pixel(next_x, next_y) or ground.pixel(next_x, next_y) }
-}
-
 proof fn clear_step_is_safe(
   ground: Mask,
   sprite: Mask,
@@ -24,23 +15,7 @@ proof fn clear_step_is_safe(
   next: (Int, Int),
 ) {
   require is_safe(ground, sprite, from, at), (next.0 - at.0).abs() + (next.1 - at.1).abs() == 1
-  claim if not ground.blocks(sprite, next.0, next.1) { is_safe(ground, sprite, from, next) } by {
-    prove every room: Mask {
-      every y in 0..sprite.height {
-        every x in 0..sprite.width {
-          if is_walled_in(room, ground) and sprite.pixel(x, y) {
-            room.pixel(from.0 + x, from.1 + y) == room.pixel(next.0 + x, next.1 + y)
-          }
-        }
-      }
-    } by {
-      prove room.pixel(from.0 + x, from.1 + y) == room.pixel(at.0 + x, at.1 + y)
-      mask.pixel_blocks(ground, sprite, at.0, at.1, x, y)
-      mask.pixel_blocks(ground, sprite, next.0, next.1, x, y)
-      neighbors_share_room(room, ground, at.0 + x, at.1 + y, next.0 + x, next.1 + y)
-      neighbors_share_room(room, ground, next.0 + x, next.1 + y, at.0 + x, at.1 + y)
-    }
-  }
+  claim if not ground.blocks(sprite, next.0, next.1) { is_safe(ground, sprite, from, next) }
 }
 
 proof fn clear_track_is_safe(
@@ -68,7 +43,6 @@ proof fn clear_track_is_safe(
   }
 
   track.step_stays_on_line(offset, across, along)
-  track.place_is_clear(way, 0, last_across + last_along, i, j)
   clear_step_is_safe(
     way.ground,
     way.sprite,
@@ -90,8 +64,6 @@ internal proof fn shot_crosses_no_wall(way: Track, contact: Contact?) {
 
   claim is_safe(way.ground, way.sprite, (way.x, way.y), to)
 
-  track.end_is_on_line(way.offset)
-  staying_crosses_no_wall(way.ground, way.sprite, (way.x, way.y))
   clear_track_is_safe(
     way,
     0,
@@ -108,8 +80,8 @@ proof fn ledge_is_safe(body: Walker, from: (Int, Int), x: Int, y: Int, sign: Int
     is_safe(body.ground, body.sprite, from, (x + sign, top))
   }
 
+  // A climb either steps onto the ledge, or rises by a pixel and looks again.
   clear_step_is_safe(body.ground, body.sprite, from, (x, y), (x + sign, y))
-  clear_step_is_safe(body.ground, body.sprite, from, (x, y), (x, y - 1))
   if y >= highest and not body.is_blocked(x, y - 1) {
     ledge_is_safe(body, from, x, y - 1, sign, highest)
   }
@@ -122,7 +94,6 @@ proof fn sideways_step_is_safe(body: Walker, from: (Int, Int), now: Outcome, sig
 
   claim is_safe(body.ground, body.sprite, from, (next.x, next.y))
 
-  clear_step_is_safe(body.ground, body.sprite, from, (now.x, now.y), (now.x + sign, now.y))
   ledge_is_safe(body, from, now.x, now.y, sign, now.y - body.gait.max_step)
 }
 
@@ -132,6 +103,8 @@ proof fn slip_is_safe(body: Walker, from: (Int, Int), x: Int, y: Int, outward: I
     is_safe(body.ground, body.sprite, from, (x + outward, y + 1))
   } by {
     clear_step_is_safe(body.ground, body.sprite, from, (x, y), (x + outward, y))
+
+    // A slip is two clear steps, and never a diagonal one.
     clear_step_is_safe(body.ground, body.sprite, from, (x + outward, y), (x + outward, y + 1))
   }
 }
@@ -143,9 +116,8 @@ proof fn vertical_step_is_safe(body: Walker, from: (Int, Int), now: Outcome, sig
 
   claim is_safe(body.ground, body.sprite, from, (next.x, next.y))
 
-  clear_step_is_safe(body.ground, body.sprite, from, (now.x, now.y), (now.x, now.y + sign))
   slip_is_safe(body, from, now.x, now.y, -1)
-  slip_is_safe(body, from, now.x, now.y, 1)
+  slip_is_safe(body, from, now.x, now.y, 1)  // A body may slip either way.
 }
 
 proof fn rest_of_move_is_safe(
@@ -163,7 +135,6 @@ proof fn rest_of_move_is_safe(
 
   claim is_safe(body.ground, body.sprite, from, (end.x, end.y))
 
-  walker.takes_next_step(body, offset, across, along, now)
   if across + along >= step_count(offset) { return }
   (sign_x, sign_y) = (signed(1, offset.x), signed(1, offset.y))
   sideways_step_is_safe(body, from, now, sign_x)
@@ -179,6 +150,5 @@ internal proof fn move_is_safe(body: Walker, from: Point, offset: Offset) {
 
   claim is_safe(body.ground, body.sprite, (from.x, from.y), (end.x, end.y))
 
-  staying_crosses_no_wall(body.ground, body.sprite, (from.x, from.y))
   rest_of_move_is_safe(body, (from.x, from.y), offset, 0, 0, Outcome { x: from.x, y: from.y })
 }
