@@ -141,5 +141,6 @@ than 2^31 along an axis, if a mask's size or a gait is outside its type's range,
 would leave the range of an Int.
 
 `stet add` still reports some unproved guards and loops, and says that the claims may rule them out.
-The `must` lines in pixelmask.stet make `stet prove` fail unless they do. The one call of `panic` is
+`stet prove` fails unless they do, because of the `must` lines in pixelmask.stet and a
+`claim never panics` on each of the two counters that those leave out. The one call of `panic` is
 `parse` refusing a picture of more than 2^31 pixels along a side.

@@ -9,6 +9,7 @@ simd fn Terrain.shoot(self, sprite: Mask, from: Point, offset: Offset) -> Contac
   require can_start_at(from), sprite.has_stamp(), fits_ray(offset)
   claim fails == @ground.blocks(sprite, from.x, from.y)
   claim if succeeds { way.has_first_contact(result) }
+  claim never panics  // The `must` line in pixelmask.stet leaves out counters such as `open_bands`.
 
   ray = Ray.new(offset)
 

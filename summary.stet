@@ -93,6 +93,8 @@ internal fn Summary.is_surely_empty(
     ground.is_blank(area.left, area.top, area.right, area.bottom)
   }
 
+  claim never panics  // The `must` line in pixelmask.stet leaves out counters such as `level`.
+
   var tiles = area.tiles(), level = 0
   while (tiles.bottom - tiles.top) * (((tiles.right - tiles.left) >> 5) + 1) > max_reads {
     invariant 0 <= level < @levels.size and @levels[level].holds(tiles)
