@@ -125,8 +125,9 @@ and that a shot skips only clear places. The lemmas are in proofs/.
 
 - `empty`, `of_pixels`, `rectangle`, `disc` and `parse` make the picture that you asked for, and
   `picture` and `row_bits` read it back. The proofs start from the pixels that a mask has.
-- Which pixel `surface` picks, and every normal. A normal faces the body. In shots at a straight
-  surface from 360 directions, it's within 6 degrees of the true one, or 12 for a wall one pixel thick.
+- Which pixel `surface` picks, and every normal. A normal faces the body. On a straight surface it's
+  within 10 degrees of the true one, or 21 for a wall one pixel thick. It's of the ground around one
+  pixel, so a body that stands level across a pit gets the slope of the pit's edge.
 - The fastest moves end soon. The proof only says that they end.
 - Overlaps, edits, contacts, moves, surfaces and normals agree with tests/plain.tests, a slow version
   that looks at one pixel at a time, on random terrain. It's written apart from the proofs' own

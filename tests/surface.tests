@@ -50,16 +50,24 @@ test "a floor faces up, though there's more rock in the ceiling" {
   expect terrain.surface(dot, Point { x: 10, y: 10 }, :down)?.normal == Normal { x: 0.0, y: -1.0 }
 }
 
+// A straight surface through the middle of a square, which faces along `normal`.
+fn straight_surface(size: Int, normal: Normal, is_thin: Bool) -> Terrain {
+  thickness = if is_thin { max(normal.x.abs(), normal.y.abs()) } else { 999.0 }
+  Terrain.new(Mask.of_pixels(size, size, (column, row) => {
+    -thickness < F64(column - size / 2) * normal.x + F64(row - size / 2) * normal.y - 0.3 <= 0.0
+  }))
+}
+
+fn degrees_between(a: Normal, b: Normal) -> F64 {
+  (a.x * b.y - a.y * b.x).abs().atan2(a.x * b.x + a.y * b.y).to_degrees()
+}
+
 // Shoots at a straight surface that faces each way in turn, and returns the worst error in degrees.
 fn worst_error(sprite: Mask, is_thin: Bool) -> F64 {
   var worst = 0.0
   for degrees in 0..360 {
     (x, y) = (F64(degrees).to_radians().cos(), F64(degrees).to_radians().sin())
-    thickness = if is_thin { max(x.abs(), y.abs()) } else { 99.0 }
-    terrain = Terrain.new(Mask.of_pixels(32, 32, (column, row) => {
-      -thickness < F64(column - 16) * x + F64(row - 16) * y - 0.3 <= 0.0
-    }))
-
+    terrain = straight_surface(32, Normal { x, y }, is_thin)
     offset = Offset {
       x: (-20.0 * x).to_int_clamped(-20, 20),
       y: (-20.0 * y).to_int_clamped(-20, 20),
@@ -69,8 +77,7 @@ fn worst_error(sprite: Mask, is_thin: Bool) -> F64 {
     through = Offset { x: 2 * offset.x, y: 2 * offset.y }
     contact = terrain.first_contact(sprite, from, through) else panic("the shot missed")
     normal = terrain.surface(sprite, contact.at, contact.side)?.normal else panic("no surface")
-    error = (normal.x * y - normal.y * x).abs().atan2(normal.x * x + normal.y * y)
-    worst = max(worst, error.to_degrees())
+    worst = max(worst, degrees_between(normal, Normal { x, y }))
   }
 
   worst
@@ -80,6 +87,26 @@ test "the normal of a straight surface is close to the true one" {
   sprite = Mask.disc(each(1, 6))
   expect worst_error(sprite, is_thin: false) < 6.0
   expect worst_error(sprite, is_thin: true) < 12.0
+}
+
+// The worst places are the lone steps of a surface that's almost level or almost diagonal.
+test "the normal is fairly close wherever a straight surface is touched" (
+  tenths: u16,
+  is_thin: Bool,
+) {
+  angle = (F64(tenths) / 10.0).to_radians()
+  truth = Normal { x: angle.cos(), y: angle.sin() }
+  terrain = straight_surface(80, truth, is_thin)
+  for y in 7..73 {
+    for x in 7..73 {
+      height = F64(x - 40) * truth.x + F64(y - 40) * truth.y - 0.3
+      if not 0.0 < height < 2.0 { continue }
+      for side in Direction.all {
+        found = terrain.surface(dot, Point { x, y }, side) else continue
+        expect degrees_between(found.normal, truth) < if is_thin { 21.0 } else { 10.0 }
+      }
+    }
+  }
 }
 
 test "a contact's surface is ground that the body touches, and faces the body" (seed: u32) {
