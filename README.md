@@ -60,12 +60,15 @@ pixels along each axis, and starts within 2^62 of the origin. Anything more pani
 
 A move is cut into steps of one pixel, none of them diagonal. If a step is blocked:
 
-- **It climbs,** if the step is sideways and the body is standing. `Gait.max_step` is the highest
-  ledge, and is 0 unless you set it. `Gait.max_grade` is the steepest slope, as a percentage, and is
-  100 (45 degrees) unless you set it. A ledge counts as a cliff unless the body could go on until its
-  average slope is within `max_grade`. Until then it may rise by `max_step` in all, or by as much as a
-  slope of `max_grade` would, rounded up to a whole pixel. So at 100, a ledge 3 pixels high needs 3
-  pixels of room on top. A slope is made of ledges, so one of over 100 needs a `max_step` of 2 or more.
+- **It climbs,** if the step is sideways and the body is standing. `Gait.max_step` is the most that
+  it rises in one step, and is 0 unless you set it. `Gait.max_grade` is the steepest slope, as a
+  percentage, and is 100 (45 degrees) unless you set it.
+  - A slope is made of ledges, so one of over 100 needs a `max_step` of 2 or more.
+  - A ledge counts as a cliff unless the body could go on until its average slope is within
+    `max_grade`. Until then it may rise by `max_step` in all, or by as much as a slope of `max_grade`
+    would, rounded up to a whole pixel. So at 100, a ledge 3 pixels high needs 3 pixels of room on top.
+  - Both limits are on the body's own path. For a box, `max_step` is the highest ledge. A round or
+    pointed body rolls up higher ones, so a disc 24 wide with a `max_step` of 1 gets up 7 pixels.
 - **It slips** one pixel outward and down, if the step is downward, the body can't climb what's on one
   side of it, and the ground on the other drops more steeply than `max_grade`.
 - **Otherwise it slides.** That step is left out, and the rest are still taken.
@@ -74,7 +77,8 @@ A move is cut into steps of one pixel, none of them diagonal. If a step is block
 
 An overlap test takes 32 pixels of a row to a word, and 16 rows at a time in vectors. Summaries at
 1/8, 1/64 and smaller scales let a body leap over open space, so a move's time depends on the ground
-that it passes, and not on its speed.
+that it passes, and not on its speed. But on a slope that's too steep, each step looks ahead until it
+has risen by `max_step`. So if you set that to hundreds, raise `max_grade` too.
 
 Sprites of up to 24 by 48 pixels are quickest. One pass finds every place nearby where such a sprite
 would be in the ground, and after that a step only has to read a bit. This is used for a `move` of up
@@ -129,6 +133,8 @@ and that a shot skips only clear places. The lemmas are in proofs/.
   within 10 degrees of the true one, or 21 for a wall one pixel thick. It's of the ground around one
   pixel, so a body that stands level across a pit gets the slope of the pit's edge.
 - The fastest moves end soon. The proof only says that they end.
+- The rules for climbing add up to what a gait promises. A body walks up a straight slope just when
+  it's within `max_grade`, and a box never gets up a ledge that's higher than `max_step`.
 - Overlaps, edits, contacts, moves, surfaces and normals agree with tests/plain.tests, a slow version
   that looks at one pixel at a time, on random terrain. It's written apart from the proofs' own
   definitions, so it checks those too.

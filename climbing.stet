@@ -5,8 +5,9 @@ part of terrain
 // A slope's rise for each 100 pixels across, so 100 is 45 degrees.
 pub type Grade = Int where 1 <= it <= 1 << 31
 
-// A body steps up a ledge of at most `max_step` pixels, and walks up a slope of at most
-// `max_grade`. A slope is made of small ledges, so a body with a `max_step` of 0 climbs nothing.
+// A body rises at most `max_step` pixels in one step, and walks up a slope of at most `max_grade`.
+// A slope is made of small ledges, so a body with a `max_step` of 0 climbs nothing. A round body
+// takes a ledge in several steps, so it can get up one that's higher than `max_step`.
 pub data Gait { max_step: Extent = 0, max_grade: Grade = 100 }
 
 inline fn Gait.is_too_steep(self, rise: Int, run: Int) -> Bool { 100 * rise > @max_grade * run }

@@ -23,6 +23,31 @@ test "a ledge is climbed exactly when it's low enough" {
   expect moved.first_contact?.at == Point { x: 7, y: 95 }
 }
 
+test "no box, gait or speed gets up a ledge that's too high" (seed: u32, speed: u16) {
+  var rng = random.new(seed)
+  box = Mask.rectangle(1 + rng.below(10), 1 + rng.below(60))
+  gait = Gait { max_step: rng.below(13), max_grade: 1 + rng.below([400, 1 << 31][rng.below(2)]) }
+  height = gait.max_step + 1 + rng.below(3)
+  offset = Offset { x: 10 + (Int(speed) >> rng.below(16)), y: rng.below(20) }
+  moved = hill(_ => height).move(box, Point { x: 0, y: 100 - box.height }, offset, gait)
+  expect moved.at == Point { x: 10 - box.width, y: 100 - box.height }
+}
+
+// NOTES.md asks the owner about this.
+test "a round body rolls up a ledge that's higher than its step" {
+  height = each(1..12)
+  terrain = Terrain.new(Mask.of_pixels(99, 51, (x, y) => y >= 50 - if x < 30 { 0 } else { height }))
+  moved = terrain.move(Mask.disc(24), Point { x: 0, y: 26 }, walk, Gait { max_step: each(1, 4) })
+  expect moved.blocked_x == (height > 7)
+}
+
+// NOTES.md asks the owner about this too.
+test "a jump from the foot of a ledge starts by climbing it" {
+  moved =
+    hill(_ => 3).move(body, Point { x: 7, y: 95 }, Offset { x: 5, y: -5 }, Gait { max_step: 4 })
+  expect moved.at == Point { x: 12, y: 95 - 3 - 5 }
+}
+
 test "a slope is climbed exactly when it's gentle enough" {
   (grade, max_grade) = (each(25, 50, 75, 100, 150, 200, 300), each(25, 50, 100, 150, 300))
   slope = hill(x => (x + 1) * grade / 100)
