@@ -33,7 +33,6 @@ test "no box, gait or speed gets up a ledge that's too high" (seed: u32, speed: 
   expect moved.at == Point { x: 10 - box.width, y: 100 - box.height }
 }
 
-// NOTES.md asks the owner about this.
 test "a round body rolls up a ledge that's higher than its step" {
   height = each(1..12)
   terrain = Terrain.new(Mask.of_pixels(99, 51, (x, y) => y >= 50 - if x < 30 { 0 } else { height }))
@@ -41,7 +40,6 @@ test "a round body rolls up a ledge that's higher than its step" {
   expect moved.blocked_x == (height > 7)
 }
 
-// NOTES.md asks the owner about this too.
 test "a jump from the foot of a ledge starts by climbing it" {
   moved =
     hill(_ => 3).move(body, Point { x: 7, y: 95 }, Offset { x: 5, y: -5 }, Gait { max_step: 4 })
