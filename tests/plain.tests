@@ -1,7 +1,10 @@
 // A slow and obvious version of the package, which looks at one pixel at a time. It shares none of
 // the package's logic, and the other tests compare the two.
 
-import pixelmask { Contact, Direction, Gait, Mask, Moved, Normal, Offset, Point, Surface }
+import pixelmask {
+  Contact, Direction, Ending, Gait, Mask, Moved, Normal, Offset, Point, Surface, WalkOptions,
+  Walked,
+}
 
 pub data Grid { width: Size, height: Size, cells: List<Bool> }
 
@@ -127,6 +130,51 @@ pub fn Grid.move(self, sprite: Grid, from: Point, offset: Offset, gait: Gait) ->
   }
 
   moved
+}
+
+pub fn Grid.is_at_rest(self, sprite: Grid, at: Point, gait: Gait) -> Bool {
+  @move(sprite, at, Offset { x: 0, y: 1 }, gait).at == at
+}
+
+// Returns where one step of a walk leads, or else the wall or the brink that's in its way.
+fn Grid.stepped(self, sprite: Grid, at: Point, sign: Int, gait: Gait) -> (Point, Ending?) {
+  next = Point { ..at, x: at.x + sign }
+  if @overlaps(sprite, next) {
+    moved = @move(sprite, at, Offset { x: sign, y: 0 }, gait)
+    return (moved.at, if moved.blocked_x { :wall } else { none })
+  }
+
+  if @overlaps(sprite, beside(next, :down)) { return (next, none) }
+  if @first_contact(sprite, next, Offset { x: 0, y: @height - next.y }) is some(landing)
+      and @move(sprite, landing.at, Offset { x: -sign, y: 0 }, gait).at == at {
+    return (landing.at, none)
+  }
+
+  (next, :brink)
+}
+
+pub fn Grid.walk(
+  self,
+  sprite: Grid,
+  from: Point,
+  distance: Int,
+  gait: Gait,
+  options: WalkOptions,
+) -> Walked {
+  var at = from, left = distance.abs(), ending = Ending.done
+  if not @is_at_rest(sprite, from, gait) { ending = :falling }
+  while ending is :done and left >= 100 {
+    (to, obstacle) = @stepped(sprite, at, distance.sign(), gait)
+    if obstacle == :wall or obstacle == :brink and options.stop_at_brinks {
+      ending = obstacle else ending
+      break
+    }
+
+    if obstacle == :brink { ending = :falling }
+    (at, left) = (to, left - 100)
+  }
+
+  Walked { at, unspent: left * distance.sign(), ending }
 }
 
 // Points away from the weighted center of the ground within 5 pixels.
