@@ -5,8 +5,9 @@ part of terrain
 // A sideways distance in hundredths of a pixel, which is negative for left.
 pub type Hundredths = Int where -100 * (1 << 31) <= it <= 100 * (1 << 31)
 
-// With `stop_at_brinks`, a body won't walk off a drop that it couldn't climb back up.
-pub data WalkOptions { stop_at_brinks: Bool = false }
+// With `stop_at_brinks`, a body won't walk off a drop that it couldn't climb back up. With
+// `even_pace`, a step costs its length along the slope, so a body is no faster on a hill.
+pub data WalkOptions { stop_at_brinks: Bool = false, even_pace: Bool = false }
 
 // A walk is `done` when what's left won't pay for another step. Any ending but `falling` leaves the
 // body at rest.
@@ -16,6 +17,16 @@ pub type Ending = done | wall | brink | falling
 pub data Walked { at: Point, unspent: Hundredths, ending: Ending }
 
 const level_cost = 100
+
+// Returns the cost of a step that rises or drops by `height`. With even pace, that's 100 times the
+// square root of 1 + height * height, to the nearest whole number.
+inline fn WalkOptions.cost(self, height: Extent) -> Int {
+  if not @even_pace { return level_cost }
+
+  // From here up the 1 is lost in the rounding, and the square could overflow.
+  if height >= 100 { return 100 * height }
+  ((40_000 * (1 + height * height)).isqrt() + 1) / 2
+}
 
 // Takes a body along the ground a column at a time. It climbs as a move would, and steps down
 // wherever it could climb back. A body that isn't at rest takes no step, and is `falling`.
@@ -44,8 +55,10 @@ pub fn Terrain.walk(
       return Walked { at: next, unspent: unspent - side.x * level_cost, ending: :falling }
     }
 
+    cost = options.cost((row - at.y).abs())
+    if cost > unspent.abs() { break }
     at = Point { x: next.x, y: row }
-    unspent -= side.x * level_cost
+    unspent -= side.x * cost
   }
 
   Walked { at, unspent, ending: :done }

@@ -153,6 +153,10 @@ fn Grid.stepped(self, sprite: Grid, at: Point, sign: Int, gait: Gait) -> (Point,
   (next, :brink)
 }
 
+pub fn even_cost(height: Int) -> Int {
+  (100.0 * F64(1 + height * height).sqrt()).round().to_int() else panic("a cost fits in an Int")
+}
+
 pub fn Grid.walk(
   self,
   sprite: Grid,
@@ -170,8 +174,10 @@ pub fn Grid.walk(
       break
     }
 
+    cost = if options.even_pace { even_cost(to.y - at.y) } else { 100 }
+    if cost > left { break }
     if obstacle == :brink { ending = :falling }
-    (at, left) = (to, left - 100)
+    (at, left) = (to, left - cost)
   }
 
   Walked { at, unspent: left * distance.sign(), ending }

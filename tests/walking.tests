@@ -1,11 +1,13 @@
 import pixelmask { Buried, Ending, Gait, Mask, Offset, Point, Terrain, WalkOptions, Walked }
 import random
 
+import ./plain { even_cost }
 import ./scenes { any_diggings, any_figure, any_gait, any_landscape, any_place, any_sprite }
 
 const box = Mask.rectangle(4, 6)
 const gait = Gait { max_step: 4, max_grade: 100 }
 const careful = WalkOptions { stop_at_brinks: true }
+const even = WalkOptions { even_pace: true }
 const farthest = 214_748_364_800
 
 fn at(x: Int, y: Int) -> Point { Point { x, y } }
@@ -31,6 +33,29 @@ test "a walk follows a hill down and up, where a move leaves the ground" {
 test "a walk steps down a ledge that it could climb" {
   options = each(WalkOptions {}, careful)
   expect ledge(4).walk(box, at(10, 14), 2000, gait, options) == ends(:done, 30, 18, 0)
+}
+
+test "with even pace, a step on a hill costs more, and waits until it's paid for" {
+  terrain = hill(1, 50)
+  expect terrain.walk(box, at(10, 14), 3000, gait, even) == ends(:done, 33, 28, 126)
+  expect terrain.walk(box, at(33, 28), 140, gait, even) == ends(:done, 33, 28, 140)
+  expect terrain.walk(box, at(33, 28), 141, gait, even) == ends(:done, 34, 29, 0)
+  expect terrain.walk(box, at(33, 28), -2874, gait, even) == ends(:done, 10, 14, 0)
+  expect ledge(4).walk(box, at(10, 14), 2000, gait, even) == ends(:done, 26, 18, 88)
+}
+
+test "with even pace, a ledge of any height costs its length, both down and up" {
+  height = each(0, 1, 2, 3, 4, 7, 8, 9, 16, 98, 99, 100, 101, 5000)
+  terrain =
+    Terrain.new(Mask.of_pixels(8, 7 + height, (x, y) => y >= 6 + if x < 4 { 0 } else { height }))
+  (leaper, cost) = (Gait { max_step: 1 << 31, max_grade: 1 << 31 }, even_cost(height))
+  expect terrain.walk(box, at(3, 0), cost, leaper, even) == ends(:done, 4, height, 0)
+  expect terrain.walk(box, at(3, 0), cost - 1, leaper, even) == ends(:done, 3, 0, cost - 1)
+  expect terrain.walk(box, at(4, height), -cost, leaper, even) == ends(:done, 3, 0, 0)
+}
+
+test "with even pace, the step over a brink costs no more than a level one" {
+  expect ledge(5).walk(box, at(19, 14), 100, gait, even) == ends(:falling, 20, 14, 0)
 }
 
 test "a higher ledge is a brink from above, and a wall from below" {
