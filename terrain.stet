@@ -1,6 +1,6 @@
 // Ground that can be carved and filled. Everything beyond its edges is empty.
 
-part climbing, moving, proofs/sliding, shooting, sliding, surface, walking
+part climbing, moving, proofs/sliding, shooting, sliding, striding, surface, walking
 
 import ./board { Board, Row, last_column_for, last_row }
 import ./geometry { Area, Direction, Offset, Point, can_start_at, heading }

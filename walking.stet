@@ -40,45 +40,71 @@ pub fn Terrain.walk(
 ) -> Walked fails Buried {
   require can_start_at(from)
 
+  if sprite.has_stamp() {
+    @walk_on_boards(sprite, from, distance, gait, options)
+  } else {
+    @walk_by_steps(sprite, from, distance, gait, options)
+  }
+}
+
+// This works for any sprite and gait.
+fn Terrain.walk_by_steps(
+  self,
+  sprite: Mask,
+  from: Point,
+  distance: Hundredths,
+  gait: Gait,
+  options: WalkOptions,
+) -> Walked fails Buried {
   if @overlaps(sprite, from) { fail Buried {} }
-  if not @is_at_rest(sprite, from, gait) {
+  if not @overlaps(sprite, from.toward(:down)) or @slip(sprite, from, gait) is not none {
     return Walked { at: from, unspent: distance, ending: :falling }
   }
 
   side: Direction = if distance < 0 { :left } else { :right }
-  var at = from, unspent = distance
-  while unspent.abs() >= level_cost {
-    next = at.toward(side)
-    row = @next_row(sprite, at, side, gait) else {
-      if @overlaps(sprite, next) { return Walked { at, unspent, ending: :wall } }
-      if options.stop_at_brinks { return Walked { at, unspent, ending: :brink } }
-      return Walked { at: next, unspent: unspent - side.x * level_cost, ending: :falling }
-    }
-
-    cost = options.cost((row - at.y).abs())
-    if cost > unspent.abs() { break }
-    at = Point { x: next.x, y: row }
-    unspent -= side.x * cost
+  var walked = Walked { at: from, unspent: distance, ending: :done }
+  while walked.unspent.abs() >= level_cost {
+    if not walked.advance(@stride(sprite, walked.at, side, gait), side.x, options) { break }
   }
 
-  Walked { at, unspent, ending: :done }
+  walked
 }
 
-fn Terrain.is_at_rest(self, sprite: Mask, at: Point, gait: Gait) -> Bool {
-  @overlaps(sprite, at.toward(:down)) and @slip(sprite, at, gait) is none
-}
+// What the next column holds for a body that's at rest. If it can go on, this has how far it drops,
+// which is negative for a climb.
+type Stride = onward(Int) | wall | brink
 
-// Returns the row where a body stands after one step toward `side`, or none at a wall or a brink.
-fn Terrain.next_row(self, sprite: Mask, at: Point, side: Direction, gait: Gait) -> Int? {
+fn Terrain.stride(self, sprite: Mask, at: Point, side: Direction, gait: Gait) -> Stride {
   next = at.toward(side)
-  if @overlaps(sprite, next) { return @climb(sprite, at, side, gait)?.y }
-  if @overlaps(sprite, next.toward(:down)) { return at.y }
+  if @overlaps(sprite, next) {
+    top = @climb(sprite, at, side, gait) else return :wall
+    return :onward(top.y - at.y)
+  }
+
+  if @overlaps(sprite, next.toward(:down)) { return :onward(0) }
 
   // No body climbs back up more than `max_step`, so there's no need to look any farther down.
   var drop = Sweep.new(next.toward(:down), Offset { x: 0, y: gait.max_step })
-  if drop.until_blocked(self, sprite) is none { return none }
+  if drop.until_blocked(self, sprite) is none { return :brink }
 
   back: Direction = if side is :left { :right } else { :left }
-  if not @overlaps(sprite, drop.at.toward(back)) { return none }
-  if @climb(sprite, drop.at, back, gait) == at { drop.at.y } else { none }
+  if not @overlaps(sprite, drop.at.toward(back)) { return :brink }
+  if @climb(sprite, drop.at, back, gait) == at { :onward(drop.at.y - at.y) } else { :brink }
+}
+
+// Takes a stride if it's allowed and can be paid for, and says whether the walk goes on.
+inline fn Walked.advance(edit self, stride: Stride, sign: Sign, options: WalkOptions) -> Bool {
+  match stride {
+    :onward(drop) => {
+      cost = options.cost(drop.abs())
+      if cost > @unspent.abs() { return false }
+      (@at.x, @at.y, @unspent) = (@at.x + sign, @at.y + drop, @unspent - sign * cost)
+      return true
+    }
+    :wall => @ending = :wall
+    :brink if options.stop_at_brinks => @ending = :brink
+    :brink => (@at.x, @unspent, @ending) = (@at.x + sign, @unspent - sign * level_cost, :falling)
+  }
+
+  false
 }

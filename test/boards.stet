@@ -1,8 +1,8 @@
-// Compares the two ways of moving a body, on far more moves than the plain version has time for. A
-// small sprite moves on boards, and the same sprite with empty columns added moves a step at a
-// time.
+// Compares the two ways of moving a body, on far more moves and walks than the plain version has
+// time for. A small sprite moves on boards, and the same sprite with empty columns added moves a
+// step at a time.
 
-import pixelmask { Direction, Gait, Mask, Offset, Point, Terrain }
+import pixelmask { Direction, Gait, Mask, Offset, Point, Terrain, WalkOptions }
 import random { Rng }
 
 const size = 1000
@@ -45,7 +45,7 @@ fn dig(edit terrain: Terrain, edit rng: Rng) {
 }
 
 fn main() {
-  var rng = random.new(5), terrain = Terrain.new(Mask.empty(size, size)), contacts = 0
+  var rng = random.new(5), terrain = Terrain.new(Mask.empty(size, size)), contacts = 0, slopes = 0
   for _ in 0..bodies {
     dig(edit terrain, edit rng)
     sprite = any_sprite(edit rng)
@@ -67,6 +67,12 @@ fn main() {
       contacts += Int(moved.first_contact is not none)
 
       at = moved.at
+      distance = any_offset(edit rng, [500, 5000][rng.below(2)]).x
+      options = WalkOptions { stop_at_brinks: rng.chance(0.5), even_pace: rng.chance(0.5) }
+      walked = terrain.walk(sprite, at, distance, gait, options)
+      ensure(walked == terrain.walk(padded, at, distance, gait, options), "a walk", at)
+      slopes += Int(walked.at.y != at.y)
+
       for side in Direction.all {
         ensure(
           terrain.surface(sprite, at, side) == terrain.surface(padded, at, side),
@@ -79,4 +85,6 @@ fn main() {
 
   if contacts < bodies * moves_per_body / 3 { panic("too few of the moves met the ground") }
   Console.print("{bodies * moves_per_body} moves agreed, and {contacts} of them met the ground")
+  if slopes < bodies * moves_per_body / 20 { panic("too few of the walks went up or down") }
+  Console.print("As many walks agreed, and {slopes} of them went up or down")
 }
