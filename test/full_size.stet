@@ -1,8 +1,8 @@
 // Checks the rules at the size of a large game, where every level of the summary is in use. 5,000
 // bodies each have a room whose walls are one pixel thick, and are thrown around at any speed while
-// rubble is added and dug away.
+// rubble is added and dug away. Then a body walks a million pixels over hills, and back.
 
-import pixelmask { Gait, Mask, Offset, Point, Terrain }
+import pixelmask { Gait, Mask, Offset, Point, Terrain, WalkOptions, Walked }
 import random { Rng }
 
 const room_size = 150
@@ -34,9 +34,34 @@ fn is_clear(ground: Mask, sprite: Mask, at: Point) -> Bool {
 fn throw(edit body: Body, terrain: Terrain, edit rng: Rng, sprite: Mask) {
   offset = Offset { x: any_distance(edit rng), y: any_distance(edit rng) }
   body.at = terrain.move(sprite, body.at, offset, Gait { max_step: rng.below(9) }).at
+  ensure_in_room(body, terrain, sprite)
+
+  distance = 100 * any_distance(edit rng)
+  body.at = terrain.walk(sprite, body.at, distance, Gait { max_step: rng.below(9) }).at
+  ensure_in_room(body, terrain, sprite)
+}
+
+fn ensure_in_room(body: Body, terrain: Terrain, sprite: Mask) {
   ensure(is_clear(terrain.ground, sprite, body.at), "a body ends clear")
   ensure(0 < body.at.x - body.room.x < room_size, "a body stays between its walls")
   ensure(0 < body.at.y - body.room.y < room_size, "a body stays between its floor and ceiling")
+}
+
+// The longest walk goes over every hill to the terrain's far end.
+fn cross_the_hills(sprite: Mask) {
+  width = 1_000_000
+  terrain = Terrain.new(Mask.of_pixels(width, 32, (x, y) => y > (x % 60 - 30).abs()))
+  (gait, options) =
+    (Gait { max_step: 1 << 31 }, WalkOptions { stop_at_brinks: true, even_pace: true })
+  from = terrain.move(sprite, Point { x: 30, y: -sprite.height }, Offset { x: 0, y: 9 }, gait).at
+  walked = terrain.walk(sprite, from, 100 << 31, gait, options)
+  ensure(
+    walked.ending is :brink and walked.at.x == width - 1,
+    "a walk gets to the end of the ground",
+  )
+
+  back = terrain.walk(sprite, walked.at, walked.unspent - (100 << 31), gait, options)
+  ensure(back == Walked { at: from, unspent: 0, ending: :done }, "a walk can be walked back")
 }
 
 fn main() {
@@ -79,5 +104,7 @@ fn main() {
     ensure(solid == terrain.ground.solid_count(), "every changed pixel is counted")
   }
 
-  Console.print("{frames * bodies.size} moves kept the rules")
+  cross_the_hills(Mask.rectangle(4, 6))
+  cross_the_hills(Mask.rectangle(40, 60))
+  Console.print("{frames * bodies.size} moves and as many walks kept the rules")
 }
