@@ -1,0 +1,38 @@
+import system { FakeLog, FakeStdout }
+
+fn Hero.is_standing(self, terrain: Terrain) -> Bool {
+  terrain.surface(sprite, @at, :down) is not none
+}
+
+test "the hero walks, falls, lands, jumps the wall and lands again" {
+  var stdout = FakeStdout.new()
+  code = with Console = edit stdout, Log = FakeLog.new() { main() }
+  expect code == 0
+
+  printed = stdout.out.utf8_lossy()
+  var standing = printed.lines().map(line => line.starts_with("standing"))
+  standing.dedup()
+  expect standing == [true, false, true, false, true]
+  expect printed.lines().last() == "standing at 89, 44"
+}
+
+test "a hero that lands on a hill while running down it stays on the ground, and keeps its pace" {
+  (grade, speed_x) = (each(58, 100), each(50, 250, 300, 500))
+  terrain = Terrain.new(Mask.of_pixels(400, 420, (x, y) => y >= 20 + x * grade / 100))
+  var hero = Hero { at: Point { x: 0, y: each(0, 7, 13) } }
+  for frame in 0..60 {
+    hero.frame(terrain, speed_x, wants_to_jump: false)
+    expect frame < 15 or hero.is_standing(terrain)
+  }
+
+  expect hero.at.x == 60 * speed_x / 100
+}
+
+test "a hero that pushes against a wall doesn't shoot ahead once it's dug away" {
+  var terrain = Terrain.new(Mask.of_pixels(99, 30, (x, y) => y >= 20 or x == 10))
+  var hero = Hero { at: Point { x: 6, y: 14 } }
+  for _ in 0..20 { hero.frame(terrain, 250, wants_to_jump: false) }
+  _ = terrain.carve(Mask.rectangle(1, 20), Point { x: 10, y: 0 })
+  hero.frame(terrain, 250, wants_to_jump: false)
+  expect hero.at == Point { x: 8, y: 14 }
+}
