@@ -14,12 +14,23 @@ simd fn Terrain.walk_on_boards(
   gait: Gait,
   options: WalkOptions,
 ) -> Walked fails Buried {
-  require can_start_at(from), sprite.has_stamp()
-
   spec body = Walker { ground: @ground, sprite, gait }
+
+  require can_start_at(from), sprite.has_stamp()
+  claim fails == @ground.blocks(sprite, from.x, from.y)
+  claim if succeeds {
+    Hike.of(result) == body.walk(from.x, from.y, distance, options)
+  }
+
   sign = heading(distance)
   var walked = Walked { at: from, unspent: distance, ending: :done }
   loop {
+    invariant walked == Walked { at: from, unspent: distance, ending: :done }
+      or walked.is_under_way(body, sign) and not body.is_blocked(from.x, from.y)
+    invariant body.walk(walked.at.x, walked.at.y, walked.unspent, options)
+      == body.walk(from.x, from.y, distance, options)
+    decreases walked.unspent.abs()
+
     // A step up looks ahead and a step down looks back, so any spare columns are shared out.
     (start, steps) = (walked.at, walked.unspent.abs() / level_cost)
     last_column = min(last_column_for(sprite), steps + 2 * margin)
@@ -52,6 +63,21 @@ inline fn rests_on(
   gait: Gait,
   scene: ProofOnly<Scene>,
 ) -> Verdict {
+  spec corner = board.corner
+
+  proved require scene.has(board, gait),
+    0 < x < board.last_column,
+    y < last_row,
+    not scene.is_blocked(x, y)
+  claim result is :unknown or (result is :yes) == scene.body.is_at_rest(corner.x + x, corner.y + y)
+
+  proof {
+    walker.rest_is_not_slipping(scene.body, corner.x + x, corner.y + y)
+    column_shows(scene, x, y + 1)
+    slip_needs_way_down(scene, Slide { x, y, route: no_steps }, -1)
+    slip_needs_way_down(scene, Slide { x, y, route: no_steps }, 1)
+  }
+
   if (board.column(x) >> (y + 1)) & 1 == 0 { return :no }
   outward = way_to_slip(board.column(x - 1), board.column(x + 1), y, 1, gait)
   if outward == 0 { return :yes }
@@ -71,13 +97,31 @@ inline fn Walked.cross(
   options: WalkOptions,
   scene: ProofOnly<Scene>,
 ) -> Bool {
+  spec end = (old self).end(scene.body, options)
+
+  proved require scene.has(board, gait), @is_under_way(scene.body, sign), board.corner.is_in_range()
+  proved require 0 <= @at.y - board.corner.y <= last_row
+  claim if result {
+    Hike.of(self) == end
+  } else {
+    @is_under_way(scene.body, sign)
+      and @end(scene.body, options) == end
+      and (self == old self or @unspent.abs() < (old @unspent).abs())
+  }
+
   while @unspent.abs() >= level_cost {
+    invariant @is_under_way(scene.body, sign) and @end(scene.body, options) == end
+    invariant self == old self or @unspent.abs() < (old @unspent).abs()
+    invariant 0 <= @at.y - board.corner.y <= last_row
+    decreases @unspent.abs()
+
     (x, y) = (@at.x - board.corner.x, @at.y - board.corner.y)
     if not 0 < x < board.last_column { return false }
     stride = stride_on(board, x, y, sign, gait, scene) else return false
-    if not @advance(stride, sign, options) { break }
+    if not @advance(stride, sign, options, proof_only(scene.body)) { return true }
   }
 
+  proof walk_runs_out(scene.body, self, options)
   true
 }
 
@@ -90,6 +134,19 @@ inline fn stride_on(
   gait: Gait,
   scene: ProofOnly<Scene>,
 ) -> Stride? {
+  spec corner = board.corner
+
+  proved require scene.has(board, gait),
+    0 < x < board.last_column,
+    sign != 0,
+    not scene.is_blocked(x, y)
+  claim if result is some(stride) {
+    is_stride(scene.body, corner.x + x, corner.y + y, sign, stride)
+  }
+
+  claim if result is some(:onward(drop)) { 0 <= y + drop <= last_row }
+
+  proof column_shows(scene, x + sign, y)
   ahead = board.column(x + sign)
   if (ahead >> y) & 1 == 1 {
     (verdict, top) = climb_on(board, x, y, sign, gait, scene)
@@ -101,6 +158,12 @@ inline fn stride_on(
   }
 
   drop = room_below(ahead, y)
+  proof {
+    shaft_on_board(scene, x + sign, y, drop)
+    column_shows(scene, x, y + drop)
+    walker.drop_decides_step(scene.body, corner.x + x, corner.y + y, sign, corner.y + y + drop)
+  }
+
   if drop > gait.max_step { return :brink }
   if y + drop == last_row { return none }
   if drop == 0 { return :onward(0) }

@@ -1,6 +1,6 @@
 // Ground that can be carved and filled. Everything beyond its edges is empty.
 
-part climbing, moving, proofs/sliding, shooting, sliding, striding, surface, walking
+part climbing, moving, proofs/sliding, proofs/walking, shooting, sliding, striding, surface, walking
 
 import ./board { Board, Row, last_column_for, last_row }
 import ./geometry { Area, Direction, Offset, Point, can_start_at, heading }
@@ -14,7 +14,7 @@ import ./summary { Summary }
 import ./sweep { Sweep, swept_box }
 import ./track { Track, clear_parts_join, signed }
 import ./walker {
-  Outcome, Trip, Walker, detour_is_step, drops_lost_steps, fall_is_shaft, follows_clear_track,
+  Hike, Outcome, Trip, Walker, detour_is_step, drops_lost_steps, fall_is_shaft, follows_clear_track,
   stays_in_corner, stuck_step_is_lost, takes_next_step,
 }
 import ./walls { crosses_no_wall }

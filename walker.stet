@@ -1,12 +1,12 @@
 // What it means to move a body, one step at a time and with no shortcuts. Nothing here runs.
 // `move` is proved to give the same answers.
 
-part proofs/trip, proofs/walker
+part hike, proofs/hike, proofs/trip, proofs/walker
 
 import ./geometry { Area, Direction, Offset, Point }
 import ./mask { Mask }
 import ./route { Route, is_route, no_steps }
-import ./terrain { Gait, Moved }
+import ./terrain { Ending, Gait, Moved, WalkOptions, Walked }
 import ./track { Track, goes_sideways, passes, signed, step_count }
 
 pub spec data Walker { ground: Mask, sprite: Mask, gait: Gait }

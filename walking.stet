@@ -21,11 +21,19 @@ const level_cost = 100
 // Returns the cost of a step that rises or drops by `height`. With even pace, that's 100 times the
 // square root of 1 + height * height, to the nearest whole number.
 inline fn WalkOptions.cost(self, height: Extent) -> Int {
+  claim result == walker.step_cost(self, height)
+
   if not @even_pace { return level_cost }
 
   // From here up the 1 is lost in the rounding, and the square could overflow.
-  if height >= 100 { return 100 * height }
-  ((40_000 * (1 + height * height)).isqrt() + 1) / 2
+  cost = if height >= 100 {
+    100 * height
+  } else {
+    ((40_000 * (1 + height * height)).isqrt() + 1) / 2
+  }
+
+  proof walker.cost_is_nearest(self, height, cost)
+  cost
 }
 
 // Takes a body along the ground a column at a time. It climbs as a move would, and steps down
@@ -38,7 +46,13 @@ pub fn Terrain.walk(
   gait: Gait = Gait {},
   options: WalkOptions = WalkOptions {},
 ) -> Walked fails Buried {
+  spec body = Walker { ground: @ground, sprite, gait }
+
   require can_start_at(from)
+  claim fails == @overlaps(sprite, from)
+  claim if succeeds {
+    Hike.of(result) == body.walk(from.x, from.y, distance, options)
+  }
 
   if sprite.has_stamp() {
     @walk_on_boards(sprite, from, distance, gait, options)
@@ -56,6 +70,15 @@ fn Terrain.walk_by_steps(
   gait: Gait,
   options: WalkOptions,
 ) -> Walked fails Buried {
+  spec body = Walker { ground: @ground, sprite, gait }
+
+  proved require can_start_at(from)
+  claim fails == @ground.blocks(sprite, from.x, from.y)
+  claim if succeeds {
+    Hike.of(result) == body.walk(from.x, from.y, distance, options)
+  }
+
+  proof walker.rest_is_not_slipping(body, from.x, from.y)
   if @overlaps(sprite, from) { fail Buried {} }
   if not @overlaps(sprite, from.toward(:down)) or @slip(sprite, from, gait) is not none {
     return Walked { at: from, unspent: distance, ending: :falling }
@@ -64,9 +87,15 @@ fn Terrain.walk_by_steps(
   side: Direction = if distance < 0 { :left } else { :right }
   var walked = Walked { at: from, unspent: distance, ending: :done }
   while walked.unspent.abs() >= level_cost {
-    if not walked.advance(@stride(sprite, walked.at, side, gait), side.x, options) { break }
+    invariant walked.is_under_way(body, side.x)
+    invariant walked.end(body, options) == body.walk(from.x, from.y, distance, options)
+    decreases walked.unspent.abs()
+
+    stride = @stride(sprite, walked.at, side, gait)
+    if not walked.advance(stride, side.x, options, proof_only(body)) { return walked }
   }
 
+  proof walk_runs_out(body, walked, options)
   walked
 }
 
@@ -75,6 +104,13 @@ fn Terrain.walk_by_steps(
 type Stride = onward(Int) | wall | brink
 
 fn Terrain.stride(self, sprite: Mask, at: Point, side: Direction, gait: Gait) -> Stride {
+  spec body = Walker { ground: @ground, sprite, gait }
+
+  proved require side.is_sideways(),
+    not body.is_blocked(at.x, at.y),
+    body.is_blocked(at.x, at.y + 1)
+  claim is_stride(body, at.x, at.y, side.x, result)
+
   next = at.toward(side)
   if @overlaps(sprite, next) {
     top = @climb(sprite, at, side, gait) else return :wall
@@ -85,7 +121,14 @@ fn Terrain.stride(self, sprite: Mask, at: Point, side: Direction, gait: Gait) ->
 
   // No body climbs back up more than `max_step`, so there's no need to look any farther down.
   var drop = Sweep.new(next.toward(:down), Offset { x: 0, y: gait.max_step })
-  if drop.until_blocked(self, sprite) is none { return :brink }
+  spec way = drop.track(@ground, sprite)
+  landed = drop.until_blocked(self, sprite)
+  proof {
+    drop_is_shaft(body, way, drop.at.y - way.y)
+    walker.drop_decides_step(body, at.x, at.y, side.x, drop.at.y)
+  }
+
+  if landed is none { return :brink }
 
   back: Direction = if side is :left { :right } else { :left }
   if not @overlaps(sprite, drop.at.toward(back)) { return :brink }
@@ -93,7 +136,29 @@ fn Terrain.stride(self, sprite: Mask, at: Point, side: Direction, gait: Gait) ->
 }
 
 // Takes a stride if it's allowed and can be paid for, and says whether the walk goes on.
-inline fn Walked.advance(edit self, stride: Stride, sign: Sign, options: WalkOptions) -> Bool {
+inline fn Walked.advance(
+  edit self,
+  stride: Stride,
+  sign: Sign,
+  options: WalkOptions,
+  body: ProofOnly<Walker>,
+) -> Bool {
+  spec end = (old self).end(body, options)
+
+  proved require @is_under_way(body, sign),
+    @unspent.abs() >= level_cost,
+    is_stride(body, @at.x, @at.y, sign, stride)
+  claim if result {
+    @is_under_way(body, sign)
+      and @end(body, options) == end
+      and @unspent.abs() < (old @unspent).abs()
+  } else {
+    Hike.of(self) == end
+  }
+
+  claim if result { stride is :onward(drop) and @at.y == old @at.y + drop }
+
+  proof walker.step_ends_at_rest(body, @at.x, @at.y, sign)
   match stride {
     :onward(drop) => {
       cost = options.cost(drop.abs())
