@@ -1,6 +1,15 @@
 // Ground that can be carved and filled. Everything beyond its edges is empty.
 
-part climbing, moving, proofs/sliding, proofs/walking, shooting, sliding, striding, surface, walking
+part climbing
+part moving
+part patrol
+part proofs/sliding
+part proofs/walking
+part shooting
+part sliding
+part striding
+part surface
+part walking
 
 import ./board { Board, Row, last_column_for, last_row }
 import ./geometry { Area, Direction, Offset, Point, can_start_at, heading }

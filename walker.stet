@@ -1,7 +1,7 @@
 // What it means to move a body, one step at a time and with no shortcuts. Nothing here runs.
 // `move` is proved to give the same answers.
 
-part hike, proofs/hike, proofs/trip, proofs/walker
+part hike, proofs/hike, proofs/patrol, proofs/trip, proofs/walker
 
 import ./geometry { Area, Direction, Offset, Point }
 import ./mask { Mask }

@@ -54,6 +54,29 @@ pub fn Terrain.walk(
     Hike.of(result) == body.walk(from.x, from.y, distance, options)
   }
 
+  // A body that starts clear never ends in the ground, or gets through a wall one pixel thick.
+  claim if succeeds { not @overlaps(sprite, result.at) }
+  claim if succeeds {
+    crosses_no_wall(@ground, sprite, (from.x, from.y), (result.at.x, result.at.y))
+  }
+
+  // A guard that stops at brinks never walks into a fall.
+  claim if succeeds and options.stop_at_brinks and body.is_at_rest(from.x, from.y) {
+    result.ending is not :falling
+  }
+
+  // It spends no more than it was given, and ends where its next walk or move may start.
+  claim if succeeds {
+    min(distance, 0) <= result.unspent <= max(distance, 0) and can_start_at(result.at)
+  }
+
+  proof if not body.is_blocked(from.x, from.y) {
+    walls.walk_is_safe(body, from, distance, options)
+    if body.is_at_rest(from.x, from.y) {
+      walker.walk_ends_at_rest(body, from.x, from.y, distance, options)
+    }
+  }
+
   if sprite.has_stamp() {
     @walk_on_boards(sprite, from, distance, gait, options)
   } else {

@@ -5,9 +5,9 @@ part proofs/walls
 
 import ./geometry { Offset, Point }
 import ./mask { Mask }
-import ./terrain { Contact }
+import ./terrain { Contact, WalkOptions }
 import ./track { Track, goes_sideways, passes, signed, step_count }
-import ./walker { Outcome, Walker }
+import ./walker { Outcome, Walker, step_cost }
 
 // A room is any set of pixels. It's walled in if each pixel that's beside, above or below it is
 // ground. So its wall may be one pixel thick, and may be made of pixels that only touch at corners.

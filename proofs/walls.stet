@@ -152,3 +152,61 @@ internal proof fn move_is_safe(body: Walker, from: Point, offset: Offset) {
 
   rest_of_move_is_safe(body, (from.x, from.y), offset, 0, 0, Outcome { x: from.x, y: from.y })
 }
+
+proof fn landing_is_safe(body: Walker, from: (Int, Int), x: Int, y: Int) {
+  require is_safe(body.ground, body.sprite, from, (x, y))
+  decreases body.ground.height - y
+  claim if body.landing(x, y) is some(row) { is_safe(body.ground, body.sprite, from, (x, row)) }
+
+  clear_step_is_safe(body.ground, body.sprite, from, (x, y), (x, y + 1))
+  if y < body.ground.height and not body.is_blocked(x, y + 1) {
+    landing_is_safe(body, from, x, y + 1)
+  }
+}
+
+proof fn stride_is_safe(body: Walker, from: (Int, Int), x: Int, y: Int, sign: Int) {
+  require is_safe(body.ground, body.sprite, from, (x, y)), sign.abs() == 1
+  claim if body.next_row(x, y, sign) is some(row) {
+    is_safe(body.ground, body.sprite, from, (x + sign, row))
+  }
+
+  // A step down goes sideways and then drops, so it's never a diagonal one.
+  clear_step_is_safe(body.ground, body.sprite, from, (x, y), (x + sign, y))
+  ledge_is_safe(body, from, x, y, sign, y - body.gait.max_step)
+  if not body.is_blocked(x + sign, y) { landing_is_safe(body, from, x + sign, y) }
+}
+
+proof fn rest_of_walk_is_safe(
+  body: Walker,
+  from: (Int, Int),
+  x: Int,
+  y: Int,
+  unspent: Int,
+  options: WalkOptions,
+) {
+  spec end = body.walk_on(x, y, unspent, options)
+
+  require is_safe(body.ground, body.sprite, from, (x, y))
+  decreases unspent.abs()
+
+  claim is_safe(body.ground, body.sprite, from, (end.x, end.y))
+
+  sign = signed(1, unspent)
+  clear_step_is_safe(body.ground, body.sprite, from, (x, y), (x + sign, y))
+  stride_is_safe(body, from, x, y, sign)
+  row = body.next_row(x, y, sign) else return
+  cost = signed(step_cost(options, (row - y).abs()), unspent)
+  if cost.abs() <= unspent.abs() {
+    rest_of_walk_is_safe(body, from, x + sign, row, unspent - cost, options)
+  }
+}
+
+internal proof fn walk_is_safe(body: Walker, from: Point, distance: Int, options: WalkOptions) {
+  spec end = body.walk(from.x, from.y, distance, options)
+
+  require not body.is_blocked(from.x, from.y)
+
+  claim is_safe(body.ground, body.sprite, (from.x, from.y), (end.x, end.y))
+
+  rest_of_walk_is_safe(body, (from.x, from.y), from.x, from.y, distance, options)
+}
