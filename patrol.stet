@@ -23,6 +23,7 @@ pub proof fn walk_ends_at_rest(
     walker.walk_ends_at_rest(body, from.x, from.y, distance, options)
   }
 
+  // Being at rest is defined by one step down, which is all that this move takes.
   walker.short_move_is_step(body, walked.at, Offset { x: 0, y: 1 })
 }
 

@@ -73,7 +73,6 @@ inline fn rests_on(
 
   proof {
     walker.rest_is_not_slipping(scene.body, corner.x + x, corner.y + y)
-    column_shows(scene, x, y + 1)
     slip_needs_way_down(scene, Slide { x, y, route: no_steps }, -1)
     slip_needs_way_down(scene, Slide { x, y, route: no_steps }, 1)
   }
@@ -110,9 +109,6 @@ inline fn Walked.cross(
   }
 
   while @unspent.abs() >= level_cost {
-    invariant @is_under_way(scene.body, sign) and @end(scene.body, options) == end
-    invariant self == old self or @unspent.abs() < (old @unspent).abs()
-    invariant 0 <= @at.y - board.corner.y <= last_row
     decreases @unspent.abs()
 
     (x, y) = (@at.x - board.corner.x, @at.y - board.corner.y)
@@ -121,7 +117,6 @@ inline fn Walked.cross(
     if not @advance(stride, sign, options, proof_only(scene.body)) { return true }
   }
 
-  proof walk_runs_out(scene.body, self, options)
   true
 }
 
@@ -146,7 +141,6 @@ inline fn stride_on(
 
   claim if result is some(:onward(drop)) { 0 <= y + drop <= last_row }
 
-  proof column_shows(scene, x + sign, y)
   ahead = board.column(x + sign)
   if (ahead >> y) & 1 == 1 {
     (verdict, top) = climb_on(board, x, y, sign, gait, scene)
@@ -160,7 +154,6 @@ inline fn stride_on(
   drop = room_below(ahead, y)
   proof {
     shaft_on_board(scene, x + sign, y, drop)
-    column_shows(scene, x, y + drop)
     walker.drop_decides_step(scene.body, corner.x + x, corner.y + y, sign, corner.y + y + drop)
   }
 

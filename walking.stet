@@ -110,8 +110,9 @@ fn Terrain.walk_by_steps(
   side: Direction = if distance < 0 { :left } else { :right }
   var walked = Walked { at: from, unspent: distance, ending: :done }
   while walked.unspent.abs() >= level_cost {
+    // The body is still at rest, and the rest of the walk ends where the whole of it does.
     invariant walked.is_under_way(body, side.x)
-    invariant walked.end(body, options) == body.walk(from.x, from.y, distance, options)
+      and walked.end(body, options) == body.walk(from.x, from.y, distance, options)
     decreases walked.unspent.abs()
 
     stride = @stride(sprite, walked.at, side, gait)

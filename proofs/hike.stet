@@ -99,7 +99,6 @@ proof fn later_step_is_allowed(
 
   claim if body.ledge(x, y, sign, highest) is some(next) { body.ledge(x, y, sign, higher) == next }
 
-  prove higher <= highest
   higher_limit_finds_same_ledge(body, x, y, sign, highest, higher)
 }
 
@@ -125,8 +124,6 @@ proof fn climb_ends_at_rest(body: Walker, x: Int, y: Int, sign: Int, top: Int) {
   claim body.is_at_rest(x + sign, top)
 
   ledge_is_beside_shaft(body, x, y, sign, y - body.gait.max_step)
-  rest_is_not_slipping(body, x + sign, top)
-  prove not body.is_blocked(x, top) and body.is_blocked(x + sign, top + 1)
 
   // It could only slip back if the ledge was too steep, and then it has already seen that it can
   // climb on.
@@ -153,6 +150,5 @@ internal proof fn step_ends_at_rest(body: Walker, x: Int, y: Int, sign: Int) {
   }
 
   row = body.next_row(x, y, sign) else return
-  rest_is_not_slipping(body, x + sign, row)
   if body.is_blocked(x + sign, y) { climb_ends_at_rest(body, x, y, sign, row) }
 }

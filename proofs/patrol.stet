@@ -67,7 +67,6 @@ proof fn way_back_passes_start(
   step_ends_at_rest(body, x, y, sign)
   step_can_be_undone(body, x, y, sign, row)
   way_back_passes_start(body, x + sign, row, unspent - cost, more - cost, options)
-  prove body.walk_on(x + sign, row, more - cost, options) == body.walk_on(x, y, more, options)
 }
 
 internal proof fn walk_can_be_undone(
@@ -125,9 +124,4 @@ internal proof fn short_move_is_step(body: Walker, from: Point, offset: Offset) 
     } else {
       body.step_vertically(now, offset.y)
     }
-
-  takes_next_step(body, offset, 0, 0, now)
-  takes_next_step(body, offset, 1, 0, body.step_sideways(now, offset.x))
-  takes_next_step(body, offset, 0, 1, body.step_vertically(now, offset.y))
-  prove goes_sideways(offset, 0, 0) == (offset.y == 0)
 }

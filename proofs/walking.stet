@@ -39,7 +39,6 @@ proof fn shaft_on_board(scene: Scene, x: BitIndex, y: Row, drop: Int) {
   claim scene.body.is_shaft(corner.x + x, corner.y + y, corner.y + y + drop)
   claim y + drop == last_row or scene.is_blocked(x, y + drop + 1)
 
-  column_shows(scene, x, y + drop + 1)
   prove every row in corner.y + y..corner.y + y + drop + 1 {
     not scene.body.is_blocked(corner.x + x, row)
   } by {

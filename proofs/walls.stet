@@ -158,7 +158,6 @@ proof fn landing_is_safe(body: Walker, from: (Int, Int), x: Int, y: Int) {
   decreases body.ground.height - y
   claim if body.landing(x, y) is some(row) { is_safe(body.ground, body.sprite, from, (x, row)) }
 
-  clear_step_is_safe(body.ground, body.sprite, from, (x, y), (x, y + 1))
   if y < body.ground.height and not body.is_blocked(x, y + 1) {
     landing_is_safe(body, from, x, y + 1)
   }
@@ -192,7 +191,6 @@ proof fn rest_of_walk_is_safe(
   claim is_safe(body.ground, body.sprite, from, (end.x, end.y))
 
   sign = signed(1, unspent)
-  clear_step_is_safe(body.ground, body.sprite, from, (x, y), (x + sign, y))
   stride_is_safe(body, from, x, y, sign)
   row = body.next_row(x, y, sign) else return
   cost = signed(step_cost(options, (row - y).abs()), unspent)
