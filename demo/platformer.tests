@@ -36,3 +36,14 @@ test "a hero that pushes against a wall doesn't shoot ahead once it's dug away" 
   hero.frame(terrain, 250, wants_to_jump: false)
   expect hero.at == Point { x: 8, y: 14 }
 }
+
+test "a hero that jumps into a ceiling comes straight back down" {
+  terrain = Terrain.new(Mask.of_pixels(20, 30, (_, y) => y >= 20 or y == 11))
+  var hero = Hero { at: Point { x: 6, y: 14 } }
+  heights = List.filled_by(5, frame => {
+    hero.frame(terrain, 0, wants_to_jump: frame == 0)
+    hero.at.y
+  })
+
+  expect heights == [14, 12, 13, 14, 14]
+}
