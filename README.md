@@ -1,7 +1,8 @@
 # pixelmask
 
 Moves one-bit sprites through terrain that can be dug, exact to the pixel. It finds a body's first
-contact, steps it up ledges, slides it along walls, and estimates which way the ground faces.
+contact, steps it up ledges, slides it along walls, walks it up and down hills, and estimates which
+way the ground faces.
 
 Add it to your program with `stet add PATH_TO_THIS_FOLDER games/pixelmask`.
 
@@ -47,14 +48,16 @@ pixels at once, for drawing), `solid_count` or `picture`. `a.overlaps(b, at)` te
 | `overlaps(sprite, at)` | Says whether the sprite would be in the ground. |
 | `first_contact(sprite, from, offset)` | Follows a straight line. Returns the last clear place and the side that was blocked, or none. |
 | `move(sprite, from, offset, gait)` | Slides, climbs and slips. Returns where the body ends, its first contact, and which axes were blocked. |
+| `walk(sprite, from, distance, gait, options)` | Follows the ground, uphill and down. Returns where the body ends, the distance `unspent`, and an `ending`. |
 | `surface(sprite, at, side)` | Returns the pixel that the body touches on that side and the normal there, or none. With `:down`, it says whether a body is standing. |
 | `normal_at(point)` | Estimates the normal from the ground within 5 pixels. |
 
-`first_contact`, `move` and `surface` fail with `Buried` if the body is already in the ground. They
-only read the terrain, and bodies don't block each other.
+`first_contact`, `move`, `walk` and `surface` fail with `Buried` if the body is already in the ground.
+They only read the terrain, and bodies don't block each other.
 
-Places are whole pixels, so keep any fraction of a move for the next frame. A move goes at most 2^31
-pixels along each axis, and starts within 2^62 of the origin. Anything more panics.
+Places are whole pixels, so keep any fraction of a move for the next frame. A walk returns its own. A
+move or a walk goes at most 2^31 pixels along each axis, and starts within 2^62 of the origin.
+Anything more panics.
 
 ## How a body moves
 
@@ -73,6 +76,57 @@ A move is cut into steps of one pixel, none of them diagonal. If a step is block
   side of it, and the ground on the other drops more steeply than `max_grade`.
 - **Otherwise it slides.** That step is left out, and the rest are still taken.
 
+## How a body walks
+
+A walk's distance is sideways, in hundredths of a pixel, and negative for left. A body is *at rest* if
+a move of one pixel straight down would leave it where it is. One that isn't takes no step, and is
+`:falling`. Otherwise it goes a column at a time, while at least 100 is left:
+
+- **If the step is blocked, it climbs** as a move of one pixel would. If it can't, the walk ends at a
+  `:wall`.
+- **If the step has ground right under it,** the body takes it.
+- **It steps down** to where it would land, if a level move of one pixel back from there would return
+  it to where it is now. So it follows whatever it could climb.
+- **Anything else is a brink.** With `WalkOptions { stop_at_brinks: true }`, the walk ends there, at a
+  `:brink`. Otherwise the body takes the step without dropping, and ends `:falling`.
+
+A step that's taken costs 100. With `WalkOptions { even_pace: true }`, one that rises or drops by h
+pixels costs 100 times the square root of 1 + h × h, to the nearest whole number: 141, 224, 316, 412
+and so on. When what's left won't pay for another step, the walk is `:done`. Add `unspent` to the next
+frame's distance, and carry on with a move if the body is falling.
+
+This frame walks, falls, lands and jumps. It's from demo/platformer.stet.
+
+```stet
+const sprite = Mask.rectangle(4, 6)
+const gait = Gait { max_step: 4 }
+
+// `carry` is in hundredths of a pixel, and `speed_y` is in pixels a frame.
+data Hero { at: Point, carry: Int = 0, speed_y: Int = 0 }
+
+// `speed_x` is in hundredths of a pixel a frame.
+fn Hero.frame(edit self, terrain: Terrain, speed_x: Int, wants_to_jump: Bool) {
+  @carry += speed_x
+
+  // Walk, unless the hero is on the way up. In the air, a walk just says that it's falling.
+  if @speed_y >= 0 {
+    walked = terrain.walk(sprite, @at, @carry, gait)
+    (@at, @carry) = (walked.at, walked.unspent)
+    if walked.ending is :wall | :brink { @carry = 0 }  // Or it would pile up.
+    if walked.ending is not :falling {
+      @speed_y = if wants_to_jump { -6 } else { 0 }  // It's on the ground, so it may jump.
+      return
+    }
+  }
+
+  // Fly. A fall keeps its speed until a walk finds it at rest, or it would bounce down hills.
+  @speed_y += 1
+  moved = terrain.move(sprite, @at, Offset { x: @carry / 100, y: @speed_y }, gait)
+  (@at, @carry) = (moved.at, @carry % 100)
+  if moved.blocked_y and @speed_y < 0 { @speed_y = 0 }  // It hit a ceiling.
+}
+```
+
 ## Speed
 
 An overlap test takes 32 pixels of a row to a word, and 16 rows at a time in vectors. Summaries at
@@ -81,9 +135,10 @@ that it passes, and not on its speed. But on a slope that's too steep, each step
 has risen by `max_step`. So if you set that to hundreds, raise `max_grade` too.
 
 Sprites of up to 24 by 48 pixels are quickest. One pass finds every place nearby where such a sprite
-would be in the ground, and after that a step only has to read a bit. This is used for a `move` of up
-to 31 pixels along each axis, and a `first_contact` of up to 4,096. Anything larger gets the same
-answers a step at a time. Make each sprite once and keep it, since making it does part of this work.
+would be in the ground, and after that a step only has to read a bit. This is used for a `walk`, a
+`move` of up to 31 pixels along each axis, and a `first_contact` of up to 4,096. Anything larger gets
+the same answers a step at a time. Make each sprite once and keep it, since making it does part of
+this work.
 
 bench/digging.stet plays a game in a terrain of 8,192 by 4,096 pixels. On one core of a busy server's
 Xeon, a frame takes about 7.5 ms, or a third less when the machine is quiet, and the whole program
@@ -97,6 +152,21 @@ needs 6 MB. The times include the game's own work.
 | 2,000 shots find their `first_contact` within 2,000 pixels, and its `surface` | 400 ns |
 | 400 brushes of up to 64 pixels `carve` or `fill` | 380 ns |
 
+bench/walking.stet times a walk of 1 to 4 pixels with a `max_step` of 4, and from the same places, a
+`move` and the `surface` under it. These are from the same Xeon when it's quiet. Even pace adds up to
+30 ns.
+
+| `walk`, and `move` with `surface` | Box, 4 by 6 | Disc, 16 | Box, 24 by 40 | Box, 40 by 60 |
+|-|-:|-:|-:|-:|
+| Level ground | 45 and 140 ns | 55 and 150 ns | 85 and 170 ns | 150 and 500 ns |
+| 30 degrees | 75 and 130 ns | 85 and 155 ns | 115 and 165 ns | 335 and 380 ns |
+| 45 degrees | 75 and 125 ns | 85 and 155 ns | 115 and 160 ns | 455 and 410 ns |
+| Craters and rubble | 75 and 135 ns | 85 and 155 ns | 100 and 170 ns | 230 and 400 ns |
+
+A walk's time grows with the columns that it crosses. A step down checks the climb back, so it costs
+about as much as that climb, and a brink is searched as far down as `max_step`. With steps of 8 pixels
+in every column, a walk takes 1 to 3 times as long as the move and its `surface`.
+
 bench/main.stet is a smaller game, and bench/unusual.stet times tiny, huge and very fast things. To
 run one, use `stet build bench/digging.stet -o tmp/bench`, and then `tmp/bench`.
 
@@ -104,16 +174,24 @@ run one, use `stet build bench/digging.stet -o tmp/bench`, and then `tmp/bench`.
 
 **Proved,** for every terrain, sprite, gait and speed, on both the quick way and the general one:
 
-- **A body that starts clear ends clear.** `move`, `first_contact` and `surface` fail with `Buried`
-  exactly when it doesn't start clear.
-- **No speed takes a body through a wall.** If ground encloses a room, no `move` or `first_contact`
-  takes any pixel of a sprite into it or out of it. The wall may be one pixel thick, and its pixels
-  may only touch at their corners (walls.stet). The next two rules cover walls with open ends.
+- **A body that starts clear ends clear.** `move`, `walk`, `first_contact` and `surface` fail with
+  `Buried` exactly when it doesn't start clear.
+- **No speed takes a body through a wall.** If ground encloses a room, no `move`, `walk` or
+  `first_contact` takes any pixel of a sprite into it or out of it. The wall may be one pixel thick,
+  and its pixels may only touch at their corners (walls.stet). The next three rules cover walls with
+  open ends.
 - **`first_contact` finds the first blocked step** of the straight line, and returns none only if
   every place on that line is clear (track.stet). The same goes for a move's `first_contact`.
 - **`move` gives the answer of taking one step at a time,** by the rules in "How a body moves"
   (walker.stet). So it goes the whole way unless it meets ground, and climbs at most `max_step` for
   each step sideways.
+- **`walk` gives the answer of the rules in "How a body walks",** with the exact cost of every step
+  (hike.stet). So a body that starts at rest and stops at brinks never ends falling.
+- **A walk leaves a body at rest just when it doesn't end falling.** Then, on the same ground and with
+  the same gait and options, walking back by the distance spent returns it to where it began
+  (patrol.stet).
+- **A walk can be split in two** in the same direction. If what's left is carried over, the place, the
+  distance unspent and the ending are all the same (patrol.stet).
 - **`carve` and `fill` change just the pixels under the brush,** leave those empty or solid, and
   return exactly how many changed.
 - **`overlaps`, `is_solid` and `solid_count` are exact,** and `surface` finds ground exactly when a
@@ -132,20 +210,21 @@ and that a shot skips only clear places. The lemmas are in proofs/.
 - Which pixel `surface` picks, and every normal. A normal faces the body. On a straight surface it's
   within 10 degrees of the true one, or 21 for a wall one pixel thick. It's of the ground around one
   pixel, so a body that stands level across a pit gets the slope of the pit's edge.
-- The fastest moves end soon. The proof only says that they end.
+- The fastest moves and the longest walks end soon. The proof only says that they end.
 - The rules for climbing add up to what a gait promises. A body walks up a straight slope just when
   it's within `max_grade`, and a box never gets up a ledge that's higher than `max_step`.
-- Overlaps, edits, contacts, moves, surfaces and normals agree with tests/plain.tests, a slow version
-  that looks at one pixel at a time, on random terrain. It's written apart from the proofs' own
-  definitions, so it checks those too.
+- The frame above lands and stays on the ground while it runs down a hill.
+- Overlaps, edits, contacts, moves, walks, surfaces and normals agree with tests/plain.tests, a slow
+  version that looks at one pixel at a time, on random terrain. It's written apart from the proofs'
+  own definitions, so it checks those too.
 
 test/full_size.stet checks the rules on clear bodies, walls and counts on 5,000 bodies, in a terrain of
-112 million pixels. test/boards.stet compares the quick way with the general one, on 200,000 moves and
-as many shots.
+112 million pixels, and walks a million pixels there and back. test/boards.stet compares the quick way
+with the general one, on 200,000 moves and as many walks and shots.
 
-**Checked as it runs:** a call panics if a move starts more than 2^62 from the origin or goes more
-than 2^31 along an axis, if a mask's size or a gait is outside its type's range, or if `Point.toward`
-would leave the range of an Int.
+**Checked as it runs:** a call panics if a move or a walk starts more than 2^62 from the origin or
+goes more than 2^31 pixels along an axis, if a mask's size or a gait is outside its type's range, or if
+`Point.toward` would leave the range of an Int.
 
 `stet add` still reports some unproved guards and loops, and says that the claims may rule them out.
 `stet prove` fails unless they do, because of the `must` lines in pixelmask.stet and a
