@@ -1,15 +1,24 @@
 # Notes
 
 ## Open questions
-None.
+1. **May a push-out go through a wall?** The ticket asks for the shortest push, and that can end on the
+   far side of a thin wall or floor. Rule 2 forbids it, so such a push is passed over for the next
+   shortest, or for none. A wall here is any ground that a pixel of the body would enter from open air,
+   apart from the ground that the body is already in. That can be as little as a speck, or the roof of
+   a bubble in deep rock.
+2. **Should a body that's buried on all sides be pushed through a thin floor that the sand lies on?** It
+   can be today. The terrain doesn't record which pixels came first, so the two are one mass of ground.
+   A game that can't have that should keep the reach below the body's width and height.
 
 ## What must always hold
 1. A body that starts clear never ends a move or a walk overlapping solid ground.
-2. No speed takes a body through a wall one pixel thick, even a diagonal one.
+2. No speed takes a body through a wall one pixel thick, even a diagonal one. Nor does a push-out,
+   which only takes a body out of the ground that it's buried in.
 3. Carving and filling report exactly how many pixels changed, and change no others.
 4. Only real ground blocks a body, and ground blocks it from the moment that it's added. A walk also
    ends at a brink, which is where the real ground drops away.
-5. A body never rises more than `max_step` in one step, so a box never gets up a higher ledge.
+5. A body never rises more than `max_step` in one step, so a box never gets up a higher ledge. A
+   push-out has no gait, and only its reach limits it.
 6. No speed makes a move or a walk hang the frame, though a huge `max_step` can.
 7. A body walks up a straight slope just when it's within `max_grade`, if its ledges are within
    `max_step`.
@@ -17,6 +26,8 @@ None.
    distance spent, with the same gait and options, returns it to exactly where it began.
 9. Splitting a walk into two in the same direction, and carrying over what's left, gives the same
    result.
+10. A body that's pushed out ends clear of the ground, and no farther away than the reach.
+11. A push-out doesn't move a body that's already clear.
 
 ## Other rules
 - A step that meets a corner exactly goes sideways first.
