@@ -26,6 +26,7 @@ pub type Moved = terrain.Moved
 pub type Normal = normal.Normal
 pub type Offset = geometry.Offset
 pub type Point = geometry.Point
+pub type Reach = terrain.Reach
 pub type Surface = terrain.Surface
 pub type Terrain = terrain.Terrain
 pub type WalkOptions = terrain.WalkOptions

@@ -5,6 +5,7 @@ part moving
 part patrol
 part proofs/sliding
 part proofs/walking
+part pushing
 part shooting
 part sliding
 part striding
