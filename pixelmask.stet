@@ -9,6 +9,7 @@ must be proved
 import ./geometry
 import ./mask
 import ./normal
+import ./survey
 import ./terrain
 
 pub type BadPicture = mask.BadPicture
@@ -26,7 +27,7 @@ pub type Moved = terrain.Moved
 pub type Normal = normal.Normal
 pub type Offset = geometry.Offset
 pub type Point = geometry.Point
-pub type Reach = terrain.Reach
+pub type Reach = survey.Reach
 pub type Surface = terrain.Surface
 pub type Terrain = terrain.Terrain
 pub type WalkOptions = terrain.WalkOptions

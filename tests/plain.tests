@@ -183,6 +183,61 @@ pub fn Grid.walk(
   Walked { at, unspent: left * distance.sign(), ending }
 }
 
+// Lists every place within reach, with the one that a push-out likes best first.
+pub fn places_near(from: Point, reach: Int) -> List<Point> {
+  var places = List<Point>()
+  for x in from.x - reach..=from.x + reach {
+    for y in from.y - reach..=from.y + reach {
+      if distance(from, Point { x, y }) <= reach { places.push(Point { x, y }) }
+    }
+  }
+
+  places.sorted_by(place => (distance(from, place), place.y, place.x))
+}
+
+fn distance(a: Point, b: Point) -> Int { (a.x - b.x).abs() + (a.y - b.y).abs() }
+
+// Follows every shortest way of one pixel of a body at `from`, and says whether any gets to `goal`.
+fn Grid.has_way(self, sprite: Grid, from: Point, pixel: Point, goal: Point) -> Bool {
+  var ends = Set.of([(pixel, not @is_solid(pixel.x, pixel.y))])
+  for _ in 0..distance(pixel, goal) {
+    var next_ends = Set<(Point, Bool)>()
+    for (at, has_been_out) in ends {
+      for side in Direction.all {
+        next = beside(at, side)
+        if distance(next, goal) > distance(at, goal) { continue }
+        is_out = not @is_solid(next.x, next.y)
+        if is_out or not has_been_out or sprite.is_solid(next.x - from.x, next.y - from.y) {
+          next_ends.add((next, has_been_out or is_out))
+        }
+      }
+    }
+
+    ends = next_ends
+  }
+
+  not ends.is_empty()
+}
+
+fn Grid.can_push(self, sprite: Grid, from: Point, to: Point) -> Bool {
+  for y in 0..sprite.height {
+    for x in 0..sprite.width {
+      (pixel, goal) = (Point { x: from.x + x, y: from.y + y }, Point { x: to.x + x, y: to.y + y })
+      if sprite.is_solid(x, y) and not @has_way(sprite, from, pixel, goal) { return false }
+    }
+  }
+
+  true
+}
+
+pub fn Grid.push_out(self, sprite: Grid, from: Point, reach: Int) -> Point? {
+  for to in places_near(from, reach) {
+    if not @overlaps(sprite, to) and @can_push(sprite, from, to) { return to }
+  }
+
+  none
+}
+
 // Points away from the weighted center of the ground within 5 pixels.
 pub fn Grid.normal_at(self, at: Point) -> Normal? {
   weights = [16, 15, 12, 8, 4, 1]

@@ -1,4 +1,8 @@
 import pixelmask { Buried, Mask, Offset, Point, Terrain, Walked }
+import random
+
+import ./plain { Grid, places_near }
+import ./scenes { any_diggings, any_figure, any_landscape, any_noise, any_place, any_sprite }
 
 const box = Mask.rectangle(4, 6)
 const start = Point { x: 10, y: 14 }
@@ -77,4 +81,100 @@ test "the longest push is 64 pixels, in any direction" {
 test "a body is clear in the farthest place that it may start" {
   from = at(each(-(1 << 62), 10, 1 << 62), each(-(1 << 62), 1 << 62))
   expect ground((_, _) => true).push_out(box, from, 64) == from
+}
+
+test "a body between a brick and a thin wall goes over the brick, and not through the wall" {
+  terrain = floor_and((x, y) => x == 9 or x >= 11 and y >= 10)
+  expect not terrain.overlaps(box, at(5, 14))
+  expect terrain.push_out(box, start, 9) is none
+  expect terrain.push_out(box, start, each(10, 64)) == at(10, 4)
+}
+
+test "a body isn't pushed through a fence, or a wall with a crack in it" {
+  gap = each(14..20)
+  terrain = floor_and((x, y) => x == 9 and y >= 14 and y != gap or x >= 11)
+  expect not terrain.overlaps(box, at(5, 14))
+  expect terrain.push_out(box, start, 7) is none
+}
+
+test "a body isn't pushed through a diagonal wall" {
+  terrain = ground((x, y) => x + y == 23 or x + y >= 30)
+  expect not terrain.overlaps(box, at(10, 4))
+  expect terrain.push_out(box, start, 22) is none
+  expect terrain.push_out(box, start, 64) == at(-3, 24)  // That's along the wall, and past its end.
+}
+
+test "sand under a low ceiling doesn't push a body through the ceiling or the floor" {
+  depth = each(1..6)
+  terrain = ground((_, y) => y == 13 or 20 - depth <= y <= 20)
+  expect terrain.push_out(box, at(48, 14), 51) is none
+  expect terrain.push_out(box, at(48, 14), 52) == at(-4, 14)
+}
+
+test "a body that's wholly buried comes out of its heap, but not through a wall beyond it" {
+  terrain = floor_and((x, y) => x == 7 or x >= 9 and y >= 5)
+  expect not terrain.overlaps(box, at(3, 14))
+  expect terrain.push_out(box, start, 64) == at(10, -1)
+}
+
+test "a wall that's built through a body lets it out on the nearer side" {
+  expect floor_and((x, _) => x == 11).push_out(box, start, 8) == at(12, 14)
+  expect floor_and((x, _) => x == 12).push_out(box, start, 8) == at(8, 14)
+}
+
+test "a wall stops a large body if it's in the way of just one corner" {
+  (giant, row) = (Mask.rectangle(40, 20), each(40, 59))
+  terrain = ground((x, y) => x == 70 and y == row or x == 30 or y < 40 or y >= 60)
+  expect terrain.push_out(giant, at(30, 40), 39) is none
+  expect terrain.push_out(giant, at(30, 40), 64) == at(-10, 40)
+}
+
+test "a body with a pixel in the open stays in its room, whatever is thrown in" (seed: u32) {
+  var rng = random.new(seed)
+  (radius, is_diamond) = (10 + rng.below(4), rng.chance(0.5))
+  var terrain = ground((x, y) => rings_out(x, y, is_diamond) == radius)
+  for _ in 0..12 {
+    _ = terrain.fill(Mask.disc(1 + rng.below(12)), at(35 + rng.below(22), 35 + rng.below(22)))
+    from = at(46 + rng.below(5), 46 + rng.below(4))
+    var copied = copy terrain
+    if copied.carve(box, from) == 4 * 6 { continue }
+    to = terrain.push_out(box, from, 64) else continue
+    expect not terrain.overlaps(box, to)
+    expect rings_out(to.x, to.y, is_diamond) < radius
+  }
+}
+
+fn rings_out(x: Int, y: Int, is_diamond: Bool) -> Int {
+  (across, down) = ((x - 50).abs(), (y - 50).abs())
+  if is_diamond { across + down } else { max(across, down) }
+}
+
+test "push-outs agree with the plain version" (seed: u32) {
+  var rng = random.new(seed)
+  plain = match rng.below(3) {
+    0 => any_diggings(edit rng)
+    1 => any_landscape(edit rng)
+    else => any_noise(edit rng, 70, 40)
+  }
+
+  terrain = Terrain.new(plain.mask())
+  for _ in 0..8 {
+    sprite = if rng.chance(0.2) { any_figure(edit rng) } else { any_sprite(edit rng) }
+    (from, reach) = (any_place(edit rng, plain, sprite), rng.below(13))
+    expect terrain.push_out(sprite.mask(), from, reach) == plain.push_out(sprite, from, reach)
+  }
+}
+
+test "a box takes the nearest clear place if that shares a pixel with its own" (seed: u32) {
+  var rng = random.new(seed)
+  plain = if rng.chance(0.5) { any_landscape(edit rng) } else { any_noise(edit rng, 70, 40) }
+  terrain = Terrain.new(plain.mask())
+  for _ in 0..20 {
+    sprite = Grid.of_pixels(1 + rng.below(8), 1 + rng.below(10), (_, _) => true)
+    from = any_place(edit rng, plain, sprite)
+    nearest = places_near(from, 8).first_where(to => not plain.overlaps(sprite, to)) else continue
+    if (nearest.x - from.x).abs() < sprite.width and (nearest.y - from.y).abs() < sprite.height {
+      expect terrain.push_out(sprite.mask(), from, 8) == nearest
+    }
+  }
 }
