@@ -5,7 +5,7 @@
    far side of a thin wall or floor. Rule 2 forbids it, so such a push is passed over for the next
    shortest, or for none. A wall here is any ground that a pixel of the body would enter from open air,
    apart from the ground that the body is already in. That can be as little as a speck, or the roof of
-   a bubble in deep rock.
+   a bubble in deep rock. But a body in one piece is always free to end touching where it was.
 2. **Should a body that's buried on all sides be pushed through a thin floor that the sand lies on?** It
    can be today. The terrain doesn't record which pixels came first, so the two are one mass of ground.
    A game that can't have that should keep the reach below the body's width and height.

@@ -16,6 +16,7 @@ import ./board { Board, Row, last_column_for, last_row }
 import ./geometry { Area, Direction, Offset, Point, can_start_at, heading }
 import ./mask { BitIndex, Extent, Mask, add_shared, band_rows, is_all_zero, solid_rows }
 import ./normal { Lean, Normal, radius }
+import ./piece { is_one_piece }
 import ./ray { Progress, Ray, Sign, fits_ray, max_ray }
 import ./route { Route, fits_route, no_steps, route_of }
 import ./skipping { skip }

@@ -219,12 +219,42 @@ fn Grid.has_way(self, sprite: Grid, from: Point, pixel: Point, goal: Point) -> B
   not ends.is_empty()
 }
 
-fn Grid.can_push(self, sprite: Grid, from: Point, to: Point) -> Bool {
-  for y in 0..sprite.height {
-    for x in 0..sprite.width {
-      (pixel, goal) = (Point { x: from.x + x, y: from.y + y }, Point { x: to.x + x, y: to.y + y })
-      if sprite.is_solid(x, y) and not @has_way(sprite, from, pixel, goal) { return false }
+fn Grid.pixels_at(self, at: Point) -> List<Point> {
+  var pixels = List<Point>()
+  for y in 0..@height {
+    for x in 0..@width {
+      if @is_solid(x, y) { pixels.push(Point { x: at.x + x, y: at.y + y }) }
     }
+  }
+
+  pixels
+}
+
+fn is_one_piece(pixels: [Point]) -> Bool {
+  var piece = copy pixels.first_items(1), joined = Set.of(piece), next = 0
+  all = Set.of(pixels)
+  while piece.get(next) is some(pixel) {
+    for other in Direction.all.map(side => beside(pixel, side)) {
+      if all.has(other) and joined.add(other) { piece.push(other) }
+    }
+
+    next += 1
+  }
+
+  piece.size == pixels.size
+}
+
+fn Grid.can_push(self, sprite: Grid, from: Point, to: Point) -> Bool {
+  (before, after) = (sprite.pixels_at(from), sprite.pixels_at(to))
+  touches = after.any(pixel => {
+    Direction.all
+      .map(side => beside(pixel, side))
+      .any(next => sprite.is_solid(next.x - from.x, next.y - from.y))
+  })
+
+  if touches and is_one_piece(before) { return true }
+  for i, pixel in before {
+    if not @has_way(sprite, from, pixel, after[i]) { return false }
   }
 
   true

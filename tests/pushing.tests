@@ -124,9 +124,22 @@ test "a wall that's built through a body lets it out on the nearer side" {
 
 test "a wall stops a large body if it's in the way of just one corner" {
   (giant, row) = (Mask.rectangle(40, 20), each(40, 59))
-  terrain = ground((x, y) => x == 70 and y == row or x == 30 or y < 40 or y >= 60)
-  expect terrain.push_out(giant, at(30, 40), 39) is none
-  expect terrain.push_out(giant, at(30, 40), 64) == at(-10, 40)
+  terrain = ground((x, y) => x == 71 and y == row or 25 <= x <= 69 or y < 40 or y >= 60)
+  expect not terrain.overlaps(giant, at(72, 40))
+  expect terrain.push_out(giant, at(30, 40), 44) is none
+  expect terrain.push_out(giant, at(30, 40), 45) == at(-15, 40)
+}
+
+test "a body in one piece brushes past ground, if it ends touching where it was" {
+  (terrain, ring) = (floor_and((x, y) => x == y and 10 <= x <= 11), Mask.parse("###\n#.#\n###"))
+  expect terrain.push_out(ring, at(10, 10), 8) == at(12, 10)
+}
+
+test "a body in two pieces doesn't have one of them pushed through a wall" {
+  terrain = ground((x, y) => x == 11 or x >= 13 or y != 10)
+  pair = Mask.parse("#.##")
+  expect not terrain.overlaps(pair, at(7, 10))
+  expect terrain.push_out(pair, at(10, 10), 8) is none
 }
 
 test "a body with a pixel in the open stays in its room, whatever is thrown in" (seed: u32) {
