@@ -6,14 +6,39 @@ part of terrain
 // push within `reach`. A tie goes to the one that ends highest, and then farthest left. No push
 // goes through a wall that the body isn't in, and a body that's already clear stays where it is.
 pub fn Terrain.push_out(self, sprite: Mask, from: Point, reach: Reach) -> Point? {
+  spec body = Burial { ground: @ground, sprite, x: from.x, y: from.y }
+
   require can_start_at(from)
+  claim if result is some(to) {
+    body.is_best(to.x - from.x, to.y - from.y)
+  } else {
+    body.is_held(reach)
+  }
+
+  // A body that's pushed out ends clear, within the reach, and where its next move may start.
+  claim if result is some(to) {
+    not @overlaps(sprite, to)
+      and (to.x - from.x).abs() + (to.y - from.y).abs() <= reach
+      and can_start_at(to)
+  }
+
+  // One that's already clear isn't moved.
+  claim if not @overlaps(sprite, from) { result == from }
 
   if not @overlaps(sprite, from) { return from }
   var surroundings = Surroundings {}
   for length in 1..reach + 1 {
+    invariant surroundings.are_of(body, reach) and body.is_held(length - 1)
+
     for y in -length..length + 1 {
+      invariant surroundings.are_of(body, reach) and body.is_held_before(length, -length, y)
+
       across = length - y.abs()
-      for x in [-across, across] {
+      for side, x in [-across, across] {
+        invariant surroundings.are_of(body, reach)
+        invariant side < 1 or not body.is_freed_by(-across, y)
+        invariant side < 2 or not body.is_freed_by(across, y)
+
         push = Offset { x, y }
         if @overlaps(sprite, from.plus(push)) { continue }
         if surroundings.allow(@ground, sprite, from, push, reach) { return from.plus(push) }
@@ -29,6 +54,20 @@ pub fn Terrain.push_out(self, sprite: Mask, from: Point, reach: Reach) -> Point?
 // survey of each quarter of the reach.
 type Surroundings { quarters: List<Survey> = [], is_one_piece: Bool = false }
 
+spec fn Surroundings.are_of(self, body: Burial, reach: Reach) -> Bool {
+  @quarters.is_empty()
+    or @quarters.size == 4 and @is_one_piece == is_one_piece(body.sprite) and every i in 0..4 {
+      @quarters[i].is_of(body) and @quarters[i].farthest == quarter_corner(i, reach)
+    }
+}
+
+fn quarter_corner(quarter: Int, reach: Reach) -> Offset {
+  Offset {
+    x: if quarter % 2 == 0 { reach } else { -reach },
+    y: if quarter < 2 { reach } else { -reach },
+  }
+}
+
 // Says whether a push to a clear place goes through no wall.
 fn Surroundings.allow(
   edit self,
@@ -38,9 +77,14 @@ fn Surroundings.allow(
   push: Offset,
   reach: Reach,
 ) -> Bool {
+  spec body = Burial { ground, sprite, x: from.x, y: from.y }
+
+  proved require @are_of(body, reach), can_start_at(from), push.x.abs() + push.y.abs() <= reach
+  claim @are_of(body, reach) and result == body.meets_no_wall(push.x, push.y)
+
   is_first = @quarters.is_empty()
   if is_first {
-    if Survey.new(ground, sprite, from, push).allows(push) { return true }
+    if Survey.new(ground, sprite, from, push).allows(push, proof_only(body)) { return true }
     @is_one_piece = is_one_piece(sprite)
   }
 
@@ -48,12 +92,10 @@ fn Surroundings.allow(
   if @is_one_piece and ends_touching(sprite, push) { return true }
 
   if is_first {
-    for (x, y) in [(reach, reach), (-reach, reach), (reach, -reach), (-reach, -reach)] {
-      @quarters.push(Survey.new(ground, sprite, from, Offset { x, y }))
-    }
+    @quarters = List.filled_by(4, i => Survey.new(ground, sprite, from, quarter_corner(i, reach)))
   }
 
-  @quarters[Int(push.x < 0) + 2 * Int(push.y < 0)].allows(push)
+  @quarters[Int(push.x < 0) + 2 * Int(push.y < 0)].allows(push, proof_only(body))
 }
 
 // Says whether a push leaves some pixel of a sprite next to where one was before.

@@ -13,6 +13,7 @@ part surface
 part walking
 
 import ./board { Board, Row, last_column_for, last_row }
+import ./burial { Burial }
 import ./geometry { Area, Direction, Offset, Point, can_start_at, heading }
 import ./mask { BitIndex, Extent, Mask, add_shared, band_rows, is_all_zero, solid_rows }
 import ./normal { Lean, Normal, radius }
