@@ -49,6 +49,10 @@ internal fn is_one_piece(sprite: Mask) -> Bool {
     is_all_joined(sprite, (pixel.x, pixel.y))
   }
 
+  // A push-out's claims call this, so they need it to return.
+  claim never panics
+  claim terminates
+
   first = first_pixel(sprite) else return true
 
   // Rub out that pixel, and all that are joined to it.

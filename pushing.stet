@@ -22,6 +22,11 @@ pub fn Terrain.push_out(self, sprite: Mask, from: Point, reach: Reach) -> Point?
       and can_start_at(to)
   }
 
+  // No reach takes it through a wall one pixel thick.
+  claim if result is some(to) { digs_through_no_wall(@ground, sprite, from, to) } by {
+    walls.push_is_safe(body, from, result else from)
+  }
+
   // One that's already clear isn't moved.
   claim if not @overlaps(sprite, from) { result == from }
 

@@ -1,10 +1,13 @@
 // What it means that a body doesn't get through a wall, said without any of the rules for moving.
 // Nothing here runs.
 
+part proofs/burial
 part proofs/walls
 
+import ./burial { Burial }
 import ./geometry { Offset, Point }
 import ./mask { Mask }
+import ./piece { are_joined, first_pixel, is_all_joined, is_one_piece, is_uncut }
 import ./terrain { Contact, WalkOptions }
 import ./track { Track, goes_sideways, passes, signed, step_count }
 import ./walker { Outcome, Walker, step_cost }
@@ -34,6 +37,50 @@ pub spec fn crosses_no_wall(ground: Mask, sprite: Mask, from: (Int, Int), to: (I
         if is_walled_in(room, ground) and sprite.pixel(x, y) {
           room.pixel(from.0 + x, from.1 + y) == room.pixel(to.0 + x, to.1 + y)
         }
+      }
+    }
+  }
+}
+
+// Is like `crosses_no_wall`, for a buried body. The walls are any of the ground that it isn't in. A
+// pixel that starts in the ground may dig through a wall that touches other ground, since the two
+// could be one mass.
+pub spec fn digs_through_no_wall(ground: Mask, sprite: Mask, from: Point, to: Point) -> Bool {
+  opaque
+  every walls: Mask {
+    every room: Mask {
+      every y in 0..sprite.height {
+        every x in 0..sprite.width {
+          if is_part_of(walls, ground)
+              and is_walled_in(room, walls)
+              and not walls.blocks(sprite, from.x, from.y)
+              and sprite.pixel(x, y)
+              and (not ground.pixel(from.x + x, from.y + y) or stands_apart(walls, ground)) {
+            room.pixel(from.x + x, from.y + y) == room.pixel(to.x + x, to.y + y)
+          }
+        }
+      }
+    }
+  }
+}
+
+pub spec fn is_part_of(walls: Mask, ground: Mask) -> Bool {
+  opaque
+  every y in 0..walls.height {
+    every x in 0..walls.width { not walls.pixel(x, y) or ground.pixel(x, y) }
+  }
+}
+
+// Says that no other ground is beside, above or below some walls.
+pub spec fn stands_apart(walls: Mask, ground: Mask) -> Bool {
+  opaque
+  every y in 0..walls.height {
+    every x in 0..walls.width {
+      if walls.pixel(x, y) {
+        walls.pixel(x - 1, y) == ground.pixel(x - 1, y)
+          and walls.pixel(x + 1, y) == ground.pixel(x + 1, y)
+          and walls.pixel(x, y - 1) == ground.pixel(x, y - 1)
+          and walls.pixel(x, y + 1) == ground.pixel(x, y + 1)
       }
     }
   }
