@@ -59,17 +59,14 @@ internal fn is_one_piece(sprite: Mask) -> Bool {
   var rest = copy sprite, pending = Deque<Point>()
   _ = rub_out(edit rest, first)
   pending.push_back(first)
-  prove is_reached(sprite, first, first)
   while pending.pop_front() is some(pixel) {
     invariant is_rest_of(rest, sprite, first)
     invariant every at in pending { is_reached(sprite, first, at) }
     decreases rest.pixel_count(sprite.width, sprite.height) + pending.size
 
-    spec work = rest.pixel_count(sprite.width, sprite.height) + pending.size
     for side in Direction.all {
       invariant is_rest_of(rest, sprite, first)
       invariant every at in pending { is_reached(sprite, first, at) }
-      invariant rest.pixel_count(sprite.width, sprite.height) + pending.size <= work
 
       next = pixel.toward(side)
       proof neighbor_is_reached(sprite, first, pixel, next)

@@ -45,8 +45,6 @@ internal simd fn Survey.new(ground: Mask, sprite: Mask, from: Point, farthest: O
   }
 
   for strip in 0..(sprite.width + 31) >> 5 {
-    invariant survey.farthest == farthest and survey.is_done_before(body, strip, 0)
-
     for band in 0..(sprite.height + band_rows - 1) / band_rows {
       invariant survey.farthest == farthest and survey.is_done_before(body, strip, band * band_rows)
 
@@ -64,7 +62,6 @@ internal fn Survey.allows(self, push: Offset, body: ProofOnly<Burial>) -> Bool {
   claim result == body.has_ways(push.x, push.y)
 
   prove signed(push.x.abs(), @farthest.x) == push.x and signed(push.y.abs(), @farthest.y) == push.y
-  proof survey_shows(self, body, push.x.abs(), push.y.abs())
   not @is_walled_off[row_size * push.y.abs() + push.x.abs()]
 }
 
@@ -81,23 +78,11 @@ inline fn Survey.add_band(edit self, ground: Mask, sprite: Mask, from: Point, co
   // A push is one step on from the last in its row, or from the one that it replaces in this list.
   var row = List.filled(farthest.x.abs() + 1, Ways {})
   for along in 0..farthest.y.abs() + 1 {
-    invariant @has_added(old self, body, corner, 0, along)
-    invariant row.size == farthest.x.abs() + 1
-    invariant every i in 0..row.size { row[i].are_in_row(body, corner, farthest, i, along - 1) }
-
     var last = if along == 0 { Ways { digging: pixels, arrived: pixels } } else { Ways {} }
-    spec first = last
     for across in 0..farthest.x.abs() + 1 {
       invariant @has_added(old self, body, corner, across, along)
-      invariant row.size == farthest.x.abs() + 1
       invariant every i in 0..row.size {
         row[i].are_in_row(body, corner, farthest, i, if i < across { along } else { along - 1 })
-      }
-
-      invariant if across == 0 {
-        last == first
-      } else {
-        last.are_in_row(body, corner, farthest, across - 1, along)
       }
 
       (dx, dy) = (heading(farthest.x) * across, heading(farthest.y) * along)

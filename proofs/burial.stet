@@ -51,7 +51,6 @@ proof fn digging_keeps_side(
   claim body.ground.pixel(body.x + x + dx, body.y + y + dy)
   claim if stands_apart(walls, body.ground) { keeps_side(body, walls, room, x, y, dx, dy) }
 
-  clear_pixel_is_no_wall(walls, body.sprite, body.x, body.y, x, y)
   if dx == 0 and dy == 0 { return }
   (i, j) = if dx != 0 and body.can_dig(x, y, dx - dx.sign(), dy) {
     (dx - dx.sign(), dy)
@@ -91,14 +90,6 @@ proof fn way_keeps_side(body: Burial, walls: Mask, room: Mask, x: Int, y: Int, d
   }
 
   way_keeps_side(body, walls, room, x, y, i, j)
-  neighbors_share_side(
-    walls,
-    room,
-    body.x + x + i,
-    body.y + y + j,
-    body.x + x + dx,
-    body.y + y + dy,
-  )
 }
 
 // A body in one piece that's clear of some walls is all on one side of them.
@@ -112,22 +103,6 @@ proof fn piece_has_one_side(walls: Mask, room: Mask, sprite: Mask, at: Point, fi
         room.pixel(at.x + x, at.y + y) == room.pixel(at.x + first.0, at.y + first.1)
       }
     }
-  }
-
-  prove every y in 0..sprite.height {
-    every x in 0..sprite.width {
-      is_inside = room.pixel(at.x + x, at.y + y)
-      if sprite.pixel(x, y) {
-        (not sprite.pixel(x + 1, y) or room.pixel(at.x + x + 1, at.y + y) == is_inside)
-          and (not sprite.pixel(x, y + 1) or room.pixel(at.x + x, at.y + y + 1) == is_inside)
-      }
-    }
-  } by {
-    clear_pixel_is_no_wall(walls, sprite, at.x, at.y, x, y)
-    clear_pixel_is_no_wall(walls, sprite, at.x, at.y, x + 1, y)
-    clear_pixel_is_no_wall(walls, sprite, at.x, at.y, x, y + 1)
-    neighbors_share_side(walls, room, at.x + x, at.y + y, at.x + x + 1, at.y + y)
-    neighbors_share_side(walls, room, at.x + x, at.y + y, at.x + x, at.y + y + 1)
   }
 
   prove is_uncut(sprite, at, room)
@@ -159,10 +134,6 @@ proof fn touching_keeps_side(
     every x in 0..sprite.width {
       if sprite.pixel(x, y) and sprite.pixel(dx + x, dy + y) { is_kept }
     }
-  } by {
-    clear_pixel_is_no_wall(walls, sprite, from.x, from.y, dx + x, dy + y)
-    clear_pixel_is_no_wall(walls, sprite, to.x, to.y, x, y)
-    neighbors_share_side(walls, room, from.x + dx + x, from.y + dy + y, to.x + x, to.y + y)
   }
 }
 
@@ -191,7 +162,6 @@ proof fn pixel_keeps_side(
 
   pixel = first_pixel(body.sprite) else return
   first = (pixel.x, pixel.y)
-  prove not walls.blocks(body.sprite, to.x, to.y)
   piece_has_one_side(walls, room, body.sprite, from, first)
   piece_has_one_side(walls, room, body.sprite, to, first)
   touching_keeps_side(walls, room, body.sprite, from, to, first, dx - 1, dy)

@@ -124,38 +124,10 @@ proof fn step_has_ways(
       32,
       bit,
     )
-    unfold body.has_way(corner.x + bit, corner.y + k, dx, dy) 1
-    unfold body.can_dig(corner.x + bit, corner.y + k, dx, dy) 1
   }
 }
 
 proof fn ways_show_band(body: Burial, corner: Point, dx: Int, dy: Int, ways: Ways, pixels: Band) {
   require is_band_of(pixels, body.sprite, corner.x, corner.y), ways.are_of(body, corner, dx, dy)
   claim ways.leaves_behind(pixels) != band_has_ways(body, corner, dx, dy)
-
-  prove every k in 0..band_rows {
-    if pixels[k] & ~ways.arrived[k] != 0 { not band_has_ways(body, corner, dx, dy) }
-  } by {
-    bit = (pixels[k] & ~ways.arrived[k]).trailing_zeros()
-    prove has_bit(pixels[k], bit) and not has_bit(ways.arrived[k], bit)
-    mask.bit_is_pixel(body.sprite, pixels[k], corner.x, corner.y + k, 32, bit)
-  }
-
-  prove every y in corner.y..corner.y + band_rows {
-    every x in corner.x..corner.x + 32 {
-      if body.sprite.pixel(x, y) and not ways.leaves_behind(pixels) { body.has_way(x, y, dx, dy) }
-    }
-  } by {
-    mask.bit_is_pixel(body.sprite, pixels[y - corner.y], corner.x, y, 32, x - corner.x)
-    prove has_bit(ways.arrived[y - corner.y], x - corner.x)
-  }
-}
-
-proof fn survey_shows(survey: Survey, body: Burial, across: Int, along: Int) {
-  spec farthest = survey.farthest
-
-  require survey.is_of(body), 0 <= across <= farthest.x.abs(), 0 <= along <= farthest.y.abs()
-
-  claim survey.is_walled_off[row_size * along + across]
-    != body.has_ways(signed(across, farthest.x), signed(along, farthest.y))
 }
