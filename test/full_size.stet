@@ -1,6 +1,7 @@
 // Checks the rules at the size of a large game, where every level of the summary is in use. 5,000
 // bodies each have a room whose walls are one pixel thick, and are thrown around at any speed while
-// rubble is added and dug away. Then a body walks a million pixels over hills, and back.
+// rubble is added and dug away. Each that's buried tries the longest push-out. Then a body walks a
+// million pixels over hills, and back.
 
 import pixelmask { Gait, Mask, Offset, Point, Terrain, WalkOptions, Walked }
 import random { Rng }
@@ -41,6 +42,32 @@ fn throw(edit body: Body, terrain: Terrain, edit rng: Rng, sprite: Mask) {
   ensure_in_room(body, terrain, sprite)
 }
 
+// Says whether the body was pushed. One with no pixel in the open may dig through a wall that its
+// rubble touches, so it needn't stay in its room.
+fn try_push(body: Body, terrain: Terrain, sprite: Mask) -> Bool {
+  buried_pixels = count_buried(terrain.ground, sprite, body.at)
+  to = terrain.push_out(sprite, body.at, 64) else return false
+  ensure(is_clear(terrain.ground, sprite, to), "a body that's pushed out ends clear")
+  ensure((to.x - body.at.x).abs() + (to.y - body.at.y).abs() <= 64, "a push is within its reach")
+  ensure((to == body.at) == (buried_pixels == 0), "only a buried body is pushed")
+  if buried_pixels < sprite.solid_count() {
+    ensure_in_room(Body { ..body, at: to }, terrain, sprite)
+  }
+
+  to != body.at
+}
+
+fn count_buried(ground: Mask, sprite: Mask, at: Point) -> Int {
+  var count = 0
+  for y in 0..sprite.height {
+    for x in 0..sprite.width {
+      count += Int(sprite.is_solid(x, y) and ground.is_solid(at.x + x, at.y + y))
+    }
+  }
+
+  count
+}
+
 fn ensure_in_room(body: Body, terrain: Terrain, sprite: Mask) {
   ensure(is_clear(terrain.ground, sprite, body.at), "a body ends clear")
   ensure(0 < body.at.x - body.room.x < room_size, "a body stays between its walls")
@@ -66,7 +93,7 @@ fn cross_the_hills(sprite: Mask) {
 
 fn main() {
   var terrain = Terrain.new(Mask.empty(columns * room_size + 1, rows * room_size + 1))
-  var solid = 0, rng = random.new(7)
+  var solid = 0, pushes = 0, rng = random.new(7)
   wall = Mask.rectangle(1, terrain.ground.height)
   floor = Mask.rectangle(terrain.ground.width, 1)
   for x in 0..=columns {
@@ -97,6 +124,7 @@ fn main() {
         -terrain.carve(rubble, spot)
       }
 
+      pushes += Int(try_push(body, terrain, sprite))
       solid -= terrain.carve(sprite, body.at)
       throw(edit body, terrain, edit rng, sprite)
     }
@@ -107,4 +135,6 @@ fn main() {
   cross_the_hills(Mask.rectangle(4, 6))
   cross_the_hills(Mask.rectangle(40, 60))
   Console.print("{frames * bodies.size} moves and as many walks kept the rules")
+  ensure(pushes >= 100, "enough bodies are buried to test push-outs")
+  Console.print("So did {pushes} push-outs")
 }
