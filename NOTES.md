@@ -8,7 +8,7 @@
    a bubble in deep rock. But a body in one piece is always free to end touching where it was.
 2. **Should a body that's buried on all sides be pushed through a thin floor that the sand lies on?** It
    can be today. The terrain doesn't record which pixels came first, so the two are one mass of ground.
-   A game that can't have that should keep the reach below the body's width and height.
+   It never happens to a box if the reach is less than its width and its height.
 
 ## What must always hold
 1. A body that starts clear never ends a move or a walk overlapping solid ground.

@@ -1,8 +1,8 @@
 # pixelmask
 
 Moves one-bit sprites through terrain that can be dug, exact to the pixel. It finds a body's first
-contact, steps it up ledges, slides it along walls, walks it up and down hills, and estimates which
-way the ground faces.
+contact, steps it up ledges, slides it along walls, walks it up and down hills, pushes it out when it's
+buried, and estimates which way the ground faces.
 
 Add it to your program with `stet add PATH_TO_THIS_FOLDER games/pixelmask`.
 
@@ -14,14 +14,20 @@ fn main() {
   var terrain = Terrain.new(Mask.of_pixels(200, 60, (x, y) => y >= 50 or x >= 40 and y >= 47))
   hero = Mask.rectangle(6, 10)
 
-  // Fall and run to the right. A mask is placed by its top left pixel.
-  from = Point { x: 10, y: 35 }
-  moved = terrain.move(hero, from, Offset { x: 50, y: 20 }, Gait { max_step: 4 }) catch _ {
-    // Ground was added on top of the hero, so dig it out.
-    _ = terrain.carve(hero, from)
+  // A brick lands on the hero's feet. A mask is placed by its top left pixel.
+  buried = Point { x: 10, y: 40 }
+  _ = terrain.fill(Mask.rectangle(8, 2), Point { x: 9, y: 48 })
+
+  // A buried body can't move, so shove it clear by up to 8 pixels. One that's clear stays put.
+  from = terrain.push_out(hero, buried, 8) else {
+    Console.print("crushed")
     return
   }
 
+  Console.print("pushed to {from.x}, {from.y}")  // pushed to 10, 38
+
+  // Fall and run to the right.
+  moved = terrain.move(hero, from, Offset { x: 50, y: 20 }, Gait { max_step: 4 })
   Console.print("at {moved.at.x}, {moved.at.y}")  // at 60, 37
   if terrain.surface(hero, moved.at, :down) is some(floor) {
     Console.print("on a slope of {floor.normal.slope_degrees()}")  // on a slope of 0
@@ -49,15 +55,16 @@ pixels at once, for drawing), `solid_count` or `picture`. `a.overlaps(b, at)` te
 | `first_contact(sprite, from, offset)` | Follows a straight line. Returns the last clear place and the side that was blocked, or none. |
 | `move(sprite, from, offset, gait)` | Slides, climbs and slips. Returns where the body ends, its first contact, and which axes were blocked. |
 | `walk(sprite, from, distance, gait, options)` | Follows the ground, uphill and down. Returns where the body ends, the distance `unspent`, and an `ending`. |
+| `push_out(sprite, from, reach)` | Shoves a buried body clear by the shortest push, of at most `reach` pixels. Returns where it ends, or none. |
 | `surface(sprite, at, side)` | Returns the pixel that the body touches on that side and the normal there, or none. With `:down`, it says whether a body is standing. |
 | `normal_at(point)` | Estimates the normal from the ground within 5 pixels. |
 
 `first_contact`, `move`, `walk` and `surface` fail with `Buried` if the body is already in the ground.
-They only read the terrain, and bodies don't block each other.
+They and `push_out` only read the terrain, and bodies don't block each other.
 
 Places are whole pixels, so keep any fraction of a move for the next frame. A walk returns its own. A
-move or a walk goes at most 2^31 pixels along each axis, and starts within 2^62 of the origin.
-Anything more panics.
+move or a walk goes at most 2^31 pixels along each axis, and starts within 2^62 of the origin. A
+push-out starts within the same limit, and its reach is 0 to 64. Anything more panics.
 
 ## How a body moves
 
@@ -127,6 +134,27 @@ fn Hero.frame(edit self, terrain: Terrain, speed_x: Int, wants_to_jump: Bool) {
 }
 ```
 
+## How a body is pushed out
+
+A push may go in any direction, and its length is its pixels sideways plus its pixels up or down.
+`push_out` takes the shortest that leaves the body clear. Of those that are equally short, it takes the
+one that ends highest, and then farthest left. The body may end in the air, and one that's already
+clear stays where it is. If no push within the reach will do, it returns none, and your game decides
+whether the body is crushed.
+
+**A push that would go through a wall is passed over.** So a body between a brick and a thin wall goes
+over the brick, or gets none. A push is allowed in either of these cases:
+
+- **The body is in one piece, and ends touching or overlapping where it was,** so no wall fits between
+  the two places. Pixels that only meet at corners aren't in one piece.
+- **Every pixel has a way to its new place** that's no longer than the push. A buried pixel may dig on
+  until it comes out. Once a pixel is in the open, the only ground that it may enter is what the body
+  started in.
+
+So a wall that's built through a body lets it out on either side. And sand that lies on a thin floor is
+one mass with it, so a body that's buried on all sides may leave through that floor, if it's within
+reach and is the shortest way.
+
 ## Speed
 
 An overlap test takes 32 pixels of a row to a word, and 16 rows at a time in vectors. Summaries at
@@ -167,6 +195,22 @@ A walk's time grows with the columns that it crosses. A step down checks the cli
 about as much as that climb, and a brink is searched as far down as `max_step`. With steps of 8 pixels
 in every column, a walk takes 1 to 3 times as long as the move and its `surface`.
 
+bench/pushing.stet times a push-out, in the same place each time. These are the medians of five runs
+on a busy server's Xeon, where one run could take twice as long as another.
+
+| `push_out` | Box, 4 by 6 | Disc, 16 | Box, 24 by 40 | Box, 40 by 60 |
+|-|-:|-:|-:|-:|
+| Already clear | 20 ns | 10 ns | 20 ns | 30 ns |
+| Out of 1 pixel of sand | 180 ns | 140 ns | 350 ns | 750 ns |
+| Out of 5 pixels of sand | 1.0 µs | 0.9 µs | 1.3 µs | 2.6 µs |
+| None, in solid rock, with a reach of 8 | 1.6 µs | 2.6 µs | 3.4 µs | 3.4 µs |
+| The same, with a reach of 64 | 125 µs | 140 µs | 95 µs | 180 µs |
+| None, between thin walls, with a reach of 64 | 0.5 ms | 0.7 ms | 0.9 ms | 2.5 ms |
+
+A push-out tries the nearest places first, so its time grows with the square of the push, or of the
+reach if there's no way out. Looking for walls also grows with the sprite's area. At worst, with a
+reach of 64, that took 16 ms for a sprite of 150 by 150, and 0.7 s for one of 1,000 by 1,000.
+
 bench/main.stet is a smaller game, and bench/unusual.stet times tiny, huge and very fast things. To
 run one, use `stet build bench/digging.stet -o tmp/bench`, and then `tmp/bench`.
 
@@ -192,6 +236,13 @@ run one, use `stet build bench/digging.stet -o tmp/bench`, and then `tmp/bench`.
   (patrol.stet).
 - **A walk can be split in two** in the same direction. If what's left is carried over, the place, the
   distance unspent and the ending are all the same (patrol.stet).
+- **A body that's pushed out ends clear and within the reach,** and one that's already clear isn't
+  moved.
+- **`push_out` gives the answer of the rules in "How a body is pushed out",** and none only if they
+  allow no push within the reach (burial.stet). That a sprite which is in one piece is always found to
+  be is only tested.
+- **A push-out takes no pixel that's in the open into a room or out of it,** unless the body starts in
+  the room's wall. The same goes for a buried pixel, if the wall touches no other ground (walls.stet).
 - **`carve` and `fill` change just the pixels under the brush,** leave those empty or solid, and
   return exactly how many changed.
 - **`overlaps`, `is_solid` and `solid_count` are exact,** and `surface` finds ground exactly when a
@@ -214,17 +265,18 @@ and that a shot skips only clear places. The lemmas are in proofs/.
 - The rules for climbing add up to what a gait promises. A body walks up a straight slope just when
   it's within `max_grade`, and a box never gets up a ledge that's higher than `max_step`.
 - The frame above lands and stays on the ground while it runs down a hill.
-- Overlaps, edits, contacts, moves, walks, surfaces and normals agree with tests/plain.tests, a slow
-  version that looks at one pixel at a time, on random terrain. It's written apart from the proofs'
-  own definitions, so it checks those too.
+- Overlaps, edits, contacts, moves, walks, push-outs, surfaces and normals agree with
+  tests/plain.tests, a slow version that looks at one pixel at a time, on random terrain. It's written
+  apart from the proofs' own definitions, so it checks those too.
 
 test/full_size.stet checks the rules on clear bodies, walls and counts on 5,000 bodies, in a terrain of
-112 million pixels, and walks a million pixels there and back. test/boards.stet compares the quick way
-with the general one, on 200,000 moves and as many walks and shots.
+112 million pixels, pushes out those that get buried, and walks a million pixels there and back.
+test/boards.stet compares the quick way with the general one, on 200,000 moves and as many walks and
+shots.
 
-**Checked as it runs:** a call panics if a move or a walk starts more than 2^62 from the origin or
-goes more than 2^31 pixels along an axis, if a mask's size or a gait is outside its type's range, or if
-`Point.toward` would leave the range of an Int.
+**Checked as it runs:** a call panics if a move, a walk or a push-out starts more than 2^62 from the
+origin, if a move or a walk goes more than 2^31 pixels along an axis, if a mask's size, a gait or a
+reach is outside its type's range, or if `Point.toward` would leave the range of an Int.
 
 `stet add` still reports some unproved guards and loops, and says that the claims may rule them out.
 `stet prove` fails unless they do, because of the `must` lines in pixelmask.stet and a
