@@ -151,9 +151,10 @@ over the brick, or gets none. A push is allowed in either of these cases:
   until it comes out. Once a pixel is in the open, the only ground that it may enter is what the body
   started in.
 
-So a wall that's built through a body lets it out on either side. And sand that lies on a thin floor is
-one mass with it, so a body that's buried on all sides may leave through that floor, if it's within
-reach and is the shortest way.
+So a wall that's built through a body lets it out on either side. And sand that touches a floor, a wall
+or a ceiling is one mass with it, so a body that's buried on all sides may leave that way, if it's
+within reach and is the shortest. So may one buried piece of a sprite that's in several. "What's
+checked" says which walls are proved to hold.
 
 ## Speed
 
@@ -220,10 +221,10 @@ run one, use `stet build bench/digging.stet -o tmp/bench`, and then `tmp/bench`.
 
 - **A body that starts clear ends clear.** `move`, `walk`, `first_contact` and `surface` fail with
   `Buried` exactly when it doesn't start clear.
-- **No speed takes a body through a wall.** If ground encloses a room, no `move`, `walk` or
-  `first_contact` takes any pixel of a sprite into it or out of it. The wall may be one pixel thick,
-  and its pixels may only touch at their corners (walls.stet). The next three rules cover walls with
-  open ends.
+- **No speed takes a body through a wall.** If ground seals a room, no `move`, `walk` or
+  `first_contact` takes any pixel of a sprite into it or out of it. That holds even for a wall that's
+  one pixel thick, or whose pixels touch only at their corners (walls.stet). Other walls hold too,
+  since by the next three rules a body goes a pixel at a time, and never into the ground.
 - **`first_contact` finds the first blocked step** of the straight line, and returns none only if
   every place on that line is clear (track.stet). The same goes for a move's `first_contact`.
 - **`move` gives the answer of taking one step at a time,** by the rules in "How a body moves"
@@ -241,8 +242,10 @@ run one, use `stet build bench/digging.stet -o tmp/bench`, and then `tmp/bench`.
 - **`push_out` gives the answer of the rules in "How a body is pushed out",** and none only if they
   allow no push within the reach (burial.stet). That a sprite which is in one piece is always found to
   be is only tested.
-- **A push-out takes no pixel that's in the open into a room or out of it,** unless the body starts in
-  the room's wall. The same goes for a buried pixel, if the wall touches no other ground (walls.stet).
+- **A push-out takes no part of a body through a wall,** but that's proved only for the wall of a sealed
+  room, which the body doesn't start in (walls.stet). For the body's buried pixels, the wall must also
+  touch no other ground, such as the sand that buries them. A wall with a hole in it isn't covered, and
+  today a hole of one pixel can let a whole body through (REVIEWS.md, bug 1).
 - **`carve` and `fill` change just the pixels under the brush,** leave those empty or solid, and
   return exactly how many changed.
 - **`overlaps`, `is_solid` and `solid_count` are exact,** and `surface` finds ground exactly when a
@@ -258,9 +261,11 @@ and that a shot skips only clear places. The lemmas are in proofs/.
 
 - `empty`, `of_pixels`, `rectangle`, `disc` and `parse` make the picture that you asked for, and
   `picture` and `row_bits` read it back. The proofs start from the pixels that a mask has.
-- Which pixel `surface` picks, and every normal. A normal faces the body. On a straight surface it's
-  within 10 degrees of the true one, or 21 for a wall one pixel thick. It's of the ground around one
-  pixel, so a body that stands level across a pit gets the slope of the pit's edge.
+- Which pixel `surface` picks, and every normal. The normal from `surface` faces the body. On a straight
+  surface it's within 10 degrees of the true one, or 21 for a wall one pixel thick. That's tested only
+  on deep ground and on such a wall, and today a wall that's 1 to 2 pixels thick can be far worse
+  (REVIEWS.md, bug 2). A normal is of the ground around one pixel, so a body that stands level across a
+  pit gets the slope of the pit's edge.
 - The fastest moves and the longest walks end soon. The proof only says that they end.
 - The rules for climbing add up to what a gait promises. A body walks up a straight slope just when
   it's within `max_grade`, and a box never gets up a ledge that's higher than `max_step`.
@@ -274,9 +279,10 @@ test/full_size.stet checks the rules on clear bodies, walls and counts on 5,000 
 test/boards.stet compares the quick way with the general one, on 200,000 moves and as many walks and
 shots.
 
-**Checked as it runs:** a call panics if a move, a walk or a push-out starts more than 2^62 from the
-origin, if a move or a walk goes more than 2^31 pixels along an axis, if a mask's size, a gait or a
-reach is outside its type's range, or if `Point.toward` would leave the range of an Int.
+**Checked as it runs:** a call panics if a move, a walk, a `first_contact` or a push-out starts more
+than 2^62 from the origin, if any of the first three goes more than 2^31 pixels along an axis, if a
+mask's size, a gait or a reach is outside its type's range, or if `Point.toward` would leave the range
+of an Int.
 
 `stet add` still reports some unproved guards and loops, and says that the claims may rule them out.
 `stet prove` fails unless they do, because of the `must` lines in pixelmask.stet and a
