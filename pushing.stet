@@ -27,6 +27,9 @@ pub fn Terrain.push_out(self, sprite: Mask, from: Point, reach: Reach) -> Point?
     walls.push_is_safe(body, from, result else from)
   }
 
+  // Nor does it get through a hole that's too small for it.
+  claim if result is some(to) { squeezes_through_no_wall(@ground, sprite, from, to) }
+
   // One that's already clear isn't moved.
   claim if not @overlaps(sprite, from) { result == from }
 

@@ -30,7 +30,7 @@ import ./walker {
   Hike, Outcome, Trip, Walker, detour_is_step, drops_lost_steps, fall_is_shaft, follows_clear_track,
   stays_in_corner, stuck_step_is_lost, takes_next_step,
 }
-import ./walls { crosses_no_wall, digs_through_no_wall }
+import ./walls { crosses_no_wall, digs_through_no_wall, squeezes_through_no_wall }
 
 pub type Terrain { pub readonly ground: Mask, summary: Summary }
   claim @summary.is_of(@ground)

@@ -64,6 +64,45 @@ pub spec fn digs_through_no_wall(ground: Mask, sprite: Mask, from: Point, to: Po
   }
 }
 
+// Says that a body can't get past a wall by way of holes that are too small for it. However the
+// walls pen in its pixels that start in the open, those end in the same pen. If the walls touch no
+// other ground, that goes for all of its pixels.
+pub spec fn squeezes_through_no_wall(ground: Mask, sprite: Mask, from: Point, to: Point) -> Bool {
+  opaque
+  every walls: Mask {
+    every pen: Pen {
+      if is_part_of(walls, ground)
+          and walls.is_blank(from.x, from.y, from.x + sprite.width, from.y + sprite.height)
+          and is_part_of(pen.sprite, sprite)
+          and (not ground.blocks(pen.sprite, from.x, from.y) or stands_apart(walls, ground))
+          and pen.is_closed_by(walls)
+          and pen.has(from.x, from.y) {
+        pen.has(to.x, to.y)
+      }
+    }
+  }
+}
+
+// Any set of places for a sprite, with a pixel for each.
+pub spec data Pen { sprite: Mask, places: Mask, corner: Point }
+
+pub spec fn Pen.has(self, x: Int, y: Int) -> Bool { @places.pixel(x - @corner.x, y - @corner.y) }
+
+// Says that every step out of a pen would put its sprite in the walls.
+pub spec fn Pen.is_closed_by(self, walls: Mask) -> Bool {
+  opaque
+  every y in @corner.y..@corner.y + @places.height {
+    every x in @corner.x..@corner.x + @places.width {
+      if @has(x, y) {
+        (@has(x - 1, y) or walls.blocks(@sprite, x - 1, y))
+          and (@has(x + 1, y) or walls.blocks(@sprite, x + 1, y))
+          and (@has(x, y - 1) or walls.blocks(@sprite, x, y - 1))
+          and (@has(x, y + 1) or walls.blocks(@sprite, x, y + 1))
+      }
+    }
+  }
+}
+
 pub spec fn is_part_of(walls: Mask, ground: Mask) -> Bool {
   opaque
   every y in 0..walls.height {
