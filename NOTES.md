@@ -1,19 +1,16 @@
 # Notes
 
 ## Open questions
-1. **May a push-out go through a wall?** The ticket asks for the shortest push, and that can end on the
-   far side of a thin wall or floor. Rule 2 forbids it, so such a push is passed over for the next
-   shortest, or for none. A wall here is any ground that a pixel of the body would enter from open air,
-   apart from the ground that the body is already in. That can be as little as a speck, or the roof of
-   a bubble in deep rock. But a body in one piece is always free to end touching where it was.
-2. **Should a body that's buried on all sides be pushed through a thin floor that the sand lies on?** It
-   can be today. The terrain doesn't record which pixels came first, so the two are one mass of ground.
-   It never happens to a box if the reach is less than its width and its height.
+1. **Should a hole stop a body whose only part in the open fits it?** Today it doesn't, if the sand that
+   buries the rest touches the wall. So a body that's buried to the neck can leave by a hole at the
+   height of its head, though a whole wall would hold it. No part of it meets the wall in the open, and
+   the shapes are those of a body that goes up the crack between a brick and a wall, which has to work.
 
 ## What must always hold
 1. A body that starts clear never ends a move or a walk overlapping solid ground.
 2. No speed takes a body through a wall one pixel thick, even a diagonal one. Nor does a push-out,
-   which only takes a body out of the ground that it's buried in.
+   which only takes a body out of the ground that it's buried in. A wall that a body meets in the open
+   stops its push-out, even if it has holes too small for the body.
 3. Carving and filling report exactly how many pixels changed, and change no others.
 4. Only real ground blocks a body, and ground blocks it from the moment that it's added. A walk also
    ends at a brink, which is where the real ground drops away.
@@ -43,3 +40,5 @@
 - A walk steps down only where the body could climb back, so with a `max_step` of 0 every drop is a
   brink.
 - The step over a brink is level, so it costs 100 even with even pace.
+- The gap between a brick and a ledge is a hole like any other, so a body that doesn't fit it isn't
+  pushed out that way.

@@ -142,18 +142,20 @@ one that ends highest, and then farthest left. The body may end in the air, and 
 clear stays where it is. If no push within the reach will do, it returns none, and your game decides
 whether the body is crushed.
 
-**A push that would go through a wall is passed over.** So a body between a brick and a thin wall goes
-over the brick, or gets none. A push is allowed in either of these cases:
+**A push that would go through a wall is passed over,** and so is one through a hole that's too small
+for the body. So a body between a brick and a thin wall goes over the brick, or gets none. The whole
+body needs a way to its new place that's no longer than the push, in steps of one pixel:
 
-- **The body is in one piece, and ends touching or overlapping where it was,** so no wall fits between
-  the two places. Pixels that only meet at corners aren't in one piece.
-- **Every pixel has a way to its new place** that's no longer than the push. A buried pixel may dig on
-  until it comes out. Once a pixel is in the open, the only ground that it may enter is what the body
-  started in.
+- **A buried pixel may dig on** until it comes out.
+- **Once a pixel is in the open,** the only ground that it may enter is what the body started in. So
+  even a speck in the open can block a push.
+- **A body in one piece that ends touching or overlapping where it was** may also pass any ground inside
+  its sprite's rectangle that's joined to what it started in. Ground is joined even at corners, but a
+  sprite's pixels aren't.
 
 So a wall that's built through a body lets it out on either side. And sand that touches a floor, a wall
-or a ceiling is one mass with it, so a body that's buried on all sides may leave that way, if it's
-within reach and is the shortest. So may one buried piece of a sprite that's in several. "What's
+or a ceiling is one mass with it, so a body that's wholly buried may leave that way, if it's within
+reach and is the shortest. So may a body whose only part in the open fits a hole there. "What's
 checked" says which walls are proved to hold.
 
 ## Speed
@@ -244,8 +246,10 @@ run one, use `stet build bench/digging.stet -o tmp/bench`, and then `tmp/bench`.
   be is only tested.
 - **A push-out takes no part of a body through a wall,** but that's proved only for the wall of a sealed
   room, which the body doesn't start in (walls.stet). For the body's buried pixels, the wall must also
-  touch no other ground, such as the sand that buries them. A wall with a hole in it isn't covered, and
-  today a hole of one pixel can let a whole body through (REVIEWS.md, bug 1).
+  touch no other ground, such as the sand that buries them.
+- **Nor does it squeeze a body through a hole.** The part of a body that starts in the open ends nowhere
+  that a wall would keep it from moving to, and nor does the whole body if the wall touches no other
+  ground (walls.stet). That's only tested for a wall that reaches inside the sprite's rectangle.
 - **`carve` and `fill` change just the pixels under the brush,** leave those empty or solid, and
   return exactly how many changed.
 - **`overlaps`, `is_solid` and `solid_count` are exact,** and `surface` finds ground exactly when a

@@ -1,11 +1,13 @@
 // What it means to push a buried body out, with no shortcuts. Nothing here runs. `push_out` is
 // proved to give the same answers.
 
+import ./bed { is_in_bed }
 import ./mask { Mask }
 import ./piece { is_one_piece }
 
-// A sprite at (x, y). A push takes it `dx` to the right and `dy` down.
-pub spec data Burial { ground: Mask, sprite: Mask, x: Int, y: Int }
+// A sprite at (x, y). A push takes it `dx` to the right and `dy` down. One that `brushes` may pass
+// through all of its bed.
+pub spec data Burial { ground: Mask, sprite: Mask, x: Int, y: Int, brushes: Bool = false }
 
 // Says that a push frees the body, and that none which is shorter, or as short and higher, or as
 // short and high and farther left, does.
@@ -38,8 +40,11 @@ pub spec fn Burial.is_freed_by(self, dx: Int, dy: Int) -> Bool {
 }
 
 pub spec fn Burial.meets_no_wall(self, dx: Int, dy: Int) -> Bool {
-  @has_ways(dx, dy) or is_one_piece(@sprite) and @ends_touching(dx, dy)
+  @has_way(dx, dy)
+    or is_one_piece(@sprite) and @ends_touching(dx, dy) and @brushing().has_way(dx, dy)
 }
+
+pub spec fn Burial.brushing(self) -> Burial { Burial { ..self, brushes: true } }
 
 pub spec fn Burial.ends_touching(self, dx: Int, dy: Int) -> Bool {
   @sprite.blocks(@sprite, dx - 1, dy)
@@ -48,28 +53,39 @@ pub spec fn Burial.ends_touching(self, dx: Int, dy: Int) -> Bool {
     or @sprite.blocks(@sprite, dx, dy + 1)
 }
 
-pub spec fn Burial.has_ways(self, dx: Int, dy: Int) -> Bool {
-  opaque
-  every y in 0..@sprite.height {
-    every x in 0..@sprite.width {
-      if @sprite.pixel(x, y) { @has_way(x, y, dx, dy) }
-    }
-  }
-}
-
-// Says that the sprite's pixel (x, y) can make a push in steps that all go toward its end. It may
-// dig first. After that, the only ground that it may step onto is what the body started in.
-pub spec fn Burial.has_way(self, x: Int, y: Int, dx: Int, dy: Int) -> Bool {
+// Says that the whole body can make a push in steps that all go toward its end.
+pub spec fn Burial.has_way(self, dx: Int, dy: Int) -> Bool {
   opaque
 
   decreases dx.abs() + dy.abs()
 
-  if dx == 0 and dy == 0 or @can_dig(x, y, dx, dy) { return true }
-  if @ground.pixel(@x + x + dx, @y + y + dy) and not @sprite.pixel(x + dx, y + dy) { return false }
-  dx != 0 and @has_way(x, y, dx - dx.sign(), dy) or dy != 0 and @has_way(x, y, dx, dy - dy.sign())
+  if dx == 0 and dy == 0 { return true }
+  (last_dx, last_dy) = (dx - dx.sign(), dy - dy.sign())
+  dx != 0 and @has_way(last_dx, dy) and @can_step(Step { last_dx, last_dy: dy, dx, dy })
+    or dy != 0 and @has_way(dx, last_dy) and @can_step(Step { last_dx: dx, last_dy, dx, dy })
 }
 
-// Is like `has_way`, for a way that's in the ground from start to end.
+// One pixel of a push, from the end of a shorter one.
+pub spec data Step { last_dx: Int, last_dy: Int, dx: Int, dy: Int }
+
+pub spec fn Burial.can_step(self, step: Step) -> Bool {
+  opaque
+  every y in 0..@sprite.height {
+    every x in 0..@sprite.width { not @is_stopped(x, y, step) }
+  }
+}
+
+// Says that a step takes the sprite's pixel (x, y) into ground that the body didn't start in, and
+// that it isn't just digging on.
+pub spec fn Burial.is_stopped(self, x: Int, y: Int, step: Step) -> Bool {
+  @sprite.pixel(x, y)
+    and @ground.pixel(@x + x + step.dx, @y + y + step.dy)
+    and not @covers(x + step.dx, y + step.dy)
+    and not @can_dig(x, y, step.last_dx, step.last_dy)
+}
+
+// Says that the sprite's pixel (x, y) has a way to the end of a push that's in the ground from
+// start to end, in steps that all go toward it.
 pub spec fn Burial.can_dig(self, x: Int, y: Int, dx: Int, dy: Int) -> Bool {
   opaque
 
@@ -78,4 +94,10 @@ pub spec fn Burial.can_dig(self, x: Int, y: Int, dx: Int, dy: Int) -> Bool {
   if not @ground.pixel(@x + x + dx, @y + y + dy) { return false }
   if dx == 0 and dy == 0 { return true }
   dx != 0 and @can_dig(x, y, dx - dx.sign(), dy) or dy != 0 and @can_dig(x, y, dx, dy - dy.sign())
+}
+
+// Says that any ground under pixel (x, y) of the sprite's rectangle counts as ground that the body
+// started in.
+pub spec fn Burial.covers(self, x: Int, y: Int) -> Bool {
+  if @brushes { is_in_bed(@ground, @sprite, @x, @y, x, y) } else { @sprite.pixel(x, y) }
 }

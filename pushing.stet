@@ -4,7 +4,8 @@ part of terrain
 
 // Returns where the shortest push leaves a body clear of the ground, or none if there's no such
 // push within `reach`. A tie goes to the one that ends highest, and then farthest left. No push
-// goes through a wall that the body isn't in, and a body that's already clear stays where it is.
+// goes through a wall that the body isn't in, unless that has a gap which the body fits. A body
+// that's already clear stays where it is.
 pub fn Terrain.push_out(self, sprite: Mask, from: Point, reach: Reach) -> Point? {
   spec body = Burial { ground: @ground, sprite, x: from.x, y: from.y }
 
@@ -28,7 +29,9 @@ pub fn Terrain.push_out(self, sprite: Mask, from: Point, reach: Reach) -> Point?
   }
 
   // Nor does it get through a hole that's too small for it.
-  claim if result is some(to) { squeezes_through_no_wall(@ground, sprite, from, to) }
+  claim if result is some(to) { squeezes_through_no_wall(@ground, sprite, from, to) } by {
+    walls.push_stays_in_pens(body, from, result else from)
+  }
 
   // One that's already clear isn't moved.
   claim if not @overlaps(sprite, from) { result == from }
@@ -57,23 +60,20 @@ pub fn Terrain.push_out(self, sprite: Mask, from: Point, reach: Reach) -> Point?
   none
 }
 
-// What a push-out has found out about the walls around a body. The first clear place nearly always
-// has a way to it, so this stays empty until one hasn't. Then thousands more may not, so it keeps a
-// survey of each quarter of the reach.
-type Surroundings { quarters: List<Survey> = [], is_one_piece: Bool = false }
-
-spec fn Surroundings.are_of(self, body: Burial, reach: Reach) -> Bool {
-  @quarters.is_empty()
-    or @quarters.size == 4 and @is_one_piece == is_one_piece(body.sprite) and every i in 0..4 {
-      @quarters[i].is_of(body) and @quarters[i].farthest == quarter_corner(i, reach)
-    }
+// What a push-out has found out about the walls around a body. The rest is only filled in if a push
+// that ends touching has no `plain` way.
+type Surroundings {
+  plain: Surveys = Surveys {},
+  brushing: Surveys = Surveys {},
+  is_one_piece: Bool? = none,
+  bed: Mask? = none,
 }
 
-fn quarter_corner(quarter: Int, reach: Reach) -> Offset {
-  Offset {
-    x: if quarter % 2 == 0 { reach } else { -reach },
-    y: if quarter < 2 { reach } else { -reach },
-  }
+spec fn Surroundings.are_of(self, body: Burial, reach: Reach) -> Bool {
+  @plain.are_of(body, reach)
+    and @brushing.are_of(body.brushing(), reach)
+    and (@is_one_piece is none or @is_one_piece == is_one_piece(body.sprite))
+    and if @bed is some(bed) { is_cover(bed, body.brushing()) }
 }
 
 // Says whether a push to a clear place goes through no wall.
@@ -90,20 +90,55 @@ fn Surroundings.allow(
   proved require @are_of(body, reach), can_start_at(from), push.x.abs() + push.y.abs() <= reach
   claim @are_of(body, reach) and result == body.meets_no_wall(push.x, push.y)
 
-  is_first = @quarters.is_empty()
-  if is_first {
-    if Survey.new(ground, sprite, from, push).allows(push, proof_only(body)) { return true }
-    @is_one_piece = is_one_piece(sprite)
+  site = Site { ground, sprite, cover: sprite, from }
+  if @plain.allow(site, push, reach, proof_only(body)) { return true }
+
+  // There's no room for a whole wall between two places that touch, so the body may brush past more
+  // of the ground that it's in.
+  if not ends_touching(sprite, push) { return false }
+  if @is_one_piece is none { @is_one_piece = is_one_piece(sprite) }
+  if @is_one_piece == false { return false }
+
+  bed = @bed.take() else bed_of(ground, sprite, from)
+  has_way = @brushing.allow(Site { ..site, cover: bed }, push, reach, proof_only(body.brushing()))
+  @bed = bed
+  has_way
+}
+
+// The first clear place nearly always has a way to it, so that's surveyed alone. If it hasn't,
+// thousands more may not, so this then keeps a survey of each quarter of the reach.
+type Surveys { is_first: Bool = true, quarters: List<Survey> = [] }
+
+spec fn Surveys.are_of(self, body: Burial, reach: Reach) -> Bool {
+  @quarters.is_empty()
+    or @quarters.size == 4 and every i in 0..4 {
+      @quarters[i].is_of(body) and @quarters[i].farthest == quarter_corner(i, reach)
+    }
+}
+
+fn quarter_corner(quarter: Int, reach: Reach) -> Offset {
+  Offset {
+    x: if quarter % 2 == 0 { reach } else { -reach },
+    y: if quarter < 2 { reach } else { -reach },
+  }
+}
+
+fn Surveys.allow(
+  edit self,
+  site: Site,
+  push: Offset,
+  reach: Reach,
+  body: ProofOnly<Burial>,
+) -> Bool {
+  proved require @are_of(body, reach), site.is_of(body), push.x.abs() + push.y.abs() <= reach
+  claim @are_of(body, reach) and result == body.has_way(push.x, push.y)
+
+  if replace(edit @is_first, false) { return Survey.new(site, push, body).allows(push, body) }
+  if @quarters.is_empty() {
+    @quarters = List.filled_by(4, i => Survey.new(site, quarter_corner(i, reach), body))
   }
 
-  // There's no room for a wall between two places that touch, whatever the body brushes past.
-  if @is_one_piece and ends_touching(sprite, push) { return true }
-
-  if is_first {
-    @quarters = List.filled_by(4, i => Survey.new(ground, sprite, from, quarter_corner(i, reach)))
-  }
-
-  @quarters[Int(push.x < 0) + 2 * Int(push.y < 0)].allows(push, proof_only(body))
+  @quarters[Int(push.x < 0) + 2 * Int(push.y < 0)].allows(push, body)
 }
 
 // Says whether a push leaves some pixel of a sprite next to where one was before.

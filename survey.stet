@@ -1,12 +1,12 @@
 // Finds which pushes a buried body can take without going through a wall.
 //
-// Each pixel of the body needs a way to its new place that's no longer than the push. A buried
-// pixel may dig on through the ground until it comes out. One that's in the open can't go back in,
-// unless that's ground which the body started in.
+// The body needs a way to its new place that's no longer than the push, and all of its pixels take
+// each step together. A buried pixel may dig on through the ground until it comes out. One that's
+// in the open can't go back in, unless that's ground which the body started in.
 
 part proofs/survey
 
-import ./burial { Burial }
+import ./burial { Burial, Step }
 import ./geometry { Offset, Point, can_start_at, heading }
 import ./mask { Band, Mask, band_rows, solid_rows }
 import ./track { signed }
@@ -17,41 +17,62 @@ pub type Reach = Int where 0 <= it <= max_reach
 const max_reach = 64
 const row_size = max_reach + 1
 
-// Says of each push in a rectangle whether it's walled off. The rectangle has no push at one
+// A buried body. The ground under `cover`, which is placed as its sprite is, stops no push.
+internal data Site { ground: read Mask, sprite: read Mask, cover: read Mask, from: Point }
+
+internal spec fn Site.is_of(self, body: Burial) -> Bool {
+  identical(@ground, body.ground)
+    and identical(@sprite, body.sprite)
+    and is_cover(@cover, body)
+    and @from.x == body.x
+    and @from.y == body.y
+    and can_start_at(@from)
+}
+
+internal spec fn is_cover(cover: Mask, body: Burial) -> Bool {
+  opaque
+  every y: Int {
+    every x: Int { cover.pixel(x, y) == body.covers(x, y) }
+  }
+}
+
+// Says whether a push's last step may be sideways, and whether it may be up or down.
+data Arrival { sideways: Bool = true, vertical: Bool = true }
+
+fn Arrival.is_open(self) -> Bool { @sideways or @vertical }
+
+// Says how the body can arrive at the end of each push in a rectangle, which has no push at one
 // corner.
-internal type Survey { internal readonly farthest: Offset, is_walled_off: List<Bool> }
-  where farthest.x.abs() <= max_reach, is_walled_off.size == row_size * (farthest.y.abs() + 1)
+internal type Survey { internal readonly farthest: Offset, arrivals: List<Arrival> }
+  where farthest.x.abs() <= max_reach, arrivals.size == row_size * (farthest.y.abs() + 1)
 
 internal spec fn Survey.is_of(self, body: Burial) -> Bool {
   opaque
   every along in 0..@farthest.y.abs() + 1 {
     every across in 0..@farthest.x.abs() + 1 {
-      @is_walled_off[row_size * along + across]
-        != body.has_ways(signed(across, @farthest.x), signed(along, @farthest.y))
+      @arrivals[row_size * along + across].is_open()
+        == body.has_way(signed(across, @farthest.x), signed(along, @farthest.y))
     }
   }
 }
 
 // Surveys the pushes that go the same way as `farthest` along each axis, and no farther.
-internal simd fn Survey.new(ground: Mask, sprite: Mask, from: Point, farthest: Offset) -> Survey {
-  spec body = Burial { ground, sprite, x: from.x, y: from.y }
-
-  proved require can_start_at(from), max(farthest.x.abs(), farthest.y.abs()) <= max_reach
+internal simd fn Survey.new(site: Site, farthest: Offset, body: ProofOnly<Burial>) -> Survey {
+  proved require site.is_of(body), max(farthest.x.abs(), farthest.y.abs()) <= max_reach
   claim result.farthest == farthest and result.is_of(body)
 
   var survey = Survey {
     farthest,
-    is_walled_off: List.filled(row_size * (farthest.y.abs() + 1), false),
+    arrivals: List.filled(row_size * (farthest.y.abs() + 1), Arrival {}),
   }
 
-  for strip in 0..(sprite.width + 31) >> 5 {
-    for band in 0..(sprite.height + band_rows - 1) / band_rows {
-      invariant survey.farthest == farthest and survey.is_done_before(body, strip, band * band_rows)
-
-      survey.add_band(ground, sprite, from, Point { x: 32 * strip, y: band * band_rows })
+  for strip in 0..(site.sprite.width + 31) >> 5 {
+    for band in 0..(site.sprite.height + band_rows - 1) / band_rows {
+      survey.add_band(site, Point { x: 32 * strip, y: band * band_rows }, body)
     }
   }
 
+  survey.join_steps(body)
   survey
 }
 
@@ -59,72 +80,75 @@ internal fn Survey.allows(self, push: Offset, body: ProofOnly<Burial>) -> Bool {
   proved require @is_of(body)
   proved require min(@farthest.x, 0) <= push.x <= max(@farthest.x, 0)
   proved require min(@farthest.y, 0) <= push.y <= max(@farthest.y, 0)
-  claim result == body.has_ways(push.x, push.y)
+  claim result == body.has_way(push.x, push.y)
 
   prove signed(push.x.abs(), @farthest.x) == push.x and signed(push.y.abs(), @farthest.y) == push.y
-  not @is_walled_off[row_size * push.y.abs() + push.x.abs()]
+  @arrivals[row_size * push.y.abs() + push.x.abs()].is_open()
 }
 
-// Marks the pushes that are walled off for some pixel of the sprite's band at `corner`.
-inline fn Survey.add_band(edit self, ground: Mask, sprite: Mask, from: Point, corner: Point) {
-  spec body = Burial { ground, sprite, x: from.x, y: from.y }
-
-  proved require can_start_at(from), 0 <= corner.x <= 1 << 31, 0 <= corner.y <= 1 << 31
-  claim @has_added(old self, body, corner, 0, @farthest.y.abs() + 1)
+// Closes the steps that stop some pixel of the sprite's band at `corner`.
+inline fn Survey.add_band(edit self, site: Site, corner: Point, _body: ProofOnly<Burial>) {
+  proved require can_start_at(site.from), 0 <= corner.x <= 1 << 31, 0 <= corner.y <= 1 << 31
 
   farthest = @farthest
-  pixels = sprite.band(corner.x, corner.y)
+  pixels = site.sprite.band(corner.x, corner.y)
 
-  // A push is one step on from the last in its row, or from the one that it replaces in this list.
-  var row = List.filled(farthest.x.abs() + 1, Ways {})
+  // These are the pixels that can dig to the end of a push. A push is one step on from the `last`
+  // in its row, or from the one that it replaces in this list.
+  var row = List.filled(farthest.x.abs() + 1, no_pixels)
   for along in 0..farthest.y.abs() + 1 {
-    var last = if along == 0 { Ways { digging: pixels, arrived: pixels } } else { Ways {} }
+    var last = if along == 0 { pixels } else { no_pixels }
     for across in 0..farthest.x.abs() + 1 {
-      invariant @has_added(old self, body, corner, across, along)
-      invariant every i in 0..row.size {
-        row[i].are_in_row(body, corner, farthest, i, if i < across { along } else { along - 1 })
-      }
-
       (dx, dy) = (heading(farthest.x) * across, heading(farthest.y) * along)
-      prove dx == signed(across, farthest.x) and dy == signed(along, farthest.y)
-      solid = ground.band(from.x + corner.x + dx, from.y + corner.y + dy)
-      covered = sprite.band(corner.x + dx, corner.y + dy)
-      proof step_has_ways(body, corner, dx, dy, last, row[across], pixels, solid, covered)
-      last = last.step(row[across], solid, covered)
+      solid = site.ground.band(site.from.x + corner.x + dx, site.from.y + corner.y + dy)
+      covered = site.cover.band(corner.x + dx, corner.y + dy)
+      entering = without(both(pixels, solid), covered)
+
+      edit arrival = @arrivals[row_size * along + across]
+      arrival.sideways &= solid_rows(without(entering, last)) == 0
+      arrival.vertical &= solid_rows(without(entering, row[across])) == 0
+      last = both(either(last, row[across]), solid)
       row[across] = last
-      proof ways_show_band(body, corner, dx, dy, last, pixels)
-      if last.leaves_behind(pixels) { @is_walled_off[row_size * along + across] = true }
     }
   }
 }
 
-// The pixels of a band that have a way to the end of some push. Those that are `digging` have one
-// that's in the ground from start to end.
-data Ways { arrived: Band = [0; band_rows], digging: Band = [0; band_rows] }
-
-// Takes a step from the end of either of two pushes. `solid` is the ground that each pixel steps
-// onto, and `covered` is where the body was before it was pushed.
-inline fn Ways.step(self, other: Ways, solid: Band, covered: Band) -> Ways {
-  claim every k in 0..band_rows {
-    result.digging[k] == (@digging[k] | other.digging[k]) & solid[k]
-      and result.arrived[k]
-        == result.digging[k] | ((@arrived[k] | other.arrived[k]) & (~solid[k] | covered[k]))
+// Closes each step that starts from a place with no way to it.
+inline fn Survey.join_steps(edit self, _body: ProofOnly<Burial>) {
+  for along in 0..@farthest.y.abs() + 1 {
+    for across in 0..@farthest.x.abs() + 1 {
+      index = row_size * along + across
+      @arrivals[index] = Arrival {
+        sideways: index == 0
+          or across > 0 and @arrivals[index].sideways and @arrivals[index - 1].is_open(),
+        vertical: along > 0 and @arrivals[index].vertical and @arrivals[index - row_size].is_open(),
+      }
+    }
   }
-
-  var next = Ways {}
-  for k in 0..band_rows {
-    digging = (@digging[k] | other.digging[k]) & solid[k]
-    next.digging[k] = digging
-    next.arrived[k] = digging | ((@arrived[k] | other.arrived[k]) & (~solid[k] | covered[k]))
-  }
-
-  next
 }
 
-inline fn Ways.leaves_behind(self, pixels: Band) -> Bool {
-  claim result == any k in 0..band_rows { pixels[k] & ~@arrived[k] != 0 }
+const no_pixels: Band = [0; band_rows]
 
-  var missing = pixels
-  for k in 0..band_rows { missing[k] &= ~@arrived[k] }
-  solid_rows(missing) != 0
+inline fn both(a: Band, b: Band) -> Band {
+  claim every k in 0..band_rows { result[k] == a[k] & b[k] }
+
+  var band = a
+  for k in 0..band_rows { band[k] &= b[k] }
+  band
+}
+
+inline fn either(a: Band, b: Band) -> Band {
+  claim every k in 0..band_rows { result[k] == a[k] | b[k] }
+
+  var band = a
+  for k in 0..band_rows { band[k] |= b[k] }
+  band
+}
+
+inline fn without(a: Band, b: Band) -> Band {
+  claim every k in 0..band_rows { result[k] == a[k] & ~b[k] }
+
+  var band = a
+  for k in 0..band_rows { band[k] &= ~b[k] }
+  band
 }

@@ -12,6 +12,7 @@ part striding
 part surface
 part walking
 
+import ./bed { bed_of }
 import ./board { Board, Row, last_column_for, last_row }
 import ./burial { Burial }
 import ./geometry { Area, Direction, Offset, Point, can_start_at, heading }
@@ -23,7 +24,7 @@ import ./route { Route, fits_route, no_steps, route_of }
 import ./skipping { skip }
 import ./stamp { max_stamp_height }
 import ./summary { Summary }
-import ./survey { Reach, Survey }
+import ./survey { Reach, Site, Survey, is_cover }
 import ./sweep { Sweep, swept_box }
 import ./track { Track, clear_parts_join, signed }
 import ./walker {

@@ -4,7 +4,7 @@
 part proofs/burial
 part proofs/walls
 
-import ./burial { Burial }
+import ./burial { Burial, Step }
 import ./geometry { Offset, Point }
 import ./mask { Mask }
 import ./piece { are_joined, first_pixel, is_all_joined, is_one_piece, is_uncut }
@@ -71,16 +71,19 @@ pub spec fn squeezes_through_no_wall(ground: Mask, sprite: Mask, from: Point, to
   opaque
   every walls: Mask {
     every pen: Pen {
-      if is_part_of(walls, ground)
-          and walls.is_blank(from.x, from.y, from.x + sprite.width, from.y + sprite.height)
-          and is_part_of(pen.sprite, sprite)
-          and (not ground.blocks(pen.sprite, from.x, from.y) or stands_apart(walls, ground))
-          and pen.is_closed_by(walls)
-          and pen.has(from.x, from.y) {
-        pen.has(to.x, to.y)
-      }
+      if is_penned_in(pen, walls, ground, sprite, from) { pen.has(to.x, to.y) }
     }
   }
+}
+
+// Says that some ground outside a body's rectangle pens in a part of the body.
+pub spec fn is_penned_in(pen: Pen, walls: Mask, ground: Mask, sprite: Mask, at: Point) -> Bool {
+  is_part_of(walls, ground)
+    and walls.is_blank(at.x, at.y, at.x + sprite.width, at.y + sprite.height)
+    and is_part_of(pen.sprite, sprite)
+    and (not ground.blocks(pen.sprite, at.x, at.y) or stands_apart(walls, ground))
+    and pen.is_closed_by(walls)
+    and pen.has(at.x, at.y)
 }
 
 // Any set of places for a sprite, with a pixel for each.

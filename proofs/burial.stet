@@ -4,9 +4,7 @@ part of walls
 
 // Says that a room is walled in by ground that a buried body isn't in.
 spec fn is_room_around(body: Burial, walls: Mask, room: Mask) -> Bool {
-  is_part_of(walls, body.ground)
-    and is_walled_in(room, walls)
-    and not walls.blocks(body.sprite, body.x, body.y)
+  not body.brushes and are_outside(walls, body) and is_walled_in(room, walls)
 }
 
 // Says that a push leaves the sprite's pixel (x, y) out of the walls, and on the same side of them.
@@ -30,66 +28,103 @@ proof fn neighbors_share_side(walls: Mask, room: Mask, x: Int, y: Int, next_x: I
     or room.pixel(x, y) == room.pixel(next_x, next_y)
 }
 
-proof fn clear_pixel_is_no_wall(walls: Mask, sprite: Mask, at_x: Int, at_y: Int, x: Int, y: Int) {
-  require not walls.blocks(sprite, at_x, at_y)
-  claim not (sprite.pixel(x, y) and walls.pixel(at_x + x, at_y + y))
+// Returns the last step of a way.
+spec fn last_step(body: Burial, dx: Int, dy: Int) -> Step {
+  require body.has_way(dx, dy), dx != 0 or dy != 0
+  claim body.has_way(result.last_dx, result.last_dy) and body.can_step(result)
+  claim result.dx == dx and result.dy == dy
+  claim (dx - result.last_dx).abs() + (dy - result.last_dy).abs() == 1
+  claim result.last_dx.abs() + result.last_dy.abs() < dx.abs() + dy.abs()
+
+  sideways = Step { last_dx: dx - dx.sign(), last_dy: dy, dx, dy }
+  if dx != 0 and body.has_way(sideways.last_dx, dy) and body.can_step(sideways) { return sideways }
+  Step { last_dx: dx, last_dy: dy - dy.sign(), dx, dy }
 }
 
-proof fn digging_keeps_side(
-  body: Burial,
-  walls: Mask,
-  room: Mask,
-  x: Int,
-  y: Int,
-  dx: Int,
-  dy: Int,
-) {
-  require is_room_around(body, walls, room), body.sprite.pixel(x, y), body.can_dig(x, y, dx, dy)
+// Says that some walls are ground which a body didn't start in.
+spec fn are_outside(walls: Mask, body: Burial) -> Bool {
+  is_part_of(walls, body.ground)
+    and if body.brushes {
+      walls.is_blank(body.x, body.y, body.x + body.sprite.width, body.y + body.sprite.height)
+    } else {
+      not walls.blocks(body.sprite, body.x, body.y)
+    }
+}
+
+proof fn covered_pixel_is_no_wall(body: Burial, walls: Mask, x: Int, y: Int) {
+  require are_outside(walls, body)
+  claim not (walls.pixel(body.x + x, body.y + y) and (body.covers(x, y) or body.sprite.pixel(x, y)))
+}
+
+proof fn digging_meets_no_wall(body: Burial, walls: Mask, x: Int, y: Int, dx: Int, dy: Int) {
+  require are_outside(walls, body), body.sprite.pixel(x, y), body.can_dig(x, y, dx, dy)
   decreases dx.abs() + dy.abs()
 
   claim body.ground.pixel(body.x + x, body.y + y)
   claim body.ground.pixel(body.x + x + dx, body.y + y + dy)
-  claim if stands_apart(walls, body.ground) { keeps_side(body, walls, room, x, y, dx, dy) }
+  claim if stands_apart(walls, body.ground) { not walls.pixel(body.x + x + dx, body.y + y + dy) }
 
+  covered_pixel_is_no_wall(body, walls, x, y)
   if dx == 0 and dy == 0 { return }
-  (i, j) = if dx != 0 and body.can_dig(x, y, dx - dx.sign(), dy) {
-    (dx - dx.sign(), dy)
+  if dx != 0 and body.can_dig(x, y, dx - dx.sign(), dy) {
+    digging_meets_no_wall(body, walls, x, y, dx - dx.sign(), dy)
   } else {
-    (dx, dy - dy.sign())
+    digging_meets_no_wall(body, walls, x, y, dx, dy - dy.sign())
   }
+}
 
-  digging_keeps_side(body, walls, room, x, y, i, j)
-  neighbors_share_side(
-    walls,
-    room,
-    body.x + x + i,
-    body.y + y + j,
-    body.x + x + dx,
-    body.y + y + dy,
-  )
+// No step takes a pixel that started in the open into a wall, or any pixel into one that stands
+// apart.
+proof fn step_meets_no_wall(body: Burial, walls: Mask, x: Int, y: Int, step: Step) {
+  require are_outside(walls, body), body.sprite.pixel(x, y), body.can_step(step)
+  require (step.dx - step.last_dx).abs() + (step.dy - step.last_dy).abs() == 1
+  require not body.ground.pixel(body.x + x, body.y + y) or stands_apart(walls, body.ground)
+  claim not walls.pixel(body.x + x + step.dx, body.y + y + step.dy)
+
+  prove not body.is_stopped(x, y, step)
+
+  covered_pixel_is_no_wall(body, walls, x + step.dx, y + step.dy)
+  if body.can_dig(x, y, step.last_dx, step.last_dy) {
+    digging_meets_no_wall(body, walls, x, y, step.last_dx, step.last_dy)
+  }
 }
 
 proof fn way_keeps_side(body: Burial, walls: Mask, room: Mask, x: Int, y: Int, dx: Int, dy: Int) {
-  require is_room_around(body, walls, room), body.sprite.pixel(x, y), body.has_way(x, y, dx, dy)
+  require is_room_around(body, walls, room), body.sprite.pixel(x, y), body.has_way(dx, dy)
   require not body.ground.pixel(body.x + x, body.y + y) or stands_apart(walls, body.ground)
   decreases dx.abs() + dy.abs()
 
   claim keeps_side(body, walls, room, x, y, dx, dy)
 
-  clear_pixel_is_no_wall(walls, body.sprite, body.x, body.y, x + dx, y + dy)
+  covered_pixel_is_no_wall(body, walls, x, y)
   if dx == 0 and dy == 0 { return }
-  if body.can_dig(x, y, dx, dy) {
-    digging_keeps_side(body, walls, room, x, y, dx, dy)
-    return
+  step = last_step(body, dx, dy)
+  way_keeps_side(body, walls, room, x, y, step.last_dx, step.last_dy)
+  step_meets_no_wall(body, walls, x, y, step)
+  (left, top) = (body.x + x, body.y + y)
+  neighbors_share_side(walls, room, left + step.last_dx, top + step.last_dy, left + dx, top + dy)
+}
+
+proof fn way_stays_in_pen(body: Burial, walls: Mask, pen: Pen, dx: Int, dy: Int) {
+  require are_outside(walls, body), is_part_of(pen.sprite, body.sprite), body.has_way(dx, dy)
+  require not body.ground.blocks(pen.sprite, body.x, body.y) or stands_apart(walls, body.ground)
+  require pen.is_closed_by(walls), pen.has(body.x, body.y)
+  decreases dx.abs() + dy.abs()
+
+  claim pen.has(body.x + dx, body.y + dy)
+
+  if dx == 0 and dy == 0 { return }
+  step = last_step(body, dx, dy)
+  way_stays_in_pen(body, walls, pen, step.last_dx, step.last_dy)
+  prove every y in 0..pen.sprite.height {
+    every x in 0..pen.sprite.width {
+      if pen.sprite.pixel(x, y) { not walls.pixel(body.x + dx + x, body.y + dy + y) }
+    }
+  } by {
+    step_meets_no_wall(body, walls, x, y, step)
   }
 
-  (i, j) = if dx != 0 and body.has_way(x, y, dx - dx.sign(), dy) {
-    (dx - dx.sign(), dy)
-  } else {
-    (dx, dy - dy.sign())
-  }
-
-  way_keeps_side(body, walls, room, x, y, i, j)
+  prove not walls.blocks(pen.sprite, body.x + dx, body.y + dy)
 }
 
 // A body in one piece that's clear of some walls is all on one side of them.
@@ -155,7 +190,7 @@ proof fn pixel_keeps_side(
 
   claim room.pixel(from.x + x, from.y + y) == room.pixel(to.x + x, to.y + y)
 
-  if body.has_ways(dx, dy) {
+  if body.has_way(dx, dy) {
     way_keeps_side(body, walls, room, x, y, dx, dy)
     return
   }
@@ -171,7 +206,7 @@ proof fn pixel_keeps_side(
 }
 
 internal proof fn push_is_safe(body: Burial, from: Point, to: Point) {
-  require body.x == from.x, body.y == from.y
+  require body.x == from.x, body.y == from.y, not body.brushes
   claim if body.is_freed_by(to.x - from.x, to.y - from.y) {
     digs_through_no_wall(body.ground, body.sprite, from, to)
   }
@@ -192,5 +227,23 @@ internal proof fn push_is_safe(body: Burial, from: Point, to: Point) {
     }
   } by {
     pixel_keeps_side(body, walls, room, from, to, x, y)
+  }
+}
+
+internal proof fn push_stays_in_pens(body: Burial, from: Point, to: Point) {
+  spec (dx, dy) = (to.x - from.x, to.y - from.y)
+
+  require body.x == from.x, body.y == from.y
+
+  claim if body.is_freed_by(dx, dy) { squeezes_through_no_wall(body.ground, body.sprite, from, to) }
+
+  if not body.is_freed_by(dx, dy) { return }
+  mover = if body.has_way(dx, dy) { body } else { body.brushing() }
+  prove every walls: Mask {
+    every pen: Pen {
+      if is_penned_in(pen, walls, body.ground, body.sprite, from) { pen.has(to.x, to.y) }
+    }
+  } by {
+    way_stays_in_pen(mover, walls, pen, dx, dy)
   }
 }

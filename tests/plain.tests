@@ -197,26 +197,71 @@ pub fn places_near(from: Point, reach: Int) -> List<Point> {
 
 fn distance(a: Point, b: Point) -> Int { (a.x - b.x).abs() + (a.y - b.y).abs() }
 
-// Follows every shortest way of one pixel of a body at `from`, and says whether any gets to `goal`.
-fn Grid.has_way(self, sprite: Grid, from: Point, pixel: Point, goal: Point) -> Bool {
-  var ends = Set.of([(pixel, not @is_solid(pixel.x, pixel.y))])
-  for _ in 0..distance(pixel, goal) {
-    var next_ends = Set<(Point, Bool)>()
-    for (at, has_been_out) in ends {
-      for side in Direction.all {
-        next = beside(at, side)
-        if distance(next, goal) > distance(at, goal) { continue }
-        is_out = not @is_solid(next.x, next.y)
-        if is_out or not has_been_out or sprite.is_solid(next.x - from.x, next.y - from.y) {
-          next_ends.add((next, has_been_out or is_out))
+// Returns the steps from `at` that bring it nearer to `goal`.
+fn steps_toward(at: Point, goal: Point) -> List<Point> {
+  Direction.all
+    .map(side => beside(at, side))
+    .filter(next => distance(next, goal) < distance(at, goal))
+}
+
+// Follows every shortest way of a body, and says whether any gets to `goal`. `own` is the ground
+// that stops none of its pixels.
+fn Grid.has_way(self, sprite: Grid, from: Point, goal: Point, own: Set<Point>) -> Bool {
+  pixels = sprite.pixels_at(Point { x: 0, y: 0 })
+  var ends = Set.of([from])
+
+  // Each of these is a place of the body, and a pixel of it that could have dug all the way there.
+  var diggers = Set.of(pixels.filter(pixel => @is_under(from, pixel)).map(pixel => (from, pixel)))
+  for _ in 0..distance(from, goal) {
+    var next_ends = Set<Point>(), next_diggers = Set<(Point, Point)>()
+    for at in ends {
+      for next in steps_toward(at, goal) {
+        if pixels.all(pixel => {
+          not @is_under(next, pixel)
+            or own.has(Point { x: next.x + pixel.x, y: next.y + pixel.y })
+            or diggers.has((at, pixel))
+        }) {
+          next_ends.add(next)
         }
       }
     }
 
-    ends = next_ends
+    for (at, pixel) in diggers {
+      for next in steps_toward(at, goal) {
+        if @is_under(next, pixel) { next_diggers.add((next, pixel)) }
+      }
+    }
+
+    if next_ends.is_empty() { return false }
+    (ends, diggers) = (next_ends, next_diggers)
   }
 
-  not ends.is_empty()
+  true
+}
+
+fn Grid.is_under(self, at: Point, pixel: Point) -> Bool {
+  @is_solid(at.x + pixel.x, at.y + pixel.y)
+}
+
+// Returns the ground in a body's rectangle that's joined to the ground it's in, even by corners.
+fn Grid.bed(self, sprite: Grid, at: Point) -> Set<Point> {
+  rectangle = Grid.of_pixels(sprite.width, sprite.height, (_, _) => true).pixels_at(at)
+  var bed = Set.of(sprite.pixels_at(at).filter(pixel => @is_solid(pixel.x, pixel.y)))
+  var rest = rectangle.filter(pixel => @is_solid(pixel.x, pixel.y))
+  loop {
+    count = rest.size
+    for pixel in rest {
+      if [-1, 0, 1].any(x => [-1, 0, 1].any(y => bed.has(Point {
+        x: pixel.x + x,
+        y: pixel.y + y,
+      }))) {
+        bed.add(pixel)
+      }
+    }
+
+    rest.retain(pixel => not bed.has(pixel))
+    if rest.size == count { return bed }
+  }
 }
 
 fn Grid.pixels_at(self, at: Point) -> List<Point> {
@@ -252,12 +297,8 @@ fn Grid.can_push(self, sprite: Grid, from: Point, to: Point) -> Bool {
       .any(next => sprite.is_solid(next.x - from.x, next.y - from.y))
   })
 
-  if touches and is_one_piece(before) { return true }
-  for i, pixel in before {
-    if not @has_way(sprite, from, pixel, after[i]) { return false }
-  }
-
-  true
+  own = if touches and is_one_piece(before) { @bed(sprite, from) } else { Set.of(before) }
+  @has_way(sprite, from, to, own)
 }
 
 pub fn Grid.push_out(self, sprite: Grid, from: Point, reach: Int) -> Point? {

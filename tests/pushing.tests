@@ -132,8 +132,9 @@ test "a body isn't pushed through a pinhole that it could reach back through" {
 test "a body isn't pushed through a diagonal wall" {
   terrain = ground((x, y) => x + y == 23 or x + y >= 30)
   expect not terrain.overlaps(box, at(10, 4))
-  expect terrain.push_out(box, start, 22) is none
-  expect terrain.push_out(box, start, 64) == at(-3, 24)  // That's along the wall, and past its end.
+
+  // The gap between the wall and the rock leads out, but the body doesn't fit it.
+  expect terrain.push_out(box, start, each(22, 64)) is none
 }
 
 test "sand under a low ceiling doesn't push a body through the ceiling or the floor" {
@@ -165,6 +166,11 @@ test "a wall stops a large body if it's in the way of just one corner" {
 test "a body in one piece brushes past ground, if it ends touching where it was" {
   (terrain, ring) = (floor_and((x, y) => x == y and 10 <= x <= 11), Mask.parse("###\n#.#\n###"))
   expect terrain.push_out(ring, at(10, 10), 8) == at(12, 10)
+}
+
+test "a plank that's built across a round body lets it out on the far side" {
+  terrain = floor_and((_, y) => y == 6)
+  expect terrain.push_out(Mask.disc(16), at(40, 4), 16) == at(40, -10)
 }
 
 test "a body in two pieces doesn't have one of them pushed through a wall" {
@@ -210,7 +216,9 @@ test "push-outs agree with the plain version" (seed: u32) {
   }
 }
 
-test "a box takes the nearest clear place if that shares a pixel with its own" (seed: u32) {
+test "a box takes the nearest clear place if that overlaps its own, and nothing pinches it" (
+  seed: u32,
+) {
   var rng = random.new(seed)
   plain = if rng.chance(0.5) { any_landscape(edit rng) } else { any_noise(edit rng, 70, 40) }
   terrain = Terrain.new(plain.mask())
@@ -218,7 +226,14 @@ test "a box takes the nearest clear place if that shares a pixel with its own" (
     sprite = Grid.of_pixels(1 + rng.below(8), 1 + rng.below(10), (_, _) => true)
     from = any_place(edit rng, plain, sprite)
     nearest = places_near(from, 8).first_where(to => not plain.overlaps(sprite, to)) else continue
-    if (nearest.x - from.x).abs() < sprite.width and (nearest.y - from.y).abs() < sprite.height {
+    shares_pixel =
+      (nearest.x - from.x).abs() < sprite.width and (nearest.y - from.y).abs() < sprite.height
+
+    // A push along both axes turns a corner, and may meet other ground whichever way it goes.
+    var others = copy plain
+    _ = others.paint(sprite, from, solid: false)
+    corners = [at(nearest.x, from.y), at(from.x, nearest.y)]
+    if shares_pixel and corners.any(corner => not others.overlaps(sprite, corner)) {
       expect terrain.push_out(sprite.mask(), from, 8) == nearest
     }
   }
