@@ -1,85 +1,89 @@
 // A buried body's bed is its own pixels, and the ground inside its sprite's rectangle that's joined
 // to the ground that it's in. If a plank lies across a disc, that has the plank's ends too.
 
+part proofs/bed
+
+import ./burial { Burial }
 import ./geometry { Point, can_start_at }
 import ./mask { Mask }
 
 const dot = Mask.rectangle(1, 1)
 
-// Says that pixel (x, y) of its rectangle is in the bed of a sprite at (left, top).
-pub spec fn is_in_bed(ground: Mask, sprite: Mask, left: Int, top: Int, x: Int, y: Int) -> Bool {
-  opaque
+internal fn bed_of(ground: Mask, sprite: Mask, at: Point) -> Mask {
+  spec body = Burial { ground, sprite, x: at.x, y: at.y, brushes: true }
 
-  claim if result { is_in_rectangle(sprite, x, y) }
+  proved require can_start_at(at)
+  claim body.has_cover(result)
 
-  is_in_rectangle(sprite, x, y) and every pixels: Mask {
-    if holds_bed(pixels, ground, sprite, left, top) { pixels.pixel(x, y) }
-  }
-}
+  var flood = Flood { bed: copy sprite, pending: buried_pixels(ground, sprite, at) }
+  proof sprite_is_in_bed(body)
+  while flood.pending.pop() is some(pixel) {
+    invariant flood.is_within(body) and flood.has_spread(body, none)
+    decreases flood.work_left()
 
-// Says that some pixels take in a sprite's, and leave out no ground that their own is joined to.
-spec fn holds_bed(pixels: Mask, ground: Mask, sprite: Mask, left: Int, top: Int) -> Bool {
-  opaque
-  every y in 0..sprite.height {
-    every x in 0..sprite.width {
-      if pixels.pixel(x, y) {
-        not ground.pixel(left + x, top + y)
-          or has_neighbors(pixels, ground, sprite, left, top, x, y)
-      } else {
-        not sprite.pixel(x, y)
+    spec popped = flood
+    prove flood.is_within(body) and flood.has_spread(body, pixel)
+    for y in pixel.y - 1..pixel.y + 2 {
+      for x in pixel.x - 1..pixel.x + 2 {
+        invariant flood.is_within(body) and flood.has_spread(body, pixel)
+        invariant flood.work_left() <= popped.work_left()
+        invariant every j in pixel.y - 1..y + 1 {
+          every i in pixel.x - 1..if j < y { pixel.x + 2 } else { x } {
+            body.takes_in(flood.bed, i, j)
+          }
+        }
+
+        is_inside = 0 <= x < sprite.width and 0 <= y < sprite.height
+        if is_inside and not flood.bed.is_solid(x, y) and ground.is_solid(at.x + x, at.y + y) {
+          proof neighbor_is_in_bed(body, pixel, x, y)
+          flood.add(Point { x, y }, proof_only(body), proof_only(pixel))
+        }
       }
     }
   }
+
+  proof flood_is_bed(flood, body)
+  flood.bed
 }
 
-// Pixels that only touch at their corners are joined, since a diagonal plank is made of those.
-spec fn has_neighbors(
-  pixels: Mask,
-  ground: Mask,
-  sprite: Mask,
-  left: Int,
-  top: Int,
-  x: Int,
-  y: Int,
-) -> Bool {
-  every j in y - 1..y + 2 {
-    every i in x - 1..x + 2 {
-      if is_in_rectangle(sprite, i, j) and ground.pixel(left + i, top + j) { pixels.pixel(i, j) }
-    }
-  }
-}
+// The ground around the `pending` pixels of the bed hasn't been looked at yet.
+type Flood { bed: Mask, pending: List<Point> }
 
-fn is_in_rectangle(sprite: Mask, x: Int, y: Int) -> Bool {
-  0 <= x < sprite.width and 0 <= y < sprite.height
-}
-
-internal fn bed_of(ground: Mask, sprite: Mask, at: Point) -> Mask {
-  proved require can_start_at(at)
-  claim every y: Int {
+fn Flood.add(edit self, pixel: Point, body: ProofOnly<Burial>, source: ProofOnly<Point>) {
+  proved require @is_within(body), @has_spread(body, source), is_buried_bed(body, pixel)
+  proved require not @bed.pixel(pixel.x, pixel.y)
+  claim @is_within(body) and @has_spread(body, source)
+  claim @work_left() <= (old self).work_left()
+  claim @bed.pixel(pixel.x, pixel.y) and every y: Int {
     every x: Int {
-      result.pixel(x, y) == is_in_bed(ground, sprite, at.x, at.y, x, y)
+      if (old @bed).pixel(x, y) { @bed.pixel(x, y) }
     }
   }
 
-  var bed = copy sprite, pending = List<Point>()
+  _ = @bed.paint(dot, pixel, solid: true)
+  @pending.push(pixel)
+}
+
+fn buried_pixels(ground: Mask, sprite: Mask, at: Point) -> List<Point> {
+  proved require can_start_at(at)
+  claim every pixel in result {
+    sprite.pixel(pixel.x, pixel.y) and ground.pixel(at.x + pixel.x, at.y + pixel.y)
+  }
+
+  claim every y in 0..sprite.height {
+    every x in 0..sprite.width {
+      if sprite.pixel(x, y) and ground.pixel(at.x + x, at.y + y) { result.has(Point { x, y }) }
+    }
+  }
+
+  var pixels = List<Point>()
   for y in 0..sprite.height {
     for x in 0..sprite.width {
       if sprite.is_solid(x, y) and ground.is_solid(at.x + x, at.y + y) {
-        pending.push(Point { x, y })
+        pixels.push(Point { x, y })
       }
     }
   }
 
-  while pending.pop() is some(pixel) {
-    for y in pixel.y - 1..pixel.y + 2 {
-      for x in pixel.x - 1..pixel.x + 2 {
-        if bed.is_solid(x, y) or not is_in_rectangle(sprite, x, y) { continue }
-        if not ground.is_solid(at.x + x, at.y + y) { continue }
-        _ = bed.paint(dot, Point { x, y }, solid: true)
-        pending.push(Point { x, y })
-      }
-    }
-  }
-
-  bed
+  pixels
 }

@@ -1,7 +1,6 @@
 // What it means to push a buried body out, with no shortcuts. Nothing here runs. `push_out` is
 // proved to give the same answers.
 
-import ./bed { is_in_bed }
 import ./mask { Mask }
 import ./piece { is_one_piece }
 
@@ -79,7 +78,7 @@ pub spec fn Burial.can_step(self, step: Step) -> Bool {
 // that it isn't just digging on.
 pub spec fn Burial.is_stopped(self, x: Int, y: Int, step: Step) -> Bool {
   @sprite.pixel(x, y)
-    and @ground.pixel(@x + x + step.dx, @y + y + step.dy)
+    and @is_ground(x + step.dx, y + step.dy)
     and not @covers(x + step.dx, y + step.dy)
     and not @can_dig(x, y, step.last_dx, step.last_dy)
 }
@@ -91,13 +90,61 @@ pub spec fn Burial.can_dig(self, x: Int, y: Int, dx: Int, dy: Int) -> Bool {
 
   decreases dx.abs() + dy.abs()
 
-  if not @ground.pixel(@x + x + dx, @y + y + dy) { return false }
+  if not @is_ground(x + dx, y + dy) { return false }
   if dx == 0 and dy == 0 { return true }
   dx != 0 and @can_dig(x, y, dx - dx.sign(), dy) or dy != 0 and @can_dig(x, y, dx, dy - dy.sign())
 }
 
-// Says that any ground under pixel (x, y) of the sprite's rectangle counts as ground that the body
-// started in.
+// Here and below, (x, y) is counted from the top left of the sprite, where it starts.
+pub spec fn Burial.is_ground(self, x: Int, y: Int) -> Bool { @ground.pixel(@x + x, @y + y) }
+
+// Says that any ground at (x, y) counts as ground that the body started in.
 pub spec fn Burial.covers(self, x: Int, y: Int) -> Bool {
-  if @brushes { is_in_bed(@ground, @sprite, @x, @y, x, y) } else { @sprite.pixel(x, y) }
+  if @brushes { @is_in_bed(x, y) } else { @sprite.pixel(x, y) }
+}
+
+pub spec fn Burial.has_cover(self, cover: Mask) -> Bool {
+  opaque
+  every y: Int {
+    every x: Int { cover.pixel(x, y) == @covers(x, y) }
+  }
+}
+
+// A body's bed is the fewest pixels that take in its own, and all the ground in its rectangle that
+// touches their ground, even at a corner.
+pub spec fn Burial.is_in_bed(self, x: Int, y: Int) -> Bool {
+  opaque
+
+  claim if result { @is_in_rectangle(x, y) }
+
+  @is_in_rectangle(x, y) and every pixels: Mask {
+    if @holds_bed(pixels) { pixels.pixel(x, y) }
+  }
+}
+
+pub spec fn Burial.holds_bed(self, pixels: Mask) -> Bool {
+  opaque
+  every y in 0..@sprite.height {
+    every x in 0..@sprite.width {
+      if pixels.pixel(x, y) {
+        not @is_ground(x, y) or @takes_in_neighbors(pixels, x, y)
+      } else {
+        not @sprite.pixel(x, y)
+      }
+    }
+  }
+}
+
+pub spec fn Burial.takes_in_neighbors(self, pixels: Mask, x: Int, y: Int) -> Bool {
+  every j in y - 1..y + 2 {
+    every i in x - 1..x + 2 { @takes_in(pixels, i, j) }
+  }
+}
+
+pub spec fn Burial.takes_in(self, pixels: Mask, x: Int, y: Int) -> Bool {
+  if @is_in_rectangle(x, y) and @is_ground(x, y) { pixels.pixel(x, y) } else { true }
+}
+
+pub spec fn Burial.is_in_rectangle(self, x: Int, y: Int) -> Bool {
+  0 <= x < @sprite.width and 0 <= y < @sprite.height
 }

@@ -73,7 +73,7 @@ spec fn Surroundings.are_of(self, body: Burial, reach: Reach) -> Bool {
   @plain.are_of(body, reach)
     and @brushing.are_of(body.brushing(), reach)
     and (@is_one_piece is none or @is_one_piece == is_one_piece(body.sprite))
-    and if @bed is some(bed) { is_cover(bed, body.brushing()) }
+    and if @bed is some(bed) { body.brushing().has_cover(bed) }
 }
 
 // Says whether a push to a clear place goes through no wall.

@@ -23,17 +23,10 @@ internal data Site { ground: read Mask, sprite: read Mask, cover: read Mask, fro
 internal spec fn Site.is_of(self, body: Burial) -> Bool {
   identical(@ground, body.ground)
     and identical(@sprite, body.sprite)
-    and is_cover(@cover, body)
+    and body.has_cover(@cover)
     and @from.x == body.x
     and @from.y == body.y
     and can_start_at(@from)
-}
-
-internal spec fn is_cover(cover: Mask, body: Burial) -> Bool {
-  opaque
-  every y: Int {
-    every x: Int { cover.pixel(x, y) == body.covers(x, y) }
-  }
 }
 
 // Says whether a push's last step may be sideways, and whether it may be up or down.
@@ -68,10 +61,13 @@ internal simd fn Survey.new(site: Site, farthest: Offset, body: ProofOnly<Burial
 
   for strip in 0..(site.sprite.width + 31) >> 5 {
     for band in 0..(site.sprite.height + band_rows - 1) / band_rows {
+      invariant survey.farthest == farthest and survey.is_done_before(body, strip, band * band_rows)
+
       survey.add_band(site, Point { x: 32 * strip, y: band * band_rows }, body)
     }
   }
 
+  proof all_bands_show_steps(survey, body)
   survey.join_steps(body)
   survey
 }
@@ -87,8 +83,9 @@ internal fn Survey.allows(self, push: Offset, body: ProofOnly<Burial>) -> Bool {
 }
 
 // Closes the steps that stop some pixel of the sprite's band at `corner`.
-inline fn Survey.add_band(edit self, site: Site, corner: Point, _body: ProofOnly<Burial>) {
-  proved require can_start_at(site.from), 0 <= corner.x <= 1 << 31, 0 <= corner.y <= 1 << 31
+inline fn Survey.add_band(edit self, site: Site, corner: Point, body: ProofOnly<Burial>) {
+  proved require site.is_of(body), 0 <= corner.x <= 1 << 31, 0 <= corner.y <= 1 << 31
+  claim @has_added(old self, body, corner, 0, @farthest.y.abs() + 1)
 
   farthest = @farthest
   pixels = site.sprite.band(corner.x, corner.y)
@@ -99,10 +96,51 @@ inline fn Survey.add_band(edit self, site: Site, corner: Point, _body: ProofOnly
   for along in 0..farthest.y.abs() + 1 {
     var last = if along == 0 { pixels } else { no_pixels }
     for across in 0..farthest.x.abs() + 1 {
+      invariant @has_added(old self, body, corner, across, along)
+      invariant every i in 0..row.size {
+        are_diggers(row[i], body, corner, farthest, i, if i < across { along } else { along - 1 })
+      }
+
+      invariant if across == 0 {
+        last == if along == 0 { pixels } else { no_pixels }
+      } else {
+        last == row[across - 1]
+      }
+
       (dx, dy) = (heading(farthest.x) * across, heading(farthest.y) * along)
+      prove dx == signed(across, farthest.x) and dy == signed(along, farthest.y)
       solid = site.ground.band(site.from.x + corner.x + dx, site.from.y + corner.y + dy)
       covered = site.cover.band(corner.x + dx, corner.y + dy)
       entering = without(both(pixels, solid), covered)
+
+      proof {
+        band_shows_cover(body, site.cover, covered, corner.x + dx, corner.y + dy)
+        if across > 0 {
+          bands_show_step(
+            body,
+            corner,
+            sideways_step(farthest, across, along),
+            pixels,
+            solid,
+            covered,
+            last,
+          )
+        }
+
+        if along > 0 {
+          bands_show_step(
+            body,
+            corner,
+            vertical_step(farthest, across, along),
+            pixels,
+            solid,
+            covered,
+            row[across],
+          )
+        }
+
+        diggers_go_on(body, corner, dx, dy, last, row[across], pixels, solid)
+      }
 
       edit arrival = @arrivals[row_size * along + across]
       arrival.sideways &= solid_rows(without(entering, last)) == 0
@@ -114,10 +152,16 @@ inline fn Survey.add_band(edit self, site: Site, corner: Point, _body: ProofOnly
 }
 
 // Closes each step that starts from a place with no way to it.
-inline fn Survey.join_steps(edit self, _body: ProofOnly<Burial>) {
+inline fn Survey.join_steps(edit self, body: ProofOnly<Burial>) {
+  proved require @shows_steps(body)
+  claim @farthest == old @farthest and @is_of(body)
+
   for along in 0..@farthest.y.abs() + 1 {
     for across in 0..@farthest.x.abs() + 1 {
+      invariant @has_joined(old self, body, across, along)
+
       index = row_size * along + across
+      proof way_ends_in_step(body, @farthest, across, along)
       @arrivals[index] = Arrival {
         sideways: index == 0
           or across > 0 and @arrivals[index].sideways and @arrivals[index - 1].is_open(),

@@ -24,7 +24,7 @@ import ./route { Route, fits_route, no_steps, route_of }
 import ./skipping { skip }
 import ./stamp { max_stamp_height }
 import ./summary { Summary }
-import ./survey { Reach, Site, Survey, is_cover }
+import ./survey { Reach, Site, Survey }
 import ./sweep { Sweep, swept_box }
 import ./track { Track, clear_parts_join, signed }
 import ./walker {
