@@ -150,6 +150,17 @@ test "a body that's wholly buried comes out of its heap, but not through a wall 
   expect terrain.push_out(box, start, 64) == at(10, -1)
 }
 
+test "a bubble in the sand doesn't hold a body down" {
+  (left, top, size) = each((11, 12, 1), (11, 16, 1), (11, 10, 2))
+  terrain = ground((x, y) => y >= 8 and not (left <= x < left + size and top <= y < top + size))
+  expect terrain.push_out(box, start, 12) == at(10, 2)
+  expect terrain.push_out(box, start, 11) is none
+}
+
+test "a long gap is no bubble" {
+  expect ground((_, y) => y == 6 or y >= 8).push_out(box, at(48, 14), 32) is none
+}
+
 test "a wall that's built through a body lets it out on the nearer side" {
   expect floor_and((x, _) => x == 11).push_out(box, start, 8) == at(12, 14)
   expect floor_and((x, _) => x == 12).push_out(box, start, 8) == at(8, 14)
