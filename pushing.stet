@@ -60,6 +60,24 @@ pub fn Terrain.push_out(self, sprite: Mask, from: Point, reach: Reach) -> Point?
   none
 }
 
+// A bubble hinders a push no more than the ground that would fill it, and so nor do many.
+pub proof fn bubble_is_no_hindrance(
+  terrain: Terrain,
+  filled: Terrain,
+  pocket: Mask,
+  corner: Point,
+  sprite: Mask,
+  from: Point,
+  reach: Reach,
+) {
+  require can_start_at(from), walls.fills_pocket(filled.ground, terrain.ground, pocket, corner)
+  claim if filled.push_out(sprite, from, reach) is some(to) {
+    terrain.push_out(sprite, from, reach) is some(other)
+      and (other.x - from.x).abs() + (other.y - from.y).abs()
+        <= (to.x - from.x).abs() + (to.y - from.y).abs()
+  }
+}
+
 // What a push-out has found out about the walls around a body. The rest is only filled in if a push
 // that ends touching has no `plain` way.
 type Surroundings {

@@ -106,6 +106,20 @@ pub spec fn Pen.is_closed_by(self, walls: Mask) -> Bool {
   }
 }
 
+// Says that `filled` is the ground with a sealed pocket filled in, which fits the square of 2 by 2
+// pixels at `corner`.
+pub spec fn fills_pocket(filled: Mask, ground: Mask, pocket: Mask, corner: Point) -> Bool {
+  opaque
+  is_walled_in(pocket, ground) and every y: Int {
+    every x: Int {
+      filled.pixel(x, y) == (ground.pixel(x, y) or pocket.pixel(x, y))
+        and if pocket.pixel(x, y) {
+          corner.x <= x < corner.x + 2 and corner.y <= y < corner.y + 2
+        }
+    }
+  }
+}
+
 pub spec fn is_part_of(walls: Mask, ground: Mask) -> Bool {
   opaque
   every y in 0..walls.height {

@@ -1,0 +1,42 @@
+// Checks that bubbles don't hinder a push-out, without using its rule for what a bubble is.
+
+import pixelmask { Direction, Point, Terrain }
+import random { Rng }
+
+import ./plain { Grid }
+import ./scenes { any_diggings, any_figure, any_landscape, any_sprite }
+
+// Digs out some pixels of a square of 2 by 2, if that leaves them sealed in.
+fn blow_bubble(edit ground: Grid, edit rng: Rng, at: Point) {
+  pocket = Grid.of_pixels(2, 2, (_, _) => rng.chance(0.6))
+  for y in 0..2 {
+    for x in 0..2 {
+      is_sealed = Direction.all.all(side => ground.is_solid(at.x + x + side.x, at.y + y + side.y))
+      if pocket.is_solid(x, y) and not is_sealed { return }
+    }
+  }
+
+  _ = ground.paint(pocket, at, solid: false)
+}
+
+fn length(from: Point, to: Point) -> Int { (to.x - from.x).abs() + (to.y - from.y).abs() }
+
+test "a body is pushed out of ground with bubbles in it at least as easily" (seed: u32) {
+  var rng = random.new(seed)
+  var ground = if rng.chance(0.5) { any_diggings(edit rng) } else { any_landscape(edit rng) }
+  packed = Terrain.new(ground.mask())
+  for _ in 0..ground.width * ground.height / [4, 40][rng.below(2)] {
+    at = Point { x: rng.below(ground.width), y: rng.below(ground.height) }
+    blow_bubble(edit ground, edit rng, at)
+  }
+
+  bubbly = Terrain.new(ground.mask())
+  for _ in 0..20 {
+    sprite = (if rng.chance(0.3) { any_figure(edit rng) } else { any_sprite(edit rng) }).mask()
+    (from, reach) =
+      (Point { x: rng.below(ground.width), y: rng.below(ground.height) }, rng.below(33))
+    to = packed.push_out(sprite, from, reach) else continue
+    expect bubbly.push_out(sprite, from, reach) is some(other)
+      and length(from, other) <= length(from, to)
+  }
+}
