@@ -10,7 +10,7 @@
 1. A body that starts clear never ends a move or a walk overlapping solid ground.
 2. No speed takes a body through a wall one pixel thick, even a diagonal one. Nor does a push-out,
    which only takes a body out of the ground that it's buried in. A wall that a body meets in the open
-   stops its push-out, even if it has holes too small for the body.
+   stops its push-out, even if it has holes too small for the body. A bubble isn't open air.
 3. Carving and filling report exactly how many pixels changed, and change no others.
 4. Only real ground blocks a body, and ground blocks it from the moment that it's added. A walk also
    ends at a brink, which is where the real ground drops away.
@@ -25,6 +25,7 @@
    result.
 10. A body that's pushed out ends clear of the ground, and no farther away than the reach.
 11. A push-out doesn't move a body that's already clear.
+12. Bubbles never turn a push-out's answer into none.
 
 ## Other rules
 - A step that meets a corner exactly goes sideways first.

@@ -146,7 +146,9 @@ whether the body is crushed.
 for the body. So a body between a brick and a thin wall goes over the brick, or gets none. The whole
 body needs a way to its new place that's no longer than the push, in steps of one pixel:
 
-- **A buried pixel may dig on** until it comes out.
+- **A buried pixel may dig on** until it comes out. It digs through *bubbles* too, and one that starts
+  in a bubble counts as buried. A bubble is a sealed pocket of air that fits in 2 by 2 pixels. Anything
+  longer or taller is open air.
 - **Once a pixel is in the open,** the only ground that it may enter is what the body started in. So
   even a speck in the open can block a push.
 - **A body in one piece that ends touching or overlapping where it was** may also pass any ground inside
@@ -246,10 +248,13 @@ run one, use `stet build bench/digging.stet -o tmp/bench`, and then `tmp/bench`.
   be is only tested.
 - **A push-out takes no part of a body through a wall,** but that's proved only for the wall of a sealed
   room, which the body doesn't start in (walls.stet). For the body's buried pixels, the wall must also
-  touch no other ground, such as the sand that buries them.
+  touch no other ground, such as the sand that buries them, and no bubble.
 - **Nor does it squeeze a body through a hole.** The part of a body that starts in the open ends nowhere
   that a wall would keep it from moving to, and nor does the whole body if the wall touches no other
-  ground (walls.stet). That's only tested for a wall that reaches inside the sprite's rectangle.
+  ground and no bubble (walls.stet). That's only tested for a wall that reaches inside the sprite's
+  rectangle.
+- **A bubble never makes a push longer, or turns it into none,** compared with the ground that would
+  fill it (pushing.stet).
 - **`carve` and `fill` change just the pixels under the brush,** leave those empty or solid, and
   return exactly how many changed.
 - **`overlaps`, `is_solid` and `solid_count` are exact,** and `surface` finds ground exactly when a

@@ -1,8 +1,10 @@
 // A buried body's bed is its own pixels, and the ground inside its sprite's rectangle that's joined
-// to the ground that it's in. If a plank lies across a disc, that has the plank's ends too.
+// to the ground that it's in. If a plank lies across a disc, that has the plank's ends too. Bubbles
+// count as ground.
 
 part proofs/bed
 
+import ./bubble { is_packed, is_packed_at }
 import ./burial { Burial }
 import ./geometry { Point, can_start_at }
 import ./mask { Mask }
@@ -34,7 +36,7 @@ internal fn bed_of(ground: Mask, sprite: Mask, at: Point) -> Mask {
         }
 
         is_inside = 0 <= x < sprite.width and 0 <= y < sprite.height
-        if is_inside and not flood.bed.is_solid(x, y) and ground.is_solid(at.x + x, at.y + y) {
+        if is_inside and not flood.bed.is_solid(x, y) and is_packed_at(ground, at.x + x, at.y + y) {
           proof neighbor_is_in_bed(body, pixel, x, y)
           flood.add(Point { x, y }, proof_only(body), proof_only(pixel))
         }
@@ -67,19 +69,19 @@ fn Flood.add(edit self, pixel: Point, body: ProofOnly<Burial>, source: ProofOnly
 fn buried_pixels(ground: Mask, sprite: Mask, at: Point) -> List<Point> {
   proved require can_start_at(at)
   claim every pixel in result {
-    sprite.pixel(pixel.x, pixel.y) and ground.pixel(at.x + pixel.x, at.y + pixel.y)
+    sprite.pixel(pixel.x, pixel.y) and is_packed(ground, at.x + pixel.x, at.y + pixel.y)
   }
 
   claim every y in 0..sprite.height {
     every x in 0..sprite.width {
-      if sprite.pixel(x, y) and ground.pixel(at.x + x, at.y + y) { result.has(Point { x, y }) }
+      if sprite.pixel(x, y) and is_packed(ground, at.x + x, at.y + y) { result.has(Point { x, y }) }
     }
   }
 
   var pixels = List<Point>()
   for y in 0..sprite.height {
     for x in 0..sprite.width {
-      if sprite.is_solid(x, y) and ground.is_solid(at.x + x, at.y + y) {
+      if sprite.is_solid(x, y) and is_packed_at(ground, at.x + x, at.y + y) {
         pixels.push(Point { x, y })
       }
     }

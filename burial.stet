@@ -1,6 +1,7 @@
 // What it means to push a buried body out, with no shortcuts. Nothing here runs. `push_out` is
 // proved to give the same answers.
 
+import ./bubble
 import ./mask { Mask }
 import ./piece { is_one_piece }
 
@@ -78,25 +79,27 @@ pub spec fn Burial.can_step(self, step: Step) -> Bool {
 // that it isn't just digging on.
 pub spec fn Burial.is_stopped(self, x: Int, y: Int, step: Step) -> Bool {
   @sprite.pixel(x, y)
-    and @is_ground(x + step.dx, y + step.dy)
+    and @ground.pixel(@x + x + step.dx, @y + y + step.dy)
     and not @covers(x + step.dx, y + step.dy)
     and not @can_dig(x, y, step.last_dx, step.last_dy)
 }
 
-// Says that the sprite's pixel (x, y) has a way to the end of a push that's in the ground from
-// start to end, in steps that all go toward it.
+// Says that the sprite's pixel (x, y) has a way to the end of a push that's in ground or bubbles
+// from start to end, in steps that all go toward it.
 pub spec fn Burial.can_dig(self, x: Int, y: Int, dx: Int, dy: Int) -> Bool {
   opaque
 
   decreases dx.abs() + dy.abs()
 
-  if not @is_ground(x + dx, y + dy) { return false }
+  if not @is_packed(x + dx, y + dy) { return false }
   if dx == 0 and dy == 0 { return true }
   dx != 0 and @can_dig(x, y, dx - dx.sign(), dy) or dy != 0 and @can_dig(x, y, dx, dy - dy.sign())
 }
 
 // Here and below, (x, y) is counted from the top left of the sprite, where it starts.
-pub spec fn Burial.is_ground(self, x: Int, y: Int) -> Bool { @ground.pixel(@x + x, @y + y) }
+pub spec fn Burial.is_packed(self, x: Int, y: Int) -> Bool {
+  bubble.is_packed(@ground, @x + x, @y + y)
+}
 
 // Says that any ground at (x, y) counts as ground that the body started in.
 pub spec fn Burial.covers(self, x: Int, y: Int) -> Bool {
@@ -111,7 +114,7 @@ pub spec fn Burial.has_cover(self, cover: Mask) -> Bool {
 }
 
 // A body's bed is the fewest pixels that take in its own, and all the ground in its rectangle that
-// touches their ground, even at a corner.
+// touches their ground, even at a corner. Bubbles count as ground.
 pub spec fn Burial.is_in_bed(self, x: Int, y: Int) -> Bool {
   opaque
 
@@ -127,7 +130,7 @@ pub spec fn Burial.holds_bed(self, pixels: Mask) -> Bool {
   every y in 0..@sprite.height {
     every x in 0..@sprite.width {
       if pixels.pixel(x, y) {
-        not @is_ground(x, y) or @takes_in_neighbors(pixels, x, y)
+        not @is_packed(x, y) or @takes_in_neighbors(pixels, x, y)
       } else {
         not @sprite.pixel(x, y)
       }
@@ -142,7 +145,7 @@ pub spec fn Burial.takes_in_neighbors(self, pixels: Mask, x: Int, y: Int) -> Boo
 }
 
 pub spec fn Burial.takes_in(self, pixels: Mask, x: Int, y: Int) -> Bool {
-  if @is_in_rectangle(x, y) and @is_ground(x, y) { pixels.pixel(x, y) } else { true }
+  if @is_in_rectangle(x, y) and @is_packed(x, y) { pixels.pixel(x, y) } else { true }
 }
 
 pub spec fn Burial.is_in_rectangle(self, x: Int, y: Int) -> Bool {

@@ -1,11 +1,13 @@
 // Finds which pushes a buried body can take without going through a wall.
 //
 // The body needs a way to its new place that's no longer than the push, and all of its pixels take
-// each step together. A buried pixel may dig on through the ground until it comes out. One that's
-// in the open can't go back in, unless that's ground which the body started in.
+// each step together. A buried pixel may dig on through ground and bubbles until it comes out. One
+// that's in the open can't go back in, unless that's ground which the body started in.
 
 part proofs/survey
 
+import ./bands { both, either, is_band_of, no_pixels, without }
+import ./bubble { is_packed, packed_among }
 import ./burial { Burial, Step }
 import ./geometry { Offset, Point, can_start_at, heading }
 import ./mask { Band, Mask, band_rows, solid_rows }
@@ -109,7 +111,8 @@ inline fn Survey.add_band(edit self, site: Site, corner: Point, body: ProofOnly<
 
       (dx, dy) = (heading(farthest.x) * across, heading(farthest.y) * along)
       prove dx == signed(across, farthest.x) and dy == signed(along, farthest.y)
-      solid = site.ground.band(site.from.x + corner.x + dx, site.from.y + corner.y + dy)
+      (x, y) = (site.from.x + corner.x + dx, site.from.y + corner.y + dy)
+      solid = site.ground.band(x, y)
       covered = site.cover.band(corner.x + dx, corner.y + dy)
       entering = without(both(pixels, solid), covered)
 
@@ -138,15 +141,14 @@ inline fn Survey.add_band(edit self, site: Site, corner: Point, body: ProofOnly<
             row[across],
           )
         }
-
-        diggers_go_on(body, corner, dx, dy, last, row[across], pixels, solid)
       }
 
       edit arrival = @arrivals[row_size * along + across]
       arrival.sideways &= solid_rows(without(entering, last)) == 0
       arrival.vertical &= solid_rows(without(entering, row[across])) == 0
-      last = both(either(last, row[across]), solid)
-      row[across] = last
+      diggers = packed_among(either(last, row[across]), solid, site.ground, x, y)
+      proof diggers_go_on(body, corner, dx, dy, last, row[across], pixels, diggers)
+      (last, row[across]) = (diggers, diggers)
     }
   }
 }
@@ -169,30 +171,4 @@ inline fn Survey.join_steps(edit self, body: ProofOnly<Burial>) {
       }
     }
   }
-}
-
-const no_pixels: Band = [0; band_rows]
-
-inline fn both(a: Band, b: Band) -> Band {
-  claim every k in 0..band_rows { result[k] == a[k] & b[k] }
-
-  var band = a
-  for k in 0..band_rows { band[k] &= b[k] }
-  band
-}
-
-inline fn either(a: Band, b: Band) -> Band {
-  claim every k in 0..band_rows { result[k] == a[k] | b[k] }
-
-  var band = a
-  for k in 0..band_rows { band[k] |= b[k] }
-  band
-}
-
-inline fn without(a: Band, b: Band) -> Band {
-  claim every k in 0..band_rows { result[k] == a[k] & ~b[k] }
-
-  var band = a
-  for k in 0..band_rows { band[k] &= ~b[k] }
-  band
 }

@@ -4,6 +4,7 @@
 part proofs/burial
 part proofs/walls
 
+import ./bubble { is_packed }
 import ./burial { Burial, Step }
 import ./geometry { Offset, Point }
 import ./mask { Mask }
@@ -44,7 +45,7 @@ pub spec fn crosses_no_wall(ground: Mask, sprite: Mask, from: (Int, Int), to: (I
 
 // Is like `crosses_no_wall`, for a buried body. The walls are any of the ground that it isn't in. A
 // pixel that starts in the ground may dig through a wall that touches other ground, since the two
-// could be one mass.
+// could be one mass. A bubble counts as ground there.
 pub spec fn digs_through_no_wall(ground: Mask, sprite: Mask, from: Point, to: Point) -> Bool {
   opaque
   every walls: Mask {
@@ -55,7 +56,7 @@ pub spec fn digs_through_no_wall(ground: Mask, sprite: Mask, from: Point, to: Po
               and is_walled_in(room, walls)
               and not walls.blocks(sprite, from.x, from.y)
               and sprite.pixel(x, y)
-              and (not ground.pixel(from.x + x, from.y + y) or stands_apart(walls, ground)) {
+              and (not is_packed(ground, from.x + x, from.y + y) or stands_apart(walls, ground)) {
             room.pixel(from.x + x, from.y + y) == room.pixel(to.x + x, to.y + y)
           }
         }
@@ -81,9 +82,19 @@ pub spec fn is_penned_in(pen: Pen, walls: Mask, ground: Mask, sprite: Mask, at: 
   is_part_of(walls, ground)
     and walls.is_blank(at.x, at.y, at.x + sprite.width, at.y + sprite.height)
     and is_part_of(pen.sprite, sprite)
-    and (not ground.blocks(pen.sprite, at.x, at.y) or stands_apart(walls, ground))
+    and (is_in_open(pen.sprite, ground, at.x, at.y) or stands_apart(walls, ground))
     and pen.is_closed_by(walls)
     and pen.has(at.x, at.y)
+}
+
+// Says that no pixel of a sprite at (left, top) is in the ground, or in a bubble.
+pub spec fn is_in_open(sprite: Mask, ground: Mask, left: Int, top: Int) -> Bool {
+  opaque
+  every y in 0..sprite.height {
+    every x in 0..sprite.width {
+      not (sprite.pixel(x, y) and is_packed(ground, left + x, top + y))
+    }
+  }
 }
 
 // Any set of places for a sprite, with a pixel for each.
@@ -127,16 +138,16 @@ pub spec fn is_part_of(walls: Mask, ground: Mask) -> Bool {
   }
 }
 
-// Says that no other ground is beside, above or below some walls.
+// Says that no other ground, and no bubble, is beside, above or below some walls.
 pub spec fn stands_apart(walls: Mask, ground: Mask) -> Bool {
   opaque
   every y in 0..walls.height {
     every x in 0..walls.width {
       if walls.pixel(x, y) {
-        walls.pixel(x - 1, y) == ground.pixel(x - 1, y)
-          and walls.pixel(x + 1, y) == ground.pixel(x + 1, y)
-          and walls.pixel(x, y - 1) == ground.pixel(x, y - 1)
-          and walls.pixel(x, y + 1) == ground.pixel(x, y + 1)
+        walls.pixel(x - 1, y) == is_packed(ground, x - 1, y)
+          and walls.pixel(x + 1, y) == is_packed(ground, x + 1, y)
+          and walls.pixel(x, y - 1) == is_packed(ground, x, y - 1)
+          and walls.pixel(x, y + 1) == is_packed(ground, x, y + 1)
       }
     }
   }

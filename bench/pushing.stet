@@ -38,6 +38,10 @@ fn main() {
       Console.print("{name}, in {depth} of sand: {time(sand, sprite, 8, 2000)}")
     }
 
+    // One pixel in 49 is a bubble.
+    froth = ground((x, y) => y >= floor - 5 and (x % 7 != 0 or y % 7 != 5))
+    Console.print("{name}, in 5 of sand with bubbles: {time(froth, sprite, 8, 2000)}")
+
     rock = ground((_, _) => true)
     Console.print("{name}, in rock, reach 8: {time(rock, sprite, 8, 500)}")
     Console.print("{name}, in rock, reach 64: {time(rock, sprite, 64, 5)}")

@@ -3,7 +3,7 @@
 part of bed
 
 spec fn is_buried_bed(body: Burial, pixel: Point) -> Bool {
-  body.is_in_bed(pixel.x, pixel.y) and body.is_ground(pixel.x, pixel.y)
+  body.is_in_bed(pixel.x, pixel.y) and body.is_packed(pixel.x, pixel.y)
 }
 
 // Says that a flood has all of a sprite, and nothing that's outside its bed.
@@ -24,7 +24,7 @@ spec fn Flood.has_spread(self, body: Burial, source: Point?) -> Bool {
   every y in 0..@bed.height {
     every x in 0..@bed.width {
       pixel = Point { x, y }
-      if @bed.pixel(x, y) and body.is_ground(x, y) {
+      if @bed.pixel(x, y) and body.is_packed(x, y) {
         source == pixel or @pending.has(pixel) or body.takes_in_neighbors(@bed, x, y)
       }
     }
@@ -55,7 +55,7 @@ proof fn sprite_is_in_bed(body: Burial) {
 
 proof fn neighbor_is_in_bed(body: Burial, pixel: Point, x: Int, y: Int) {
   require is_buried_bed(body, pixel), (x - pixel.x).abs() <= 1, (y - pixel.y).abs() <= 1
-  require body.is_in_rectangle(x, y), body.is_ground(x, y)
+  require body.is_in_rectangle(x, y), body.is_packed(x, y)
   claim body.is_in_bed(x, y)
 }
 

@@ -60,8 +60,8 @@ proof fn digging_meets_no_wall(body: Burial, walls: Mask, x: Int, y: Int, dx: In
   require are_outside(walls, body), body.sprite.pixel(x, y), body.can_dig(x, y, dx, dy)
   decreases dx.abs() + dy.abs()
 
-  claim body.ground.pixel(body.x + x, body.y + y)
-  claim body.ground.pixel(body.x + x + dx, body.y + y + dy)
+  claim body.is_packed(x, y)
+  claim body.is_packed(x + dx, y + dy)
   claim if stands_apart(walls, body.ground) { not walls.pixel(body.x + x + dx, body.y + y + dy) }
 
   covered_pixel_is_no_wall(body, walls, x, y)
@@ -78,7 +78,7 @@ proof fn digging_meets_no_wall(body: Burial, walls: Mask, x: Int, y: Int, dx: In
 proof fn step_meets_no_wall(body: Burial, walls: Mask, x: Int, y: Int, step: Step) {
   require are_outside(walls, body), body.sprite.pixel(x, y), body.can_step(step)
   require (step.dx - step.last_dx).abs() + (step.dy - step.last_dy).abs() == 1
-  require not body.ground.pixel(body.x + x, body.y + y) or stands_apart(walls, body.ground)
+  require not body.is_packed(x, y) or stands_apart(walls, body.ground)
   claim not walls.pixel(body.x + x + step.dx, body.y + y + step.dy)
 
   prove not body.is_stopped(x, y, step)
@@ -91,7 +91,7 @@ proof fn step_meets_no_wall(body: Burial, walls: Mask, x: Int, y: Int, step: Ste
 
 proof fn way_keeps_side(body: Burial, walls: Mask, room: Mask, x: Int, y: Int, dx: Int, dy: Int) {
   require is_room_around(body, walls, room), body.sprite.pixel(x, y), body.has_way(dx, dy)
-  require not body.ground.pixel(body.x + x, body.y + y) or stands_apart(walls, body.ground)
+  require not body.is_packed(x, y) or stands_apart(walls, body.ground)
   decreases dx.abs() + dy.abs()
 
   claim keeps_side(body, walls, room, x, y, dx, dy)
@@ -107,7 +107,7 @@ proof fn way_keeps_side(body: Burial, walls: Mask, room: Mask, x: Int, y: Int, d
 
 proof fn way_stays_in_pen(body: Burial, walls: Mask, pen: Pen, dx: Int, dy: Int) {
   require are_outside(walls, body), is_part_of(pen.sprite, body.sprite), body.has_way(dx, dy)
-  require not body.ground.blocks(pen.sprite, body.x, body.y) or stands_apart(walls, body.ground)
+  require is_in_open(pen.sprite, body.ground, body.x, body.y) or stands_apart(walls, body.ground)
   require pen.is_closed_by(walls), pen.has(body.x, body.y)
   decreases dx.abs() + dy.abs()
 
@@ -186,7 +186,7 @@ proof fn pixel_keeps_side(
 
   require body.x == from.x, body.y == from.y, body.is_freed_by(dx, dy)
   require is_room_around(body, walls, room), body.sprite.pixel(x, y)
-  require not body.ground.pixel(from.x + x, from.y + y) or stands_apart(walls, body.ground)
+  require not body.is_packed(x, y) or stands_apart(walls, body.ground)
 
   claim room.pixel(from.x + x, from.y + y) == room.pixel(to.x + x, to.y + y)
 
@@ -218,8 +218,7 @@ internal proof fn push_is_safe(body: Burial, from: Point, to: Point) {
         every x in 0..body.sprite.width {
           if is_room_around(body, walls, room)
               and body.sprite.pixel(x, y)
-              and (not body.ground.pixel(from.x + x, from.y + y)
-                or stands_apart(walls, body.ground)) {
+              and (not body.is_packed(x, y) or stands_apart(walls, body.ground)) {
             room.pixel(from.x + x, from.y + y) == room.pixel(to.x + x, to.y + y)
           }
         }

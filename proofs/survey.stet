@@ -37,10 +37,6 @@ spec fn are_diggers(
   can_all_dig(band, body, corner, signed(across, farthest.x), signed(along, farthest.y))
 }
 
-spec fn is_band_of(band: Band, mask: Mask, x: Int, y: Int) -> Bool {
-  every k in 0..band_rows { mask.reads_as(band[k], x, y + k, 32) }
-}
-
 spec fn is_cover_band(band: Band, body: Burial, x: Int, y: Int) -> Bool {
   opaque
   every k in 0..band_rows {
@@ -170,12 +166,12 @@ proof fn diggers_go_on(
   last: Band,
   other: Band,
   pixels: Band,
-  solid: Band,
+  next: Band,
 ) {
-  spec next = both(either(last, other), solid)
+  spec (left, top) = (body.x + corner.x + dx, body.y + corner.y + dy)
 
   require is_band_of(pixels, body.sprite, corner.x, corner.y)
-  require is_band_of(solid, body.ground, body.x + corner.x + dx, body.y + corner.y + dy)
+  require bubble.are_packed_among(next, either(last, other), body.ground, left, top)
   require if dx != 0 {
     can_all_dig(last, body, corner, dx - dx.sign(), dy)
   } else {
@@ -197,14 +193,6 @@ proof fn diggers_go_on(
     }
   } by {
     mask.bit_is_pixel(body.sprite, pixels[k], corner.x, corner.y + k, 32, bit)
-    mask.bit_is_pixel(
-      body.ground,
-      solid[k],
-      body.x + corner.x + dx,
-      body.y + corner.y + dy + k,
-      32,
-      bit,
-    )
   }
 }
 

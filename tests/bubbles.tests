@@ -1,6 +1,6 @@
-// Checks that bubbles don't hinder a push-out, without using its rule for what a bubble is.
+// Checks that bubbles don't hinder a push-out, and that nothing larger counts as one.
 
-import pixelmask { Direction, Point, Terrain }
+import pixelmask { Direction, Mask, Point, Terrain }
 import random { Rng }
 
 import ./plain { Grid }
@@ -39,4 +39,18 @@ test "a body is pushed out of ground with bubbles in it at least as easily" (see
     expect bubbly.push_out(sprite, from, reach) is some(other)
       and length(from, other) <= length(from, to)
   }
+}
+
+test "a pocket is a bubble just when it fits in 2 by 2 pixels" {
+  pattern = each(0..1 << 9)
+  ground = Grid.of_pixels(40, 20, (x, y) => {
+    is_pocket = 20 <= x < 23 and 5 <= y < 8 and (pattern >> (3 * (y - 5) + x - 20)) & 1 == 1
+    y >= 3 and not is_pocket
+  })
+
+  // A wide bar can only get out by passing all of the pocket.
+  is_all_bubbles =
+    List.filled_by(9, i => i).all(i => ground.is_packed(Point { x: 20 + i % 3, y: 5 + i / 3 }))
+  expect Terrain.new(ground.mask()).push_out(Mask.rectangle(9, 1), Point { x: 17, y: 9 }, 7)
+    == if is_all_bubbles { Point { x: 17, y: 2 } } else { none }
 }

@@ -211,15 +211,15 @@ fn Grid.has_way(self, sprite: Grid, from: Point, goal: Point, own: Set<Point>) -
   var ends = Set.of([from])
 
   // Each of these is a place of the body, and a pixel of it that could have dug all the way there.
-  var diggers = Set.of(pixels.filter(pixel => @is_under(from, pixel)).map(pixel => (from, pixel)))
+  var diggers =
+    Set.of(pixels.filter(pixel => @is_packed(plus(from, pixel))).map(pixel => (from, pixel)))
   for _ in 0..distance(from, goal) {
     var next_ends = Set<Point>(), next_diggers = Set<(Point, Point)>()
     for at in ends {
       for next in steps_toward(at, goal) {
         if pixels.all(pixel => {
-          not @is_under(next, pixel)
-            or own.has(Point { x: next.x + pixel.x, y: next.y + pixel.y })
-            or diggers.has((at, pixel))
+          there = plus(next, pixel)
+          not @is_solid(there.x, there.y) or own.has(there) or diggers.has((at, pixel))
         }) {
           next_ends.add(next)
         }
@@ -228,7 +228,7 @@ fn Grid.has_way(self, sprite: Grid, from: Point, goal: Point, own: Set<Point>) -
 
     for (at, pixel) in diggers {
       for next in steps_toward(at, goal) {
-        if @is_under(next, pixel) { next_diggers.add((next, pixel)) }
+        if @is_packed(plus(next, pixel)) { next_diggers.add((next, pixel)) }
       }
     }
 
@@ -239,15 +239,30 @@ fn Grid.has_way(self, sprite: Grid, from: Point, goal: Point, own: Set<Point>) -
   true
 }
 
-fn Grid.is_under(self, at: Point, pixel: Point) -> Bool {
-  @is_solid(at.x + pixel.x, at.y + pixel.y)
+fn plus(a: Point, b: Point) -> Point { Point { x: a.x + b.x, y: a.y + b.y } }
+
+// Says whether a pixel is ground, or is air that can't spread beyond 2 by 2 pixels.
+pub fn Grid.is_packed(self, pixel: Point) -> Bool {
+  if @is_solid(pixel.x, pixel.y) { return true }
+  var air: List<Point> = [pixel], next = 0
+  while air.get(next) is some(at) {
+    for other in Direction.all.map(side => beside(at, side)) {
+      if @is_solid(other.x, other.y) { continue }
+      if air.any(it => (it.x - other.x).abs() > 1 or (it.y - other.y).abs() > 1) { return false }
+      _ = air.push_unique(other)
+    }
+
+    next += 1
+  }
+
+  true
 }
 
 // Returns the ground in a body's rectangle that's joined to the ground it's in, even by corners.
 fn Grid.bed(self, sprite: Grid, at: Point) -> Set<Point> {
   rectangle = Grid.of_pixels(sprite.width, sprite.height, (_, _) => true).pixels_at(at)
-  var bed = Set.of(sprite.pixels_at(at).filter(pixel => @is_solid(pixel.x, pixel.y)))
-  var rest = rectangle.filter(pixel => @is_solid(pixel.x, pixel.y))
+  var bed = Set.of(sprite.pixels_at(at).filter(pixel => @is_packed(pixel)))
+  var rest = rectangle.filter(pixel => @is_packed(pixel))
   loop {
     count = rest.size
     for pixel in rest {

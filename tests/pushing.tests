@@ -185,7 +185,7 @@ test "a plank that's built across a round body lets it out on the far side" {
 }
 
 test "a body in two pieces doesn't have one of them pushed through a wall" {
-  terrain = ground((x, y) => x == 11 or x >= 13 or y != 10)
+  terrain = ground((x, y) => x == 11 or x >= 13 or not 9 <= y <= 11)
   pair = Mask.parse("#.##")
   expect not terrain.overlaps(pair, at(7, 10))
   expect terrain.push_out(pair, at(10, 10), 8) is none
@@ -198,8 +198,13 @@ test "a body with a pixel in the open stays in its room, whatever is thrown in" 
   for _ in 0..12 {
     _ = terrain.fill(Mask.disc(1 + rng.below(12)), at(35 + rng.below(22), 35 + rng.below(22)))
     from = at(46 + rng.below(5), 46 + rng.below(4))
-    var copied = copy terrain
-    if copied.carve(box, from) == 4 * 6 { continue }
+    plain = Grid.of_pixels(70, 70, (x, y) => terrain.ground.is_solid(x, y))
+    if List
+        .filled_by(4 * 6, i => at(from.x + i % 4, from.y + i / 4))
+        .all(it => plain.is_packed(it)) {
+      continue
+    }
+
     to = terrain.push_out(box, from, 64) else continue
     expect not terrain.overlaps(box, to)
     expect rings_out(to.x, to.y, is_diamond) < radius

@@ -1,0 +1,101 @@
+// A bubble is a sealed pocket of air that fits in 2 by 2 pixels. A buried body digs through one as
+// it would through ground.
+
+import ./bands { both, either, is_band_of, no_pixels, without }
+import ./geometry { Point }
+import ./mask { Band, Mask, band_rows, solid_rows }
+
+// Says that a pixel is ground, or is in a bubble.
+pub spec fn is_packed(ground: Mask, x: Int, y: Int) -> Bool {
+  opaque
+
+  claim if ground.pixel(x, y) { result }
+
+  ground.pixel(x, y)
+    or is_sealed_in(ground, x, y, 1, 1)
+    or is_sealed_in(ground, x, y, -1, 1)
+    or is_sealed_in(ground, x, y, 1, -1)
+    or is_sealed_in(ground, x, y, -1, -1)
+}
+
+// Says that air at (x, y) can't leave the square that reaches from there to (x + dx, y + dy). It
+// doesn't pass between pixels that touch at their corners.
+pub spec fn is_sealed_in(ground: Mask, x: Int, y: Int, dx: Int, dy: Int) -> Bool {
+  (is_beside, is_beyond) = (ground.pixel(x + dx, y), ground.pixel(x, y + dy))
+  is_corner(ground, x, y, -dx, -dy)
+    and (is_beside or is_corner(ground, x + dx, y, dx, -dy))
+    and (is_beyond or is_corner(ground, x, y + dy, -dx, dy))
+    and (is_beside and is_beyond
+      or ground.pixel(x + dx, y + dy)
+      or is_corner(ground, x + dx, y + dy, dx, dy))
+}
+
+pub spec fn is_corner(ground: Mask, x: Int, y: Int, dx: Int, dy: Int) -> Bool {
+  ground.pixel(x + dx, y) and ground.pixel(x, y + dy)
+}
+
+// Says that a band at (x, y) has just those of the `wanted` pixels that are packed.
+internal spec fn are_packed_among(band: Band, wanted: Band, ground: Mask, x: Int, y: Int) -> Bool {
+  every k in 0..band_rows {
+    every bit in 0..32 {
+      has_bit(band[k], bit) == (has_bit(wanted[k], bit) and is_packed(ground, x + bit, y + k))
+    }
+  }
+}
+
+// Returns those of the `wanted` pixels of the band at (x, y) that are `solid`, or in bubbles.
+internal inline fn packed_among(wanted: Band, solid: Band, ground: Mask, x: Int, y: Int) -> Band {
+  proved require is_band_of(solid, ground, x, y), Point { x, y }.is_in_range()
+  claim are_packed_among(result, wanted, ground, x, y)
+
+  var open = without(wanted, solid)
+  if solid_rows(open) == 0 { return wanted }
+
+  // Most air is told from a bubble by having no ground on either side, or none above or below.
+  (left, right) = (ground.band(x - 1, y), ground.band(x + 1, y))
+  (above, below) = (ground.band(x, y - 1), ground.band(x, y + 1))
+  cornered = both(open, both(either(left, right), either(above, below)))
+  if solid_rows(cornered) != 0 { open = without(open, bubbles_among(cornered, ground, x, y)) }
+  without(wanted, open)
+}
+
+simd fn bubbles_among(air: Band, ground: Mask, x: Int, y: Int) -> Band {
+  proved require Point { x, y }.is_in_range()
+
+  var open = air
+  for (dx, dy) in [(1, 1), (-1, 1), (1, -1), (-1, -1)] {
+    open = without(open, sealed_in(ground, x, y, dx, dy))
+    if solid_rows(open) == 0 { break }
+  }
+
+  without(air, open)
+}
+
+// Is `is_sealed_in` for each pixel of a band.
+inline fn sealed_in(ground: Mask, x: Int, y: Int, dx: Int, dy: Int) -> Band {
+  proved require Point { x, y }.is_in_range(), dx.abs() == 1, dy.abs() == 1
+
+  (beside, beyond) = (ground.band(x + dx, y), ground.band(x, y + dy))
+  across = either(both(beside, beyond), ground.band(x + dx, y + dy))
+  both(
+    both(corners(ground, x, y, -dx, -dy), either(across, corners(ground, x + dx, y + dy, dx, dy))),
+    both(
+      either(beside, corners(ground, x + dx, y, dx, -dy)),
+      either(beyond, corners(ground, x, y + dy, -dx, dy)),
+    ),
+  )
+}
+
+inline fn corners(ground: Mask, x: Int, y: Int, dx: Int, dy: Int) -> Band {
+  both(ground.band(x + dx, y), ground.band(x, y + dy))
+}
+
+internal simd fn is_packed_at(ground: Mask, x: Int, y: Int) -> Bool {
+  proved require Point { x, y }.is_in_range()
+  claim result == is_packed(ground, x, y)
+
+  if ground.is_solid(x, y) { return true }
+  var pixel = no_pixels
+  pixel[0] = 1
+  packed_among(pixel, ground.band(x, y), ground, x, y)[0] & 1 == 1
+}
