@@ -1,6 +1,8 @@
 // A bubble is a sealed pocket of air that fits in 2 by 2 pixels. A buried body digs through one as
 // it would through ground.
 
+part proofs/bubble
+
 import ./bands { both, either, is_band_of, no_pixels, without }
 import ./geometry { Point }
 import ./mask { Band, Mask, band_rows, solid_rows }
@@ -11,8 +13,11 @@ pub spec fn is_packed(ground: Mask, x: Int, y: Int) -> Bool {
 
   claim if ground.pixel(x, y) { result }
 
-  ground.pixel(x, y)
-    or is_sealed_in(ground, x, y, 1, 1)
+  ground.pixel(x, y) or is_sealed(ground, x, y)
+}
+
+pub spec fn is_sealed(ground: Mask, x: Int, y: Int) -> Bool {
+  is_sealed_in(ground, x, y, 1, 1)
     or is_sealed_in(ground, x, y, -1, 1)
     or is_sealed_in(ground, x, y, 1, -1)
     or is_sealed_in(ground, x, y, -1, -1)
@@ -21,6 +26,10 @@ pub spec fn is_packed(ground: Mask, x: Int, y: Int) -> Bool {
 // Says that air at (x, y) can't leave the square that reaches from there to (x + dx, y + dy). It
 // doesn't pass between pixels that touch at their corners.
 pub spec fn is_sealed_in(ground: Mask, x: Int, y: Int, dx: Int, dy: Int) -> Bool {
+  opaque
+
+  claim if result { is_corner(ground, x, y, -dx, -dy) }
+
   (is_beside, is_beyond) = (ground.pixel(x + dx, y), ground.pixel(x, y + dy))
   is_corner(ground, x, y, -dx, -dy)
     and (is_beside or is_corner(ground, x + dx, y, dx, -dy))
@@ -48,12 +57,20 @@ internal inline fn packed_among(wanted: Band, solid: Band, ground: Mask, x: Int,
   proved require is_band_of(solid, ground, x, y), Point { x, y }.is_in_range()
   claim are_packed_among(result, wanted, ground, x, y)
 
+  proof band_has_pixels(solid, ground, x, y)
   var open = without(wanted, solid)
   if solid_rows(open) == 0 { return wanted }
 
   // Most air is told from a bubble by having no ground on either side, or none above or below.
   (left, right) = (ground.band(x - 1, y), ground.band(x + 1, y))
   (above, below) = (ground.band(x, y - 1), ground.band(x, y + 1))
+  proof {
+    band_has_pixels(left, ground, x - 1, y)
+    band_has_pixels(right, ground, x + 1, y)
+    band_has_pixels(above, ground, x, y - 1)
+    band_has_pixels(below, ground, x, y + 1)
+  }
+
   cornered = both(open, both(either(left, right), either(above, below)))
   if solid_rows(cornered) != 0 { open = without(open, bubbles_among(cornered, ground, x, y)) }
   without(wanted, open)
@@ -61,22 +78,38 @@ internal inline fn packed_among(wanted: Band, solid: Band, ground: Mask, x: Int,
 
 simd fn bubbles_among(air: Band, ground: Mask, x: Int, y: Int) -> Band {
   proved require Point { x, y }.is_in_range()
-
-  var open = air
-  for (dx, dy) in [(1, 1), (-1, 1), (1, -1), (-1, -1)] {
-    open = without(open, sealed_in(ground, x, y, dx, dy))
-    if solid_rows(open) == 0 { break }
+  claim every k in 0..band_rows {
+    every bit in 0..32 {
+      has_bit(result[k], bit) == (has_bit(air[k], bit) and is_sealed(ground, x + bit, y + k))
+    }
   }
 
-  without(air, open)
+  sealed = either(
+    either(sealed_in(ground, x, y, 1, 1), sealed_in(ground, x, y, -1, 1)),
+    either(sealed_in(ground, x, y, 1, -1), sealed_in(ground, x, y, -1, -1)),
+  )
+
+  both(air, sealed)
 }
 
 // Is `is_sealed_in` for each pixel of a band.
 inline fn sealed_in(ground: Mask, x: Int, y: Int, dx: Int, dy: Int) -> Band {
   proved require Point { x, y }.is_in_range(), dx.abs() == 1, dy.abs() == 1
+  claim every k in 0..band_rows {
+    every bit in 0..32 {
+      has_bit(result[k], bit) == is_sealed_in(ground, x + bit, y + k, dx, dy)
+    }
+  }
 
   (beside, beyond) = (ground.band(x + dx, y), ground.band(x, y + dy))
-  across = either(both(beside, beyond), ground.band(x + dx, y + dy))
+  opposite = ground.band(x + dx, y + dy)
+  proof {
+    band_has_pixels(beside, ground, x + dx, y)
+    band_has_pixels(beyond, ground, x, y + dy)
+    band_has_pixels(opposite, ground, x + dx, y + dy)
+  }
+
+  across = either(both(beside, beyond), opposite)
   both(
     both(corners(ground, x, y, -dx, -dy), either(across, corners(ground, x + dx, y + dy, dx, dy))),
     both(
@@ -87,7 +120,20 @@ inline fn sealed_in(ground: Mask, x: Int, y: Int, dx: Int, dy: Int) -> Band {
 }
 
 inline fn corners(ground: Mask, x: Int, y: Int, dx: Int, dy: Int) -> Band {
-  both(ground.band(x + dx, y), ground.band(x, y + dy))
+  proved require Point { x, y }.is_within(1 << 41), dx.abs() == 1, dy.abs() == 1
+  claim every k in 0..band_rows {
+    every bit in 0..32 {
+      has_bit(result[k], bit) == is_corner(ground, x + bit, y + k, dx, dy)
+    }
+  }
+
+  (beside, beyond) = (ground.band(x + dx, y), ground.band(x, y + dy))
+  proof {
+    band_has_pixels(beside, ground, x + dx, y)
+    band_has_pixels(beyond, ground, x, y + dy)
+  }
+
+  both(beside, beyond)
 }
 
 internal simd fn is_packed_at(ground: Mask, x: Int, y: Int) -> Bool {

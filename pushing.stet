@@ -76,6 +76,10 @@ pub proof fn bubble_is_no_hindrance(
       and (other.x - from.x).abs() + (other.y - from.y).abs()
         <= (to.x - from.x).abs() + (to.y - from.y).abs()
   }
+
+  body = Burial { ground: terrain.ground, sprite, x: from.x, y: from.y }
+  to = filled.push_out(sprite, from, reach) else return
+  walls.filling_frees_nothing(body, filled.ground, pocket, corner, to.x - from.x, to.y - from.y)
 }
 
 // What a push-out has found out about the walls around a body. The rest is only filled in if a push
@@ -153,7 +157,9 @@ fn Surveys.allow(
 
   if replace(edit @is_first, false) { return Survey.new(site, push, body).allows(push, body) }
   if @quarters.is_empty() {
-    @quarters = List.filled_by(4, i => Survey.new(site, quarter_corner(i, reach), body))
+    for i in 0..4 {
+      @quarters.push(Survey.new(site, quarter_corner(i, reach), body))
+    }
   }
 
   @quarters[Int(push.x < 0) + 2 * Int(push.y < 0)].allows(push, body)

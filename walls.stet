@@ -2,9 +2,10 @@
 // Nothing here runs.
 
 part proofs/burial
+part proofs/pocket
 part proofs/walls
 
-import ./bubble { is_packed }
+import ./bubble { is_packed, is_sealed_in }
 import ./burial { Burial, Step }
 import ./geometry { Offset, Point }
 import ./mask { Mask }
