@@ -47,3 +47,12 @@ test "a hero that jumps into a ceiling comes straight back down" {
 
   expect heights == [14, 12, 13, 14, 14]
 }
+
+test "a hero can't jump its way up a cliff of 60 degrees" {
+  terrain = Terrain.new(Mask.of_pixels(400, 600, (x, y) => y >= 590 or 100 * (590 - y) <= 173 * (x - 50)))
+  var hero = Hero { at: Point { x: 20, y: 584 } }
+  for _ in 0..1000 {
+    hero.frame(terrain, 250, wants_to_jump: true)
+    expect hero.at.y >= 584 - 50
+  }
+}
