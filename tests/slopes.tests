@@ -55,3 +55,79 @@ test "a body is stopped by any slope beyond its max_grade" (seed: u32) {
   hill = any_hillside(edit rng, grade)
   expect hill.walked(edit rng, Gait { max_step: rng.below(9), max_grade }) < walk
 }
+
+// How steep a slope has to be, for a gait to slip down it.
+fn any_steep_grade(edit rng: Rng, max_grade: Int) -> Int {
+  max(100, max_grade + 25) + rng.below([1, 20, 200][rng.below(3)])
+}
+
+data Ramp { terrain: Terrain, sprite: Mask, uphill: Int, foot: Int, top: Int }
+
+const ramp_length = 40
+
+// A slope that may be only a plank, and may have level ground or a drop at each end. `foot` and
+// `top` are the columns of the body at those ends.
+fn any_ramp(edit rng: Rng, grade: Int) -> Ramp {
+  (uphill, phase, margin) = (2 * rng.below(2) - 1, rng.below(100), [0, 30][rng.below(2)])
+  thickness = [grade.ceil_div(100), 999][rng.below(2)]
+  (width, height) = (ramp_length + 2 * margin, ramp_length * grade / 100 + 2)
+  terrain = Terrain.new(Mask.of_pixels(width, height, (x, y) => {
+    run = (if uphill > 0 { x } else { width - 1 - x }) - margin
+    0 <= y - height + 1 + (run.clamp(0, ramp_length) * grade + phase) / 100 < thickness
+  }))
+
+  sprite = Mask.rectangle(1 + rng.below([6, 30][rng.below(2)]), 1 + rng.below(8))
+  foot = if uphill > 0 { margin - sprite.width + 1 } else { width - 1 - margin }
+  Ramp { terrain, sprite, uphill, foot, top: foot + uphill * ramp_length }
+}
+
+fn Ramp.landing(self, column: Int) -> Point {
+  from = Point { x: @foot + @uphill * column, y: -99 }
+  @terrain.first_contact(@sprite, from, Offset { x: 0, y: 9999 })?.at else panic("the body missed")
+}
+
+test "a falling body only rests near the ends of a slope that's too steep" (seed: u32) {
+  var rng = random.new(seed)
+  max_grade = [100, 1 + rng.below(400)][rng.below(2)]
+  gait = Gait { max_step: [0, 1, 4, 12, 1 << 31][rng.below(5)], max_grade }
+  ramp = any_ramp(edit rng, any_steep_grade(edit rng, max_grade))
+  for column in 0..ramp_length {
+    // It may be pushing into the slope, so long as it isn't near enough to the top to climb out.
+    push = if column < ramp_length - 8 { [0, 0, 2, 9][rng.below(4)] * ramp.uphill } else { 0 }
+    (offset, frames) =
+      [(Offset { x: push, y: 3 }, 200), (Offset { x: push, y: 999 }, 1)][rng.below(2)]
+    var at = ramp.landing(column)
+    for _ in 0..frames {
+      if at.y < ramp.terrain.ground.height {
+        at = ramp.terrain.move(ramp.sprite, at, offset, gait).at
+      }
+    }
+
+    is_near_end = (at.x - ramp.foot) * ramp.uphill <= 8 or (ramp.top - at.x) * ramp.uphill <= 8
+    expect is_near_end or at.y >= ramp.terrain.ground.height
+  }
+}
+
+test "a body stays wherever it lands on a slope within its max_grade" (seed: u32) {
+  var rng = random.new(seed)
+  max_grade = 1 + rng.below(400)
+  grade = max_grade - rng.below(min(max_grade, [1, 20, 400][rng.below(3)]))
+  gait = Gait { max_step: grade.ceil_div(100) + rng.below(5), max_grade }
+  ramp = any_ramp(edit rng, grade)
+  for column in 0..ramp_length {
+    at = ramp.landing(column)
+    expect ramp.terrain.move(ramp.sprite, at, Offset { x: 0, y: 9 }, gait).at == at
+  }
+}
+
+// A move that climbed and slipped in a circle would run out of time here.
+test "the fastest push into a slope that's too steep ends" (seed: u32) {
+  var rng = random.new(seed)
+  gait = Gait { max_step: 1 + rng.below(12), max_grade: 1 + rng.below(400) }
+  ramp = any_ramp(edit rng, gait.max_grade + 1 + rng.below(100))
+  offset = Offset { x: ramp.uphill * (1 << 31), y: 1 << (24 + rng.below(8)) }
+  for column in 0..ramp_length {
+    moved = ramp.terrain.move(ramp.sprite, ramp.landing(column), offset, gait)
+    expect not ramp.terrain.overlaps(ramp.sprite, moved.at)
+  }
+}
