@@ -26,6 +26,8 @@
 10. A body that's pushed out ends clear of the ground, and no farther away than the reach.
 11. A push-out doesn't move a body that's already clear.
 12. Bubbles never turn a push-out's answer into none.
+13. On a straight slope of 100 or more that's at least 25 above `max_grade`, a falling body slips, and
+    rests only within 8 columns of the ends. On one that it can walk up, it stays where it lands.
 
 ## Other rules
 - A step that meets a corner exactly goes sideways first.
@@ -34,6 +36,7 @@
   room for the slope's pixels to average out, which takes up to 100 columns.
 - Climbing doesn't use up any of a move, so a body crosses a slope as fast as it crosses a floor.
 - A body that slips moves sideways even if its move was straight down, or toward the wall.
+- However high its `max_step`, a body can't climb the middle of a steep face, or walk down onto it.
 - A body that moves straight up, or level, stops at a slanted ceiling.
 - A move that goes upward climbs too, so a jump of 5 pixels from the foot of a ledge of 3 rises 8.
 - Ground that's added beyond the terrain's edges is left out. A level floor's normal tilts in its last

@@ -80,7 +80,16 @@ A move is cut into steps of one pixel, none of them diagonal. If a step is block
   - Both limits are on the body's own path. For a box, `max_step` is the highest ledge. A round or
     pointed body rolls up higher ones, so a disc 24 wide with a `max_step` of 1 gets up 7 pixels.
 - **It slips** one pixel outward and down, if the step is downward, the body can't climb what's on one
-  side of it, and the ground on the other drops more steeply than `max_grade`.
+  side of it, and the next column on the other drops more steeply than `max_grade`.
+- **It also slips down a steep face,** and doesn't climb onto one. That's ground with a ledge in each of
+  the 10 columns around the body, where any stretch that the body is on rises by as much as a slope of
+  `max_grade` + 25 would, rounded down. Four of the columns are below it, or as many as there are before
+  a sheer drop.
+  - So on a straight slope of 100 or more that's at least 25 above `max_grade`, a falling body only
+    rests within 8 columns of the ends. On one that it can walk up, it stays where it lands.
+  - **Any slope between those may hold it,** on a ledge that neither rule takes it off. With the default
+    `max_grade`, the limit is 125, or 51 degrees. A slope of under 100 has level places, so it holds a
+    body whatever its gait.
 - **Otherwise it slides.** That step is left out, and the rest are still taken.
 
 ## How a body walks
@@ -92,8 +101,8 @@ a move of one pixel straight down would leave it where it is. One that isn't tak
 - **If the step is blocked, it climbs** as a move of one pixel would. If it can't, the walk ends at a
   `:wall`.
 - **If the step has ground right under it,** the body takes it.
-- **It steps down** to where it would land, if a level move of one pixel back from there would return
-  it to where it is now. So it follows whatever it could climb.
+- **It steps down** to where it would land, if it wouldn't slip there, and a level move of one pixel
+  back would return it to where it is now. So it follows whatever it could climb.
 - **Anything else is a brink.** With `WalkOptions { stop_at_brinks: true }`, the walk ends there, at a
   `:brink`. Otherwise the body takes the step without dropping, and ends `:falling`.
 
@@ -278,6 +287,8 @@ and that a shot skips only clear places. The lemmas are in proofs/.
 - The fastest moves and the longest walks end soon. The proof only says that they end.
 - The rules for climbing add up to what a gait promises. A body walks up a straight slope just when
   it's within `max_grade`, and a box never gets up a ledge that's higher than `max_step`.
+- So do the rules for slipping. A falling body slips down a straight slope that's too steep, and stays
+  on one that it can walk up.
 - The frame above lands and stays on the ground while it runs down a hill.
 - Overlaps, edits, contacts, moves, walks, push-outs, surfaces and normals agree with
   tests/plain.tests, a slow version that looks at one pixel at a time, on random terrain. It's written

@@ -30,10 +30,24 @@ fn Terrain.detour(self, sprite: Mask, at: Point, side: Direction, gait: Gait) ->
   }
 
   match side {
-    :left | :right => @climb(sprite, at, side, gait)
+    :left | :right => @foothold(sprite, at, side, gait)
     :down => @slip(sprite, at, gait)
     :up => none
   }
+}
+
+// Is like `climb`, but refuses a place that the body would slip from.
+fn Terrain.foothold(self, sprite: Mask, at: Point, side: Direction, gait: Gait) -> Point? {
+  spec body = Walker { ground: @ground, sprite, gait }
+
+  proved require side.is_sideways(),
+    not body.is_blocked(at.x, at.y),
+    body.is_blocked(at.x + side.x, at.y)
+  claim result?.y == body.foothold(at.x, at.y, side.x)
+  claim if result is some(top) { top.x == at.x + side.x }
+
+  top = try @climb(sprite, at, side, gait)
+  if @is_on_face(sprite, top, side.reversed(), gait) { none } else { top }
 }
 
 // Returns where a body that's blocked toward `side` ends up if it climbs, or none if it can't.
@@ -110,8 +124,8 @@ fn Terrain.step_up(
 }
 
 // A wall that leans has tiny shelves, which would catch a falling body. So a body slips off if the
-// ground is too steep on both sides of it, rising on one and dropping on the other. Returns where
-// it is after one step outward and one down.
+// ground is too steep on both sides of it, rising on one and dropping on the other, or if it's on a
+// steep face. Returns where it is after one step outward and one down.
 //
 // A body never slips from a place that it climbed to, so a move can't go around in circles.
 fn Terrain.slip(self, sprite: Mask, at: Point, gait: Gait) -> Point? {
@@ -128,12 +142,37 @@ fn Terrain.slip(self, sprite: Mask, at: Point, gait: Gait) -> Point? {
   if wall_on_left == @overlaps(sprite, at.toward(:right)) { return none }
 
   wall: Direction = if wall_on_left { :left } else { :right }
-  outward = at.toward(if wall_on_left { :right } else { :left })
+  outward = at.toward(wall.reversed())
   if @overlaps(sprite, outward.toward(:down)) { return none }
 
   var fall = Sweep.new(outward, Offset { x: 0, y: gait.max_grade / 100 + 1 })
   proof fall_is_shaft(body, fall.track(@ground, sprite))
-  if fall.until_blocked(self, sprite) is not none { return none }
-  if @climb(sprite, at, wall, gait) is not none { return none }
-  outward.toward(:down)
+  is_on_shelf = fall.until_blocked(self, sprite) is none and @climb(sprite, at, wall, gait) is none
+  if is_on_shelf or @is_on_face(sprite, at, wall.reversed(), gait) {
+    outward.toward(:down)
+  } else {
+    none
+  }
+}
+
+// Returns where a body that's clear at `at` lands, or none if it drops by `most` and is still
+// clear.
+fn Terrain.landing(self, sprite: Mask, at: Point, most: Extent, gait: ProofOnly<Gait>) -> Point? {
+  spec body = Walker { ground: @ground, sprite, gait }
+
+  proved require not body.is_blocked(at.x, at.y), at.is_within(0)
+  claim if result is some(place) {
+    place.x == at.x
+      and at.y <= place.y < at.y + most
+      and body.is_shaft(at.x, at.y, place.y)
+      and body.is_blocked(at.x, place.y + 1)
+  } else {
+    body.is_shaft(at.x, at.y, at.y + most)
+  }
+
+  var drop = Sweep.new(at, Offset { x: 0, y: most })
+  spec way = drop.track(@ground, sprite)
+  landed = drop.until_blocked(self, sprite)
+  proof drop_is_shaft(body, way, drop.at.y - way.y)
+  if landed is none { none } else { drop.at }
 }

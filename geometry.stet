@@ -18,6 +18,15 @@ pub table Direction | x: Int | y: Int {
 
 pub fn Direction.is_sideways(self) -> Bool { self is :left | :right }
 
+internal fn Direction.reversed(self) -> Direction {
+  match self {
+    :left => :right
+    :right => :left
+    :up => :down
+    :down => :up
+  }
+}
+
 // Returns the pixel next to this one.
 pub fn Point.toward(self, direction: Direction) -> Point {
   require Int.min_value() <= @x + direction.x <= Int.max_value()

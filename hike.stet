@@ -47,11 +47,11 @@ pub spec fn Walker.walk_on(self, x: Int, y: Int, unspent: Int, options: WalkOpti
 // Returns the row where a body stands in the next column, or none at a wall or a brink.
 pub spec fn Walker.next_row(self, x: Int, y: Int, sign: Int) -> Int? {
   opaque
-  if @is_blocked(x + sign, y) { return @climb(x, y, sign) }
+  if @is_blocked(x + sign, y) { return @foothold(x, y, sign) }
   if @is_blocked(x + sign, y + 1) { return y }
   row = try @landing(x + sign, y)
   back = @step_sideways(Outcome { x: x + sign, y: row }, -sign)
-  if back.x == x and back.y == y { row } else { none }
+  if back.x == x and back.y == y and not @is_on_face(x + sign, row, sign) { row } else { none }
 }
 
 // Returns the row where a body that drops straight down lands, or none if there's no bottom.

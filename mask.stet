@@ -408,6 +408,24 @@ pub simd fn Mask.overlaps(self, other: Mask, at: Point) -> Bool {
   false
 }
 
+// Is like `overlaps`, but only looks at the lowest band of `other`, and not near the edges.
+internal inline fn Mask.overlaps_feet(self, other: Mask, at: Point) -> Bool {
+  claim if result { @blocks(other, at.x, at.y) }
+
+  if not @has_column(at, other.height) or at.x + other.width > @width - 32 { return false }
+  y = max(other.height - band_rows, 0)
+  for strip in 0..other.strips() {
+    width = min(other.width - 32 * strip, 32)
+    (mine, theirs) = (@inner_band(at.x + 32 * strip, at.y + y, width), other.rows_from(strip, y))
+    proof bands_overlap(self, other, at, strip, y, mine, theirs, width)
+    var shared = [u32(0); band_rows]
+    add_shared(edit shared, mine, theirs)
+    if solid_rows(shared) != 0 { return true }
+  }
+
+  false
+}
+
 // This is slower, since it clips each band.
 simd fn Mask.overlaps_anywhere(self, other: Mask, at: Point) -> Bool {
   claim result == @blocks(other, at.x, at.y)

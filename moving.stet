@@ -66,7 +66,7 @@ pub data Moved {
 
 // Moves a body as far as it can go. A step that's blocked is left out and the rest are still taken,
 // so the body slides along walls, floors and ceilings. It climbs the ledges and slopes that its
-// gait allows, and if it's falling, it slips down the slopes that are steeper.
+// gait allows, and if it's falling, it slips down those of 100 or more that are steeper by 25.
 pub fn Terrain.move(self, sprite: Mask, from: Point, offset: Offset, gait: Gait = Gait {}) -> Moved
     fails Buried {
   spec body = Walker { ground: @ground, sprite, gait }

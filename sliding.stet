@@ -198,7 +198,7 @@ inline fn Slide.fall(
   spec landed = Slide { ..self, route: route >> fall }
   stop = if fall < wanted { route >> fall } else { 0 }
 
-  outward = way_to_slip(behind, ahead, @y, sign, gait)
+  outward = way_to_slip(behind, ahead, @y, sign)
   if (fall < wanted) & ((outward != 0) | (@y == last_row)) {
     match slip_on(board, @x, @y, outward, gait, scene) {
       :no => {}
@@ -282,6 +282,8 @@ inline fn Slide.step(
   }
 
   match verdict {
+    :yes if is_blocked == 1 and may_be_on_face(board, @x + sign, top, -sign, gait, scene) =>
+      return :unknown
     :yes => (@x, @y) = (@x + sign, top)
     :no => @lost_x = true
     :unknown => return :unknown
@@ -310,20 +312,19 @@ inline fn room_above(column: u32, y: Row) -> Int {
   y - (column & ((u32(1) << y) - 1)).bit_width()
 }
 
-// A body can only slip if it has a wall on one side, and the first few places from beside it
-// downward are clear on the other. Returns the sign of that way, or else 0.
-inline fn way_to_slip(behind: u32, ahead: u32, y: Row, sign: Sign, gait: Gait) -> Sign {
+// A body can only slip if it has a wall on one side, and the places beside it and just below
+// that are clear on the other. Returns the sign of that way, or else 0.
+inline fn way_to_slip(behind: u32, ahead: u32, y: Row, sign: Sign) -> Sign {
   claim result
-    == if is_way_down(behind, ahead, y, gait) {
+    == if is_way_down(behind, ahead, y) {
       sign
-    } else if is_way_down(ahead, behind, y, gait) {
+    } else if is_way_down(ahead, behind, y) {
       -sign
     } else {
       0
     }
 
-  room: u32 = if gait.max_grade >= 100 { 0b111 } else { 0b11 }
-  (back, front) = ((behind >> y) & room, (ahead >> y) & room)
+  (back, front) = ((behind >> y) & 0b11, (ahead >> y) & 0b11)
   may_slip = ((back | front) & 1 == 1) & (min(back, front) == 0)
   if not may_slip { 0 } else if front == 0 { sign } else { -sign }
 }
@@ -363,13 +364,16 @@ inline fn slip_on(
   beside = board.column(x + outward) >> y
   proof column_shows_shaft(scene, x + outward, y, drop)
 
-  if beside != 0 and beside.trailing_zeros() <= drop { return :no }
-  if y + drop > last_row { return :unknown }
-  match climb_on(board, x, y, -outward, gait, scene).0 {
-    :yes => :no
-    :no => :yes
-    :unknown => :unknown
+  if beside == 0 or beside.trailing_zeros() > drop {
+    if y + drop > last_row { return :unknown }
+    match climb_on(board, x, y, -outward, gait, scene).0 {
+      :yes => {}
+      :no => return :yes
+      :unknown => return :unknown
+    }
   }
+
+  if may_be_on_face(board, x, y, outward, gait, scene) { :unknown } else { :no }
 }
 
 // Is like Terrain.climb, for a body that's blocked toward `sign`. If it can climb, this also

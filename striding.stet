@@ -78,7 +78,7 @@ inline fn rests_on(
   }
 
   if (board.column(x) >> (y + 1)) & 1 == 0 { return :no }
-  outward = way_to_slip(board.column(x - 1), board.column(x + 1), y, 1, gait)
+  outward = way_to_slip(board.column(x - 1), board.column(x + 1), y, 1)
   if outward == 0 { return :yes }
   match slip_on(board, x, y, outward, gait, scene) {
     :yes => :no
@@ -134,7 +134,8 @@ inline fn stride_on(
   proved require scene.has(board, gait),
     0 < x < board.last_column,
     sign != 0,
-    not scene.is_blocked(x, y)
+    not scene.is_blocked(x, y),
+    scene.body.is_at_rest(corner.x + x, corner.y + y)
   claim if result is some(stride) {
     is_stride(scene.body, corner.x + x, corner.y + y, sign, stride)
   }
@@ -145,6 +146,7 @@ inline fn stride_on(
   if (ahead >> y) & 1 == 1 {
     (verdict, top) = climb_on(board, x, y, sign, gait, scene)
     return match verdict {
+      :yes if may_be_on_face(board, x + sign, top, -sign, gait, scene) => none
       :yes => :onward(top - y)
       :no => :wall
       :unknown => none
@@ -164,5 +166,6 @@ inline fn stride_on(
 
   (verdict, top) = climb_on(board, x + sign, y + drop, -sign, gait, scene)
   if verdict is :unknown { return none }
-  if verdict is :yes and top == y { :onward(drop) } else { :brink }
+  if verdict is :no or top != y { return :brink }
+  if may_be_on_face(board, x + sign, y + drop, sign, gait, scene) { none } else { :onward(drop) }
 }

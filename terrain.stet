@@ -1,6 +1,7 @@
 // Ground that can be carved and filled. Everything beyond its edges is empty.
 
 part climbing
+part face
 part moving
 part patrol
 part proofs/sliding
@@ -28,8 +29,8 @@ import ./survey { Reach, Site, Survey }
 import ./sweep { Sweep, swept_box }
 import ./track { Track, clear_parts_join, signed }
 import ./walker {
-  Hike, Outcome, Trip, Walker, detour_is_step, drops_lost_steps, fall_is_shaft, follows_clear_track,
-  stays_in_corner, stuck_step_is_lost, takes_next_step,
+  Descent, Hike, Outcome, Trip, Walker, detour_is_step, drops_lost_steps, fall_is_shaft,
+  follows_clear_track, stays_in_corner, stuck_step_is_lost, takes_next_step,
 }
 import ./walls { crosses_no_wall, digs_through_no_wall, squeezes_through_no_wall }
 

@@ -1,12 +1,12 @@
 // What it means to move a body, one step at a time and with no shortcuts. Nothing here runs.
 // `move` is proved to give the same answers.
 
-part hike, proofs/hike, proofs/patrol, proofs/trip, proofs/walker
+part hike, proofs/face, proofs/hike, proofs/patrol, proofs/trip, proofs/walker
 
 import ./geometry { Area, Direction, Offset, Point }
 import ./mask { Mask }
 import ./route { Route, is_route, no_steps }
-import ./terrain { Ending, Gait, Moved, WalkOptions, Walked }
+import ./terrain { Ending, Gait, Moved, WalkOptions, Walked, face_columns, face_columns_below }
 import ./track { Track, goes_sideways, passes, signed, step_count }
 
 pub spec data Walker { ground: Mask, sprite: Mask, gait: Gait }
@@ -39,7 +39,7 @@ pub spec fn Walker.finish(self, offset: Offset, across: Int, along: Int, now: Ou
 pub spec fn Walker.step_sideways(self, now: Outcome, sign: Int) -> Outcome {
   opaque
   if not @is_blocked(now.x + sign, now.y) { return Outcome { ..now, x: now.x + sign } }
-  top = @climb(now.x, now.y, sign) else return Outcome { ..now, blocked_x: true }
+  top = @foothold(now.x, now.y, sign) else return Outcome { ..now, blocked_x: true }
   Outcome { ..now, x: now.x + sign, y: top }
 }
 
@@ -53,7 +53,13 @@ pub spec fn Walker.step_vertically(self, now: Outcome, sign: Int) -> Outcome {
 
 pub spec fn Walker.is_blocked(self, x: Int, y: Int) -> Bool { @ground.blocks(@sprite, x, y) }
 
-// Returns the row that a body climbs to, if it's standing and the ledge is neither too high nor
+// A body doesn't climb onto a steep face, since it would only slip back.
+pub spec fn Walker.foothold(self, x: Int, y: Int, sign: Int) -> Int? {
+  top = try @climb(x, y, sign)
+  if @is_on_face(x + sign, top, -sign) { none } else { top }
+}
+
+// Returns the row that a body can climb to, if it's standing and the ledge is neither too high nor
 // the start of too steep a slope.
 pub spec fn Walker.climb(self, x: Int, y: Int, sign: Int) -> Int? {
   if not @is_blocked(x, y + 1) { return none }
@@ -89,11 +95,57 @@ pub spec fn Walker.max_rise(self, run: Int) -> Int {
   max(@gait.max_step, (@gait.max_grade * run).ceil_div(100))
 }
 
-// A body slips away from a wall that it can't climb, if the other side drops too steeply.
+// A body slips away from a wall that it can't climb, if the other side drops too steeply. It also
+// slips down a steep face.
 pub spec fn Walker.slips(self, x: Int, y: Int, outward: Int) -> Bool {
   @is_blocked(x - outward, y)
-    and @is_shaft(x + outward, y, y + @gait.max_grade / 100 + 1)
-    and @climb(x, y, -outward) is none
+      and @is_shaft(x + outward, y, y + @gait.max_grade / 100 + 1)
+      and @climb(x, y, -outward) is none
+    or @is_on_face(x, y, outward)
+}
+
+// A steep face has a ledge in each of its columns, and no part of it that the body is on rises by a
+// whole pixel less than a slope of `face_grade` would. That shortfall is its lag, in hundredths.
+pub spec fn Walker.is_on_face(self, x: Int, y: Int, outward: Int) -> Bool {
+  opaque
+  @drops_steeply(Descent { x, y, outward, row: y })
+}
+
+// The face below (x, y) has been followed for `run` columns, down to `row`.
+pub spec data Descent { x: Int, y: Int, outward: Int, row: Int, run: Int = 0, worst_lag: Int = 0 }
+
+// A sheer drop ends the part that's below the body, and more of the part above counts instead.
+pub spec fn Walker.drops_steeply(self, so_far: Descent) -> Bool {
+  opaque
+
+  decreases face_columns_below - so_far.run
+
+  Descent { x, y, outward, row, run, worst_lag } = so_far
+  next = x + signed(run + 1, outward)
+  if run >= face_columns_below or @is_shaft(next, row, row + @gait.face_ledge() + 1) {
+    return @rises_steeply(x, y, -outward, face_columns - run, worst_lag)
+  }
+
+  if @is_blocked(next, row) or @is_blocked(next, row + 1) { return false }
+  lower = @landing(next, row) else return false
+  lag = @gait.face_grade() * (run + 1) - 100 * (lower - y)
+  lag < 100 and @drops_steeply(Descent {
+    ..so_far,
+    row: lower,
+    run: run + 1,
+    worst_lag: max(worst_lag, lag),
+  })
+}
+
+pub spec fn Walker.rises_steeply(self, x: Int, y: Int, sign: Int, columns: Int, lag: Int) -> Bool {
+  opaque
+
+  decreases columns
+
+  if columns <= 0 { return true }
+  top = @ledge(x, y, sign, y - @gait.face_ledge()) else return false
+  next_lag = lag + @gait.face_grade() - 100 * (y - top)
+  top < y and next_lag < 100 and @rises_steeply(x + sign, top, sign, columns - 1, next_lag)
 }
 
 // Says that a body is clear in each row of a column, from `top` to `bottom`.

@@ -130,33 +130,28 @@ type Stride = onward(Int) | wall | brink
 fn Terrain.stride(self, sprite: Mask, at: Point, side: Direction, gait: Gait) -> Stride {
   spec body = Walker { ground: @ground, sprite, gait }
 
-  proved require side.is_sideways(),
-    not body.is_blocked(at.x, at.y),
-    body.is_blocked(at.x, at.y + 1)
+  proved require side.is_sideways(), not body.is_blocked(at.x, at.y), body.is_at_rest(at.x, at.y)
   claim is_stride(body, at.x, at.y, side.x, result)
 
   next = at.toward(side)
   if @overlaps(sprite, next) {
-    top = @climb(sprite, at, side, gait) else return :wall
+    top = @foothold(sprite, at, side, gait) else return :wall
     return :onward(top.y - at.y)
   }
 
   if @overlaps(sprite, next.toward(:down)) { return :onward(0) }
 
   // No body climbs back up more than `max_step`, so there's no need to look any farther down.
-  var drop = Sweep.new(next.toward(:down), Offset { x: 0, y: gait.max_step })
-  spec way = drop.track(@ground, sprite)
-  landed = drop.until_blocked(self, sprite)
-  proof {
-    drop_is_shaft(body, way, drop.at.y - way.y)
-    walker.drop_decides_step(body, at.x, at.y, side.x, drop.at.y)
+  lower = @landing(sprite, next.toward(:down), gait.max_step, proof_only(gait))
+  proof walker.drop_decides_step(body, at.x, at.y, side.x, lower?.y else at.y + 1 + gait.max_step)
+  place = lower else return :brink
+
+  back = side.reversed()
+  if not @overlaps(sprite, place.toward(back)) or @climb(sprite, place, back, gait) != at {
+    return :brink
   }
 
-  if landed is none { return :brink }
-
-  back: Direction = if side is :left { :right } else { :left }
-  if not @overlaps(sprite, drop.at.toward(back)) { return :brink }
-  if @climb(sprite, drop.at, back, gait) == at { :onward(drop.at.y - at.y) } else { :brink }
+  if @is_on_face(sprite, place, side, gait) { :brink } else { :onward(place.y - at.y) }
 }
 
 // Takes a stride if it's allowed and can be paid for, and says whether the walk goes on.

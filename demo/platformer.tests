@@ -49,7 +49,8 @@ test "a hero that jumps into a ceiling comes straight back down" {
 }
 
 test "a hero can't jump its way up a cliff of 60 degrees" {
-  terrain = Terrain.new(Mask.of_pixels(400, 600, (x, y) => y >= 590 or 100 * (590 - y) <= 173 * (x - 50)))
+  terrain =
+    Terrain.new(Mask.of_pixels(400, 600, (x, y) => y >= 590 or 100 * (590 - y) <= 173 * (x - 50)))
   var hero = Hero { at: Point { x: 20, y: 584 } }
   for _ in 0..1000 {
     hero.frame(terrain, 250, wants_to_jump: true)

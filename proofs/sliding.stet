@@ -24,6 +24,14 @@ spec fn Scene.climb(self, x: Int, y: Int, sign: Int) -> Int? {
   @body.climb(@board.corner.x + x, @board.corner.y + y, sign)
 }
 
+spec fn Scene.foothold(self, x: Int, y: Int, sign: Int) -> Int? {
+  @body.foothold(@board.corner.x + x, @board.corner.y + y, sign)
+}
+
+spec fn Scene.is_on_face(self, x: Int, y: Int, outward: Int) -> Bool {
+  @body.is_on_face(@board.corner.x + x, @board.corner.y + y, outward)
+}
+
 spec fn Scene.ledge(self, x: Int, y: Int, sign: Int, highest: Int) -> Int? {
   @body.ledge(@board.corner.x + x, @board.corner.y + y, sign, @board.corner.y + highest)
 }
@@ -69,11 +77,8 @@ spec fn Scene.leads(self, before: Slide, after: Slide) -> Bool {
     and not @is_blocked(after.x, after.y)
 }
 
-spec fn is_way_down(wall: u32, other: u32, y: Int, gait: Gait) -> Bool {
-  has_bit(wall, y)
-    and not has_bit(other, y)
-    and not has_bit(other, y + 1)
-    and (gait.max_grade < 100 or not has_bit(other, y + 2))
+spec fn is_way_down(wall: u32, other: u32, y: Int) -> Bool {
+  has_bit(wall, y) and not has_bit(other, y) and not has_bit(other, y + 1)
 }
 
 proof fn column_shows(scene: Scene, x: BitIndex, y: Int) {
@@ -172,12 +177,7 @@ proof fn slip_needs_way_down(scene: Scene, slide: Slide, outward: Sign) {
   require scene.has_room_for(slide)
 
   claim if scene.slips(x, y, outward) {
-    is_way_down(
-      scene.board.column(x - outward),
-      scene.board.column(x + outward),
-      y,
-      scene.body.gait,
-    )
+    is_way_down(scene.board.column(x - outward), scene.board.column(x + outward), y)
   }
 
   column_shows(scene, x - outward, y)
@@ -213,7 +213,7 @@ proof fn steps_sideways(scene: Scene, slide: Slide, stops: Route) {
   claim is_blocked == scene.is_blocked(slide.x + sign, slide.y)
   claim if not is_blocked {
     scene.leads(slide, Slide { ..after, x: slide.x + sign })
-  } else if scene.climb(slide.x, slide.y, sign) is some(top) {
+  } else if scene.foothold(slide.x, slide.y, sign) is some(top) {
     y = top - scene.board.corner.y
     not 0 <= y <= last_row or scene.leads(slide, Slide { ..after, x: slide.x + sign, y })
   } else {

@@ -10,7 +10,7 @@ internal spec fn Walker.step(self, now: Outcome, side: Direction) -> Outcome {
 internal spec fn Walker.is_stuck(self, x: Int, y: Int, side: Direction) -> Bool {
   opaque
   @is_blocked(x + side.x, y + side.y) and match side {
-    :left | :right => @climb(x, y, side.x) is none
+    :left | :right => @foothold(x, y, side.x) is none
     :down => not @slips(x, y, -1) and not @slips(x, y, 1)
     :up => true
   }
@@ -20,7 +20,7 @@ internal spec fn Walker.is_stuck(self, x: Int, y: Int, side: Direction) -> Bool 
 internal spec fn Walker.detours(self, at: Point, side: Direction, place: Point) -> Bool {
   opaque
   @is_blocked(at.x + side.x, at.y + side.y) and match side {
-    :left | :right => place.x == at.x + side.x and @climb(at.x, at.y, side.x) == place.y
+    :left | :right => place.x == at.x + side.x and @foothold(at.x, at.y, side.x) == place.y
     :down =>
       (place.x - at.x).abs() == 1 and place.y == at.y + 1 and @slips(at.x, at.y, place.x - at.x)
     :up => false

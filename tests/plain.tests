@@ -97,8 +97,55 @@ fn Grid.climbed(self, sprite: Grid, from: Point, side: Direction, gait: Gait) ->
   }
 }
 
+// Returns the rows of the ledges that go on downhill (1) or uphill (-1) from a body, a column at a
+// time, and says whether they end at one that's too high.
+fn Grid.ledges(
+  self,
+  sprite: Grid,
+  from: Point,
+  side: Direction,
+  sign: Int,
+  gait: Gait,
+) -> (List<Int>, Bool) {
+  highest = max(gait.max_step, gait.max_grade / 100 + 1)
+  var at = from, rows = List<Int>()
+  while rows.size < 10 {
+    start = at.y
+    while sign < 0 and @overlaps(sprite, beside(at, side)) and not @overlaps(sprite, at) {
+      at = beside(at, :up)
+    }
+
+    if @overlaps(sprite, at) or @overlaps(sprite, beside(at, side)) { break }
+    at = beside(at, side)
+    while sign > 0 and at.y - start <= highest and not @overlaps(sprite, beside(at, :down)) {
+      at = beside(at, :down)
+    }
+
+    if (at.y - start).abs() > highest { return (rows, true) }
+    if at.y == start { break }
+    rows.push(at.y)
+  }
+
+  (rows, false)
+}
+
+fn Grid.is_on_face(self, sprite: Grid, at: Point, uphill: Direction, gait: Gait) -> Bool {
+  (lower, is_sheer) = @ledges(sprite, at, if uphill is :left { :right } else { :left }, 1, gait)
+  if lower.size < 4 and not is_sheer { return false }
+  below = [at.y] + lower.first_items(4)
+  above = [at.y] + @ledges(sprite, at, uphill, -1, gait).0.first_items(11 - below.size)
+  for i, top in above {
+    for j, bottom in below {
+      if bottom - top < (gait.max_grade + 25) * (i + j) / 100 { return false }
+    }
+  }
+
+  above.size + below.size == 12
+}
+
 fn Grid.slipped(self, sprite: Grid, at: Point, gait: Gait) -> Point? {
   for (wall, x) in [(Direction.left, at.x + 1), (Direction.right, at.x - 1)] {
+    if @is_on_face(sprite, at, wall, gait) { return Point { x, y: at.y + 1 } }
     if not @overlaps(sprite, beside(at, wall)) or @climbed(sprite, at, wall, gait) is not none {
       continue
     }
@@ -118,7 +165,9 @@ pub fn Grid.move(self, sprite: Grid, from: Point, offset: Offset, gait: Gait) ->
   for side in steps_of(offset) {
     if not @overlaps(sprite, beside(moved.at, side)) {
       moved.at = beside(moved.at, side)
-    } else if side is :left | :right and @climbed(sprite, moved.at, side, gait) is some(top) {
+    } else if side is :left | :right
+        and @climbed(sprite, moved.at, side, gait) is some(top)
+        and not @is_on_face(sprite, top, side, gait) {
       moved.at = top
     } else if side is :down and @slipped(sprite, moved.at, gait) is some(lower) {
       moved.at = lower
@@ -146,7 +195,8 @@ fn Grid.stepped(self, sprite: Grid, at: Point, sign: Int, gait: Gait) -> (Point,
 
   if @overlaps(sprite, beside(next, :down)) { return (next, none) }
   if @first_contact(sprite, next, Offset { x: 0, y: @height - next.y }) is some(landing)
-      and @move(sprite, landing.at, Offset { x: -sign, y: 0 }, gait).at == at {
+      and @move(sprite, landing.at, Offset { x: -sign, y: 0 }, gait).at == at
+      and @is_at_rest(sprite, landing.at, gait) {
     return (landing.at, none)
   }
 

@@ -1,0 +1,3 @@
+// Lemmas about steep faces.
+
+part of walker
