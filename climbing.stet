@@ -47,6 +47,7 @@ fn Terrain.foothold(self, sprite: Mask, at: Point, side: Direction, gait: Gait) 
   claim if result is some(top) { top.x == at.x + side.x }
 
   top = try @climb(sprite, at, side, gait)
+  proof walker.ledge_is_beside_shaft(body, at.x, at.y, side.x, at.y - gait.max_step)
   if @is_on_face(sprite, top, side.reversed(), gait) { none } else { top }
 }
 

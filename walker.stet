@@ -108,6 +108,13 @@ pub spec fn Walker.slips(self, x: Int, y: Int, outward: Int) -> Bool {
 // whole pixel less than a slope of `face_grade` would. That shortfall is its lag, in hundredths.
 pub spec fn Walker.is_on_face(self, x: Int, y: Int, outward: Int) -> Bool {
   opaque
+
+  claim if result and outward.abs() == 1 {
+    @is_blocked(x - outward, y) and @is_shaft(x + outward, y, y + 1)
+  } by {
+    descent_needs_rise(self, Descent { x, y, outward, row: y })
+  }
+
   @drops_steeply(Descent { x, y, outward, row: y })
 }
 

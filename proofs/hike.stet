@@ -27,7 +27,7 @@ internal proof fn cost_is_nearest(options: WalkOptions, height: Int, cost: Int) 
 }
 
 // A body that rises beside a ledge has the ledge in its way until it's at the top.
-proof fn ledge_is_beside_shaft(body: Walker, x: Int, y: Int, sign: Int, highest: Int) {
+internal proof fn ledge_is_beside_shaft(body: Walker, x: Int, y: Int, sign: Int, highest: Int) {
   decreases y - highest + 1
   claim if body.ledge(x, y, sign, highest) is some(top) {
     body.is_shaft(x, top, y) and (top == y or body.is_blocked(x + sign, top + 1))
@@ -46,17 +46,18 @@ proof fn lands_at_foot_of_shaft(body: Walker, x: Int, y: Int, row: Int) {
 
 // Says what a step that's clear as far down as `row` comes to.
 internal proof fn drop_decides_step(body: Walker, x: Int, y: Int, sign: Int, row: Int) {
-  require sign.abs() == 1, y <= row, body.is_shaft(x + sign, y, row)
+  require sign.abs() == 1, y <= row, body.is_shaft(x + sign, y, row), body.is_at_rest(x, y)
   claim if row - y > body.gait.max_step { body.next_row(x, y, sign) is none }
   claim if body.is_blocked(x + sign, row + 1) {
     climbs_back = body.is_blocked(x, row) and body.climb(x + sign, row, -sign) == y
-    if row == y or climbs_back {
+    if row == y or climbs_back and not body.is_on_face(x + sign, row, sign) {
       body.next_row(x, y, sign) == row
     } else {
       body.next_row(x, y, sign) is none
     }
   }
 
+  rest_is_not_slipping(body, x, y)
   if body.is_blocked(x + sign, row + 1) { lands_at_foot_of_shaft(body, x + sign, y, row) }
 }
 
@@ -120,7 +121,7 @@ proof fn higher_limit_finds_same_ledge(
 }
 
 proof fn climb_ends_at_rest(body: Walker, x: Int, y: Int, sign: Int, top: Int) {
-  require sign.abs() == 1, body.is_blocked(x + sign, y), body.climb(x, y, sign) == top
+  require sign.abs() == 1, body.is_blocked(x + sign, y), body.foothold(x, y, sign) == top
   claim body.is_at_rest(x + sign, top)
 
   ledge_is_beside_shaft(body, x, y, sign, y - body.gait.max_step)

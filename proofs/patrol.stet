@@ -4,10 +4,12 @@ part of walker
 
 // A step up is undone by a step down, and the other way around.
 proof fn step_can_be_undone(body: Walker, x: Int, y: Int, sign: Int, row: Int) {
-  require sign.abs() == 1, not body.is_blocked(x, y), body.is_blocked(x, y + 1)
+  require sign.abs() == 1, not body.is_blocked(x, y), body.is_at_rest(x, y)
   require body.next_row(x, y, sign) == row
   claim body.next_row(x + sign, row, -sign) == y
 
+  rest_is_not_slipping(body, x, y)
+  step_ends_at_rest(body, x, y, sign)
   if body.is_blocked(x + sign, y) {
     ledge_is_beside_shaft(body, x, y, sign, y - body.gait.max_step)
     drop_decides_step(body, x + sign, row, -sign, y)
