@@ -89,6 +89,15 @@ test "the normal of a straight surface is close to the true one" {
   expect worst_error(sprite, is_thin: true) < 12.0
 }
 
+test "the normal of a thin bridge is close to the true one, wherever a body rests on it" {
+  terrain = Terrain.new(Mask.of_pixels(100, 100, (x, y) => 800 <= 20 * y - x < 830))
+  (box, truth) = (Mask.rectangle(4, 6), Normal { x: 1.0, y: -20.0 })
+  at = terrain.move(box, Point { x: each(10..86), y: 0 }, Offset { x: 0, y: 99 }).at
+  expect at.x != 21 or at.y == 36
+  expect terrain.surface(box, at, :down) is some(found)
+    and degrees_between(found.normal, truth) < 21.0
+}
+
 // The worst places are the lone steps of a surface that's almost level or almost diagonal.
 test "the normal is fairly close wherever a straight surface is touched" (
   tenths: u16,
