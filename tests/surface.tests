@@ -50,9 +50,12 @@ test "a floor faces up, though there's more rock in the ceiling" {
   expect terrain.surface(dot, Point { x: 10, y: 10 }, :down)?.normal == Normal { x: 0.0, y: -1.0 }
 }
 
-// A straight surface through the middle of a square, which faces along `normal`.
-fn straight_surface(size: Int, normal: Normal, is_thin: Bool) -> Terrain {
-  thickness = if is_thin { max(normal.x.abs(), normal.y.abs()) } else { 999.0 }
+const deep = 999.0
+
+// A straight surface through the middle of a square, which faces along `normal`. At a depth of 1,
+// it has one pixel in each row or each column.
+fn straight_surface(size: Int, normal: Normal, depth: F64) -> Terrain {
+  thickness = depth * max(normal.x.abs(), normal.y.abs())
   Terrain.new(Mask.of_pixels(size, size, (column, row) => {
     -thickness < F64(column - size / 2) * normal.x + F64(row - size / 2) * normal.y - 0.3 <= 0.0
   }))
@@ -63,11 +66,11 @@ fn degrees_between(a: Normal, b: Normal) -> F64 {
 }
 
 // Shoots at a straight surface that faces each way in turn, and returns the worst error in degrees.
-fn worst_error(sprite: Mask, is_thin: Bool) -> F64 {
+fn worst_error(sprite: Mask, depth: F64) -> F64 {
   var worst = 0.0
   for degrees in 0..360 {
     (x, y) = (F64(degrees).to_radians().cos(), F64(degrees).to_radians().sin())
-    terrain = straight_surface(32, Normal { x, y }, is_thin)
+    terrain = straight_surface(32, Normal { x, y }, depth)
     offset = Offset {
       x: (-20.0 * x).to_int_clamped(-20, 20),
       y: (-20.0 * y).to_int_clamped(-20, 20),
@@ -85,8 +88,8 @@ fn worst_error(sprite: Mask, is_thin: Bool) -> F64 {
 
 test "the normal of a straight surface is close to the true one" {
   sprite = Mask.disc(each(1, 6))
-  expect worst_error(sprite, is_thin: false) < 6.0
-  expect worst_error(sprite, is_thin: true) < 12.0
+  expect worst_error(sprite, deep) < 6.0
+  expect worst_error(sprite, 1.0) < 12.0
 }
 
 test "the normal of a thin bridge is close to the true one, wherever a body rests on it" {
@@ -101,18 +104,19 @@ test "the normal of a thin bridge is close to the true one, wherever a body rest
 // The worst places are the lone steps of a surface that's almost level or almost diagonal.
 test "the normal is fairly close wherever a straight surface is touched" (
   tenths: u16,
-  is_thin: Bool,
+  hundredths: u16,
 ) {
+  depth = each(1.0, 1.0 + F64(hundredths % 100) / 100.0, 2.0 + F64(hundredths % 600) / 100.0, deep)
   angle = (F64(tenths) / 10.0).to_radians()
   truth = Normal { x: angle.cos(), y: angle.sin() }
-  terrain = straight_surface(80, truth, is_thin)
+  terrain = straight_surface(80, truth, depth)
   for y in 7..73 {
     for x in 7..73 {
       height = F64(x - 40) * truth.x + F64(y - 40) * truth.y - 0.3
       if not 0.0 < height < 2.0 { continue }
       for side in Direction.all {
         found = terrain.surface(dot, Point { x, y }, side) else continue
-        expect degrees_between(found.normal, truth) < if is_thin { 21.0 } else { 10.0 }
+        expect degrees_between(found.normal, truth) < if depth < deep { 21.0 } else { 10.0 }
       }
     }
   }
