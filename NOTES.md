@@ -41,6 +41,8 @@
 - A move that goes upward climbs too, so a jump of 5 pixels from the foot of a ledge of 3 rises 8.
 - Ground that's added beyond the terrain's edges is left out. A level floor's normal tilts in its last
   5 pixels, as at any cliff.
+- The normal from `surface` takes the air behind a wall for ground, unless that's joined to the body's
+  air within 5 pixels. `normal_at` doesn't.
 - A walk steps down only where the body could climb back, so with a `max_step` of 0 every drop is a
   brink.
 - The step over a brink is level, so it costs 100 even with even pace.

@@ -57,7 +57,7 @@ pixels at once, for drawing), `solid_count` or `picture`. `a.overlaps(b, at)` te
 | `walk(sprite, from, distance, gait, options)` | Follows the ground, uphill and down. Returns where the body ends, the distance `unspent`, and an `ending`. |
 | `push_out(sprite, from, reach)` | Shoves a buried body clear by the shortest push, of at most `reach` pixels. Returns where it ends, or none. |
 | `surface(sprite, at, side)` | Returns the pixel that the body touches on that side and the normal there, or none. With `:down`, it says whether a body is standing. |
-| `normal_at(point)` | Estimates the normal from the ground within 5 pixels. |
+| `normal_at(point)` | Estimates the normal from all the ground within 5 pixels. That can be far off beside a thin wall, so use `surface` there. |
 
 `first_contact`, `move`, `walk` and `surface` fail with `Buried` if the body is already in the ground.
 They and `push_out` only read the terrain, and bodies don't block each other.
@@ -280,9 +280,8 @@ and that a shot skips only clear places. The lemmas are in proofs/.
 - `empty`, `of_pixels`, `rectangle`, `disc` and `parse` make the picture that you asked for, and
   `picture` and `row_bits` read it back. The proofs start from the pixels that a mask has.
 - Which pixel `surface` picks, and every normal. The normal from `surface` faces the body. On a straight
-  surface it's within 10 degrees of the true one, or 21 for a wall one pixel thick. That's tested only
-  on deep ground and on such a wall, and today a wall that's 1 to 2 pixels thick can be far worse
-  (REVIEWS.md, bug 2). A normal is of the ground around one pixel, so a body that stands level across a
+  surface it's within 21 degrees of the true one at every thickness from one pixel up, and within 10 on
+  deep ground. A normal is of the ground around one pixel, so a body that stands level across a
   pit gets the slope of the pit's edge.
 - The fastest moves and the longest walks end soon. The proof only says that they end.
 - The rules for climbing add up to what a gait promises. A body walks up a straight slope just when

@@ -1,7 +1,8 @@
 // Estimates which way the ground faces, from the pixels around a point.
 
+import ./bands { no_pixels, without }
 import ./geometry { Point }
-import ./mask { Mask, band_rows }
+import ./mask { Band, Mask, band_rows, solid_rows }
 
 // A vector of length 1 that points out of the ground. Level ground has x = 0 and y = -1.
 pub data Normal { x: F64, y: F64 }
@@ -11,6 +12,22 @@ pub fn Normal.slope_degrees(self) -> F64 { @x.abs().atan2(-@y).to_degrees() }
 
 internal const radius = 5
 const window = 2 * radius + 1
+
+const whole_row: u32 = (1 << window) - 1
+const whole_window = band_of(y => if y < window { whole_row } else { 0 })
+const center = band_of(y => if y == radius { 1 << radius } else { 0 })
+
+const left_half: u32 = (1 << radius) - 1
+const right_half = left_half << (radius + 1)
+
+// For each row, this has the next one toward the center, or else one that's outside the window.
+const inner_row = [1, 2, 3, 4, 5, 15, 5, 6, 7, 8, 9, 15, 15, 15, 15, 15]
+
+fn band_of(row: fn(Int) -> u32) -> Band {
+  var band = no_pixels
+  for y in 0..band_rows { band[y] = row(y) }
+  band
+}
 
 // A pixel counts for its column's weight times its row's. The weights fade toward the window's
 // edge, or the estimate would jump whenever a pixel of a thin wall entered it.
@@ -38,15 +55,65 @@ internal data Lean { x: Int, y: Int }
 internal inline fn Lean.near(ground: Mask, at: Point) -> Lean {
   proved require min(at.x, at.y) >= Int.min_value() + radius
 
+  Lean.of(window_at(ground, at))
+}
+
+// Is like `near`, for a pixel of a body. The air behind a thin wall counts as ground, so that only
+// the wall's near side matters, and not how thick it is.
+internal inline fn Lean.seen_from(ground: Mask, at: Point) -> Lean {
+  proved require min(at.x, at.y) >= Int.min_value() + radius
+
+  Lean.of(fill_hidden_air(window_at(ground, at)))
+}
+
+// Returns the pixels around one. Only the first `window` rows of the result mean anything.
+inline fn window_at(ground: Mask, at: Point) -> Band {
+  proved require min(at.x, at.y) >= Int.min_value() + radius
+
   corner = Point { x: at.x - radius, y: at.y - radius }
-  band = if ground.has_column(corner, 0) {
+  if ground.has_column(corner, 0) {
     ground.inner_band(corner.x, corner.y, window)
   } else {
     ground.band(corner.x, corner.y)
   }
+}
 
+// Fills in the air that can't be reached from the center without leaving the window.
+inline fn fill_hidden_air(solid: Band) -> Band {
+  air = without(whole_window, solid)
+
+  // Most often each pixel of air is next to one that's nearer the center, so none is hidden.
+  var led = center
+  for k in 0..band_rows {
+    led[k] |= ((air[k] >> 1) & left_half) | ((air[k] <<% 1) & right_half) | air[inner_row[k]]
+  }
+
+  if solid_rows(without(air, led)) == 0 { return solid }
+
+  // It nearly always takes one round to get to the corners.
+  var reached = center
+  for _ in 0..window * window {
+    for _ in 0..2 * radius { reached = spread(reached, air) }
+    if solid_rows(without(spread(reached, air), reached)) == 0 { break }
+  }
+
+  without(whole_window, reached)
+}
+
+// Adds the air that's next to what has been reached. The rows wrap around, but the last are empty.
+inline fn spread(reached: Band, air: Band) -> Band {
+  var next = no_pixels
+  for k in 0..band_rows {
+    (above, below) = (reached[(k + band_rows - 1) % band_rows], reached[(k + 1) % band_rows])
+    next[k] = ((reached[k] <<% 1) | reached[k] | (reached[k] >> 1) | above | below) & air[k]
+  }
+
+  next
+}
+
+inline fn Lean.of(pixels: Band) -> Lean {
   var bits = [u32(0); band_rows]
-  for k in 0..band_rows { bits[k] = band[k] & ((1 << window) - 1) }
+  for k in 0..band_rows { bits[k] = pixels[k] & whole_row }
 
   // Rows that are as far above the center as below it have the same weight.
   var total = weights[radius] * Int(sums_by_row[bits[radius]]), tilt = 0

@@ -5,9 +5,9 @@ part of terrain
 // `pixel` is the solid pixel that's nearest to the middle of all those that the body touches.
 pub data Surface { pixel: Point, normal: Normal }
 
-// Estimates the direction of the surface from the ground within 5 pixels. For a thin wall, ask
-// beside it and not on it. Returns none if the ground there is balanced, as in open air or deep
-// inside rock.
+// Estimates the direction of the surface from the ground within 5 pixels. That can be far off for a
+// thin wall, which `surface` isn't. Returns none if the ground there is balanced, as in open air or
+// deep inside rock.
 pub fn Terrain.normal_at(self, at: Point) -> Normal? { normal.normal_at(@ground, at) }
 
 // Returns the ground that a body would hit if it went one pixel toward `side`, or none if there's
@@ -36,7 +36,7 @@ pub simd fn Terrain.surface(self, sprite: Mask, at: Point, side: Direction) -> S
   // The estimate is made from the body's own pixel, so that a thin wall is all on one side of it.
   // In a crack, the far side can still outweigh the near one, and then the blocked step is all
   // that's known.
-  estimate = Lean.near(@ground, Point { x: pixel.x - side.x, y: pixel.y - side.y })
+  estimate = Lean.seen_from(@ground, Point { x: pixel.x - side.x, y: pixel.y - side.y })
   faces_body = estimate.x * side.x + estimate.y * side.y < 0
   lean = if faces_body { estimate } else { Lean { x: -side.x, y: -side.y } }
   Surface { pixel, normal: lean.normal() }

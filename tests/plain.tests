@@ -391,6 +391,19 @@ pub fn Grid.normal_at(self, at: Point) -> Normal? {
   Normal { x: F64(x) / length, y: F64(y) / length }
 }
 
+// Returns the pixels within 5 of `at`, with all of them solid but the air that's joined to it.
+fn Grid.seen_from(self, at: Point) -> Grid {
+  var seen = Grid.of_pixels(11, 11, (_, _) => true), pending: List<Point> = [Point { x: 5, y: 5 }]
+  while pending.pop() is some(pixel) {
+    if not seen.is_solid(pixel.x, pixel.y) { continue }
+    if @is_solid(at.x + pixel.x - 5, at.y + pixel.y - 5) { continue }
+    seen.cells[pixel.y * 11 + pixel.x] = false
+    for side in Direction.all { pending.push(beside(pixel, side)) }
+  }
+
+  seen
+}
+
 pub fn Grid.surface(self, sprite: Grid, at: Point, side: Direction) -> Surface? {
   next = beside(at, side)
   var touched = List<Point>()
@@ -409,7 +422,8 @@ pub fn Grid.surface(self, sprite: Grid, at: Point, side: Direction) -> Surface? 
   })
 
   (back_x, back_y) = (at.x - next.x, at.y - next.y)
-  if @normal_at(Point { x: pixel.x + back_x, y: pixel.y + back_y }) is some(normal)
+  seen = @seen_from(Point { x: pixel.x + back_x, y: pixel.y + back_y })
+  if seen.normal_at(Point { x: 5, y: 5 }) is some(normal)
       and normal.x * F64(back_x) + normal.y * F64(back_y) > 0.0 {
     return Surface { pixel, normal }
   }
