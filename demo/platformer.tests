@@ -57,3 +57,14 @@ test "a hero can't jump its way up a cliff of 60 degrees" {
     expect hero.at.y >= 584 - 50
   }
 }
+
+test "a hero that lands on a ledge and walks straight off it starts a new fall" {
+  terrain = Terrain.new(Mask.of_pixels(100, 400, (x, y) => y >= 390 or y == 200 and x < 60))
+  var hero = Hero { at: Point { x: 8, y: 0 } }
+  places = List.filled_by(22, _ => {
+    hero.frame(terrain, 250, wants_to_jump: false)
+    hero.at
+  })
+
+  expect places[19..] == [Point { x: 58, y: 194 }, Point { x: 60, y: 195 }, Point { x: 63, y: 197 }]
+}
