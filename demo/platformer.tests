@@ -1,3 +1,4 @@
+import random
 import system { FakeLog, FakeStdout }
 
 fn Hero.is_standing(self, terrain: Terrain) -> Bool {
@@ -67,4 +68,18 @@ test "a hero that lands on a ledge and walks straight off it starts a new fall" 
   })
 
   expect places[19..] == [Point { x: 58, y: 194 }, Point { x: 60, y: 195 }, Point { x: 63, y: 197 }]
+}
+
+test "a hero that's at rest falls no faster for how it got there" (seed: u32) {
+  var rng = random.new(seed)
+  terrain = Terrain.new(Mask.of_pixels(200, 300, (_, y) => y > 20 and rng.chance(0.004)))
+  var hero = Hero { at: Point { x: 90 + rng.below(20), y: 0 } }
+  for _ in 0..60 {
+    (speed_x, wants_to_jump) = (rng.below(1001) - 500, rng.chance(0.2))
+    has_landed = hero.speed_y >= 0 and terrain.walk(sprite, hero.at, 0, gait).ending is not :falling
+    var still = Hero { ..hero, speed_y: 0 }
+    still.frame(terrain, speed_x, wants_to_jump)
+    hero.frame(terrain, speed_x, wants_to_jump)
+    expect not has_landed or hero == still
+  }
 }
