@@ -127,6 +127,7 @@ fn Hero.frame(edit self, terrain: Terrain, speed_x: Int, wants_to_jump: Bool) {
   // Walk, unless the hero is on the way up. In the air, a walk just says that it's falling.
   if @speed_y >= 0 {
     walked = terrain.walk(sprite, @at, @carry, gait)
+    if walked.at != @at { @speed_y = 0 }  // It was at rest, even if it then walked off a ledge.
     (@at, @carry) = (walked.at, walked.unspent)
     if walked.ending is :wall | :brink { @carry = 0 }  // Or it would pile up.
     if walked.ending is not :falling {
@@ -288,7 +289,7 @@ and that a shot skips only clear places. The lemmas are in proofs/.
   it's within `max_grade`, and a box never gets up a ledge that's higher than `max_step`.
 - So do the rules for slipping. A falling body slips down a straight slope that's too steep, and stays
   on one that it can walk up.
-- The frame above lands and stays on the ground while it runs down a hill.
+- The frame above lands and stays on the ground while it runs down a hill, and starts each fall afresh.
 - Overlaps, edits, contacts, moves, walks, push-outs, surfaces and normals agree with
   tests/plain.tests, a slow version that looks at one pixel at a time, on random terrain. It's written
   apart from the proofs' own definitions, so it checks those too.

@@ -15,6 +15,7 @@ fn Hero.frame(edit self, terrain: Terrain, speed_x: Int, wants_to_jump: Bool) {
   // Walk, unless the hero is on the way up. In the air, a walk just says that it's falling.
   if @speed_y >= 0 {
     walked = terrain.walk(sprite, @at, @carry, gait)
+    if walked.at != @at { @speed_y = 0 }  // It was at rest, even if it then walked off a ledge.
     (@at, @carry) = (walked.at, walked.unspent)
     if walked.ending is :wall | :brink { @carry = 0 }  // Or it would pile up.
     if walked.ending is not :falling {
