@@ -32,8 +32,8 @@
 ## Other rules
 - A step that meets a corner exactly goes sideways first.
 - A body only climbs while it's standing on something, so it doesn't catch a ledge in the air.
-- On a slope that's only just within `max_grade`, a body can stop short of a wall at the top. It needs
-  room for the slope's pixels to average out, which takes up to 100 columns.
+- A body can stop as much as 100 columns short of a wall atop a slope that's only just within
+  `max_grade`. It needs that much room for the slope's pixels to average out.
 - Climbing doesn't use up any of a move, so a body crosses a slope as fast as it crosses a floor.
 - A body that slips moves sideways even if its move was straight down, or toward the wall.
 - However high its `max_step`, a body can't climb the middle of a steep face, or walk down onto it.

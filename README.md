@@ -167,8 +167,23 @@ body needs a way to its new place that's no longer than the push, in steps of on
 
 So a wall that's built through a body lets it out on either side. And sand that touches a floor, a wall
 or a ceiling is one mass with it, so a body that's wholly buried may leave that way, if it's within
-reach and is the shortest. So may a body whose only part in the open fits a hole there. "What's
-checked" says which walls are proved to hold.
+reach and is the shortest. "What's checked" says which walls are proved to hold.
+
+## Limits
+
+- **A sprite in pieces can end astride a floor.** If only its feet are buried in a thin floor, and
+  they're a separate piece, a push-out may put them under it and leave the rest above.
+- **A hole lets a body out if all of it that's in the open fits,** and the sand around the rest touches
+  the wall. So a body that's buried to the neck can leave by a hole at the height of its head.
+- **A low roof ahead can stop a climb.** A climb looks ahead at the height of the ledge until its slope
+  evens out, and gives up at a roof that the body would really have passed under. With a `max_grade` of
+  30, a pebble 3 pixels high is a wall if a low passage starts 8 pixels beyond it.
+- **A wall atop a slope can make a brink.** The last ledges before the wall have no room to even out,
+  so a body can't climb them, and a walk won't step down them. A guard with `stop_at_brinks` that's
+  dropped there is trapped, even on a slope of 20 with a `max_grade` of 30.
+- **Nearby ground tilts a normal,** since that's taken from everything within 5 pixels of one pixel. A
+  level floor beside a wall reads as 20 to 45 degrees. A pit that a body stands across tilts it too,
+  and in a narrow crack it can be 70 degrees off.
 
 ## Speed
 
@@ -282,8 +297,7 @@ and that a shot skips only clear places. The lemmas are in proofs/.
   `picture` and `row_bits` read it back. The proofs start from the pixels that a mask has.
 - Which pixel `surface` picks, and every normal. The normal from `surface` faces the body. On a straight
   surface it's within 21 degrees of the true one at every thickness from one pixel up, and within 10 on
-  deep ground. A normal is of the ground around one pixel, so a body that stands level across a
-  pit gets the slope of the pit's edge.
+  deep ground.
 - The fastest moves and the longest walks end soon. The proof only says that they end.
 - The rules for climbing add up to what a gait promises. A body walks up a straight slope just when
   it's within `max_grade`, and a box never gets up a ledge that's higher than `max_step`.
