@@ -274,10 +274,10 @@ run one, use `stet build bench/digging.stet -o tmp/bench`, and then `tmp/bench`.
 - **A push-out takes no part of a body through a wall,** but that's proved only for the wall of a sealed
   room, which the body doesn't start in (walls.stet). For the body's buried pixels, the wall must also
   touch no other ground, such as the sand that buries them, and no bubble.
-- **Nor does it squeeze a body through a hole.** The part of a body that starts in the open ends nowhere
-  that a wall would keep it from moving to, and nor does the whole body if the wall touches no other
-  ground and no bubble (walls.stet). That's only tested for a wall that reaches inside the sprite's
-  rectangle.
+- **Nor does it squeeze a body through a hole.** The part of a body that starts in the open could have
+  got past any wall a pixel at a time, without a detour beyond the ends of the push. So could the whole
+  body, if the wall touches no other ground and no bubble (walls.stet). That's only tested for a wall
+  that reaches inside the sprite's rectangle.
 - **A bubble never makes a push longer, or turns it into none,** compared with the ground that would
   fill it (pushing.stet).
 - **`carve` and `fill` change just the pixels under the brush,** leave those empty or solid, and

@@ -73,18 +73,25 @@ pub spec fn squeezes_through_no_wall(ground: Mask, sprite: Mask, from: Point, to
   opaque
   every walls: Mask {
     every pen: Pen {
-      if is_penned_in(pen, walls, ground, sprite, from) { pen.has(to.x, to.y) }
+      if is_penned_in(pen, walls, ground, sprite, from, to) { pen.has(to.x, to.y) }
     }
   }
 }
 
 // Says that some ground outside a body's rectangle pens in a part of the body.
-pub spec fn is_penned_in(pen: Pen, walls: Mask, ground: Mask, sprite: Mask, at: Point) -> Bool {
+pub spec fn is_penned_in(
+  pen: Pen,
+  walls: Mask,
+  ground: Mask,
+  sprite: Mask,
+  at: Point,
+  to: Point,
+) -> Bool {
   is_part_of(walls, ground)
     and walls.is_blank(at.x, at.y, at.x + sprite.width, at.y + sprite.height)
     and is_part_of(pen.sprite, sprite)
     and (is_in_open(pen.sprite, ground, at.x, at.y) or stands_apart(walls, ground))
-    and pen.is_closed_by(walls)
+    and pen.is_closed_by(walls, at, to)
     and pen.has(at.x, at.y)
 }
 
@@ -103,19 +110,28 @@ pub spec data Pen { sprite: Mask, places: Mask, corner: Point }
 
 pub spec fn Pen.has(self, x: Int, y: Int) -> Bool { @places.pixel(x - @corner.x, y - @corner.y) }
 
-// Says that every step out of a pen would put its sprite in the walls.
-pub spec fn Pen.is_closed_by(self, walls: Mask) -> Bool {
+// Says that every step out of a pen would put its sprite in the walls, or take it outside the
+// rectangle between the two ends of a push. So a wall needn't go all the way around.
+pub spec fn Pen.is_closed_by(self, walls: Mask, from: Point, to: Point) -> Bool {
   opaque
   every y in @corner.y..@corner.y + @places.height {
     every x in @corner.x..@corner.x + @places.width {
       if @has(x, y) {
-        (@has(x - 1, y) or walls.blocks(@sprite, x - 1, y))
-          and (@has(x + 1, y) or walls.blocks(@sprite, x + 1, y))
-          and (@has(x, y - 1) or walls.blocks(@sprite, x, y - 1))
-          and (@has(x, y + 1) or walls.blocks(@sprite, x, y + 1))
+        not @leaks_to(x - 1, y, walls, from, to)
+          and not @leaks_to(x + 1, y, walls, from, to)
+          and not @leaks_to(x, y - 1, walls, from, to)
+          and not @leaks_to(x, y + 1, walls, from, to)
       }
     }
   }
+}
+
+pub spec fn Pen.leaks_to(self, x: Int, y: Int, walls: Mask, from: Point, to: Point) -> Bool {
+  is_between(x, y, from, to) and not @has(x, y) and not walls.blocks(@sprite, x, y)
+}
+
+pub spec fn is_between(x: Int, y: Int, from: Point, to: Point) -> Bool {
+  min(from.x, to.x) <= x <= max(from.x, to.x) and min(from.y, to.y) <= y <= max(from.y, to.y)
 }
 
 // Says that `filled` is the ground with a sealed pocket filled in, which fits the square of 2 by 2

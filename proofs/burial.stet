@@ -105,17 +105,26 @@ proof fn way_keeps_side(body: Burial, walls: Mask, room: Mask, x: Int, y: Int, d
   neighbors_share_side(walls, room, left + step.last_dx, top + step.last_dy, left + dx, top + dy)
 }
 
-proof fn way_stays_in_pen(body: Burial, walls: Mask, pen: Pen, dx: Int, dy: Int) {
+proof fn way_stays_in_pen(
+  body: Burial,
+  walls: Mask,
+  pen: Pen,
+  from: Point,
+  to: Point,
+  dx: Int,
+  dy: Int,
+) {
   require are_outside(walls, body), is_part_of(pen.sprite, body.sprite), body.has_way(dx, dy)
   require is_in_open(pen.sprite, body.ground, body.x, body.y) or stands_apart(walls, body.ground)
-  require pen.is_closed_by(walls), pen.has(body.x, body.y)
+  require pen.is_closed_by(walls, from, to), pen.has(body.x, body.y)
+  require body.x == from.x, body.y == from.y, is_between(body.x + dx, body.y + dy, from, to)
   decreases dx.abs() + dy.abs()
 
   claim pen.has(body.x + dx, body.y + dy)
 
   if dx == 0 and dy == 0 { return }
   step = last_step(body, dx, dy)
-  way_stays_in_pen(body, walls, pen, step.last_dx, step.last_dy)
+  way_stays_in_pen(body, walls, pen, from, to, step.last_dx, step.last_dy)
   prove every y in 0..pen.sprite.height {
     every x in 0..pen.sprite.width {
       if pen.sprite.pixel(x, y) { not walls.pixel(body.x + dx + x, body.y + dy + y) }
@@ -240,9 +249,9 @@ internal proof fn push_stays_in_pens(body: Burial, from: Point, to: Point) {
   mover = if body.has_way(dx, dy) { body } else { body.brushing() }
   prove every walls: Mask {
     every pen: Pen {
-      if is_penned_in(pen, walls, body.ground, body.sprite, from) { pen.has(to.x, to.y) }
+      if is_penned_in(pen, walls, body.ground, body.sprite, from, to) { pen.has(to.x, to.y) }
     }
   } by {
-    way_stays_in_pen(mover, walls, pen, dx, dy)
+    way_stays_in_pen(mover, walls, pen, from, to, dx, dy)
   }
 }
