@@ -198,48 +198,54 @@ would be in the ground, and after that a step only has to read a bit. This is us
 the same answers a step at a time. Make each sprite once and keep it, since making it does part of
 this work.
 
-bench/digging.stet plays a game in a terrain of 8,192 by 4,096 pixels. On one core of a busy server's
-Xeon, a frame takes about 7.5 ms, or a third less when the machine is quiet, and the whole program
-needs 6 MB. The times include the game's own work.
+The times below are the best of four or five runs, on one core of a server's Xeon. They can be half as
+long again when it's busy.
+
+bench/digging.stet plays a game in a terrain of 8,192 by 4,096 pixels. A frame takes about 6.9 ms, and
+the whole program needs 6 MB. The times include the game's own work.
 
 | In each frame | Time for each |
 |-|-:|
-| 20,000 walkers of up to 24 by 40 pixels `move` | 180 ns |
-| The `surface` under each of them | 100 ns |
-| 10,000 bits of debris `move` by up to 20 pixels | 105 ns |
-| 2,000 shots find their `first_contact` within 2,000 pixels, and its `surface` | 400 ns |
-| 400 brushes of up to 64 pixels `carve` or `fill` | 380 ns |
+| 20,000 walkers of up to 24 by 40 pixels `move` | 160 ns |
+| The `surface` under each of them | 95 ns |
+| 10,000 bits of debris `move` by up to 20 pixels | 80 ns |
+| 2,000 shots find their `first_contact` within 2,000 pixels, and its `surface` | 350 ns |
+| 400 brushes of up to 64 pixels `carve` or `fill` | 270 ns |
 
 bench/walking.stet times a walk of 1 to 4 pixels with a `max_step` of 4, and from the same places, a
-`move` and the `surface` under it. These are from the same Xeon when it's quiet. Even pace adds up to
-30 ns.
+`move` and the `surface` under it. Even pace adds up to 25 ns.
 
 | `walk`, and `move` with `surface` | Box, 4 by 6 | Disc, 16 | Box, 24 by 40 | Box, 40 by 60 |
 |-|-:|-:|-:|-:|
-| Level ground | 45 and 140 ns | 55 and 150 ns | 85 and 170 ns | 150 and 500 ns |
-| 30 degrees | 75 and 130 ns | 85 and 155 ns | 115 and 165 ns | 335 and 380 ns |
-| 45 degrees | 75 and 125 ns | 85 and 155 ns | 115 and 160 ns | 455 and 410 ns |
-| Craters and rubble | 75 and 135 ns | 85 and 155 ns | 100 and 170 ns | 230 and 400 ns |
+| Level ground | 50 and 150 ns | 55 and 155 ns | 85 and 180 ns | 150 and 515 ns |
+| 30 degrees | 80 and 135 ns | 90 and 160 ns | 120 and 185 ns | 375 and 420 ns |
+| 45 degrees | 90 and 135 ns | 105 and 170 ns | 135 and 185 ns | 535 and 455 ns |
+| Craters and rubble | 90 and 165 ns | 110 and 190 ns | 120 and 190 ns | 325 and 450 ns |
 
 A walk's time grows with the columns that it crosses. A step down checks the climb back, so it costs
 about as much as that climb, and a brink is searched as far down as `max_step`. With steps of 8 pixels
 in every column, a walk takes 1 to 3 times as long as the move and its `surface`.
 
-bench/pushing.stet times a push-out, in the same place each time. These are the medians of five runs
-on a busy server's Xeon, where one run could take twice as long as another.
+A body on a steep face goes a step at a time, and follows the face for 10 columns at each slip. So a
+fall of 8 pixels down a slope of 125 or 150 takes 4 µs for the smallest of those boxes, and 7 µs for the
+largest.
+
+bench/pushing.stet times a push-out, in the same place each time.
 
 | `push_out` | Box, 4 by 6 | Disc, 16 | Box, 24 by 40 | Box, 40 by 60 |
 |-|-:|-:|-:|-:|
-| Already clear | 20 ns | 10 ns | 20 ns | 30 ns |
-| Out of 1 pixel of sand | 180 ns | 140 ns | 350 ns | 750 ns |
-| Out of 5 pixels of sand | 1.0 µs | 0.9 µs | 1.3 µs | 2.6 µs |
-| None, in solid rock, with a reach of 8 | 1.6 µs | 2.6 µs | 3.4 µs | 3.4 µs |
-| The same, with a reach of 64 | 125 µs | 140 µs | 95 µs | 180 µs |
-| None, between thin walls, with a reach of 64 | 0.5 ms | 0.7 ms | 0.9 ms | 2.5 ms |
+| Already clear | 10 ns | 10 ns | 10 ns | 20 ns |
+| Out of 1 pixel of sand | 120 ns | 120 ns | 230 ns | 510 ns |
+| Out of 5 pixels of sand | 0.6 µs | 0.6 µs | 0.9 µs | 1.6 µs |
+| The same, with 2% of it bubbles | 0.8 µs | 0.8 µs | 1.1 µs | 1.9 µs |
+| None, in solid rock, with a reach of 8 | 1.2 µs | 1.2 µs | 1.5 µs | 1.7 µs |
+| The same, with a reach of 64 | 65 µs | 65 µs | 75 µs | 85 µs |
+| None, between thin walls, with a reach of 64 | 0.4 ms | 0.3 ms | 0.6 ms | 1.4 ms |
 
 A push-out tries the nearest places first, so its time grows with the square of the push, or of the
-reach if there's no way out. Looking for walls also grows with the sprite's area. At worst, with a
-reach of 64, that took 16 ms for a sprite of 150 by 150, and 0.7 s for one of 1,000 by 1,000.
+reach if there's no way out. Looking for walls also grows with the sprite's area, and takes up to four
+times as long in sand that's full of bubbles. At worst, with a reach of 64, that took 19 ms for a sprite
+of 150 by 150, and 0.8 s for one of 1,000 by 1,000.
 
 bench/main.stet is a smaller game, and bench/unusual.stet times tiny, huge and very fast things. To
 run one, use `stet build bench/digging.stet -o tmp/bench`, and then `tmp/bench`.

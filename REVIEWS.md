@@ -1,5 +1,8 @@
 # Reviews
 
+Bugs 1 to 5 and the gaps below have been dealt with. Each is either fixed, or is in README.md as a rule
+or a limit.
+
 ## 2027-01-07, at 0f9d8cd
 
 Tried through a caller that isn't committed. Each terrain below is `Mask.of_pixels(100, 100, …)` with
