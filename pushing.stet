@@ -82,8 +82,8 @@ pub proof fn bubble_is_no_hindrance(
   walls.filling_frees_nothing(body, filled.ground, pocket, corner, to.x - from.x, to.y - from.y)
 }
 
-// What a push-out has found out about the walls around a body. The rest is only filled in if a push
-// that ends touching has no `plain` way.
+// What a push-out has found out about the walls around a body. Only the `plain` surveys are made
+// unless they refuse a push that ends touching.
 type Surroundings {
   plain: Surveys = Surveys {},
   brushing: Surveys = Surveys {},
@@ -157,6 +157,7 @@ fn Surveys.allow(
 
   if replace(edit @is_first, false) { return Survey.new(site, push, body).allows(push, body) }
   if @quarters.is_empty() {
+    // With a closure here, the prover can't follow `bubble_is_no_hindrance`.
     for i in 0..4 {
       @quarters.push(Survey.new(site, quarter_corner(i, reach), body))
     }
