@@ -18,17 +18,13 @@ internal fn bed_of(ground: Mask, sprite: Mask, at: Point) -> Mask {
   claim body.has_cover(result)
 
   var flood = Flood { bed: copy sprite, pending: buried_pixels(ground, sprite, at) }
-  proof sprite_is_in_bed(body)
   while flood.pending.pop() is some(pixel) {
     invariant flood.is_within(body) and flood.has_spread(body, none)
     decreases flood.work_left()
 
-    spec popped = flood
-    prove flood.is_within(body) and flood.has_spread(body, pixel)
     for y in pixel.y - 1..pixel.y + 2 {
       for x in pixel.x - 1..pixel.x + 2 {
         invariant flood.is_within(body) and flood.has_spread(body, pixel)
-        invariant flood.work_left() <= popped.work_left()
         invariant every j in pixel.y - 1..y + 1 {
           every i in pixel.x - 1..if j < y { pixel.x + 2 } else { x } {
             body.takes_in(flood.bed, i, j)

@@ -27,15 +27,15 @@ fn Terrain.is_on_face(self, sprite: Mask, at: Point, outward: Direction, gait: G
   claim result == body.is_on_face(at.x, at.y, outward.x)
 
   if gait.max_grade >= 100 and @is_over_stairs(sprite, at, outward, proof_only(gait)) {
+    // Four columns of stairs lag a whole pixel behind any face that's steeper than 100 by the
+    // margin.
     proof walker.stairs_are_no_face(body, start)
     return false
   }
 
   var low = at, run = 0, worst_lag = 0
   while run < face_columns_below {
-    invariant 0 <= run <= face_columns_below and 0 <= worst_lag < 100
     invariant low.x == at.x + signed(run, outward.x) and body.is_blocked(low.x, low.y + 1)
-    invariant 0 <= low.y - at.y <= run << 31
     invariant body.drops_steeply(Descent { ..start, row: low.y, run, worst_lag })
       == body.drops_steeply(start)
 
@@ -53,7 +53,6 @@ fn Terrain.is_on_face(self, sprite: Mask, at: Point, outward: Direction, gait: G
   uphill = outward.reversed()
   var high = at, lag = worst_lag
   for column in run..face_columns {
-    invariant not body.is_blocked(high.x, high.y) and -(column << 38) <= lag < 100
     invariant body.rises_steeply(high.x, high.y, uphill.x, face_columns - column, lag)
       == body.drops_steeply(start)
 
@@ -117,16 +116,12 @@ inline fn may_be_on_face(
 
   var column = x, row = y, run = 0, worst_lag = 0
   while run < face_columns_below and 0 <= column + outward <= board.last_column {
-    invariant 0 <= run <= face_columns_below and 0 <= worst_lag < 100
     invariant column == x + signed(run, outward)
     invariant body.drops_steeply(Descent { ..start, row: corner.y + row, run, worst_lag })
       == body.drops_steeply(start)
 
     bits = board.column(column + outward)
-    proof {
-      column_shows(scene, column + outward, row)
-      column_shows(scene, column + outward, row + 1)
-    }
+    proof { column_shows(scene, column + outward, row) }
 
     if (bits >> row) & 0b11 != 0 { return false }
     drop = room_below(bits, row)
@@ -150,7 +145,6 @@ inline fn may_be_on_face(
   (column, row) = (x, y)
   var lag = worst_lag
   for done in face_columns_below..face_columns {
-    invariant -2000 * done <= lag < 100 and column <= board.last_column
     invariant not body.drops_steeply(start)
       or body.rises_steeply(corner.x + column, corner.y + row, -outward, face_columns - done, lag)
 

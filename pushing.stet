@@ -46,7 +46,6 @@ pub fn Terrain.push_out(self, sprite: Mask, from: Point, reach: Reach) -> Point?
 
       across = length - y.abs()
       for side, x in [-across, across] {
-        invariant surroundings.are_of(body, reach)
         invariant side < 1 or not body.is_freed_by(-across, y)
         invariant side < 2 or not body.is_freed_by(across, y)
 

@@ -362,7 +362,6 @@ inline fn slip_on(
   if y == last_row { return :unknown }
   drop = gait.max_grade / 100 + 1
   beside = board.column(x + outward) >> y
-  proof column_shows_shaft(scene, x + outward, y, drop)
 
   if beside == 0 or beside.trailing_zeros() > drop {
     if y + drop > last_row { return :unknown }

@@ -163,7 +163,6 @@ inline fn Survey.join_steps(edit self, body: ProofOnly<Burial>) {
       invariant @has_joined(old self, body, across, along)
 
       index = row_size * along + across
-      proof way_ends_in_step(body, @farthest, across, along)
       @arrivals[index] = Arrival {
         sideways: index == 0
           or across > 0 and @arrivals[index].sideways and @arrivals[index - 1].is_open(),

@@ -45,14 +45,6 @@ proof fn pixels_fit_area(mask: Mask, rows: Int) {
   if rows > 0 { pixels_fit_area(mask, rows - 1) }
 }
 
-proof fn sprite_is_in_bed(body: Burial) {
-  claim every y in 0..body.sprite.height {
-    every x in 0..body.sprite.width {
-      if body.sprite.pixel(x, y) { body.is_in_bed(x, y) }
-    }
-  }
-}
-
 proof fn neighbor_is_in_bed(body: Burial, pixel: Point, x: Int, y: Int) {
   require is_buried_bed(body, pixel), (x - pixel.x).abs() <= 1, (y - pixel.y).abs() <= 1
   require body.is_in_rectangle(x, y), body.is_packed(x, y)

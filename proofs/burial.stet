@@ -21,13 +21,6 @@ spec fn keeps_side(
     and room.pixel(body.x + x + dx, body.y + y + dy) == room.pixel(body.x + x, body.y + y)
 }
 
-proof fn neighbors_share_side(walls: Mask, room: Mask, x: Int, y: Int, next_x: Int, next_y: Int) {
-  require is_walled_in(room, walls), (next_x - x).abs() + (next_y - y).abs() <= 1
-  claim walls.pixel(x, y)
-    or walls.pixel(next_x, next_y)
-    or room.pixel(x, y) == room.pixel(next_x, next_y)
-}
-
 // Returns the last step of a way.
 spec fn last_step(body: Burial, dx: Int, dy: Int) -> Step {
   require body.has_way(dx, dy), dx != 0 or dy != 0
@@ -51,11 +44,6 @@ spec fn are_outside(walls: Mask, body: Burial) -> Bool {
     }
 }
 
-proof fn covered_pixel_is_no_wall(body: Burial, walls: Mask, x: Int, y: Int) {
-  require are_outside(walls, body)
-  claim not (walls.pixel(body.x + x, body.y + y) and (body.covers(x, y) or body.sprite.pixel(x, y)))
-}
-
 proof fn digging_meets_no_wall(body: Burial, walls: Mask, x: Int, y: Int, dx: Int, dy: Int) {
   require are_outside(walls, body), body.sprite.pixel(x, y), body.can_dig(x, y, dx, dy)
   decreases dx.abs() + dy.abs()
@@ -64,7 +52,6 @@ proof fn digging_meets_no_wall(body: Burial, walls: Mask, x: Int, y: Int, dx: In
   claim body.is_packed(x + dx, y + dy)
   claim if stands_apart(walls, body.ground) { not walls.pixel(body.x + x + dx, body.y + y + dy) }
 
-  covered_pixel_is_no_wall(body, walls, x, y)
   if dx == 0 and dy == 0 { return }
   if dx != 0 and body.can_dig(x, y, dx - dx.sign(), dy) {
     digging_meets_no_wall(body, walls, x, y, dx - dx.sign(), dy)
@@ -81,9 +68,6 @@ proof fn step_meets_no_wall(body: Burial, walls: Mask, x: Int, y: Int, step: Ste
   require not body.is_packed(x, y) or stands_apart(walls, body.ground)
   claim not walls.pixel(body.x + x + step.dx, body.y + y + step.dy)
 
-  prove not body.is_stopped(x, y, step)
-
-  covered_pixel_is_no_wall(body, walls, x + step.dx, y + step.dy)
   if body.can_dig(x, y, step.last_dx, step.last_dy) {
     digging_meets_no_wall(body, walls, x, y, step.last_dx, step.last_dy)
   }
@@ -96,13 +80,10 @@ proof fn way_keeps_side(body: Burial, walls: Mask, room: Mask, x: Int, y: Int, d
 
   claim keeps_side(body, walls, room, x, y, dx, dy)
 
-  covered_pixel_is_no_wall(body, walls, x, y)
   if dx == 0 and dy == 0 { return }
   step = last_step(body, dx, dy)
   way_keeps_side(body, walls, room, x, y, step.last_dx, step.last_dy)
   step_meets_no_wall(body, walls, x, y, step)
-  (left, top) = (body.x + x, body.y + y)
-  neighbors_share_side(walls, room, left + step.last_dx, top + step.last_dy, left + dx, top + dy)
 }
 
 proof fn way_stays_in_pen(

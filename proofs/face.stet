@@ -42,7 +42,6 @@ internal proof fn descent_needs_rise(body: Walker, so_far: Descent) {
   row = body.landing(x + signed(so_far.run + 1, outward), so_far.row) else return
   lag = max(worst, body.gait.face_grade() * (so_far.run + 1) - 100 * (row - y))
   descent_needs_rise(body, Descent { ..so_far, row, run: so_far.run + 1, worst_lag: lag })
-  less_of_rise_is_steep(body, x, y, -outward, columns, lag, columns, worst)
 }
 
 // Says what a descent comes to, if its next column is clear as far down as `row`, and not below.
@@ -79,9 +78,7 @@ internal proof fn stairs_are_no_face(body: Walker, so_far: Descent) {
   claim not body.drops_steeply(so_far)
 
   (row, run) = (so_far.row + 1, so_far.run + 1)
-  prove body.is_blocked(next, row + 1)
   if body.is_blocked(next, so_far.row) or body.is_blocked(next, row) { return }
-  descent_lands(body, so_far, row)
   worst_lag = max(so_far.worst_lag, (body.gait.face_grade() - 100) * run)
   if run < face_columns_below {
     stairs_are_no_face(body, Descent { ..so_far, row, run, worst_lag })

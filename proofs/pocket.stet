@@ -75,7 +75,6 @@ proof fn pocket_was_packed(filled: Mask, ground: Mask, pocket: Mask, corner: Poi
   prove every y: Int {
     every x: Int { is_filling_at(filled, ground, x, y) }
   } by {
-    pocket_is_closed(filled, ground, pocket, corner, x, y)
     air_was_sealed(filled, ground, pocket, corner, x, y, 1, 1)
     air_was_sealed(filled, ground, pocket, corner, x, y, -1, 1)
     air_was_sealed(filled, ground, pocket, corner, x, y, 1, -1)
@@ -139,7 +138,4 @@ internal proof fn filling_frees_nothing(
   pocket_was_packed(filled, body.ground, pocket, corner)
   way_is_no_harder(hard, body, dx, dy)
   way_is_no_harder(hard.brushing(), body.brushing(), dx, dy)
-  prove if body.ground.blocks(body.sprite, body.x + dx, body.y + dy) {
-    filled.blocks(body.sprite, body.x + dx, body.y + dy)
-  }
 }

@@ -111,13 +111,8 @@ proof fn falls_through_room(scene: Scene, slide: Slide, fall: Int) {
     or slide.y + fall == last_row
     or scene.is_blocked(slide.x, slide.y + fall + 1)
 
-  now = scene.trip(slide).now
   splits_vertical_run(slide.route, fall)
-  prove every y in now.y..now.y + fall + 1 { not scene.body.is_blocked(now.x, y) } by {
-    column_shows(scene, slide.x, y - scene.board.corner.y)
-  }
 
-  column_shows(scene, slide.x, slide.y + fall + 1)
   walker.takes_vertical_steps(scene.body, scene.offset, scene.trip(slide), fall)
 }
 
@@ -181,24 +176,6 @@ proof fn slip_needs_way_down(scene: Scene, slide: Slide, outward: Sign) {
   }
 
   column_shows(scene, x - outward, y)
-}
-
-proof fn column_shows_shaft(scene: Scene, x: BitIndex, y: Row, drop: Int) {
-  spec bits = scene.board.column(x) >> y
-  spec corner = scene.board.corner
-  spec is_shaft = scene.body.is_shaft(corner.x + x, corner.y + y, corner.y + y + drop)
-
-  require scene.is_valid(), x <= scene.board.last_column
-
-  claim if bits != 0 and bits.trailing_zeros() <= drop {
-    not is_shaft
-  } else {
-    is_shaft or y + drop > last_row
-  }
-
-  if bits != 0 and bits.trailing_zeros() <= drop { return }
-
-  if y + drop > last_row { return }
 }
 
 // Says where a sideways step leads, for each way that it can turn out.

@@ -135,27 +135,9 @@ proof fn all_bands_show_steps(survey: Survey, body: Burial) {
   claim survey.shows_steps(body)
 }
 
-proof fn way_ends_in_step(body: Burial, farthest: Offset, across: Int, along: Int) {
-  spec sideways = sideways_step(farthest, across, along)
-  spec vertical = vertical_step(farthest, across, along)
-
-  require across >= 0, along >= 0
-
-  claim body.has_way(sideways.dx, sideways.dy)
-    == (across == 0 and along == 0
-      or across > 0 and body.has_way(sideways.last_dx, sideways.dy) and body.can_step(sideways)
-      or along > 0 and body.has_way(vertical.dx, vertical.last_dy) and body.can_step(vertical))
-}
-
 proof fn band_shows_cover(body: Burial, cover: Mask, band: Band, x: Int, y: Int) {
   require body.has_cover(cover), is_band_of(band, cover, x, y)
   claim is_cover_band(band, body, x, y)
-
-  prove every k in 0..band_rows {
-    every bit in 0..32 { has_bit(band[k], bit) == body.covers(x + bit, y + k) }
-  } by {
-    mask.bit_is_pixel(cover, band[k], x, y + k, 32, bit)
-  }
 }
 
 proof fn diggers_go_on(
@@ -191,8 +173,6 @@ proof fn diggers_go_on(
       (x, y) = (corner.x + bit, corner.y + k)
       has_bit(next[k], bit) == (body.sprite.pixel(x, y) and body.can_dig(x, y, dx, dy))
     }
-  } by {
-    mask.bit_is_pixel(body.sprite, pixels[k], corner.x, corner.y + k, 32, bit)
   }
 }
 
@@ -219,8 +199,5 @@ proof fn bands_show_step(
     every bit in 0..32 {
       has_bit(stopped[k], bit) == body.is_stopped(corner.x + bit, corner.y + k, step)
     }
-  } by {
-    mask.bit_is_pixel(body.sprite, pixels[k], corner.x, corner.y + k, 32, bit)
-    mask.bit_is_pixel(body.ground, solid[k], body.x + left, body.y + top + k, 32, bit)
   }
 }
