@@ -1,7 +1,7 @@
 // Coarse copies of the ground, which show in a few reads that a large area is empty.
 
 import ./geometry { Area }
-import ./mask { Mask, is_refreshed }
+import ./mask { Mask }
 
 // The first level has a pixel for each tile of the ground, which is solid if any of the tile is.
 // Each later level does the same for the one before, and the last is no larger than one tile.

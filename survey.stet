@@ -7,7 +7,7 @@
 part proofs/survey
 
 import ./bands { both, either, is_band_of, no_pixels, without }
-import ./bubble { is_packed, packed_among }
+import ./bubble { packed_among }
 import ./burial { Burial, Step }
 import ./geometry { Offset, Point, can_start_at, heading }
 import ./mask { Band, Mask, band_rows, solid_rows }

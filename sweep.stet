@@ -7,8 +7,7 @@ import ./line { Line, max_leap }
 import ./mask { Mask }
 import ./terrain { Buried, Terrain }
 import ./track {
-  Track, blank_box_is_clear, clear_parts_join, next_step, one_place_is_clear, passes, signed,
-  step_count,
+  Track, blank_box_is_clear, next_step, one_place_is_clear, passes, signed, step_count,
 }
 
 // Near the ground, this many steps are tested before another leap is tried.

@@ -9,7 +9,7 @@ import ./bubble { is_packed, is_sealed_in }
 import ./burial { Burial, Step }
 import ./geometry { Offset, Point }
 import ./mask { Mask }
-import ./piece { are_joined, first_pixel, is_all_joined, is_one_piece, is_uncut }
+import ./piece { first_pixel, is_all_joined, is_uncut }
 import ./terrain { Contact, WalkOptions }
 import ./track { Track, goes_sideways, passes, signed, step_count }
 import ./walker { Outcome, Walker, step_cost }

@@ -13,7 +13,7 @@ fn ensure(holds: Bool, job: Str, at: Point) {
   if not holds { panic("the two ways differ in {job} from {at}") }
 }
 
-fn any_sprite(edit rng: Rng) -> Mask {
+fn any_sprite_for_boards(edit rng: Rng) -> Mask {
   most = [3, 10, 24][rng.below(3)]
   if rng.chance(0.3) { return Mask.disc(1 + rng.below(most)) }
   density = [1.0, 0.9, 0.4][rng.below(3)]
@@ -48,7 +48,7 @@ fn main() {
   var rng = random.new(5), terrain = Terrain.new(Mask.empty(size, size)), contacts = 0, slopes = 0
   for _ in 0..bodies {
     dig(edit terrain, edit rng)
-    sprite = any_sprite(edit rng)
+    sprite = any_sprite_for_boards(edit rng)
     padded = Mask.of_pixels(33, sprite.height, (x, y) => sprite.is_solid(x, y))
     gait = any_gait(edit rng)
     var at = any_place(edit rng)

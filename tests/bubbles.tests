@@ -4,7 +4,7 @@ import pixelmask { Direction, Mask, Point, Terrain }
 import random { Rng }
 
 import ./plain { Grid }
-import ./scenes { any_diggings, any_figure, any_landscape, any_sprite }
+import ./scenes { any_diggings, any_game_sprite, any_landscape, any_lumpy_sprite }
 
 // Digs out some pixels of a square of 2 by 2, if that leaves them sealed in.
 fn blow_bubble(edit ground: Grid, edit rng: Rng, at: Point) {
@@ -32,7 +32,8 @@ test "a body is pushed out of ground with bubbles in it at least as easily" (see
 
   bubbly = Terrain.new(ground.mask())
   for _ in 0..20 {
-    sprite = (if rng.chance(0.3) { any_figure(edit rng) } else { any_sprite(edit rng) }).mask()
+    sprite =
+      (if rng.chance(0.3) { any_game_sprite(edit rng) } else { any_lumpy_sprite(edit rng) }).mask()
     (from, reach) =
       (Point { x: rng.below(ground.width), y: rng.below(ground.height) }, rng.below(33))
     to = packed.push_out(sprite, from, reach) else continue

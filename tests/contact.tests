@@ -1,13 +1,12 @@
 import pixelmask { Buried, Contact, Mask, Offset, Point, Terrain }
 import random
 
+import ./fixtures { dot, fastest }
 import ./plain { steps_of }
 import ./scenes {
-  any_diggings, any_figure, any_landscape, any_offset, any_place, any_speck, any_sprite,
+  any_diggings, any_game_sprite, any_landscape, any_lumpy_sprite, any_offset, any_place,
+  any_tiny_sprite,
 }
-
-const dot = Mask.rectangle(1, 1)
-const fastest = 1 << 31
 
 test "a round body meets a corner that its box would have met sooner" {
   terrain = Terrain.new(Mask.parse("#"))
@@ -51,7 +50,7 @@ test "first contacts agree with the plain version" (seed: u32) {
   plain = any_landscape(edit rng)
   terrain = Terrain.new(plain.mask())
   for _ in 0..20 {
-    sprite = any_sprite(edit rng)
+    sprite = any_lumpy_sprite(edit rng)
     from = any_place(edit rng, plain, sprite)
     offset = any_offset(edit rng)
     if plain.overlaps(sprite, from) {
@@ -68,7 +67,7 @@ test "long shots from far away agree with the plain version" (seed: u32) {
   plain = if rng.chance(0.5) { any_diggings(edit rng) } else { any_landscape(edit rng) }
   terrain = Terrain.new(plain.mask())
   for _ in 0..4 {
-    sprite = if rng.chance(0.8) { any_speck(edit rng) } else { any_figure(edit rng) }
+    sprite = if rng.chance(0.8) { any_tiny_sprite(edit rng) } else { any_game_sprite(edit rng) }
     most = if sprite.width * sprite.height < 10 { 4200 } else { 200 }
     (x, y) = (rng.below(2 * most) - most, rng.below(2 * most) - most)
     offset = Offset { x: x / [1, 1, 50, 9999][rng.below(4)], y: y / [1, 1, 50, 9999][rng.below(4)] }

@@ -8,7 +8,7 @@ const middle = size / 2
 const reach = 20
 
 // A box, a disc, a diamond, or a figure with a thin arm and thin legs.
-fn any_body(edit rng: Rng) -> Mask {
+fn any_one_piece_sprite(edit rng: Rng) -> Mask {
   half = 1 + rng.below(4)
   match rng.below(4) {
     0 => Mask.rectangle(1 + rng.below(6), 2 + rng.below(7))
@@ -51,7 +51,7 @@ fn places_within_walk(wall: Mask, sprite: Mask, from: Point) -> Set<Point> {
 
 test "a push-out takes a body nowhere that a wall would keep it from moving to" (seed: u32) {
   var rng = random.new(seed)
-  (wall, sprite) = (any_wall(edit rng), any_body(edit rng))
+  (wall, sprite) = (any_wall(edit rng), any_one_piece_sprite(edit rng))
   for _ in 0..6 {
     from = Point { x: middle - 12 + rng.below(16), y: middle - 12 + rng.below(16) }
     if wall.overlaps(sprite, from) { continue }

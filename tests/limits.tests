@@ -1,15 +1,10 @@
 // The examples of README.md's "Limits", so that it stays true.
 
-import pixelmask { Gait, Mask, Point, Terrain, WalkOptions, Walked }
+import pixelmask { Gait, Mask, WalkOptions, Walked }
 
-const box = Mask.rectangle(4, 6)
+import ./fixtures { at, box, ground }
+
 const gentle = Gait { max_step: 4, max_grade: 30 }
-
-fn at(x: Int, y: Int) -> Point { Point { x, y } }
-
-fn ground(is_solid: fn(Int, Int) -> Bool) -> Terrain {
-  Terrain.new(Mask.of_pixels(100, 100, is_solid))
-}
 
 test "a sprite in pieces can end astride a floor" {
   sprite = Mask.parse("####\n####\n####\n....\n....\n#..#")

@@ -1,10 +1,8 @@
 import pixelmask { Buried, Contact, Mask, Moved, Offset, Point, Terrain }
 import random
 
-import ./scenes { any_gait, any_landscape, any_offset, any_place, any_sprite }
-
-const dot = Mask.rectangle(1, 1)
-const fastest = 1 << 31
+import ./fixtures { dot, fastest }
+import ./scenes { any_gait, any_landscape, any_lumpy_sprite, any_offset, any_place }
 
 test "a body in open space goes the whole way" {
   terrain = Terrain.new(Mask.empty(10, 10))
@@ -60,7 +58,7 @@ test "moves agree with the plain version, while the ground changes" (seed: u32) 
   var plain = any_landscape(edit rng)
   var terrain = Terrain.new(plain.mask())
   for _ in 0..8 {
-    sprite = any_sprite(edit rng)
+    sprite = any_lumpy_sprite(edit rng)
     mask = sprite.mask()
     var at = any_place(edit rng, plain, sprite)
     if plain.overlaps(sprite, at) {

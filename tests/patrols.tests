@@ -3,7 +3,8 @@
 import pixelmask { Gait, Mask, Offset, Point, Terrain, WalkOptions, Walked }
 import random { Rng }
 
-import ./scenes { any_diggings, any_figure, any_gait, any_landscape, any_sprite }
+import ./fixtures { box }
+import ./scenes { any_diggings, any_gait, any_game_sprite, any_landscape, any_lumpy_sprite }
 
 data Body { sprite: Mask, at: Point, gait: Gait }
 
@@ -14,8 +15,9 @@ fn any_terrain(edit rng: Rng) -> Terrain {
 }
 
 // Most of these have landed, but some have missed the ground or slipped off its end.
-fn any_body(edit rng: Rng, terrain: Terrain, odd_gait: Gait) -> Body {
-  sprite = (if rng.chance(0.3) { any_figure(edit rng) } else { any_sprite(edit rng) }).mask()
+fn any_dropped_body(edit rng: Rng, terrain: Terrain, odd_gait: Gait) -> Body {
+  sprite =
+    (if rng.chance(0.3) { any_game_sprite(edit rng) } else { any_lumpy_sprite(edit rng) }).mask()
   gait = if rng.chance(0.2) { odd_gait } else { any_gait(edit rng) }
   var from = Point { x: rng.below(terrain.ground.width), y: rng.below(terrain.ground.height) }
   if terrain.overlaps(sprite, from) { from.y = -sprite.height }
@@ -32,7 +34,7 @@ test "a walk that doesn't end falling ends at rest, and can be walked back" (
   var rng = random.new(seed)
   terrain = any_terrain(edit rng)
   for _ in 0..40 {
-    Body { sprite, at, gait } = any_body(edit rng, terrain, odd_gait)
+    Body { sprite, at, gait } = any_dropped_body(edit rng, terrain, odd_gait)
     distance = any_length(edit rng) * (2 * rng.below(2) - 1)
     walked = terrain.walk(sprite, at, distance, gait, options)
     expect not terrain.overlaps(sprite, walked.at)
@@ -49,7 +51,7 @@ test "a walk can be split anywhere" (seed: u32, odd_gait: Gait, options: WalkOpt
   var rng = random.new(seed)
   terrain = any_terrain(edit rng)
   for _ in 0..40 {
-    Body { sprite, at, gait } = any_body(edit rng, terrain, odd_gait)
+    Body { sprite, at, gait } = any_dropped_body(edit rng, terrain, odd_gait)
     sign = 2 * rng.below(2) - 1
     (first, second) = (sign * any_length(edit rng), sign * any_length(edit rng))
     halfway = terrain.walk(sprite, at, first, gait, options)
@@ -59,7 +61,7 @@ test "a walk can be split anywhere" (seed: u32, odd_gait: Gait, options: WalkOpt
 }
 
 test "a walker stands in every frame on its way down a slope that it could climb" {
-  (grade, sprite) = (each(10, 58, 100), each(Mask.rectangle(4, 6), Mask.disc(16), Mask.disc(30)))
+  (grade, sprite) = (each(10, 58, 100), each(box, Mask.disc(16), Mask.disc(30)))
   terrain = Terrain.new(Mask.of_pixels(350, 400, (x, y) => y >= 40 + x * grade / 100))
   gait = Gait { max_step: 4 }
   var at = terrain.move(sprite, Point { x: 20, y: 0 }, Offset { x: 0, y: 99 }, gait).at

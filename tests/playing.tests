@@ -3,14 +3,14 @@
 import pixelmask { Buried, Direction, Gait, Offset, Point, Terrain }
 import random
 
-import ./scenes { any_diggings, any_figure, any_gait, any_landscape, any_noise, any_place }
+import ./scenes { any_diggings, any_gait, any_game_sprite, any_landscape, any_noise, any_place }
 
 test "walkers move and touch the ground as in the plain version" (seed: u32) {
   var rng = random.new(seed)
   var plain = if rng.chance(0.5) { any_diggings(edit rng) } else { any_landscape(edit rng) }
   var terrain = Terrain.new(plain.mask())
   for _ in 0..3 {
-    sprite = any_figure(edit rng)
+    sprite = any_game_sprite(edit rng)
     mask = sprite.mask()
     gait = if rng.chance(0.5) { Gait { max_step: 4 } } else { any_gait(edit rng) }
     var at = any_place(edit rng, plain, sprite)

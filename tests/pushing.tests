@@ -1,21 +1,13 @@
 import pixelmask { Buried, Mask, Offset, Point, Terrain, Walked }
 import random
 
+import ./fixtures { at, box, floor_and, ground }
 import ./plain { Grid, places_near }
-import ./scenes { any_diggings, any_figure, any_landscape, any_noise, any_place, any_sprite }
+import ./scenes {
+  any_diggings, any_game_sprite, any_landscape, any_lumpy_sprite, any_noise, any_place,
+}
 
-const box = Mask.rectangle(4, 6)
 const start = Point { x: 10, y: 14 }
-
-fn at(x: Int, y: Int) -> Point { Point { x, y } }
-
-fn ground(is_solid: fn(Int, Int) -> Bool) -> Terrain {
-  Terrain.new(Mask.of_pixels(100, 100, is_solid))
-}
-
-fn floor_and(is_solid: fn(Int, Int) -> Bool) -> Terrain {
-  ground((x, y) => y >= 20 or is_solid(x, y))
-}
 
 test "a body is lifted out of sand if the reach allows, and can then walk" {
   terrain = floor_and((_, y) => y >= 18)
@@ -226,7 +218,7 @@ test "push-outs agree with the plain version" (seed: u32) {
 
   terrain = Terrain.new(plain.mask())
   for _ in 0..8 {
-    sprite = if rng.chance(0.2) { any_figure(edit rng) } else { any_sprite(edit rng) }
+    sprite = if rng.chance(0.2) { any_game_sprite(edit rng) } else { any_lumpy_sprite(edit rng) }
     (from, reach) = (any_place(edit rng, plain, sprite), rng.below(13))
     expect terrain.push_out(sprite.mask(), from, reach) == plain.push_out(sprite, from, reach)
   }

@@ -1,4 +1,4 @@
-// Makes terrain and sprites for the tests.
+// Makes random terrain and sprites for the tests.
 
 import pixelmask { Gait, Offset, Point }
 import random { Rng }
@@ -51,17 +51,18 @@ pub fn any_landscape(edit rng: Rng) -> Grid {
 }
 
 // Most are small and lumpy, and a few are wider than a word.
-pub fn any_sprite(edit rng: Rng) -> Grid {
+pub fn any_lumpy_sprite(edit rng: Rng) -> Grid {
   if rng.chance(0.15) { return any_noise(edit rng, 70, 10) }
   Grid.of_pixels(1 + rng.below(6), 1 + rng.below(10), (_, _) => rng.chance(0.85))
 }
 
-pub fn any_speck(edit rng: Rng) -> Grid {
+// It fits in 3 by 3 pixels, as a shot would.
+pub fn any_tiny_sprite(edit rng: Rng) -> Grid {
   Grid.of_pixels(1 + rng.below(3), 1 + rng.below(3), (_, _) => rng.chance(0.9))
 }
 
 // A box, a disc or a ragged figure of the sizes that games use, or somewhat larger.
-pub fn any_figure(edit rng: Rng) -> Grid {
+pub fn any_game_sprite(edit rng: Rng) -> Grid {
   most = [3, 12, 26, 36][rng.below(4)]
   (width, height) = (1 + rng.below(most), 1 + rng.below(most * 3 / 2))
   density = [1.0, 1.0, 0.9, 0.4][rng.below(4)]

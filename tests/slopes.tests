@@ -3,7 +3,7 @@
 import pixelmask { Gait, Mask, Offset, Point, Terrain }
 import random { Rng }
 
-import ./scenes { any_figure }
+import ./scenes { any_game_sprite }
 
 // A slope's pixels repeat within 100 columns, so a walk this long meets each kind of ledge.
 const walk = 100
@@ -20,7 +20,7 @@ fn any_hillside(edit rng: Rng, grade: Int) -> Hillside {
     y >= height - 1 - (run * grade + phase) / 100
   }))
 
-  figure = any_figure(edit rng).mask()
+  figure = any_game_sprite(edit rng).mask()
   sprite = if figure.solid_count() > 0 { figure } else { Mask.disc(1) }
   x = if uphill > 0 { 60 } else { length - 60 - sprite.width }
   landing = terrain.first_contact(sprite, Point { x, y: -99 }, Offset { x: 0, y: 9999 })
@@ -43,17 +43,18 @@ test "a body walks up any slope within its max_grade, and rests on it" (seed: u3
 
   // The body has to be able to step up the highest of the slope's ledges.
   gait = Gait { max_step: grade.ceil_div(100) + rng.below(5), max_grade }
-  hill = any_hillside(edit rng, grade)
-  expect hill.walked(edit rng, gait) == walk
-  expect hill.terrain.move(hill.sprite, hill.start, Offset { x: 0, y: 9 }, gait).at == hill.start
+  hillside = any_hillside(edit rng, grade)
+  expect hillside.walked(edit rng, gait) == walk
+  expect hillside.terrain.move(hillside.sprite, hillside.start, Offset { x: 0, y: 9 }, gait).at
+    == hillside.start
 }
 
 test "a body is stopped by any slope beyond its max_grade" (seed: u32) {
   var rng = random.new(seed)
   max_grade = 1 + rng.below(400)
   grade = max_grade + 1 + rng.below([1, 20, 100][rng.below(3)])
-  hill = any_hillside(edit rng, grade)
-  expect hill.walked(edit rng, Gait { max_step: rng.below(9), max_grade }) < walk
+  hillside = any_hillside(edit rng, grade)
+  expect hillside.walked(edit rng, Gait { max_step: rng.below(9), max_grade }) < walk
 }
 
 // How steep a slope has to be, for a gait to slip down it.

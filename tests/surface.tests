@@ -1,9 +1,8 @@
 import pixelmask { Buried, Direction, Mask, Normal, Offset, Point, Surface, Terrain }
 import random
 
-import ./scenes { any_landscape, any_offset, any_place, any_sprite }
-
-const dot = Mask.rectangle(1, 1)
+import ./fixtures { box, dot, ground }
+import ./scenes { any_landscape, any_lumpy_sprite, any_offset, any_place }
 
 test "a flat foot touches level ground at its middle, even beside a wall" {
   terrain = Terrain.new(Mask.of_pixels(100, 30, (x, y) => y >= 20 or x < 58))
@@ -93,8 +92,8 @@ test "the normal of a straight surface is close to the true one" {
 }
 
 test "the normal of a thin bridge is close to the true one, wherever a body rests on it" {
-  terrain = Terrain.new(Mask.of_pixels(100, 100, (x, y) => 800 <= 20 * y - x < 830))
-  (box, truth) = (Mask.rectangle(4, 6), Normal { x: 1.0, y: -20.0 })
+  terrain = ground((x, y) => 800 <= 20 * y - x < 830)
+  truth = Normal { x: 1.0, y: -20.0 }
   at = terrain.move(box, Point { x: each(10..86), y: 0 }, Offset { x: 0, y: 99 }).at
   expect at.x != 21 or at.y == 36
   expect terrain.surface(box, at, :down) is some(found)
@@ -127,7 +126,7 @@ test "a contact's surface is ground that the body touches, and faces the body" (
   plain = any_landscape(edit rng)
   terrain = Terrain.new(plain.mask())
   for _ in 0..20 {
-    sprite = any_sprite(edit rng)
+    sprite = any_lumpy_sprite(edit rng)
     from = any_place(edit rng, plain, sprite)
     if plain.overlaps(sprite, from) { continue }
     at = terrain.move(sprite.mask(), from, any_offset(edit rng)).at

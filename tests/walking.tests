@@ -1,30 +1,30 @@
-import pixelmask { Buried, Ending, Gait, Mask, Offset, Point, Terrain, WalkOptions, Walked }
+import pixelmask { Buried, Ending, Gait, Mask, Offset, Terrain, WalkOptions, Walked }
 import random
 
+import ./fixtures { at, box, dot, ground }
 import ./plain { even_cost }
-import ./scenes { any_diggings, any_figure, any_gait, any_landscape, any_place, any_sprite }
+import ./scenes {
+  any_diggings, any_gait, any_game_sprite, any_landscape, any_lumpy_sprite, any_place,
+}
 
-const box = Mask.rectangle(4, 6)
 const gait = Gait { max_step: 4, max_grade: 100 }
 const careful = WalkOptions { stop_at_brinks: true }
 const even = WalkOptions { even_pace: true }
 const farthest = 214_748_364_800
-
-fn at(x: Int, y: Int) -> Point { Point { x, y } }
 
 fn ends(ending: Ending, x: Int, y: Int, unspent: Int) -> Walked {
   Walked { at: at(x, y), unspent, ending }
 }
 
 // The top is row 20 up to column 19. Then it drops by `drop` in each column, as far as `bottom`.
-fn hill(drop: Int, bottom: Int) -> Terrain {
-  Terrain.new(Mask.of_pixels(100, 100, (x, y) => y >= min(20 + drop * max(x - 19, 0), bottom)))
+fn downhill(drop: Int, bottom: Int) -> Terrain {
+  ground((x, y) => y >= min(20 + drop * max(x - 19, 0), bottom))
 }
 
-fn ledge(height: Int) -> Terrain { hill(height, 20 + height) }
+fn ledge(height: Int) -> Terrain { downhill(height, 20 + height) }
 
 test "a walk follows a hill down and up, where a move leaves the ground" {
-  terrain = hill(1, 50)
+  terrain = downhill(1, 50)
   expect terrain.walk(box, at(10, 14), 3000, gait) == ends(:done, 40, 35, 0)
   expect terrain.walk(box, at(40, 35), -3000, gait) == ends(:done, 10, 14, 0)
   expect terrain.move(box, at(10, 14), Offset { x: 30, y: 0 }, gait).at == at(40, 14)
@@ -36,7 +36,7 @@ test "a walk steps down a ledge that it could climb" {
 }
 
 test "with even pace, a step on a hill costs more, and waits until it's paid for" {
-  terrain = hill(1, 50)
+  terrain = downhill(1, 50)
   expect terrain.walk(box, at(10, 14), 3000, gait, even) == ends(:done, 33, 28, 126)
   expect terrain.walk(box, at(33, 28), 140, gait, even) == ends(:done, 33, 28, 140)
   expect terrain.walk(box, at(33, 28), 141, gait, even) == ends(:done, 34, 29, 0)
@@ -68,7 +68,7 @@ test "a higher ledge is a brink from above, and a wall from below" {
 }
 
 test "a steep face is a brink, and a body on it is falling" {
-  terrain = hill(3, 80)
+  terrain = downhill(3, 80)
   expect terrain.walk(box, at(10, 14), 2000, gait, careful) == ends(:brink, 20, 17, 1000)
   expect terrain.walk(box, at(10, 14), 2000, gait) == ends(:falling, 21, 17, 900)
 
@@ -97,8 +97,7 @@ test "the end of the world is a brink, even with no limit on a step" {
 }
 
 test "the end of a plank is a brink if stepping back would go under it" {
-  terrain = Terrain.new(Mask.of_pixels(100, 100, (x, y) => y == 20 and x <= 19 or y >= 23))
-  dot = Mask.rectangle(1, 1)
+  terrain = ground((x, y) => y == 20 and x <= 19 or y >= 23)
   expect terrain.walk(box, at(10, 14), 2000, gait, careful) == ends(:done, 30, 17, 0)
   expect terrain.walk(dot, at(10, 19), 2000, gait, careful) == ends(:brink, 19, 19, 1100)
 }
@@ -118,7 +117,7 @@ test "walks agree with the plain version" (seed: u32, options: WalkOptions) {
   var plain = if rng.chance(0.3) { any_diggings(edit rng) } else { any_landscape(edit rng) }
   var terrain = Terrain.new(plain.mask())
   for _ in 0..6 {
-    sprite = if rng.chance(0.3) { any_figure(edit rng) } else { any_sprite(edit rng) }
+    sprite = if rng.chance(0.3) { any_game_sprite(edit rng) } else { any_lumpy_sprite(edit rng) }
     (mask, its_gait) = (sprite.mask(), any_gait(edit rng))
     var from = any_place(edit rng, plain, sprite)
     if plain.overlaps(sprite, from) {
