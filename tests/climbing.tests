@@ -1,4 +1,4 @@
-import pixelmask { Gait, Mask, Offset, Point, Terrain, Walked }
+import pixelmask { Gait, Mask, Offset, Point, Terrain }
 import random
 
 import ./fixtures { dot }
@@ -110,36 +110,6 @@ test "a body rests on a slope that it could climb" {
   gait = Gait { max_step: 4, max_grade: grade }
   moved = slope.move(body, Point { x: each(20, 21), y: 0 }, Offset { x: 0, y: 200 }, gait)
   expect moved.at == moved.first_contact?.at
-}
-
-const crate = Mask.rectangle(4, 6)
-
-// A slope that starts at the bottom left corner, and rises by `rise` in each `run` columns.
-fn ramp(rise: Int, run: Int) -> Terrain {
-  Terrain.new(Mask.of_pixels(100, 100, (x, y) => rise * x + run * y >= 100 * run))
-}
-
-fn drop_crate(terrain: Terrain, gait: Gait) -> Point {
-  terrain.move(crate, Point { x: 30, y: 0 }, Offset { x: 0, y: 1000 }, gait).at
-}
-
-test "a falling body slips all the way down a slope of 125 or 150" {
-  terrain = each(ramp(3, 2), ramp(5, 4))
-  expect drop_crate(terrain, Gait { max_step: 4 }).y >= 100
-}
-
-test "a slope of 150 holds a body whose gait allows it" {
-  (terrain, gait) = (ramp(3, 2), Gait { max_step: 4, max_grade: 150 })
-  at = drop_crate(terrain, gait)
-  expect at == Point { x: 30, y: 45 }
-  expect terrain.walk(crate, at, 1000, gait)
-    == Walked { at: Point { x: 40, y: 30 }, unspent: 0, ending: :done }
-  expect terrain.walk(crate, at, -1000, gait)
-    == Walked { at: Point { x: 20, y: 60 }, unspent: 0, ending: :done }
-}
-
-test "a slope of 100 holds a body, even one that climbs nothing" {
-  expect drop_crate(ramp(1, 1), Gait { max_step: each(4, 0) }) == Point { x: 30, y: 61 }
 }
 
 test "a body rests on the very edge of a cliff" {

@@ -19,3 +19,6 @@ pub fn ground(is_solid: fn(Int, Int) -> Bool) -> Terrain {
 pub fn floor_and(is_solid: fn(Int, Int) -> Bool) -> Terrain {
   ground((x, y) => y >= 20 or is_solid(x, y))
 }
+
+// The place where `box` stands on that floor.
+pub const on_floor = Point { x: 10, y: 14 }

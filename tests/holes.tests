@@ -1,7 +1,50 @@
-// Checks that a push-out respects a wall with holes in it, without using its rules for a push.
+// Checks that a push-out respects a wall with holes in it.
 
 import pixelmask { Direction, Mask, Point, Terrain }
 import random { Rng }
+
+import ./fixtures { at, box, floor_and, ground, on_floor }
+
+test "a body isn't pushed through a fence, or a wall with a crack in it" {
+  gap = each(14..20)
+  terrain = floor_and((x, y) => x == 9 and y >= 14 and y != gap or x >= 11)
+  expect not terrain.overlaps(box, at(5, 14))
+  expect terrain.push_out(box, on_floor, 7) is none
+}
+
+test "a wall with a pinhole stops a body as a whole wall does" {
+  hole = each(14, -1)
+  terrain = floor_and((x, y) => x == 9 and y != hole or x >= 11 and y >= 5)
+  expect terrain.push_out(box, on_floor, each(10, 14)) is none
+  expect terrain.push_out(box, on_floor, 15) == at(10, -1)
+}
+
+test "a gap that a body fits lets it through" {
+  top = each(14, 12)
+  terrain = floor_and((x, y) => x == 9 and not top <= y < top + 6 or x >= 11 and y >= 5)
+  expect terrain.push_out(box, on_floor, 10) == at(7, top)
+}
+
+test "a body isn't pushed through a floor with a pinhole, or a crack in thick rock" {
+  holed = ground((x, y) => y <= 13 or y == 19 or y == 20 and x != 51)
+  expect holed.push_out(box, at(48, 14), 10) is none
+
+  cracked = ground((x, y) => y >= 50 or 30 <= x <= 39 and y != 44 or x >= 41)
+  expect cracked.push_out(box, at(40, 44), 19) is none
+}
+
+test "a body isn't pushed through a pinhole that it could reach back through" {
+  slanted = ground((x, y) => x + y == 23 and x != 10 or x + y >= 27)
+  expect not slanted.overlaps(box, at(7, 8))
+  expect slanted.push_out(box, on_floor, 12) is none
+
+  diamond = Mask.parse("..#..\n.###.\n#####\n.###.\n..#..")
+  upright = ground((x, y) => x == 9 and y != 16 or x >= 12)
+  expect not upright.overlaps(diamond, at(5, 14))
+  expect upright.push_out(diamond, at(each(9, 10), 14), 12) is none
+}
+
+// The rest checks any wall with holes, without using the rules for a push.
 
 const size = 64
 const middle = size / 2

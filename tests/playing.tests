@@ -1,9 +1,9 @@
 // Plays small games in the package and in the plain version, and compares every answer.
 
-import pixelmask { Buried, Direction, Gait, Offset, Point, Terrain }
+import pixelmask { Buried, Direction, Gait, Offset, Terrain }
 import random
 
-import ./scenes { any_diggings, any_gait, any_game_sprite, any_landscape, any_noise, any_place }
+import ./scenes { any_diggings, any_gait, any_game_sprite, any_landscape, any_place }
 
 test "walkers move and touch the ground as in the plain version" (seed: u32) {
   var rng = random.new(seed)
@@ -35,15 +35,5 @@ test "walkers move and touch the ground as in the plain version" (seed: u32) {
         expect terrain.surface(mask, at, side) == plain.surface(sprite, at, side)
       }
     }
-  }
-}
-
-test "normals agree with the plain version" (seed: u32) {
-  var rng = random.new(seed)
-  plain = any_noise(edit rng, 140, 40)
-  terrain = Terrain.new(plain.mask())
-  for _ in 0..30 {
-    at = Point { x: rng.below(plain.width + 14) - 7, y: rng.below(plain.height + 14) - 7 }
-    expect terrain.normal_at(at) == plain.normal_at(at)
   }
 }

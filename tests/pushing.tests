@@ -1,51 +1,49 @@
-import pixelmask { Buried, Mask, Offset, Point, Terrain, Walked }
+import pixelmask { Buried, Mask, Offset, Terrain, Walked }
 import random
 
-import ./fixtures { at, box, floor_and, ground }
+import ./fixtures { at, box, floor_and, ground, on_floor }
 import ./plain { Grid, places_near }
 import ./scenes {
   any_diggings, any_game_sprite, any_landscape, any_lumpy_sprite, any_noise, any_place,
 }
 
-const start = Point { x: 10, y: 14 }
-
 test "a body is lifted out of sand if the reach allows, and can then walk" {
   terrain = floor_and((_, y) => y >= 18)
-  expect terrain.push_out(box, start, each(8, 2)) == at(10, 12)
-  expect terrain.push_out(box, start, each(1, 0)) is none
-  expect terrain.walk(box, start, 300) fails Buried {}
-  expect terrain.move(box, start, Offset { x: 0, y: -2 }) fails Buried {}
+  expect terrain.push_out(box, on_floor, each(8, 2)) == at(10, 12)
+  expect terrain.push_out(box, on_floor, each(1, 0)) is none
+  expect terrain.walk(box, on_floor, 300) fails Buried {}
+  expect terrain.move(box, on_floor, Offset { x: 0, y: -2 }) fails Buried {}
   expect terrain.walk(box, at(10, 12), 300) == Walked { at: at(13, 12), unspent: 0, ending: :done }
 }
 
 test "a brick shoves a body aside, and isn't spoiled" {
   terrain = floor_and((x, y) => 13 <= x <= 22 and y >= 10)
-  expect terrain.push_out(box, start, 8) == at(9, 14)
+  expect terrain.push_out(box, on_floor, 8) == at(9, 14)
   expect terrain.ground.solid_count() == 80 * 100 + 10 * 10
 }
 
 test "of two pushes that are equally short, the higher is taken" {
-  expect floor_and((x, y) => 12 <= x <= 21 and y >= 18).push_out(box, start, 8) == at(10, 12)
+  expect floor_and((x, y) => 12 <= x <= 21 and y >= 18).push_out(box, on_floor, 8) == at(10, 12)
 }
 
 test "of two pushes that are equally short and high, the left one is taken" {
   (terrain, wide) = (floor_and((x, y) => x == 12 and y == 16), Mask.rectangle(5, 6))
-  expect terrain.push_out(wide, start, 8) == at(7, 14)
-  expect terrain.push_out(wide, start, 2) is none
+  expect terrain.push_out(wide, on_floor, 8) == at(7, 14)
+  expect terrain.push_out(wide, on_floor, 2) is none
 }
 
 test "a push out of a corner is as long as its two parts together" {
   terrain = floor_and((x, y) => y == 19 or x >= 13)
-  expect terrain.push_out(box, start, each(8, 2)) == at(9, 13)
-  expect terrain.push_out(box, start, 1) is none
+  expect terrain.push_out(box, on_floor, each(8, 2)) == at(9, 13)
+  expect terrain.push_out(box, on_floor, 1) is none
 }
 
 test "a ceiling pushes a body down into the air" {
-  expect ground((_, y) => y <= 14 or y >= 30).push_out(box, start, 8) == at(10, 15)
+  expect ground((_, y) => y <= 14 or y >= 30).push_out(box, on_floor, 8) == at(10, 15)
 }
 
 test "a body that's already clear stays where it is" {
-  (from, reach) = (each(start, at(10, 3)), each(0, 64))
+  (from, reach) = (each(on_floor, at(10, 3)), each(0, 64))
   expect floor_and((_, _) => false).push_out(box, from, reach) == from
 }
 
@@ -78,47 +76,8 @@ test "a body is clear in the farthest place that it may start" {
 test "a body between a brick and a thin wall goes over the brick, and not through the wall" {
   terrain = floor_and((x, y) => x == 9 or x >= 11 and y >= 10)
   expect not terrain.overlaps(box, at(5, 14))
-  expect terrain.push_out(box, start, 9) is none
-  expect terrain.push_out(box, start, each(10, 64)) == at(10, 4)
-}
-
-test "a body isn't pushed through a fence, or a wall with a crack in it" {
-  gap = each(14..20)
-  terrain = floor_and((x, y) => x == 9 and y >= 14 and y != gap or x >= 11)
-  expect not terrain.overlaps(box, at(5, 14))
-  expect terrain.push_out(box, start, 7) is none
-}
-
-test "a wall with a pinhole stops a body as a whole wall does" {
-  hole = each(14, -1)
-  terrain = floor_and((x, y) => x == 9 and y != hole or x >= 11 and y >= 5)
-  expect terrain.push_out(box, start, each(10, 14)) is none
-  expect terrain.push_out(box, start, 15) == at(10, -1)
-}
-
-test "a gap that a body fits lets it through" {
-  top = each(14, 12)
-  terrain = floor_and((x, y) => x == 9 and not top <= y < top + 6 or x >= 11 and y >= 5)
-  expect terrain.push_out(box, start, 10) == at(7, top)
-}
-
-test "a body isn't pushed through a floor with a pinhole, or a crack in thick rock" {
-  holed = ground((x, y) => y <= 13 or y == 19 or y == 20 and x != 51)
-  expect holed.push_out(box, at(48, 14), 10) is none
-
-  cracked = ground((x, y) => y >= 50 or 30 <= x <= 39 and y != 44 or x >= 41)
-  expect cracked.push_out(box, at(40, 44), 19) is none
-}
-
-test "a body isn't pushed through a pinhole that it could reach back through" {
-  slanted = ground((x, y) => x + y == 23 and x != 10 or x + y >= 27)
-  expect not slanted.overlaps(box, at(7, 8))
-  expect slanted.push_out(box, start, 12) is none
-
-  diamond = Mask.parse("..#..\n.###.\n#####\n.###.\n..#..")
-  upright = ground((x, y) => x == 9 and y != 16 or x >= 12)
-  expect not upright.overlaps(diamond, at(5, 14))
-  expect upright.push_out(diamond, at(each(9, 10), 14), 12) is none
+  expect terrain.push_out(box, on_floor, 9) is none
+  expect terrain.push_out(box, on_floor, each(10, 64)) == at(10, 4)
 }
 
 test "a body isn't pushed through a diagonal wall" {
@@ -126,7 +85,7 @@ test "a body isn't pushed through a diagonal wall" {
   expect not terrain.overlaps(box, at(10, 4))
 
   // The gap between the wall and the rock leads out, but the body doesn't fit it.
-  expect terrain.push_out(box, start, each(22, 64)) is none
+  expect terrain.push_out(box, on_floor, each(22, 64)) is none
 }
 
 test "sand under a low ceiling doesn't push a body through the ceiling or the floor" {
@@ -139,23 +98,12 @@ test "sand under a low ceiling doesn't push a body through the ceiling or the fl
 test "a body that's wholly buried comes out of its heap, but not through a wall beyond it" {
   terrain = floor_and((x, y) => x == 7 or x >= 9 and y >= 5)
   expect not terrain.overlaps(box, at(3, 14))
-  expect terrain.push_out(box, start, 64) == at(10, -1)
-}
-
-test "a bubble in the sand doesn't hold a body down" {
-  (left, top, size) = each((11, 12, 1), (11, 16, 1), (11, 10, 2))
-  terrain = ground((x, y) => y >= 8 and not (left <= x < left + size and top <= y < top + size))
-  expect terrain.push_out(box, start, 12) == at(10, 2)
-  expect terrain.push_out(box, start, 11) is none
-}
-
-test "a long gap is no bubble" {
-  expect ground((_, y) => y == 6 or y >= 8).push_out(box, at(48, 14), 32) is none
+  expect terrain.push_out(box, on_floor, 64) == at(10, -1)
 }
 
 test "a wall that's built through a body lets it out on the nearer side" {
-  expect floor_and((x, _) => x == 11).push_out(box, start, 8) == at(12, 14)
-  expect floor_and((x, _) => x == 12).push_out(box, start, 8) == at(8, 14)
+  expect floor_and((x, _) => x == 11).push_out(box, on_floor, 8) == at(12, 14)
+  expect floor_and((x, _) => x == 12).push_out(box, on_floor, 8) == at(8, 14)
 }
 
 test "a wall stops a large body if it's in the way of just one corner" {

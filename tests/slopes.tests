@@ -1,9 +1,34 @@
 // What `max_grade` means on a straight slope, without the rule that tells a slope from a cliff.
 
-import pixelmask { Gait, Mask, Offset, Point, Terrain }
+import pixelmask { Gait, Mask, Offset, Point, Terrain, Walked }
 import random { Rng }
 
+import ./fixtures { box, ground }
 import ./scenes { any_game_sprite }
+
+fn drop_box(terrain: Terrain, gait: Gait) -> Point {
+  terrain.move(box, Point { x: 30, y: 0 }, Offset { x: 0, y: 1000 }, gait).at
+}
+
+test "a falling body slips all the way down a slope of 125 or 150" {
+  terrain = each(ground((x, y) => 3 * x + 2 * y >= 200), ground((x, y) => 5 * x + 4 * y >= 400))
+  expect drop_box(terrain, Gait { max_step: 4 }).y >= 100
+}
+
+test "a slope of 150 holds a body whose gait allows it" {
+  (terrain, gait) = (ground((x, y) => 3 * x + 2 * y >= 200), Gait { max_step: 4, max_grade: 150 })
+  at = drop_box(terrain, gait)
+  expect at == Point { x: 30, y: 45 }
+  expect terrain.walk(box, at, 1000, gait)
+    == Walked { at: Point { x: 40, y: 30 }, unspent: 0, ending: :done }
+  expect terrain.walk(box, at, -1000, gait)
+    == Walked { at: Point { x: 20, y: 60 }, unspent: 0, ending: :done }
+}
+
+test "a slope of 100 holds a body, even one that climbs nothing" {
+  expect drop_box(ground((x, y) => x + y >= 100), Gait { max_step: each(4, 0) })
+    == Point { x: 30, y: 61 }
+}
 
 // A slope's pixels repeat within 100 columns, so a walk this long meets each kind of ledge.
 const walk = 100

@@ -2,7 +2,7 @@ import pixelmask { Buried, Direction, Mask, Normal, Offset, Point, Surface, Terr
 import random
 
 import ./fixtures { box, dot, ground }
-import ./scenes { any_landscape, any_lumpy_sprite, any_offset, any_place }
+import ./scenes { any_landscape, any_lumpy_sprite, any_noise, any_offset, any_place }
 
 test "a flat foot touches level ground at its middle, even beside a wall" {
   terrain = Terrain.new(Mask.of_pixels(100, 30, (x, y) => y >= 20 or x < 58))
@@ -140,5 +140,15 @@ test "a contact's surface is ground that the body touches, and faces the body" (
       expect normal.x * F64(side.x) + normal.y * F64(side.y) < 0.0
       expect (normal.x * normal.x + normal.y * normal.y - 1.0).abs() < 1e-12
     }
+  }
+}
+
+test "normals agree with the plain version" (seed: u32) {
+  var rng = random.new(seed)
+  plain = any_noise(edit rng, 140, 40)
+  terrain = Terrain.new(plain.mask())
+  for _ in 0..30 {
+    at = Point { x: rng.below(plain.width + 14) - 7, y: rng.below(plain.height + 14) - 7 }
+    expect terrain.normal_at(at) == plain.normal_at(at)
   }
 }
