@@ -25,6 +25,12 @@ test "a brush that's as far away as can be touches nothing" {
   expect terrain.carve(brush, at) == 0 and terrain.fill(brush, at) == 0
 }
 
+test "two discs overlap only where their solid pixels do" {
+  disc = Mask.disc(4)
+  for (x, y) in [(2, 2), (-2, -2), (3, 0)] { expect disc.overlaps(disc, Point { x, y }) }
+  for (x, y) in [(3, 2), (3, 3), (4, 0)] { expect not disc.overlaps(disc, Point { x, y }) }
+}
+
 test "overlaps, carving and filling agree with the plain version" (seed: u32) {
   var rng = random.new(seed)
   var plain = any_noise(edit rng, 200, 40)

@@ -1,7 +1,7 @@
-import pixelmask { Buried, Contact, Mask, Moved, Offset, Point, Terrain }
+import pixelmask { Buried, Contact, Gait, Mask, Moved, Offset, Point, Terrain }
 import random
 
-import ./fixtures { dot, fastest }
+import ./fixtures { box, dot, fastest, ground }
 import ./scenes { any_gait, any_landscape, any_lumpy_sprite, any_offset, any_place }
 
 test "a body in open space goes the whole way" {
@@ -31,6 +31,15 @@ test "a body that slides off the end of a floor carries on" {
   terrain = Terrain.new(Mask.rectangle(5, 1))
   moved = terrain.move(dot, Point { x: 0, y: -1 }, Offset { x: fastest, y: fastest })
   expect moved.at == Point { x: fastest, y: fastest - 5 }
+}
+
+test "a body that moves straight up, or level, stops at a slanted ceiling" {
+  (terrain, gait) = (ground((x, y) => x + y <= 40), Gait { max_step: 4 })
+  risen = terrain.move(box, Point { x: 10, y: 50 }, Offset { x: 0, y: -30 }, gait)
+  expect risen.at == Point { x: 10, y: 31 } and risen.blocked_y and not risen.blocked_x
+
+  level = terrain.move(box, risen.at, Offset { x: -5, y: 0 }, gait)
+  expect level.at == risen.at and level.blocked_x and not level.blocked_y
 }
 
 // The fence is a diamond whose pixels only touch at their corners, cut by four straight sides.

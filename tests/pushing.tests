@@ -101,6 +101,16 @@ test "a body that's wholly buried comes out of its heap, but not through a wall 
   expect terrain.push_out(box, on_floor, 64) == at(10, -1)
 }
 
+test "a body that's wholly buried leaves through a floor only if its sand touches it" {
+  joined = ground((_, y) => 5 <= y <= 20)
+  expect joined.push_out(box, on_floor, 7) == at(10, 21)
+  expect joined.push_out(box, on_floor, 6) is none
+
+  apart = ground((_, y) => 5 <= y <= 19 or y == 21)
+  expect not apart.overlaps(box, at(10, 22))
+  expect apart.push_out(box, on_floor, 8) is none
+}
+
 test "a wall that's built through a body lets it out on the nearer side" {
   expect floor_and((x, _) => x == 11).push_out(box, on_floor, 8) == at(12, 14)
   expect floor_and((x, _) => x == 12).push_out(box, on_floor, 8) == at(8, 14)

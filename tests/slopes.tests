@@ -1,6 +1,6 @@
 // What `max_grade` means on a straight slope, without the rule that tells a slope from a cliff.
 
-import pixelmask { Gait, Mask, Offset, Point, Terrain, Walked }
+import pixelmask { Gait, Mask, Offset, Point, Terrain, WalkOptions, Walked }
 import random { Rng }
 
 import ./fixtures { box, ground }
@@ -28,6 +28,25 @@ test "a slope of 150 holds a body whose gait allows it" {
 test "a slope of 100 holds a body, even one that climbs nothing" {
   expect drop_box(ground((x, y) => x + y >= 100), Gait { max_step: each(4, 0) })
     == Point { x: 30, y: 61 }
+}
+
+test "a slope of 110 is too steep to walk far on, and holds a falling body" {
+  (terrain, gait) = (ground((x, y) => 11 * x + 10 * y >= 1000), Gait { max_step: 4 })
+  at = drop_box(terrain, gait)
+  expect at == Point { x: 30, y: 58 }
+  expect terrain.walk(box, at, 2000, gait)
+    == Walked { at: Point { x: 36, y: 52 }, unspent: 1400, ending: :wall }
+  expect terrain.walk(box, at, -2000, gait, WalkOptions { stop_at_brinks: true })
+    == Walked { at: Point { x: 27, y: 61 }, unspent: -1700, ending: :brink }
+}
+
+test "a high step doesn't climb a steep face, and a high grade does" {
+  terrain = ground((x, y) => y >= 80 or y >= 40 and 5 * x + 4 * y >= 470)
+  from = Point { x: 10, y: 74 }
+  expect terrain.walk(box, from, 8000, Gait { max_step: each(4, 40) })
+    == Walked { at: Point { x: 30, y: 71 }, unspent: 6000, ending: :wall }
+  expect terrain.walk(box, from, 8000, Gait { max_step: 4, max_grade: 125 })
+    == Walked { at: Point { x: 90, y: 34 }, unspent: 0, ending: :done }
 }
 
 // A slope's pixels repeat within 100 columns, so a walk this long meets each kind of ledge.

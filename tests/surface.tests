@@ -49,6 +49,24 @@ test "a floor faces up, though there's more rock in the ceiling" {
   expect terrain.surface(dot, Point { x: 10, y: 10 }, :down)?.normal == Normal { x: 0.0, y: -1.0 }
 }
 
+test "what's behind a thin floor tilts the normal at a point, and not the one under a body" {
+  terrain = ground((x, y) => y == 20 or y >= 22 and x >= 50)
+  expect terrain.surface(box, Point { x: 48, y: 14 }, :down)
+    == Surface { pixel: Point { x: 49, y: 20 }, normal: Normal { x: 0.0, y: -1.0 } }
+  expect terrain.normal_at(Point { x: 49, y: 19 }) is some(normal)
+    and normal.slope_degrees().round() == 19.0
+}
+
+test "the terrain's edge tilts a level floor's normal" {
+  terrain = ground((_, y) => y >= 20)
+  expect terrain.surface(box, Point { x: 93, y: 14 }, :down) is some(inner)
+    and inner.normal.slope_degrees() == 0.0
+  expect terrain.surface(box, Point { x: 99, y: 14 }, :down) is some(edge)
+    and edge.pixel == Point { x: 99, y: 20 }
+    and edge.normal.x > 0.0
+    and edge.normal.slope_degrees().round() == 36.0
+}
+
 const deep = 999.0
 
 // A straight surface through the middle of a square, which faces along `normal`. At a depth of 1,
