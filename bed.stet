@@ -4,10 +4,11 @@
 
 part proofs/bed
 
-import ./bubble { is_packed, is_packed_at }
-import ./burial { Burial }
+import ./bubble_search { is_packed_at }
 import ./geometry { Point, can_start_at }
 import ./mask { Mask }
+import ./spec/bubble { is_packed }
+import ./spec/burial { Burial }
 
 const dot = Mask.rectangle(1, 1)
 

@@ -20,7 +20,7 @@ inline fn Gait.highest_row(self, start: Int, y: Int, run: Int) -> Int {
 
 // Returns where a body ends up if it can get around the ground that blocks its step toward `side`.
 fn Terrain.detour(self, sprite: Mask, at: Point, side: Direction, gait: Gait) -> Point? {
-  spec body = Walker { ground: @ground, sprite, gait }
+  spec body = Mover { ground: @ground, sprite, gait }
 
   proved require not body.is_blocked(at.x, at.y), body.is_blocked(at.x + side.x, at.y + side.y)
   claim if result is some(place) {
@@ -38,7 +38,7 @@ fn Terrain.detour(self, sprite: Mask, at: Point, side: Direction, gait: Gait) ->
 
 // Is like `climb`, but refuses a place that the body would slip from.
 fn Terrain.foothold(self, sprite: Mask, at: Point, side: Direction, gait: Gait) -> Point? {
-  spec body = Walker { ground: @ground, sprite, gait }
+  spec body = Mover { ground: @ground, sprite, gait }
 
   proved require side.is_sideways(),
     not body.is_blocked(at.x, at.y),
@@ -47,7 +47,7 @@ fn Terrain.foothold(self, sprite: Mask, at: Point, side: Direction, gait: Gait) 
   claim if result is some(top) { top.x == at.x + side.x }
 
   top = try @climb(sprite, at, side, gait)
-  proof walker.ledge_is_beside_shaft(body, at.x, at.y, side.x, at.y - gait.max_step)
+  proof moving.ledge_is_beside_shaft(body, at.x, at.y, side.x, at.y - gait.max_step)
   if @is_on_face(sprite, top, side.reversed(), gait) { none } else { top }
 }
 
@@ -57,7 +57,7 @@ fn Terrain.foothold(self, sprite: Mask, at: Point, side: Direction, gait: Gait) 
 // ledge until the average slope is gentle enough, and gives up if the body would rise above both
 // `max_step` and a slope of `max_grade` before then.
 fn Terrain.climb(self, sprite: Mask, at: Point, side: Direction, gait: Gait) -> Point? {
-  spec body = Walker { ground: @ground, sprite, gait }
+  spec body = Mover { ground: @ground, sprite, gait }
 
   proved require side.is_sideways(),
     not body.is_blocked(at.x, at.y),
@@ -79,7 +79,7 @@ fn Terrain.climb(self, sprite: Mask, at: Point, side: Direction, gait: Gait) -> 
     invariant gait.max_grade * ((run - 1) / 100) <= gait.max_step
     decreases 100 * gait.max_step - run
 
-    proof walker.steep_climb_is_short(body, at.y - ahead.y, run)
+    proof moving.steep_climb_is_short(body, at.y - ahead.y, run)
     run += 1
     next = ahead.toward(side)
     ahead = if @overlaps(sprite, next) {
@@ -102,7 +102,7 @@ fn Terrain.step_up(
   highest: Int,
   gait: ProofOnly<Gait>,
 ) -> Point? {
-  spec body = Walker { ground: @ground, sprite, gait }
+  spec body = Mover { ground: @ground, sprite, gait }
 
   proved require side.is_sideways(),
     not body.is_blocked(at.x, at.y),
@@ -130,7 +130,7 @@ fn Terrain.step_up(
 //
 // A body never slips from a place that it climbed to, so a move can't go around in circles.
 fn Terrain.slip(self, sprite: Mask, at: Point, gait: Gait) -> Point? {
-  spec body = Walker { ground: @ground, sprite, gait }
+  spec body = Mover { ground: @ground, sprite, gait }
 
   proved require not body.is_blocked(at.x, at.y), body.is_blocked(at.x, at.y + 1)
   claim if result is some(place) {
@@ -159,7 +159,7 @@ fn Terrain.slip(self, sprite: Mask, at: Point, gait: Gait) -> Point? {
 // Returns where a body that's clear at `at` lands, or none if it drops by `most` and is still
 // clear.
 fn Terrain.landing(self, sprite: Mask, at: Point, most: Extent, gait: ProofOnly<Gait>) -> Point? {
-  spec body = Walker { ground: @ground, sprite, gait }
+  spec body = Mover { ground: @ground, sprite, gait }
 
   proved require not body.is_blocked(at.x, at.y), at.is_within(0)
   claim if result is some(place) {

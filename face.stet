@@ -18,7 +18,7 @@ internal inline fn Gait.face_ledge(self) -> Extent { max(@max_step, @max_grade /
 
 // Says whether a body that's standing is on a steep face, which drops toward `outward`.
 fn Terrain.is_on_face(self, sprite: Mask, at: Point, outward: Direction, gait: Gait) -> Bool {
-  spec body = Walker { ground: @ground, sprite, gait }
+  spec body = Mover { ground: @ground, sprite, gait }
   spec start = Descent { x: at.x, y: at.y, outward: outward.x, row: at.y }
 
   proved require outward.is_sideways(),
@@ -29,7 +29,7 @@ fn Terrain.is_on_face(self, sprite: Mask, at: Point, outward: Direction, gait: G
   if gait.max_grade >= 100 and @is_over_stairs(sprite, at, outward, proof_only(gait)) {
     // Four columns of stairs lag a whole pixel behind any face that's steeper than 100 by the
     // margin.
-    proof walker.stairs_are_no_face(body, start)
+    proof moving.stairs_are_no_face(body, start)
     return false
   }
 
@@ -43,7 +43,7 @@ fn Terrain.is_on_face(self, sprite: Mask, at: Point, outward: Direction, gait: G
     next = low.toward(outward)
     if @overlaps(sprite, next) or @overlaps(sprite, next.toward(:down)) { return false }
     low = @landing(sprite, next.toward(:down), gait.face_ledge(), proof_only(gait)) else break
-    proof walker.descent_lands(body, so_far, low.y)
+    proof moving.descent_lands(body, so_far, low.y)
     run += 1
     lag = gait.face_grade() * run - 100 * (low.y - at.y)
     if lag >= 100 { return false }
@@ -76,7 +76,7 @@ simd fn Terrain.is_over_stairs(
   outward: Direction,
   gait: ProofOnly<Gait>,
 ) -> Bool {
-  spec body = Walker { ground: @ground, sprite, gait }
+  spec body = Mover { ground: @ground, sprite, gait }
 
   proved require outward.is_sideways(), at.is_in_range()
   claim if result { body.is_over_stairs(at.x, at.y, outward.x) }
@@ -110,7 +110,7 @@ inline fn may_be_on_face(
   claim result or not scene.is_on_face(x, y, outward)
 
   if gait.max_grade >= 100 and is_over_stairs_on(board, x, y, outward, scene) {
-    proof walker.stairs_are_no_face(body, start)
+    proof moving.stairs_are_no_face(body, start)
     return false
   }
 
@@ -128,7 +128,7 @@ inline fn may_be_on_face(
     if drop > gait.face_ledge() or row + drop == last_row { break }
     proof {
       shaft_on_board(scene, column + outward, row, drop)
-      walker.descent_lands(
+      moving.descent_lands(
         body,
         Descent { ..start, row: corner.y + row, run, worst_lag },
         corner.y + row + drop,
@@ -141,7 +141,7 @@ inline fn may_be_on_face(
     worst_lag = max(worst_lag, lag)
   }
 
-  proof walker.descent_needs_rise(body, Descent { ..start, row: corner.y + row, run, worst_lag })
+  proof moving.descent_needs_rise(body, Descent { ..start, row: corner.y + row, run, worst_lag })
   (column, row) = (x, y)
   var lag = worst_lag
   for done in face_columns_below..face_columns {

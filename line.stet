@@ -5,7 +5,7 @@
 part proofs/line
 
 import ./geometry { Direction, Offset, Point }
-import ./track { goes_sideways, next_step, passes, signed }
+import ./spec/track { goes_sideways, next_step, passes, signed }
 
 // A longer leap could overflow.
 internal const max_leap = 1 << 29

@@ -69,7 +69,7 @@ pub data Moved {
 // gait allows, and if it's falling, it slips down those of 100 or more that are steeper by 25.
 pub fn Terrain.move(self, sprite: Mask, from: Point, offset: Offset, gait: Gait = Gait {}) -> Moved
     fails Buried {
-  spec body = Walker { ground: @ground, sprite, gait }
+  spec body = Mover { ground: @ground, sprite, gait }
   spec straight = Track.of(@ground, sprite, from, offset)
 
   require can_start_at(from)
@@ -89,7 +89,7 @@ pub fn Terrain.move(self, sprite: Mask, from: Point, offset: Offset, gait: Gait 
   claim if succeeds and result.first_contact is none {
     Outcome.of(result) == Outcome { x: from.x + offset.x, y: from.y + offset.y }
   } by {
-    walker.goes_whole_way(body, from, offset)
+    moving.goes_whole_way(body, from, offset)
   }
 
   // It goes no farther than it was sent, apart from a climb of at most `max_step` for each step
@@ -99,7 +99,7 @@ pub fn Terrain.move(self, sprite: Mask, from: Point, offset: Offset, gait: Gait 
     min(offset.y, 0) - offset.x.abs() * gait.max_step <= down <= max(offset.y, 0)
       and across.abs() <= offset.x.abs() + max(offset.y, 0)
   } by {
-    walker.rest_of_move_is_near(body, offset, 0, 0, Outcome { x: from.x, y: from.y })
+    moving.rest_of_move_is_near(body, offset, 0, 0, Outcome { x: from.x, y: from.y })
   }
 
   proof if not body.is_blocked(from.x, from.y) { walls.move_is_safe(body, from, offset) }
@@ -113,7 +113,7 @@ pub fn Terrain.move(self, sprite: Mask, from: Point, offset: Offset, gait: Gait 
 // This works for any sprite, speed and gait.
 fn Terrain.move_by_steps(self, sprite: Mask, from: Point, offset: Offset, gait: Gait) -> Moved
     fails Buried {
-  spec body = Walker { ground: @ground, sprite, gait }
+  spec body = Mover { ground: @ground, sprite, gait }
   spec straight = Track.of(@ground, sprite, from, offset)
 
   require can_start_at(from)
@@ -209,7 +209,7 @@ fn Terrain.move_by_steps(self, sprite: Mask, from: Point, offset: Offset, gait: 
 }
 
 // Says that a move left out one of its steps at a contact, and has recorded that.
-spec fn was_lost(body: Walker, offset: Offset, moved: Moved, stop: Contact) -> Bool {
+spec fn was_lost(body: Mover, offset: Offset, moved: Moved, stop: Contact) -> Bool {
   body.is_stuck(stop.at.x, stop.at.y, stop.side)
     and if stop.side.is_sideways() {
       moved.blocked_x and stop.side.x == signed(1, offset.x)

@@ -18,13 +18,13 @@ pub proof fn walk_ends_at_rest(
   claim (terrain.move(sprite, walked.at, Offset { x: 0, y: 1 }, gait).at == walked.at)
     == (walked.ending is not :falling)
 
-  body = Walker { ground: terrain.ground, sprite, gait }
+  body = Mover { ground: terrain.ground, sprite, gait }
   if body.is_at_rest(from.x, from.y) {
-    walker.walk_ends_at_rest(body, from.x, from.y, distance, options)
+    moving.walk_ends_at_rest(body, from.x, from.y, distance, options)
   }
 
   // Being at rest is defined by one step down, which is all that this move takes.
-  walker.short_move_is_step(body, walked.at, Offset { x: 0, y: 1 })
+  moving.short_move_is_step(body, walked.at, Offset { x: 0, y: 1 })
 }
 
 // Walking back by the distance spent returns a body to exactly where it began.
@@ -45,9 +45,9 @@ pub proof fn walk_can_be_undone(
       == Walked { at: from, unspent: 0, ending: :done }
   }
 
-  body = Walker { ground: terrain.ground, sprite, gait }
+  body = Mover { ground: terrain.ground, sprite, gait }
   if walked.ending is not :falling {
-    walker.walk_can_be_undone(body, from.x, from.y, distance, options)
+    moving.walk_can_be_undone(body, from.x, from.y, distance, options)
   }
 }
 
@@ -69,6 +69,6 @@ pub proof fn walk_can_be_split(
   claim terrain.walk(sprite, halfway.at, halfway.unspent + whole - first, gait, options)
     == terrain.walk(sprite, from, whole, gait, options)
 
-  body = Walker { ground: terrain.ground, sprite, gait }
-  walker.walk_can_be_split(body, from.x, from.y, first, whole - first, options)
+  body = Mover { ground: terrain.ground, sprite, gait }
+  moving.walk_can_be_split(body, from.x, from.y, first, whole - first, options)
 }

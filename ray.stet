@@ -6,7 +6,7 @@ part proofs/ray, proofs/trace
 import ./board { Board, Row, last_row }
 import ./geometry { Offset, Point, heading }
 import ./mask { Band, BitIndex, band_rows, solid_rows }
-import ./track { Track, goes_sideways, one_place_is_first, passes, signed }
+import ./spec/track { Track, goes_sideways, one_place_is_first, passes, signed }
 
 // Up to this length, no rounding here is large enough to change a step.
 internal const max_ray = 4096

@@ -4,7 +4,7 @@ part proofs/route
 
 import ./geometry { Offset }
 import ./line { Line }
-import ./track { goes_sideways, step_count }
+import ./spec/track { goes_sideways, step_count }
 
 // Two such distances take 62 steps.
 internal const max_route = 31

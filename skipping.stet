@@ -9,8 +9,8 @@ import ./board { last_row }
 import ./geometry { Point }
 import ./mask { Band, Mask, band_rows, solid_rows, union_of }
 import ./ray { Progress, Ray, Sign, columns_between, mirrored, place_ahead_is_between_row_ends }
+import ./spec/track { Track, one_place_is_first, passes, signed }
 import ./stamp { max_stamp_height, max_stamp_width }
-import ./track { Track, one_place_is_first, passes, signed }
 
 // A number of pixels that's at most a band of tiles, with 11 bits after the point.
 type Fixed = i32 where 0 <= it <= 256 << 11

@@ -24,7 +24,7 @@ type Slide {
 
 simd fn Terrain.move_on_boards(self, sprite: Mask, from: Point, offset: Offset, gait: Gait) -> Moved
     fails Buried {
-  spec body = Walker { ground: @ground, sprite, gait }
+  spec body = Mover { ground: @ground, sprite, gait }
   spec straight = Track.of(@ground, sprite, from, offset)
 
   require can_start_at(from), sprite.has_stamp(), fits_route(offset)
@@ -39,7 +39,7 @@ simd fn Terrain.move_on_boards(self, sprite: Mask, from: Point, offset: Offset, 
   to = from.plus(offset)
   box = swept_box(sprite, from, to)
   if @summary.is_surely_empty_near(box, proof_only(@ground)) {
-    proof walker.crosses_blank_box(body, from, offset, box)
+    proof moving.crosses_blank_box(body, from, offset, box)
     return Moved { at: to }
   }
 
@@ -74,8 +74,8 @@ simd fn Terrain.move_on_boards(self, sprite: Mask, from: Point, offset: Offset, 
   }
 
   proof {
-    walker.trip_is_move(body, offset, 0, 0, whole)
-    walker.first_is_first_block(body, straight, 0, 0, whole)
+    moving.trip_is_move(body, offset, 0, 0, whole)
+    moving.first_is_first_block(body, straight, 0, 0, whole)
   }
 
   Moved {
@@ -104,7 +104,7 @@ inline fn first_stop(
   proved require if stops == 0 {
     way.has_first_contact(none)
   } else {
-    walker.is_blocked_after(way, 0, 0, route, route.bit_width() - stops.bit_width())
+    moving.is_blocked_after(way, 0, 0, route, route.bit_width() - stops.bit_width())
   }
 
   claim way.has_first_contact(result)

@@ -14,12 +14,12 @@ simd fn Terrain.walk_on_boards(
   gait: Gait,
   options: WalkOptions,
 ) -> Walked fails Buried {
-  spec body = Walker { ground: @ground, sprite, gait }
+  spec body = Mover { ground: @ground, sprite, gait }
 
   require can_start_at(from), sprite.has_stamp()
   claim fails == @ground.blocks(sprite, from.x, from.y)
   claim if succeeds {
-    Hike.of(result) == body.walk(from.x, from.y, distance, options)
+    WalkOutcome.of(result) == body.walk(from.x, from.y, distance, options)
   }
 
   sign = heading(distance)
@@ -72,7 +72,7 @@ inline fn rests_on(
   claim result is :unknown or (result is :yes) == scene.body.is_at_rest(corner.x + x, corner.y + y)
 
   proof {
-    walker.rest_is_not_slipping(scene.body, corner.x + x, corner.y + y)
+    moving.rest_is_not_slipping(scene.body, corner.x + x, corner.y + y)
     slip_needs_way_down(scene, Slide { x, y, route: no_steps }, -1)
     slip_needs_way_down(scene, Slide { x, y, route: no_steps }, 1)
   }
@@ -101,7 +101,7 @@ inline fn Walked.cross(
   proved require scene.has(board, gait), @is_under_way(scene.body, sign), board.corner.is_in_range()
   proved require 0 <= @at.y - board.corner.y <= last_row
   claim if result {
-    Hike.of(self) == end
+    WalkOutcome.of(self) == end
   } else {
     @is_under_way(scene.body, sign)
       and @end(scene.body, options) == end
@@ -156,7 +156,7 @@ inline fn stride_on(
   drop = room_below(ahead, y)
   proof {
     shaft_on_board(scene, x + sign, y, drop)
-    walker.drop_decides_step(scene.body, corner.x + x, corner.y + y, sign, corner.y + y + drop)
+    moving.drop_decides_step(scene.body, corner.x + x, corner.y + y, sign, corner.y + y + drop)
   }
 
   if drop > gait.max_step { return :brink }

@@ -7,11 +7,11 @@
 part proofs/survey
 
 import ./bands { both, either, is_band_of, no_pixels, without }
-import ./bubble { packed_among }
-import ./burial { Burial, Step }
+import ./bubble_search { packed_among }
 import ./geometry { Offset, Point, can_start_at, heading }
 import ./mask { Band, Mask, band_rows, solid_rows }
-import ./track { signed }
+import ./spec/burial { Burial, Step }
+import ./spec/track { signed }
 
 // The longest push that a caller allows, as its pixels sideways plus its pixels up or down.
 pub type Reach = Int where 0 <= it <= max_reach

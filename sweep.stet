@@ -5,10 +5,10 @@
 import ./geometry { Area, Direction, Offset, Point, can_start_at }
 import ./line { Line, max_leap }
 import ./mask { Mask }
-import ./terrain { Buried, Terrain }
-import ./track {
+import ./spec/track {
   Track, blank_box_is_clear, next_step, one_place_is_clear, passes, signed, step_count,
 }
+import ./terrain { Buried, Terrain }
 
 // Near the ground, this many steps are tested before another leap is tried.
 const careful_steps = 16

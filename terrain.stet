@@ -15,7 +15,6 @@ part walking
 
 import ./bed { bed_of }
 import ./board { Board, Row, last_column_for, last_row }
-import ./burial { Burial }
 import ./geometry { Area, Direction, Offset, Point, can_start_at, heading }
 import ./mask { BitIndex, Extent, Mask, add_shared, band_rows, is_all_zero, solid_rows }
 import ./normal { Lean, Normal, radius }
@@ -23,16 +22,17 @@ import ./piece { is_one_piece }
 import ./ray { Progress, Ray, Sign, fits_ray, max_ray }
 import ./route { Route, fits_route, no_steps, route_of }
 import ./skipping { skip }
+import ./spec/burial { Burial }
+import ./spec/moving {
+  Descent, Mover, Outcome, Trip, WalkOutcome, detour_is_step, drops_lost_steps, fall_is_shaft,
+  follows_clear_track, stays_in_corner, stuck_step_is_lost, takes_next_step,
+}
+import ./spec/track { Track, clear_parts_join, signed }
+import ./spec/walls { crosses_no_wall, digs_through_no_wall, squeezes_through_no_wall }
 import ./stamp { max_stamp_height }
 import ./summary { Summary }
 import ./survey { Reach, Site, Survey }
 import ./sweep { Sweep, swept_box }
-import ./track { Track, clear_parts_join, signed }
-import ./walker {
-  Descent, Hike, Outcome, Trip, Walker, detour_is_step, drops_lost_steps, fall_is_shaft,
-  follows_clear_track, stays_in_corner, stuck_step_is_lost, takes_next_step,
-}
-import ./walls { crosses_no_wall, digs_through_no_wall, squeezes_through_no_wall }
 
 pub type Terrain { pub readonly ground: Mask, summary: Summary }
   claim @summary.is_of(@ground)

@@ -21,7 +21,7 @@ const level_cost = 100
 // Returns the cost of a step that rises or drops by `height`. With even pace, that's 100 times the
 // square root of 1 + height * height, to the nearest whole number.
 inline fn WalkOptions.cost(self, height: Extent) -> Int {
-  claim result == walker.step_cost(self, height)
+  claim result == moving.step_cost(self, height)
 
   if not @even_pace { return level_cost }
 
@@ -32,7 +32,7 @@ inline fn WalkOptions.cost(self, height: Extent) -> Int {
     ((40_000 * (1 + height * height)).isqrt() + 1) / 2
   }
 
-  proof walker.cost_is_nearest(self, height, cost)
+  proof moving.cost_is_nearest(self, height, cost)
   cost
 }
 
@@ -46,12 +46,12 @@ pub fn Terrain.walk(
   gait: Gait = Gait {},
   options: WalkOptions = WalkOptions {},
 ) -> Walked fails Buried {
-  spec body = Walker { ground: @ground, sprite, gait }
+  spec body = Mover { ground: @ground, sprite, gait }
 
   require can_start_at(from)
   claim fails == @overlaps(sprite, from)
   claim if succeeds {
-    Hike.of(result) == body.walk(from.x, from.y, distance, options)
+    WalkOutcome.of(result) == body.walk(from.x, from.y, distance, options)
   }
 
   // A body that starts clear never ends in the ground, or gets through a wall one pixel thick.
@@ -73,7 +73,7 @@ pub fn Terrain.walk(
   proof if not body.is_blocked(from.x, from.y) {
     walls.walk_is_safe(body, from, distance, options)
     if body.is_at_rest(from.x, from.y) {
-      walker.walk_ends_at_rest(body, from.x, from.y, distance, options)
+      moving.walk_ends_at_rest(body, from.x, from.y, distance, options)
     }
   }
 
@@ -93,15 +93,15 @@ fn Terrain.walk_by_steps(
   gait: Gait,
   options: WalkOptions,
 ) -> Walked fails Buried {
-  spec body = Walker { ground: @ground, sprite, gait }
+  spec body = Mover { ground: @ground, sprite, gait }
 
   proved require can_start_at(from)
   claim fails == @ground.blocks(sprite, from.x, from.y)
   claim if succeeds {
-    Hike.of(result) == body.walk(from.x, from.y, distance, options)
+    WalkOutcome.of(result) == body.walk(from.x, from.y, distance, options)
   }
 
-  proof walker.rest_is_not_slipping(body, from.x, from.y)
+  proof moving.rest_is_not_slipping(body, from.x, from.y)
   if @overlaps(sprite, from) { fail Buried {} }
   if not @overlaps(sprite, from.toward(:down)) or @slip(sprite, from, gait) is not none {
     return Walked { at: from, unspent: distance, ending: :falling }
@@ -128,7 +128,7 @@ fn Terrain.walk_by_steps(
 type Stride = onward(Int) | wall | brink
 
 fn Terrain.stride(self, sprite: Mask, at: Point, side: Direction, gait: Gait) -> Stride {
-  spec body = Walker { ground: @ground, sprite, gait }
+  spec body = Mover { ground: @ground, sprite, gait }
 
   proved require side.is_sideways(), not body.is_blocked(at.x, at.y), body.is_at_rest(at.x, at.y)
   claim is_stride(body, at.x, at.y, side.x, result)
@@ -143,7 +143,7 @@ fn Terrain.stride(self, sprite: Mask, at: Point, side: Direction, gait: Gait) ->
 
   // No body climbs back up more than `max_step`, so there's no need to look any farther down.
   lower = @landing(sprite, next.toward(:down), gait.max_step, proof_only(gait))
-  proof walker.drop_decides_step(body, at.x, at.y, side.x, lower?.y else at.y + 1 + gait.max_step)
+  proof moving.drop_decides_step(body, at.x, at.y, side.x, lower?.y else at.y + 1 + gait.max_step)
   place = lower else return :brink
 
   back = side.reversed()
@@ -160,7 +160,7 @@ inline fn Walked.advance(
   stride: Stride,
   sign: Sign,
   options: WalkOptions,
-  body: ProofOnly<Walker>,
+  body: ProofOnly<Mover>,
 ) -> Bool {
   spec end = (old self).end(body, options)
 
@@ -172,12 +172,12 @@ inline fn Walked.advance(
       and @end(body, options) == end
       and @unspent.abs() < (old @unspent).abs()
   } else {
-    Hike.of(self) == end
+    WalkOutcome.of(self) == end
   }
 
   claim if result { stride is :onward(drop) and @at.y == old @at.y + drop }
 
-  proof walker.step_ends_at_rest(body, @at.x, @at.y, sign)
+  proof moving.step_ends_at_rest(body, @at.x, @at.y, sign)
   match stride {
     :onward(drop) => {
       cost = options.cost(drop.abs())

@@ -1,9 +1,9 @@
-// Lemmas that show that what a slide reads from a board's columns is what a walker would do.
+// Lemmas that show that what a slide reads from a board's columns is what a mover would do.
 
 part of terrain
 
-// A walker on its way across one board. Places here are counted from the board's corner.
-spec data Scene { body: Walker, offset: Offset, board: Board }
+// A mover on its way across one board. Places here are counted from the board's corner.
+spec data Scene { body: Mover, offset: Offset, board: Board }
 
 spec fn Scene.is_valid(self) -> Bool { @board.shows(@body.ground, @body.sprite) }
 
@@ -113,7 +113,7 @@ proof fn falls_through_room(scene: Scene, slide: Slide, fall: Int) {
 
   splits_vertical_run(slide.route, fall)
 
-  walker.takes_vertical_steps(scene.body, scene.offset, scene.trip(slide), fall)
+  moving.takes_vertical_steps(scene.body, scene.offset, scene.trip(slide), fall)
 }
 
 proof fn rises_through_room(scene: Scene, slide: Slide, rise: Int) {
@@ -129,7 +129,7 @@ proof fn rises_through_room(scene: Scene, slide: Slide, rise: Int) {
   splits_vertical_run(slide.route, rise)
   prove every y in now.y - rise..now.y + 1 { not scene.body.is_blocked(now.x, y) }
 
-  walker.takes_vertical_steps(scene.body, scene.offset, scene.trip(slide), rise)
+  moving.takes_vertical_steps(scene.body, scene.offset, scene.trip(slide), rise)
 }
 
 proof fn loses_rest_of_run(scene: Scene, slide: Slide, steps: Int) {
@@ -141,7 +141,7 @@ proof fn loses_rest_of_run(scene: Scene, slide: Slide, steps: Int) {
     == scene.end(Slide { ..slide, route: slide.route >> steps, lost_y: slide.lost_y | slide.route })
 
   stops_keep_highest_bit(slide.stops, slide.lost_y, slide.route)
-  walker.loses_vertical_steps(scene.body, scene.offset, scene.trip(slide), steps)
+  moving.loses_vertical_steps(scene.body, scene.offset, scene.trip(slide), steps)
 }
 
 proof fn slips_outward(scene: Scene, slide: Slide, outward: Sign) {
@@ -163,7 +163,7 @@ proof fn slips_outward(scene: Scene, slide: Slide, outward: Sign) {
     and not scene.body.is_blocked(now.x + outward, now.y + 1)
   prove scene.body.step_vertically(now, 1) == Outcome { ..now, x: now.x + outward, y: now.y + 1 }
   stops_keep_highest_bit(slide.stops, slide.lost_y, route)
-  walker.trip_goes_on(scene.body, scene.offset, scene.trip(slide))
+  moving.trip_goes_on(scene.body, scene.offset, scene.trip(slide))
 }
 
 proof fn slip_needs_way_down(scene: Scene, slide: Slide, outward: Sign) {
@@ -198,7 +198,7 @@ proof fn steps_sideways(scene: Scene, slide: Slide, stops: Route) {
   }
 
   stops_keep_highest_bit(slide.stops, slide.lost_y, slide.route)
-  walker.trip_goes_on(scene.body, scene.offset, scene.trip(slide))
+  moving.trip_goes_on(scene.body, scene.offset, scene.trip(slide))
 }
 
 proof fn single_step_is_climb(scene: Scene, slide: Slide, sign: Sign) {

@@ -153,7 +153,7 @@ proof fn diggers_go_on(
   spec (left, top) = (body.x + corner.x + dx, body.y + corner.y + dy)
 
   require is_band_of(pixels, body.sprite, corner.x, corner.y)
-  require bubble.are_packed_among(next, either(last, other), body.ground, left, top)
+  require bubble_search.are_packed_among(next, either(last, other), body.ground, left, top)
   require if dx != 0 {
     can_all_dig(last, body, corner, dx - dx.sign(), dy)
   } else {

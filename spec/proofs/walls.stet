@@ -57,7 +57,7 @@ spec fn place_on(way: Track, across: Int, along: Int) -> (Int, Int) {
   (way.x + signed(across, way.offset.x), way.y + signed(along, way.offset.y))
 }
 
-internal proof fn shot_crosses_no_wall(way: Track, contact: Contact?) {
+pub proof fn shot_crosses_no_wall(way: Track, contact: Contact?) {
   spec to = way.stop(contact)
 
   require way.has_first_contact(contact)
@@ -73,7 +73,7 @@ internal proof fn shot_crosses_no_wall(way: Track, contact: Contact?) {
   )
 }
 
-proof fn ledge_is_safe(body: Walker, from: (Int, Int), x: Int, y: Int, sign: Int, highest: Int) {
+proof fn ledge_is_safe(body: Mover, from: (Int, Int), x: Int, y: Int, sign: Int, highest: Int) {
   require is_safe(body.ground, body.sprite, from, (x, y)), sign.abs() == 1
   decreases y - highest + 1
   claim if body.ledge(x, y, sign, highest) is some(top) {
@@ -87,7 +87,7 @@ proof fn ledge_is_safe(body: Walker, from: (Int, Int), x: Int, y: Int, sign: Int
   }
 }
 
-proof fn sideways_step_is_safe(body: Walker, from: (Int, Int), now: Outcome, sign: Int) {
+proof fn sideways_step_is_safe(body: Mover, from: (Int, Int), now: Outcome, sign: Int) {
   spec next = body.step_sideways(now, sign)
 
   require is_safe(body.ground, body.sprite, from, (now.x, now.y)), sign.abs() == 1
@@ -97,7 +97,7 @@ proof fn sideways_step_is_safe(body: Walker, from: (Int, Int), now: Outcome, sig
   ledge_is_safe(body, from, now.x, now.y, sign, now.y - body.gait.max_step)
 }
 
-proof fn slip_is_safe(body: Walker, from: (Int, Int), x: Int, y: Int, outward: Int) {
+proof fn slip_is_safe(body: Mover, from: (Int, Int), x: Int, y: Int, outward: Int) {
   require is_safe(body.ground, body.sprite, from, (x, y)), outward.abs() == 1
   claim if body.slips(x, y, outward) {
     is_safe(body.ground, body.sprite, from, (x + outward, y + 1))
@@ -109,7 +109,7 @@ proof fn slip_is_safe(body: Walker, from: (Int, Int), x: Int, y: Int, outward: I
   }
 }
 
-proof fn vertical_step_is_safe(body: Walker, from: (Int, Int), now: Outcome, sign: Int) {
+proof fn vertical_step_is_safe(body: Mover, from: (Int, Int), now: Outcome, sign: Int) {
   spec next = body.step_vertically(now, sign)
 
   require is_safe(body.ground, body.sprite, from, (now.x, now.y)), sign.abs() == 1
@@ -121,7 +121,7 @@ proof fn vertical_step_is_safe(body: Walker, from: (Int, Int), now: Outcome, sig
 }
 
 proof fn rest_of_move_is_safe(
-  body: Walker,
+  body: Mover,
   from: (Int, Int),
   offset: Offset,
   across: Int,
@@ -143,7 +143,7 @@ proof fn rest_of_move_is_safe(
   rest_of_move_is_safe(body, from, offset, across, along + 1, body.step_vertically(now, sign_y))
 }
 
-internal proof fn move_is_safe(body: Walker, from: Point, offset: Offset) {
+pub proof fn move_is_safe(body: Mover, from: Point, offset: Offset) {
   spec end = body.move(from, offset)
 
   require not body.is_blocked(from.x, from.y)
@@ -153,7 +153,7 @@ internal proof fn move_is_safe(body: Walker, from: Point, offset: Offset) {
   rest_of_move_is_safe(body, (from.x, from.y), offset, 0, 0, Outcome { x: from.x, y: from.y })
 }
 
-proof fn landing_is_safe(body: Walker, from: (Int, Int), x: Int, y: Int) {
+proof fn landing_is_safe(body: Mover, from: (Int, Int), x: Int, y: Int) {
   require is_safe(body.ground, body.sprite, from, (x, y))
   decreases body.ground.height - y
   claim if body.landing(x, y) is some(row) { is_safe(body.ground, body.sprite, from, (x, row)) }
@@ -163,7 +163,7 @@ proof fn landing_is_safe(body: Walker, from: (Int, Int), x: Int, y: Int) {
   }
 }
 
-proof fn stride_is_safe(body: Walker, from: (Int, Int), x: Int, y: Int, sign: Int) {
+proof fn stride_is_safe(body: Mover, from: (Int, Int), x: Int, y: Int, sign: Int) {
   require is_safe(body.ground, body.sprite, from, (x, y)), sign.abs() == 1
   claim if body.next_row(x, y, sign) is some(row) {
     is_safe(body.ground, body.sprite, from, (x + sign, row))
@@ -176,7 +176,7 @@ proof fn stride_is_safe(body: Walker, from: (Int, Int), x: Int, y: Int, sign: In
 }
 
 proof fn rest_of_walk_is_safe(
-  body: Walker,
+  body: Mover,
   from: (Int, Int),
   x: Int,
   y: Int,
@@ -199,7 +199,7 @@ proof fn rest_of_walk_is_safe(
   }
 }
 
-internal proof fn walk_is_safe(body: Walker, from: Point, distance: Int, options: WalkOptions) {
+pub proof fn walk_is_safe(body: Mover, from: Point, distance: Int, options: WalkOptions) {
   spec end = body.walk(from.x, from.y, distance, options)
 
   require not body.is_blocked(from.x, from.y)

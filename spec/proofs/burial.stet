@@ -195,7 +195,7 @@ proof fn pixel_keeps_side(
   touching_keeps_side(walls, room, body.sprite, from, to, first, dx, dy + 1)
 }
 
-internal proof fn push_is_safe(body: Burial, from: Point, to: Point) {
+pub proof fn push_is_safe(body: Burial, from: Point, to: Point) {
   require body.x == from.x, body.y == from.y, not body.brushes
   claim if body.is_freed_by(to.x - from.x, to.y - from.y) {
     digs_through_no_wall(body.ground, body.sprite, from, to)
@@ -219,7 +219,7 @@ internal proof fn push_is_safe(body: Burial, from: Point, to: Point) {
   }
 }
 
-internal proof fn push_stays_in_pens(body: Burial, from: Point, to: Point) {
+pub proof fn push_stays_in_pens(body: Burial, from: Point, to: Point) {
   spec (dx, dy) = (to.x - from.x, to.y - from.y)
 
   require body.x == from.x, body.y == from.y

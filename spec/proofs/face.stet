@@ -1,9 +1,9 @@
 // Lemmas about steep faces.
 
-part of walker
+part of moving
 
 proof fn less_of_rise_is_steep(
-  body: Walker,
+  body: Mover,
   x: Int,
   y: Int,
   sign: Int,
@@ -25,7 +25,7 @@ proof fn less_of_rise_is_steep(
 }
 
 // However the rest of a descent goes, a face needs this much above the body.
-internal proof fn descent_needs_rise(body: Walker, so_far: Descent) {
+pub proof fn descent_needs_rise(body: Mover, so_far: Descent) {
   spec (x, y, outward) = (so_far.x, so_far.y, so_far.outward)
   spec columns = face_columns - face_columns_below
 
@@ -45,7 +45,7 @@ internal proof fn descent_needs_rise(body: Walker, so_far: Descent) {
 }
 
 // Says what a descent comes to, if its next column is clear as far down as `row`, and not below.
-internal proof fn descent_lands(body: Walker, so_far: Descent, row: Int) {
+pub proof fn descent_lands(body: Mover, so_far: Descent, row: Int) {
   spec next = so_far.x + signed(so_far.run + 1, so_far.outward)
   spec lag = body.gait.face_grade() * (so_far.run + 1) - 100 * (row - so_far.y)
 
@@ -64,11 +64,11 @@ internal proof fn descent_lands(body: Walker, so_far: Descent, row: Int) {
 }
 
 // Says that the ground below a body is as high as a slope of 100 would be.
-internal spec fn Walker.is_over_stairs(self, x: Int, y: Int, outward: Int) -> Bool {
+pub spec fn Mover.is_over_stairs(self, x: Int, y: Int, outward: Int) -> Bool {
   every run in 1..face_columns_below + 1 { @is_blocked(x + signed(run, outward), y + run + 1) }
 }
 
-internal proof fn stairs_are_no_face(body: Walker, so_far: Descent) {
+pub proof fn stairs_are_no_face(body: Mover, so_far: Descent) {
   spec next = so_far.x + signed(so_far.run + 1, so_far.outward)
 
   require body.gait.max_grade >= 100, body.is_over_stairs(so_far.x, so_far.y, so_far.outward)

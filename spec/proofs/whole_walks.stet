@@ -1,9 +1,9 @@
 // Lemmas about whole walks.
 
-part of walker
+part of moving
 
 // A step up is undone by a step down, and the other way around.
-proof fn step_can_be_undone(body: Walker, x: Int, y: Int, sign: Int, row: Int) {
+proof fn step_can_be_undone(body: Mover, x: Int, y: Int, sign: Int, row: Int) {
   require sign.abs() == 1, not body.is_blocked(x, y), body.is_at_rest(x, y)
   require body.next_row(x, y, sign) == row
   claim body.next_row(x + sign, row, -sign) == y
@@ -16,13 +16,7 @@ proof fn step_can_be_undone(body: Walker, x: Int, y: Int, sign: Int, row: Int) {
   }
 }
 
-internal proof fn walk_ends_at_rest(
-  body: Walker,
-  x: Int,
-  y: Int,
-  unspent: Int,
-  options: WalkOptions,
-) {
+pub proof fn walk_ends_at_rest(body: Mover, x: Int, y: Int, unspent: Int, options: WalkOptions) {
   spec end = body.walk_on(x, y, unspent, options)
 
   require body.is_at_rest(x, y), not body.is_blocked(x, y)
@@ -46,7 +40,7 @@ internal proof fn walk_ends_at_rest(
 // Walking back by the distance spent and some `more` is the same as walking that much more from
 // the start.
 proof fn way_back_passes_start(
-  body: Walker,
+  body: Mover,
   x: Int,
   y: Int,
   unspent: Int,
@@ -71,25 +65,19 @@ proof fn way_back_passes_start(
   way_back_passes_start(body, x + sign, row, unspent - cost, more - cost, options)
 }
 
-internal proof fn walk_can_be_undone(
-  body: Walker,
-  x: Int,
-  y: Int,
-  distance: Int,
-  options: WalkOptions,
-) {
+pub proof fn walk_can_be_undone(body: Mover, x: Int, y: Int, distance: Int, options: WalkOptions) {
   spec end = body.walk(x, y, distance, options)
 
   require not body.is_blocked(x, y), end.ending is not :falling
 
-  claim body.walk(end.x, end.y, end.unspent - distance, options) == Hike { x, y, unspent: 0 }
+  claim body.walk(end.x, end.y, end.unspent - distance, options) == WalkOutcome { x, y, unspent: 0 }
 
   walk_ends_at_rest(body, x, y, distance, options)
   way_back_passes_start(body, x, y, distance, 0, options)
 }
 
-internal proof fn walk_can_be_split(
-  body: Walker,
+pub proof fn walk_can_be_split(
+  body: Mover,
   x: Int,
   y: Int,
   first: Int,
@@ -115,7 +103,7 @@ internal proof fn walk_can_be_split(
 }
 
 // The rules for a walk speak of moves of one pixel, which are one step each.
-internal proof fn short_move_is_step(body: Walker, from: Point, offset: Offset) {
+pub proof fn short_move_is_step(body: Mover, from: Point, offset: Offset) {
   spec now = Outcome { x: from.x, y: from.y }
 
   require step_count(offset) == 1

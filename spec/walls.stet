@@ -5,14 +5,14 @@ part proofs/burial
 part proofs/pocket
 part proofs/walls
 
+import ../geometry { Offset, Point }
+import ../mask { Mask }
+import ../piece { first_pixel, is_all_joined, is_uncut }
+import ../terrain { Contact, WalkOptions }
 import ./bubble { is_packed, is_sealed_in }
 import ./burial { Burial, Step }
-import ./geometry { Offset, Point }
-import ./mask { Mask }
-import ./piece { first_pixel, is_all_joined, is_uncut }
-import ./terrain { Contact, WalkOptions }
+import ./moving { Mover, Outcome, step_cost }
 import ./track { Track, goes_sideways, passes, signed, step_count }
-import ./walker { Outcome, Walker, step_cost }
 
 // A room is any set of pixels. It's walled in if each pixel that's beside, above or below it is
 // ground. So its wall may be one pixel thick, and may be made of pixels that only touch at corners.

@@ -1,6 +1,6 @@
 // Lemmas that tie a band's bits to the pixels around a bubble.
 
-part of bubble
+part of bubble_search
 
 proof fn band_has_pixels(band: Band, ground: Mask, x: Int, y: Int) {
   require is_band_of(band, ground, x, y)

@@ -3,7 +3,7 @@
 part of track
 
 // Each step leads to the line's next place, so its places leave no gap.
-internal proof fn step_stays_on_line(offset: Offset, across: Int, along: Int) {
+pub proof fn step_stays_on_line(offset: Offset, across: Int, along: Int) {
   require passes(offset, across, along), across + along < step_count(offset)
   claim if goes_sideways(offset, across, along) {
     passes(offset, across + 1, along)
@@ -13,7 +13,7 @@ internal proof fn step_stays_on_line(offset: Offset, across: Int, along: Int) {
 }
 
 // A line never turns back, so it has only one place for each number of steps.
-internal proof fn places_are_in_order(
+pub proof fn places_are_in_order(
   offset: Offset,
   across: Int,
   along: Int,
@@ -27,14 +27,14 @@ internal proof fn places_are_in_order(
   }
 }
 
-internal proof fn place_is_clear(track: Track, first: Int, last: Int, across: Int, along: Int) {
+pub proof fn place_is_clear(track: Track, first: Int, last: Int, across: Int, along: Int) {
   require track.is_clear(first, last),
     passes(track.offset, across, along),
     first <= across + along <= last
   claim not track.is_blocked(across, along)
 }
 
-internal proof fn one_place_is_clear(track: Track, across: Int, along: Int) {
+pub proof fn one_place_is_clear(track: Track, across: Int, along: Int) {
   require passes(track.offset, across, along), not track.is_blocked(across, along)
   claim track.is_clear(across + along, across + along)
 
@@ -47,14 +47,14 @@ internal proof fn one_place_is_clear(track: Track, across: Int, along: Int) {
   }
 }
 
-internal proof fn clear_parts_join(track: Track, first: Int, middle: Int, next: Int, last: Int) {
+pub proof fn clear_parts_join(track: Track, first: Int, middle: Int, next: Int, last: Int) {
   claim if track.is_clear(first, middle) and track.is_clear(next, last) and next <= middle + 1 {
     track.is_clear(first, last)
   }
 }
 
 // A body is clear between two places if the box around it in both has no ground.
-internal proof fn blank_box_is_clear(
+pub proof fn blank_box_is_clear(
   track: Track,
   box: Area,
   across: Int,
@@ -96,18 +96,16 @@ internal proof fn blank_box_is_clear(
   }
 }
 
-internal proof fn one_place_is_first(offset: Offset, across: Int, along: Int, i: Int, j: Int) {
+pub proof fn one_place_is_first(offset: Offset, across: Int, along: Int, i: Int, j: Int) {
   claim if passes(offset, across, along) and passes(offset, i, j) {
     across <= i and along <= j or i <= across and j <= along
   }
 }
 
-internal proof fn end_is_on_line(offset: Offset) {
-  claim passes(offset, offset.x.abs(), offset.y.abs())
-}
+pub proof fn end_is_on_line(offset: Offset) { claim passes(offset, offset.x.abs(), offset.y.abs()) }
 
 // The step to a place was sideways, unless that's the column where the line `entered` its row.
-internal proof fn step_came_from_line(offset: Offset, across: Int, along: Int, entered: Int) {
+pub proof fn step_came_from_line(offset: Offset, across: Int, along: Int, entered: Int) {
   require passes(offset, across, along), across + along > 0
   require along == 0 or passes(offset, entered, along - 1) and passes(offset, entered, along)
   claim if along == 0 or across > entered {

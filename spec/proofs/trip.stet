@@ -1,13 +1,13 @@
-// A walker's move, retold with its steps in a Route. It's the link between `Walker.move` and the
+// A mover's move, retold with its steps in a Route. It's the link between `Mover.move` and the
 // code in sliding.stet.
 
-part of walker
+part of moving
 
 // A move that's under way. `first` is how many bits the route had when a step was first blocked,
 // or 0 if none has been.
-internal spec data Trip { route: Route, now: Outcome, first: Int = 0 }
+pub spec data Trip { route: Route, now: Outcome, first: Int = 0 }
 
-spec fn Walker.is_next_blocked(self, offset: Offset, trip: Trip) -> Bool {
+spec fn Mover.is_next_blocked(self, offset: Offset, trip: Trip) -> Bool {
   if trip.route & 1 == 1 {
     @is_blocked(trip.now.x + signed(1, offset.x), trip.now.y)
   } else {
@@ -15,7 +15,7 @@ spec fn Walker.is_next_blocked(self, offset: Offset, trip: Trip) -> Bool {
   }
 }
 
-internal spec fn Walker.next(self, offset: Offset, trip: Trip) -> Trip {
+pub spec fn Mover.next(self, offset: Offset, trip: Trip) -> Trip {
   Trip {
     route: trip.route >> 1,
     now: if trip.route & 1 == 1 {
@@ -31,7 +31,7 @@ internal spec fn Walker.next(self, offset: Offset, trip: Trip) -> Trip {
   }
 }
 
-internal spec fn Walker.end(self, offset: Offset, trip: Trip) -> Trip {
+pub spec fn Mover.end(self, offset: Offset, trip: Trip) -> Trip {
   opaque
 
   decreases trip.route
@@ -40,25 +40,19 @@ internal spec fn Walker.end(self, offset: Offset, trip: Trip) -> Trip {
   if trip.route <= no_steps { trip } else { @end(offset, @next(offset, trip)) }
 }
 
-internal proof fn trip_goes_on(walker: Walker, offset: Offset, trip: Trip) {
+pub proof fn trip_goes_on(mover: Mover, offset: Offset, trip: Trip) {
   require trip.route > no_steps
-  claim walker.end(offset, trip) == walker.end(offset, walker.next(offset, trip))
+  claim mover.end(offset, trip) == mover.end(offset, mover.next(offset, trip))
 }
 
-internal proof fn trip_is_move(
-  walker: Walker,
-  offset: Offset,
-  across: Int,
-  along: Int,
-  trip: Trip,
-) {
+pub proof fn trip_is_move(mover: Mover, offset: Offset, across: Int, along: Int, trip: Trip) {
   require is_route(trip.route, offset, across, along)
   decreases trip.route
-  claim walker.end(offset, trip).now == walker.finish(offset, across, along, trip.now)
+  claim mover.end(offset, trip).now == mover.finish(offset, across, along, trip.now)
 
   if trip.route > no_steps {
     bit = Int(trip.route & 1)
-    trip_is_move(walker, offset, across + bit, along + 1 - bit, walker.next(offset, trip))
+    trip_is_move(mover, offset, across + bit, along + 1 - bit, mover.next(offset, trip))
   }
 }
 
@@ -74,15 +68,15 @@ proof fn step_shortens_route(route: Route) {
   claim (route >> 1).count_ones() == route.count_ones() - Int(route & 1)
 }
 
-internal proof fn takes_vertical_steps(walker: Walker, offset: Offset, trip: Trip, steps: Int) {
+pub proof fn takes_vertical_steps(mover: Mover, offset: Offset, trip: Trip, steps: Int) {
   spec (x, y) = (trip.now.x, trip.now.y)
   spec later = y + signed(steps, offset.y)
 
   require trip.route >= no_steps, 0 <= steps <= trip.route.trailing_zeros(), steps < 64
-  require walker.is_shaft(x, min(y, later), max(y, later))
+  require mover.is_shaft(x, min(y, later), max(y, later))
   decreases steps
 
-  claim walker.end(offset, trip) == walker.end(offset, Trip {
+  claim mover.end(offset, trip) == mover.end(offset, Trip {
     ..trip,
     route: trip.route >> steps,
     now: Outcome { ..trip.now, y: later },
@@ -96,12 +90,12 @@ internal proof fn takes_vertical_steps(walker: Walker, offset: Offset, trip: Tri
     }
 
     vertical_step_is_next(trip.route, steps)
-    prove walker.next(offset, trip) == next
-    takes_vertical_steps(walker, offset, next, steps - 1)
+    prove mover.next(offset, trip) == next
+    takes_vertical_steps(mover, offset, next, steps - 1)
   }
 }
 
-internal spec fn Trip.losing(self, steps: Int) -> Trip {
+pub spec fn Trip.losing(self, steps: Int) -> Trip {
   require 0 <= steps < 64
 
   Trip {
@@ -111,32 +105,32 @@ internal spec fn Trip.losing(self, steps: Int) -> Trip {
   }
 }
 
-internal proof fn loses_vertical_steps(walker: Walker, offset: Offset, trip: Trip, steps: Int) {
+pub proof fn loses_vertical_steps(mover: Mover, offset: Offset, trip: Trip, steps: Int) {
   spec side = if offset.y < 0 { Direction.up } else { Direction.down }
 
   require trip.route >= no_steps, 0 < steps <= trip.route.trailing_zeros(), steps < 64
-  require walker.is_stuck(trip.now.x, trip.now.y, side)
+  require mover.is_stuck(trip.now.x, trip.now.y, side)
   decreases steps
 
-  claim walker.end(offset, trip) == walker.end(offset, trip.losing(steps))
+  claim mover.end(offset, trip) == mover.end(offset, trip.losing(steps))
 
   vertical_step_is_next(trip.route, steps)
-  prove walker.next(offset, trip) == trip.losing(1)
+  prove mover.next(offset, trip) == trip.losing(1)
   if steps > 1 {
-    loses_vertical_steps(walker, offset, trip.losing(1), steps - 1)
+    loses_vertical_steps(mover, offset, trip.losing(1), steps - 1)
   }
 }
 
-proof fn first_is_kept(walker: Walker, offset: Offset, trip: Trip) {
+proof fn first_is_kept(mover: Mover, offset: Offset, trip: Trip) {
   require trip.first >= trip.route.bit_width()
   decreases trip.route
-  claim walker.end(offset, trip).first == trip.first
+  claim mover.end(offset, trip).first == trip.first
 
-  if trip.route > no_steps { first_is_kept(walker, offset, walker.next(offset, trip)) }
+  if trip.route > no_steps { first_is_kept(mover, offset, mover.next(offset, trip)) }
 }
 
 // Says that a track is first blocked after `taken` steps of a route from (across, along).
-internal spec fn is_blocked_after(
+pub spec fn is_blocked_after(
   way: Track,
   across: Int,
   along: Int,
@@ -162,17 +156,11 @@ spec fn is_first_block(way: Track, across: Int, along: Int, is_sideways: Bool) -
     }
 }
 
-internal proof fn first_is_first_block(
-  walker: Walker,
-  way: Track,
-  across: Int,
-  along: Int,
-  trip: Trip,
-) {
+pub proof fn first_is_first_block(mover: Mover, way: Track, across: Int, along: Int, trip: Trip) {
   spec offset = way.offset
-  spec first = walker.end(offset, trip).first
+  spec first = mover.end(offset, trip).first
 
-  require identical(way.ground, walker.ground), identical(way.sprite, walker.sprite)
+  require identical(way.ground, mover.ground), identical(way.sprite, mover.sprite)
   require trip.now.x == way.x + signed(across, offset.x),
     trip.now.y == way.y + signed(along, offset.y)
   require is_route(trip.route, offset, across, along), trip.first == 0
@@ -186,13 +174,13 @@ internal proof fn first_is_first_block(
   }
 
   if trip.route == no_steps { return }
-  next = walker.next(offset, trip)
+  next = mover.next(offset, trip)
   step_shortens_route(trip.route)
-  trip_goes_on(walker, offset, trip)
+  trip_goes_on(mover, offset, trip)
   prove across + along < step_count(offset)
     and goes_sideways(offset, across, along) == (trip.route & 1 == 1)
-  if walker.is_next_blocked(offset, trip) {
-    first_is_kept(walker, offset, next)
+  if mover.is_next_blocked(offset, trip) {
+    first_is_kept(mover, offset, next)
     prove first == trip.route.bit_width()
       and is_first_block(way, across, along, trip.route & 1 == 1)
     return
@@ -202,7 +190,7 @@ internal proof fn first_is_first_block(
   track.step_stays_on_line(offset, across, along)
   track.one_place_is_clear(way, i, j)
   track.clear_parts_join(way, 0, across + along, i + j, i + j)
-  first_is_first_block(walker, way, i, j, next)
+  first_is_first_block(mover, way, i, j, next)
   taken = trip.route.bit_width() - first
   prove if first != 0 {
     0 < taken < 64 and (trip.route >> 1) >> (taken - 1) == trip.route >> taken

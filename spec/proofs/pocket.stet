@@ -121,7 +121,7 @@ proof fn way_is_no_harder(hard: Burial, easy: Burial, dx: Int, dy: Int) {
   prove easy.can_step(step)
 }
 
-internal proof fn filling_frees_nothing(
+pub proof fn filling_frees_nothing(
   body: Burial,
   filled: Mask,
   pocket: Mask,

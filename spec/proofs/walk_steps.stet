@@ -1,8 +1,8 @@
 // Lemmas about the steps of a walk.
 
-part of walker
+part of moving
 
-internal proof fn rest_is_not_slipping(body: Walker, x: Int, y: Int) {
+pub proof fn rest_is_not_slipping(body: Mover, x: Int, y: Int) {
   claim body.is_at_rest(x, y)
     == (body.is_blocked(x, y + 1) and not body.slips(x, y, -1) and not body.slips(x, y, 1))
 }
@@ -16,7 +16,7 @@ proof fn root_is_nearest(square: Int, root: Int, answer: Int) {
   if root < answer { root_is_nearest(square, root + 1, answer) }
 }
 
-internal proof fn cost_is_nearest(options: WalkOptions, height: Int, cost: Int) {
+pub proof fn cost_is_nearest(options: WalkOptions, height: Int, cost: Int) {
   require options.even_pace, cost >= 100
   require (2 * cost - 1) * (2 * cost - 1)
     <= 40_000 * (1 + height * height)
@@ -27,7 +27,7 @@ internal proof fn cost_is_nearest(options: WalkOptions, height: Int, cost: Int) 
 }
 
 // A body that rises beside a ledge has the ledge in its way until it's at the top.
-internal proof fn ledge_is_beside_shaft(body: Walker, x: Int, y: Int, sign: Int, highest: Int) {
+pub proof fn ledge_is_beside_shaft(body: Mover, x: Int, y: Int, sign: Int, highest: Int) {
   decreases y - highest + 1
   claim if body.ledge(x, y, sign, highest) is some(top) {
     body.is_shaft(x, top, y) and (top == y or body.is_blocked(x + sign, top + 1))
@@ -36,7 +36,7 @@ internal proof fn ledge_is_beside_shaft(body: Walker, x: Int, y: Int, sign: Int,
   if y >= highest { ledge_is_beside_shaft(body, x, y - 1, sign, highest) }
 }
 
-proof fn lands_at_foot_of_shaft(body: Walker, x: Int, y: Int, row: Int) {
+proof fn lands_at_foot_of_shaft(body: Mover, x: Int, y: Int, row: Int) {
   require y <= row, body.is_shaft(x, y + 1, row), body.is_blocked(x, row + 1)
   decreases row - y
   claim body.landing(x, y) == row
@@ -45,7 +45,7 @@ proof fn lands_at_foot_of_shaft(body: Walker, x: Int, y: Int, row: Int) {
 }
 
 // Says what a step that's clear as far down as `row` comes to.
-internal proof fn drop_decides_step(body: Walker, x: Int, y: Int, sign: Int, row: Int) {
+pub proof fn drop_decides_step(body: Mover, x: Int, y: Int, sign: Int, row: Int) {
   require sign.abs() == 1, y <= row, body.is_shaft(x + sign, y, row), body.is_at_rest(x, y)
   claim if row - y > body.gait.max_step { body.next_row(x, y, sign) is none }
   claim if body.is_blocked(x + sign, row + 1) {
@@ -64,7 +64,7 @@ internal proof fn drop_decides_step(body: Walker, x: Int, y: Int, sign: Int, row
 // What's left of a climb after its first step is no steeper than the whole, if that step was too
 // steep.
 proof fn rest_of_climb_evens_out(
-  body: Walker,
+  body: Mover,
   x: Int,
   y: Int,
   sign: Int,
@@ -85,7 +85,7 @@ proof fn rest_of_climb_evens_out(
 }
 
 proof fn later_step_is_allowed(
-  body: Walker,
+  body: Mover,
   x: Int,
   y: Int,
   sign: Int,
@@ -104,7 +104,7 @@ proof fn later_step_is_allowed(
 }
 
 proof fn higher_limit_finds_same_ledge(
-  body: Walker,
+  body: Mover,
   x: Int,
   y: Int,
   sign: Int,
@@ -120,7 +120,7 @@ proof fn higher_limit_finds_same_ledge(
   }
 }
 
-proof fn climb_ends_at_rest(body: Walker, x: Int, y: Int, sign: Int, top: Int) {
+proof fn climb_ends_at_rest(body: Mover, x: Int, y: Int, sign: Int, top: Int) {
   require sign.abs() == 1, body.is_blocked(x + sign, y), body.foothold(x, y, sign) == top
   claim body.is_at_rest(x + sign, top)
 
@@ -138,7 +138,7 @@ proof fn climb_ends_at_rest(body: Walker, x: Int, y: Int, sign: Int, top: Int) {
   }
 }
 
-internal proof fn step_ends_at_rest(body: Walker, x: Int, y: Int, sign: Int) {
+pub proof fn step_ends_at_rest(body: Mover, x: Int, y: Int, sign: Int) {
   require sign.abs() == 1, not body.is_blocked(x, y), body.is_blocked(x, y + 1)
   claim if body.next_row(x, y, sign) is some(row) {
     body.is_at_rest(x + sign, row)

@@ -1,9 +1,9 @@
 // What it means to push a buried body out, with no shortcuts. Nothing here runs. `push_out` is
 // proved to give the same answers.
 
+import ../mask { Mask }
+import ../piece { is_one_piece }
 import ./bubble
-import ./mask { Mask }
-import ./piece { is_one_piece }
 
 // A sprite at (x, y). A push takes it `dx` to the right and `dy` down. One that `brushes` may pass
 // through all of its bed.

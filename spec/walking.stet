@@ -1,22 +1,25 @@
 // What it means to walk along the ground, with no shortcuts. Nothing here runs. `walk` is proved to
 // give the same answers.
 
-part of walker
+part of moving
 
 // Where a walk has got to, and the distance that it hasn't spent.
-pub spec data Hike { x: Int, y: Int, unspent: Int, ending: Ending = :done }
+pub spec data WalkOutcome { x: Int, y: Int, unspent: Int, ending: Ending = :done }
 
-pub spec fn Hike.of(walked: Walked) -> Hike {
-  Hike { x: walked.at.x, y: walked.at.y, unspent: walked.unspent, ending: walked.ending }
+pub spec fn WalkOutcome.of(walked: Walked) -> WalkOutcome {
+  WalkOutcome { x: walked.at.x, y: walked.at.y, unspent: walked.unspent, ending: walked.ending }
 }
 
-pub spec fn Walker.walk(self, x: Int, y: Int, distance: Int, options: WalkOptions) -> Hike {
-  if not @is_at_rest(x, y) { return Hike { x, y, unspent: distance, ending: :falling } }
+pub spec fn Mover.walk(self, x: Int, y: Int, distance: Int, options: WalkOptions) -> WalkOutcome {
+  if not @is_at_rest(x, y) {
+    return WalkOutcome { x, y, unspent: distance, ending: :falling }
+  }
+
   @walk_on(x, y, distance, options)
 }
 
 // Says that a step down would leave a body where it is.
-pub spec fn Walker.is_at_rest(self, x: Int, y: Int) -> Bool {
+pub spec fn Mover.is_at_rest(self, x: Int, y: Int) -> Bool {
   opaque
 
   claim if result { @is_blocked(x, y + 1) }
@@ -26,17 +29,17 @@ pub spec fn Walker.is_at_rest(self, x: Int, y: Int) -> Bool {
 }
 
 // Takes the steps that are left of a walk.
-pub spec fn Walker.walk_on(self, x: Int, y: Int, unspent: Int, options: WalkOptions) -> Hike {
+pub spec fn Mover.walk_on(self, x: Int, y: Int, unspent: Int, options: WalkOptions) -> WalkOutcome {
   opaque
 
   decreases unspent.abs()
 
-  (now, sign) = (Hike { x, y, unspent }, signed(1, unspent))
+  (now, sign) = (WalkOutcome { x, y, unspent }, signed(1, unspent))
   if unspent.abs() < 100 { return now }
   row = @next_row(x, y, sign) else {
-    if @is_blocked(x + sign, y) { return Hike { ..now, ending: :wall } }
-    if options.stop_at_brinks { return Hike { ..now, ending: :brink } }
-    return Hike { x: x + sign, y, unspent: unspent - signed(100, unspent), ending: :falling }
+    if @is_blocked(x + sign, y) { return WalkOutcome { ..now, ending: :wall } }
+    if options.stop_at_brinks { return WalkOutcome { ..now, ending: :brink } }
+    return WalkOutcome { x: x + sign, y, unspent: unspent - signed(100, unspent), ending: :falling }
   }
 
   cost = step_cost(options, (row - y).abs())
@@ -45,7 +48,7 @@ pub spec fn Walker.walk_on(self, x: Int, y: Int, unspent: Int, options: WalkOpti
 }
 
 // Returns the row where a body stands in the next column, or none at a wall or a brink.
-pub spec fn Walker.next_row(self, x: Int, y: Int, sign: Int) -> Int? {
+pub spec fn Mover.next_row(self, x: Int, y: Int, sign: Int) -> Int? {
   opaque
   if @is_blocked(x + sign, y) { return @foothold(x, y, sign) }
   if @is_blocked(x + sign, y + 1) { return y }
@@ -55,7 +58,7 @@ pub spec fn Walker.next_row(self, x: Int, y: Int, sign: Int) -> Int? {
 }
 
 // Returns the row where a body that drops straight down lands, or none if there's no bottom.
-pub spec fn Walker.landing(self, x: Int, y: Int) -> Int? {
+pub spec fn Mover.landing(self, x: Int, y: Int) -> Int? {
   decreases @ground.height - y
   claim if result is some(row) {
     row >= y and @is_blocked(x, row + 1) and @is_shaft(x, y + 1, row)

@@ -3,9 +3,9 @@
 
 part proofs/track
 
-import ./geometry { Area, Direction, Offset, Point }
-import ./mask { Mask }
-import ./terrain { Contact }
+import ../geometry { Area, Direction, Offset, Point }
+import ../mask { Mask }
+import ../terrain { Contact }
 
 pub spec fn step_count(offset: Offset) -> Int { offset.x.abs() + offset.y.abs() }
 
