@@ -1,17 +1,10 @@
 // Ground that can be carved and filled. Everything beyond its edges is empty.
 
-part climbing
-part face
-part moving
-part patrol
-part proofs/sliding
-part proofs/walking
-part pushing
-part shooting
-part sliding
-part striding
-part surface
-part walking
+part terrain/moving, terrain/pushing, terrain/shooting, terrain/surface, terrain/walking
+part face, general/climbing, general/moving, general/shooting, general/walking
+part quick/moving, quick/shooting, quick/walking
+part laws/walking
+part quick/proofs/moving, terrain/proofs/walking
 
 import ./bed { bed_of }
 import ./board { Board, Row, last_column_for, last_row }
@@ -36,6 +29,13 @@ import ./sweep { Sweep, swept_box }
 
 pub type Terrain { pub readonly ground: Mask, summary: Summary }
   claim @summary.is_of(@ground)
+
+// The body already overlapped the ground when the call began.
+pub data Buried {}
+
+Buried is Shown {
+  fn text(self) -> Text { "the body is inside the ground" }
+}
 
 pub fn Terrain.new(take ground: Mask) -> Terrain { Terrain { summary: Summary.of(ground), ground } }
 

@@ -1,5 +1,5 @@
 // A mover's move, retold with its steps in a Route. It's the link between `Mover.move` and the
-// code in sliding.stet.
+// code in quick/moving.stet.
 
 part of moving
 

@@ -1,5 +1,5 @@
-// Makes a small sprite's walk on boards. It follows the same rules as walking.stet, but reads a
-// board's bits where that tests for overlaps.
+// Makes a small sprite's walk on boards. It follows the same rules as general/walking.stet, but
+// reads a board's bits where that tests for overlaps.
 
 part of terrain
 

@@ -1,5 +1,5 @@
 // Makes a short move of a small sprite on boards, a column at a time. It follows the same rules as
-// moving.stet and climbing.stet, but reads a board's bits where they test for overlaps.
+// general/moving.stet, but reads a board's bits where that tests for overlaps.
 
 part of terrain
 
