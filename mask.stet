@@ -5,7 +5,7 @@ part proofs/counting, proofs/mask, proofs/overlaps, proofs/painting, proofs/tile
 import masks
 
 import ./geometry { Area, Point }
-import ./stamp { Stroke, draws, max_stamp_height, max_stamp_width, strokes_of }
+import ./quick/stamp { Stroke, draws, max_stamp_height, max_stamp_width, strokes_of }
 
 // A width or a height. The limit leaves room to multiply two of them in an Int.
 pub type Extent = Int where 0 <= it <= 1 << 31

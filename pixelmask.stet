@@ -8,9 +8,9 @@ must be proved
 
 import ./geometry
 import ./mask
-import ./normal
-import ./survey
+import ./pushing/survey
 import ./terrain
+import ./terrain/normal
 
 pub type BadPicture = mask.BadPicture
 pub type Buried = terrain.Buried

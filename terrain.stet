@@ -6,15 +6,17 @@ part quick/moving, quick/shooting, quick/walking
 part laws/walking
 part quick/proofs/moving, terrain/proofs/walking
 
-import ./bed { bed_of }
-import ./board { Board, Row, last_column_for, last_row }
+import ./general/sweep { Sweep, swept_box }
 import ./geometry { Area, Direction, Offset, Point, can_start_at, heading }
 import ./mask { BitIndex, Extent, Mask, add_shared, band_rows, is_all_zero, solid_rows }
-import ./normal { Lean, Normal, radius }
-import ./piece { is_one_piece }
-import ./ray { Progress, Ray, Sign, fits_ray, max_ray }
-import ./route { Route, fits_route, no_steps, route_of }
-import ./skipping { skip }
+import ./pushing/bed { bed_of }
+import ./pushing/piece { is_one_piece }
+import ./pushing/survey { Reach, Site, Survey }
+import ./quick/board { Board, Row, last_column_for, last_row }
+import ./quick/ray { Progress, Ray, Sign, fits_ray, max_ray }
+import ./quick/route { Route, fits_route, no_steps, route_of }
+import ./quick/skipping { skip }
+import ./quick/stamp { max_stamp_height }
 import ./spec/burial { Burial }
 import ./spec/moving {
   Descent, Mover, Outcome, Trip, WalkOutcome, detour_is_step, drops_lost_steps, fall_is_shaft,
@@ -22,10 +24,8 @@ import ./spec/moving {
 }
 import ./spec/track { Track, clear_parts_join, signed }
 import ./spec/walls { crosses_no_wall, digs_through_no_wall, squeezes_through_no_wall }
-import ./stamp { max_stamp_height }
-import ./summary { Summary }
-import ./survey { Reach, Site, Survey }
-import ./sweep { Sweep, swept_box }
+import ./terrain/normal { Lean, Normal, radius }
+import ./terrain/summary { Summary }
 
 pub type Terrain { pub readonly ground: Mask, summary: Summary }
   claim @summary.is_of(@ground)

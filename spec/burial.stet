@@ -2,7 +2,7 @@
 // proved to give the same answers.
 
 import ../mask { Mask }
-import ../piece { is_one_piece }
+import ../pushing/piece { is_one_piece }
 import ./bubble
 
 // A sprite at (x, y). A push takes it `dx` to the right and `dy` down. One that `brushes` may pass

@@ -5,7 +5,7 @@ part walking, proofs/face, proofs/walk_steps, proofs/whole_walks, proofs/trip, p
 
 import ../geometry { Area, Direction, Offset, Point }
 import ../mask { Mask }
-import ../route { Route, is_route, no_steps }
+import ../quick/route { Route, is_route, no_steps }
 import ../terrain { Ending, Gait, Moved, WalkOptions, Walked, face_columns, face_columns_below }
 import ./track { Track, goes_sideways, passes, signed, step_count }
 

@@ -7,7 +7,7 @@ part proofs/walls
 
 import ../geometry { Offset, Point }
 import ../mask { Mask }
-import ../piece { first_pixel, is_all_joined, is_uncut }
+import ../pushing/piece { first_pixel, is_all_joined, is_uncut }
 import ../terrain { Contact, WalkOptions }
 import ./bubble { is_packed, is_sealed_in }
 import ./burial { Burial, Step }

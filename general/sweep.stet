@@ -2,13 +2,13 @@
 // tests every step, so the time that it takes depends on the ground that it passes and not on its
 // speed.
 
-import ./geometry { Area, Direction, Offset, Point, can_start_at }
-import ./line { Line, max_leap }
-import ./mask { Mask }
-import ./spec/track {
+import ../geometry { Area, Direction, Offset, Point, can_start_at }
+import ../mask { Mask }
+import ../spec/track {
   Track, blank_box_is_clear, next_step, one_place_is_clear, passes, signed, step_count,
 }
-import ./terrain { Buried, Terrain }
+import ../terrain { Buried, Terrain }
+import ./line { Line, max_leap }
 
 // Near the ground, this many steps are tested before another leap is tried.
 const careful_steps = 16
@@ -16,31 +16,31 @@ const careful_steps = 16
 type Leap = Int where 0 < it <= max_leap
 type CarefulSteps = Int where 0 <= it <= careful_steps
 
-internal type Sweep {
-  internal at: Point,
-  internal line: Line,
+pub type Sweep {
+  pub at: Point,
+  pub line: Line,
   next_leap: Leap = max_leap,
   steps_to_test: CarefulSteps = 0,
 }
 
 // Returns the track that would have brought the body here if none of its steps had been blocked.
-internal spec fn Sweep.track(self, ground: Mask, sprite: Mask) -> Track {
+pub spec fn Sweep.track(self, ground: Mask, sprite: Mask) -> Track {
   (x, y) =
     (@at.x - signed(@line.across, @line.offset.x), @at.y - signed(@line.along, @line.offset.y))
   Track { ground, sprite, x, y, offset: @line.offset }
 }
 
-internal spec fn Sweep.steps_used(self) -> Int { @line.across + @line.along }
+pub spec fn Sweep.steps_used(self) -> Int { @line.across + @line.along }
 
-internal spec fn Sweep.stays_in_range(self) -> Bool { @at.is_within((1 << 32) - @line.steps_left) }
+pub spec fn Sweep.stays_in_range(self) -> Bool { @at.is_within((1 << 32) - @line.steps_left) }
 
 // The body has to be clear at `from`.
-internal fn Sweep.new(from: Point, offset: Offset) -> Sweep {
+pub fn Sweep.new(from: Point, offset: Offset) -> Sweep {
   Sweep { at: from, line: Line.new(offset) }
 }
 
 // Is like `new`, for a body that may not be clear.
-internal fn Sweep.start(terrain: Terrain, sprite: Mask, from: Point, offset: Offset) -> Sweep {
+pub fn Sweep.start(terrain: Terrain, sprite: Mask, from: Point, offset: Offset) -> Sweep {
   spec track = Track.of(terrain.ground, sprite, from, offset)
 
   require can_start_at(from)
@@ -60,7 +60,7 @@ internal fn Sweep.start(terrain: Terrain, sprite: Mask, from: Point, offset: Off
 
 // Goes on until a step is blocked, and returns that step's direction, or none at the end of the
 // line. The blocked step is used up, though the body stays where it was.
-internal fn Sweep.until_blocked(edit self, terrain: Terrain, sprite: Mask) -> Direction? {
+pub fn Sweep.until_blocked(edit self, terrain: Terrain, sprite: Mask) -> Direction? {
   spec track = (old self).track(terrain.ground, sprite)
   spec first = (old self).steps_used()
 
@@ -94,7 +94,7 @@ internal fn Sweep.until_blocked(edit self, terrain: Terrain, sprite: Mask) -> Di
 
 // Says that the body was clear all along a track from step `first`, and is now either at the end of
 // it, or just before a step toward `side` that's blocked.
-internal spec fn Sweep.has_stopped(self, track: Track, first: Int, side: Direction?) -> Bool {
+pub spec fn Sweep.has_stopped(self, track: Track, first: Int, side: Direction?) -> Bool {
   (across, along) =
     (signed(@at.x - track.x, track.offset.x), signed(@at.y - track.y, track.offset.y))
   @line.offset == track.offset
@@ -148,7 +148,7 @@ fn Sweep.try_leap(edit self, terrain: Terrain, sprite: Mask) -> Bool {
 }
 
 // Returns the box around a sprite in two places, and so in every place on a line between them.
-internal inline fn swept_box(sprite: Mask, from: Point, to: Point) -> Area {
+pub inline fn swept_box(sprite: Mask, from: Point, to: Point) -> Area {
   proved require from.is_in_range(), to.is_in_range()
 
   Area {

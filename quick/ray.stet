@@ -3,16 +3,16 @@
 
 part proofs/ray, proofs/trace
 
+import ../geometry { Offset, Point, heading }
+import ../mask { Band, BitIndex, band_rows, solid_rows }
+import ../spec/track { Track, goes_sideways, one_place_is_first, passes, signed }
 import ./board { Board, Row, last_row }
-import ./geometry { Offset, Point, heading }
-import ./mask { Band, BitIndex, band_rows, solid_rows }
-import ./spec/track { Track, goes_sideways, one_place_is_first, passes, signed }
 
 // Up to this length, no rounding here is large enough to change a step.
-internal const max_ray = 4096
+pub const max_ray = 4096
 
-internal type Steps = Int where 0 <= it <= max_ray
-internal type Sign = Int where -1 <= it <= 1
+pub type Steps = Int where 0 <= it <= max_ray
+pub type Sign = Int where -1 <= it <= 1
 
 // A number of steps that may be a band of tiles beyond either end of a ray.
 type Reach = Int where -256 <= it <= max_ray + 256
@@ -20,33 +20,33 @@ type Slope = Int where 0 <= it <= max_ray << 33
 
 // `run` is width / height, rounded up, and `rise` is height / width, rounded down. Both have 32
 // bits after the point.
-internal type Ray {
-  internal readonly sign_x: Sign,
-  internal readonly sign_y: Sign,
+pub type Ray {
+  pub readonly sign_x: Sign,
+  pub readonly sign_y: Sign,
   width: Steps,
   height: Steps,
-  internal readonly run: Slope,
+  pub readonly run: Slope,
   rise: Slope,
-  internal readonly offset: ProofOnly<Offset>,
+  pub readonly offset: ProofOnly<Offset>,
 }
   claim @sign_x == signed(1, @offset.x) and @width == @offset.x.abs()
   claim @sign_y == signed(1, @offset.y) and @height == @offset.y.abs()
   claim are_slopes(@run, @rise, @width, @height)
 
 // How many of a ray's steps have been used, sideways and vertically.
-internal data Progress { across: Steps = 0, along: Steps = 0 }
+pub data Progress { across: Steps = 0, along: Steps = 0 }
 
-internal spec fn Progress.steps(self) -> Int { @across + @along }
+pub spec fn Progress.steps(self) -> Int { @across + @along }
 
-internal spec fn Ray.reaches(self, place: Progress) -> Bool {
+pub spec fn Ray.reaches(self, place: Progress) -> Bool {
   passes(@offset, place.across, place.along)
 }
 
-internal inline fn fits_ray(offset: Offset) -> Bool {
+pub inline fn fits_ray(offset: Offset) -> Bool {
   offset.x.abs() <= max_ray and offset.y.abs() <= max_ray
 }
 
-internal inline fn Ray.new(offset: Offset) -> Ray {
+pub inline fn Ray.new(offset: Offset) -> Ray {
   require fits_ray(offset)
   claim result.offset == offset
 
@@ -62,7 +62,7 @@ internal inline fn Ray.new(offset: Offset) -> Ray {
   }
 }
 
-internal inline fn Ray.is_used_up(self, used: Progress) -> Bool {
+pub inline fn Ray.is_used_up(self, used: Progress) -> Bool {
   used.across + used.along == @width + @height
 }
 
@@ -99,12 +99,12 @@ inline fn Ray.along_by(self, across: Reach) -> Int {
 
 // Returns how many sideways steps are left before the ray leaves its row, with 33 bits after the
 // point.
-internal inline fn Ray.columns_left_in_row(self, used: Progress) -> Int {
+pub inline fn Ray.columns_left_in_row(self, used: Progress) -> Int {
   @row_end(used.along) - (used.across << 33)
 }
 
 // Returns the last place on the ray that's within both limits, as `from` is.
-internal inline fn Ray.farthest(
+pub inline fn Ray.farthest(
   self,
   across: Reach,
   along: Reach,
@@ -129,7 +129,7 @@ internal inline fn Ray.farthest(
 }
 
 // Returns the last place from `from` to `to` that's within either limit, or else `from`.
-internal inline fn Ray.farthest_by_either(
+pub inline fn Ray.farthest_by_either(
   self,
   across: Reach,
   along: Reach,
@@ -159,14 +159,14 @@ internal inline fn Ray.farthest_by_either(
 
 // Where a ray got to on a board. If it's blocked, that's the first place where the body would be in
 // the ground.
-internal data Trace { to: Progress, is_blocked: Bool }
+pub data Trace { to: Progress, is_blocked: Bool }
 
 // A number of pixels, with 20 bits after the point.
 type Fixed = i32 where 0 <= it <= 64 << 20
 
 // Follows the ray across a board, until it's blocked, ends or reaches the board's edge. The body is
 // in the corner that the ray leads away from, and `from` has brought it there.
-internal inline fn Ray.trace(self, board: Board, from: Progress, way: ProofOnly<Track>) -> Trace {
+pub inline fn Ray.trace(self, board: Board, from: Progress, way: ProofOnly<Track>) -> Trace {
   proved require way.offset == @offset, @reaches(from), lies_ahead(board, way, from)
   claim @reaches(result.to) and result.to.steps() >= from.steps()
   claim way.is_clear(from.steps(), result.to.steps() - Int(result.is_blocked))
@@ -232,7 +232,7 @@ inline fn Ray.path(self, from: Progress, columns: BitIndex, rows: Row) -> Band {
 }
 
 // Counts a position from the other end if `sign` is negative. `last` is one less than a power of 2.
-internal inline fn mirror(position: Int, last: Int, sign: Sign) -> Int {
+pub inline fn mirror(position: Int, last: Int, sign: Sign) -> Int {
   claim if (last == 15 or last == 31) and 0 <= position <= last {
     result == mirrored(position, last, sign)
   }
@@ -242,7 +242,7 @@ internal inline fn mirror(position: Int, last: Int, sign: Sign) -> Int {
 
 // Returns the bits from `first` to `last`, or 0 if `last` is less. They're counted from
 // the top of the word if `flip` is 31, and from the bottom if it's 0.
-internal inline fn columns_between(first: i32, last: i32, flip: i32) -> u32 {
+pub inline fn columns_between(first: i32, last: i32, flip: i32) -> u32 {
   require first >= 0, last < 32, 0 <= flip < 32
   claim if flip == 0 {
     every k in 0..32 { has_bit(result, k) == (first <= k <= last) }
@@ -258,7 +258,7 @@ internal inline fn columns_between(first: i32, last: i32, flip: i32) -> u32 {
 }
 
 // Says whether the step that led to a place on the ray was sideways.
-internal inline fn Ray.came_sideways(self, to: Progress) -> Bool {
+pub inline fn Ray.came_sideways(self, to: Progress) -> Bool {
   proved require @reaches(to), to.steps() > 0
   claim if result {
     passes(@offset, to.across - 1, to.along) and goes_sideways(@offset, to.across - 1, to.along)
@@ -288,7 +288,7 @@ inline fn first_bit(word: u32, sign: Sign) -> Int {
 }
 
 // Returns where some steps lead, if none of them is blocked.
-internal inline fn Ray.place(self, from: Point, used: Progress) -> Point {
+pub inline fn Ray.place(self, from: Point, used: Progress) -> Point {
   proved require from.is_in_range()
   claim result.x == from.x + signed(used.across, @offset.x)
   claim result.y == from.y + signed(used.along, @offset.y)

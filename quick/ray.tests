@@ -1,4 +1,4 @@
-import ./line { Line }
+import ../general/line { Line }
 
 // Checks that the ray leaves each row and each column just where the line does.
 fn has_same_steps(offset: Offset) -> Bool {

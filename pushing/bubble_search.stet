@@ -3,13 +3,13 @@
 
 part proofs/bubble_search
 
-import ./bands { both, either, is_band_of, no_pixels, without }
-import ./geometry { Point }
-import ./mask { Band, Mask, band_rows, solid_rows }
-import ./spec/bubble { is_corner, is_packed, is_sealed, is_sealed_in }
+import ../geometry { Point }
+import ../mask { Band, Mask, band_rows, solid_rows }
+import ../mask/bands { both, either, is_band_of, no_pixels, without }
+import ../spec/bubble { is_corner, is_packed, is_sealed, is_sealed_in }
 
 // Says that a band at (x, y) has just those of the `wanted` pixels that are packed.
-internal spec fn are_packed_among(band: Band, wanted: Band, ground: Mask, x: Int, y: Int) -> Bool {
+pub spec fn are_packed_among(band: Band, wanted: Band, ground: Mask, x: Int, y: Int) -> Bool {
   every k in 0..band_rows {
     every bit in 0..32 {
       has_bit(band[k], bit) == (has_bit(wanted[k], bit) and is_packed(ground, x + bit, y + k))
@@ -18,7 +18,7 @@ internal spec fn are_packed_among(band: Band, wanted: Band, ground: Mask, x: Int
 }
 
 // Returns those of the `wanted` pixels of the band at (x, y) that are `solid`, or in bubbles.
-internal inline fn packed_among(wanted: Band, solid: Band, ground: Mask, x: Int, y: Int) -> Band {
+pub inline fn packed_among(wanted: Band, solid: Band, ground: Mask, x: Int, y: Int) -> Band {
   proved require is_band_of(solid, ground, x, y), Point { x, y }.is_in_range()
   claim are_packed_among(result, wanted, ground, x, y)
 
@@ -101,7 +101,7 @@ inline fn corners(ground: Mask, x: Int, y: Int, dx: Int, dy: Int) -> Band {
   both(beside, beyond)
 }
 
-internal simd fn is_packed_at(ground: Mask, x: Int, y: Int) -> Bool {
+pub simd fn is_packed_at(ground: Mask, x: Int, y: Int) -> Bool {
   proved require Point { x, y }.is_in_range()
   claim result == is_packed(ground, x, y)
 

@@ -2,21 +2,21 @@
 
 part proofs/route
 
-import ./geometry { Offset }
-import ./line { Line }
-import ./spec/track { goes_sideways, step_count }
+import ../general/line { Line }
+import ../geometry { Offset }
+import ../spec/track { goes_sideways, step_count }
 
 // Two such distances take 62 steps.
-internal const max_route = 31
+pub const max_route = 31
 
 // There's a bit for each step, which is 1 if it's sideways. The next step is the lowest bit, and
 // one more 1 marks the end.
-internal type Route = u64
+pub type Route = u64
 
-internal const no_steps: Route = 1
+pub const no_steps: Route = 1
 
 // Says that a route has the steps that are left of a line, after `across` sideways and `along` not.
-internal spec fn is_route(route: Route, offset: Offset, across: Int, along: Int) -> Bool {
+pub spec fn is_route(route: Route, offset: Offset, across: Int, along: Int) -> Bool {
   decreases step_count(offset) - across - along
   claim if result { route >= no_steps }
 
@@ -78,11 +78,11 @@ fn work_out(offset: Offset) -> Route {
   ended
 }
 
-internal inline fn fits_route(offset: Offset) -> Bool {
+pub inline fn fits_route(offset: Offset) -> Bool {
   offset.x.abs() <= max_route and offset.y.abs() <= max_route
 }
 
-internal inline fn route_of(offset: Offset) -> Route {
+pub inline fn route_of(offset: Offset) -> Route {
   require fits_route(offset)
   claim is_route(result, offset, 0, 0)
 

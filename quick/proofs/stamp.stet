@@ -63,7 +63,7 @@ proof fn chain_draws(strokes: [Stroke], length: Int, runs: [Run], count: Int, ro
 }
 
 // Returns row y of a board, after `count` strokes have been drawn with some rows of ground.
-internal spec fn stroked_row(strokes: [Stroke], count: Int, pixels: [u32], y: Int) -> u32 {
+pub spec fn stroked_row(strokes: [Stroke], count: Int, pixels: [u32], y: Int) -> u32 {
   require 0 <= count <= strokes.size, pixels.size == 64, 0 <= y < 16
 
   if count == 0 { return 0 }
@@ -113,14 +113,7 @@ proof fn row_has_hits(strokes: [Stroke], rows: [u32], count: Int, pixels: [u32],
 }
 
 // Says that a pixel of a sprite's rows lands on ground, if the sprite is at (x, y) in `pixels`.
-internal spec fn is_shared(
-  rows: [u32],
-  pixels: [u32],
-  x: Int,
-  y: Int,
-  column: Int,
-  row: Int,
-) -> Bool {
+pub spec fn is_shared(rows: [u32], pixels: [u32], x: Int, y: Int, column: Int, row: Int) -> Bool {
   opaque
   has_bit(rows.get(row) else 0, column) and has_bit(pixels.get(y + row) else 0, x + column)
 }
@@ -156,7 +149,7 @@ proof fn run_hits_shared_pixels(
   }
 }
 
-internal proof fn strokes_find_shared_pixels(
+pub proof fn strokes_find_shared_pixels(
   strokes: [Stroke],
   rows: [u32],
   pixels: [u32],

@@ -3,7 +3,7 @@
 part of ray
 
 // Says that a board has the body in the corner that its track leads away from.
-internal spec fn lies_ahead(board: Board, way: Track, from: Progress) -> Bool {
+pub spec fn lies_ahead(board: Board, way: Track, from: Progress) -> Bool {
   board.shows(way.ground, way.sprite)
     and board.last_column > 0
     and board.corner.x
@@ -30,7 +30,7 @@ spec fn Ray.is_path_in_row(
   }
 }
 
-internal spec fn mirrored(position: Int, last: Int, sign: Int) -> Int {
+pub spec fn mirrored(position: Int, last: Int, sign: Int) -> Int {
   if sign < 0 { last - position } else { position }
 }
 

@@ -5,11 +5,11 @@
 
 part proofs/skipping
 
+import ../geometry { Point }
+import ../mask { Band, Mask, band_rows, solid_rows, union_of }
+import ../spec/track { Track, one_place_is_first, passes, signed }
 import ./board { last_row }
-import ./geometry { Point }
-import ./mask { Band, Mask, band_rows, solid_rows, union_of }
 import ./ray { Progress, Ray, Sign, columns_between, mirrored, place_ahead_is_between_row_ends }
-import ./spec/track { Track, one_place_is_first, passes, signed }
 import ./stamp { max_stamp_height, max_stamp_width }
 
 // A number of pixels that's at most a band of tiles, with 11 bits after the point.
@@ -22,10 +22,10 @@ type Front = i32 where 0 <= it < 8 + max_stamp_height
 
 // The body is clear all the way to `to`, unless that's where it started. `is_open` says that it's
 // clear there even so, and that no ground was in the way.
-internal data Skip { to: Progress, is_open: Bool }
+pub data Skip { to: Progress, is_open: Bool }
 
 // Looks at one band of tiles, with the body in its corner. `at` is where `used` has brought it.
-internal inline fn skip(
+pub inline fn skip(
   tiles: Mask,
   sprite: Mask,
   at: Point,

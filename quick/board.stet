@@ -4,19 +4,19 @@
 part proofs/board
 
 import masks
-import ./geometry { Point }
-import ./mask { Band, BitIndex, Mask, band_rows }
+import ../geometry { Point }
+import ../mask { Band, BitIndex, Mask, band_rows }
 import ./stamp { stroked_row }
 
-internal const last_row = band_rows - 1
-internal type Row = Int where 0 <= it <= last_row
+pub const last_row = band_rows - 1
+pub type Row = Int where 0 <= it <= last_row
 
 // Bit x of row y is set if the sprite would overlap the ground at `corner` plus (x, y). The bits
 // beyond `last_column` mean nothing, since the sprite would reach past the pixels that were read.
-internal data Board { corner: Point, last_column: BitIndex, rows: Band }
+pub data Board { corner: Point, last_column: BitIndex, rows: Band }
 
 // Says that this marks just the places where a sprite is in the ground.
-internal spec fn Board.shows(self, ground: Mask, sprite: Mask) -> Bool {
+pub spec fn Board.shows(self, ground: Mask, sprite: Mask) -> Bool {
   opaque
   every y in 0..band_rows {
     every x in 0..@last_column + 1 {
@@ -25,18 +25,13 @@ internal spec fn Board.shows(self, ground: Mask, sprite: Mask) -> Bool {
   }
 }
 
-internal inline fn last_column_for(sprite: Mask) -> BitIndex {
+pub inline fn last_column_for(sprite: Mask) -> BitIndex {
   require sprite.has_stamp()
 
   32 - sprite.width
 }
 
-internal inline fn Board.new(
-  ground: Mask,
-  sprite: Mask,
-  corner: Point,
-  last_column: BitIndex,
-) -> Board {
+pub inline fn Board.new(ground: Mask, sprite: Mask, corner: Point, last_column: BitIndex) -> Board {
   proved require sprite.has_stamp(), sprite.width + last_column <= 32, corner.is_in_range()
   claim result.corner == corner and result.last_column == last_column
   claim result.shows(ground, sprite)
@@ -67,7 +62,7 @@ internal inline fn Board.new(
 }
 
 // Returns a bit for each row, which is set if that place in a column is blocked.
-internal inline fn Board.column(self, x: BitIndex) -> u32 {
+pub inline fn Board.column(self, x: BitIndex) -> u32 {
   claim result < 1 << band_rows
   claim every y in 0..band_rows { has_bit(result, y) == has_bit(@rows[y], x) }
 

@@ -4,11 +4,11 @@
 
 part proofs/line
 
-import ./geometry { Direction, Offset, Point }
-import ./spec/track { goes_sideways, next_step, passes, signed }
+import ../geometry { Direction, Offset, Point }
+import ../spec/track { goes_sideways, next_step, passes, signed }
 
 // A longer leap could overflow.
-internal const max_leap = 1 << 29
+pub const max_leap = 1 << 29
 
 type Length = Int where 0 <= it <= 1 << 31
 type StepCount = Int where 0 <= it <= 1 << 32
@@ -17,23 +17,23 @@ type Error = Int where -(1 << 32) <= it <= 1 << 32
 // The steps of a move that haven't been taken yet, after `across` sideways and `along` up or down.
 //
 // `goes_sideways` compares two products to choose a step, and `error` is their difference.
-internal type Line {
+pub type Line {
   sideways: Direction,
   vertical: Direction,
   width: Length,
   height: Length,
   error: Error,
-  internal readonly steps_left: StepCount,
-  internal readonly offset: ProofOnly<Offset>,
-  internal readonly across: ProofOnly<Int> = proof_only(0),
-  internal readonly along: ProofOnly<Int> = proof_only(0),
+  pub readonly steps_left: StepCount,
+  pub readonly offset: ProofOnly<Offset>,
+  pub readonly across: ProofOnly<Int> = proof_only(0),
+  pub readonly along: ProofOnly<Int> = proof_only(0),
 }
   claim @width == @offset.x.abs() and @sideways == if @offset.x < 0 { :left } else { :right }
   claim @height == @offset.y.abs() and @vertical == if @offset.y < 0 { :up } else { :down }
   claim passes(@offset, @across, @along) and @steps_left == @width + @height - @across - @along
   claim @error == error_at(@width, @height, @across, @along)
 
-internal fn Line.new(offset: Offset) -> Line {
+pub fn Line.new(offset: Offset) -> Line {
   claim result.offset == offset and result.across == 0 and result.along == 0
 
   width = offset.x.abs()
@@ -49,7 +49,7 @@ internal fn Line.new(offset: Offset) -> Line {
   }
 }
 
-internal fn Line.step(edit self) -> Direction {
+pub fn Line.step(edit self) -> Direction {
   require @steps_left > 0
   claim result == next_step(@offset, old @across, old @along)
   claim @across == old @across + Int(result.is_sideways())
@@ -69,7 +69,7 @@ internal fn Line.step(edit self) -> Direction {
 }
 
 // Takes many steps at once, and returns where they lead.
-internal fn Line.leap(edit self, from: Point, steps: Int) -> Point {
+pub fn Line.leap(edit self, from: Point, steps: Int) -> Point {
   require 0 < steps <= min(@steps_left, max_leap)
   proved require from.is_in_range()
   claim @steps_left == old @steps_left - steps and @across >= old @across and @along >= old @along
@@ -88,7 +88,7 @@ internal fn Line.leap(edit self, from: Point, steps: Int) -> Point {
 }
 
 // Uses up the steps in one direction that come next, as far as the first step in the other.
-internal fn Line.drop_run(edit self, direction: Direction) {
+pub fn Line.drop_run(edit self, direction: Direction) {
   claim @across >= old @across and @along >= old @along
   claim if direction.is_sideways() { @along == old @along } else { @across == old @across }
 

@@ -1,22 +1,22 @@
 // Coarse copies of the ground, which show in a few reads that a large area is empty.
 
-import ./geometry { Area }
-import ./mask { Mask }
+import ../geometry { Area }
+import ../mask { Mask }
 
 // The first level has a pixel for each tile of the ground, which is solid if any of the tile is.
 // Each later level does the same for the one before, and the last is no larger than one tile.
-internal type Summary { levels: List<Mask> }
+pub type Summary { levels: List<Mask> }
   claim @levels.size > 0
     and max(@levels[@levels.size - 1].width, @levels[@levels.size - 1].height) <= 8
   claim every i in 1..@levels.size { @levels[i].is_tiles_of(@levels[i - 1]) }
 
-internal spec fn Summary.is_of(self, ground: Mask) -> Bool {
+pub spec fn Summary.is_of(self, ground: Mask) -> Bool {
   @levels.size > 0 and @levels[0].is_tiles_of(ground)
 }
 
 Summary is Equal
 
-internal fn Summary.of(ground: Mask) -> Summary {
+pub fn Summary.of(ground: Mask) -> Summary {
   claim result.is_of(ground)
 
   var levels: List<Mask> = [ground.tiles()]
@@ -30,7 +30,7 @@ internal fn Summary.of(ground: Mask) -> Summary {
 }
 
 // Catches up with a change to one area of the ground, which used to be `before`.
-internal fn Summary.refresh(edit self, ground: Mask, changed: Area, before: ProofOnly<Mask>) {
+pub fn Summary.refresh(edit self, ground: Mask, changed: Area, before: ProofOnly<Mask>) {
   proved require @is_of(before), ground.holds(changed), ground.is_same_outside(before, changed)
   claim @is_of(ground)
 
@@ -81,12 +81,7 @@ inline fn refresh_level(
 
 // If this is true, an area of the ground is empty. If it's false, there's ground in the area or
 // near it. The answer comes from the finest level that can give one in `max_reads` words.
-internal fn Summary.is_surely_empty(
-  self,
-  area: Area,
-  max_reads: Int,
-  ground: ProofOnly<Mask>,
-) -> Bool {
+pub fn Summary.is_surely_empty(self, area: Area, max_reads: Int, ground: ProofOnly<Mask>) -> Bool {
   require max_reads >= 8
   proved require @is_of(ground), ground.holds(area)
   claim if result {
@@ -113,7 +108,7 @@ internal fn Summary.is_surely_empty(
 }
 
 // Is like `is_surely_empty`, for an area that may be anywhere, and whose tiles fit in a band.
-internal inline fn Summary.is_surely_empty_near(self, area: Area, ground: ProofOnly<Mask>) -> Bool {
+pub inline fn Summary.is_surely_empty_near(self, area: Area, ground: ProofOnly<Mask>) -> Bool {
   proved require @is_of(ground),
     0 < area.right - area.left <= 8 * 31,
     0 <= area.bottom - area.top <= 8 * 15,
@@ -127,4 +122,4 @@ internal inline fn Summary.is_surely_empty_near(self, area: Area, ground: ProofO
 }
 
 // Returns the first level, which has a pixel for each tile of the ground.
-internal inline fn Summary.tiles(self) -> read Mask { @levels[0] }
+pub inline fn Summary.tiles(self) -> read Mask { @levels[0] }

@@ -4,15 +4,15 @@
 
 part proofs/bed
 
+import ../geometry { Point, can_start_at }
+import ../mask { Mask }
+import ../spec/bubble { is_packed }
+import ../spec/burial { Burial }
 import ./bubble_search { is_packed_at }
-import ./geometry { Point, can_start_at }
-import ./mask { Mask }
-import ./spec/bubble { is_packed }
-import ./spec/burial { Burial }
 
 const dot = Mask.rectangle(1, 1)
 
-internal fn bed_of(ground: Mask, sprite: Mask, at: Point) -> Mask {
+pub fn bed_of(ground: Mask, sprite: Mask, at: Point) -> Mask {
   spec body = Burial { ground, sprite, x: at.x, y: at.y, brushes: true }
 
   proved require can_start_at(at)

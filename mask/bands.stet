@@ -1,15 +1,15 @@
 // Combines bands of pixels as sets.
 
-import ./mask { Band, Mask, band_rows }
+import ../mask { Band, Mask, band_rows }
 
 // Says that a band has a mask's pixels from (x, y) on.
-internal spec fn is_band_of(band: Band, mask: Mask, x: Int, y: Int) -> Bool {
+pub spec fn is_band_of(band: Band, mask: Mask, x: Int, y: Int) -> Bool {
   every k in 0..band_rows { mask.reads_as(band[k], x, y + k, 32) }
 }
 
-internal const no_pixels: Band = [0; band_rows]
+pub const no_pixels: Band = [0; band_rows]
 
-internal inline fn both(a: Band, b: Band) -> Band {
+pub inline fn both(a: Band, b: Band) -> Band {
   claim every k in 0..band_rows { result[k] == a[k] & b[k] }
 
   var band = a
@@ -17,7 +17,7 @@ internal inline fn both(a: Band, b: Band) -> Band {
   band
 }
 
-internal inline fn either(a: Band, b: Band) -> Band {
+pub inline fn either(a: Band, b: Band) -> Band {
   claim every k in 0..band_rows { result[k] == a[k] | b[k] }
 
   var band = a
@@ -25,7 +25,7 @@ internal inline fn either(a: Band, b: Band) -> Band {
   band
 }
 
-internal inline fn without(a: Band, b: Band) -> Band {
+pub inline fn without(a: Band, b: Band) -> Band {
   claim every k in 0..band_rows { result[k] == a[k] & ~b[k] }
 
   var band = a

@@ -1,8 +1,8 @@
 // Estimates which way the ground faces, from the pixels around a point.
 
-import ./bands { no_pixels, without }
-import ./geometry { Point }
-import ./mask { Band, Mask, band_rows, solid_rows }
+import ../geometry { Point }
+import ../mask { Band, Mask, band_rows, solid_rows }
+import ../mask/bands { no_pixels, without }
 
 // A vector of length 1 that points out of the ground. Level ground has x = 0 and y = -1.
 pub data Normal { x: F64, y: F64 }
@@ -10,7 +10,7 @@ pub data Normal { x: F64, y: F64 }
 // Returns 0 for level ground, 90 for a wall and 180 for a ceiling.
 pub fn Normal.slope_degrees(self) -> F64 { @x.abs().atan2(-@y).to_degrees() }
 
-internal const radius = 5
+pub const radius = 5
 const window = 2 * radius + 1
 
 const whole_row: u32 = (1 << window) - 1
@@ -50,9 +50,9 @@ fn row_sums(bits: Int) -> i32 {
 
 // A vector of any length that points away from the center of mass of the ground near a pixel. It's
 // 0 if that ground is balanced, as it is in open air and deep inside rock.
-internal data Lean { x: Int, y: Int }
+pub data Lean { x: Int, y: Int }
 
-internal inline fn Lean.near(ground: Mask, at: Point) -> Lean {
+pub inline fn Lean.near(ground: Mask, at: Point) -> Lean {
   proved require min(at.x, at.y) >= Int.min_value() + radius
 
   Lean.of(window_at(ground, at))
@@ -60,7 +60,7 @@ internal inline fn Lean.near(ground: Mask, at: Point) -> Lean {
 
 // Is like `near`, for a pixel of a body. The air behind a thin wall counts as ground, so that only
 // the wall's near side matters, and not how thick it is.
-internal inline fn Lean.seen_from(ground: Mask, at: Point) -> Lean {
+pub inline fn Lean.seen_from(ground: Mask, at: Point) -> Lean {
   proved require min(at.x, at.y) >= Int.min_value() + radius
 
   Lean.of(fill_hidden_air(window_at(ground, at)))
@@ -128,12 +128,12 @@ inline fn Lean.of(pixels: Band) -> Lean {
 }
 
 // The lean can't be 0.
-internal inline fn Lean.normal(self) -> Normal {
+pub inline fn Lean.normal(self) -> Normal {
   length = F64(@x * @x + @y * @y).sqrt()
   Normal { x: F64(@x) / length, y: F64(@y) / length }
 }
 
-internal simd fn normal_at(ground: Mask, at: Point) -> Normal? {
+pub simd fn normal_at(ground: Mask, at: Point) -> Normal? {
   is_near = -radius <= at.x < ground.width + radius and -radius <= at.y < ground.height + radius
   if not is_near { return none }
 

@@ -1,5 +1,5 @@
-import ./geometry { Point }
-import ./terrain { Terrain }
+import ../geometry { Point }
+import ../terrain { Terrain }
 
 fn one_pixel(width: Size, height: Size, at: Point) -> Mask {
   var ground = Mask.empty(width, height)

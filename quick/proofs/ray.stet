@@ -107,12 +107,7 @@ proof fn place_is_between_row_ends(ray: Ray, across: Steps, along: Steps) {
 }
 
 // The same, for a place that's some columns and rows beyond another.
-internal proof fn place_ahead_is_between_row_ends(
-  ray: Ray,
-  from: Progress,
-  columns: Int,
-  rows: Int,
-) {
+pub proof fn place_ahead_is_between_row_ends(ray: Ray, from: Progress, columns: Int, rows: Int) {
   spec end = ray.columns_left_in_row(from) + 2 * rows * ray.run
 
   require passes(ray.offset, from.across + columns, from.along + rows)

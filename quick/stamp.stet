@@ -4,8 +4,8 @@
 part proofs/stamp
 
 // A larger sprite has no stamp, since it would leave too little room on a board.
-internal const max_stamp_width = 24
-internal const max_stamp_height = 48
+pub const max_stamp_width = 24
+pub const max_stamp_height = 48
 
 type Row = u32 where it < max_stamp_height
 type Columns = u32 where it < max_stamp_width
@@ -14,14 +14,14 @@ type Columns = u32 where it < max_stamp_width
 // copy that's `growth` pixels to the right, and then draws the leftmost pixel of two more runs. So
 // the longest runs come first, and a run costs the same however long it is. `length` is what the
 // later strokes make of one pixel.
-internal data Stroke { growth: Columns, first: Start, second: Start, length: ProofOnly<Int> }
-internal data Start { row: Row, left: Columns }
+pub data Stroke { growth: Columns, first: Start, second: Start, length: ProofOnly<Int> }
+pub data Start { row: Row, left: Columns }
 
 type Length = u32 where 1 <= it <= max_stamp_width
 data Run { start: Start, length: Length }
 
 // Says that some strokes draw every solid pixel of a sprite's rows, and no other.
-internal spec fn draws(strokes: [Stroke], rows: [u32]) -> Bool {
+pub spec fn draws(strokes: [Stroke], rows: [u32]) -> Bool {
   opaque
   (strokes.size == 0 or strokes[strokes.size - 1].length == 1)
     and (every i in 1..strokes.size {
@@ -57,7 +57,7 @@ spec fn is_small(rows: [u32]) -> Bool {
 }
 
 // Takes a word for each row of a sprite. Returns no strokes if they're all empty.
-internal fn strokes_of(rows: [u32]) -> List<Stroke> {
+pub fn strokes_of(rows: [u32]) -> List<Stroke> {
   proved require is_small(rows)
   claim draws(result, rows)
 

@@ -2,13 +2,13 @@
 
 part proofs/piece
 
-import ./geometry { Direction, Point }
-import ./mask { Mask }
+import ../geometry { Direction, Point }
+import ../mask { Mask }
 
 const dot = Mask.rectangle(1, 1)
 
 // Says that a room's edge never runs between two neighboring pixels of a sprite at `at`.
-internal spec fn is_uncut(sprite: Mask, at: Point, room: Mask) -> Bool {
+pub spec fn is_uncut(sprite: Mask, at: Point, room: Mask) -> Bool {
   opaque
   every y in 0..sprite.height {
     every x in 0..sprite.width {
@@ -23,7 +23,7 @@ internal spec fn is_uncut(sprite: Mask, at: Point, room: Mask) -> Bool {
 
 // Says that two pixels of a sprite can't be on different sides of a room's edge, unless that cuts
 // it.
-internal spec fn are_joined(sprite: Mask, a: (Int, Int), b: (Int, Int)) -> Bool {
+pub spec fn are_joined(sprite: Mask, a: (Int, Int), b: (Int, Int)) -> Bool {
   opaque
   every room: Mask {
     every at: Point {
@@ -34,7 +34,7 @@ internal spec fn are_joined(sprite: Mask, a: (Int, Int), b: (Int, Int)) -> Bool 
   }
 }
 
-internal spec fn is_all_joined(sprite: Mask, to: (Int, Int)) -> Bool {
+pub spec fn is_all_joined(sprite: Mask, to: (Int, Int)) -> Bool {
   opaque
   every y in 0..sprite.height {
     every x in 0..sprite.width {
@@ -44,7 +44,7 @@ internal spec fn is_all_joined(sprite: Mask, to: (Int, Int)) -> Bool {
 }
 
 // Pixels that only touch at their corners aren't joined, since a diagonal wall fits between them.
-internal fn is_one_piece(sprite: Mask) -> Bool {
+pub fn is_one_piece(sprite: Mask) -> Bool {
   claim if result and first_pixel(sprite) is some(pixel) {
     is_all_joined(sprite, (pixel.x, pixel.y))
   }
@@ -92,7 +92,7 @@ fn rub_out(edit mask: Mask, at: Point) -> Bool {
   mask.is_solid(at.x, at.y) and mask.paint(dot, at, solid: false) > 0
 }
 
-internal fn first_pixel(mask: Mask) -> Point? {
+pub fn first_pixel(mask: Mask) -> Point? {
   claim if result is some(at) {
     mask.pixel(at.x, at.y)
   } else {

@@ -6,12 +6,12 @@
 
 part proofs/survey
 
-import ./bands { both, either, is_band_of, no_pixels, without }
+import ../geometry { Offset, Point, can_start_at, heading }
+import ../mask { Band, Mask, band_rows, solid_rows }
+import ../mask/bands { both, either, is_band_of, no_pixels, without }
+import ../spec/burial { Burial, Step }
+import ../spec/track { signed }
 import ./bubble_search { packed_among }
-import ./geometry { Offset, Point, can_start_at, heading }
-import ./mask { Band, Mask, band_rows, solid_rows }
-import ./spec/burial { Burial, Step }
-import ./spec/track { signed }
 
 // The longest push that a caller allows, as its pixels sideways plus its pixels up or down.
 pub type Reach = Int where 0 <= it <= max_reach
@@ -20,9 +20,9 @@ const max_reach = 64
 const row_size = max_reach + 1
 
 // A buried body. The ground under `cover`, which is placed as its sprite is, stops no push.
-internal data Site { ground: read Mask, sprite: read Mask, cover: read Mask, from: Point }
+pub data Site { ground: read Mask, sprite: read Mask, cover: read Mask, from: Point }
 
-internal spec fn Site.is_of(self, body: Burial) -> Bool {
+pub spec fn Site.is_of(self, body: Burial) -> Bool {
   identical(@ground, body.ground)
     and identical(@sprite, body.sprite)
     and body.has_cover(@cover)
@@ -38,10 +38,10 @@ fn Arrival.is_open(self) -> Bool { @sideways or @vertical }
 
 // Says how the body can arrive at the end of each push in a rectangle, which has no push at one
 // corner.
-internal type Survey { internal readonly farthest: Offset, arrivals: List<Arrival> }
+pub type Survey { pub readonly farthest: Offset, arrivals: List<Arrival> }
   where farthest.x.abs() <= max_reach, arrivals.size == row_size * (farthest.y.abs() + 1)
 
-internal spec fn Survey.is_of(self, body: Burial) -> Bool {
+pub spec fn Survey.is_of(self, body: Burial) -> Bool {
   opaque
   every along in 0..@farthest.y.abs() + 1 {
     every across in 0..@farthest.x.abs() + 1 {
@@ -52,7 +52,7 @@ internal spec fn Survey.is_of(self, body: Burial) -> Bool {
 }
 
 // Surveys the pushes that go the same way as `farthest` along each axis, and no farther.
-internal simd fn Survey.new(site: Site, farthest: Offset, body: ProofOnly<Burial>) -> Survey {
+pub simd fn Survey.new(site: Site, farthest: Offset, body: ProofOnly<Burial>) -> Survey {
   proved require site.is_of(body), max(farthest.x.abs(), farthest.y.abs()) <= max_reach
   claim result.farthest == farthest and result.is_of(body)
 
@@ -74,7 +74,7 @@ internal simd fn Survey.new(site: Site, farthest: Offset, body: ProofOnly<Burial
   survey
 }
 
-internal fn Survey.allows(self, push: Offset, body: ProofOnly<Burial>) -> Bool {
+pub fn Survey.allows(self, push: Offset, body: ProofOnly<Burial>) -> Bool {
   proved require @is_of(body)
   proved require min(@farthest.x, 0) <= push.x <= max(@farthest.x, 0)
   proved require min(@farthest.y, 0) <= push.y <= max(@farthest.y, 0)
