@@ -97,7 +97,7 @@ simd fn Terrain.is_over_stairs(
 inline fn may_be_on_face(
   board: Board,
   x: BitIndex,
-  y: Row,
+  y: BoardRow,
   outward: Sign,
   gait: Gait,
   scene: ProofOnly<Scene>,
@@ -172,7 +172,7 @@ inline fn may_be_on_face(
 inline fn is_over_stairs_on(
   board: Board,
   x: BitIndex,
-  y: Row,
+  y: BoardRow,
   outward: Sign,
   scene: ProofOnly<Scene>,
 ) -> Bool {

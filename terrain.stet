@@ -12,7 +12,7 @@ import ./mask { BitIndex, Extent, Mask, add_shared, band_rows, is_all_zero, soli
 import ./pushing/bed { bed_of }
 import ./pushing/piece { is_one_piece }
 import ./pushing/survey { Reach, Site, Survey }
-import ./quick/board { Board, Row, last_column_for, last_row }
+import ./quick/board { Board, BoardRow, last_column_for, last_row }
 import ./quick/ray { Progress, Ray, Sign, fits_ray, max_ray }
 import ./quick/route { Route, fits_route, no_steps, route_of }
 import ./quick/skipping { skip }

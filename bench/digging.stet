@@ -1,5 +1,9 @@
-// Times the busy digging game that TICKET.md describes. Each job prints a checksum of all its
-// answers, so that two builds can be compared. An argument sets the number of frames.
+// Times a busy digging game, in a terrain of 8,192 by 4,096 pixels. In each frame, 20,000 walkers
+// move and look at the ground under them, 10,000 bits of debris bounce, 2,000 shots are fired, and
+// 400 brushes carve or fill.
+//
+// Each job prints a checksum of all its answers, so that two builds can be compared. An argument
+// sets the number of frames.
 
 import math
 import pixelmask { Contact, Gait, Mask, Moved, Offset, Point, Surface, Terrain }

@@ -9,7 +9,7 @@ import ../mask { Band, BitIndex, Mask, band_rows }
 import ./stamp { stroked_row }
 
 pub const last_row = band_rows - 1
-pub type Row = Int where 0 <= it <= last_row
+pub type BoardRow = Int where 0 <= it <= last_row
 
 // Bit x of row y is set if the sprite would overlap the ground at `corner` plus (x, y). The bits
 // beyond `last_column` mean nothing, since the sprite would reach past the pixels that were read.

@@ -15,7 +15,7 @@ type Verdict = yes | no | unknown
 // That's done with a bitwise or, so the highest bit of the two tells which step was blocked first.
 type Slide {
   x: BitIndex = 0,
-  y: Row = 0,
+  y: BoardRow = 0,
   route: Route,
   stops: Route = 0,
   lost_x: Bool = false,
@@ -294,7 +294,7 @@ inline fn Slide.step(
 }
 
 // Counts the clear places under row y of a column, as far as the board's edge.
-inline fn room_below(column: u32, y: Row) -> Int {
+inline fn room_below(column: u32, y: BoardRow) -> Int {
   claim 0 <= result <= last_row - y and (y + result == last_row or has_bit(column, y + result + 1))
   claim every row in 0..band_rows {
     if y < row <= y + result { not has_bit(column, row) }
@@ -303,7 +303,7 @@ inline fn room_below(column: u32, y: Row) -> Int {
   (((column | (1 << band_rows)) >> 1) >> y).trailing_zeros()
 }
 
-inline fn room_above(column: u32, y: Row) -> Int {
+inline fn room_above(column: u32, y: BoardRow) -> Int {
   claim 0 <= result <= y and (result == y or has_bit(column, y - result - 1))
   claim every row in 0..band_rows {
     if y - result <= row < y { not has_bit(column, row) }
@@ -314,7 +314,7 @@ inline fn room_above(column: u32, y: Row) -> Int {
 
 // A body can only slip if it has a wall on one side, and the places beside it and just below
 // that are clear on the other. Returns the sign of that way, or else 0.
-inline fn way_to_slip(behind: u32, ahead: u32, y: Row, sign: Sign) -> Sign {
+inline fn way_to_slip(behind: u32, ahead: u32, y: BoardRow, sign: Sign) -> Sign {
   claim result
     == if is_way_down(behind, ahead, y) {
       sign
@@ -330,7 +330,7 @@ inline fn way_to_slip(behind: u32, ahead: u32, y: Row, sign: Sign) -> Sign {
 }
 
 // Returns 1 if a body can get onto the next column by climbing one pixel, and otherwise 0.
-inline fn single_step(here: u32, ahead: u32, y: Row, gait: Gait) -> u32 {
+inline fn single_step(here: u32, ahead: u32, y: BoardRow, gait: Gait) -> u32 {
   claim result <= 1
   claim if result == 1 {
     gait.max_step > 0
@@ -350,7 +350,7 @@ inline fn single_step(here: u32, ahead: u32, y: Row, gait: Gait) -> u32 {
 inline fn slip_on(
   board: Board,
   x: BitIndex,
-  y: Row,
+  y: BoardRow,
   outward: Sign,
   gait: Gait,
   scene: ProofOnly<Scene>,
@@ -380,7 +380,7 @@ inline fn slip_on(
 inline fn climb_on(
   board: Board,
   start_x: BitIndex,
-  start_y: Row,
+  start_y: BoardRow,
   sign: Sign,
   gait: Gait,
   scene: ProofOnly<Scene>,
@@ -397,7 +397,7 @@ inline fn climb_on(
 
   if gait.max_step == 0 { return (:no, 0) }
   if start_y == last_row { return (:unknown, 0) }
-  var here = board.column(start_x), x = start_x, y = start_y, top: Row = 0, run = 0
+  var here = board.column(start_x), x = start_x, y = start_y, top: BoardRow = 0, run = 0
   proof column_shows(scene, x, y + 1)
   if (here >> (y + 1)) & 1 == 0 { return (:no, 0) }
 
@@ -431,7 +431,7 @@ inline fn climb_on(
 }
 
 // Returns the highest bit that's set, out of bits 0 to y, or -1 if none is.
-inline fn last_bit_up_to(word: u32, y: Row) -> Int {
+inline fn last_bit_up_to(word: u32, y: BoardRow) -> Int {
   claim -1 <= result <= y and (result == -1 or has_bit(word, result))
   claim every row in 0..band_rows {
     if result < row <= y { not has_bit(word, row) }

@@ -6,7 +6,7 @@ part proofs/ray, proofs/trace
 import ../geometry { Offset, Point, heading }
 import ../mask { Band, BitIndex, band_rows, solid_rows }
 import ../spec/track { Track, goes_sideways, one_place_is_first, passes, signed }
-import ./board { Board, Row, last_row }
+import ./board { Board, BoardRow, last_row }
 
 // Up to this length, no rounding here is large enough to change a step.
 pub const max_ray = 4096
@@ -15,7 +15,7 @@ pub type Steps = Int where 0 <= it <= max_ray
 pub type Sign = Int where -1 <= it <= 1
 
 // A number of steps that may be a band of tiles beyond either end of a ray.
-type Reach = Int where -256 <= it <= max_ray + 256
+type NearbySteps = Int where -256 <= it <= max_ray + 256
 type Slope = Int where 0 <= it <= max_ray << 33
 
 // `run` is width / height, rounded up, and `rise` is height / width, rounded down. Both have 32
@@ -67,10 +67,10 @@ pub inline fn Ray.is_used_up(self, used: Progress) -> Bool {
 }
 
 // Returns how many sideways steps come before the ray leaves a row, with 33 bits after the point.
-inline fn Ray.row_end(self, along: Reach) -> Int { (2 * along + 1) * @run + (1 << 32) }
+inline fn Ray.row_end(self, along: NearbySteps) -> Int { (2 * along + 1) * @run + (1 << 32) }
 
 // Returns how many sideways steps come before the ray leaves a row.
-inline fn Ray.across_by(self, along: Reach) -> Int {
+inline fn Ray.across_by(self, along: NearbySteps) -> Int {
   claim if along < 0 {
     result <= 0
   } else if along < @height {
@@ -84,7 +84,7 @@ inline fn Ray.across_by(self, along: Reach) -> Int {
 }
 
 // Returns how many vertical steps come before the ray leaves a column.
-inline fn Ray.along_by(self, across: Reach) -> Int {
+inline fn Ray.along_by(self, across: NearbySteps) -> Int {
   claim if across < 0 {
     result <= 0
   } else if across < @width {
@@ -106,8 +106,8 @@ pub inline fn Ray.columns_left_in_row(self, used: Progress) -> Int {
 // Returns the last place on the ray that's within both limits, as `from` is.
 pub inline fn Ray.farthest(
   self,
-  across: Reach,
-  along: Reach,
+  across: NearbySteps,
+  along: NearbySteps,
   from: ProofOnly<Progress>,
 ) -> Progress {
   proved require @reaches(from), from.across <= across, from.along <= along
@@ -131,8 +131,8 @@ pub inline fn Ray.farthest(
 // Returns the last place from `from` to `to` that's within either limit, or else `from`.
 pub inline fn Ray.farthest_by_either(
   self,
-  across: Reach,
-  along: Reach,
+  across: NearbySteps,
+  along: NearbySteps,
   from: Progress,
   to: Progress,
 ) -> Progress {
@@ -177,7 +177,7 @@ pub inline fn Ray.trace(self, board: Board, from: Progress, way: ProofOnly<Track
   }
 
   columns: BitIndex = min(board.last_column, @width - from.across)
-  rows: Row = min(last_row, @height - from.along)
+  rows: BoardRow = min(last_row, @height - from.along)
   path = @path(from, columns, rows)
   unused = (31 - board.last_column) & (@sign_x >> 1)
   var blocked = [u32(0); band_rows]
@@ -204,7 +204,7 @@ pub inline fn Ray.trace(self, board: Board, from: Progress, way: ProofOnly<Track
 
 // Marks the places that the ray passes through, up to some columns and rows beyond `from`, which is
 // in a corner of the band.
-inline fn Ray.path(self, from: Progress, columns: BitIndex, rows: Row) -> Band {
+inline fn Ray.path(self, from: Progress, columns: BitIndex, rows: BoardRow) -> Band {
   proved require @reaches(from), from.across + columns <= @width, from.along + rows <= @height
   claim @is_path(result, from, columns, rows)
 

@@ -7,7 +7,7 @@ part proofs/stamp
 pub const max_stamp_width = 24
 pub const max_stamp_height = 48
 
-type Row = u32 where it < max_stamp_height
+type SpriteRow = u32 where it < max_stamp_height
 type Columns = u32 where it < max_stamp_width
 
 // A stamp is drawn by a list of strokes. Each first widens all that's been drawn so far, with a
@@ -15,7 +15,7 @@ type Columns = u32 where it < max_stamp_width
 // the longest runs come first, and a run costs the same however long it is. `length` is what the
 // later strokes make of one pixel.
 pub data Stroke { growth: Columns, first: Start, second: Start, length: ProofOnly<Int> }
-pub data Start { row: Row, left: Columns }
+pub data Start { row: SpriteRow, left: Columns }
 
 type Length = u32 where 1 <= it <= max_stamp_width
 data Run { start: Start, length: Length }

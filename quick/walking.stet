@@ -59,7 +59,7 @@ simd fn Terrain.walk_on_boards(
 inline fn rests_on(
   board: Board,
   x: BitIndex,
-  y: Row,
+  y: BoardRow,
   gait: Gait,
   scene: ProofOnly<Scene>,
 ) -> Verdict {
@@ -124,7 +124,7 @@ inline fn Walked.cross(
 inline fn stride_on(
   board: Board,
   x: BitIndex,
-  y: Row,
+  y: BoardRow,
   sign: Sign,
   gait: Gait,
   scene: ProofOnly<Scene>,

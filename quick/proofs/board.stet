@@ -9,7 +9,7 @@ proof fn stroked_bit_is_overlap(
   pixels: [u32],
   width: Int,
   x: Int,
-  y: Row,
+  y: BoardRow,
 ) {
   spec is_marked = has_bit(stroked_row(sprite.strokes, sprite.strokes.size, pixels, y), x)
   spec is_blocked = ground.blocks(sprite, corner.x + x, corner.y + y)

@@ -213,7 +213,7 @@ proof fn single_step_is_climb(scene: Scene, slide: Slide, sign: Sign) {
 proof fn columns_show_ledge(
   scene: Scene,
   x: BitIndex,
-  y: Row,
+  y: BoardRow,
   sign: Sign,
   highest: Int,
   ledge: Int,

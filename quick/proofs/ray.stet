@@ -15,7 +15,7 @@ spec fn are_slopes(run: Int, rise: Int, width: Int, height: Int) -> Bool {
     and if width == 0 { rise == height << 33 } else { 0 <= (height << 32) - rise * width < width }
 }
 
-proof fn row_end_tells(ray: Ray, across: Int, along: Reach, end: Int) {
+proof fn row_end_tells(ray: Ray, across: Int, along: NearbySteps, end: Int) {
   require along >= 0, ray.height > 0 or across < ray.width
   require ray.row_end(along) <= end <= ray.row_end(along) + slack
   claim (across < end >> 33) == goes_sideways(ray.offset, across, along)
@@ -51,7 +51,7 @@ spec fn Ray.column_end(self, across: Int) -> Int {
   ((2 * across + 1) * @rise + (1 << 32) - 1) >> 33
 }
 
-proof fn column_end_tells(ray: Ray, across: Reach, along: Int) {
+proof fn column_end_tells(ray: Ray, across: NearbySteps, along: Int) {
   require across >= 0, ray.width > 0 or 0 <= along < ray.height
   claim (along >= ray.column_end(across)) == goes_sideways(ray.offset, across, along)
 
@@ -60,7 +60,7 @@ proof fn column_end_tells(ray: Ray, across: Reach, along: Int) {
   }
 }
 
-proof fn row_ends_on_line(ray: Ray, along: Reach) {
+proof fn row_ends_on_line(ray: Ray, along: NearbySteps) {
   spec end = ray.row_end(along) >> 33
 
   claim if along < 0 {
@@ -79,7 +79,7 @@ proof fn row_ends_on_line(ray: Ray, along: Reach) {
   }
 }
 
-proof fn column_ends_on_line(ray: Ray, across: Reach) {
+proof fn column_ends_on_line(ray: Ray, across: NearbySteps) {
   spec end = ray.column_end(across)
 
   claim if across < 0 {

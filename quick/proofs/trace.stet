@@ -84,7 +84,7 @@ proof fn cut_row_end_tells(
   row_end: Int,
   run: Int,
   column: Int,
-  row: Row,
+  row: BoardRow,
 ) {
   require ray.reaches(from), ray.is_cut_down_to(from, row_end, run)
   require column < 32, ray.height > 0 or from.across + column < ray.width
@@ -104,8 +104,8 @@ proof fn span_is_path(
   ray: Ray,
   from: Progress,
   columns: BitIndex,
-  rows: Row,
-  row: Row,
+  rows: BoardRow,
+  row: BoardRow,
   row_end: Int,
   run: Int,
   first: Int,
@@ -139,7 +139,7 @@ proof fn path_meets_board(
   board: Board,
   from: Progress,
   columns: BitIndex,
-  rows: Row,
+  rows: BoardRow,
   path: Band,
   unused: BitIndex,
   marks: Band,
@@ -162,7 +162,7 @@ proof fn block_is_marked(
   way: Track,
   from: Progress,
   columns: BitIndex,
-  rows: Row,
+  rows: BoardRow,
   marks: Band,
   across: Int,
   along: Int,
@@ -185,7 +185,7 @@ proof fn unmarked_path_is_clear(
   way: Track,
   from: Progress,
   columns: BitIndex,
-  rows: Row,
+  rows: BoardRow,
   marks: Band,
   to: Progress,
 ) {
@@ -212,10 +212,10 @@ proof fn first_mark_is_first_block(
   way: Track,
   from: Progress,
   columns: BitIndex,
-  rows: Row,
+  rows: BoardRow,
   marks: Band,
   x: BitIndex,
-  y: Row,
+  y: BoardRow,
   to: Progress,
 ) {
   require way.offset == ray.offset,

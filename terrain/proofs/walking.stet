@@ -30,7 +30,7 @@ proof fn walk_runs_out(body: Mover, walked: Walked, options: WalkOptions) {
   }
 }
 
-proof fn shaft_on_board(scene: Scene, x: BitIndex, y: Row, drop: Int) {
+proof fn shaft_on_board(scene: Scene, x: BitIndex, y: BoardRow, drop: Int) {
   spec corner = scene.board.corner
 
   require scene.is_valid(), x <= scene.board.last_column, not scene.is_blocked(x, y)
