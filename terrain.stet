@@ -1,10 +1,11 @@
 // Ground that can be carved and filled. Everything beyond its edges is empty.
 
-part terrain/moving, terrain/pushing, terrain/shooting, terrain/surface, terrain/walking
-part face, general/climbing, general/moving, general/shooting, general/walking
-part quick/moving, quick/shooting, quick/walking
+part terrain/gait, terrain/moving, terrain/pushing, terrain/shooting, terrain/surface
+part terrain/walking
+part general/climbing, general/moving, general/shooting, general/walking
+part quick/climbing, quick/moving, quick/shooting, quick/walking
 part laws/walking
-part quick/proofs/moving, terrain/proofs/walking
+part quick/proofs/climbing, quick/proofs/moving, terrain/proofs/walking
 
 import ./general/sweep { Sweep, swept_box }
 import ./geometry { Area, Direction, Offset, Point, can_start_at, heading }
@@ -12,7 +13,9 @@ import ./mask { BitIndex, Extent, Mask, add_shared, band_rows, is_all_zero, soli
 import ./pushing/bed { bed_of }
 import ./pushing/piece { is_one_piece }
 import ./pushing/survey { Reach, Site, Survey }
-import ./quick/board { Board, BoardRow, last_column_for, last_row }
+import ./quick/board {
+  Board, BoardRow, last_bit_up_to, last_column_for, last_row, margin, room_above, room_below,
+}
 import ./quick/ray { Progress, Ray, Sign, fits_ray, max_ray }
 import ./quick/route { Route, fits_route, no_steps, route_of }
 import ./quick/skipping { skip }

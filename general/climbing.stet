@@ -1,40 +1,7 @@
-// Which ledges and slopes a body can get up, and which it slips down.
+// Which ledges and slopes a body can get up, and which it slips down. Moves and walks both use
+// these rules. quick/climbing.stet has the same ones for a board.
 
 part of terrain
-
-// A slope's rise for each 100 pixels across, so 100 is 45 degrees.
-pub type Grade = Int where 1 <= it <= 1 << 31
-
-// A body rises at most `max_step` pixels in one step, and walks up a slope of at most `max_grade`.
-// A slope is made of small ledges, so a body with a `max_step` of 0 climbs nothing. A round body
-// takes a ledge in several steps, so it can get up one that's higher than `max_step`.
-pub data Gait { max_step: Extent = 0, max_grade: Grade = 100 }
-
-inline fn Gait.is_too_steep(self, rise: Int, run: Int) -> Bool { 100 * rise > @max_grade * run }
-
-// Returns the highest row that a climb from row `start` may reach in its column number `run`, if it
-// was in row `y` before that. A slope's rise is rounded up, as its pixels may be.
-inline fn Gait.highest_row(self, start: Int, y: Int, run: Int) -> Int {
-  max(y - @max_step, start - max(@max_step, (@max_grade * run + 99) / 100))
-}
-
-// Returns where a body ends up if it can get around the ground that blocks its step toward `side`.
-fn Terrain.detour(self, sprite: Mask, at: Point, side: Direction, gait: Gait) -> Point? {
-  spec body = Mover { ground: @ground, sprite, gait }
-
-  proved require not body.is_blocked(at.x, at.y), body.is_blocked(at.x + side.x, at.y + side.y)
-  claim if result is some(place) {
-    body.detours(at, side, place) and not body.is_blocked(place.x, place.y)
-  } else {
-    body.is_stuck(at.x, at.y, side)
-  }
-
-  match side {
-    :left | :right => @foothold(sprite, at, side, gait)
-    :down => @slip(sprite, at, gait)
-    :up => none
-  }
-}
 
 // Is like `climb`, but refuses a place that the body would slip from.
 fn Terrain.foothold(self, sprite: Mask, at: Point, side: Direction, gait: Gait) -> Point? {
@@ -146,7 +113,7 @@ fn Terrain.slip(self, sprite: Mask, at: Point, gait: Gait) -> Point? {
   outward = at.toward(wall.reversed())
   if @overlaps(sprite, outward.toward(:down)) { return none }
 
-  var fall = Sweep.new(outward, Offset { x: 0, y: gait.max_grade / 100 + 1 })
+  var fall = Sweep.new(outward, Offset { x: 0, y: gait.steep_drop() })
   proof fall_is_shaft(body, fall.track(@ground, sprite))
   is_on_shelf = fall.until_blocked(self, sprite) is none and @climb(sprite, at, wall, gait) is none
   if is_on_shelf or @is_on_face(sprite, at, wall.reversed(), gait) {
@@ -154,6 +121,83 @@ fn Terrain.slip(self, sprite: Mask, at: Point, gait: Gait) -> Point? {
   } else {
     none
   }
+}
+
+// Says whether a body that's standing is on a steep face, which drops toward `outward`.
+fn Terrain.is_on_face(self, sprite: Mask, at: Point, outward: Direction, gait: Gait) -> Bool {
+  spec body = Mover { ground: @ground, sprite, gait }
+  spec start = Descent { x: at.x, y: at.y, outward: outward.x, row: at.y }
+
+  proved require outward.is_sideways(),
+    not body.is_blocked(at.x, at.y),
+    body.is_blocked(at.x, at.y + 1)
+  claim result == body.is_on_face(at.x, at.y, outward.x)
+
+  if gait.max_grade >= 100 and @is_over_stairs(sprite, at, outward, proof_only(gait)) {
+    // Four columns of stairs lag a whole pixel behind any face that's steeper than 100 by the
+    // margin.
+    proof moving.stairs_are_no_face(body, start)
+    return false
+  }
+
+  var low = at, run = 0, worst_lag = 0
+  while run < face_columns_below {
+    invariant low.x == at.x + signed(run, outward.x) and body.is_blocked(low.x, low.y + 1)
+    invariant body.drops_steeply(Descent { ..start, row: low.y, run, worst_lag })
+      == body.drops_steeply(start)
+
+    spec so_far = Descent { ..start, row: low.y, run, worst_lag }
+    next = low.toward(outward)
+    if @overlaps(sprite, next) or @overlaps(sprite, next.toward(:down)) { return false }
+    low = @landing(sprite, next.toward(:down), gait.face_ledge(), proof_only(gait)) else break
+    proof moving.descent_lands(body, so_far, low.y)
+    run += 1
+    lag = gait.face_grade() * run - 100 * (low.y - at.y)
+    if lag >= 100 { return false }
+    worst_lag = max(worst_lag, lag)
+  }
+
+  uphill = outward.reversed()
+  var high = at, lag = worst_lag
+  for column in run..face_columns {
+    invariant body.rises_steeply(high.x, high.y, uphill.x, face_columns - column, lag)
+      == body.drops_steeply(start)
+
+    if not @overlaps(sprite, high.toward(uphill)) { return false }
+    top = @step_up(sprite, high, uphill, high.y - gait.face_ledge(), proof_only(gait))
+      else return false
+    lag += gait.face_grade() - 100 * (high.y - top.y)
+    if lag >= 100 { return false }
+    high = top
+  }
+
+  true
+}
+
+// Says whether the ground below a body is as high as a slope of 100 would be. Most is, and this is
+// quicker than following it.
+simd fn Terrain.is_over_stairs(
+  self,
+  sprite: Mask,
+  at: Point,
+  outward: Direction,
+  gait: ProofOnly<Gait>,
+) -> Bool {
+  spec body = Mover { ground: @ground, sprite, gait }
+
+  proved require outward.is_sideways(), at.is_in_range()
+  claim if result { body.is_over_stairs(at.x, at.y, outward.x) }
+
+  for run in 1..face_columns_below + 1 {
+    invariant every done in 1..run {
+      body.is_blocked(at.x + signed(done, outward.x), at.y + done + 1)
+    }
+
+    stair = Point { x: at.x + run * outward.x, y: at.y + run + 1 }
+    if not @ground.overlaps_feet(sprite, stair) and not @overlaps(sprite, stair) { return false }
+  }
+
+  true
 }
 
 // Returns where a body that's clear at `at` lands, or none if it drops by `most` and is still

@@ -100,6 +100,24 @@ fn Terrain.move_by_steps(self, sprite: Mask, from: Point, offset: Offset, gait: 
   }
 }
 
+// Returns where a body ends up if it can get around the ground that blocks its step toward `side`.
+fn Terrain.detour(self, sprite: Mask, at: Point, side: Direction, gait: Gait) -> Point? {
+  spec body = Mover { ground: @ground, sprite, gait }
+
+  proved require not body.is_blocked(at.x, at.y), body.is_blocked(at.x + side.x, at.y + side.y)
+  claim if result is some(place) {
+    body.detours(at, side, place) and not body.is_blocked(place.x, place.y)
+  } else {
+    body.is_stuck(at.x, at.y, side)
+  }
+
+  match side {
+    :left | :right => @foothold(sprite, at, side, gait)
+    :down => @slip(sprite, at, gait)
+    :up => none
+  }
+}
+
 // Says that a move left out one of its steps at a contact, and has recorded that.
 spec fn was_lost(body: Mover, offset: Offset, moved: Moved, stop: Contact) -> Bool {
   body.is_stuck(stop.at.x, stop.at.y, stop.side)

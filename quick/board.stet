@@ -11,6 +11,10 @@ import ./stamp { stroked_row }
 pub const last_row = band_rows - 1
 pub type BoardRow = Int where 0 <= it <= last_row
 
+// A board has this much room above a body and on each side of its move or walk, if the sprite
+// leaves that much. It's enough to see most climbs.
+pub const margin = 4
+
 // Bit x of row y is set if the sprite would overlap the ground at `corner` plus (x, y). The bits
 // beyond `last_column` mean nothing, since the sprite would reach past the pixels that were read.
 pub data Board { corner: Point, last_column: BitIndex, rows: Band }
@@ -68,4 +72,33 @@ pub inline fn Board.column(self, x: BitIndex) -> u32 {
 
   bit = u32(1) << x
   masks.bitmask_x16(y => @rows[y] & bit != 0)
+}
+
+// Counts the clear places under row y of a column, as far as the board's edge.
+pub inline fn room_below(column: u32, y: BoardRow) -> Int {
+  claim 0 <= result <= last_row - y and (y + result == last_row or has_bit(column, y + result + 1))
+  claim every row in 0..band_rows {
+    if y < row <= y + result { not has_bit(column, row) }
+  }
+
+  (((column | (1 << band_rows)) >> 1) >> y).trailing_zeros()
+}
+
+pub inline fn room_above(column: u32, y: BoardRow) -> Int {
+  claim 0 <= result <= y and (result == y or has_bit(column, y - result - 1))
+  claim every row in 0..band_rows {
+    if y - result <= row < y { not has_bit(column, row) }
+  }
+
+  y - (column & ((u32(1) << y) - 1)).bit_width()
+}
+
+// Returns the highest bit that's set, out of bits 0 to y, or -1 if none is.
+pub inline fn last_bit_up_to(word: u32, y: BoardRow) -> Int {
+  claim -1 <= result <= y and (result == -1 or has_bit(word, result))
+  claim every row in 0..band_rows {
+    if result < row <= y { not has_bit(word, row) }
+  }
+
+  (word & (u32.max_value() >> (31 - y))).bit_width() - 1
 }

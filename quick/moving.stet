@@ -3,13 +3,6 @@
 
 part of terrain
 
-// A board has this much room above a body and on each side of its move, if the sprite leaves that
-// much. It's enough to see most climbs.
-const margin = 4
-
-// What a board shows of a climb or a slip. It's `unknown` if that depends on places off the board.
-type Verdict = yes | no | unknown
-
 // A move that's under way, at (x, y) on a board. Whenever a step is blocked, what was left of the
 // route is added to `lost_y` if it's a vertical step that's left out, and otherwise to `stops`.
 // That's done with a bitwise or, so the highest bit of the two tells which step was blocked first.
@@ -69,7 +62,7 @@ simd fn Terrain.move_on_boards(self, sprite: Mask, from: Point, offset: Offset, 
     at = Point { x: corner.x + slide.x, y: corner.y + slide.y }
     if slide.route == no_steps { break }
 
-    // Not even a new board shows enough, as when the gait allows a very high step.
+    // Not even a new board shows enough, as on a steep face, or with a very high step.
     if slide.route == before { return @move_by_steps(sprite, from, offset, gait) }
   }
 
@@ -291,151 +284,4 @@ inline fn Slide.step(
 
   (@route, @stops) = (@route >> 1, stops)
   verdict
-}
-
-// Counts the clear places under row y of a column, as far as the board's edge.
-inline fn room_below(column: u32, y: BoardRow) -> Int {
-  claim 0 <= result <= last_row - y and (y + result == last_row or has_bit(column, y + result + 1))
-  claim every row in 0..band_rows {
-    if y < row <= y + result { not has_bit(column, row) }
-  }
-
-  (((column | (1 << band_rows)) >> 1) >> y).trailing_zeros()
-}
-
-inline fn room_above(column: u32, y: BoardRow) -> Int {
-  claim 0 <= result <= y and (result == y or has_bit(column, y - result - 1))
-  claim every row in 0..band_rows {
-    if y - result <= row < y { not has_bit(column, row) }
-  }
-
-  y - (column & ((u32(1) << y) - 1)).bit_width()
-}
-
-// A body can only slip if it has a wall on one side, and the places beside it and just below
-// that are clear on the other. Returns the sign of that way, or else 0.
-inline fn way_to_slip(behind: u32, ahead: u32, y: BoardRow, sign: Sign) -> Sign {
-  claim result
-    == if is_way_down(behind, ahead, y) {
-      sign
-    } else if is_way_down(ahead, behind, y) {
-      -sign
-    } else {
-      0
-    }
-
-  (back, front) = ((behind >> y) & 0b11, (ahead >> y) & 0b11)
-  may_slip = ((back | front) & 1 == 1) & (min(back, front) == 0)
-  if not may_slip { 0 } else if front == 0 { sign } else { -sign }
-}
-
-// Returns 1 if a body can get onto the next column by climbing one pixel, and otherwise 0.
-inline fn single_step(here: u32, ahead: u32, y: BoardRow, gait: Gait) -> u32 {
-  claim result <= 1
-  claim if result == 1 {
-    gait.max_step > 0
-      and gait.max_grade >= 100
-      and has_bit(here, y + 1)
-      and y > 0
-      and not has_bit(here, y - 1)
-      and not has_bit(ahead, y - 1)
-  }
-
-  has_headroom = (~(here | ahead) <<% 1) >> y
-  is_standing = (here >> 1) >> y
-  u32(Int(gait.max_step > 0) & Int(gait.max_grade >= 100)) & has_headroom & is_standing
-}
-
-// Is like Terrain.slip, for a body that has a wall on one side, and room on the other.
-inline fn slip_on(
-  board: Board,
-  x: BitIndex,
-  y: BoardRow,
-  outward: Sign,
-  gait: Gait,
-  scene: ProofOnly<Scene>,
-) -> Verdict {
-  proved require scene.has(board, gait), 0 < x < board.last_column, not scene.is_blocked(x, y)
-  proved require y == last_row or outward != 0 and has_bit(board.column(x - outward), y)
-  claim result is :unknown or y < last_row and (result is :yes) == scene.slips(x, y, outward)
-
-  if y == last_row { return :unknown }
-  drop = gait.max_grade / 100 + 1
-  beside = board.column(x + outward) >> y
-
-  if beside == 0 or beside.trailing_zeros() > drop {
-    if y + drop > last_row { return :unknown }
-    match climb_on(board, x, y, -outward, gait, scene).0 {
-      :yes => {}
-      :no => return :yes
-      :unknown => return :unknown
-    }
-  }
-
-  if may_be_on_face(board, x, y, outward, gait, scene) { :unknown } else { :no }
-}
-
-// Is like Terrain.climb, for a body that's blocked toward `sign`. If it can climb, this also
-// returns the row where it ends up.
-inline fn climb_on(
-  board: Board,
-  start_x: BitIndex,
-  start_y: BoardRow,
-  sign: Sign,
-  gait: Gait,
-  scene: ProofOnly<Scene>,
-) -> (Verdict, Int) {
-  spec climb = scene.climb(start_x, start_y, sign)
-
-  proved require scene.has(board, gait), start_x <= board.last_column
-  proved require not scene.is_blocked(start_x, start_y), scene.is_blocked(start_x + sign, start_y)
-  claim if result.0 is :yes {
-    0 <= result.1 <= last_row and climb == board.corner.y + result.1
-  }
-
-  claim if result.0 is :no { climb is none }
-
-  if gait.max_step == 0 { return (:no, 0) }
-  if start_y == last_row { return (:unknown, 0) }
-  var here = board.column(start_x), x = start_x, y = start_y, top: BoardRow = 0, run = 0
-  proof column_shows(scene, x, y + 1)
-  if (here >> (y + 1)) & 1 == 0 { return (:no, 0) }
-
-  while 0 <= x + sign <= board.last_column {
-    invariant 0 <= run < 32
-      and x == start_x + signed(run, sign)
-      and 0 <= x <= board.last_column
-      and 0 <= y <= start_y
-    invariant if run == 0 {
-      y == start_y
-    } else {
-      climb == scene.climb_after(x, y, sign, start_y, run, top)
-    }
-
-    decreases 32 - run
-
-    // The body rises to the first row where the next column is clear, which is -1 if none is.
-    next = board.column(x + sign)
-    (ledge, ceiling) = (last_bit_up_to(~next, y), last_bit_up_to(here, y))
-    highest = gait.highest_row(start_y, y, run + 1)
-    proof columns_show_ledge(scene, x, y, sign, highest, ledge, ceiling)
-    if ledge < highest or ceiling >= max(ledge, 0) { return (:no, 0) }
-    if ledge < 0 { return (:unknown, 0) }
-
-    (x, y, here, run) = (x + sign, ledge, next, run + 1)
-    if run == 1 { top = y }
-    if not gait.is_too_steep(start_y - y, run) { return (:yes, top) }
-  }
-
-  (:unknown, 0)
-}
-
-// Returns the highest bit that's set, out of bits 0 to y, or -1 if none is.
-inline fn last_bit_up_to(word: u32, y: BoardRow) -> Int {
-  claim -1 <= result <= y and (result == -1 or has_bit(word, result))
-  claim every row in 0..band_rows {
-    if result < row <= y { not has_bit(word, row) }
-  }
-
-  (word & (u32.max_value() >> (31 - y))).bit_width() - 1
 }

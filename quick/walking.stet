@@ -48,42 +48,10 @@ simd fn Terrain.walk_on_boards(
       :unknown => {}
     }
 
-    // Not even a new board shows enough, as when the gait allows a very high step.
+    // Not even a new board shows enough, as on a steep face, or with a very high step.
     if walked.at == start {
       return @walk_by_steps(sprite, start, walked.unspent, gait, options)
     }
-  }
-}
-
-// Says whether a body is standing, and wouldn't slip.
-inline fn rests_on(
-  board: Board,
-  x: BitIndex,
-  y: BoardRow,
-  gait: Gait,
-  scene: ProofOnly<Scene>,
-) -> Verdict {
-  spec corner = board.corner
-
-  proved require scene.has(board, gait),
-    0 < x < board.last_column,
-    y < last_row,
-    not scene.is_blocked(x, y)
-  claim result is :unknown or (result is :yes) == scene.body.is_at_rest(corner.x + x, corner.y + y)
-
-  proof {
-    moving.rest_is_not_slipping(scene.body, corner.x + x, corner.y + y)
-    slip_needs_way_down(scene, Slide { x, y, route: no_steps }, -1)
-    slip_needs_way_down(scene, Slide { x, y, route: no_steps }, 1)
-  }
-
-  if (board.column(x) >> (y + 1)) & 1 == 0 { return :no }
-  outward = way_to_slip(board.column(x - 1), board.column(x + 1), y, 1)
-  if outward == 0 { return :yes }
-  match slip_on(board, x, y, outward, gait, scene) {
-    :yes => :no
-    :no => :yes
-    :unknown => :unknown
   }
 }
 
@@ -120,7 +88,8 @@ inline fn Walked.cross(
   true
 }
 
-// Is like Terrain.stride, but returns none if the answer depends on places off the board.
+// Is like Terrain.stride, but returns none if the answer depends on places off the board, or if the
+// stride may end on a steep face.
 inline fn stride_on(
   board: Board,
   x: BitIndex,

@@ -5,7 +5,7 @@ part of terrain
 // A sideways distance in hundredths of a pixel, which is negative for left.
 pub type Hundredths = Int where -100 * (1 << 31) <= it <= 100 * (1 << 31)
 
-// With `stop_at_brinks`, a body won't walk off a drop that it couldn't climb back up. With
+// With `stop_at_brinks`, a body won't walk off a drop that it can't step down. With
 // `even_pace`, a step costs its length along the slope, so a body is no faster on a hill.
 pub data WalkOptions { stop_at_brinks: Bool = false, even_pace: Bool = false }
 
@@ -36,8 +36,9 @@ inline fn WalkOptions.cost(self, height: Extent) -> Int {
   cost
 }
 
-// Takes a body along the ground a column at a time. It climbs as a move would, and steps down
-// wherever it could climb back. A body that isn't at rest takes no step, and is `falling`.
+// Takes a body along the ground a column at a time. It climbs as a move would, and steps down to a
+// place if it could climb back from there and wouldn't slip. A body that isn't at rest takes no
+// step, and is `falling`.
 pub fn Terrain.walk(
   self,
   sprite: Mask,

@@ -30,22 +30,6 @@ proof fn walk_runs_out(body: Mover, walked: Walked, options: WalkOptions) {
   }
 }
 
-proof fn shaft_on_board(scene: Scene, x: BitIndex, y: BoardRow, drop: Int) {
-  spec corner = scene.board.corner
-
-  require scene.is_valid(), x <= scene.board.last_column, not scene.is_blocked(x, y)
-  require drop == room_below(scene.board.column(x), y)
-
-  claim scene.body.is_shaft(corner.x + x, corner.y + y, corner.y + y + drop)
-  claim y + drop == last_row or scene.is_blocked(x, y + drop + 1)
-
-  prove every row in corner.y + y..corner.y + y + drop + 1 {
-    not scene.body.is_blocked(corner.x + x, row)
-  } by {
-    column_shows(scene, x, row - corner.y)
-  }
-}
-
 // A body that drops straight down is clear as far as it gets.
 proof fn drop_is_shaft(body: Mover, way: Track, along: Int) {
   require identical(way.ground, body.ground), identical(way.sprite, body.sprite)
