@@ -6,6 +6,43 @@ part of terrain
 // board, or if the body may be on a steep face, since a board can only rule one out.
 type Verdict = yes | no | unknown
 
+// Is like Terrain.foothold, for a body that's blocked toward `sign`. `here` is its column of the
+// board, and `ahead` is the next. If it has a foothold, this also returns that row.
+inline fn foothold_on(
+  board: Board,
+  x: BitIndex,
+  y: BoardRow,
+  here: u32,
+  ahead: u32,
+  sign: Sign,
+  gait: Gait,
+  scene: ProofOnly<Scene>,
+) -> (Verdict, Int) {
+  spec foothold = scene.foothold(x, y, sign)
+
+  proved require scene.has(board, gait), scene.has_room_at(x, y), scene.is_blocked(x + sign, y)
+  proved require here == board.column(x), ahead == board.column(x + sign)
+  claim if result.0 is :yes {
+    0 <= result.1 <= last_row and foothold == board.corner.y + result.1
+  }
+
+  claim if result.0 is :no { foothold is none }
+
+  // Most climbs are up a single pixel.
+  (verdict, top) = if single_step(here, ahead, y, gait) == 1 {
+    proof single_step_is_climb(scene, x, y, sign)
+    (Verdict.yes, y - 1)
+  } else {
+    climb_on(board, x, y, sign, gait, scene)
+  }
+
+  if verdict is :yes and may_be_on_face(board, x + sign, top, -sign, gait, scene) {
+    return (:unknown, 0)
+  }
+
+  (verdict, top)
+}
+
 // Returns 1 if a body can get onto the next column by climbing one pixel, and otherwise 0.
 inline fn single_step(here: u32, ahead: u32, y: BoardRow, gait: Gait) -> u32 {
   claim result <= 1
@@ -96,8 +133,8 @@ inline fn rests_on(
 
   proof {
     moving.rest_is_not_slipping(scene.body, corner.x + x, corner.y + y)
-    slip_needs_way_down(scene, Slide { x, y, route: no_steps }, -1)
-    slip_needs_way_down(scene, Slide { x, y, route: no_steps }, 1)
+    slip_needs_way_down(scene, x, y, -1)
+    slip_needs_way_down(scene, x, y, 1)
   }
 
   if (board.column(x) >> (y + 1)) & 1 == 0 { return :no }

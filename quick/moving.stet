@@ -208,8 +208,8 @@ inline fn Slide.fall(
   }
 
   proof if fall < wanted {
-    slip_needs_way_down(scene, landed, -1)
-    slip_needs_way_down(scene, landed, 1)
+    slip_needs_way_down(scene, @x, @y, -1)
+    slip_needs_way_down(scene, @x, @y, 1)
     loses_rest_of_run(scene, landed, wanted - fall)
   }
 
@@ -262,21 +262,17 @@ inline fn Slide.step(
   claim @x == if result is :yes { old @x + sign } else { old @x }
   claim result is :unknown or @route < old @route
 
-  is_blocked = (ahead >> @y) & 1
-  stops = @stops | if is_blocked == 1 { @route } else { 0 }
+  is_blocked = (ahead >> @y) & 1 == 1
+  stops = @stops | if is_blocked { @route } else { 0 }
   proof steps_sideways(scene, self, stops)
 
-  // Most steps are level, or up a single pixel.
-  (verdict, top) = if is_blocked & ~single_step(here, ahead, @y, gait) == 0 {
-    proof if is_blocked == 1 { single_step_is_climb(scene, self, sign) }
-    (Verdict.yes, @y - is_blocked)
+  (verdict, top) = if is_blocked {
+    foothold_on(board, @x, @y, here, ahead, sign, gait, scene)
   } else {
-    climb_on(board, @x, @y, sign, gait, scene)
+    (Verdict.yes, Int(@y))
   }
 
   match verdict {
-    :yes if is_blocked == 1 and may_be_on_face(board, @x + sign, top, -sign, gait, scene) =>
-      return :unknown
     :yes => (@x, @y) = (@x + sign, top)
     :no => @lost_x = true
     :unknown => return :unknown

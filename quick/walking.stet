@@ -113,9 +113,8 @@ inline fn stride_on(
 
   ahead = board.column(x + sign)
   if (ahead >> y) & 1 == 1 {
-    (verdict, top) = climb_on(board, x, y, sign, gait, scene)
+    (verdict, top) = foothold_on(board, x, y, board.column(x), ahead, sign, gait, scene)
     return match verdict {
-      :yes if may_be_on_face(board, x + sign, top, -sign, gait, scene) => none
       :yes => :onward(top - y)
       :no => :wall
       :unknown => none

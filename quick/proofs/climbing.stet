@@ -47,6 +47,11 @@ spec fn Scene.climb_after(self, x: Int, y: Int, sign: Int, start: Int, run: Int,
   }
 }
 
+// Says that a body is clear, and has a column of the board on each side.
+spec fn Scene.has_room_at(self, x: Int, y: Int) -> Bool {
+  @is_valid() and 0 < x < @board.last_column and not @is_blocked(x, y)
+}
+
 spec fn is_way_down(wall: u32, other: u32, y: Int) -> Bool {
   has_bit(wall, y) and not has_bit(other, y) and not has_bit(other, y + 1)
 }
@@ -56,10 +61,8 @@ proof fn column_shows(scene: Scene, x: BitIndex, y: Int) {
   claim has_bit(scene.board.column(x), y) == (0 <= y <= last_row and scene.is_blocked(x, y))
 }
 
-proof fn slip_needs_way_down(scene: Scene, slide: Slide, outward: Sign) {
-  spec (x, y) = (slide.x, slide.y)
-
-  require scene.has_room_for(slide)
+proof fn slip_needs_way_down(scene: Scene, x: BitIndex, y: BoardRow, outward: Sign) {
+  require scene.has_room_at(x, y)
 
   claim if scene.slips(x, y, outward) {
     is_way_down(scene.board.column(x - outward), scene.board.column(x + outward), y)
@@ -68,10 +71,8 @@ proof fn slip_needs_way_down(scene: Scene, slide: Slide, outward: Sign) {
   column_shows(scene, x - outward, y)
 }
 
-proof fn single_step_is_climb(scene: Scene, slide: Slide, sign: Sign) {
-  spec (x, y) = (slide.x, slide.y)
-
-  require scene.has_room_for(slide), scene.is_blocked(x + sign, y)
+proof fn single_step_is_climb(scene: Scene, x: BitIndex, y: BoardRow, sign: Sign) {
+  require scene.has_room_at(x, y), scene.is_blocked(x + sign, y)
   require single_step(scene.board.column(x), scene.board.column(x + sign), y, scene.body.gait) == 1
 
   claim scene.climb(x, y, sign) == scene.board.corner.y + y - 1

@@ -2,12 +2,8 @@
 
 part of terrain
 
-// Says that a body is clear, and has a column of the board on each side.
 spec fn Scene.has_room_for(self, slide: Slide) -> Bool {
-  @is_valid()
-    and 0 < slide.x < @board.last_column
-    and slide.route >= no_steps
-    and not @is_blocked(slide.x, slide.y)
+  @has_room_at(slide.x, slide.y) and slide.route >= no_steps
 }
 
 spec fn Slide.trip(self, x: Int, y: Int) -> Trip {
