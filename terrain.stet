@@ -9,7 +9,9 @@ part quick/proofs/climbing, quick/proofs/moving, terrain/proofs/walking
 
 import ./general/sweep { Sweep, swept_box }
 import ./geometry { Area, Direction, Offset, Point, can_start_at, heading }
-import ./mask { BitIndex, Extent, Mask, add_shared, band_rows, is_all_zero, solid_rows }
+import ./mask { Extent, Mask }
+import ./mask/bands { add_shared, band_rows, is_all_zero, solid_rows }
+import ./mask/bits { BitIndex }
 import ./pushing/bed { bed_of }
 import ./pushing/piece { is_one_piece }
 import ./pushing/survey { Reach, Site, Survey }

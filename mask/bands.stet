@@ -1,11 +1,12 @@
-// Combines bands of pixels as sets.
+// A band is 32 by 16 pixels, with a word for each row. It fills one or two vector registers, so
+// most of the package tests and combines pixels a band at a time.
 
-import ../mask { Band, Mask, band_rows }
+import masks
 
-// Says that a band has a mask's pixels from (x, y) on.
-pub spec fn is_band_of(band: Band, mask: Mask, x: Int, y: Int) -> Bool {
-  every k in 0..band_rows { mask.reads_as(band[k], x, y + k, 32) }
-}
+import ./bits { BitIndex, straddle }
+
+pub type Band = [u32; band_rows]
+pub const band_rows = 16
 
 pub const no_pixels: Band = [0; band_rows]
 
@@ -31,4 +32,40 @@ pub inline fn without(a: Band, b: Band) -> Band {
   var band = a
   for k in 0..band_rows { band[k] &= ~b[k] }
   band
+}
+
+// Adds the pixels that two bands both have.
+pub inline fn add_shared(edit shared: Band, mine: Band, theirs: [u32]) {
+  require theirs.size == band_rows
+  claim is_all_zero(shared) == (is_all_zero(old shared) and are_apart(mine, theirs))
+
+  for k in 0..band_rows { shared[k] |= mine[k] & theirs[k] }
+}
+
+// Returns a bit for each row of a band, which is set unless the row is empty.
+pub inline fn solid_rows(band: Band) -> u32 {
+  claim result < 1 << band_rows
+  claim every k in 0..band_rows { has_bit(result, k) == (band[k] != 0) }
+  claim (result == 0) == is_all_zero(band)
+
+  masks.bitmask_x16(k => band[k] != 0)
+}
+
+pub inline fn join_bands(left: [u32], right: [u32], shift: BitIndex) -> Band {
+  require left.size == band_rows, right.size == band_rows
+  claim every k in 0..band_rows { result[k] == straddle(left[k], right[k], shift) }
+
+  var band = [u32(0); band_rows]
+  for k in 0..band_rows { band[k] = straddle(left[k], right[k], shift) }
+  band
+}
+
+pub spec fn is_all_zero(band: Band) -> Bool {
+  opaque
+  every k in 0..band_rows { band[k] == 0 }
+}
+
+pub spec fn are_apart(mine: Band, theirs: [u32]) -> Bool {
+  opaque
+  theirs.size == band_rows and every k in 0..band_rows { mine[k] & theirs[k] == 0 }
 }

@@ -4,8 +4,8 @@
 part proofs/bubble_search
 
 import ../geometry { Point }
-import ../mask { Band, Mask, band_rows, solid_rows }
-import ../mask/bands { both, either, is_band_of, no_pixels, without }
+import ../mask { Mask, is_band_of }
+import ../mask/bands { Band, band_rows, both, either, no_pixels, solid_rows, without }
 import ../spec/bubble { is_corner, is_packed, is_sealed, is_sealed_in }
 
 // Says that a band at (x, y) has just those of the `wanted` pixels that are packed.

@@ -7,8 +7,8 @@
 part proofs/survey
 
 import ../geometry { Offset, Point, can_start_at, heading }
-import ../mask { Band, Mask, band_rows, solid_rows }
-import ../mask/bands { both, either, is_band_of, no_pixels, without }
+import ../mask { Mask, is_band_of }
+import ../mask/bands { Band, band_rows, both, either, no_pixels, solid_rows, without }
 import ../spec/burial { Burial, Step }
 import ../spec/track { signed }
 import ./bubble_search { packed_among }

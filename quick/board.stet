@@ -5,7 +5,9 @@ part proofs/board
 
 import masks
 import ../geometry { Point }
-import ../mask { Band, BitIndex, Mask, band_rows }
+import ../mask { Mask }
+import ../mask/bands { Band, band_rows }
+import ../mask/bits { BitIndex }
 import ./stamp { stroked_row }
 
 pub const last_row = band_rows - 1

@@ -4,7 +4,8 @@
 part proofs/ray, proofs/trace
 
 import ../geometry { Offset, Point, heading }
-import ../mask { Band, BitIndex, band_rows, solid_rows }
+import ../mask/bands { Band, band_rows, solid_rows }
+import ../mask/bits { BitIndex }
 import ../spec/track { Track, goes_sideways, one_place_is_first, passes, signed }
 import ./board { Board, BoardRow, last_row }
 

@@ -6,7 +6,9 @@
 part proofs/skipping
 
 import ../geometry { Point }
-import ../mask { Band, Mask, band_rows, solid_rows, union_of }
+import ../mask { Mask }
+import ../mask/bands { Band, band_rows, solid_rows }
+import ../mask/bits { union_of }
 import ../spec/track { Track, one_place_is_first, passes, signed }
 import ./board { last_row }
 import ./ray { Progress, Ray, Sign, columns_between, mirrored, place_ahead_is_between_row_ends }

@@ -1,8 +1,8 @@
 // Estimates which way the ground faces, from the pixels around a point.
 
 import ../geometry { Point }
-import ../mask { Band, Mask, band_rows, solid_rows }
-import ../mask/bands { no_pixels, without }
+import ../mask { Mask }
+import ../mask/bands { Band, band_rows, no_pixels, solid_rows, without }
 
 // A vector of length 1 that points out of the ground. Level ground has x = 0 and y = -1.
 pub data Normal { x: F64, y: F64 }

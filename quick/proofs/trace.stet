@@ -191,7 +191,7 @@ proof fn unmarked_path_is_clear(
 ) {
   require way.offset == ray.offset, ray.reaches(from), ray.reaches(to)
   require to.across <= from.across + columns, to.along <= from.along + rows
-  require ray.marks_blocks(way, marks, from, columns, rows), mask.is_all_zero(marks)
+  require ray.marks_blocks(way, marks, from, columns, rows), bands.is_all_zero(marks)
   claim way.is_clear(from.steps(), to.steps())
 
   prove every j in 0..ray.height + 1 {

@@ -2,16 +2,6 @@
 
 part of mask
 
-internal spec fn is_all_zero(band: Band) -> Bool {
-  opaque
-  every k in 0..band_rows { band[k] == 0 }
-}
-
-internal spec fn are_apart(mine: Band, theirs: [u32]) -> Bool {
-  opaque
-  theirs.size == band_rows and every k in 0..band_rows { mine[k] & theirs[k] == 0 }
-}
-
 // Says that a sprite misses the ground in its strips before `strip`, and in that one above
 // `bottom`.
 internal spec fn misses_before(
