@@ -9,7 +9,9 @@ part mask/proofs/tiles
 import masks
 
 import ./geometry { Area, Point }
-import ./mask/bands { Band, add_shared, are_apart, band_rows, is_all_zero, join_bands, solid_rows }
+import ./mask/bands {
+  Band, add_shared, are_apart, band_rows, both, is_all_zero, join_bands, no_pixels, solid_rows,
+}
 import ./mask/bits { nonzero_bytes, span, straddle, union_of }
 import ./quick/stamp { Stroke, draws, max_stamp_height, max_stamp_width, strokes_of }
 

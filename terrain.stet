@@ -10,7 +10,7 @@ part quick/proofs/climbing, quick/proofs/moving, terrain/proofs/walking
 import ./general/sweep { Sweep, swept_box }
 import ./geometry { Area, Direction, Offset, Point, can_start_at, heading }
 import ./mask { Extent, Mask }
-import ./mask/bands { add_shared, band_rows, is_all_zero, solid_rows }
+import ./mask/bands { add_shared, band_rows, is_all_zero, no_pixels, solid_rows }
 import ./mask/bits { BitIndex }
 import ./pushing/bed { bed_of }
 import ./pushing/piece { is_one_piece }

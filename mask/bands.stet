@@ -10,7 +10,9 @@ pub const band_rows = 16
 
 pub const no_pixels: Band = [0; band_rows]
 
-pub inline fn both(a: Band, b: Band) -> Band {
+// `b` may be rows that are still in a mask, which saves copying them.
+pub inline fn both(a: Band, b: [u32]) -> Band {
+  require b.size == band_rows
   claim every k in 0..band_rows { result[k] == a[k] & b[k] }
 
   var band = a
@@ -55,7 +57,7 @@ pub inline fn join_bands(left: [u32], right: [u32], shift: BitIndex) -> Band {
   require left.size == band_rows, right.size == band_rows
   claim every k in 0..band_rows { result[k] == straddle(left[k], right[k], shift) }
 
-  var band = [u32(0); band_rows]
+  var band = no_pixels
   for k in 0..band_rows { band[k] = straddle(left[k], right[k], shift) }
   band
 }

@@ -14,7 +14,7 @@ pub simd fn Mask.overlaps(self, other: Mask, at: Point) -> Bool {
     invariant misses_before(self, other, at, strip, 0)  // No earlier strip overlaps.
 
     width = min(other.width - 32 * strip, 32)
-    var shared = [u32(0); band_rows], y = 0
+    var shared = no_pixels, y = 0
     while y < other.height {
       invariant if is_all_zero(shared) {
         misses_before(self, other, at, strip, y)
@@ -45,7 +45,7 @@ internal inline fn Mask.overlaps_feet(self, other: Mask, at: Point) -> Bool {
     width = min(other.width - 32 * strip, 32)
     (mine, theirs) = (@inner_band(at.x + 32 * strip, at.y + y, width), other.rows_from(strip, y))
     proof bands_overlap(self, other, at, strip, y, mine, theirs, width)
-    var shared = [u32(0); band_rows]
+    var shared = no_pixels
     add_shared(edit shared, mine, theirs)
     if solid_rows(shared) != 0 { return true }
   }
@@ -61,7 +61,7 @@ simd fn Mask.overlaps_anywhere(self, other: Mask, at: Point) -> Bool {
   for strip in (area.left - at.x) >> 5..(area.right - at.x + 31) >> 5 {
     invariant misses_before(self, other, at, strip, area.top - at.y)  // No earlier strip overlaps.
 
-    var shared = [u32(0); band_rows], y = area.top
+    var shared = no_pixels, y = area.top
     while y < area.bottom {
       invariant if is_all_zero(shared) {
         misses_before(self, other, at, strip, y - at.y)
@@ -87,10 +87,7 @@ internal simd fn Mask.each_overlap(self, other: Mask, at: Point, visit: fn(Size,
   area = @area_under(at, other.width, other.height) else return
   for strip in area.left >> 5..=(area.right - 1) >> 5 {
     for y in area.top..area.bottom by band_rows {
-      var shared = other.band(32 * strip - at.x, y - at.y)
-      mine = @words[@index(strip, y)..][..band_rows]
-      for k in 0..band_rows { shared[k] &= mine[k] }
-
+      shared = both(other.band(32 * strip - at.x, y - at.y), @rows_from(strip, y))
       var rows = solid_rows(shared)
       while rows != 0 {
         row = rows.trailing_zeros()

@@ -4,7 +4,7 @@
 part proofs/ray, proofs/trace
 
 import ../geometry { Offset, Point, heading }
-import ../mask/bands { Band, band_rows, solid_rows }
+import ../mask/bands { Band, band_rows, no_pixels, solid_rows }
 import ../mask/bits { BitIndex }
 import ../spec/track { Track, goes_sideways, one_place_is_first, passes, signed }
 import ./board { Board, BoardRow, last_row }
@@ -181,7 +181,7 @@ pub inline fn Ray.trace(self, board: Board, from: Progress, way: ProofOnly<Track
   rows: BoardRow = min(last_row, @height - from.along)
   path = @path(from, columns, rows)
   unused = (31 - board.last_column) & (@sign_x >> 1)
-  var blocked = [u32(0); band_rows]
+  var blocked = no_pixels
   for k in 0..band_rows { blocked[k] = (board.rows[k] <<% unused) & path[k] }
   proof path_meets_board(self, way, board, from, columns, rows, path, unused, blocked)
 
@@ -214,7 +214,7 @@ inline fn Ray.path(self, from: Progress, columns: BitIndex, rows: BoardRow) -> B
   row_end: Fixed = i32(min((@columns_left_in_row(from) >> 13) + 1, 48 << 20))
   run: Fixed = i32(min((@run >> 12) + 1, 64 << 20))
   (flip_x, flip_y) = (i32(31 & (@sign_x >> 1)), i32(last_row & (@sign_y >> 1)))
-  var path = [u32(0); band_rows]
+  var path = no_pixels
   for k in 0..band_rows {
     invariant every j in 0..k {
       @is_path_in_row(path[j], from, columns, rows, mirrored(j, last_row, @sign_y))

@@ -7,7 +7,7 @@ part proofs/skipping
 
 import ../geometry { Point }
 import ../mask { Mask }
-import ../mask/bands { Band, band_rows, solid_rows }
+import ../mask/bands { Band, band_rows, both, no_pixels, solid_rows }
 import ../mask/bits { union_of }
 import ../spec/track { Track, one_place_is_first, passes, signed }
 import ./board { last_row }
@@ -54,8 +54,7 @@ pub inline fn skip(
 
   band = tiles.band(corner.x, corner.y)
   swept = swept_tiles(ray, used, x, y)
-  var hits = [u32(0); band_rows]
-  for k in 0..band_rows { hits[k] = band[k] & swept[k] }
+  hits = both(band, swept)
   (first, is_open) = first_column_and_row(hits, ray)
 
   // The body can't touch any of those tiles until it has reached both their first row and their
@@ -91,7 +90,7 @@ inline fn swept_tiles(ray: Ray, used: Progress, x: Edges, y: Edges) -> Band {
   run: Fixed = i32(min(ray.run >> 21, 256 << 11))
   row_end: Fixed = i32(min(ray.columns_left_in_row(used) >> 22, 256 << 11))
   (flip_x, flip_y) = (i32(31 & (ray.sign_x >> 1)), i32(last_row & (ray.sign_y >> 1)))
-  var swept = [u32(0); band_rows]
+  var swept = no_pixels
   for k in 0..band_rows {
     invariant every j in 0..k {
       is_swept_row(swept[j], ray, used, x, y, mirrored(j, last_row, ray.sign_y))

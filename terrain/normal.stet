@@ -112,7 +112,7 @@ inline fn spread(reached: Band, air: Band) -> Band {
 }
 
 inline fn Lean.of(pixels: Band) -> Lean {
-  var bits = [u32(0); band_rows]
+  var bits = no_pixels
   for k in 0..band_rows { bits[k] = pixels[k] & whole_row }
 
   // Rows that are as far above the center as below it have the same weight.
