@@ -9,6 +9,11 @@ pub type Distance = Int where -(1 << 31) <= it <= 1 << 31
 // How far to move along each axis.
 pub data Offset { x: Distance, y: Distance }
 
+// The longest push that a caller allows, as its pixels sideways plus its pixels up or down.
+pub type Reach = Int where 0 <= it <= max_reach
+
+internal const max_reach = 64
+
 pub table Direction | x: Int | y: Int {
   left              | -1     | 0
   right             | 1      | 0

@@ -8,7 +8,6 @@ must be proved
 
 import ./geometry
 import ./mask
-import ./pushing/survey
 import ./terrain
 import ./terrain/normal
 
@@ -27,7 +26,7 @@ pub type Moved = terrain.Moved
 pub type Normal = normal.Normal
 pub type Offset = geometry.Offset
 pub type Point = geometry.Point
-pub type Reach = survey.Reach
+pub type Reach = geometry.Reach
 pub type Surface = terrain.Surface
 pub type Terrain = terrain.Terrain
 pub type WalkOptions = terrain.WalkOptions

@@ -4,17 +4,15 @@ part terrain/gait, terrain/moving, terrain/pushing, terrain/shooting, terrain/su
 part terrain/walking
 part general/climbing, general/moving, general/shooting, general/walking
 part quick/climbing, quick/moving, quick/shooting, quick/walking
-part laws/walking
+part laws/pushing, laws/walking
 part quick/proofs/climbing, quick/proofs/moving, terrain/proofs/walking
 
 import ./general/sweep { Sweep, swept_box }
-import ./geometry { Area, Direction, Offset, Point, can_start_at, heading }
+import ./geometry { Area, Direction, Offset, Point, Reach, can_start_at, heading }
 import ./mask { Extent, Mask }
 import ./mask/bands { add_shared, band_rows, is_all_zero, no_pixels, solid_rows }
 import ./mask/bits { BitIndex }
-import ./pushing/bed { bed_of }
-import ./pushing/piece { is_one_piece }
-import ./pushing/survey { Reach, Site, Survey }
+import ./pushing/wall_check { WallCheck }
 import ./quick/board {
   Board, BoardRow, last_bit_up_to, last_column_for, last_row, margin, room_above, room_below,
 }

@@ -13,7 +13,7 @@ import ./bubble_search { is_packed_at }
 const dot = Mask.rectangle(1, 1)
 
 pub fn bed_of(ground: Mask, sprite: Mask, at: Point) -> Mask {
-  spec body = Burial { ground, sprite, x: at.x, y: at.y, brushes: true }
+  spec body = Burial { ground, sprite, x: at.x, y: at.y, uses_bed: true }
 
   proved require can_start_at(at)
   claim body.has_cover(result)

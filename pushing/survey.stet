@@ -6,23 +6,19 @@
 
 part proofs/survey
 
-import ../geometry { Offset, Point, can_start_at, heading }
+import ../geometry { Offset, Point, can_start_at, heading, max_reach }
 import ../mask { Mask, is_band_of }
 import ../mask/bands { Band, band_rows, both, either, no_pixels, solid_rows, without }
 import ../spec/burial { Burial, Step }
 import ../spec/track { signed }
 import ./bubble_search { packed_among }
 
-// The longest push that a caller allows, as its pixels sideways plus its pixels up or down.
-pub type Reach = Int where 0 <= it <= max_reach
-
-const max_reach = 64
 const row_size = max_reach + 1
 
-// A buried body. The ground under `cover`, which is placed as its sprite is, stops no push.
-pub data Site { ground: read Mask, sprite: read Mask, cover: read Mask, from: Point }
+// The ground under `cover` stops no push. That's the body's sprite or its bed, placed at `from`.
+pub data BuriedBody { ground: read Mask, sprite: read Mask, cover: read Mask, from: Point }
 
-pub spec fn Site.is_of(self, body: Burial) -> Bool {
+pub spec fn BuriedBody.is_of(self, body: Burial) -> Bool {
   identical(@ground, body.ground)
     and identical(@sprite, body.sprite)
     and body.has_cover(@cover)
@@ -36,8 +32,8 @@ data Arrival { sideways: Bool = true, vertical: Bool = true }
 
 fn Arrival.is_open(self) -> Bool { @sideways or @vertical }
 
-// Says how the body can arrive at the end of each push in a rectangle, which has no push at one
-// corner.
+// A map of the pushes that a body has a way for. It covers the rectangle between staying put and
+// the push `farthest`, and says how the body can arrive at each place there.
 pub type Survey { pub readonly farthest: Offset, arrivals: List<Arrival> }
   where farthest.x.abs() <= max_reach, arrivals.size == row_size * (farthest.y.abs() + 1)
 
@@ -52,8 +48,8 @@ pub spec fn Survey.is_of(self, body: Burial) -> Bool {
 }
 
 // Surveys the pushes that go the same way as `farthest` along each axis, and no farther.
-pub simd fn Survey.new(site: Site, farthest: Offset, body: ProofOnly<Burial>) -> Survey {
-  proved require site.is_of(body), max(farthest.x.abs(), farthest.y.abs()) <= max_reach
+pub simd fn Survey.new(buried: BuriedBody, farthest: Offset, body: ProofOnly<Burial>) -> Survey {
+  proved require buried.is_of(body), max(farthest.x.abs(), farthest.y.abs()) <= max_reach
   claim result.farthest == farthest and result.is_of(body)
 
   var survey = Survey {
@@ -61,11 +57,11 @@ pub simd fn Survey.new(site: Site, farthest: Offset, body: ProofOnly<Burial>) ->
     arrivals: List.filled(row_size * (farthest.y.abs() + 1), Arrival {}),
   }
 
-  for strip in 0..(site.sprite.width + 31) >> 5 {
-    for band in 0..(site.sprite.height + band_rows - 1) / band_rows {
+  for strip in 0..(buried.sprite.width + 31) >> 5 {
+    for band in 0..(buried.sprite.height + band_rows - 1) / band_rows {
       invariant survey.farthest == farthest and survey.is_done_before(body, strip, band * band_rows)
 
-      survey.add_band(site, Point { x: 32 * strip, y: band * band_rows }, body)
+      survey.add_band(buried, Point { x: 32 * strip, y: band * band_rows }, body)
     }
   }
 
@@ -74,7 +70,7 @@ pub simd fn Survey.new(site: Site, farthest: Offset, body: ProofOnly<Burial>) ->
   survey
 }
 
-pub fn Survey.allows(self, push: Offset, body: ProofOnly<Burial>) -> Bool {
+pub fn Survey.has_way(self, push: Offset, body: ProofOnly<Burial>) -> Bool {
   proved require @is_of(body)
   proved require min(@farthest.x, 0) <= push.x <= max(@farthest.x, 0)
   proved require min(@farthest.y, 0) <= push.y <= max(@farthest.y, 0)
@@ -85,12 +81,12 @@ pub fn Survey.allows(self, push: Offset, body: ProofOnly<Burial>) -> Bool {
 }
 
 // Closes the steps that stop some pixel of the sprite's band at `corner`.
-inline fn Survey.add_band(edit self, site: Site, corner: Point, body: ProofOnly<Burial>) {
-  proved require site.is_of(body), 0 <= corner.x <= 1 << 31, 0 <= corner.y <= 1 << 31
+inline fn Survey.add_band(edit self, buried: BuriedBody, corner: Point, body: ProofOnly<Burial>) {
+  proved require buried.is_of(body), 0 <= corner.x <= 1 << 31, 0 <= corner.y <= 1 << 31
   claim @has_added(old self, body, corner, 0, @farthest.y.abs() + 1)
 
   farthest = @farthest
-  pixels = site.sprite.band(corner.x, corner.y)
+  pixels = buried.sprite.band(corner.x, corner.y)
 
   // These are the pixels that can dig to the end of a push. A push is one step on from the `last`
   // in its row, or from the one that it replaces in this list.
@@ -111,13 +107,13 @@ inline fn Survey.add_band(edit self, site: Site, corner: Point, body: ProofOnly<
 
       (dx, dy) = (heading(farthest.x) * across, heading(farthest.y) * along)
       prove dx == signed(across, farthest.x) and dy == signed(along, farthest.y)
-      (x, y) = (site.from.x + corner.x + dx, site.from.y + corner.y + dy)
-      solid = site.ground.band(x, y)
-      covered = site.cover.band(corner.x + dx, corner.y + dy)
+      (x, y) = (buried.from.x + corner.x + dx, buried.from.y + corner.y + dy)
+      solid = buried.ground.band(x, y)
+      covered = buried.cover.band(corner.x + dx, corner.y + dy)
       entering = without(both(pixels, solid), covered)
 
       proof {
-        band_shows_cover(body, site.cover, covered, corner.x + dx, corner.y + dy)
+        band_shows_cover(body, buried.cover, covered, corner.x + dx, corner.y + dy)
         if across > 0 {
           bands_show_step(
             body,
@@ -146,7 +142,7 @@ inline fn Survey.add_band(edit self, site: Site, corner: Point, body: ProofOnly<
       edit arrival = @arrivals[row_size * along + across]
       arrival.sideways &= solid_rows(without(entering, last)) == 0
       arrival.vertical &= solid_rows(without(entering, row[across])) == 0
-      diggers = packed_among(either(last, row[across]), solid, site.ground, x, y)
+      diggers = packed_among(either(last, row[across]), solid, buried.ground, x, y)
       proof diggers_go_on(body, corner, dx, dy, last, row[across], pixels, diggers)
       (last, row[across]) = (diggers, diggers)
     }

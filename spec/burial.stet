@@ -5,9 +5,9 @@ import ../mask { Mask }
 import ../pushing/piece { is_one_piece }
 import ./bubble
 
-// A sprite at (x, y). A push takes it `dx` to the right and `dy` down. One that `brushes` may pass
+// A sprite at (x, y). A push takes it `dx` to the right and `dy` down. One that `uses_bed` may pass
 // through all of its bed.
-pub spec data Burial { ground: Mask, sprite: Mask, x: Int, y: Int, brushes: Bool = false }
+pub spec data Burial { ground: Mask, sprite: Mask, x: Int, y: Int, uses_bed: Bool = false }
 
 // Says that a push frees the body, and that none which is shorter, or as short and higher, or as
 // short and high and farther left, does.
@@ -41,10 +41,10 @@ pub spec fn Burial.is_freed_by(self, dx: Int, dy: Int) -> Bool {
 
 pub spec fn Burial.meets_no_wall(self, dx: Int, dy: Int) -> Bool {
   @has_way(dx, dy)
-    or is_one_piece(@sprite) and @ends_touching(dx, dy) and @brushing().has_way(dx, dy)
+    or is_one_piece(@sprite) and @ends_touching(dx, dy) and @with_bed().has_way(dx, dy)
 }
 
-pub spec fn Burial.brushing(self) -> Burial { Burial { ..self, brushes: true } }
+pub spec fn Burial.with_bed(self) -> Burial { Burial { ..self, uses_bed: true } }
 
 pub spec fn Burial.ends_touching(self, dx: Int, dy: Int) -> Bool {
   @sprite.blocks(@sprite, dx - 1, dy)
@@ -103,7 +103,7 @@ pub spec fn Burial.is_packed(self, x: Int, y: Int) -> Bool {
 
 // Says that any ground at (x, y) counts as ground that the body started in.
 pub spec fn Burial.covers(self, x: Int, y: Int) -> Bool {
-  if @brushes { @is_in_bed(x, y) } else { @sprite.pixel(x, y) }
+  if @uses_bed { @is_in_bed(x, y) } else { @sprite.pixel(x, y) }
 }
 
 pub spec fn Burial.has_cover(self, cover: Mask) -> Bool {

@@ -53,7 +53,7 @@ proof fn neighbor_is_in_bed(body: Burial, pixel: Point, x: Int, y: Int) {
 
 proof fn flood_is_bed(flood: Flood, body: Burial) {
   require flood.is_within(body), flood.has_spread(body, none), flood.pending.is_empty()
-  require body.brushes
+  require body.uses_bed
   claim body.has_cover(flood.bed)
 
   prove body.holds_bed(flood.bed)

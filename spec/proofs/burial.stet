@@ -4,7 +4,7 @@ part of walls
 
 // Says that a room is walled in by ground that a buried body isn't in.
 spec fn is_room_around(body: Burial, walls: Mask, room: Mask) -> Bool {
-  not body.brushes and are_outside(walls, body) and is_walled_in(room, walls)
+  not body.uses_bed and are_outside(walls, body) and is_walled_in(room, walls)
 }
 
 // Says that a push leaves the sprite's pixel (x, y) out of the walls, and on the same side of them.
@@ -37,7 +37,7 @@ spec fn last_step(body: Burial, dx: Int, dy: Int) -> Step {
 // Says that some walls are ground which a body didn't start in.
 spec fn are_outside(walls: Mask, body: Burial) -> Bool {
   is_part_of(walls, body.ground)
-    and if body.brushes {
+    and if body.uses_bed {
       walls.is_blank(body.x, body.y, body.x + body.sprite.width, body.y + body.sprite.height)
     } else {
       not walls.blocks(body.sprite, body.x, body.y)
@@ -196,7 +196,7 @@ proof fn pixel_keeps_side(
 }
 
 pub proof fn push_is_safe(body: Burial, from: Point, to: Point) {
-  require body.x == from.x, body.y == from.y, not body.brushes
+  require body.x == from.x, body.y == from.y, not body.uses_bed
   claim if body.is_freed_by(to.x - from.x, to.y - from.y) {
     digs_through_no_wall(body.ground, body.sprite, from, to)
   }
@@ -227,7 +227,7 @@ pub proof fn push_stays_in_pens(body: Burial, from: Point, to: Point) {
   claim if body.is_freed_by(dx, dy) { squeezes_through_no_wall(body.ground, body.sprite, from, to) }
 
   if not body.is_freed_by(dx, dy) { return }
-  mover = if body.has_way(dx, dy) { body } else { body.brushing() }
+  mover = if body.has_way(dx, dy) { body } else { body.with_bed() }
   prove every walls: Mask {
     every pen: Pen {
       if is_penned_in(pen, walls, body.ground, body.sprite, from, to) { pen.has(to.x, to.y) }

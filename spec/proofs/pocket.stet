@@ -137,5 +137,5 @@ pub proof fn filling_frees_nothing(
 
   pocket_was_packed(filled, body.ground, pocket, corner)
   way_is_no_harder(hard, body, dx, dy)
-  way_is_no_harder(hard.brushing(), body.brushing(), dx, dy)
+  way_is_no_harder(hard.with_bed(), body.with_bed(), dx, dy)
 }
