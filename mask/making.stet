@@ -16,6 +16,9 @@ BadPicture is Shown {
 
 pub fn Mask.empty(width: Extent, height: Extent) -> Mask {
   claim result.width == width and result.height == height and result.strokes.is_empty()
+  claim every y in 0..height {
+    every x in 0..width { not result.pixel(x, y) }
+  }
 
   Mask { width, height, words: List.filled(word_count(width, height), u32(0)) }
 }

@@ -9,8 +9,7 @@ import ../mask { Mask }
 import ../spec/bubble { is_packed }
 import ../spec/burial { Burial }
 import ./bubble_search { is_packed_at }
-
-const dot = Mask.rectangle(1, 1)
+import ./flood { Flood }
 
 pub fn bed_of(ground: Mask, sprite: Mask, at: Point) -> Mask {
   spec body = Burial { ground, sprite, x: at.x, y: at.y, uses_bed: true }
@@ -18,49 +17,33 @@ pub fn bed_of(ground: Mask, sprite: Mask, at: Point) -> Mask {
   proved require can_start_at(at)
   claim body.has_cover(result)
 
-  var flood = Flood { bed: copy sprite, pending: buried_pixels(ground, sprite, at) }
+  var flood = Flood { filled: copy sprite, pending: buried_pixels(ground, sprite, at) }
   while flood.pending.pop() is some(pixel) {
-    invariant flood.is_within(body) and flood.has_spread(body, none)
+    invariant is_within_bed(flood, body) and has_spread(flood, body, none)
     decreases flood.work_left()
 
     for y in pixel.y - 1..pixel.y + 2 {
       for x in pixel.x - 1..pixel.x + 2 {
-        invariant flood.is_within(body) and flood.has_spread(body, pixel)
+        invariant is_within_bed(flood, body) and has_spread(flood, body, pixel)
         invariant every j in pixel.y - 1..y + 1 {
           every i in pixel.x - 1..if j < y { pixel.x + 2 } else { x } {
-            body.takes_in(flood.bed, i, j)
+            body.takes_in(flood.filled, i, j)
           }
         }
 
         is_inside = 0 <= x < sprite.width and 0 <= y < sprite.height
-        if is_inside and not flood.bed.is_solid(x, y) and is_packed_at(ground, at.x + x, at.y + y) {
+        if is_inside
+            and not flood.filled.is_solid(x, y)
+            and is_packed_at(ground, at.x + x, at.y + y) {
           proof neighbor_is_in_bed(body, pixel, x, y)
-          flood.add(Point { x, y }, proof_only(body), proof_only(pixel))
+          flood.add(Point { x, y })
         }
       }
     }
   }
 
   proof flood_is_bed(flood, body)
-  flood.bed
-}
-
-// The ground around the `pending` pixels of the bed hasn't been looked at yet.
-type Flood { bed: Mask, pending: List<Point> }
-
-fn Flood.add(edit self, pixel: Point, body: ProofOnly<Burial>, source: ProofOnly<Point>) {
-  proved require @is_within(body), @has_spread(body, source), is_buried_bed(body, pixel)
-  proved require not @bed.pixel(pixel.x, pixel.y)
-  claim @is_within(body) and @has_spread(body, source)
-  claim @work_left() <= (old self).work_left()
-  claim @bed.pixel(pixel.x, pixel.y) and every y: Int {
-    every x: Int {
-      if (old @bed).pixel(x, y) { @bed.pixel(x, y) }
-    }
-  }
-
-  _ = @bed.paint(dot, pixel, solid: true)
-  @pending.push(pixel)
+  flood.filled
 }
 
 fn buried_pixels(ground: Mask, sprite: Mask, at: Point) -> List<Point> {

@@ -4,8 +4,7 @@ part proofs/piece
 
 import ../geometry { Direction, Point }
 import ../mask { Mask }
-
-const dot = Mask.rectangle(1, 1)
+import ./flood { Flood }
 
 // Says that a room's edge never runs between two neighboring pixels of a sprite at `at`.
 pub spec fn is_uncut(sprite: Mask, at: Point, room: Mask) -> Bool {
@@ -55,41 +54,24 @@ pub fn is_one_piece(sprite: Mask) -> Bool {
 
   first = first_pixel(sprite) else return true
 
-  // Rub out that pixel, and all that are joined to it.
-  var rest = copy sprite, pending = Deque<Point>()
-  _ = rub_out(edit rest, first)
-  pending.push_back(first)
-  while pending.pop_front() is some(pixel) {
-    invariant is_rest_of(rest, sprite, first)
-    invariant every at in pending { is_reached(sprite, first, at) }
-    decreases rest.pixel_count(sprite.width, sprite.height) + pending.size
+  var flood = Flood { filled: Mask.empty(sprite.width, sprite.height) }
+  flood.add(first)
+  while flood.pending.pop() is some(pixel) {
+    invariant is_within_piece(flood, sprite, first)
+    decreases flood.work_left()
 
     for side in Direction.all {
-      invariant is_rest_of(rest, sprite, first)
-      invariant every at in pending { is_reached(sprite, first, at) }
+      invariant is_within_piece(flood, sprite, first)
 
       next = pixel.toward(side)
       proof neighbor_is_reached(sprite, first, pixel, next)
-      if rub_out(edit rest, next) { pending.push_back(next) }
+      if not flood.filled.is_solid(next.x, next.y) and sprite.is_solid(next.x, next.y) {
+        flood.add(next)
+      }
     }
   }
 
-  first_pixel(rest) is none
-}
-
-// Says whether the pixel was solid.
-fn rub_out(edit mask: Mask, at: Point) -> Bool {
-  claim mask.width == (old mask).width and mask.height == (old mask).height
-  claim if result { (old mask).pixel(at.x, at.y) }
-  claim mask.pixel_count(mask.width, mask.height) + Int(result)
-    <= (old mask).pixel_count(mask.width, mask.height)
-  claim every y in 0..mask.height {
-    every x in 0..mask.width {
-      mask.pixel(x, y) == (old mask).pixel(x, y) or x == at.x and y == at.y and not mask.pixel(x, y)
-    }
-  }
-
-  mask.is_solid(at.x, at.y) and mask.paint(dot, at, solid: false) > 0
+  flood.filled == sprite
 }
 
 pub fn first_pixel(mask: Mask) -> Point? {

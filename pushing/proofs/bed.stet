@@ -7,42 +7,28 @@ spec fn is_buried_bed(body: Burial, pixel: Point) -> Bool {
 }
 
 // Says that a flood has all of a sprite, and nothing that's outside its bed.
-spec fn Flood.is_within(self, body: Burial) -> Bool {
-  @bed.width == body.sprite.width
-    and @bed.height == body.sprite.height
-    and (every pixel in @pending { is_buried_bed(body, pixel) })
-    and every y in 0..@bed.height {
-      every x in 0..@bed.width {
-        if @bed.pixel(x, y) { body.is_in_bed(x, y) } else { not body.sprite.pixel(x, y) }
+spec fn is_within_bed(flood: Flood, body: Burial) -> Bool {
+  flood.filled.width == body.sprite.width
+    and flood.filled.height == body.sprite.height
+    and (every pixel in flood.pending { is_buried_bed(body, pixel) })
+    and every y in 0..flood.filled.height {
+      every x in 0..flood.filled.width {
+        if flood.filled.pixel(x, y) { body.is_in_bed(x, y) } else { not body.sprite.pixel(x, y) }
       }
     }
 }
 
 // Says that a flood has spread from all of its pixels, apart from those that are pending and one
 // that it's spreading from now.
-spec fn Flood.has_spread(self, body: Burial, source: Point?) -> Bool {
-  every y in 0..@bed.height {
-    every x in 0..@bed.width {
+spec fn has_spread(flood: Flood, body: Burial, source: Point?) -> Bool {
+  every y in 0..flood.filled.height {
+    every x in 0..flood.filled.width {
       pixel = Point { x, y }
-      if @bed.pixel(x, y) and body.is_packed(x, y) {
-        source == pixel or @pending.has(pixel) or body.takes_in_neighbors(@bed, x, y)
+      if flood.filled.pixel(x, y) and body.is_packed(x, y) {
+        source == pixel or flood.pending.has(pixel) or body.takes_in_neighbors(flood.filled, x, y)
       }
     }
   }
-}
-
-spec fn Flood.work_left(self) -> Int {
-  claim result >= @pending.size by { pixels_fit_area(@bed, @bed.height) }
-
-  @bed.width * @bed.height - @bed.pixel_count(@bed.width, @bed.height) + @pending.size
-}
-
-proof fn pixels_fit_area(mask: Mask, rows: Int) {
-  require rows >= 0
-  decreases rows
-  claim mask.pixel_count(mask.width, rows) <= mask.width * rows
-
-  if rows > 0 { pixels_fit_area(mask, rows - 1) }
 }
 
 proof fn neighbor_is_in_bed(body: Burial, pixel: Point, x: Int, y: Int) {
@@ -52,9 +38,9 @@ proof fn neighbor_is_in_bed(body: Burial, pixel: Point, x: Int, y: Int) {
 }
 
 proof fn flood_is_bed(flood: Flood, body: Burial) {
-  require flood.is_within(body), flood.has_spread(body, none), flood.pending.is_empty()
+  require is_within_bed(flood, body), has_spread(flood, body, none), flood.pending.is_empty()
   require body.uses_bed
-  claim body.has_cover(flood.bed)
+  claim body.has_cover(flood.filled)
 
-  prove body.holds_bed(flood.bed)
+  prove body.holds_bed(flood.filled)
 }

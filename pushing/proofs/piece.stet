@@ -6,14 +6,16 @@ spec fn is_reached(sprite: Mask, first: Point, at: Point) -> Bool {
   sprite.pixel(at.x, at.y) and are_joined(sprite, (first.x, first.y), (at.x, at.y))
 }
 
-// Says that `rest` is a sprite without some of the pixels that are joined to `first`.
-spec fn is_rest_of(rest: Mask, sprite: Mask, first: Point) -> Bool {
-  rest.width == sprite.width and rest.height == sprite.height and every y in 0..sprite.height {
-    every x in 0..sprite.width {
-      rest.pixel(x, y) == sprite.pixel(x, y)
-        or sprite.pixel(x, y) and are_joined(sprite, (first.x, first.y), (x, y))
+// Says that a flood only has pixels of a sprite that are joined to `first`.
+spec fn is_within_piece(flood: Flood, sprite: Mask, first: Point) -> Bool {
+  flood.filled.width == sprite.width
+    and flood.filled.height == sprite.height
+    and (every pixel in flood.pending { is_reached(sprite, first, pixel) })
+    and every y in 0..sprite.height {
+      every x in 0..sprite.width {
+        if flood.filled.pixel(x, y) { is_reached(sprite, first, Point { x, y }) }
+      }
     }
-  }
 }
 
 proof fn neighbor_is_reached(sprite: Mask, first: Point, at: Point, next: Point) {
