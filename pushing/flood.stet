@@ -23,6 +23,14 @@ pub fn Flood.add(edit self, pixel: Point) {
   claim @work_left() <= (old self).work_left()
 
   _ = @filled.paint(dot, pixel, solid: true)
+
+  // Without this, the claim about the pixels takes a long search.
+  prove every y: Int {
+    every x: Int {
+      dot.pixel(x - pixel.x, y - pixel.y) == (x == pixel.x and y == pixel.y)
+    }
+  }
+
   @pending.push(pixel)
 }
 
