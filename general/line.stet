@@ -96,6 +96,8 @@ pub fn Line.drop_run(edit self, direction: Direction) {
   if direction.is_sideways() {
     if @error > 0 { return }
     if @height > 0 { steps = min(steps, -@error / (2 * @height) + 1) }
+
+    // The line passes through every place in the run, as it does in a vertical one below.
     proof sideways_run_stays_on_line(@offset, @width, @height, @across, @along, steps)
     @error += 2 * @height * steps
     @across = proof_only(@across + steps)

@@ -19,6 +19,7 @@ pub fn bed_of(ground: Mask, sprite: Mask, at: Point) -> Mask {
 
   var flood = Flood { filled: copy sprite, pending: buried_pixels(ground, sprite, at) }
   while flood.pending.pop() is some(pixel) {
+    // The flood has nothing outside the bed, and has spread from every pixel that isn't pending.
     invariant is_within_bed(flood, body) and has_spread(flood, body, none)
     decreases flood.work_left()
 

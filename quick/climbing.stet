@@ -30,7 +30,6 @@ inline fn foothold_on(
 
   // Most climbs are up a single pixel.
   (verdict, top) = if single_step(here, ahead, y, gait) == 1 {
-    proof single_step_is_climb(scene, x, y, sign)
     (Verdict.yes, y - 1)
   } else {
     climb_on(board, x, y, sign, gait, scene)

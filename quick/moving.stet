@@ -207,6 +207,7 @@ inline fn Slide.fall(
     }
   }
 
+  // A body with no way down on either side can't slip, so the rest of its fall is lost.
   proof if fall < wanted {
     slip_needs_way_down(scene, @x, @y, -1)
     slip_needs_way_down(scene, @x, @y, 1)

@@ -120,7 +120,6 @@ pub inline fn Ray.farthest(
 
   (by_row, by_column) = (@across_by(along), @along_by(across))
   proof {
-    track.end_is_on_line(@offset)
     one_place_is_first(@offset, by_row, along, across, by_column)
     one_place_is_first(@offset, by_row, along + 1, from.across, from.along)
     one_place_is_first(@offset, across + 1, by_column, from.across, from.along)

@@ -105,7 +105,6 @@ inline fn swept_tiles(ray: Ray, used: Progress, x: Edges, y: Edges) -> Band {
     prove row == 8 * mirrored(k, last_row, ray.sign_y)
     prove first == (x.back - 1 + rough_row_end(ray, used, row - y.front - 1)) >> 3
     prove last == (x.front + 1 + rough_row_end(ray, used, row + 7 - y.back)) >> 3
-    prove is_swept_row(swept[k], ray, used, x, y, mirrored(k, last_row, ray.sign_y))
   }
 
   swept

@@ -35,11 +35,7 @@ internal proof fn bands_overlap(
   require every k in 0..band_rows { ground.reads_as(mine[k], x, at.y + top + k, width) }
   require every k in 0..band_rows { sprite.reads_as(theirs[k], 32 * strip, top + k, 32) }
 
-  claim are_apart(mine, theirs) or ground.blocks(sprite, at.x, at.y) by {
-    prove every k in 0..band_rows {
-      if mine[k] & theirs[k] != 0 { ground.blocks(sprite, at.x, at.y) }
-    }
-  }
+  claim are_apart(mine, theirs) or ground.blocks(sprite, at.x, at.y)
 
   claim if are_apart(mine, theirs) and misses_before(ground, sprite, at, strip, top) {
     misses_before(ground, sprite, at, strip, top + band_rows)

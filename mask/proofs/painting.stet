@@ -158,8 +158,6 @@ proof fn flipping_changes_count(word: u32, under: u32, changed: u32, solid: Bool
   claim (word ^ changed).count_ones()
     == word.count_ones() + if solid { changed.count_ones() } else { -changed.count_ones() }
   claim changed.count_ones() > 0 or changed == 0
-
-  if not solid { prove (word ^ changed) ^ changed == word }
 }
 
 proof fn count_after_write(before: [u32], after: [u32], start: Int, end: Int) {

@@ -28,9 +28,5 @@ proof fn stroked_bit_is_overlap(
       stamp.is_shared(rows, pixels, x, y, column, row)
         == (sprite.pixel(column, row) and ground.pixel(corner.x + x + column, corner.y + y + row))
     }
-  } by {
-    if column < sprite.width {
-      mask.bit_is_pixel(ground, pixels[y + row], corner.x, corner.y + y + row, width, x + column)
-    }
   }
 }

@@ -71,13 +71,6 @@ proof fn slip_needs_way_down(scene: Scene, x: BitIndex, y: BoardRow, outward: Si
   column_shows(scene, x - outward, y)
 }
 
-proof fn single_step_is_climb(scene: Scene, x: BitIndex, y: BoardRow, sign: Sign) {
-  require scene.has_room_at(x, y), scene.is_blocked(x + sign, y)
-  require single_step(scene.board.column(x), scene.board.column(x + sign), y, scene.body.gait) == 1
-
-  claim scene.climb(x, y, sign) == scene.board.corner.y + y - 1
-}
-
 proof fn columns_show_ledge(
   scene: Scene,
   x: BitIndex,

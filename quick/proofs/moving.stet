@@ -103,7 +103,6 @@ proof fn slips_outward(scene: Scene, slide: Slide, outward: Sign) {
   now = scene.trip(slide).now
   prove not scene.body.is_blocked(now.x + outward, now.y)
     and not scene.body.is_blocked(now.x + outward, now.y + 1)
-  prove scene.body.step_vertically(now, 1) == Outcome { ..now, x: now.x + outward, y: now.y + 1 }
   stops_keep_highest_bit(slide.stops, slide.lost_y, route)
   moving.trip_goes_on(scene.body, scene.offset, scene.trip(slide))
 }

@@ -75,8 +75,6 @@ pub proof fn blank_box_is_clear(
   claim track.is_clear(across + along, later_across + later_along)
   claim not track.is_blocked(across, along) and not track.is_blocked(later_across, later_along)
 
-  mask.blank_area_is_clear(track.ground, track.sprite, box, x, y)
-  mask.blank_area_is_clear(track.ground, track.sprite, box, later_x, later_y)
   prove every j in 0..track.offset.y.abs() + 1 {
     every i in 0..track.offset.x.abs() + 1 {
       if passes(track.offset, i, j) and across + along <= i + j <= later_across + later_along {
@@ -86,13 +84,6 @@ pub proof fn blank_box_is_clear(
   } by {
     places_are_in_order(track.offset, across, along, i, j)
     places_are_in_order(track.offset, i, j, later_across, later_along)
-    mask.blank_area_is_clear(
-      track.ground,
-      track.sprite,
-      box,
-      track.x + signed(i, track.offset.x),
-      track.y + signed(j, track.offset.y),
-    )
   }
 }
 
