@@ -8,7 +8,8 @@ import ./bits { BitIndex, straddle }
 pub type Band = [u32; band_rows]
 pub const band_rows = 16
 
-pub const no_pixels: Band = [0; band_rows]
+// A constant would be loaded from memory, where this only clears a register.
+pub inline fn no_pixels() -> Band { [0; band_rows] }
 
 // `b` may be rows that are still in a mask, which saves copying them.
 pub inline fn both(a: Band, b: [u32]) -> Band {
@@ -57,7 +58,7 @@ pub inline fn join_bands(left: [u32], right: [u32], shift: BitIndex) -> Band {
   require left.size == band_rows, right.size == band_rows
   claim every k in 0..band_rows { result[k] == straddle(left[k], right[k], shift) }
 
-  var band = no_pixels
+  var band = no_pixels()
   for k in 0..band_rows { band[k] = straddle(left[k], right[k], shift) }
   band
 }

@@ -71,7 +71,7 @@ inline fn Mask.overlaps_strip(
   }
 
   (x, width) = (at.x + 32 * strip, if is_inner { min(other.width - 32 * strip, 32) } else { 32 })
-  var shared = no_pixels, y = top
+  var shared = no_pixels(), y = top
   while y < bottom {
     invariant if not is_all_zero(shared) {
       @blocks(other, at.x, at.y)

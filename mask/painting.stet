@@ -76,7 +76,7 @@ inline fn paint_words(edit words: [u32], under: Band, solid: Bool) -> u32 {
   claim if result == 0 { words == old words }
 
   color = if solid { u32.max_value() } else { 0 }
-  var changed = no_pixels
+  var changed = no_pixels()
   for k in 0..band_rows { changed[k] = under[k] & (words[k] ^ color) }
   for k in 0..band_rows { words[k] ^= changed[k] }
   prove every k in 0..band_rows { words[k] == painted_word((old words)[k], under[k], solid) }

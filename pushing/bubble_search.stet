@@ -106,7 +106,7 @@ pub simd fn is_packed_at(ground: Mask, x: Int, y: Int) -> Bool {
   claim result == is_packed(ground, x, y)
 
   if ground.is_solid(x, y) { return true }
-  var pixel = no_pixels
+  var pixel = no_pixels()
   pixel[0] = 1
   packed_among(pixel, ground.band(x, y), ground, x, y)[0] & 1 == 1
 }

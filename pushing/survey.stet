@@ -90,9 +90,9 @@ inline fn Survey.add_band(edit self, buried: BuriedBody, corner: Point, body: Pr
 
   // These are the pixels that can dig to the end of a push. A push is one step on from the `last`
   // in its row, or from the one that it replaces in this list.
-  var row = List.filled(farthest.x.abs() + 1, no_pixels)
+  var row = List.filled(farthest.x.abs() + 1, no_pixels())
   for along in 0..farthest.y.abs() + 1 {
-    var last = if along == 0 { pixels } else { no_pixels }
+    var last = if along == 0 { pixels } else { no_pixels() }
     for across in 0..farthest.x.abs() + 1 {
       invariant @has_added(old self, body, corner, across, along)
       invariant every i in 0..row.size {
@@ -100,7 +100,7 @@ inline fn Survey.add_band(edit self, buried: BuriedBody, corner: Point, body: Pr
       }
 
       invariant if across == 0 {
-        last == if along == 0 { pixels } else { no_pixels }
+        last == if along == 0 { pixels } else { no_pixels() }
       } else {
         last == row[across - 1]
       }

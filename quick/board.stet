@@ -45,7 +45,7 @@ pub inline fn Board.new(ground: Mask, sprite: Mask, corner: Point, last_column: 
   pixels = ground.column(corner, sprite.width + last_column, sprite.height + last_row)
 
   // A pixel of the sprite is blocked wherever the ground is, moved back by that pixel's place.
-  var rows = no_pixels
+  var rows = no_pixels()
   for done, stroke in sprite.strokes {
     invariant every k in 0..band_rows { rows[k] == stroked_row(sprite.strokes, done, pixels, k) }
 

@@ -180,7 +180,7 @@ pub inline fn Ray.trace(self, board: Board, from: Progress, way: ProofOnly<Track
   rows: BoardRow = min(last_row, @height - from.along)
   path = @path(from, columns, rows)
   unused = (31 - board.last_column) & (@sign_x >> 1)
-  var blocked = no_pixels
+  var blocked = no_pixels()
   for k in 0..band_rows { blocked[k] = (board.rows[k] <<% unused) & path[k] }
   proof path_meets_board(self, way, board, from, columns, rows, path, unused, blocked)
 
@@ -213,7 +213,7 @@ inline fn Ray.path(self, from: Progress, columns: BitIndex, rows: BoardRow) -> B
   row_end: Fixed = i32(min((@columns_left_in_row(from) >> 13) + 1, 48 << 20))
   run: Fixed = i32(min((@run >> 12) + 1, 64 << 20))
   (flip_x, flip_y) = (i32(31 & (@sign_x >> 1)), i32(last_row & (@sign_y >> 1)))
-  var path = no_pixels
+  var path = no_pixels()
   for k in 0..band_rows {
     invariant every j in 0..k {
       @is_path_in_row(path[j], from, columns, rows, mirrored(j, last_row, @sign_y))

@@ -90,7 +90,7 @@ inline fn swept_tiles(ray: Ray, used: Progress, x: Edges, y: Edges) -> Band {
   run: Fixed = i32(min(ray.run >> 21, 256 << 11))
   row_end: Fixed = i32(min(ray.columns_left_in_row(used) >> 22, 256 << 11))
   (flip_x, flip_y) = (i32(31 & (ray.sign_x >> 1)), i32(last_row & (ray.sign_y >> 1)))
-  var swept = no_pixels
+  var swept = no_pixels()
   for k in 0..band_rows {
     invariant every j in 0..k {
       is_swept_row(swept[j], ray, used, x, y, mirrored(j, last_row, ray.sign_y))

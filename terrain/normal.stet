@@ -24,7 +24,7 @@ const right_half = left_half << (radius + 1)
 const inner_row = [1, 2, 3, 4, 5, 15, 5, 6, 7, 8, 9, 15, 15, 15, 15, 15]
 
 fn band_of(row: fn(Int) -> u32) -> Band {
-  var band = no_pixels
+  var band = no_pixels()
   for y in 0..band_rows { band[y] = row(y) }
   band
 }
@@ -102,7 +102,7 @@ inline fn fill_hidden_air(solid: Band) -> Band {
 
 // Adds the air that's next to what has been reached. The rows wrap around, but the last are empty.
 inline fn spread(reached: Band, air: Band) -> Band {
-  var next = no_pixels
+  var next = no_pixels()
   for k in 0..band_rows {
     (above, below) = (reached[(k + band_rows - 1) % band_rows], reached[(k + 1) % band_rows])
     next[k] = ((reached[k] <<% 1) | reached[k] | (reached[k] >> 1) | above | below) & air[k]
@@ -112,7 +112,7 @@ inline fn spread(reached: Band, air: Band) -> Band {
 }
 
 inline fn Lean.of(pixels: Band) -> Lean {
-  var bits = no_pixels
+  var bits = no_pixels()
   for k in 0..band_rows { bits[k] = pixels[k] & whole_row }
 
   // Rows that are as far above the center as below it have the same weight.

@@ -62,7 +62,7 @@ inline fn Terrain.pixel_under_stamp(
   feet = Point { x: next.x - radius, y: next.y + sprite.height - 1 - radius }
   @ground.prefetch_ends(feet, sprite.width + 2 * radius)
 
-  var buried = no_pixels, touched = [u32(0); max_stamp_height], touched_rows: u64 = 0
+  var buried = no_pixels(), touched = [u32(0); max_stamp_height], touched_rows: u64 = 0
   for i in 0..max_stamp_height / band_rows {
     invariant i * band_rows < sprite.height
       and marks_solid_rows(touched_rows, touched, i * band_rows)
@@ -71,7 +71,7 @@ inline fn Terrain.pixel_under_stamp(
 
     top = i * band_rows
     rows = sprite.rows_from(0, top)
-    var here = no_pixels, there = no_pixels
+    var here = no_pixels(), there = no_pixels()
     if is_inner {
       here = @ground.inner_band(at.x, at.y + top, sprite.width)
       there = @ground.inner_band(next.x, next.y + top, sprite.width)
@@ -103,7 +103,7 @@ inline fn Terrain.pixel_under_stamp(
       )
     }
 
-    var shared = no_pixels
+    var shared = no_pixels()
     add_shared(edit buried, here, rows)
     add_shared(edit shared, there, rows)
     for k in 0..band_rows { touched[top + k] = shared[k] }

@@ -33,7 +33,7 @@ spec fn are_diggers(
   across: Int,
   along: Int,
 ) -> Bool {
-  if along < 0 { return band == no_pixels }
+  if along < 0 { return band == no_pixels() }
   can_all_dig(band, body, corner, signed(across, farthest.x), signed(along, farthest.y))
 }
 
@@ -157,13 +157,13 @@ proof fn diggers_go_on(
   require if dx != 0 {
     can_all_dig(last, body, corner, dx - dx.sign(), dy)
   } else {
-    last == if dy == 0 { pixels } else { no_pixels }
+    last == if dy == 0 { pixels } else { no_pixels() }
   }
 
   require if dy != 0 {
     can_all_dig(other, body, corner, dx, dy - dy.sign())
   } else {
-    other == no_pixels
+    other == no_pixels()
   }
 
   claim can_all_dig(next, body, corner, dx, dy)
